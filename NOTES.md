@@ -1,0 +1,32 @@
+# Notes
+
+## Open questions
+The brief is silent on these. Each says what the app does today.
+- **Does a volunteer's new name need the editor's approval?** No. The brief holds back only corrections, so a new name is listed at once, and the history says who added it.
+- **Who may read the list?** Anyone who joins, as a writer. The editor decides who is a volunteer.
+- **Can one word trigger two tables?** No, so that a writer always gets one answer. "Yn" is entered in its sense of "in".
+- **What if a table has no row for a two-letter beginning?** Ch, dd, ff, ng, ll, ph, rh and th are letters of the Welsh alphabet, so they stay unchanged. The row for c never reaches Chwilog.
+
+## Rules that must always hold
+Who may do what:
+- A visitor sees nothing of the list.
+- A writer can read the names, the tables and the history, and changes nothing.
+- A volunteer can also add a name, propose a correction or a removal, read the proposals, and withdraw their own.
+- Only the editor changes the tables, or the words that trigger them.
+- Only the editor changes or removes a name that's listed, and only the editor accepts or declines a proposal.
+- Only the editor gives out roles, and sees other people's email addresses.
+
+Forms:
+- A name's own exception always beats the table.
+- A two-letter beginning is matched before a single letter, even when it stays unchanged.
+- A search for a form shows every listed name that could have produced it.
+
+Corrections:
+- A volunteer's correction changes nothing that a writer sees until the editor accepts it.
+- Nobody proposes in someone else's name, a proposal is never reworded, and it's settled only once.
+- Accepting a proposal never undoes a change that was made after it was proposed.
+- Every change to a name is in its history, which is never rewritten.
+
+The list:
+- No name is listed twice for the same place.
+- A table isn't removed while a word or an exception uses it.
