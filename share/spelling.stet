@@ -1,0 +1,47 @@
+// How Welsh text is tidied, compared and sorted.
+import text_search
+import unicode
+
+// These pairs are single letters of the Welsh alphabet.
+pub const digraphs: [Str] = ["ch", "dd", "ff", "ng", "ll", "ph", "rh", "th"]
+
+// Pasted text brings curly apostrophes, soft hyphens, odd spaces and accents that are separate
+// characters. This gives each of them one form.
+pub fn tidy(text: Str) -> Text {
+  var visible = ""
+  for c in text.chars {
+    if not unicode.is_default_ignorable(c) { visible.push_char(c) }
+  }
+
+  unicode.nfc(unicode.words(visible).join(" ")).replace("’", "'")
+}
+
+// Two spellings have the same key if they differ only in capitals, accents, spaces or punctuation,
+// as Pen-y-groes and PENYGROES do.
+pub fn search_key(text: Str) -> Text {
+  var key = ""
+  for c in text_search.fold(text).chars {
+    if unicode.is_letter(c) or unicode.is_digit(c) { key.push_char(c) }
+  }
+
+  key
+}
+
+// Cuts "Y Bala" into its definite article and the rest. Most names have none.
+pub fn split_article(name: Str) -> (Text, Text)? {
+  (first, some(rest)) = name.cut(' ') else return none
+  article = first.lower_ascii()
+  if article == "y" or article == "yr" { (article, Text(rest)) } else { none }
+}
+
+// Sorts as a Welsh gazetteer does: Chwilog follows Cricieth, and Y Bala is under B.
+pub fn sort_key(name: Str) -> Text {
+  var key = search_key(split_article(name)?.1 else name)
+
+  // Inside a name, ng is usually an n and a g, as in Bangor.
+  for pair in digraphs {
+    if pair != "ng" { key = key.replace(pair, "{pair.first_chars(1)}~") }
+  }
+
+  key
+}

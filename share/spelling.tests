@@ -1,0 +1,26 @@
+expect tidy("  Pen\u{ad}rhyn \u{a0} Llŷn\n") == "Penrhyn Llŷn"
+expect tidy("Ty\u{302}’n Lôn") == "Tŷ'n Lôn"
+
+expect search_key("Pen-y-groes") == "penygroes"
+expect search_key("TŶ’N LÔN") == "tynlon"
+expect search_key("Ty\u{302}") == "ty"
+
+expect split_article("Yr Wyddgrug") == ("yr", "Wyddgrug")
+expect split_article(each("Ynys Môn", "Y")) is none
+
+test "names sort in the order of the Welsh alphabet" {
+  names: List<Text> = [
+    "Y Bala",
+    "Bangor",
+    "Banwy",
+    "Cricieth",
+    "Chwilog",
+    "Y Felinheli",
+    "Ffestiniog",
+    "Login",
+    "Llanberis",
+    "Ynys Môn",
+  ]
+
+  expect names.reversed().sorted_by(sort_key) == names
+}

@@ -1,0 +1,35 @@
+// The list of names.
+import calls
+import server/backend { Tx, User }
+import ../share/entries { Entry }
+import ../share/spelling
+import ./access
+import ./state { Place, State }
+
+pub data Listed { key id: Text, entry: Entry }
+
+export query list(user: User, db: State) -> List<Listed> {
+  listed = access.places(db, user).map(((id, place)) => Listed { id, entry: place.entry })
+  listed.sorted_by(it => spelling.sort_key(it.entry.spelling))
+}
+
+export mutation add(edit db: State, edit tx: Tx, entry: Entry) -> Text {
+  access.permit(tx.role, :add_name)
+  id = tx.new_id()
+  db.places.insert(id, Place { entry: checked(db, id, entry) })
+  id
+}
+
+// Gives the entry as it should be saved under this id, or refuses it.
+fn checked(db: State, id: Str, typed: Entry) -> Entry {
+  entry = typed.tidied() else fail calls.invalid("Part of this entry is too long.")
+  if db.places.find(it => it.place, entry.place_key()) is some((other_id, other))
+      and other_id != id {
+    fail calls.invalid(
+      "{other.entry.spelling} is already listed. If this is another place, say where it is.",
+      field: "spelling",
+    )
+  }
+
+  entry
+}
