@@ -1,5 +1,6 @@
 // What the list says about one place. A form shows the message that follows each `where`.
 import ./spelling { search_key, tidy }
+import ./triggers { Word, word_key }
 
 pub type Spelling = Text
   where it.char_count() <= 80 and not search_key(it).is_empty(),
@@ -8,18 +9,45 @@ pub type Spelling = Text
 pub type Label = Text where it.char_count() <= 80, "Keep this to 80 characters."
 pub type Note = Text where it.char_count() <= 1_000, "Keep this to 1,000 characters."
 
-// `area` says where the place is, which tells apart places that share a name.
-pub data Entry { spelling: Spelling, area: Label = "", english: Label = "", note: Note = "" }
+// The form that a name takes after any word that triggers this table.
+pub data TableException { key table_id: Text, form: Spelling }
+
+// The phrase for a name after one word. `lead` is how that word is written in it.
+pub data WordException { key word: Word, lead: Word, form: Spelling }
+
+pub data Entry {
+  spelling: Spelling,
+  area: Label = "",  // Where the place is, which tells apart places that share a name.
+  english: Label = "",
+  note: Note = "",
+  never_changes: Bool = false,
+  table_exceptions: List<TableException> = [],
+  word_exceptions: List<WordException> = [],
+}
+
+pub fn Entry.has_exceptions(self) -> Bool {
+  @never_changes or not @table_exceptions.is_empty() or not @word_exceptions.is_empty()
+}
 
 // Two entries are for the same place if they have the same key.
 pub fn Entry.place_key(self) -> (Text, Text) { (search_key(@spelling), search_key(@area)) }
 
 // The entry as it's saved. It's none in the rare case that tidying makes a part too long.
 pub fn Entry.tidied(self) -> Entry? {
-  Entry {
+  var entry = Entry {
+    ..self,
     spelling: try Spelling.of(tidy(@spelling)),
     area: try Label.of(tidy(@area)),
     english: try Label.of(tidy(@english)),
     note: try Note.of(@note.trim()),
   }
+
+  for edit exception in entry.table_exceptions { exception.form = try Spelling.of(tidy(exception.form)) }
+  for edit exception in entry.word_exceptions {
+    exception.word = try Word.of(word_key(exception.word))
+    exception.lead = try Word.of(word_key(exception.lead))
+    exception.form = try Spelling.of(tidy(exception.form))
+  }
+
+  entry
 }

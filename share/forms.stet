@@ -1,0 +1,109 @@
+// Works out the form of a name, and why it takes that form. The page and the server both use this.
+import ./entries { Entry }
+import ./letters { Change, LetterTable, matching_change }
+import ./triggers { Phrase, Trigger }
+
+// All of the editor's tables and words.
+pub data Rulebook { tables: List<LetterTable> = [], triggers: List<Trigger> = [] }
+
+pub fn Rulebook.trigger(self, word: Str) -> Trigger? {
+  @triggers.first_where(it => it.word == word)
+}
+
+pub fn Rulebook.table_with(self, id: Str) -> LetterTable? { @tables.first_where(it => it.id == id) }
+
+pub fn Rulebook.table_after(self, word: Str) -> LetterTable? {
+  @table_with(try @trigger(word)?.table_id)
+}
+
+pub type Reason =
+  | word_exception
+  | table_exception
+  | never_changes
+  | row(Change)
+  | no_row
+  | word_changes_nothing
+  | unknown_word
+
+pub fn Reason.is_exception(self) -> Bool {
+  self is :word_exception | :table_exception | :never_changes
+}
+
+pub data Form { text: Text, reason: Reason }
+
+// What the table makes of a spelling, before any exception is looked at.
+pub fn regular_form(spelling: Str, letters: LetterTable) -> Form {
+  match matching_change(letters.changes, spelling) {
+    some(change) => Form { text: change.apply(spelling), reason: :row(change) }
+    none => Form { text: spelling, reason: :no_row }
+  }
+}
+
+pub fn form_under(entry: Entry, letters: LetterTable) -> Form {
+  spec has_exception = entry.table_exceptions.any(it => it.table_id == letters.id)
+
+  // A name's own exception beats the table, whatever rows that has.
+  claim if has_exception {
+    entry.table_exceptions.any(it => it.table_id == letters.id and it.form == result.text)
+  }
+
+  claim if entry.never_changes and not has_exception { result.text == entry.spelling }
+  claim if not entry.never_changes and not has_exception {
+    result == regular_form(entry.spelling, letters)
+  }
+
+  if entry.table_exceptions.first_where(it => it.table_id == letters.id) is some(exception) {
+    return Form { text: exception.form, reason: :table_exception }
+  }
+
+  if entry.never_changes { return Form { text: entry.spelling, reason: :never_changes } }
+  regular_form(entry.spelling, letters)
+}
+
+// `form` is the name by itself, and `phrase` is what to write.
+pub data Advice { form: Form, phrase: Phrase }
+
+// What to write for a name after a word, which is given as its `word_key`.
+pub fn advise(entry: Entry, rulebook: Rulebook, word: Str) -> Advice {
+  spec has_exception = entry.word_exceptions.any(it => it.word == word)
+
+  // An exception for this very word is written just as it was agreed.
+  claim if has_exception {
+    entry.word_exceptions.any(it => {
+      it.word == word and result.phrase == Phrase { lead: it.lead, name: it.form }
+    })
+  }
+
+  claim if not has_exception {
+    match rulebook.table_after(word) {
+      some(letters) => result.form == form_under(entry, letters)
+      none => result.form.text == entry.spelling
+    }
+  }
+
+  if entry.word_exceptions.first_where(it => it.word == word) is some(exception) {
+    return Advice {
+      form: Form { text: exception.form, reason: :word_exception },
+      phrase: Phrase { lead: exception.lead, name: exception.form },
+    }
+  }
+
+  trigger = rulebook.trigger(word) else return Advice {
+    form: Form { text: entry.spelling, reason: :unknown_word },
+    phrase: Phrase { lead: word, name: entry.spelling },
+  }
+
+  form = match rulebook.table_after(word) {
+    some(letters) => form_under(entry, letters)
+    none => Form { text: entry.spelling, reason: :word_changes_nothing }
+  }
+
+  Advice { phrase: trigger.before(form.text), form }
+}
+
+// No edit to a table's rows can alter a form that the name has an exception for.
+pub proof fn rows_never_beat_an_exception(entry: Entry, letters: LetterTable, edited: LetterTable) {
+  require edited.id == letters.id
+  require entry.never_changes or entry.table_exceptions.any(it => it.table_id == letters.id)
+  claim form_under(entry, edited) == form_under(entry, letters)
+}
