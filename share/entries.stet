@@ -42,7 +42,10 @@ pub fn Entry.tidied(self) -> Entry? {
     note: try Note.of(@note.trim()),
   }
 
-  for edit exception in entry.table_exceptions { exception.form = try Spelling.of(tidy(exception.form)) }
+  for edit exception in entry.table_exceptions {
+    exception.form = try Spelling.of(tidy(exception.form))
+  }
+
   for edit exception in entry.word_exceptions {
     exception.word = try Word.of(word_key(exception.word))
     exception.lead = try Word.of(word_key(exception.lead))

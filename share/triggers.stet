@@ -34,6 +34,19 @@ pub fn Phrase.text(self) -> Text { "{@lead} {@name}" }
 // Words are saved and compared in this form. Accents count, since a and â are different words.
 pub fn word_key(word: Str) -> Text { unicode.lower(tidy(word)) }
 
+// The word as it's saved. It's none in the rare case that tidying makes a part too long.
+pub fn Trigger.tidied(self) -> Trigger? {
+  var trigger = Trigger {
+    ..self,
+    word: try Word.of(word_key(@word)),
+    meaning: try Label.of(tidy(@meaning)),
+  }
+
+  for edit variant in trigger.variants { variant.written = try Word.of(word_key(variant.written)) }
+  if @with_article is some(merged) { trigger.with_article = try Word.of(word_key(merged)) }
+  trigger
+}
+
 // Puts the word in front of a form of a name.
 pub fn Trigger.before(self, form: Str) -> Phrase {
   claim match split_article(form) {

@@ -2,17 +2,20 @@
 // test the user themselves.
 import calls
 import server/backend { User }
+import ../share/forms { Rulebook }
+import ../share/triggers { Trigger }
 import ./roles
 import ./roles { Role }
-import ./state { Place, State }
+import ./state { Place, SavedTable, State }
 
-pub type Action = add_name | manage_people
+pub type Action = add_name | change_tables | manage_people
 
 // Says why a role may not do something, or none if it may. The first row that matches wins.
 table refusal(role: Role, action: Action) -> Str? {
   :editor    | _              => none
   :volunteer | :add_name      => none
   _          | :add_name      => "Only volunteers can add names. Ask the editor to make you one."
+  _          | :change_tables => "Only the editor can change the tables."
   _          | :manage_people => "Only the editor can manage people."
 }
 
@@ -30,3 +33,22 @@ pub fn permit(rank: Int, action: Action) {
 // Everyone who is signed in may read it, which taking a User shows.
 
 pub fn places(db: State, _user: User) -> List<(Text, Place)> { db.places.all().to_list() }
+
+// ## The tables
+
+pub fn rulebook(db: State, _user: User) -> Rulebook {
+  Rulebook {
+    tables: db.tables.all().map(row => row.value().with_id(row.key())),
+    triggers: db.triggers.all().map(row => row.value().trigger),
+  }
+}
+
+pub fn table_to_change(db: State, rank: Int, id: Str) -> SavedTable {
+  permit(rank, :change_tables)
+  db.tables.get(id) else fail calls.not_found("That table has been removed.")
+}
+
+pub fn trigger_to_change(db: State, rank: Int, word: Str) -> Trigger {
+  permit(rank, :change_tables)
+  db.triggers.get(word)?.trigger else fail calls.not_found("That word is no longer in the tables.")
+}

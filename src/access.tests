@@ -1,9 +1,13 @@
+import calls { Edit }
 import server/access_test { Customer }
-import server/scenarios { anonymous }
+import server/scenarios { TestClient, anonymous }
 import server/two_worlds
+import ../share/triggers { Trigger }
 import ./account { joined, signed_in }
 import ./main { play }
 import ./people { invited }
+import ./tables { one_row }
+import ./words
 
 // Everyone works on the same list, so this is about roles. It finds each export by itself, and
 // fails if a visitor, a writer or a volunteer can use one that isn't listed for them below.
@@ -30,7 +34,7 @@ test "only the editor can tell what a member's email address is" with scenarios 
 // What a role may use comes after `except`, so a route that's added later has to refuse it.
 const not_for_writers = """
   /_calls/* except /_calls/account/* /_calls/reset/* /_calls/session /_calls/sign_out
-  /_calls/places/list
+  /_calls/places/list /_calls/tables/rulebook
   """
 
 const not_for_volunteers = "{not_for_writers} /_calls/places/add"
@@ -42,6 +46,7 @@ fn set_up_users(name: Str) -> Customer {
   ((helper, _), (leaver, leaver_id)) =
     (invited("helper-{name}", :volunteer), invited("left-{name}", :editor))
   editor.send(Server.people.set_disabled(leaver_id, true))
+  change_the_tables(editor, name)
   Customer {
     people: [copy helper, copy writer],
     staff: [editor],
@@ -53,4 +58,13 @@ fn set_up_users(name: Str) -> Customer {
       (helper, not_for_volunteers),
     ],
   }
+}
+
+// The test can't make up these requests, so it copies them.
+fn change_the_tables(editor: TestClient, name: Str) {
+  (sheet, word) = (one_row(name, "c", "g"), Trigger { word: name })
+  id = editor.send(Server.tables.add(sheet))
+  _ = editor.send(Server.tables.update(id, Edit.of(sheet, one_row(name, "p", "b"))))
+  editor.send(Server.words.add(word))
+  _ = editor.send(Server.words.update(name, Edit.of(word, Trigger { word: name, table_id: id })))
 }

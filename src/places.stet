@@ -6,6 +6,8 @@ import ../share/spelling
 import ./access
 import ./state { Place, State }
 
+const max_word_exceptions = 100
+
 pub data Listed { key id: Text, entry: Entry }
 
 export query list(user: User, db: State) -> List<Listed> {
@@ -31,5 +33,22 @@ fn checked(db: State, id: Str, typed: Entry) -> Entry {
     )
   }
 
+  check_exceptions(db, entry)
   entry
+}
+
+fn check_exceptions(db: State, entry: Entry) {
+  table_ids = entry.table_exceptions.map(it => it.table_id)
+  words = entry.word_exceptions.map(it => Text(it.word))
+  if not table_ids.all(id => db.tables.has(id)) {
+    fail calls.invalid("An exception is for a table that has been removed.")
+  }
+
+  if Set.of(table_ids).size < table_ids.size or Set.of(words).size < words.size {
+    fail calls.invalid("A name can have only one exception for each table or word.")
+  }
+
+  if words.size > max_word_exceptions {
+    fail calls.invalid("A name can have exceptions for up to {max_word_exceptions} words.")
+  }
 }

@@ -7,6 +7,8 @@ import ./people
 import ./places
 import ./reset
 import ./state { database }
+import ./tables
+import ./words
 
 pub fn config() -> http.Config {
   http.Config {
@@ -20,6 +22,8 @@ pub fn add(edit router: backend.Router) {
   people.add_routes(edit router)
   places.add_routes(edit router)
   reset.add_routes(edit router)
+  tables.add_routes(edit router)
+  words.add_routes(edit router)
   backend.add_sign_out(edit router, database)
   router.background(() => account_mail.send_codes(database))
   router.background(() => account_mail.send_links(database))

@@ -4,22 +4,44 @@ import server/members
 import server/saved_state
 import server/store
 import ../share/entries { Entry }
+import ../share/letters { Change, LetterTable, TableName }
+import ../share/triggers { Trigger }
 import ./roles { Role }
 
 pub type UserName = Text
   where not it.is_blank() and it.char_count() <= 100, "Enter a name of up to 100 characters."
 
+pub data SavedTable { name: TableName, changes: List<Change> }
+
+pub fn SavedTable.with_id(self, id: Str) -> LetterTable {
+  LetterTable { id, name: @name, changes: @changes }
+}
+
+pub data SavedWord { trigger: Trigger }
+pub data WordIndexes { table: store.Index<Text> }
+
+pub WordIndexes is store.Indexes<Text, SavedWord> {
+  fn add_keys(edit self, _word: Text, saved: SavedWord) {
+    if saved.trigger.table_id is some(id) { @table.add(id) }
+  }
+}
+
 pub data Place { entry: Entry }
-pub data PlaceIndexes { place: store.Index<(Text, Text)> }
+pub data PlaceIndexes { place: store.Index<(Text, Text)>, table: store.Index<Text> }
 
 pub PlaceIndexes is store.Indexes<Text, Place> {
-  // No name is listed twice for the same place.
-  fn add_keys(edit self, _id: Text, place: Place) { @place.add_unique(place.entry.place_key()) }
+  fn add_keys(edit self, _id: Text, place: Place) {
+    @place.add_unique(place.entry.place_key())  // No name is listed twice for the same place.
+    for exception in place.entry.table_exceptions { @table.add(exception.table_id) }
+  }
 }
 
 pub type State {
   // People's names, by user id. Others are shown these, and not email addresses.
   pub names: store.Table<Text, UserName> = store.Table(),
+  pub tables: store.Table<Text, SavedTable> = store.Table(),
+  // by word
+  pub triggers: store.Table<Text, SavedWord, store.InMemory, WordIndexes> = store.Table(),
   pub places: store.Table<Text, Place, store.InMemory, PlaceIndexes> = store.Table(),
 }
 
@@ -44,12 +66,17 @@ pub State is saved_state.Stored {
   // This runs after every change, whatever made it. If a rule is broken, nothing is saved. Each
   // `proved require` has `stet prove` show that no mutation can break its rule.
   fn rules(before: State, after: State, edit tx: saved_state.Tx) {
-    State { names, places } = after
+    State { names, tables, triggers, places } = after
     is_editor = tx.role >= Role.editor.rank()
     is_volunteer = tx.role >= Role.volunteer.rank()
 
     only_own_name = names.all_changes(before.names, (member_id, _, _) => member_id == tx.user_id)
     tx.guard_rule("only the editor can set someone else's name", is_editor or only_own_name)
+
+    same_tables = tables.all_changes(before.tables, (_, _, _) => false)
+      and triggers.all_changes(before.triggers, (_, _, _) => false)
+    kept_tables = tx.keeps_rule("only the editor changes the tables", is_editor or same_tables)
+    proved require kept_tables
 
     same_places = places.all_changes(before.places, (_, _, _) => false)
     kept_writers_out = tx.keeps_rule("a writer can't change the list", is_volunteer or same_places)
@@ -59,5 +86,31 @@ pub State is saved_state.Stored {
     kept_listed_names =
       tx.keeps_rule("only the editor changes or removes a listed name", is_editor or only_additions)
     proved require kept_listed_names
+  }
+
+  // These hold for all the rows, so a new release tests them as it starts.
+  fn invariants(before: State, after: State, edit checks: saved_state.Checks) {
+    State { tables, triggers, places, .. } = after
+
+    words_have_tables = triggers.all_new_values(
+      before.triggers,
+      saved => saved.trigger.table_id,
+      table_id => tables.has(table_id else return true),
+    )
+    checks.guard_rule("a word's table exists", words_have_tables)
+
+    exceptions_have_tables = places.all_new_values(
+      before.places,
+      place => place.entry.table_exceptions,
+      exceptions => exceptions.all(exception => tables.has(exception.table_id)),
+    )
+    checks.guard_rule("an exception's table exists", exceptions_have_tables)
+
+    used_tables_stay = tables.all_changes(before.tables, (id, _, _) => {
+      tables.has(id)
+        or (triggers.count_by(it => it.table, id) == 0 and places.count_by(it => it.table, id) == 0)
+    })
+
+    checks.guard_rule("a table that's in use isn't removed", used_tables_stay)
   }
 }

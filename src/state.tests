@@ -3,10 +3,23 @@
 
 fn place(name: Str) -> Place { Place { entry: Entry { spelling: name } } }
 
+fn excepted(name: Str, table_id: Str) -> Place {
+  exception = entries.TableException { table_id, form: name }
+  Place { entry: Entry { spelling: name, table_exceptions: [exception] } }
+}
+
+fn word_for(word: Str, table_id: Text) -> SavedWord {
+  SavedWord { trigger: Trigger { word, table_id } }
+}
+
+const empty_table = SavedTable { name: "Empty", changes: [] }
+
 // Returns whether the rules let someone make this edit. Their id is the name of their role.
 fn is_allowed(role: Role, make_edit: fn(edit State)) -> Bool {
   var before = State {}
-  before.places.insert("bangor", place("Bangor"))
+  for id in ["soft", "nasal", "spare"] { before.tables.insert(id, empty_table) }
+  before.triggers.insert("i", word_for("i", "soft"))
+  before.places.insert("bangor", excepted("Bangor", "nasal"))
   var after = copy before, tx = saved_state.fake_tx(role.name, Moment.epoch(), role.rank())
   make_edit(edit after)
   saved_state.run_rules(before, after, edit tx)
@@ -28,4 +41,17 @@ test "only the editor changes or removes a listed name" {
   role = each(Role.all)
   expect is_allowed(role, db => db.places.put("bangor", place("Bangar"))) == (role is :editor)
   expect is_allowed(role, db => db.places.remove("bangor")) == (role is :editor)
+}
+
+test "only the editor changes the tables" {
+  role = each(Role.all)
+  expect is_allowed(role, db => db.tables.put("new", empty_table)) == (role is :editor)
+  expect is_allowed(role, db => db.tables.remove("spare")) == (role is :editor)
+  expect is_allowed(role, db => db.triggers.put("i", word_for("i", "nasal"))) == (role is :editor)
+}
+
+test "a word's table and an exception's table exist" {
+  expect not is_allowed(:editor, db => db.tables.remove(each("soft", "nasal")))
+  expect not is_allowed(:editor, db => db.triggers.put("o", word_for("o", "x")))
+  expect not is_allowed(:editor, db => db.places.put("conwy", excepted("Conwy", "x")))
 }
