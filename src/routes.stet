@@ -6,6 +6,7 @@ import ./account_mail
 import ./people
 import ./places
 import ./reset
+import ./standard
 import ./state { database }
 import ./tables
 import ./words
@@ -22,6 +23,7 @@ pub fn add(edit router: backend.Router) {
   people.add_routes(edit router)
   places.add_routes(edit router)
   reset.add_routes(edit router)
+  standard.add_routes(edit router)
   tables.add_routes(edit router)
   words.add_routes(edit router)
   backend.add_sign_out(edit router, database)

@@ -1,0 +1,91 @@
+// The paper's tables and the words that trigger them, for everyone to read.
+import icons { Icon }
+import ../../share/letters { capitalized, Change, LetterTable }
+import ../../share/triggers { Trigger }
+import ../../src/account
+import ../../src/standard
+import ../../src/tables
+import ./layout { Shell }
+
+view TablesScreen() at "/tables" in Shell {
+  live me = await Server.account.me()
+  live rulebook = await Server.tables.rulebook()
+  live may_edit = @me.may.has(:change_tables)
+  live plain_words = @rulebook.triggers.filter(it => it.table_id is none)
+
+  <title>"Tables"</title>
+  <header>
+    <hgroup>
+      <h1>"Tables"</h1>
+      <p>"Two letters are matched before one, and a name's own exception beats them all."</p>
+    </hgroup>
+  </header>
+  if @rulebook.tables.is_empty() and @rulebook.triggers.is_empty() {
+    <NoTables may_edit={@may_edit}/>
+  }
+  for letters in @rulebook.tables {
+    <TableSection
+      letters={letters}
+      triggers={@rulebook.triggers.filter(it => it.table_id == letters.id)}
+    />
+  }
+  if not @plain_words.is_empty() {
+    <section aria-label="No change">
+      <h2>"Words that change nothing"</h2>
+      <Words triggers={@plain_words}/>
+    </section>
+  }
+}
+
+view NoTables(may_edit: Bool) {
+  <div class="empty">
+    <Icon name={icons.table_2}/>
+    if may_edit {
+      <p>"There are no tables yet. You can start from standard Welsh, and adjust it later."</p>
+      <button class="primary" on.click={await Server.standard.load()}>
+        "Load the standard tables"
+      </button>
+    } else {
+      <p>"The editor hasn't entered any tables yet."</p>
+    }
+  </div>
+}
+
+view TableSection(letters: LetterTable, triggers: List<Trigger>) {
+  <section aria-label={letters.name}>
+    <header><h2>{letters.name}</h2></header>
+    <ul class="changes">
+      for change in letters.changes key change.from { <ChangeTile change={change}/> }
+    </ul>
+    if triggers.is_empty() { <p class="muted">"No word triggers this table yet."</p> }
+    <Words triggers={triggers}/>
+  </section>
+}
+
+view ChangeTile(change: Change) {
+  <li class.stays={change.stays()}>
+    {capitalized(change.from)}
+    if change.stays() {
+      <small>" stays"</small>
+    } else if change.to.is_empty() {
+      <small>" is dropped"</small>
+    } else {
+      <small>" → "</small>
+      <mark>{capitalized(change.to)}</mark>
+    }
+  </li>
+}
+
+view Words(triggers: List<Trigger>) {
+  <ul class="words">
+    for trigger in triggers key trigger.word {
+      <li>
+        <p><b lang="cy">{trigger.word}</b> <span class="muted">" {trigger.meaning}"</span></p>
+        for i, variant in trigger.variants key i {
+          <small>"{variant.written} before {variant.before.words().list().join(", ")}"</small>
+        }
+        if trigger.with_article is some(merged) { <small>"{merged} with the article"</small> }
+      </li>
+    }
+  </ul>
+}
