@@ -16,6 +16,17 @@ mark { background: none; color: var(--pen); padding: 0 }
 .brand { font: 700 1.6rem var(--font-heading); color: var(--primary-text) }
 .account { color: inherit; text-decoration: none; flex-wrap: nowrap }
 .short-form { max-width: 30rem }
+.welsh { font-family: var(--font-heading); font-size: 1.1em }
+
+/* Forms */
+.form-and-preview { display: grid; gap: 2rem; align-items: start }
+.form-and-preview > * { min-width: 0 }
+@media (min-width: 56rem) { .form-and-preview { grid-template-columns: 3fr 2fr } }
+.pair { display: grid; grid-template-columns: 1fr 1fr; gap: .75rem; align-items: start }
+.pair.with-button { grid-template-columns: 1fr 1fr auto }
+.pair.with-button > button { align-self: end }
+.pair input, .sheet-row input { width: 100%; min-width: 0 }
+.sheet-row { display: grid; grid-template-columns: 5.5rem auto 5.5rem 1fr auto; gap: .6rem; align-items: center }
 
 /* Signing in */
 .welcome {

@@ -1,7 +1,7 @@
 // The editor's tables of letter changes.
 import calls { Edit, Seen }
 import server/backend { Tx, User }
-import ../share/forms { Rulebook }
+import ../share/forms { form_under, Rulebook }
 import ../share/letters { Beginning, Change, LetterTable, Replacement, TableName }
 import ../share/spelling { search_key, tidy }
 import ./access
@@ -12,6 +12,7 @@ pub data Sheet { name: TableName, rows: List<SheetRow> }
 pub data SheetRow { key id: Text, from: Beginning, to: Replacement }
 
 const max_rows = 100
+const max_examples = 12
 
 fn sheet_of(saved: SavedTable) -> Sheet {
   rows = saved.changes.map(it => SheetRow { id: it.from, from: it.from, to: it.to })
@@ -22,6 +23,27 @@ export query rulebook(user: User, db: State) -> Rulebook { access.rulebook(db, u
 
 export query sheet(user: User, db: State, id: Text) -> Sheet {
   sheet_of(access.table_to_change(db, user.role, id))
+}
+
+pub data Shift { key place_id: Text, spelling: Text, was: Text, now: Text }
+pub data Effect { count: Int, examples: List<Shift> }
+
+// The names whose forms would be different if the table had these rows.
+export query effect(user: User, db: State, id: Text, changes: List<Change>) -> Effect {
+  saved = access.table_to_change(db, user.role, id).with_id(id)
+  edited = LetterTable { ..saved, changes }
+  var shifts = List<Shift>()
+  for (place_id, place) in access.places(db, user) {
+    (was, now) = (form_under(place.entry, saved).text, form_under(place.entry, edited).text)
+    if was != now {
+      shifts.push(Shift { place_id, spelling: place.entry.spelling, was, now })
+    }
+  }
+
+  count = shifts.size
+  shifts.sort_by(shift => spelling.sort_key(shift.spelling))
+  shifts.truncate(max_examples)
+  Effect { count, examples: shifts }
 }
 
 export mutation add(edit db: State, edit tx: Tx, sheet: Sheet) -> Text {

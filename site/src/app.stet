@@ -7,6 +7,7 @@ import ./names_screen
 import ./people_screen
 import ./reset_screens
 import ./sign_in { Welcome }
+import ./table_editor
 import ./tables_screen
 
 const config = site.Config {}

@@ -2,6 +2,7 @@
 import avatar { Avatar }
 import icons { Icon }
 import router
+import widgets/dialog
 import ../../src/account
 import ./sign_in { SignInAgain }
 
@@ -45,6 +46,7 @@ pub view Shell(children: view()) in Layout {
     </header>
     <main class="flow">children()</main>
   </div>
+  <dialog.ConfirmDialog/>
 }
 
 view NavLink(section: Str, icon: icons.Drawing, children: view()) {
@@ -58,3 +60,14 @@ view NavLink(section: Str, icon: icons.Drawing, children: view()) {
 // An input and its label. If what's typed is refused, Stet puts the reason after the label, inside
 // the div.
 pub view Field(label: Str, ...input) {<div><label>{label} <input .../></label></div>}
+
+// A form of the name `of`, with the letters that have changed in red.
+pub view Welsh(form: Str, of: Str) {
+  live kept = Text(form.common_suffix(of))
+  live changed = Text(form.trim_suffix(@kept))
+
+  <span class="welsh" lang="cy">
+    if not @changed.is_empty() { <mark>{@changed}</mark> }
+    {@kept}
+  </span>
+}

@@ -1,0 +1,54 @@
+// A paper that's already in use, for scenes to start from.
+import server/scenarios { TestClient }
+import ../share/entries { Entry, TableException, WordException }
+import ./account { signed_in }
+import ./places
+import ./standard
+import ./tables { table_named }
+
+// Loads the standard tables and a few names, and returns the editor.
+pub fn stocked_paper() -> TestClient {
+  editor = signed_in("editor")
+  editor.send(Server.standard.load())
+  for entry in sample_entries(table_named(editor, "Soft").id) {
+    _ = editor.send(Server.places.add(entry))
+  }
+
+  editor
+}
+
+pub fn sample_entries(soft_id: Str) -> List<Entry> {
+  [
+    Entry { spelling: "Bangor", area: "Arfon" },
+    Entry { spelling: "Y Bala", area: "Meirionnydd", english: "Bala" },
+    Entry {
+      spelling: "Caernarfon",
+      area: "Arfon",
+      note: "Never Caernarvon, except in a quotation.",
+    },
+    Entry { spelling: "Caergybi", area: "Môn", english: "Holyhead" },
+    Entry { spelling: "Chwilog", area: "Eifionydd" },
+    Entry { spelling: "Glanaber", area: "A farm near Llanuwchllyn" },
+    Entry { spelling: "Llanaber", area: "Meirionnydd" },
+    Entry { spelling: "Pen-y-groes", area: "Dyffryn Nantlle" },
+    Entry { spelling: "Blaenau Ffestiniog", area: "Meirionnydd" },
+    Entry { spelling: "Borth", area: "Ceredigion" },
+    Entry { spelling: "Porth", area: "Rhondda" },
+    Entry {
+      spelling: "Marchlyn",
+      area: "Deiniolen",
+      table_exceptions: [TableException { table_id: soft_id, form: "Marchlyn" }],
+    },
+    Entry {
+      spelling: "Bethesda",
+      area: "Dyffryn Ogwen",
+      word_exceptions: [WordException { word: "o", lead: "o", form: "Besda" }],
+    },
+    Entry { spelling: "Talysarn Halt", area: "Dyffryn Nantlle", never_changes: true },
+  ]
+}
+
+pub fn place_id(client: TestClient, name: Str) -> Text {
+  listed = client.send(Server.places.list())
+  copy (listed.first_where(it => it.entry.spelling == name) else never).id
+}
