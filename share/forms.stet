@@ -16,6 +16,12 @@ pub fn Rulebook.table_after(self, word: Str) -> LetterTable? {
   @table_with(try @trigger(word)?.table_id)
 }
 
+// The tables' words, and any others that this name has an exception for.
+pub fn Rulebook.words_for(self, entry: Entry) -> List<Text> {
+  own = entry.word_exceptions.map(it => Text(it.word)).filter(word => @trigger(word) is none)
+  @triggers.map(it => Text(it.word)) + own
+}
+
 pub type Reason =
   | word_exception
   | table_exception

@@ -17,8 +17,18 @@ mark { background: none; color: var(--pen); padding: 0 }
 .account { color: inherit; text-decoration: none; flex-wrap: nowrap }
 .short-form { max-width: 30rem }
 .welsh { font-family: var(--font-heading); font-size: 1.1em }
+.note { max-width: 44rem; padding-inline-start: .9rem; border-inline-start: 3px solid var(--primary); white-space: pre-line; overflow-wrap: anywhere }
 
-/* Forms */
+/* A name's forms */
+.forms { display: grid; container-type: inline-size }
+.form { display: grid; gap: .5rem 2rem; padding-block: 1rem; border-top: 1px solid var(--border); overflow-wrap: anywhere }
+@container (min-width: 40rem) { .form { grid-template-columns: 17rem 1fr; align-items: center } }
+.form-head { display: grid }
+.form-head strong { font-size: 1.6rem; font-weight: 400; line-height: 1.25 }
+.phrases { display: grid; grid-template-columns: repeat(auto-fill, minmax(11.5rem, 1fr)); gap: .2rem 1rem; list-style: none; margin: 0; padding: 0 }
+.phrases li { margin: 0 }
+
+/* Forms to fill in */
 .form-and-preview { display: grid; gap: 2rem; align-items: start }
 .form-and-preview > * { min-width: 0 }
 @media (min-width: 56rem) { .form-and-preview { grid-template-columns: 3fr 2fr } }

@@ -34,6 +34,10 @@ pub fn permit(rank: Int, action: Action) {
 
 pub fn places(db: State, _user: User) -> List<(Text, Place)> { db.places.all().to_list() }
 
+pub fn place(db: State, _user: User, id: Str) -> Place {
+  db.places.get(id) else fail calls.not_found("That name is no longer on the list.")
+}
+
 // ## The tables
 
 pub fn rulebook(db: State, _user: User) -> Rulebook {

@@ -1,4 +1,5 @@
 // A paper that's already in use, for scenes to start from.
+import extra/data_table { Query }
 import server/scenarios { TestClient }
 import ../share/entries { Entry, TableException, WordException }
 import ./account { signed_in }
@@ -49,6 +50,6 @@ pub fn sample_entries(soft_id: Str) -> List<Entry> {
 }
 
 pub fn place_id(client: TestClient, name: Str) -> Text {
-  listed = client.send(Server.places.list())
-  copy (listed.first_where(it => it.entry.spelling == name) else never).id
+  rows = client.send(Server.places.list(Query { search: name })).rows
+  copy (rows.first_where(it => it.spelling == name) else never).id
 }

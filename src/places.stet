@@ -1,8 +1,11 @@
 // The list of names.
 import calls
+import fields
+import extra/data_table { Query, ServerPage }
 import server/backend { Tx, User }
 import ../share/entries { Entry }
-import ../share/spelling
+import ../share/forms { form_under, Rulebook }
+import ../share/spelling { search_key, sort_key }
 import ./access
 import ./state { Place, State }
 
@@ -10,9 +13,57 @@ const max_word_exceptions = 100
 
 pub data Listed { key id: Text, entry: Entry }
 
-export query list(user: User, db: State) -> List<Listed> {
-  listed = access.places(db, user).map(((id, place)) => Listed { id, entry: place.entry })
-  listed.sorted_by(it => spelling.sort_key(it.entry.spelling))
+pub data TableForm { table_id: Text, text: Text }
+
+pub data NameRow {
+  id: Text,
+  spelling: Text,
+  english: Text,
+  area: Text,
+  forms: List<TableForm>,
+  has_exceptions: Bool,
+}
+
+pub NameRow is fields.Fields
+
+export query one(user: User, db: State, id: Text) -> Listed {
+  Listed { id, entry: access.place(db, user, id).entry }
+}
+
+export query list(user: User, db: State, query: Query) -> ServerPage<NameRow> {
+  rulebook = access.rulebook(db, user)
+  (words, kinds) = (query.search_words().map(search_key), query.filter_values("exceptions"))
+  var rows = access.places(db, user).map(((id, place)) => name_row(id, place.entry, rulebook))
+  rows.retain(row => words.all(word => row.mentions(word)))
+  rows.retain(
+    row => kinds.is_empty() or kinds.has(if row.has_exceptions { "some" } else { "none" })
+  )
+
+  order = query.order("spelling")
+  rows.sort_by(
+    row => (if order.field == "area" { sort_key(row.area) } else { "" }, sort_key(row.spelling))
+  )
+  if order.is_descending { rows.reverse() }
+  query.page_of(rows)
+}
+
+fn name_row(id: Str, entry: Entry, rulebook: Rulebook) -> NameRow {
+  NameRow {
+    id,
+    spelling: entry.spelling,
+    english: entry.english,
+    area: entry.area,
+    forms: rulebook.tables.map(it => TableForm {
+      table_id: it.id,
+      text: form_under(entry, it).text,
+    }),
+    has_exceptions: entry.has_exceptions(),
+  }
+}
+
+fn NameRow.mentions(self, key: Str) -> Bool {
+  texts = [copy @spelling, copy @english, copy @area] + @forms.map(form => form.text)
+  texts.any(text => search_key(text).contains(key))
 }
 
 export mutation add(edit db: State, edit tx: Tx, entry: Entry) -> Text {

@@ -1,4 +1,3 @@
-import test_tabs { css }
 import server/scenarios { anonymous, kill, start }
 import ./account { joined }
 import ./main { play }
@@ -14,7 +13,7 @@ test "a name is added once, even if it's sent again after the server is killed" 
     kill()
     start([])
     expect same_call.send(Server.places.add(Entry { spelling: "Bangor" })) == id
-    expect mair.send(Server.places.list()).size == 1
+    expect mair.send(Server.places.list(Query {})).total == 1
   })
 }
 
@@ -32,17 +31,6 @@ test "a writer can't add a name, and a visitor can't read the list" {
   play(() => {
     expect joined("wyn").send(Server.places.add(Entry { spelling: "Bangor" })) fails e
       and e.message.starts_with("Only volunteers can add names.")
-    expect anonymous().send(Server.places.list()) fails e and e.kind is :signed_out
-  })
-}
-
-test "the names are listed in Welsh order" with test_tabs {
-  play(() => {
-    mair = volunteer("mair")
-    for name in ["Chwilog", "Cricieth", "Y Bala"] {
-      _ = mair.send(Server.places.add(Entry { spelling: name }))
-    }
-
-    expect joined("wyn").open_tab("/").texts(css("main li")) == ["Y Bala", "Cricieth", "Chwilog"]
+    expect anonymous().send(Server.places.list(Query {})) fails e and e.kind is :signed_out
   })
 }

@@ -3,12 +3,14 @@ import calls { CallError }
 import site
 import ./layout { Layout }
 import ./account_screen
+import ./name_screen
 import ./names_screen
 import ./people_screen
 import ./reset_screens
 import ./sign_in { Welcome }
 import ./table_editor
 import ./tables_screen
+import ./write_screen
 
 const config = site.Config {}
 

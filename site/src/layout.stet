@@ -31,7 +31,7 @@ pub view Shell(children: view()) in Layout {
     <header>
       <a class="brand" href="/" lang="cy">"Treiglo"</a>
       <nav>
-        <NavLink section="" icon={icons.map_pin}>"Names"</NavLink>
+        <NavLink section="names" icon={icons.map_pin}>"Names"</NavLink>
         <NavLink section="tables" icon={icons.table_2}>"Tables"</NavLink>
       </nav>
       <div class="row">

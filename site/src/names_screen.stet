@@ -1,13 +1,77 @@
-// The whole list.
-import ../../src/places
-import ./layout { Shell }
+// The whole list, with each name's form under each table.
+import extra/data_table { Query }
+import ../../src/account
+import ../../src/places { NameRow }
+import ../../src/tables
+import ./layout { Shell, Welsh }
 
-view NamesScreen() at "/" in Shell {
-  live names = await Server.places.list()
+view NamesScreen(
+  edit search: Text = "",
+  edit filter: Text = "",
+  edit sort: Text = "",
+  edit page: Int = 1,
+  edit page_size: Int = 25,
+) at "/names" in Shell {
+  live rulebook = await Server.tables.rulebook()
+  live found = await Server.places.list(Query {
+    search: @search,
+    filter: @filter,
+    sort: @sort,
+    page: @page,
+    page_size: @page_size,
+  })
+
+  live query = Query {
+    search: @search,
+    filter: @filter,
+    sort: @sort,
+    page: @page,
+    page_size: @page_size,
+  }
+
+  live columns = [data_table.column("spelling", "Name"), data_table.column("area", "Where")]
+    + @rulebook.tables.map(it => data_table.column(it.id, it.name, has_data: false))
+    + [data_table.column("exceptions", "Exceptions", sortable: false, options: exception_choices)]
+  live table = data_table.table(
+    @found.rows,
+    row => row.id,
+    @columns,
+    @query,
+    default_sort: "spelling",
+    server_total: @found.total,
+    is_loading: @found.query != @query,
+    on.query: (@search, @filter, @sort, @page, @page_size) = value.parts(),
+  )
 
   <title>"Names"</title>
-  <h1>"Names"</h1>
-  <ul class="list">
-    for listed in @names { <li lang="cy">{listed.entry.spelling}</li> }
-  </ul>
+  <header>
+    <hgroup>
+      <h1>"Names"</h1><p>"The paper's agreed spellings, in Welsh alphabetical order."</p>
+    </hgroup>
+  </header>
+  <data_table.DataTable table={@table} label="Names" empty="No names have been added yet.">
+    view cell(row, field) { <Cell row={row} field={field}/> }
+  </data_table.DataTable>
+}
+
+const exception_choices = [
+  data_table.FilterOption { value: "some", label: "Has exceptions" },
+  data_table.FilterOption { value: "none", label: "Follows the tables" },
+]
+
+// A table's column has that table's id as its field.
+view Cell(row: NameRow, field: Str) {
+  match field {
+    "spelling" => {
+      <a class="row-link welsh" lang="cy" href="/names/{row.id}">{row.spelling}</a>
+      if not row.english.is_empty() { <small class="muted">" {row.english}"</small> }
+    }
+    "area" => "{row.area}"
+    "exceptions" => if row.has_exceptions { <span class="badge warning">"Exception"</span> }
+    else => if row.forms.first_where(it => it.table_id == field) is some(form) {
+      <span class.muted={form.text == row.spelling}>
+        <Welsh form={form.text} of={row.spelling}/>
+      </span>
+    }
+  }
 }

@@ -1,0 +1,30 @@
+// One name, with all of its forms.
+import ../../share/entries { Entry }
+import ../../src/places
+import ../../src/tables
+import ./layout { Shell }
+import ./name_forms { NameForms }
+
+view NameScreen(id: Text) at "/names/{id}" in Shell {
+  live place = await Server.places.one(id)
+  live rulebook = await Server.tables.rulebook()
+  live entry = @place.entry
+
+  <title>{@entry.spelling}</title>
+  <header>
+    <hgroup>
+      <h1 lang="cy">{@entry.spelling}</h1>
+      <p>{whereabouts(@entry)}</p>
+    </hgroup>
+  </header>
+  if not @entry.note.is_empty() { <p class="note">{@entry.note}</p> }
+  if @rulebook.tables.is_empty() {
+    <p class="empty">"Its forms will be here once there are tables."</p>
+  }
+  <NameForms entry={@entry} rulebook={@rulebook}/>
+}
+
+pub fn whereabouts(entry: Entry) -> Text {
+  english = if entry.english.is_empty() { "" } else { "{entry.english} in English" }
+  [Text(entry.area), english].filter(part => not part.is_empty()).join(" · ")
+}
