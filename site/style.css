@@ -36,6 +36,12 @@ mark { background: none; color: var(--pen); padding: 0 }
 .pair.with-button { grid-template-columns: 1fr 1fr auto }
 .pair.with-button > button { align-self: end }
 .pair input, .sheet-row input { width: 100%; min-width: 0 }
+.exception-row { display: flex; gap: .5rem; align-items: center }
+.exception-row > span { flex: 0 0 7rem }
+.exception-row > div { flex: 1; min-width: 0 }
+.exception-row > .lead { flex: 0 0 4.5rem }
+.exception-row input { width: 100%; min-width: 0 }
+.preview .phrases { grid-template-columns: repeat(auto-fill, minmax(10.5rem, 1fr)); font-size: .9rem }
 .sheet-row { display: grid; grid-template-columns: 5.5rem auto 5.5rem 1fr auto; gap: .6rem; align-items: center }
 
 /* Signing in */

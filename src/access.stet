@@ -8,13 +8,14 @@ import ./roles
 import ./roles { Role }
 import ./state { Place, SavedTable, State }
 
-pub type Action = add_name | change_tables | manage_people
+pub type Action = add_name | change_name | change_tables | manage_people
 
 // Says why a role may not do something, or none if it may. The first row that matches wins.
 table refusal(role: Role, action: Action) -> Str? {
   :editor    | _              => none
   :volunteer | :add_name      => none
   _          | :add_name      => "Only volunteers can add names. Ask the editor to make you one."
+  _          | :change_name   => "Only the editor can change a listed name."
   _          | :change_tables => "Only the editor can change the tables."
   _          | :manage_people => "Only the editor can manage people."
 }
@@ -35,6 +36,11 @@ pub fn permit(rank: Int, action: Action) {
 pub fn places(db: State, _user: User) -> List<(Text, Place)> { db.places.all().to_list() }
 
 pub fn place(db: State, _user: User, id: Str) -> Place {
+  db.places.get(id) else fail calls.not_found("That name is no longer on the list.")
+}
+
+pub fn place_to_change(db: State, rank: Int, id: Str) -> Place {
+  permit(rank, :change_name)
   db.places.get(id) else fail calls.not_found("That name is no longer on the list.")
 }
 

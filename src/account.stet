@@ -18,6 +18,9 @@ export query me(user: User, db: State) -> Me {
   Me { name: name_of(db, user.id), role: roles.with_rank(user.role), may: access.allowed(user) }
 }
 
+// A screen with a form awaits this, so that nobody fills in a form that they can't send.
+export query check(user: User, action: access.Action) { access.permit(user.role, action) }
+
 // The page calls this twice: the first call mails a code, and the second brings it. Without that, a
 // stranger could take someone's address, and be given their role by an editor who goes by it. The
 // function that's passed last runs in the transaction that adds the user.

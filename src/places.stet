@@ -1,5 +1,5 @@
 // The list of names.
-import calls
+import calls { Edit, Seen }
 import fields
 import extra/data_table { Query, ServerPage }
 import server/backend { Tx, User }
@@ -71,6 +71,19 @@ export mutation add(edit db: State, edit tx: Tx, entry: Entry) -> Text {
   id = tx.new_id()
   db.places.insert(id, Place { entry: checked(db, id, entry) })
   id
+}
+
+export mutation update(edit db: State, edit tx: Tx, id: Text, change: Edit<Entry>) -> Entry {
+  saved = access.place_to_change(db, tx.role, id)
+  entry = checked(db, id, change.over(saved.entry))
+  db.places.put(id, Place { entry })
+  entry
+}
+
+export mutation remove(edit db: State, edit tx: Tx, seen: Seen<Listed>) {
+  id = seen.value.id
+  seen.check_unchanged(Listed { id, entry: access.place_to_change(db, tx.role, id).entry })
+  db.places.remove(id)
 }
 
 // Gives the entry as it should be saved under this id, or refuses it.

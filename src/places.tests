@@ -1,5 +1,6 @@
 import server/scenarios { anonymous, kill, start }
-import ./account { joined }
+import ../share/entries { WordException }
+import ./account { joined, signed_in }
 import ./main { play }
 import ./people { volunteer }
 
@@ -32,5 +33,35 @@ test "a writer can't add a name, and a visitor can't read the list" {
     expect joined("wyn").send(Server.places.add(Entry { spelling: "Bangor" })) fails e
       and e.message.starts_with("Only volunteers can add names.")
     expect anonymous().send(Server.places.list(Query {})) fails e and e.kind is :signed_out
+  })
+}
+
+test "a volunteer can't edit or remove a name, even one that they added" {
+  play(() => {
+    (mair, entry) = (volunteer("mair"), Entry { spelling: "Bangor" })
+    id = mair.send(Server.places.add(entry))
+    expect mair.send(Server.places.update(id, Edit.of(entry, Entry { spelling: "Bangar" }))) fails e
+      and e.kind is :forbidden
+    expect mair.send(Server.places.remove(Seen.of(Listed { id, entry }))) fails e
+      and e.kind is :forbidden
+  })
+}
+
+test "a name isn't removed if it has changed since the editor saw it" {
+  play(() => {
+    (editor, entry) = (signed_in("editor"), Entry { spelling: "Bangar" })
+    id = editor.send(Server.places.add(entry))
+    _ = editor.send(Server.places.update(id, Edit.of(entry, Entry { spelling: "Bangor" })))
+    expect editor.send(Server.places.remove(Seen.of(Listed { id, entry }))) fails e
+      and e.code == "changed_elsewhere"
+  })
+}
+
+test "a name has only one exception for a word, however that's typed" {
+  play(() => {
+    exceptions = ["i", " I"].map(word => WordException { word, lead: "i", form: "Gonwy" })
+    entry = Entry { spelling: "Conwy", word_exceptions: exceptions }
+    expect volunteer("mair").send(Server.places.add(entry)) fails e
+      and e.message == "A name can have only one exception for each table or word."
   })
 }

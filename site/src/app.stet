@@ -3,6 +3,7 @@ import calls { CallError }
 import site
 import ./layout { Layout }
 import ./account_screen
+import ./entry_screens
 import ./name_screen
 import ./names_screen
 import ./people_screen

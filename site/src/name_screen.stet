@@ -1,11 +1,13 @@
 // One name, with all of its forms.
 import ../../share/entries { Entry }
+import ../../src/account
 import ../../src/places
 import ../../src/tables
 import ./layout { Shell }
 import ./name_forms { NameForms }
 
 view NameScreen(id: Text) at "/names/{id}" in Shell {
+  live me = await Server.account.me()
   live place = await Server.places.one(id)
   live rulebook = await Server.tables.rulebook()
   live entry = @place.entry
@@ -16,6 +18,7 @@ view NameScreen(id: Text) at "/names/{id}" in Shell {
       <h1 lang="cy">{@entry.spelling}</h1>
       <p>{whereabouts(@entry)}</p>
     </hgroup>
+    if @me.may.has(:change_name) { <a class="button" href="/names/{id}/edit">"Edit"</a> }
   </header>
   if not @entry.note.is_empty() { <p class="note">{@entry.note}</p> }
   if @rulebook.tables.is_empty() {

@@ -12,6 +12,7 @@ view NamesScreen(
   edit page: Int = 1,
   edit page_size: Int = 25,
 ) at "/names" in Shell {
+  live me = await Server.account.me()
   live rulebook = await Server.tables.rulebook()
   live found = await Server.places.list(Query {
     search: @search,
@@ -48,6 +49,7 @@ view NamesScreen(
     <hgroup>
       <h1>"Names"</h1><p>"The paper's agreed spellings, in Welsh alphabetical order."</p>
     </hgroup>
+    if @me.may.has(:add_name) { <a class="button primary" href="/names/new">"Add a name"</a> }
   </header>
   <data_table.DataTable table={@table} label="Names" empty="No names have been added yet.">
     view cell(row, field) { <Cell row={row} field={field}/> }

@@ -5,10 +5,12 @@ import icons { Icon }
 import router
 import widgets/dialog
 import ../../share/letters { Change, LetterTable }
+import ../../src/account
 import ../../src/tables { Sheet }
 import ./layout { Field, Shell, Welsh }
 
 view NewTable() at "/tables/new" in Shell {
+  live _allowed = await Server.account.check(:change_tables)
   var draft = Draft<Sheet>.blank()
 
   <title>"Add a table"</title>

@@ -1,0 +1,128 @@
+// The fields of an entry, which adding, editing and proposing all use.
+import editing { Draft }
+import icons { Icon }
+import ../../share/entries { Entry, Spelling, TableException, WordException }
+import ../../share/forms { advise, form_under, Rulebook }
+import ../../share/triggers { Word }
+import ./layout { Field }
+import ./name_forms { NameForms }
+
+pub view EntryFields(edit entry: Draft<Entry>, rulebook: Rulebook) {
+  <Field
+    label="Agreed spelling"
+    lang="cy"
+    value={edit @entry.spelling}
+    required
+    autocomplete="off"
+  />
+  <div class="pair">
+    <Field label="Where it is" value={edit @entry.area} placeholder="A parish or a district"/>
+    <Field label="English name, if any" value={edit @entry.english}/>
+  </div>
+  <div>
+    <label>"Note for writers" <textarea rows="2" value={edit @entry.note}></textarea></label>
+  </div>
+  <fieldset class="stack">
+    <legend>"Exceptions"</legend>
+    <label>
+      <input type="checkbox" checked={edit @entry.never_changes}/>
+      "This name never changes"
+    </label>
+    for i, exception in @entry.table_exceptions {
+      name = rulebook.table_with(exception.table_id.text())?.name else "Removed"
+      <ExceptionRow label="{name} form" on.remove={_ = @entry.table_exceptions.remove(i)}>
+        <div>
+          <input aria-label="{name} form" lang="cy" value={edit @entry.table_exceptions[i].form}/>
+        </div>
+      </ExceptionRow>
+    }
+    for i, exception in @entry.word_exceptions {
+      word = exception.word.text()
+      <ExceptionRow label="After “{word}”" on.remove={_ = @entry.word_exceptions.remove(i)}>
+        <div class="lead">
+          <input
+            aria-label="How {word} is written"
+            lang="cy"
+            value={edit @entry.word_exceptions[i].lead}
+          />
+        </div>
+        <div>
+          <input
+            aria-label="Form after {word}"
+            lang="cy"
+            value={edit @entry.word_exceptions[i].form}
+          />
+        </div>
+      </ExceptionRow>
+    }
+    <AddException entry={edit @entry} rulebook={rulebook}/>
+  </fieldset>
+}
+
+view ExceptionRow(label: Str, children: view(), on.remove) {
+  <div class="exception-row">
+    <span>{label}</span>
+    children()
+    <button type="button" class="ghost icon" aria-label="Remove: {label}" on.click={on.remove()}>
+      <Icon name={icons.x}/>
+    </button>
+  </div>
+}
+
+// Choosing a table or a word adds a row for it, which starts from what's written there now.
+view AddException(edit entry: Draft<Entry>, rulebook: Rulebook) {
+  live tables = rulebook.tables.filter(letters => {
+    @entry.table_exceptions.all(it => it.table_id.text() != letters.id)
+  })
+
+  live triggers = rulebook.triggers.filter(trigger => {
+    @entry.word_exceptions.all(it => it.word.text() != trigger.word)
+  })
+
+  var choice = ""
+
+  fn add() {
+    spelling = @entry.spelling.value() else return
+    current = @entry.value() else Entry { spelling }
+    if rulebook.table_with(@choice) is some(letters) {
+      form = Spelling.of(form_under(current, letters).text) else current.spelling
+      @entry.table_exceptions.push(Draft.of(TableException { table_id: letters.id, form }))
+    } else if rulebook.trigger(@choice) is some(trigger) {
+      phrase = advise(current, rulebook, trigger.word).phrase
+      lead = Word.of(phrase.lead) else trigger.word
+      form = Spelling.of(phrase.name) else current.spelling
+      @entry.word_exceptions.push(Draft.of(WordException { word: trigger.word, lead, form }))
+    }
+
+    @choice = ""
+  }
+
+  <select
+    aria-label="Add an exception"
+    disabled={@entry.spelling.value() is none}
+    value={edit @choice}
+    on.change={add()}
+  >
+    <option value="">"Add an exception…"</option>
+    <optgroup label="For a whole table">
+      for letters in @tables { <option value={letters.id}>"{letters.name} form"</option> }
+    </optgroup>
+    <optgroup label="For one word">
+      for trigger in @triggers key trigger.word {
+        <option value={trigger.word}>"After {trigger.word}"</option>
+      }
+    </optgroup>
+  </select>
+}
+
+// The forms that the entry would have, as it's typed.
+pub view EntryPreview(typed: Entry?, rulebook: Rulebook) {
+  <aside class="stack preview">
+    <h2>"What writers would see"</h2>
+    if typed?.tidied() is some(entry) {
+      <NameForms entry={entry} rulebook={rulebook}/>
+    } else {
+      <p class="muted">"Its forms appear here once the entry is filled in."</p>
+    }
+  </aside>
+}
