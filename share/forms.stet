@@ -16,6 +16,12 @@ pub fn Rulebook.table_after(self, word: Str) -> LetterTable? {
   @table_with(try @trigger(word)?.table_id)
 }
 
+// The word that this is a spelling of, so "yn" for "ym". Any other word is given back.
+pub fn Rulebook.base_word(self, written: Str) -> Text {
+  if @trigger(written) is not none { return written }
+  @triggers.first_where(it => it.leads().has(written))?.word else written
+}
+
 // The tables' words, and any others that this name has an exception for.
 pub fn Rulebook.words_for(self, entry: Entry) -> List<Text> {
   own = entry.word_exceptions.map(it => Text(it.word)).filter(word => @trigger(word) is none)

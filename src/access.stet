@@ -35,8 +35,10 @@ pub fn permit(rank: Int, action: Action) {
 
 pub fn places(db: State, _user: User) -> List<(Text, Place)> { db.places.all().to_list() }
 
-pub fn place(db: State, _user: User, id: Str) -> Place {
-  db.places.get(id) else fail calls.not_found("That name is no longer on the list.")
+pub fn find_place(db: State, _user: User, id: Str) -> Place? { db.places.get(id) }
+
+pub fn place(db: State, user: User, id: Str) -> Place {
+  find_place(db, user, id) else fail calls.not_found("That name is no longer on the list.")
 }
 
 pub fn place_to_change(db: State, rank: Int, id: Str) -> Place {

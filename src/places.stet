@@ -26,6 +26,10 @@ pub data NameRow {
 
 pub NameRow is fields.Fields
 
+pub fn everything(db: State, user: User) -> List<Listed> {
+  access.places(db, user).map(((id, place)) => Listed { id, entry: place.entry })
+}
+
 export query one(user: User, db: State, id: Text) -> Listed {
   Listed { id, entry: access.place(db, user, id).entry }
 }

@@ -3,6 +3,7 @@ import avatar { Avatar }
 import icons { Icon }
 import router
 import widgets/dialog
+import widgets/toasts
 import ../../src/account
 import ./sign_in { SignInAgain }
 
@@ -31,6 +32,7 @@ pub view Shell(children: view()) in Layout {
     <header>
       <a class="brand" href="/" lang="cy">"Treiglo"</a>
       <nav>
+        <NavLink section="" icon={icons.pen_line}>"Write"</NavLink>
         <NavLink section="names" icon={icons.map_pin}>"Names"</NavLink>
         <NavLink section="tables" icon={icons.table_2}>"Tables"</NavLink>
       </nav>
@@ -47,6 +49,7 @@ pub view Shell(children: view()) in Layout {
     <main class="flow">children()</main>
   </div>
   <dialog.ConfirmDialog/>
+  <toasts.ToastList/>
 }
 
 view NavLink(section: Str, icon: icons.Drawing, children: view()) {

@@ -1,4 +1,141 @@
-// The first screen.
+// The first screen, where a writer picks a name and the word before it, and gets the phrase.
+import calls
+import icons { Icon }
+import widgets/combobox
+import widgets/toasts
+import ../../share/forms { advise, Rulebook }
+import ../../share/triggers { Trigger, word_key }
+import ../../src/lookup
+import ../../src/places { Listed }
+import ../../src/tables
+import ./explaining { reason_after }
 import ./layout { Shell }
+import ./name_forms { WelshPhrase }
+import ./name_screen { whereabouts }
 
-view WriteScreen() at "/" in Shell { <a href="/names">"Names"</a> }
+// The name's id and the word are in the address, so an answer can be sent to a colleague.
+view WriteScreen(edit name: Text = "", edit word: Text = "") at "/" in Shell {
+  live rulebook = await Server.tables.rulebook()
+  live picked = await Server.lookup.picked(@name)
+  live base_word = @rulebook.base_word(word_key(@word))
+
+  <title>"Which form do I write?"</title>
+  <hgroup>
+    <h1>"Which form do I write?"</h1>
+    <p>"Pick a place and the word that comes before it."</p>
+  </hgroup>
+  if @rulebook.triggers.is_empty() {
+    <p class="alert warning">
+      <span>"No words have been entered in " <a href="/tables">"the tables"</a> " yet."</span>
+    </p>
+  }
+  <div class="asking">
+    <NamePicker picked={@picked} on.pick={@name = value}/>
+    <label>
+      "Word before it"
+      <input lang="cy" value={edit @word} placeholder="yn" autocomplete="off" autocapitalize="off"/>
+    </label>
+  </div>
+  <div class="answer" role="status">
+    if @picked is some(listed) and not @base_word.is_empty() {
+      <Answer listed={listed} word={@base_word} rulebook={@rulebook}/>
+    } else if @picked is some(listed) {
+      <p class="headline welsh" lang="cy">{listed.entry.spelling}</p>
+      <p class="muted">"Now choose the word before it."</p>
+    } else {
+      <p class="headline welsh muted" lang="cy">"{@base_word} …"</p>
+      <p class="muted">
+        if @name.is_empty() {
+          "Pick a place to see its form."
+        } else {
+          "That name is no longer on the list."
+        }
+      </p>
+    }
+  </div>
+  <WordButtons rulebook={@rulebook} chosen={@base_word} on.pick={@word = value}/>
+}
+
+view NamePicker(picked: Listed?, on.pick: Text) {
+  var typed: Text? = none  // It's none while the field shows the name that was picked.
+  live latest = Server.lookup.suggest(@typed else "")
+  live options = calls.keep_previous(@latest)
+
+  <label>
+    "Place"
+    <combobox.Combobox
+      text={@typed else picked?.entry.spelling else ""}
+      options={@options.value else []}
+      mode={:auto_highlight}
+      no_options="No listed name matches"
+      placeholder="Start typing a name"
+      lang="cy"
+      on.input={
+        @typed = value
+        on.pick("")
+      }
+      on.pick={
+        @typed = none
+        on.pick(value.id)
+      }
+    >
+      view row(listed) {
+        <span lang="cy">{listed.entry.spelling}</span>
+        <small class="muted">" {whereabouts(listed.entry)}"</small>
+      }
+    </combobox.Combobox>
+  </label>
+}
+
+view Answer(listed: Listed, word: Str, rulebook: Rulebook) {
+  live entry = listed.entry
+  live advice = advise(@entry, rulebook, word)
+  live reason = @advice.form.reason
+
+  <p class="headline"><WelshPhrase phrase={@advice.phrase} of={@entry.spelling}/></p>
+  <p class="reason" class.warning={@reason.is_exception() or @reason is :unknown_word}>
+    {reason_after(@reason, word, @entry, rulebook)}
+  </p>
+  if not @entry.note.is_empty() { <p class="note">{@entry.note}</p> }
+  <div class="row">
+    <button class="primary" on.click={await copy_phrase(@advice.phrase.text())}>
+      <Icon name={icons.copy_icon}/> "Copy"
+    </button>
+    <a class="button ghost" href="/names/{listed.id}">"All its forms"</a>
+  </div>
+}
+
+fn copy_phrase(phrase: Text) {
+  if await Clipboard.write(phrase) {
+    toasts.show("Copied “{phrase}”", kind: :success)
+  } else {
+    toasts.show("Your browser wouldn't copy it. Select it and copy it by hand.", kind: :error)
+  }
+}
+
+view WordButtons(rulebook: Rulebook, chosen: Str, on.pick: Text) {
+  live groups = rulebook.tables.map(it => (Text(it.name), some(it.id))) + [("No change", none)]
+
+  <div class="word-groups">
+    for i, group in @groups key i {
+      triggers = rulebook.triggers.filter(it => it.table_id == group.1)
+      if triggers.is_empty() { continue }
+      <div role="group" aria-label={group.0}>
+        <small class="muted">{group.0}</small>
+        <div class="row">
+          for trigger in triggers key trigger.word {
+            <button
+              class="word"
+              aria-label={trigger.word}
+              aria-pressed={trigger.word == chosen}
+              on.click={on.pick(trigger.word)}
+            >
+              <b lang="cy">{trigger.word}</b>
+              <small>{trigger.meaning}</small>
+            </button>
+          }
+        </div>
+      </div>
+    }
+  </div>
+}

@@ -1,0 +1,95 @@
+import calls { Edit, Seen }
+import test_tabs { BrowserTab, css }
+import server/scenarios { wait }
+import ./account { joined }
+import ./main { play }
+import ./paper { place_id, stocked_paper }
+import ./places
+import ./tables
+
+with scenarios, test_tabs
+
+fn pick(tab: BrowserTab, typed: Str) {
+  tab.type("Place", typed)
+  tab.press_in("Place", "enter")
+}
+
+fn answer(tab: BrowserTab) -> Text { tab.texts(css(".headline, .reason")).join(" | ") }
+
+test "a writer picks a name and a word, and copies the phrase" {
+  play(() => {
+    _ = stocked_paper()
+    tab = joined("wyn").open_tab("/")
+    tab.type("Place", "caer")
+    expect tab.texts(css("[role=option] span")) == ["Caergybi", "Caernarfon"]
+    pick(tab, "holyhead")
+    tab.click("yn")
+    expect answer(tab) == "yng Nghaergybi | “yn” triggers the Nasal table, where C becomes Ngh."
+    expect tab.texts(css(".headline mark")) == ["Ngh"]
+    tab.click("Copy")
+    expect tab.copied() == "yng Nghaergybi"
+
+    tab.reload()
+    expect tab.value("Place") == "Caergybi" and answer(tab).starts_with("yng Nghaergybi")
+  })
+}
+
+test "each kind of answer gives its reason" {
+  play(() => {
+    tab = stocked_paper().open_tab("/")
+    for (name, word, expected) in [
+      ("chwilog", "i", "i Chwilog | “i” triggers the Soft table, where Ch stays."),
+      ("glanaber", "O", "o Lanaber | “o” triggers the Soft table, where G is dropped."),
+      ("bala", "i", "i'r Bala | “i” triggers the Soft table, which doesn't change this beginning."),
+      ("bangor", "yng", "ym Mangor | “yn” triggers the Nasal table, where B becomes M."),
+      ("bangor", "ger", "ger Bangor | “ger” changes nothing."),
+      ("bethesda", "o", "o Besda | Bethesda has its own exception after “o”."),
+      (
+        "marchlyn",
+        "i",
+        "i Marchlyn | “i” triggers the Soft table, but Marchlyn has its own exception to that.",
+      ),
+      (
+        "talysarn",
+        "a",
+        "a Talysarn Halt | “a” triggers the Aspirate table, but Talysarn Halt is listed as never changing.",
+      ),
+      (
+        "bangor",
+        "mewn",
+        "mewn Bangor | “mewn” isn't in the paper's tables, so the name is shown as it's listed.",
+      ),
+    ] {
+      pick(tab, name)
+      tab.type("Word before it", word)
+      expect answer(tab) == expected
+    }
+  })
+}
+
+test "an open answer follows the editor's change to a table, and the name's removal" {
+  play(() => {
+    editor = stocked_paper()
+    (id, soft) = (place_id(editor, "Bangor"), tables.table_named(editor, "Soft"))
+    tab = joined("wyn").open_tab("/?name={id}&word=i")
+    expect answer(tab).starts_with("i Fangor")
+
+    change = Edit.of(editor.send(Server.tables.sheet(soft.id)), tables.one_row("Soft", "b", "v"))
+    _ = editor.send(Server.tables.update(soft.id, change))
+    wait(15s)
+    expect answer(tab).starts_with("i Vangor")
+
+    editor.send(Server.places.remove(Seen.of(editor.send(Server.places.one(id)))))
+    wait(15s)
+    expect tab.is_visible("That name is no longer on the list.")
+  })
+}
+
+test "a new paper's first screen says what's missing" {
+  play(() => {
+    tab = joined("wyn").open_tab("/")
+    expect tab.is_visible("No words have been entered in the tables yet.")
+    tab.type("Place", "bangor")
+    expect tab.is_visible("No listed name matches")
+  })
+}
