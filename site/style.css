@@ -11,7 +11,7 @@
 }
 
 h1 { font-size: 2.1rem }
-h2 { font-size: 1.35rem }
+h2 { font: 700 1.45rem/1.25 var(--font-heading) }
 mark { background: none; color: var(--pen); padding: 0 }
 .brand { font: 700 1.6rem var(--font-heading); color: var(--primary-text) }
 .account { color: inherit; text-decoration: none; flex-wrap: nowrap }
@@ -38,7 +38,7 @@ mark { background: none; color: var(--pen); padding: 0 }
 .pair input, .sheet-row input { width: 100%; min-width: 0 }
 .exception-row { display: flex; gap: .5rem; align-items: center }
 .exception-row > span { flex: 0 0 7rem }
-.exception-row > div { flex: 1; min-width: 0 }
+.exception-row > :is(div, select) { flex: 1; min-width: 0 }
 .exception-row > .lead { flex: 0 0 4.5rem }
 .exception-row input { width: 100%; min-width: 0 }
 .preview .phrases { grid-template-columns: repeat(auto-fill, minmax(10.5rem, 1fr)); font-size: .9rem }

@@ -3,6 +3,7 @@
 import calls
 import server/backend { User }
 import ../share/forms { Rulebook }
+import ../share/spelling
 import ../share/triggers { Trigger }
 import ./roles
 import ./roles { Role }
@@ -51,7 +52,9 @@ pub fn place_to_change(db: State, rank: Int, id: Str) -> Place {
 pub fn rulebook(db: State, _user: User) -> Rulebook {
   Rulebook {
     tables: db.tables.all().map(row => row.value().with_id(row.key())),
-    triggers: db.triggers.all().map(row => row.value().trigger),
+    triggers: db.triggers.all()
+      .map(row => row.value().trigger)
+      .sorted_by(it => spelling.sort_key(it.word)),
   }
 }
 

@@ -22,9 +22,11 @@ test "a volunteer sees a new name's forms as they type it and its exceptions" {
     tab.click("This name never changes")
     expect tab.texts(forms) == ["Portmeirion", "Portmeirion", "Portmeirion"]
 
-    tab.type("Add an exception", "Soft form")
+    tab.type("Exception to add", "Soft form")
+    tab.click("Add exception")
     tab.type("Soft form", "Borthmeirion")
-    tab.type("Add an exception", "After yn")
+    tab.type("Exception to add", "After yn")
+    tab.click("Add exception")
     expect tab.value("Form after yn") == "Portmeirion"
     tab.type("How yn is written", "ym")
     tab.click("Add to the list")

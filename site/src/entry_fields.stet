@@ -69,7 +69,7 @@ view ExceptionRow(label: Str, children: view(), on.remove) {
   </div>
 }
 
-// Choosing a table or a word adds a row for it, which starts from what's written there now.
+// Adds a row for a table or a word, which starts from what's written there now.
 view AddException(edit entry: Draft<Entry>, rulebook: Rulebook) {
   live tables = rulebook.tables.filter(letters => {
     @entry.table_exceptions.all(it => it.table_id.text() != letters.id)
@@ -97,22 +97,26 @@ view AddException(edit entry: Draft<Entry>, rulebook: Rulebook) {
     @choice = ""
   }
 
-  <select
-    aria-label="Add an exception"
-    disabled={@entry.spelling.value() is none}
-    value={edit @choice}
-    on.change={add()}
-  >
-    <option value="">"Add an exception…"</option>
-    <optgroup label="For a whole table">
-      for letters in @tables { <option value={letters.id}>"{letters.name} form"</option> }
-    </optgroup>
-    <optgroup label="For one word">
-      for trigger in @triggers key trigger.word {
-        <option value={trigger.word}>"After {trigger.word}"</option>
-      }
-    </optgroup>
-  </select>
+  <div class="exception-row">
+    <select aria-label="Exception to add" value={edit @choice}>
+      <option value="">"Choose a table or a word…"</option>
+      <optgroup label="For a whole table">
+        for letters in @tables { <option value={letters.id}>"{letters.name} form"</option> }
+      </optgroup>
+      <optgroup label="For one word">
+        for trigger in @triggers key trigger.word {
+          <option value={trigger.word}>"After {trigger.word}"</option>
+        }
+      </optgroup>
+    </select>
+    <button
+      type="button"
+      disabled={@choice.is_empty() or @entry.spelling.value() is none}
+      on.click={add()}
+    >
+      "Add exception"
+    </button>
+  </div>
 }
 
 // The forms that the entry would have, as it's typed.

@@ -122,7 +122,8 @@ view Effect(id: Text, changes: List<Change>) {
         <li>
           <div lang="cy">{shift.spelling}</div>
           <span>
-            <del lang="cy">{shift.was}</del> " " <Welsh form={shift.now} of={shift.spelling}/>
+            <del class="muted" lang="cy">{shift.was}</del> " "
+            <Welsh form={shift.now} of={shift.spelling}/>
           </span>
         </li>
       }

@@ -83,11 +83,20 @@ view TableSection(letters: LetterTable, triggers: List<Trigger>, may_edit: Bool,
         </a>
       }
     </header>
-    <ul class="changes">
-      for change in letters.changes key change.from { <ChangeTile change={change}/> }
-    </ul>
-    if triggers.is_empty() { <p class="muted">"No word triggers this table yet."</p> }
-    <Words triggers={triggers} may_edit={may_edit} on.pick={on.pick(value)}/>
+    <div class="table">
+      <div>
+        <h3>"Letter changes"</h3>
+        if letters.changes.is_empty() { <p class="muted">"It has no rows yet."</p> }
+        <ul class="changes">
+          for change in letters.changes key change.from { <ChangeTile change={change}/> }
+        </ul>
+      </div>
+      <div>
+        <h3>"After these words"</h3>
+        if triggers.is_empty() { <p class="muted">"No word triggers this table yet."</p> }
+        <Words triggers={triggers} may_edit={may_edit} on.pick={on.pick(value)}/>
+      </div>
+    </div>
   </section>
 }
 

@@ -13,6 +13,7 @@
   background: var(--paper);
   text-align: center;
 }
+.answer p { margin: 0 }
 .answer .note { border: 0; padding: 0; font-style: italic }
 .headline { font-size: clamp(1.8rem, 6vw, 3.4rem); line-height: 1.15; overflow-wrap: anywhere }
 
