@@ -1,0 +1,106 @@
+// Goes from a form back to the names that could have produced it. Nothing here undoes a change.
+// Each name's forms are worked out forwards and compared, so the two directions can't disagree.
+import unicode
+import ../share/entries { Entry }
+import ../share/forms { advise, form_under, Rulebook }
+import ../share/letters { capitalized }
+import ../share/spelling { search_key, split_article, tidy }
+import ../share/triggers { Phrase, word_key }
+import ./places { Listed }
+
+pub type Origin = as_listed | under_table(Text) | after_word(Text)
+pub data Produced { text: Text, origin: Origin }
+
+// Every form that a name can take.
+pub fn forms_of(entry: Entry, rulebook: Rulebook) -> List<Produced> {
+  claim result.any(it => it.text == entry.spelling)
+  claim every letters in rulebook.tables {
+    result.any(it => it.text == form_under(entry, letters).text)
+  }
+
+  claim every exception in entry.word_exceptions { result.any(it => it.text == exception.form) }
+
+  by_table = rulebook.tables.map(letters => {
+    Produced { text: form_under(entry, letters).text, origin: :under_table(letters.id) }
+  })
+
+  by_word =
+    entry.word_exceptions.map(it => Produced { text: it.form, origin: :after_word(it.word) })
+  [Produced { text: entry.spelling, origin: :as_listed }] + by_table + by_word
+}
+
+// The search keys that a form is found by. Y Bala is also found without its article.
+pub fn keys_of(form: Str) -> List<Text> {
+  claim result.has(search_key(form))
+
+  var keys: List<Text> = [search_key(form)]
+  if split_article(form) is some((_, rest)) { keys.push(search_key(rest)) }
+  keys
+}
+
+// One way to read what was typed: as a form with this search key, after the words in `lead`.
+pub data Reading { lead: Text, key: Text }
+
+// The first reading has no lead, and each later one has a word more.
+pub fn readings_of(typed: Str) -> List<Reading> {
+  claim result.has(Reading { lead: "", key: search_key(typed) })
+
+  tidied = tidy(typed)
+  words = tidied.words().list()
+  var readings: List<Reading> = [Reading { lead: "", key: search_key(typed) }]
+  for at in 1..words.size {
+    lead = word_key(words[..at].join(" "))
+    readings.push(Reading { lead, key: search_key(words[at..].join(" ")) })
+  }
+
+  readings
+}
+
+// The words that `lead` may be a spelling of, in front of this name.
+pub fn words_behind(lead: Str, entry: Entry, rulebook: Rulebook) -> List<Text> {
+  own = entry.word_exceptions.filter(it => it.lead == lead or it.word == lead)
+  usual = rulebook.triggers.filter(it => it.leads().has(lead))
+  own.map(it => Text(it.word)) + usual.map(it => Text(it.word))
+}
+
+// A lead has to be one of the paper's words, or Blaenau Ffestiniog would be read as Ffestiniog.
+pub fn Reading.fits(self, form_keys: [Text], entry: Entry, rulebook: Rulebook) -> Bool {
+  form_keys.has(@key) and (@lead.is_empty() or not words_behind(@lead, entry, rulebook).is_empty())
+}
+
+pub fn forms_matching(entry: Entry, rulebook: Rulebook, readings: [Reading]) -> List<Produced> {
+  forms_of(entry, rulebook).filter(form => {
+    keys = keys_of(form.text)
+    readings.any(reading => reading.fits(keys, entry, rulebook))
+  })
+}
+
+// The names that could have produced what was typed, which may begin with the word before it.
+pub fn sources(list: [Listed], rulebook: Rulebook, typed: Str) -> List<Listed> {
+  readings = readings_of(typed)
+  list.filter(listed => not forms_matching(listed.entry, rulebook, readings).is_empty())
+}
+
+// Whatever form a writer is told to use, after any word at all, typing it finds the name again.
+pub proof fn every_form_is_traced(
+  list: [Listed],
+  rulebook: Rulebook,
+  listed: Listed,
+  word: Str,
+  typed: Str,
+) {
+  require list.has(listed)
+  require search_key(typed) == search_key(advise(listed.entry, rulebook, word).form.text)
+  claim sources(list, rulebook, typed).has(listed)
+}
+
+// What the paper writes for this name where a text has `lead` in front of it.
+pub fn phrases_after(lead: Str, entry: Entry, rulebook: Rulebook) -> List<Phrase> {
+  words_behind(lead, entry, rulebook).map(word => advise(entry, rulebook, word).phrase)
+}
+
+// Allows for a sentence's first capital, and for text that's all in one case, such as a headline.
+pub fn is_written_as(written: Str, agreed: Str) -> Bool {
+  text = tidy(written)
+  [Text(agreed), capitalized(agreed), unicode.lower(agreed), unicode.upper(agreed)].has(text)
+}

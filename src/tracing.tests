@@ -1,0 +1,56 @@
+import ../share/entries { TableException, WordException }
+import ./paper { sample_entries }
+import ./standard
+
+pub fn sample_list() -> List<Listed> {
+  sample_entries("soft").map(entry => Listed { id: entry.spelling, entry })
+}
+
+fn traced(typed: Str) -> Text {
+  sources(sample_list(), standard.rulebook, typed).map(it => it.id).join(", ")
+}
+
+expect traced("Nghaernarfon") == "Caernarfon"
+expect traced("Lanaber") == "Glanaber, Llanaber"
+expect traced("Borth") == "Borth, Porth"
+expect traced(each("MHENYGROES", "ym Mhen y groes", "“Ben-y-grôes”,")) == "Pen-y-groes"
+expect traced(each("Bala", "y Bala", "I’r Bala", "yn y Bala")) == "Y Bala"
+expect traced(each("Besda", "o Besda", "Fethesda")) == "Bethesda"
+
+test "a form that no name could have produced finds nothing" {
+  expect traced(each("", " - ", "Ghwilog", "Farchlyn", "Dalysarn Halt", "Ffestiniog")) == ""
+  expect traced("Ysgol Bangor") == ""
+}
+
+type Start = p | t | c | b | d | g | m | ll | rh | ch | dd | ng | a | y
+type Oddity = regular | article | never_changes | soft_exception | word_exception
+
+fn made_up(start: Start, oddity: Oddity) -> Entry {
+  name = capitalized("{start.name}ŵr-y-nant Isaf")
+  match oddity {
+    :regular => Entry { spelling: name }
+    :article => Entry { spelling: "Y {name}" }
+    :never_changes => Entry { spelling: name, never_changes: true }
+    :soft_exception => Entry {
+      spelling: name,
+      table_exceptions: [TableException { table_id: "soft", form: "Yr Odd" }],
+    }
+    :word_exception => Entry {
+      spelling: name,
+      word_exceptions: [WordException { word: "o", lead: "oddi wrth y", form: "Odd" }],
+    }
+  }
+}
+
+// The proof covers a form by itself, and this covers the whole phrase.
+test "every phrase that a writer is given is traced to its name, and is found to be right" {
+  entry = made_up(each(Start.all), each(Oddity.all))
+  for word in standard.rulebook.words_for(entry) {
+    phrase = advise(entry, standard.rulebook, word).phrase
+    expect sources([Listed { id: "1", entry }], standard.rulebook, phrase.text()).size == 1
+    expect phrases_after(phrase.lead, entry, standard.rulebook).has(phrase)
+  }
+}
+
+expect is_written_as(each("ym Mangor", "Ym  Mangor", "YM MANGOR", "ym mangor"), "ym Mangor")
+expect not is_written_as(each("yn Mangor", "ym Mangôr", "ym ManGor"), "ym Mangor")
