@@ -29,6 +29,7 @@ mark { background: none; color: var(--pen); padding: 0 }
 .phrases li { margin: 0 }
 
 /* Forms to fill in */
+input.large { width: 100%; max-width: none; min-width: 0; height: 3rem; font: 1.3rem var(--font-heading) }
 .form-and-preview { display: grid; gap: 2rem; align-items: start }
 .form-and-preview > * { min-width: 0 }
 @media (min-width: 56rem) { .form-and-preview { grid-template-columns: 3fr 2fr } }

@@ -3,6 +3,7 @@ import server/backend
 import server/http
 import ./account
 import ./account_mail
+import ./finding
 import ./lookup
 import ./people
 import ./places
@@ -21,6 +22,7 @@ pub fn config() -> http.Config {
 // A file's add_routes serves its queries and mutations.
 pub fn add(edit router: backend.Router) {
   account.add_routes(edit router)
+  finding.add_routes(edit router)
   lookup.add_routes(edit router)
   people.add_routes(edit router)
   places.add_routes(edit router)

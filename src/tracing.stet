@@ -45,7 +45,7 @@ pub data Reading { lead: Text, key: Text }
 pub fn readings_of(typed: Str) -> List<Reading> {
   claim result.has(Reading { lead: "", key: search_key(typed) })
 
-  tidied = tidy(typed)
+  tidied = tidy(without_punctuation_around(typed))
   words = tidied.words().list()
   var readings: List<Reading> = [Reading { lead: "", key: search_key(typed) }]
   for at in 1..words.size {
@@ -54,6 +54,10 @@ pub fn readings_of(typed: Str) -> List<Reading> {
   }
 
   readings
+}
+
+pub fn without_punctuation_around(text: Str) -> Text {
+  unicode.trim_where(text, c => not unicode.is_word_char(c))
 }
 
 // The words that `lead` may be a spelling of, in front of this name.
@@ -101,6 +105,6 @@ pub fn phrases_after(lead: Str, entry: Entry, rulebook: Rulebook) -> List<Phrase
 
 // Allows for a sentence's first capital, and for text that's all in one case, such as a headline.
 pub fn is_written_as(written: Str, agreed: Str) -> Bool {
-  text = tidy(written)
-  [Text(agreed), capitalized(agreed), unicode.lower(agreed), unicode.upper(agreed)].has(text)
+  (text, wanted) = (tidy(without_punctuation_around(written)), without_punctuation_around(agreed))
+  [copy wanted, capitalized(wanted), unicode.lower(wanted), unicode.upper(wanted)].has(text)
 }

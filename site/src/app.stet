@@ -4,6 +4,7 @@ import site
 import ./layout { Layout }
 import ./account_screen
 import ./entry_screens
+import ./find_screen
 import ./name_screen
 import ./names_screen
 import ./people_screen

@@ -33,6 +33,7 @@ pub view Shell(children: view()) in Layout {
       <a class="brand" href="/" lang="cy">"Treiglo"</a>
       <nav>
         <NavLink section="" icon={icons.pen_line}>"Write"</NavLink>
+        <NavLink section="find" icon={icons.search}>"Find"</NavLink>
         <NavLink section="names" icon={icons.map_pin}>"Names"</NavLink>
         <NavLink section="tables" icon={icons.table_2}>"Tables"</NavLink>
       </nav>

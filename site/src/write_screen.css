@@ -1,5 +1,4 @@
 .asking { display: grid; grid-template-columns: 2fr 1fr; gap: 1rem }
-.asking :global(input) { width: 100%; min-width: 0; height: 3rem; font: 1.3rem var(--font-heading) }
 
 .answer {
   display: grid;

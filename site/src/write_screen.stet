@@ -33,7 +33,14 @@ view WriteScreen(edit name: Text = "", edit word: Text = "") at "/" in Shell {
     <NamePicker picked={@picked} on.pick={@name = value}/>
     <label>
       "Word before it"
-      <input lang="cy" value={edit @word} placeholder="yn" autocomplete="off" autocapitalize="off"/>
+      <input
+        class="large"
+        lang="cy"
+        value={edit @word}
+        placeholder="yn"
+        autocomplete="off"
+        autocapitalize="off"
+      />
     </label>
   </div>
   <div class="answer" role="status">
@@ -64,6 +71,7 @@ view NamePicker(picked: Listed?, on.pick: Text) {
   <label>
     "Place"
     <combobox.Combobox
+      class="large"
       text={@typed else picked?.entry.spelling else ""}
       options={@options.value else []}
       mode={:auto_highlight}

@@ -1,0 +1,53 @@
+import test_tabs { BrowserTab, css }
+import server/scenarios
+import ./account { joined }
+import ./main { play }
+import ./paper { stocked_paper }
+
+with scenarios, test_tabs
+
+fn find(tab: BrowserTab, typed: Str) -> List<Text> {
+  tab.type("The form that you found", typed)
+  tab.texts(css(".sources h2"))
+}
+
+test "a writer sees every name that could have produced a form, and how" {
+  play(() => {
+    _ = stocked_paper()
+    tab = joined("wyn").open_tab("/find")
+    expect find(tab, "lanaber") == ["Glanaber", "Llanaber"]
+    expect tab.is_visible("2 listed names have this form.")
+    expect find(tab, "Borth") == ["Borth", "Porth"]
+    expect tab.texts(css(".route p")) == ["Borth As listed", "Borth Soft form"]
+    expect tab.count(css(".verdict")) == 0
+
+    // It's "o Besda", so o is left out.
+    expect find(tab, "Fethesda") == ["Bethesda"]
+    expect tab.texts(css(".route small"))
+      == ["After am, ar, at, dros, drwy, gan, heb, hyd, i, neu, trwy, wrth"]
+  })
+}
+
+test "the word before a form puts the name that fits it first" {
+  play(() => {
+    tab = stocked_paper().open_tab("/find")
+    expect find(tab, "“I Borth.”") == ["Porth", "Borth"]
+    expect tab.texts(css(".verdict"))
+      == ["i Borth is right for this name.", "For this name, the paper writes i Forth."]
+    expect find(tab, "yn Mangor") == ["Bangor"]
+    expect tab.texts(css(".verdict")) == ["For this name, the paper writes ym Mangor."]
+  })
+}
+
+test "a form that an exception rules out, or a misspelling, is offered apart" {
+  play(() => {
+    tab = stocked_paper().open_tab("/find")
+    expect find(tab, "i Farchlyn").is_empty() and tab.is_visible("No listed name has this form.")
+    expect tab.texts(css(".near a")) == ["Marchlyn"]
+    expect tab.is_visible("A table would give this form, but the name has an exception.")
+    expect find(tab, "Gaernarvon").is_empty() and tab.texts(css(".near a")) == ["Caernarfon"]
+    expect find(tab, "Nghaer").is_empty()
+      and tab.texts(css(".near a")) == ["Caergybi", "Caernarfon"]
+    expect find(tab, "Llundain").is_empty() and tab.count(css(".near")) == 0
+  })
+}

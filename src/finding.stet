@@ -1,0 +1,82 @@
+// Finds the names behind a form that a writer has met in an article.
+import server/backend { User }
+import ../share/entries { Entry }
+import ../share/forms { advise, Rulebook }
+import ../share/spelling { sort_key }
+import ../share/triggers { Phrase }
+import ./access
+import ./near_misses { nearness }
+import ./places { Listed }
+import ./state { State }
+import ./tracing { Produced, Reading }
+
+pub type Typed = Text where it.char_count() <= 200, "That's too long to be one name."
+
+// One way that a name comes to have the form. `words` are those that it has this form after.
+pub data Route { form: Text, label: Text, words: List<Text> }
+
+// If a word was typed in front of the form, this is whether the paper writes the name so after it.
+pub type Verdict = no_word | right(Phrase) | wrong(Phrase)
+
+pub data Source { listed: Listed, routes: List<Route>, verdict: Verdict }
+pub data NearMiss { listed: Listed, is_overruled: Bool }
+pub data Found { sources: List<Source>, near_misses: List<NearMiss> }
+
+const max_near_misses = 8
+
+export query find(user: User, db: State, typed: Typed) -> Found {
+  (list, rulebook) = (places.everything(db, user), access.rulebook(db, user))
+  readings = tracing.readings_of(typed)
+  found = tracing.sources(list, rulebook, typed)
+
+  var sources = found.map(listed => Source {
+    listed,
+    routes: tracing.forms_matching(listed.entry, rulebook, readings)
+      .filter_map(form => route(form, listed.entry, rulebook)),
+    verdict: verdict(typed, readings, listed.entry, rulebook),
+  })
+
+  sources.sort_by(it => (it.verdict is :wrong(_), sort_key(it.listed.entry.spelling)))
+
+  found_ids = Set.of(found.map(listed => listed.id))
+  var near_misses = list.filter(listed => not found_ids.has(listed.id)).filter_map(listed => {
+    NearMiss {
+      listed,
+      is_overruled: (try nearness(listed.entry, rulebook, readings)) is :overruled,
+    }
+  })
+
+  // Similar names are only a help when nothing has matched.
+  near_misses.retain(it => it.is_overruled or sources.is_empty())
+  near_misses.sort_by(it => (not it.is_overruled, sort_key(it.listed.entry.spelling)))
+  near_misses.truncate(max_near_misses)
+  Found { sources, near_misses }
+}
+
+// A table that leaves the name as it's listed isn't worth a line of its own.
+fn route(form: Produced, entry: Entry, rulebook: Rulebook) -> Route? {
+  match form.origin {
+    :as_listed => Route { form: form.text, label: "As listed", words: [] }
+    :after_word(word) => Route { form: form.text, label: "Its own exception", words: [copy word] }
+    :under_table(id) => {
+      if form.text == entry.spelling { return none }
+      triggers = rulebook.triggers.filter(it => {
+        it.table_id == id and advise(entry, rulebook, it.word).form.text == form.text
+      })
+
+      label = "{(try rulebook.table_with(id)).name} form"
+      Route { form: form.text, label, words: triggers.map(it => Text(it.word)) }
+    }
+  }
+}
+
+fn verdict(typed: Str, readings: [Reading], entry: Entry, rulebook: Rulebook) -> Verdict {
+  keys = tracing.forms_of(entry, rulebook).flat_map(form => tracing.keys_of(form.text))
+  reading = readings.first_where(it => it.fits(keys, entry, rulebook)) else return :no_word
+  phrases = tracing.phrases_after(reading.lead, entry, rulebook)
+  if phrases.first_where(it => tracing.is_written_as(typed, it.text())) is some(phrase) {
+    return :right(phrase)
+  }
+
+  if phrases.first() is some(phrase) { :wrong(phrase) } else { :no_word }
+}
