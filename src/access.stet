@@ -2,12 +2,13 @@
 // test the user themselves.
 import calls
 import server/backend { User }
+import server/store
 import ../share/forms { Rulebook }
 import ../share/spelling
 import ../share/triggers { Trigger }
 import ./roles
 import ./roles { Role }
-import ./state { Place, SavedTable, State }
+import ./state { Event, Place, SavedTable, State }
 
 pub type Action = add_name | change_name | change_tables | manage_people
 
@@ -45,6 +46,20 @@ pub fn place(db: State, user: User, id: Str) -> Place {
 pub fn place_to_change(db: State, rank: Int, id: Str) -> Place {
   permit(rank, :change_name)
   db.places.get(id) else fail calls.not_found("That name is no longer on the list.")
+}
+
+pub fn history_of(db: State, _user: User, place_id: Str) -> List<((Text, Text), Event)> {
+  db.history.all().under(place_id).to_list()
+}
+
+pub fn recent_history(
+  db: State,
+  _user: User,
+  cursor: Str,
+  size: Int,
+) -> store.Page<((Text, Text), Event)> {
+  newest_first = db.history.all_by(it => it.order).reversed()
+  newest_first.page(cursor, size, (key, event) => some((copy key, copy event)))
 }
 
 // ## The tables

@@ -34,7 +34,8 @@ test "only the editor can tell what a member's email address is" with scenarios 
 // What a role may use comes after `except`, so a route that's added later has to refuse it.
 const not_for_writers = """
   /_calls/* except /_calls/account/* /_calls/reset/* /_calls/session /_calls/sign_out
-  /_calls/finding/* /_calls/lookup/* /_calls/places/list /_calls/places/one /_calls/tables/rulebook
+  /_calls/finding/* /_calls/history/*
+  /_calls/lookup/* /_calls/places/list /_calls/places/one /_calls/tables/rulebook
   """
 
 const not_for_volunteers = "{not_for_writers} /_calls/places/add"

@@ -7,7 +7,8 @@ import ../share/entries { Entry }
 import ../share/forms { form_under, Rulebook }
 import ../share/spelling { search_key, sort_key }
 import ./access
-import ./state { Place, State }
+import ./history
+import ./state { State }
 
 const max_word_exceptions = 100
 
@@ -73,21 +74,22 @@ fn NameRow.mentions(self, key: Str) -> Bool {
 export mutation add(edit db: State, edit tx: Tx, entry: Entry) -> Text {
   access.permit(tx.role, :add_name)
   id = tx.new_id()
-  db.places.insert(id, Place { entry: checked(db, id, entry) })
+  if db.places.has(id) { panic("a new id isn't in use") }
+  history.record(edit db, edit tx, id, some(checked(db, id, entry)))
   id
 }
 
 export mutation update(edit db: State, edit tx: Tx, id: Text, change: Edit<Entry>) -> Entry {
   saved = access.place_to_change(db, tx.role, id)
   entry = checked(db, id, change.over(saved.entry))
-  db.places.put(id, Place { entry })
+  history.record(edit db, edit tx, id, entry)
   entry
 }
 
 export mutation remove(edit db: State, edit tx: Tx, seen: Seen<Listed>) {
   id = seen.value.id
   seen.check_unchanged(Listed { id, entry: access.place_to_change(db, tx.role, id).entry })
-  db.places.remove(id)
+  history.record(edit db, edit tx, id, none)
 }
 
 // Gives the entry as it should be saved under this id, or refuses it.

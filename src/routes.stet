@@ -4,6 +4,7 @@ import server/http
 import ./account
 import ./account_mail
 import ./finding
+import ./history
 import ./lookup
 import ./people
 import ./places
@@ -23,6 +24,7 @@ pub fn config() -> http.Config {
 pub fn add(edit router: backend.Router) {
   account.add_routes(edit router)
   finding.add_routes(edit router)
+  history.add_routes(edit router)
   lookup.add_routes(edit router)
   people.add_routes(edit router)
   places.add_routes(edit router)

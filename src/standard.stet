@@ -13,56 +13,58 @@ export mutation load(edit db: State, edit tx: Tx) {
     fail calls.invalid("The paper already has tables or words, so these weren't added.")
   }
 
-  for letters in rulebook.tables {
+  Rulebook { tables, triggers } = take rulebook()
+  var saved_ids = Map<Text, Text>()
+  for letters in tables {
     id = tx.new_id()
+    saved_ids[letters.id] = id
     db.tables.insert(id, SavedTable { name: letters.name, changes: letters.changes })
-    for trigger in rulebook.triggers {
-      if trigger.table_id == letters.id { save_word(edit db, Trigger { ..trigger, table_id: id }) }
-    }
   }
 
-  for trigger in rulebook.triggers {
-    if trigger.table_id is none { save_word(edit db, trigger) }
+  for trigger in triggers {
+    table_id = saved_ids.get(trigger.table_id else "")
+    db.triggers.insert(trigger.word, SavedWord { trigger: Trigger { ..trigger, table_id } })
   }
 }
 
-fn save_word(edit db: State, trigger: Trigger) {
-  db.triggers.insert(trigger.word, SavedWord { trigger })
-}
-
-pub const rulebook = Rulebook {
-  tables: [
-    LetterTable { id: "soft", name: "Soft", changes: rows(soft_rows) },
-    LetterTable { id: "nasal", name: "Nasal", changes: rows(nasal_rows) },
-    LetterTable { id: "aspirate", name: "Aspirate", changes: rows(aspirate_rows) },
-  ],
-  triggers: [
-    Trigger { word: "am", meaning: "about", table_id: "soft" },
-    Trigger { word: "ar", meaning: "on", table_id: "soft" },
-    Trigger { word: "at", meaning: "towards", table_id: "soft" },
-    Trigger { word: "dros", meaning: "over", table_id: "soft" },
-    Trigger { word: "drwy", meaning: "through", table_id: "soft" },
-    Trigger { word: "gan", meaning: "by", table_id: "soft" },
-    Trigger { word: "heb", meaning: "without", table_id: "soft" },
-    Trigger { word: "hyd", meaning: "as far as", table_id: "soft" },
-    Trigger { word: "i", meaning: "to", table_id: "soft", with_article: "i'r" },
-    Trigger { word: "neu", meaning: "or", table_id: "soft", with_article: "neu'r" },
-    Trigger { word: "o", meaning: "from", table_id: "soft", with_article: "o'r" },
-    Trigger { word: "trwy", meaning: "through", table_id: "soft" },
-    Trigger { word: "wrth", meaning: "beside", table_id: "soft" },
-    Trigger {
-      word: "yn",
-      meaning: "in",
-      table_id: "nasal",
-      variants: [Variant { written: "ym", before: "m" }, Variant { written: "yng", before: "ng" }],
-    },
-    aspirating("a", "and", before_vowel: "ac"),
-    aspirating("â", "with", before_vowel: "ag"),
-    aspirating("gyda", "along with", before_vowel: "gydag"),
-    aspirating("tua", "towards", before_vowel: "tuag"),
-    Trigger { word: "ger", meaning: "near" },
-    Trigger { word: "rhwng", meaning: "between" },
-  ],
+pub fn rulebook() -> Rulebook {
+  Rulebook {
+    tables: [
+      LetterTable { id: "soft", name: "Soft", changes: rows(soft_rows) },
+      LetterTable { id: "nasal", name: "Nasal", changes: rows(nasal_rows) },
+      LetterTable { id: "aspirate", name: "Aspirate", changes: rows(aspirate_rows) },
+    ],
+    triggers: [
+      Trigger { word: "am", meaning: "about", table_id: "soft" },
+      Trigger { word: "ar", meaning: "on", table_id: "soft" },
+      Trigger { word: "at", meaning: "towards", table_id: "soft" },
+      Trigger { word: "dros", meaning: "over", table_id: "soft" },
+      Trigger { word: "drwy", meaning: "through", table_id: "soft" },
+      Trigger { word: "gan", meaning: "by", table_id: "soft" },
+      Trigger { word: "heb", meaning: "without", table_id: "soft" },
+      Trigger { word: "hyd", meaning: "as far as", table_id: "soft" },
+      Trigger { word: "i", meaning: "to", table_id: "soft", with_article: "i'r" },
+      Trigger { word: "neu", meaning: "or", table_id: "soft", with_article: "neu'r" },
+      Trigger { word: "o", meaning: "from", table_id: "soft", with_article: "o'r" },
+      Trigger { word: "trwy", meaning: "through", table_id: "soft" },
+      Trigger { word: "wrth", meaning: "beside", table_id: "soft" },
+      Trigger {
+        word: "yn",
+        meaning: "in",
+        table_id: "nasal",
+        variants: [
+          Variant { written: "ym", before: "m" },
+          Variant { written: "yng", before: "ng" },
+        ],
+      },
+      aspirating("a", "and", before_vowel: "ac"),
+      aspirating("â", "with", before_vowel: "ag"),
+      aspirating("gyda", "along with", before_vowel: "gydag"),
+      aspirating("tua", "towards", before_vowel: "tuag"),
+      Trigger { word: "ger", meaning: "near" },
+      Trigger { word: "rhwng", meaning: "between" },
+    ],
+  }
 }
 
 const soft_rows = "p>b t>d c>g b>f d>dd g> m>f ll>l rh>r ch>ch dd>dd ph>ph th>th"

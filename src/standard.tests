@@ -8,7 +8,7 @@ import ./tables
 
 fn to_in_and(name: Str) -> Text {
   entry = Entry { spelling: name }
-  ["i", "yn", "a"].map(word => advise(entry, rulebook, word).phrase.text()).join(", ")
+  ["i", "yn", "a"].map(word => advise(entry, rulebook(), word).phrase.text()).join(", ")
 }
 
 test "the standard tables give the forms of a Welsh grammar" {

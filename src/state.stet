@@ -36,6 +36,15 @@ pub PlaceIndexes is store.Indexes<Text, Place> {
   }
 }
 
+// One change to the list. `was` is none for a name that's added, and `now` for one that's removed.
+pub data Event { by_id: Text, proposer_id: Text?, at: Moment, was: Entry?, now: Entry? }
+pub data EventIndexes { order: store.Index<Text> }
+
+// An event's key is its place's id and its own, which sorts after those of earlier events.
+pub EventIndexes is store.Indexes<(Text, Text), Event> {
+  fn add_keys(edit self, key: (Text, Text), _event: Event) { @order.add(key.1) }
+}
+
 pub type State {
   // People's names, by user id. Others are shown these, and not email addresses.
   pub names: store.Table<Text, UserName> = store.Table(),
@@ -43,6 +52,7 @@ pub type State {
   // by word
   pub triggers: store.Table<Text, SavedWord, store.InMemory, WordIndexes> = store.Table(),
   pub places: store.Table<Text, Place, store.InMemory, PlaceIndexes> = store.Table(),
+  pub history: store.Table<(Text, Text), Event, store.InMemory, EventIndexes> = store.Table(),
 }
 
 pub State is store.Tables
@@ -66,7 +76,7 @@ pub State is saved_state.Stored {
   // This runs after every change, whatever made it. If a rule is broken, nothing is saved. Each
   // `proved require` has `stet prove` show that no mutation can break its rule.
   fn rules(before: State, after: State, edit tx: saved_state.Tx) {
-    State { names, tables, triggers, places } = after
+    State { names, tables, triggers, places, history } = after
     is_editor = tx.role >= Role.editor.rank()
     is_volunteer = tx.role >= Role.volunteer.rank()
 
@@ -86,6 +96,18 @@ pub State is saved_state.Stored {
     kept_listed_names =
       tx.keeps_rule("only the editor changes or removes a listed name", is_editor or only_additions)
     proved require kept_listed_names
+
+    is_recorded = places.all_changes(before.places, (id, _, _) => {
+      history.count_under(id) > before.history.count_under(id)
+    })
+
+    kept_recorded = tx.keeps_rule("every change to a name is in its history", is_recorded)
+    proved require kept_recorded
+
+    is_only_added_to = history.all_old_rows(before.history, _ => false)
+      and history.all_new_values(before.history, event => event.by_id, id => id == tx.user_id)
+    kept_history = tx.keeps_rule("the history is never rewritten or forged", is_only_added_to)
+    proved require kept_history
   }
 
   // These hold for all the rows, so a new release tests them as it starts.

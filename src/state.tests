@@ -14,12 +14,23 @@ fn word_for(word: Str, table_id: Text) -> SavedWord {
 
 const empty_table = SavedTable { name: "Empty", changes: [] }
 
+fn event_by(by_id: Str) -> Event {
+  Event { by_id, proposer_id: none, at: Moment.epoch(), was: none, now: none }
+}
+
+// Changes the list and records that, with none of a mutation's checks.
+fn relist(edit db: State, role: Role, id: Str, listed: Place?) {
+  if listed is some(row) { db.places.put(id, row) } else { db.places.remove(id) }
+  db.history.put((id, "2"), event_by(role.name))
+}
+
 // Returns whether the rules let someone make this edit. Their id is the name of their role.
 fn is_allowed(role: Role, make_edit: fn(edit State)) -> Bool {
   var before = State {}
   for id in ["soft", "nasal", "spare"] { before.tables.insert(id, empty_table) }
   before.triggers.insert("i", word_for("i", "soft"))
   before.places.insert("bangor", excepted("Bangor", "nasal"))
+  before.history.insert(("bangor", "1"), event_by("volunteer"))
   var after = copy before, tx = saved_state.fake_tx(role.name, Moment.epoch(), role.rank())
   make_edit(edit after)
   saved_state.run_rules(before, after, edit tx)
@@ -34,13 +45,15 @@ test "only the editor can set someone else's name" {
 
 test "a writer can't change the list" {
   role = each(Role.all)
-  expect is_allowed(role, db => db.places.put("conwy", place("Conwy"))) == (role is not :writer)
+  expect is_allowed(role, db => relist(edit db, role, "conwy", place("Conwy")))
+    == (role is not :writer)
 }
 
 test "only the editor changes or removes a listed name" {
   role = each(Role.all)
-  expect is_allowed(role, db => db.places.put("bangor", place("Bangar"))) == (role is :editor)
-  expect is_allowed(role, db => db.places.remove("bangor")) == (role is :editor)
+  expect is_allowed(role, db => relist(edit db, role, "bangor", place("Bangar")))
+    == (role is :editor)
+  expect is_allowed(role, db => relist(edit db, role, "bangor", none)) == (role is :editor)
 }
 
 test "only the editor changes the tables" {
@@ -53,5 +66,12 @@ test "only the editor changes the tables" {
 test "a word's table and an exception's table exist" {
   expect not is_allowed(:editor, db => db.tables.remove(each("soft", "nasal")))
   expect not is_allowed(:editor, db => db.triggers.put("o", word_for("o", "x")))
-  expect not is_allowed(:editor, db => db.places.put("conwy", excepted("Conwy", "x")))
+  expect not is_allowed(:editor, db => relist(edit db, :editor, "conwy", excepted("Conwy", "x")))
+}
+
+test "every change to a name is in its history, which is never rewritten or forged" {
+  expect not is_allowed(:editor, db => db.places.put(each("bangor", "conwy"), place("Conwy")))
+  expect not is_allowed(:editor, db => db.history.remove(("bangor", "1")))
+  expect not is_allowed(:editor, db => db.history.put(("bangor", "1"), event_by("editor")))
+  expect not is_allowed(:editor, db => db.history.put(("bangor", "2"), event_by("volunteer")))
 }

@@ -7,7 +7,7 @@ pub fn sample_list() -> List<Listed> {
 }
 
 fn traced(typed: Str) -> Text {
-  sources(sample_list(), standard.rulebook, typed).map(it => it.id).join(", ")
+  sources(sample_list(), standard.rulebook(), typed).map(it => it.id).join(", ")
 }
 
 expect traced("Nghaernarfon") == "Caernarfon"
@@ -45,10 +45,10 @@ fn made_up(start: Start, oddity: Oddity) -> Entry {
 // The proof covers a form by itself, and this covers the whole phrase.
 test "every phrase that a writer is given is traced to its name, and is found to be right" {
   entry = made_up(each(Start.all), each(Oddity.all))
-  for word in standard.rulebook.words_for(entry) {
-    phrase = advise(entry, standard.rulebook, word).phrase
-    expect sources([Listed { id: "1", entry }], standard.rulebook, phrase.text()).size == 1
-    expect phrases_after(phrase.lead, entry, standard.rulebook).has(phrase)
+  for word in standard.rulebook().words_for(entry) {
+    phrase = advise(entry, standard.rulebook(), word).phrase
+    expect sources([Listed { id: "1", entry }], standard.rulebook(), phrase.text()).size == 1
+    expect phrases_after(phrase.lead, entry, standard.rulebook()).has(phrase)
   }
 }
 

@@ -5,6 +5,7 @@ import ./layout { Layout }
 import ./account_screen
 import ./entry_screens
 import ./find_screen
+import ./history_screen
 import ./name_screen
 import ./names_screen
 import ./people_screen

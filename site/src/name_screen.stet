@@ -1,8 +1,10 @@
 // One name, with all of its forms.
 import ../../share/entries { Entry }
 import ../../src/account
+import ../../src/history
 import ../../src/places
 import ../../src/tables
+import ./history_screen { Events }
 import ./layout { Shell }
 import ./name_forms { NameForms }
 
@@ -10,6 +12,7 @@ view NameScreen(id: Text) at "/names/{id}" in Shell {
   live me = await Server.account.me()
   live place = await Server.places.one(id)
   live rulebook = await Server.tables.rulebook()
+  live events = await Server.history.of_place(id)
   live entry = @place.entry
 
   <title>{@entry.spelling}</title>
@@ -25,6 +28,10 @@ view NameScreen(id: Text) at "/names/{id}" in Shell {
     <p class="empty">"Its forms will be here once there are tables."</p>
   }
   <NameForms entry={@entry} rulebook={@rulebook}/>
+  <section>
+    <h2>"History"</h2>
+    <Events events={@events} rulebook={@rulebook}/>
+  </section>
 }
 
 pub fn whereabouts(entry: Entry) -> Text {

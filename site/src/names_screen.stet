@@ -49,6 +49,7 @@ view NamesScreen(
     <hgroup>
       <h1>"Names"</h1><p>"The paper's agreed spellings, in Welsh alphabetical order."</p>
     </hgroup>
+    <a class="button ghost" href="/names/history">"Recent changes"</a>
     if @me.may.has(:add_name) { <a class="button primary" href="/names/new">"Add a name"</a> }
   </header>
   <data_table.DataTable table={@table} label="Names" empty="No names have been added yet.">

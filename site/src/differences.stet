@@ -1,0 +1,58 @@
+// What differs between two versions of an entry, a line for each part.
+import ../../share/entries { Entry }
+import ../../share/forms { Rulebook }
+
+data Part { label: Text, text: Text }
+data Difference { label: Text, was: Text, now: Text }
+
+fn parts_of(entry: Entry, rulebook: Rulebook) -> List<Part> {
+  var parts: List<Part> = [
+    Part { label: "Spelling", text: entry.spelling },
+    Part { label: "Where", text: entry.area },
+    Part { label: "English name", text: entry.english },
+    Part { label: "Note", text: entry.note },
+    Part { label: "Exception", text: if entry.never_changes { "Never changes" } else { "" } },
+  ]
+
+  for exception in entry.table_exceptions {
+    name = rulebook.table_with(exception.table_id)?.name else "A removed table's"
+    parts.push(Part { label: "{name} form", text: exception.form })
+  }
+
+  for exception in entry.word_exceptions {
+    parts.push(Part {
+      label: "After “{exception.word}”",
+      text: "{exception.lead} {exception.form}",
+    })
+  }
+
+  parts
+}
+
+fn differences(was: Entry, now: Entry, rulebook: Rulebook) -> List<Difference> {
+  var by_label = Map<Text, Difference>()
+  for part in parts_of(was, rulebook) {
+    by_label[part.label] = Difference { label: part.label, was: part.text, now: "" }
+  }
+
+  for part in parts_of(now, rulebook) {
+    blank = Difference { label: part.label, was: "", now: "" }
+    by_label.get_or_insert(part.label, blank).now = part.text
+  }
+
+  by_label.values().filter(it => it.was != it.now)
+}
+
+pub view Differences(was: Entry, now: Entry, rulebook: Rulebook) {
+  <dl class="differences">
+    for difference in differences(was, now, rulebook) key difference.label {
+      <div>
+        <dt>{difference.label}</dt>
+        <dd>
+          if not difference.was.is_empty() { <del>{difference.was}</del> " " }
+          if not difference.now.is_empty() { <ins>{difference.now}</ins> }
+        </dd>
+      </div>
+    }
+  </dl>
+}

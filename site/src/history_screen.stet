@@ -1,0 +1,55 @@
+// What has been added, changed and removed lately.
+import widgets/relative_time { RelativeTime }
+import ../../share/forms { Rulebook }
+import ../../src/history { ShownEvent }
+import ../../src/tables
+import ./differences { Differences }
+import ./layout { Shell }
+
+view HistoryScreen(before: Text? = none) at "/names/history" in Shell {
+  live page = await Server.history.recent(before)
+  live rulebook = await Server.tables.rulebook()
+
+  <title>"Recent changes"</title>
+  <h1>"Recent changes"</h1>
+  if @page.events.is_empty() { <p class="empty">"No names have been added yet."</p> }
+  <Events events={@page.events} rulebook={@rulebook} has_links={true}/>
+  <nav class="row">
+    if before is not none { <a href="/names/history">"Newest changes"</a> }
+    if @page.next is some(next) {
+      <a href="/names/history?before={next}" class="end">"Older changes"</a>
+    }
+  </nav>
+}
+
+pub view Events(events: List<ShownEvent>, rulebook: Rulebook, has_links: Bool = false) {
+  <ul class="events">
+    for event in events {
+      name = event.now?.spelling else event.was?.spelling else ""
+      verb = if event.was is none {
+        "added"
+      } else if event.now is none {
+        "removed"
+      } else {
+        "changed"
+      }
+      <li>
+        <div class="row">
+          <p>
+            "{event.by} {verb} "
+            if has_links and event.is_listed {
+              <a lang="cy" href="/names/{event.place_id}">{name}</a>
+            } else {
+              <b lang="cy">{name}</b>
+            }
+            if event.proposer is some(proposer) { ", as {proposer} proposed" }
+          </p>
+          <small class="muted end"><RelativeTime at={event.at} is_past={true}/></small>
+        </div>
+        if event.was is some(was) and event.now is some(now) {
+          <Differences was={was} now={now} rulebook={rulebook}/>
+        }
+      </li>
+    }
+  </ul>
+}
