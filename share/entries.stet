@@ -29,6 +29,10 @@ pub fn Entry.has_exceptions(self) -> Bool {
   @never_changes or not @table_exceptions.is_empty() or not @word_exceptions.is_empty()
 }
 
+pub fn Entry.exceptions(self) -> (Bool, List<TableException>, List<WordException>) {
+  (@never_changes, @table_exceptions, @word_exceptions)
+}
+
 // Two entries are for the same place if they have the same key.
 pub fn Entry.place_key(self) -> (Text, Text) { (search_key(@spelling), search_key(@area)) }
 

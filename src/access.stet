@@ -2,24 +2,27 @@
 // test the user themselves.
 import calls
 import server/backend { User }
+import server/private_rows { Private }
 import server/store
 import ../share/forms { Rulebook }
 import ../share/spelling
 import ../share/triggers { Trigger }
 import ./roles
 import ./roles { Role }
-import ./state { Event, Place, SavedTable, State }
+import ./state { Correction, Event, Place, Proposal, SavedTable, State }
 
-pub type Action = add_name | change_name | change_tables | manage_people
+pub type Action = add_name | propose | decide | change_name | change_tables | manage_people
 
 // Says why a role may not do something, or none if it may. The first row that matches wins.
 table refusal(role: Role, action: Action) -> Str? {
-  :editor    | _              => none
-  :volunteer | :add_name      => none
-  _          | :add_name      => "Only volunteers can add names. Ask the editor to make you one."
-  _          | :change_name   => "Only the editor can change a listed name."
-  _          | :change_tables => "Only the editor can change the tables."
-  _          | :manage_people => "Only the editor can manage people."
+  :editor    | _                     => none
+  :volunteer | :add_name or :propose => none
+  _          | :add_name             => "Only volunteers can add names. Ask the editor to make you one."
+  _          | :propose              => "Only volunteers can propose corrections, or read them."
+  _          | :decide               => "Only the editor can accept or decline a proposal."
+  _          | :change_name          => "Only the editor can change a listed name."
+  _          | :change_tables        => "Only the editor can change the tables."
+  _          | :manage_people        => "Only the editor can manage people."
 }
 
 // The page asks for this, so that it offers only what the server would allow.
@@ -81,4 +84,58 @@ pub fn table_to_change(db: State, rank: Int, id: Str) -> SavedTable {
 pub fn trigger_to_change(db: State, rank: Int, word: Str) -> Trigger {
   permit(rank, :change_tables)
   db.triggers.get(word)?.trigger else fail calls.not_found("That word is no longer in the tables.")
+}
+
+// ## Proposals
+// Writers never see one, so that a spelling which hasn't been agreed can't get into the paper.
+
+pub data ProposalRow { id: Text, author_id: Text, proposal: Proposal }
+
+// This is the only way for a query or a mutation to look inside a proposal.
+pub fn open_proposal(rank: Int, id: Str, stored: Private<Proposal>) -> ProposalRow {
+  claim if succeeds { rank >= Role.volunteer.rank() }
+
+  permit(rank, :propose)
+  proposal = stored.read(private_rows.read_as(stored.owner)) else panic("that's its owner")
+  ProposalRow { id, author_id: stored.owner, proposal }
+}
+
+pub fn waiting_proposals(db: State, user: User) -> List<ProposalRow> {
+  permit(user.role, :propose)
+  rows = db.proposals.all_by(it => it.waiting).to_list()
+  rows.map(((id, stored)) => open_proposal(user.role, id, stored))
+}
+
+pub fn settled_proposals(db: State, user: User, limit: Size) -> List<ProposalRow> {
+  permit(user.role, :propose)
+  rows = db.proposals.all_by(it => it.settled).reversed().limit(limit).to_list()
+  rows.map(((id, stored)) => open_proposal(user.role, id, stored))
+}
+
+pub fn is_author(user_id: Str, row: ProposalRow) -> Bool { row.author_id == user_id }
+
+// Gives its author's id, and what they asked for.
+pub fn proposal_to_decide(db: State, rank: Int, id: Str) -> (Text, Correction) {
+  permit(rank, :decide)
+  row = waiting_proposal(db, rank, id)
+  (row.author_id, row.proposal.correction)
+}
+
+pub fn proposal_to_withdraw(db: State, rank: Int, user_id: Str, id: Str) -> Correction {
+  row = waiting_proposal(db, rank, id)
+  if not is_author(user_id, row) {
+    fail calls.forbidden("Only its author can withdraw a proposal.")
+  }
+
+  row.proposal.correction
+}
+
+fn waiting_proposal(db: State, rank: Int, id: Str) -> ProposalRow {
+  permit(rank, :propose)
+  row = open_proposal(rank, id, db.proposals.get(id) else fail calls.not_found())
+  if row.proposal.settlement is some(settlement) {
+    fail calls.invalid("That proposal has already been {settlement.status.name}.")
+  }
+
+  row
 }

@@ -2,12 +2,15 @@ import calls { Edit }
 import server/access_test { Customer }
 import server/scenarios { TestClient, anonymous }
 import server/two_worlds
+import ../share/entries { Entry }
 import ../share/triggers { Trigger }
 import ./account { joined, signed_in }
 import ./main { play }
 import ./people { invited }
+import ./proposals { proposed }
 import ./tables { one_row }
 import ./words
+import ./places
 
 // Everyone works on the same list, so this is about roles. It finds each export by itself, and
 // fails if a visitor, a writer or a volunteer can use one that isn't listed for them below.
@@ -31,6 +34,17 @@ test "only the editor can tell what a member's email address is" with scenarios 
   })
 }
 
+test "a writer can't tell that a correction has been proposed" with scenarios {
+  set_time_limit(5m)
+  two_worlds.run(play, worlds => {
+    (mair, wyn, entry) =
+      (invited("mair", :volunteer).0, joined("wyn"), Entry { spelling: "Conway" })
+    id = mair.send(Server.places.add(entry))
+    proposing = Server.proposals.propose(id, Edit.of(entry, Entry { spelling: "Conwy" }), "Welsh")
+    _ = worlds.secretly(owner: mair, outsiders: [wyn, anonymous()], () => mair.post_call(proposing))
+  })
+}
+
 // What a role may use comes after `except`, so a route that's added later has to refuse it.
 const not_for_writers = """
   /_calls/* except /_calls/account/* /_calls/reset/* /_calls/session /_calls/sign_out
@@ -38,7 +52,10 @@ const not_for_writers = """
   /_calls/lookup/* /_calls/places/list /_calls/places/one /_calls/tables/rulebook
   """
 
-const not_for_volunteers = "{not_for_writers} /_calls/places/add"
+const not_for_volunteers = """
+  {not_for_writers} /_calls/places/add /_calls/proposal_lists/*
+  /_calls/proposals/propose /_calls/proposals/propose_removal /_calls/proposals/withdraw
+  """
 
 // This is called twice, on one server.
 fn set_up_users(name: Str) -> Customer {
@@ -48,6 +65,8 @@ fn set_up_users(name: Str) -> Customer {
     (invited("helper-{name}", :volunteer), invited("left-{name}", :editor))
   editor.send(Server.people.set_disabled(leaver_id, true))
   change_the_tables(editor, name)
+  place_id = helper.send(Server.places.add(Entry { spelling: name }))
+  _ = proposed(helper, place_id, Entry { spelling: name, area: "Arfon" })
   Customer {
     people: [copy helper, copy writer],
     staff: [editor],

@@ -10,10 +10,15 @@ import server/compression
 import server/config
 import server/earlier_pages
 import server/http
+import server/private_rows
 import server/saved_state
+import ./access
 import ./people
 import ./routes
 import ./state { database }
+
+// Apart from the rules, only access.open_proposal can look inside a proposal.
+claim never uses private_rows.read_as except [access.open_proposal, state.State.rules]
 
 fn main() {
   system.private_file_modes()  // so that this machine's other users can't read what it saves

@@ -93,7 +93,7 @@ export mutation remove(edit db: State, edit tx: Tx, seen: Seen<Listed>) {
 }
 
 // Gives the entry as it should be saved under this id, or refuses it.
-fn checked(db: State, id: Str, typed: Entry) -> Entry {
+pub fn checked(db: State, id: Str, typed: Entry) -> Entry {
   entry = typed.tidied() else fail calls.invalid("Part of this entry is too long.")
   if db.places.find(it => it.place, entry.place_key()) is some((other_id, other))
       and other_id != id {

@@ -8,6 +8,8 @@ import ./history
 import ./lookup
 import ./people
 import ./places
+import ./proposal_lists
+import ./proposals
 import ./reset
 import ./standard
 import ./state { database }
@@ -28,6 +30,8 @@ pub fn add(edit router: backend.Router) {
   lookup.add_routes(edit router)
   people.add_routes(edit router)
   places.add_routes(edit router)
+  proposal_lists.add_routes(edit router)
+  proposals.add_routes(edit router)
   reset.add_routes(edit router)
   standard.add_routes(edit router)
   tables.add_routes(edit router)

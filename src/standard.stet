@@ -13,15 +13,19 @@ export mutation load(edit db: State, edit tx: Tx) {
     fail calls.invalid("The paper already has tables or words, so these weren't added.")
   }
 
-  Rulebook { tables, triggers } = take rulebook()
+  save(edit db, edit tx, rulebook())
+}
+
+// Each table gets a new id, which its words then refer to.
+fn save(edit db: State, edit tx: Tx, standard: Rulebook) {
   var saved_ids = Map<Text, Text>()
-  for letters in tables {
+  for letters in standard.tables {
     id = tx.new_id()
     saved_ids[letters.id] = id
     db.tables.insert(id, SavedTable { name: letters.name, changes: letters.changes })
   }
 
-  for trigger in triggers {
+  for trigger in standard.triggers {
     table_id = saved_ids.get(trigger.table_id else "")
     db.triggers.insert(trigger.word, SavedWord { trigger: Trigger { ..trigger, table_id } })
   }

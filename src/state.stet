@@ -1,9 +1,10 @@
 // What the server saves, and the rules that it follows. Rows are held in memory, and each change is
 // synced to a log on disk before the reply is sent.
 import server/members
+import server/private_rows { Private }
 import server/saved_state
 import server/store
-import ../share/entries { Entry }
+import ../share/entries { Entry, Note }
 import ../share/letters { Change, LetterTable, TableName }
 import ../share/triggers { Trigger }
 import ./roles { Role }
@@ -45,6 +46,25 @@ pub EventIndexes is store.Indexes<(Text, Text), Event> {
   fn add_keys(edit self, key: (Text, Text), _event: Event) { @order.add(key.1) }
 }
 
+// What a volunteer asks for. `was` is the entry that they saw, and `wanted` is none for a removal.
+pub data Correction { place_id: Text, was: Entry, wanted: Entry?, reason: Note, at: Moment }
+
+pub type Status = accepted | declined | withdrawn
+pub data Settlement { status: Status, by_id: Text, at: Moment, reply: Note }
+
+// It's waiting until it has a settlement. It's saved as a private row, whose owner is its author.
+pub data Proposal { correction: Correction, settlement: Settlement? = none }
+pub data ProposalIndexes { waiting: store.Index<Text>, settled: store.Index<Moment> }
+
+pub ProposalIndexes is store.Indexes<Text, Private<Proposal>> {
+  fn add_keys(edit self, id: Text, stored: Private<Proposal>) {
+    match stored.read_for_index(@waiting).settlement?.at {
+      some(at) => @settled.add(at)
+      none => @waiting.add(id)
+    }
+  }
+}
+
 pub type State {
   // People's names, by user id. Others are shown these, and not email addresses.
   pub names: store.Table<Text, UserName> = store.Table(),
@@ -53,6 +73,8 @@ pub type State {
   pub triggers: store.Table<Text, SavedWord, store.InMemory, WordIndexes> = store.Table(),
   pub places: store.Table<Text, Place, store.InMemory, PlaceIndexes> = store.Table(),
   pub history: store.Table<(Text, Text), Event, store.InMemory, EventIndexes> = store.Table(),
+  pub proposals: store.Table<Text, Private<Proposal>, store.InMemory, ProposalIndexes> =
+    store.Table(),
 }
 
 pub State is store.Tables
@@ -76,7 +98,7 @@ pub State is saved_state.Stored {
   // This runs after every change, whatever made it. If a rule is broken, nothing is saved. Each
   // `proved require` has `stet prove` show that no mutation can break its rule.
   fn rules(before: State, after: State, edit tx: saved_state.Tx) {
-    State { names, tables, triggers, places, history } = after
+    State { names, tables, triggers, places, history, proposals } = after
     is_editor = tx.role >= Role.editor.rank()
     is_volunteer = tx.role >= Role.volunteer.rank()
 
@@ -108,6 +130,23 @@ pub State is saved_state.Stored {
       and history.all_new_values(before.history, event => event.by_id, id => id == tx.user_id)
     kept_history = tx.keeps_rule("the history is never rewritten or forged", is_only_added_to)
     proved require kept_history
+
+    in_order = proposals.all_changes(before.proposals, (_, old_row, new_row) => {
+      row = new_row else return false
+      proposal = row.read(private_rows.read_as(row.owner)) else return false
+      is_author = row.owner == tx.user_id
+      earlier = old_row else return is_volunteer and is_author and proposal.settlement is none
+      settlement = proposal.settlement else return false
+      earlier == Private(row.owner, Proposal { correction: proposal.correction })
+        and settlement.by_id == tx.user_id
+        and if settlement.status is :withdrawn { is_author } else { is_editor }
+    })
+
+    kept_proposals = tx.keeps_rule(
+      "a volunteer's proposal is settled once, by the editor or by its author's withdrawing it",
+      in_order,
+    )
+    proved require kept_proposals
   }
 
   // These hold for all the rows, so a new release tests them as it starts.

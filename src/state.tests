@@ -24,6 +24,26 @@ fn relist(edit db: State, role: Role, id: Str, listed: Place?) {
   db.history.put((id, "2"), event_by(role.name))
 }
 
+// A proposal to remove Bangor. With a status, it has been settled by `settler`.
+fn proposal(
+  author: Role,
+  status: Status? = none,
+  settler: Role = :editor,
+  reason: Note = "",
+) -> Private<Proposal> {
+  at = Moment.epoch()
+  correction = Correction {
+    place_id: "bangor",
+    was: place("Bangor").entry,
+    wanted: none,
+    reason,
+    at,
+  }
+
+  settlement = status.map(it => Settlement { status: it, by_id: settler.name, at, reply: "" })
+  Private(author.name, Proposal { correction, settlement })
+}
+
 // Returns whether the rules let someone make this edit. Their id is the name of their role.
 fn is_allowed(role: Role, make_edit: fn(edit State)) -> Bool {
   var before = State {}
@@ -31,6 +51,8 @@ fn is_allowed(role: Role, make_edit: fn(edit State)) -> Bool {
   before.triggers.insert("i", word_for("i", "soft"))
   before.places.insert("bangor", excepted("Bangor", "nasal"))
   before.history.insert(("bangor", "1"), event_by("volunteer"))
+  before.proposals.insert("waiting", proposal(:volunteer))
+  before.proposals.insert("declined", proposal(:volunteer, status: :declined))
   var after = copy before, tx = saved_state.fake_tx(role.name, Moment.epoch(), role.rank())
   make_edit(edit after)
   saved_state.run_rules(before, after, edit tx)
@@ -74,4 +96,31 @@ test "every change to a name is in its history, which is never rewritten or forg
   expect not is_allowed(:editor, db => db.history.remove(("bangor", "1")))
   expect not is_allowed(:editor, db => db.history.put(("bangor", "1"), event_by("editor")))
   expect not is_allowed(:editor, db => db.history.put(("bangor", "2"), event_by("volunteer")))
+}
+
+test "a proposal begins as waiting, in the name of the volunteer who makes it" {
+  role = each(Role.all)
+  expect is_allowed(role, db => db.proposals.put("new", proposal(role))) == (role is not :writer)
+  expect not is_allowed(
+    role,
+    db => db.proposals.put("new", proposal(role, status: :accepted, settler: role)),
+  )
+  expect not is_allowed(:editor, db => db.proposals.put("new", proposal(:volunteer)))
+}
+
+test "the editor accepts or declines a proposal, and its author withdraws it, just once" {
+  (role, status) = (each(Role.all), each(Status.all))
+  settled = proposal(:volunteer, status: status, settler: role)
+  may_settle = if status is :withdrawn { role is :volunteer } else { role is :editor }
+  expect is_allowed(role, db => db.proposals.put("waiting", settled)) == may_settle
+  if settled != proposal(:volunteer, status: :declined) {
+    expect not is_allowed(role, db => db.proposals.put("declined", settled))
+  }
+}
+
+test "a proposal is never reworded, reopened or removed" {
+  reworded = proposal(:volunteer, status: each(none, some(Status.accepted)), reason: "Other words")
+  expect not is_allowed(:editor, db => db.proposals.put("waiting", reworded))
+  expect not is_allowed(:editor, db => db.proposals.put("declined", proposal(:volunteer)))
+  expect not is_allowed(:editor, db => db.proposals.remove("waiting"))
 }

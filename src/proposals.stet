@@ -1,0 +1,99 @@
+// Volunteers' corrections. The list doesn't change until the editor accepts one.
+import calls { Edit, Seen }
+import server/backend { Tx, User }
+import server/private_rows { Private }
+import ../share/entries { Entry, Note }
+import ./access
+import ./history
+import ./merging { merge }
+import ./places { Listed }
+import ./state { Correction, Proposal, Settlement, State, Status }
+
+// What the editor's decision rests on. If it has changed since they saw it, they're asked again.
+pub data Decision { proposal_id: Text, current: Entry? }
+
+// The form goes on from what this returns, which is the entry as it's still listed.
+export mutation propose(
+  user: User,
+  edit db: State,
+  edit tx: Tx,
+  id: Text,
+  change: Edit<Entry>,
+  reason: Note,
+) -> Entry {
+  access.permit(tx.role, :propose)
+  was = access.place(db, user, id).entry
+  wanted = places.checked(db, id, change.over(was))
+  if wanted == was { fail calls.invalid("You haven't changed anything yet.") }
+  submit(edit db, edit tx, Correction { place_id: id, was, wanted, reason, at: tx.now })
+  was
+}
+
+export mutation propose_removal(
+  user: User,
+  edit db: State,
+  edit tx: Tx,
+  seen: Seen<Listed>,
+  reason: Note,
+) {
+  access.permit(tx.role, :propose)
+  id = seen.value.id
+  was = access.place(db, user, id).entry
+  seen.check_unchanged(Listed { id, entry: was })
+  submit(edit db, edit tx, Correction { place_id: id, was, wanted: none, reason, at: tx.now })
+}
+
+fn submit(edit db: State, edit tx: Tx, correction: Correction) {
+  db.proposals.insert(tx.new_id(), Private(tx.user_id, Proposal { correction }))
+}
+
+export mutation accept(edit db: State, edit tx: Tx, seen: Seen<Decision>) {
+  proposal_id = seen.value.proposal_id
+  (author_id, correction) = access.proposal_to_decide(db, tx.role, proposal_id)
+  current = db.places.get(correction.place_id)?.entry
+  entry = if_accepted(db, correction)
+  seen.check_unchanged(Decision { proposal_id, current })
+  history.record(edit db, edit tx, correction.place_id, entry, proposer_id: author_id)
+  settle(edit db, tx, proposal_id, author_id, correction, :accepted)
+}
+
+// A proposal is never reworded, so declining one needs only its id.
+export mutation decline(edit db: State, edit tx: Tx, id: Text, reply: Note) {
+  (author_id, correction) = access.proposal_to_decide(db, tx.role, id)
+  settle(edit db, tx, id, author_id, correction, :declined, reply: reply)
+}
+
+export mutation withdraw(edit db: State, edit tx: Tx, id: Text) {
+  correction = access.proposal_to_withdraw(db, tx.role, tx.user_id, id)
+  settle(edit db, tx, id, tx.user_id, correction, :withdrawn)
+}
+
+fn settle(
+  edit db: State,
+  tx: Tx,
+  id: Str,
+  author_id: Str,
+  correction: Correction,
+  status: Status,
+  reply: Note = "",
+) {
+  settlement = Settlement { status, by_id: tx.user_id, at: tx.now, reply }
+  db.proposals.put(id, Private(author_id, Proposal { correction, settlement }))
+}
+
+// What the list would have for the place, which is none for a removal. If the correction can't be
+// made any more, this fails with the reason.
+pub fn if_accepted(db: State, correction: Correction) -> Entry? {
+  current = db.places.get(correction.place_id)?.entry
+    else fail calls.invalid("This name is no longer on the list.")
+  wanted = correction.wanted else {
+    if current == correction.was { return none }
+    fail calls.invalid("The name has been corrected since its removal was proposed.")
+  }
+
+  merged = merge(correction.was, wanted, current)
+    else fail calls.invalid("The same part of this name has been changed since this was proposed.")
+  places.checked(db, correction.place_id, merged) catch refusal {
+    fail calls.invalid(refusal.message)
+  }
+}

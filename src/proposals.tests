@@ -1,0 +1,144 @@
+import tasks
+import server/scenarios { TestClient, kill, start }
+import ./account { joined, signed_in }
+import ./main { play }
+import ./people { volunteer }
+import ./proposal_lists
+
+with scenarios
+
+const conway = Entry { spelling: "Conway" }
+
+pub fn entry_of(client: TestClient, id: Str) -> Entry { client.send(Server.places.one(id)).entry }
+
+// Proposes this entry in place of the listed one, and returns the proposal's id.
+pub fn proposed(author: TestClient, place_id: Str, wanted: Entry, reason: Str = "") -> Text {
+  _ = author.send(
+    Server.proposals.propose(place_id, Edit.of(entry_of(author, place_id), wanted), reason)
+  )
+  newest_waiting(author)
+}
+
+fn newest_waiting(client: TestClient) -> Text {
+  copy (client.send(Server.proposal_lists.waiting(none)).last() else never).id
+}
+
+pub fn accepting(editor: TestClient, proposal_id: Str) -> calls.ExportCall<()> {
+  waiting = editor.send(Server.proposal_lists.waiting(none))
+  shown = waiting.first_where(it => it.id == proposal_id) else never
+  Server.proposals.accept(Seen.of(shown.decision))
+}
+
+test "a correction changes nothing until the editor accepts it, even across a restart" {
+  play(() => {
+    (editor, mair, wyn) = (signed_in("editor"), volunteer("mair"), joined("wyn"))
+    id = mair.send(Server.places.add(conway))
+    proposal = proposed(mair, id, Entry { spelling: "Conwy" })
+    kill()
+    start([])
+    expect entry_of(wyn, id) == conway
+    editor.send(accepting(editor, proposal))
+    expect entry_of(wyn, id).spelling == "Conwy"
+    expect wyn.send(Server.history.of_place(id))[0].proposer == "mair"
+  })
+}
+
+test "a writer can't propose, a volunteer can't decide, and only its author withdraws one" {
+  play(() => {
+    (editor, mair, huw, wyn) =
+      (signed_in("editor"), volunteer("mair"), volunteer("huw"), joined("wyn"))
+    (id, conwy) = (mair.send(Server.places.add(conway)), Entry { spelling: "Conwy" })
+    expect proposed(wyn, id, conwy) fails e and e.message.starts_with("Only volunteers can propose")
+    expect wyn.send(
+      Server.proposals.propose_removal(Seen.of(Listed { id, entry: conway }), "")
+    ) fails e and e.kind is :forbidden
+
+    proposal = proposed(mair, id, conwy)
+    for other in [copy mair, copy huw, copy wyn] {
+      expect other.send(accepting(editor, proposal)) fails e and e.kind is :forbidden
+      expect other.send(Server.proposals.decline(proposal, "")) fails e and e.kind is :forbidden
+    }
+
+    for other in [copy editor, huw, wyn] {
+      expect other.send(Server.proposals.withdraw(proposal)) fails e and e.kind is :forbidden
+    }
+
+    too_late = accepting(editor, proposal)
+    mair.send(Server.proposals.withdraw(proposal))
+    expect editor.send(too_late) fails e
+      and e.message == "That proposal has already been withdrawn."
+    expect entry_of(mair, id) == conway
+  })
+}
+
+test "a second correction is merged with the first, unless it's to the same part" {
+  play(() => {
+    (editor, mair) = (signed_in("editor"), volunteer("mair"))
+    id = mair.send(Server.places.add(conway))
+    respelling = proposed(mair, id, Entry { spelling: "Conwy" })
+    placing = proposed(mair, id, Entry { ..conway, area: "Arfon" })
+    rival = proposed(mair, id, Entry { spelling: "Aberconwy" })
+    mair.send(Server.proposals.propose_removal(Seen.of(Listed { id, entry: conway }), ""))
+
+    from_an_old_screen = accepting(editor, placing)
+    editor.send(accepting(editor, respelling))
+    expect editor.send(from_an_old_screen) fails e and e.code == "changed_elsewhere"
+    editor.send(accepting(editor, placing))
+    expect editor.send(accepting(editor, rival)) fails e and e.message.starts_with("The same part")
+    expect editor.send(accepting(editor, newest_waiting(editor))) fails e
+      and e.message.starts_with("The name has been corrected since")
+    expect entry_of(mair, id) == Entry { spelling: "Conwy", area: "Arfon" }
+  })
+}
+
+test "a correction can't list a name twice, or bring back one that was removed" {
+  play(() => {
+    (editor, mair) = (signed_in("editor"), volunteer("mair"))
+    id = mair.send(Server.places.add(conway))
+    expect proposed(mair, id, Entry { spelling: " Conway " }) fails e
+      and e.message == "You haven't changed anything yet."
+
+    proposal = proposed(mair, id, Entry { spelling: "Conwy" })
+    _ = mair.send(Server.places.add(Entry { spelling: "Conwy" }))
+    expect editor.send(accepting(editor, proposal)) fails e
+      and e.message.starts_with("Conwy is already listed.")
+
+    editor.send(Server.places.remove(Seen.of(Listed { id, entry: conway })))
+    expect editor.send(accepting(editor, proposal)) fails e
+      and e.message == "This name is no longer on the list."
+    editor.send(Server.proposals.decline(proposal, "It has gone."))
+  })
+}
+
+test "when accepting, declining and withdrawing race, just one of them counts" {
+  play(() => {
+    simulate(only: [], () => {
+      (editor, mair) = (signed_in("editor"), volunteer("mair"))
+      id = mair.send(Server.places.add(conway))
+      proposal = proposed(mair, id, Entry { spelling: "Conwy" })
+      accept = accepting(editor, proposal)
+      statuses = tasks.map_index(3, i => match i {
+        0 => editor.post_call(accept).status()
+        1 => editor.post_call(Server.proposals.decline(proposal, "")).status()
+        else => mair.post_call(Server.proposals.withdraw(proposal)).status()
+      })
+
+      expect statuses.count(status => status == 200) == 1
+      expect (entry_of(mair, id).spelling == "Conwy") == (statuses[0] == 200)
+    })
+  })
+}
+
+test "a proposal is accepted once and in full, even if the server crashes or its disk fails" {
+  play(() => {
+    (editor, mair) = (signed_in("editor"), volunteer("mair"))
+    id = mair.send(Server.places.add(conway))
+    accept = accepting(editor, proposed(mair, id, Entry { spelling: "Conwy" }))
+    same_call = editor.with_header("idempotency-key", "k1")
+    _ = simulate(() => same_call.post_call(accept))
+    same_call.send(accept)
+    expect entry_of(mair, id).spelling == "Conwy"
+    expect mair.send(Server.history.of_place(id)).size == 2
+    expect mair.send(Server.proposal_lists.waiting(none)).is_empty()
+  })
+}
