@@ -32,6 +32,8 @@ export query waiting(user: User, db: State, place_id: Text?) -> List<ShownPropos
   wanted.map(row => shown_waiting(db, user, row))
 }
 
+export query waiting_count(user: User, db: State) -> Int { access.waiting_proposals(db, user).size }
+
 // The ones that were settled last come first.
 export query settled(user: User, db: State) -> List<ShownProposal> {
   access.settled_proposals(db, user, limit: 50).map(row => shown(db, row))

@@ -5,6 +5,7 @@ import router
 import widgets/dialog
 import widgets/toasts
 import ../../src/account
+import ../../src/proposal_lists
 import ./sign_in { SignInAgain }
 
 // Goes around every screen.
@@ -36,6 +37,7 @@ pub view Shell(children: view()) in Layout {
         <NavLink section="find" icon={icons.search}>"Find"</NavLink>
         <NavLink section="names" icon={icons.map_pin}>"Names"</NavLink>
         <NavLink section="tables" icon={icons.table_2}>"Tables"</NavLink>
+        if @me.may.has(:propose) { <ProposalsLink/> }
       </nav>
       <div class="row">
         <a class="row account" href="/account" aria-label="Your account">
@@ -51,6 +53,15 @@ pub view Shell(children: view()) in Layout {
   </div>
   <dialog.ConfirmDialog/>
   <toasts.ToastList/>
+}
+
+view ProposalsLink() {
+  live count = Server.proposal_lists.waiting_count()
+
+  <NavLink section="proposals" icon={icons.inbox}>
+    "Proposals"
+    if @count is some(count) and count > 0 { <span class="badge warning">"{count}"</span> }
+  </NavLink>
 }
 
 view NavLink(section: Str, icon: icons.Drawing, children: view()) {

@@ -1,0 +1,109 @@
+import test_tabs { css }
+import server/scenarios { wait }
+import ../share/entries { Entry }
+import ./account { joined }
+import ./main { play }
+import ./paper { place_id, stocked_paper }
+import ./people { volunteer }
+import ./proposals { accepting, entry_of, proposed }
+
+with scenarios, test_tabs
+
+test "a volunteer proposes a correction, which a writer sees once the editor accepts it" {
+  play(() => {
+    editor = stocked_paper()
+    id = place_id(editor, "Bangor")
+    (desk, tab) = (joined("wyn").open_tab("/names/{id}"), volunteer("mair").open_tab("/names/{id}"))
+    tab.click("Propose a correction")
+    tab.click("This name never changes")
+    tab.type("Your reason", "Just to see.")
+    tab.click("Send to the editor")
+    expect tab.is_visible("Waiting for the editor") and not tab.is_visible("Accept")
+    expect tab.texts(css(".form strong"))[0] == "Fangor"
+
+    wait(15s)
+    expect desk.count(css(".proposal")) == 0 and desk.texts(css(".form strong"))[0] == "Fangor"
+    expect not desk.is_visible("Propose a correction") and not desk.is_visible("Proposals")
+
+    office = editor.open_tab("/proposals")
+    expect office.texts(css("nav .badge")) == ["1"] and office.is_visible("Waiting (1)")
+    expect office.texts(css(".proposal ins, .proposal .note")) == ["Never changes", "Just to see."]
+    expect office.texts(css(".new-forms .welsh")) == ["Bangor", "Bangor", "Bangor"]
+    office.click("Accept")
+    expect office.count(css(".proposal, nav .badge")) == 0
+
+    wait(15s)
+    expect desk.texts(css(".form strong"))[0] == "Bangor"
+    expect desk.texts(css(".events p"))[0] == "The editor changed Bangor, as mair proposed"
+  })
+}
+
+test "a volunteer withdraws one proposal, and reads the editor's reply to another" {
+  play(() => {
+    (editor, mair) = (stocked_paper(), volunteer("mair"))
+    (bangor, borth) = (place_id(editor, "Bangor"), place_id(editor, "Borth"))
+    _ = proposed(mair, bangor, Entry { spelling: "Bangar" })
+    tab = mair.open_tab("/names/{borth}/propose")
+    tab.click("Propose removing it")
+    tab.click("Propose its removal")
+    expect tab.texts(css(".proposal h3")) == ["Borth"]
+    expect tab.is_visible("Remove this name from the list.")
+    tab.click("Withdraw")
+
+    office = editor.open_tab("/proposals")
+    expect not office.is_visible("Withdraw")
+    office.click("Decline")
+    office.type("A reply to mair, if you like", "Not in print.")
+    office.click("Decline it")
+
+    tab.visit("/proposals")
+    tab.click("Recently settled")
+    expect tab.texts(css(".outcome"))
+      == ["Declined by The editor: “Not in print.”", "Withdrawn by mair"]
+    expect entry_of(mair, bangor).spelling == "Bangor"
+  })
+}
+
+test "the editor is shown which proposals an earlier one has overtaken" {
+  play(() => {
+    (editor, mair) = (stocked_paper(), volunteer("mair"))
+    id = place_id(editor, "Borth")
+    was = entry_of(mair, id)
+    first = proposed(mair, id, Entry { ..was, spelling: "Y Borth" })
+    _ = proposed(mair, id, Entry { ..was, spelling: "Borth-y-gest" })
+    _ = proposed(mair, id, Entry { ..was, note: "Near Aberystwyth." })
+    editor.send(accepting(editor, first))
+
+    office = editor.open_tab("/proposals")
+    expect office.texts(css(".proposal .alert")) == [
+      "It can't be accepted. The same part of this name has been changed since this was proposed.",
+      "The name has changed in other ways since this was proposed. Those changes stay.",
+    ]
+    expect office.texts(css(".proposal ins")) == ["Borth-y-gest", "Near Aberystwyth."]
+    expect office.is_disabled(css(".proposal:first-of-type .primary"))
+  })
+}
+
+test "an accepted removal takes the name off the list" {
+  play(() => {
+    editor = stocked_paper()
+    tab = volunteer("mair").open_tab("/names/{place_id(editor, "Borth")}/propose")
+    tab.click("Propose removing it")
+    tab.click("Propose its removal")
+    editor.open_tab("/proposals").click("Accept")
+    tab.reload()
+    expect tab.is_visible("That name is no longer on the list.")
+  })
+}
+
+test "a proposal is sent once, though its reply is lost" {
+  play(() => {
+    editor = stocked_paper()
+    tab = volunteer("mair").open_tab("/names/{place_id(editor, "Borth")}/propose")
+    tab.type("Agreed spelling", "Y Borth")
+    tab.set_network(:lost_reply(1))
+    tab.click("Send to the editor")
+    wait(45s)
+    expect tab.texts(css(".proposal ins")) == ["Y Borth"]
+  })
+}
