@@ -1,0 +1,92 @@
+// Checks each listed name in an article against the word in front of it. Nothing is saved.
+import unicode
+import server/backend { User }
+import ../share/entries { Entry }
+import ../share/forms { Rulebook }
+import ../share/letters { capitalized, starts_with_capital }
+import ../share/spelling { search_key, split_article }
+import ./access
+import ./places { Listed }
+import ./scanning { Sighting, sightings }
+import ./state { State }
+import ./tracing { forms_of, is_written_as, keys_of, phrases_after }
+
+pub type Article = Text where it.size <= 50_000, "That's too long. Check it a part at a time."
+
+// `doubtful` is for a name that may be right, which the tables alone can't tell.
+pub type Mark = right | doubtful | wrong
+
+// What the paper would write there if the text means this place.
+pub data Meaning { place_id: Text, spelling: Text, area: Text, mark: Mark, wanted: Text }
+
+// `before` is the article's text since the last mention.
+pub data Mention { before: Text, text: Text, mark: Mark, meanings: List<Meaning> }
+pub data Report { mentions: List<Mention>, rest: Text }
+
+export query report(user: User, db: State, article: Article) -> Report {
+  proofread(article, places.everything(db, user), access.rulebook(db, user))
+}
+
+fn proofread(article: Str, list: [Listed], rulebook: Rulebook) -> Report {
+  var mentions = List<Mention>(), done = 0
+  for sighting in sightings(article, list, rulebook) {
+    text = article[sighting.start..sighting.end]
+    var meanings = sighting.names.map(listed => meaning(text, sighting, listed, rulebook))
+
+    // With no word to change it, Borth is Borth, and there's no cause to ask if it's Porth.
+    if sighting.lead.is_empty() and meanings.any(it => it.mark is :right) {
+      meanings.retain(it => it.mark is :right)
+    }
+
+    meanings.sort_by(it => Int(it.mark))
+    before = article[done..sighting.start]
+    mentions.push(Mention { before, text, mark: overall(meanings), meanings })
+    done = sighting.end
+  }
+
+  Report { mentions, rest: article[done..] }
+}
+
+fn overall(meanings: [Meaning]) -> Mark {
+  if meanings.all(it => it.mark is :right) { return :right }
+  if meanings.all(it => it.mark is :wrong) { :wrong } else { :doubtful }
+}
+
+fn meaning(text: Str, sighting: Sighting, listed: Listed, rulebook: Rulebook) -> Meaning {
+  entry = listed.entry
+  phrases = phrases_after(sighting.lead, entry, rulebook).map(phrase => phrase.text())
+  (mark, wanted) = match phrases.first() {
+    none => judge_alone(text, sighting.key, entry, rulebook)
+    some(_) if phrases.any(phrase => is_written_as(text, phrase)) => (Mark.right, Text(text))
+    some(phrase) => (Mark.wrong, copy phrase)
+  }
+
+  Meaning {
+    place_id: listed.id,
+    spelling: entry.spelling,
+    area: entry.area,
+    mark,
+    wanted: in_case_of(text, wanted),
+  }
+}
+
+// For a name with none of the paper's words in front. Grammar can change a name there too, so a
+// changed form is only doubtful.
+fn judge_alone(text: Str, key: Str, entry: Entry, rulebook: Rulebook) -> (Mark, Text) {
+  form = forms_of(entry, rulebook).first_where(it => keys_of(it.text).has(key))
+    else return (:wrong, entry.spelling)
+  agreed = if search_key(form.text) == key {
+    form.text
+  } else {
+    split_article(form.text)?.1 else form.text
+  }
+
+  if not is_written_as(text, agreed) { return (:wrong, agreed) }
+  if form.origin is :as_listed { (:right, text) } else { (:doubtful, entry.spelling) }
+}
+
+// A correction keeps the capitals of a headline, or of the start of a sentence.
+fn in_case_of(text: Str, wanted: Str) -> Text {
+  if unicode.upper(text) == text { return unicode.upper(wanted) }
+  if starts_with_capital(text) { capitalized(wanted) } else { wanted }
+}

@@ -1,0 +1,58 @@
+import ./standard
+import ./tracing { sample_list }
+
+// Each mention, with a tick if it's right, a question mark if it's doubtful, and its corrections.
+fn marked(article: Str) -> Text {
+  mentions = proofread(article, sample_list(), standard.rulebook()).mentions
+  mentions
+    .map(mention => {
+      fixes = mention.meanings.filter(it => it.mark is not :right).map(it => it.wanted).join(" or ")
+      match mention.mark {
+        :right => "{mention.text} ✓"
+        :doubtful => "{mention.text} ? {fixes}"
+        :wrong => "{mention.text} → {fixes}"
+      }
+    })
+    .join("; ")
+}
+
+test "a name is checked against the word in front of it" {
+  expect marked("Aeth o Gaernarfon i Bangor.") == "o Gaernarfon ✓; i Bangor → i Fangor"
+  expect marked("Yn Mangor a Caergybi") == "Yn Mangor → Ym Mangor; a Caergybi → a Chaergybi"
+  expect marked("SIOE YN CAERNARFON") == "YN CAERNARFON → YNG NGHAERNARFON"
+  expect marked("ym Mlaenau\nFfestiniog") == "ym Mlaenau\nFfestiniog ✓"
+}
+
+test "exceptions, articles and agreed spellings are checked too" {
+  expect marked("i Farchlyn o Fethesda") == "i Farchlyn → i Marchlyn; o Fethesda → o Besda"
+  expect marked("i’r Bala, yn y Bala, i Y Bala") == "i’r Bala ✓; yn y Bala ✓; i Y Bala → i'r Bala"
+  expect marked("Mae'r Bala ger Penygroes") == "Bala ✓; ger Penygroes → ger Pen-y-groes"
+  expect marked("Ysgol Pen y Groes") == "Pen y Groes → Pen-y-groes"
+}
+
+test "what the tables can't settle is only doubtful" {
+  expect marked("i Borth") == "i Borth ? i Forth"
+  expect marked("Gwelais Fangor a Borth") == "Fangor ? Bangor; a Borth ? a Phorth"
+  expect marked("Traeth Borth") == "Borth ✓"
+}
+
+test "a word doesn't reach over punctuation or a paragraph, and a common noun isn't a name" {
+  expect marked("Ie, i. Bangor yw'r lle i\n\nCaergybi") == "Bangor ✓; Caergybi ✓"
+  expect marked(each("", "wrth y porth", "Porth-cawl")) == ""
+}
+
+const scraps = [
+  "i", "yn y", "Bala", "Y", "Fangor", "Blaenau", "Ffestiniog", "ŵ", "’r", "-", " ", "\n",
+]
+
+test "the report has all of the article, in order" (picks: List<(u8, Bool)>, noise: Text) {
+  words = picks.map(
+    ((
+      pick,
+      is_spaced,
+    )) => "{scraps[Int(pick) % scraps.size]}{" ".repeat(if is_spaced { 1 } else { 0 })}"
+  )
+  article = words.join("") + noise
+  report = proofread(article, sample_list(), standard.rulebook())
+  expect report.mentions.map(it => it.before + it.text).join("") + report.rest == article
+}

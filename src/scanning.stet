@@ -1,0 +1,97 @@
+// Picks out the listed names in an article, each with the word in front of it.
+import unicode
+import ../share/forms { Rulebook }
+import ../share/letters { starts_with_capital }
+import ../share/spelling { search_key }
+import ../share/triggers { word_key }
+import ./near_misses { overruled_keys }
+import ./places { Listed }
+import ./tracing { forms_of, keys_of, words_behind }
+
+// Positions count bytes. `lead` is "" if the word in front isn't one of the paper's.
+pub data Sighting { start: Int, end: Int, lead: Text, key: Text, names: List<Listed> }
+
+// `is_joined` says that only a space or a line break comes between it and the word before.
+data Token { start: Int, end: Int, is_joined: Bool }
+
+// The longest name and the longest lead that are looked for, in words.
+const max_name_words = 10
+const max_lead_words = 4
+
+pub fn sightings(article: Str, list: [Listed], rulebook: Rulebook) -> List<Sighting> {
+  (tokens, names_by_key) = (tokens_of(article), index_of(list, rulebook))
+  var found = List<Sighting>(), at = 0, first_unused = 0
+  while at < tokens.size {
+    (length, key) = longest_name(article, tokens[at..], names_by_key) else {
+      at += 1
+      continue
+    }
+
+    names = names_by_key[key].map(i => copy list[i])
+    (start, lead) = lead_before(article, tokens[first_unused..=at], names, rulebook)
+    found.push(Sighting { start, end: tokens[at + length - 1].end, lead, key, names })
+    at += length
+    first_unused = at
+  }
+
+  found
+}
+
+// A form that an exception rules out is indexed too, since that's a mistake worth catching.
+fn index_of(list: [Listed], rulebook: Rulebook) -> Map<Text, List<Int>> {
+  var index = Map<Text, List<Int>>()
+  for i, listed in list {
+    keys = forms_of(listed.entry, rulebook).flat_map(form => keys_of(form.text))
+    for key in Set.of(keys + overruled_keys(listed.entry, rulebook)) {
+      index.get_or_insert(key, []).push(i)
+    }
+  }
+
+  index
+}
+
+// How many of these words make a name, and its key. Without a capital, porth is just a gate.
+fn longest_name(article: Str, tokens: [Token], index: Map<Text, List<Int>>) -> (Int, Text)? {
+  if not starts_with_capital(article[tokens[0].start..tokens[0].end]) { return none }
+  var key = "", longest: (Int, Text)? = none
+  for i, token in tokens[..min(tokens.size, max_name_words)] {
+    if i > 0 and not token.is_joined { break }
+    key.add(search_key(article[token.start..token.end]))
+    if index.has(key) { longest = (i + 1, copy key) }
+  }
+
+  longest
+}
+
+// The last token is the name's first word. This gives the longest lead, and where that starts.
+fn lead_before(article: Str, tokens: [Token], names: [Listed], rulebook: Rulebook) -> (Int, Text) {
+  name_start = tokens[tokens.size - 1].start
+  var longest = (name_start, Text(""))
+  for i in reverse max(0, tokens.size - 1 - max_lead_words)..tokens.size - 1 {
+    if not tokens[i + 1].is_joined { break }
+    lead = word_key(article[tokens[i].start..name_start])
+    if names.any(it => not words_behind(lead, it.entry, rulebook).is_empty()) {
+      longest = (tokens[i].start, lead)
+    }
+  }
+
+  longest
+}
+
+// A hyphen or an apostrophe between letters is part of the word, as in Pen-y-groes and i'r.
+fn tokens_of(article: Str) -> List<Token> {
+  var tokens = List<Token>()
+  for (at, c) in unicode.char_indices(article) {
+    if not unicode.is_word_char(c) { continue }
+    end = at + "{c}".size
+    gap = article[tokens.last()?.end else 0..at]
+    if not tokens.is_empty() and gap is "" | "-" | "‑" | "'" | "’" | "\u{ad}" {
+      tokens[tokens.size - 1].end = end
+    } else {
+      is_joined = unicode.trim(gap).is_empty() and gap.count("\n") <= 1
+      tokens.push(Token { start: at, end, is_joined })
+    }
+  }
+
+  tokens
+}
