@@ -50,6 +50,7 @@ const not_for_writers = """
   /_calls/* except /_calls/account/* /_calls/reset/* /_calls/session /_calls/sign_out
   /_calls/finding/* /_calls/history/*
   /_calls/lookup/* /_calls/places/list /_calls/places/one /_calls/tables/rulebook
+  /_calls/proofreading/report
   """
 
 const not_for_volunteers = """

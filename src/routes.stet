@@ -8,6 +8,7 @@ import ./history
 import ./lookup
 import ./people
 import ./places
+import ./proofreading
 import ./proposal_lists
 import ./proposals
 import ./reset
@@ -30,6 +31,7 @@ pub fn add(edit router: backend.Router) {
   lookup.add_routes(edit router)
   people.add_routes(edit router)
   places.add_routes(edit router)
+  proofreading.add_routes(edit router)
   proposal_lists.add_routes(edit router)
   proposals.add_routes(edit router)
   reset.add_routes(edit router)

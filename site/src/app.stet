@@ -9,6 +9,7 @@ import ./history_screen
 import ./name_screen
 import ./names_screen
 import ./people_screen
+import ./proofread_screen
 import ./proposal_screens
 import ./reset_screens
 import ./sign_in { Welcome }

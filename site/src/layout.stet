@@ -35,6 +35,7 @@ pub view Shell(children: view()) in Layout {
       <nav>
         <NavLink section="" icon={icons.pen_line}>"Write"</NavLink>
         <NavLink section="find" icon={icons.search}>"Find"</NavLink>
+        <NavLink section="proofread" icon={icons.spell_check}>"Check"</NavLink>
         <NavLink section="names" icon={icons.map_pin}>"Names"</NavLink>
         <NavLink section="tables" icon={icons.table_2}>"Tables"</NavLink>
         if @me.may.has(:propose) { <ProposalsLink/> }
@@ -85,4 +86,12 @@ pub view Welsh(form: Str, of: Str) {
     if not @changed.is_empty() { <mark>{@changed}</mark> }
     {@kept}
   </span>
+}
+
+pub fn copy_text(text: Text, confirmation: Text) {
+  if await Clipboard.write(text) {
+    toasts.show(confirmation, kind: :success)
+  } else {
+    toasts.show("Your browser wouldn't copy it. Select it and copy it by hand.", kind: :error)
+  }
 }

@@ -2,14 +2,13 @@
 import calls
 import icons { Icon }
 import widgets/combobox
-import widgets/toasts
 import ../../share/forms { advise, Rulebook }
 import ../../share/triggers { Trigger, word_key }
 import ../../src/lookup
 import ../../src/places { Listed }
 import ../../src/tables
 import ./explaining { reason_after }
-import ./layout { Shell }
+import ./layout { copy_text, Shell }
 import ./name_forms { WelshPhrase }
 import ./name_screen { whereabouts }
 
@@ -106,19 +105,14 @@ view Answer(listed: Listed, word: Str, rulebook: Rulebook) {
   </p>
   if not @entry.note.is_empty() { <p class="note">{@entry.note}</p> }
   <div class="row">
-    <button class="primary" on.click={await copy_phrase(@advice.phrase.text())}>
+    <button
+      class="primary"
+      on.click={await copy_text(@advice.phrase.text(), "Copied “{@advice.phrase.text()}”")}
+    >
       <Icon name={icons.copy_icon}/> "Copy"
     </button>
     <a class="button ghost" href="/names/{listed.id}">"All its forms"</a>
   </div>
-}
-
-fn copy_phrase(phrase: Text) {
-  if await Clipboard.write(phrase) {
-    toasts.show("Copied “{phrase}”", kind: :success)
-  } else {
-    toasts.show("Your browser wouldn't copy it. Select it and copy it by hand.", kind: :error)
-  }
 }
 
 view WordButtons(rulebook: Rulebook, chosen: Str, on.pick: Text) {

@@ -1,0 +1,41 @@
+import test_tabs { css }
+import server/scenarios
+import ./account { joined }
+import ./main { play }
+import ./paper { stocked_paper }
+
+with scenarios, test_tabs
+
+test "a writer checks an article, takes the corrections and copies it" {
+  play(() => {
+    _ = stocked_paper()
+    tab = joined("wyn").open_tab("/proofread")
+    tab.type("Article", "Aeth y côr o Gaernarfon i Bangor, ac yna i Borth. Yn Caergybi mae'r ŵyl.")
+    tab.click("Check the names")
+    expect tab.is_visible("4 names found, 3 to look at")
+    expect tab.texts(css(".proof .is-right")) == ["o Gaernarfon"]
+    expect tab.texts(css(".proof .is-wrong")) == ["i Bangor", "Yn Caergybi"]
+    expect tab.texts(css(".meaning a")) == ["Bangor", "Porth", "Borth", "Caergybi"]
+
+    for phrase in ["Yng Nghaergybi", "i Fangor", "i Forth"] { tab.click("Use “{phrase}”") }
+    expect tab.is_visible("4 names found, nothing to correct")
+    tab.click("Copy the text")
+    corrected = "Aeth y côr o Gaernarfon i Fangor, ac yna i Forth. Yng Nghaergybi mae'r ŵyl."
+    expect tab.copied() == corrected
+    tab.click("Edit the text")
+    expect tab.value("Article") == corrected
+  })
+}
+
+test "an article with no listed names, or one that's too long, is told so" {
+  play(() => {
+    tab = joined("wyn").open_tab("/proofread")
+    tab.type("Article", "Dim byd yma.")
+    tab.click("Check the names")
+    expect tab.is_visible("No listed names were found")
+    tab.click("Edit the text")
+    tab.paste("Article", "gair ".repeat(10_001))
+    expect tab.is_visible("That's too long. Check it a part at a time.")
+    expect tab.is_disabled("Check the names")
+  })
+}
