@@ -15,6 +15,8 @@ h2 { font: 700 1.45rem/1.25 var(--font-heading) }
 mark { background: none; color: var(--pen); padding: 0 }
 .brand { font: 700 1.6rem var(--font-heading); color: var(--primary-text) }
 .account { color: inherit; text-decoration: none; flex-wrap: nowrap }
+@media (max-width: 72rem) { .roomy-only { display: none } }
+nav .badge { background: var(--pen); color: var(--background) }
 .short-form { max-width: 30rem }
 .welsh { font-family: var(--font-heading); font-size: 1.1em }
 .note { max-width: 44rem; padding-inline-start: .9rem; border-inline-start: 3px solid var(--primary); white-space: pre-line; overflow-wrap: anywhere }
@@ -41,6 +43,10 @@ input.large { width: 100%; max-width: none; min-width: 0; height: 3rem; font: 1.
 .exception-row > span { flex: 0 0 7rem }
 .exception-row > :is(div, select) { flex: 1; min-width: 0 }
 .exception-row > .lead { flex: 0 0 4.5rem }
+@media (max-width: 36rem) {
+  .exception-row { flex-wrap: wrap }
+  .exception-row > span { flex-basis: 100% }
+}
 .exception-row input { width: 100%; min-width: 0 }
 .preview .phrases { grid-template-columns: repeat(auto-fill, minmax(10.5rem, 1fr)); font-size: .9rem }
 .sheet-row { display: grid; grid-template-columns: 5.5rem auto 5.5rem 1fr auto; gap: .6rem; align-items: center }

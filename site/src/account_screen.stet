@@ -9,7 +9,6 @@ view AccountScreen() at "/account" in Shell {
   <title>"Your account"</title>
   <header>
     <hgroup><h1>"Your account"</h1><p>"{@me.name}, {@me.role.name}"</p></hgroup>
-    if @me.may.has(:manage_people) { <a class="button" href="/people">"People"</a> }
   </header>
   <form
     class="card short-form"

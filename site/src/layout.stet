@@ -41,9 +41,15 @@ pub view Shell(children: view()) in Layout {
         if @me.may.has(:propose) { <ProposalsLink/> }
       </nav>
       <div class="row">
+        if @me.may.has(:manage_people) {
+          <a class="button ghost" href="/people" aria-label="People">
+            <Icon name={icons.users}/>
+            <span class="roomy-only">"People"</span>
+          </a>
+        }
         <a class="row account" href="/account" aria-label="Your account">
           <Avatar name={@me.name}/>
-          <span class="wide-only">{@me.name}</span>
+          <span class="roomy-only">{@me.name}</span>
         </a>
         <button class="ghost icon" aria-label="Sign out" on.click={Server.sign_out("/")}>
           <Icon name={icons.log_out}/>

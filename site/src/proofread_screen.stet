@@ -111,9 +111,10 @@ view Doubt(mention: Mention, is_stale: Bool, on.use: Text) {
 }
 
 fn remark(meaning: Meaning, mention: Mention) -> Text {
+  this_place = if meaning.area.is_empty() { "this place" } else { "this place ({meaning.area})" }
   match meaning.mark {
-    :right => "It's right if you mean this."
+    :right => "It's right if you mean {this_place}."
     :doubtful => "It has changed, but not after a word in the tables. Grammar may call for that."
-    :wrong => if mention.meanings.size > 1 { "If you mean this." } else { meaning.area }
+    :wrong => if mention.meanings.size > 1 { "If you mean {this_place}." } else { meaning.area }
   }
 }

@@ -1,5 +1,4 @@
 // One proposal, with the buttons that this person may use on it.
-import avatar { Avatar }
 import calls
 import widgets/relative_time { RelativeTime }
 import widgets/toasts
@@ -23,14 +22,15 @@ pub view ProposalCard(proposal: ShownProposal, rulebook: Rulebook) {
         }
       </h3>
       <span class="muted">{proposal.was.area}</span>
-      <small class="row muted end byline">
-        <Avatar name={proposal.author}/>
-        <span>"{proposal.author}, " <RelativeTime at={proposal.at} is_past={true}/></span>
+      <small class="muted end">
+        "Proposed by {proposal.author}, " <RelativeTime at={proposal.at} is_past={true}/>
       </small>
     </div>
     if proposal.now is some(now) {
       <Differences was={proposal.was} now={now} rulebook={rulebook}/>
-      if proposal.outcome is none { <NewForms entry={now} rulebook={rulebook}/> }
+      if proposal.outcome is none and proposal.obstacle is none {
+        <NewForms entry={now} rulebook={rulebook}/>
+      }
     } else {
       <p class="danger">"Remove this name from the list."</p>
     }
@@ -52,12 +52,17 @@ pub view ProposalCard(proposal: ShownProposal, rulebook: Rulebook) {
 
 view NewForms(entry: Entry, rulebook: Rulebook) {
   if not rulebook.tables.is_empty() {
-    <p class="row new-forms">
-      <small class="muted">"Its forms then"</small>
-      for letters in rulebook.tables {
-        <Welsh form={form_under(entry, letters).text} of={entry.spelling}/>
-      }
-    </p>
+    <div class="new-forms">
+      <small class="muted">"If accepted"</small>
+      <div class="row">
+        for letters in rulebook.tables {
+          <span>
+            <small class="muted">"{letters.name} "</small>
+            <Welsh form={form_under(entry, letters).text} of={entry.spelling}/>
+          </span>
+        }
+      </div>
+    </div>
   }
 }
 
