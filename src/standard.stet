@@ -43,14 +43,14 @@ pub fn rulebook() -> Rulebook {
       Trigger { word: "ar", meaning: "on", table_id: "soft" },
       Trigger { word: "at", meaning: "towards", table_id: "soft" },
       Trigger { word: "dros", meaning: "over", table_id: "soft" },
-      Trigger { word: "drwy", meaning: "through", table_id: "soft" },
+      Trigger { word: "drwy", meaning: "through", table_id: "soft", with_article: "drwy'r" },
       Trigger { word: "gan", meaning: "by", table_id: "soft" },
       Trigger { word: "heb", meaning: "without", table_id: "soft" },
       Trigger { word: "hyd", meaning: "as far as", table_id: "soft" },
       Trigger { word: "i", meaning: "to", table_id: "soft", with_article: "i'r" },
       Trigger { word: "neu", meaning: "or", table_id: "soft", with_article: "neu'r" },
       Trigger { word: "o", meaning: "from", table_id: "soft", with_article: "o'r" },
-      Trigger { word: "trwy", meaning: "through", table_id: "soft" },
+      Trigger { word: "trwy", meaning: "through", table_id: "soft", with_article: "trwy'r" },
       Trigger { word: "wrth", meaning: "beside", table_id: "soft" },
       Trigger {
         word: "yn",

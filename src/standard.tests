@@ -26,6 +26,14 @@ test "the standard tables give the forms of a Welsh grammar" {
   expect to_in_and("Yr Wyddgrug") == "i'r Wyddgrug, yn yr Wyddgrug, a'r Wyddgrug"
 }
 
+test "each word that ends in a vowel merges with the article" {
+  for trigger in rulebook().triggers {
+    ends_in_vowel = ["a", "â", "i", "o", "u", "y"].any(vowel => trigger.word.ends_with(vowel))
+    lead = if ends_in_vowel { "{trigger.word}'r" } else { "{trigger.word} y" }
+    expect trigger.before("Y Bala").lead == lead
+  }
+}
+
 test "only the editor loads the standard tables, and only once" with scenarios {
   play(() => {
     (editor, mair) = (signed_in("editor"), volunteer("mair"))
