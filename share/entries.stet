@@ -36,6 +36,16 @@ pub fn Entry.exceptions(self) -> (Bool, List<TableException>, List<WordException
 // Two entries are for the same place if they have the same key.
 pub fn Entry.place_key(self) -> (Text, Text) { (search_key(@spelling), search_key(@area)) }
 
+// How well the entry suits the search key of what's been typed. Lower is closer, and none is no
+// match.
+pub fn Entry.closeness(self, key: Str) -> Int? {
+  welsh = search_key(@spelling)
+  if welsh == key { return 0 }
+  if welsh.starts_with(key) { return 1 }
+  if welsh.contains(key) { return 2 }
+  if search_key(@english).contains(key) or search_key(@area).contains(key) { 3 } else { none }
+}
+
 // The entry as it's saved. It's none in the rare case that tidying makes a part too long.
 pub fn Entry.tidied(self) -> Entry? {
   var entry = Entry {

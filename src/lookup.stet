@@ -1,6 +1,5 @@
 // What a writer asks of the list.
 import server/backend { User }
-import ../share/entries { Entry }
 import ../share/spelling { search_key, sort_key }
 import ./access
 import ./places { Listed }
@@ -13,26 +12,13 @@ export query suggest(user: User, db: State, typed: Text) -> List<Listed> {
   key = search_key(typed)
   var ranked = List<(Int, Text, Listed)>()
   for listed in places.everything(db, user) {
-    rank = closeness(listed.entry, key) else continue
+    rank = listed.entry.closeness(key) else continue
     ranked.push((rank, sort_key(listed.entry.spelling), listed))
   }
 
   ranked.sort_by(it => (it.0, it.1[..]))
   ranked.truncate(max_suggestions)
   ranked.map(it => it.2)
-}
-
-// A lower number is closer, and none is no match.
-fn closeness(entry: Entry, key: Str) -> Int? {
-  welsh = search_key(entry.spelling)
-  if welsh == key { return 0 }
-  if welsh.starts_with(key) { return 1 }
-  if welsh.contains(key) { return 2 }
-  if search_key(entry.english).contains(key) or search_key(entry.area).contains(key) {
-    3
-  } else {
-    none
-  }
 }
 
 // The name that the writer has picked. It's none before they have, or if it has been removed.

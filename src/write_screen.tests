@@ -93,3 +93,15 @@ test "a new paper's first screen says what's missing" {
     expect tab.is_visible("No listed name matches")
   })
 }
+
+test "before the server replies, Enter doesn't pick a name that was offered for other letters" {
+  play(() => {
+    tab = stocked_paper().open_tab("/")
+    tab.type("Place", "b")
+    tab.set_network(:offline)
+    tab.type("Place", "porth")
+    expect tab.is_visible("Looking…")
+    tab.press_in("Place", "enter")
+    expect tab.value("Place") == "porth"
+  })
+}

@@ -3,6 +3,7 @@ import calls
 import icons { Icon }
 import widgets/combobox
 import ../../share/forms { advise, Rulebook }
+import ../../share/spelling { search_key }
 import ../../share/triggers { Trigger, word_key }
 import ../../src/lookup
 import ../../src/places { Listed }
@@ -65,16 +66,20 @@ view WriteScreen(edit name: Text = "", edit word: Text = "") at "/" in Shell {
 view NamePicker(picked: Listed?, on.pick: Text) {
   var typed: Text? = none  // It's none while the field shows the name that was picked.
   live latest = Server.lookup.suggest(@typed else "")
-  live options = calls.keep_previous(@latest)
+  live previous = calls.keep_previous(@latest)
+
+  // While a reply is on its way, Enter mustn't pick a name that was offered for other letters.
+  live key = search_key(@typed else "")
+  live options = (@previous.value else []).filter(it => it.entry.closeness(@key) is not none)
 
   <label>
     "Place"
     <combobox.Combobox
       class="large"
       text={@typed else picked?.entry.spelling else ""}
-      options={@options.value else []}
+      options={@options}
       mode={:auto_highlight}
-      no_options="No listed name matches"
+      no_options={if @latest is none { "Looking…" } else { "No listed name matches" }}
       placeholder="Start typing a name"
       lang="cy"
       on.input={
