@@ -1,0 +1,65 @@
+#!/usr/bin/env python3
+# Runs the built server with far more names than a community paper has, and the longest article
+# that it accepts. It checks the answers, and prints how long each took.
+import http.client, itertools, json, os, subprocess, tempfile, time, uuid
+
+port = int(os.environ["PORT"])
+cookie = ""
+
+def call(export, **arguments):
+    global cookie
+    connection = http.client.HTTPConnection("127.0.0.1", port, timeout=30)
+    headers = {
+        "content-type": "application/json",
+        "origin": f"http://127.0.0.1:{port}",
+        "idempotency-key": str(uuid.uuid4()),
+        "cookie": cookie,
+    }
+    connection.request("POST", f"/_calls/{export}", json.dumps(arguments), headers)
+    reply = connection.getresponse()
+    body = reply.read()
+    assert reply.status == 200, (export, reply.status, body)
+    cookie = reply.getheader("set-cookie", cookie).split(";")[0]
+    return json.loads(body)
+
+def timed(export, **arguments):
+    start = time.monotonic()
+    result = call(export, **arguments)
+    print(f"{export}: {(time.monotonic() - start) * 1000:.0f} ms")
+    return result
+
+def sign_in():
+    for _ in range(300):
+        try:
+            return call("account/sign_in", email="editor@example.com", password="a-long-password")
+        except ConnectionError:
+            time.sleep(0.1)
+    raise SystemExit("the server didn't start")
+
+def check():
+    sign_in()
+    call("standard/load")
+    starts = "Bryn Cae Dôl Glan Llan Maes Pant Rhos Tŷ Chwarel".split()
+    middles = "aber coed derw eithin helyg onnen celyn gwern bedw ywen".split()
+    for start, middle, number in itertools.product(starts, middles, range(20)):
+        call("places/add", entry={"spelling": f"{start}{middle} {number}"})
+
+    found = timed("finding/find", typed="i Lanaber 7")["sources"]
+    assert [it["listed"]["entry"]["spelling"] for it in found] == ["Glanaber 7", "Llanaber 7"]
+    assert timed("finding/find", typed="a " * 100)["sources"] == []
+    assert len(timed("lookup/suggest", typed="b")) == 10
+    assert timed("places/list", query={"search": "nghaecoed"})["total"] == 20
+
+    sentence = "Aeth i Bryncoed 3 ddoe. "
+    count = 50_000 // len(sentence)
+    mentions = timed("proofreading/report", article=sentence * count)["mentions"]
+    assert [it["meanings"][0]["wanted"] for it in mentions] == ["i Fryncoed 3"] * count
+
+with tempfile.TemporaryDirectory() as data:
+    settings = {"DATA": data, "ADMIN_EMAIL": "editor@example.com", "ADMIN_PASSWORD": "a-long-password"}
+    server = subprocess.Popen([os.environ["PROGRAM"]], env=os.environ | settings, stderr=subprocess.DEVNULL)
+    try:
+        check()
+    finally:
+        server.terminate()
+        server.wait()
