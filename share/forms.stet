@@ -1,6 +1,7 @@
 // Works out the form of a name, and why it takes that form. The page and the server both use this.
 import ./entries { Entry }
 import ./letters { Change, LetterTable, matching_change }
+import ./spelling { digraphs, split_article }
 import ./triggers { Phrase, Trigger }
 
 // All of the editor's tables and words.
@@ -13,6 +14,15 @@ pub fn Rulebook.trigger(self, word: Str) -> Trigger? {
 pub fn Rulebook.table_with(self, id: Str) -> LetterTable? { @tables.first_where(it => it.id == id) }
 
 pub fn Rulebook.table_after(self, word: Str) -> LetterTable? {
+  // `advise` and its claims both call this, so only these would notice a mistake in it.
+  claim if result is some(letters) {
+    @tables.has(letters) and @triggers.any(it => it.word == word and it.table_id == letters.id)
+  }
+
+  claim if result is none and @triggers.any(it => it.word == word) {
+    @triggers.any(it => it.word == word and @tables.all(letters => it.table_id != letters.id))
+  }
+
   @table_with(try @trigger(word)?.table_id)
 }
 
@@ -44,10 +54,19 @@ pub fn Reason.is_exception(self) -> Bool {
 pub data Form { text: Text, reason: Reason }
 
 // What the table makes of a spelling, before any exception is looked at.
-pub fn regular_form(spelling: Str, letters: LetterTable) -> Form {
-  match matching_change(letters.changes, spelling) {
-    some(change) => Form { text: change.apply(spelling), reason: :row(change) }
-    none => Form { text: spelling, reason: :no_row }
+pub fn regular_form(name: Str, letters: LetterTable) -> Form {
+  spec two = name.first_chars(2).lower_ascii()
+  spec rows = letters.changes.filter(row => row.from.lower_ascii() == two)
+
+  // Chwilog never becomes Ghwilog, whether the table says that ch stays or says nothing of it.
+  claim if rows.all(row => row.to.lower_ascii() == two)
+      and (digraphs.has(two) or not rows.is_empty()) {
+    result.text == name
+  }
+
+  match matching_change(letters.changes, name) {
+    some(change) => Form { text: change.apply(name), reason: :row(change) }
+    none => Form { text: name, reason: :no_row }
   }
 }
 
@@ -92,6 +111,10 @@ pub fn advise(entry: Entry, rulebook: Rulebook, word: Str) -> Advice {
       none => result.form.text == entry.spelling
     }
   }
+
+  // The phrase has that form, less any article, which goes with the word.
+  claim result.phrase.name == result.form.text
+    or result.phrase.name == split_article(result.form.text)?.1
 
   if entry.word_exceptions.first_where(it => it.word == word) is some(exception) {
     return Advice {
