@@ -17,6 +17,7 @@ test "the list is in Welsh order, and has each name's forms" {
     expect tab.texts(css("tbody tr:nth-child(7) .welsh"))
       == ["Caernarfon", "Gaernarfon", "Nghaernarfon", "Chaernarfon"]
     expect tab.texts(css("tbody tr:nth-child(11) .welsh")) == List.filled(4, Text("Marchlyn"))
+    expect tab.texts(css("tbody tr:has(.badge) a")) == ["Bethesda", "Marchlyn", "Talysarn Halt"]
   })
 }
 

@@ -1,9 +1,11 @@
 import test_tabs { css }
 import server/scenarios
+import ../share/entries { Entry }
 import ./account { joined, signed_in }
 import ./main { play }
 import ./paper { stocked_paper }
 import ./people { volunteer }
+import ./places
 import ./tables
 
 with scenarios, test_tabs
@@ -73,6 +75,21 @@ test "before saving a table, the editor sees whose forms it would change" {
     expect tab.is_visible("2 names would get a different form.")
     expect tab.texts(css("aside li del")) == ["Ben-y-groes", "Borth"]
     expect tab.texts(css("aside li .welsh")) == ["Xen-y-groes", "Xorth"]
+  })
+}
+
+test "an edit that changes many names counts them all, and lists the first few" {
+  play(() => {
+    editor = stocked_paper()
+    for number in 1..=13 {
+      _ = editor.send(Server.places.add(Entry { spelling: "Tyddyn {number}" }))
+    }
+
+    tab = editor.open_tab("/tables")
+    tab.click("Edit Soft")
+    tab.click("Remove row 2")
+    expect tab.is_visible("13 names would get a different form.")
+    expect tab.count(css("aside li")) == 12 and tab.is_visible("And 1 more.")
   })
 }
 

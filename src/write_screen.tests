@@ -105,3 +105,14 @@ test "before the server replies, Enter doesn't pick a name that was offered for 
     expect tab.value("Place") == "porth"
   })
 }
+
+test "names that begin with what's typed come first, and a picked name's note is shown" {
+  play(() => {
+    tab = stocked_paper().open_tab("/")
+    tab.type("Place", "lla")
+    expect tab.texts(css("[role=option] span")) == ["Llanaber", "Glanaber"]
+    pick(tab, "caernarfon")
+    tab.click("i")
+    expect tab.is_visible("Never Caernarvon, except in a quotation.")
+  })
+}
