@@ -30,3 +30,18 @@ Corrections:
 The list:
 - No name is listed twice for the same place.
 - A table isn't removed while a word or an exception uses it.
+
+## Other rules
+- Among a name's exceptions, one for a word beats one for a table, which beats "never changes".
+- A word's exception is written exactly as it was agreed. It stays with that spelling of the word, even if the editor removes or respells the word.
+- After a word that isn't in the tables, the name is shown as it's listed, with a warning.
+- A writer who types a changed word, such as "yng" or "i'r", gets the answer for the word that it comes from.
+- The Y or Yr of a name merges with the word before it where the editor has said how (i'r Bala), and otherwise loses its capital (yn y Bala).
+- Searches ignore capitals, accents, spaces and punctuation, and so does the test of whether a name is already listed. Words keep their accents, since a and â differ.
+- A search also lists, apart, names that only an exception keeps from having the form. If nothing matches, it offers names that contain it or are one slip away. There are at most eight of these.
+- Names sort by the Welsh alphabet, without their article. Ng sorts as an n and a g.
+- The article checker only looks at names that begin with a capital. It marks a name as doubtful if it has changed with no known word before it, or is right for one listed place and wrong for another.
+- A proposal can't be accepted once the part that it changes has been changed another way, or its name has been removed. All of a name's exceptions count as one part. A removal can't be accepted once the name has changed at all. Such a proposal waits until it's declined or withdrawn.
+- The 50 proposals that were settled last are shown.
+- The standard tables can only be loaded while there are no tables or words.
+- The page is in English.
