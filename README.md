@@ -24,9 +24,9 @@ It shows these for every name and table (share/forms.stet, share/letters.stet, s
 - A name's own exception beats the table.
 - A two-letter beginning is matched before a single letter, and if it stays, the name is left whole. Replacing letters, moving the capital, and respelling the word in front (*yn*, *ym*, *yng*) are only tested.
 - Whatever form a name takes after any word, searching for that form finds the name. Finding it from a whole phrase, ignoring accents and hyphens, and leaving out other names are only tested.
-- Merging a correction keeps what was asked for and every later change, and is refused just when both changed the same part. That Accept saves this result is only tested.
+- Merging a correction keeps what was asked for, and each part that has changed since. It's refused just when one part has been changed in two different ways. That Accept saves this result is only tested.
 
-Only one function outside the rules can look inside a proposal, and it's proved to refuse a writer. That a writer's replies show no sign of a proposal is tested.
+Apart from the rules and an index, only one function can look inside a proposal, and it's proved to refuse a writer's role. That it's given the caller's role, and that a writer's replies show no sign of a proposal, are tested.
 
 ## What's only tested
 Everything else, including the page, the article checker, the standard tables and the accounts. The server checks at each save that no name is listed twice for one place, and that no table in use is removed. The tests include lost replies, stale screens, races and crashes, and test/large_list.py runs the built server with 2,000 names.

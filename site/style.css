@@ -16,6 +16,8 @@ mark { background: none; color: var(--pen); padding: 0 }
 .brand { font: 700 1.6rem var(--font-heading); color: var(--primary-text) }
 .account { color: inherit; text-decoration: none; flex-wrap: nowrap }
 @media (max-width: 72rem) { .roomy-only { display: none } }
+/* On a tablet the nav is still in the header, which has no room for its icons. */
+@media (48rem <= width < 62rem) { .shell > header nav svg { display: none } }
 nav .badge { background: var(--pen); color: var(--background) }
 .short-form { max-width: 30rem }
 .welsh { font-family: var(--font-heading); font-size: 1.1em }

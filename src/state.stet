@@ -69,7 +69,8 @@ pub type State {
   // People's names, by user id. Others are shown these, and not email addresses.
   pub names: store.Table<Text, UserName> = store.Table(),
   pub tables: store.Table<Text, SavedTable> = store.Table(),
-  // by word
+
+  // Each is saved under its word, so a word can't trigger two tables.
   pub triggers: store.Table<Text, SavedWord, store.InMemory, WordIndexes> = store.Table(),
   pub places: store.Table<Text, Place, store.InMemory, PlaceIndexes> = store.Table(),
   pub history: store.Table<(Text, Text), Event, store.InMemory, EventIndexes> = store.Table(),
@@ -131,6 +132,7 @@ pub State is saved_state.Stored {
     kept_history = tx.keeps_rule("the history is never rewritten or forged", is_only_added_to)
     proved require kept_history
 
+    // A new proposal is waiting, and is its maker's. The only later change gives it a settlement.
     in_order = proposals.all_changes(before.proposals, (_, old_row, new_row) => {
       row = new_row else return false
       proposal = row.read(private_rows.read_as(row.owner)) else return false
