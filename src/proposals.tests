@@ -112,11 +112,11 @@ test "a correction can't list a name twice, or bring back one that was removed" 
 
 test "when accepting, declining and withdrawing race, just one of them counts" {
   play(() => {
+    (editor, mair) = (signed_in("editor"), volunteer("mair"))
+    id = mair.send(Server.places.add(conway))
+    proposal = proposed(mair, id, Entry { spelling: "Conwy" })
+    accept = accepting(editor, proposal)
     simulate(only: [], () => {
-      (editor, mair) = (signed_in("editor"), volunteer("mair"))
-      id = mair.send(Server.places.add(conway))
-      proposal = proposed(mair, id, Entry { spelling: "Conwy" })
-      accept = accepting(editor, proposal)
       statuses = tasks.map_index(3, i => match i {
         0 => editor.post_call(accept).status()
         1 => editor.post_call(Server.proposals.decline(proposal, "")).status()
