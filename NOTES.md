@@ -1,11 +1,7 @@
 # Notes
 
 ## Open questions
-The brief is silent on these. Each says what the app does today.
-- **Does a volunteer's new name need the editor's approval?** No. The brief holds back only corrections, so a new name is listed at once, and the history says who added it.
-- **Who may read the list?** Anyone who joins, as a writer. The editor decides who is a volunteer.
-- **Can one word trigger two tables?** No, so that a writer always gets one answer. "Yn" is entered in its sense of "in".
-- **What if a table has no row for a two-letter beginning?** Ch, dd, ff, ng, ll, ph, rh and th are letters of the Welsh alphabet, so they stay unchanged. The row for c never reaches Chwilog.
+None.
 
 ## Rules that must always hold
 Who may do what:
@@ -32,6 +28,10 @@ The list:
 - A table isn't removed while a word or an exception uses it.
 
 ## Other rules
+- A volunteer's new name is listed at once, and the history says who added it.
+- Anyone who joins may read the list, as a writer. The editor decides who is a volunteer.
+- A word triggers one table at most, so that a writer always gets one answer. "Yn" is entered in its sense of "in".
+- A Welsh double letter (ch, dd, ff, ng, ll, ph, rh or th) with no row in a table stays unchanged. The row for c never reaches Chwilog.
 - Among a name's exceptions, one for a word beats one for a table, which beats "never changes".
 - A word's exception is written exactly as it was agreed. It stays with that spelling of the word, even if the editor removes or respells the word.
 - After a word that isn't in the tables, the name is shown as it's listed, with a warning.
