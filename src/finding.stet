@@ -25,7 +25,10 @@ pub data Found { sources: List<Source>, near_misses: List<NearMiss> }
 const max_near_misses = 8
 
 export query find(user: User, db: State, typed: Typed) -> Found {
-  (list, rulebook) = (places.everything(db, user), access.rulebook(db, user))
+  search(typed, places.everything(db, user), access.rulebook(db, user))
+}
+
+fn search(typed: Str, list: [Listed], rulebook: Rulebook) -> Found {
   readings = tracing.readings_of(typed)
   found = tracing.sources(list, rulebook, typed)
 

@@ -1,5 +1,5 @@
 import ./standard
-import ./tracing { sample_list }
+import ./tracing { DrawnPhrase, Ending, list_with_apostrophes, sample_list }
 
 // Each mention, with a tick if it's right, a question mark if it's doubtful, and its corrections.
 fn marked(article: Str) -> Text {
@@ -55,4 +55,23 @@ test "the report has all of the article, in order" (picks: List<(u8, Bool)>, noi
   article = words.join("") + noise
   report = proofread(article, sample_list(), standard.rulebook())
   expect report.mentions.map(it => it.before + it.text).join("") + report.rest == article
+}
+
+const gaps = [" ", ". ", " wedyn ", "’ ", "\n\n", ", mae'r "]
+
+// A correction replaces a mention's text, so that has to be the name and its word, and no more.
+test "each name is found, and marked as it is with no ending" (
+  parts: List<(DrawnPhrase, Ending?, u8)>,
+) {
+  (list, rulebook) = (list_with_apostrophes(), standard.rulebook())
+  var article = "", expected = List<Mention>(), before = ""
+  for (phrase, ending, gap) in parts {
+    alone = proofread(phrase.text(), list, rulebook).mentions
+    expect alone.map(it => it.text) == [phrase.text()]
+    expected.push(Mention { ..alone[0], before })
+    before = (ending?.text() else "") + gaps[Int(gap) % gaps.size]
+    article.add(phrase.text() + before)
+  }
+
+  expect proofread(article, list, rulebook) == Report { mentions: expected, rest: before }
 }

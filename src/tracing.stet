@@ -98,6 +98,25 @@ pub proof fn every_form_is_traced(
   claim sources(list, rulebook, typed).has(listed)
 }
 
+// Joining an ending to that form doesn't hide the name.
+pub proof fn no_ending_hides_a_name(
+  list: [Listed],
+  rulebook: Rulebook,
+  listed: Listed,
+  word: Str,
+  form: Str,
+  apostrophe: Str,
+  letters: Str,
+  typed: Str,
+) {
+  require list.has(listed)
+  require search_key(form) == search_key(advise(listed.entry, rulebook, word).form.text)
+  require apostrophe is "'" | "’"
+  require letters.lower_ascii() is "r" | "n" | "i" | "u" | "m" | "w" | "ch" | "th"
+  require typed == "{form}{apostrophe}{letters}"
+  claim sources(list, rulebook, typed).has(listed)
+}
+
 // What the paper writes for this name where a text has `lead` in front of it.
 pub fn phrases_after(lead: Str, entry: Entry, rulebook: Rulebook) -> List<Phrase> {
   words_behind(lead, entry, rulebook).map(word => advise(entry, rulebook, word).phrase)
