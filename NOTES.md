@@ -1,7 +1,7 @@
 # Notes
 
 ## Open questions
-None.
+- **Is Cae'r the name Cae with an ending, or Caer misspelled, if both are listed?** Names are compared without their punctuation, so the text fits both. The article checker takes the longer one, Caer, and marks it for the writer to look at. A search shows both.
 
 ## Rules that must always hold
 Who may do what:
@@ -16,6 +16,8 @@ Forms:
 - A name's own exception always beats the table.
 - A two-letter beginning is matched before a single letter, even when it stays unchanged.
 - A search for a form shows every listed name that could have produced it.
+- An ending never hides a listed name from a search or from the article checker.
+- Taking a correction in an article changes only that name and the word before it.
 
 Corrections:
 - A volunteer's correction changes nothing that a writer sees until the editor accepts it.
@@ -39,6 +41,10 @@ The list:
 - The Y or Yr of a name merges with the word before it where the editor has said how (i'r Bala), and otherwise loses its capital (yn y Bala).
 - Searches ignore capitals, accents, spaces and punctuation, and so does the test of whether a name is already listed. Words keep their accents, since a and â differ.
 - A search also lists, apart, names that only an exception keeps from having the form. If nothing matches, it offers names that contain it or are one slip away. There are at most eight of these.
+- An ending is an apostrophe, straight or curly, and then r, n, i, u, m, w, ch or th, in either case, at the very end of a word.
+- A search for a form with an ending shows every name that the form alone would, near misses included, and says the same about the word before it. It also shows any name that the whole text fits.
+- The search on the list of names, and the picker, allow for an ending too. The picker offers the whole text's names first, and then the form's.
+- In an article, a name with an ending is marked as it would be without it, and a correction leaves the ending as it was typed. Where the text also fits a longer listed name, such as Pentre'r Felin, that one is taken.
 - Names sort by the Welsh alphabet, without their article. Ng sorts as an n and a g.
 - The article checker only looks at names that begin with a capital. It marks a name as doubtful if it has changed with no known word before it, or is right for one listed place and wrong for another.
 - A proposal can't be accepted once the part that it changes has been changed another way, or its name has been removed. All of a name's exceptions count as one part. A removal can't be accepted once the name has changed at all. Such a proposal waits until it's declined or withdrawn.

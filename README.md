@@ -2,7 +2,7 @@
 
 A Welsh community paper's list of local place names, and of the forms that they take. *Treiglo* is Welsh for "to mutate".
 
-- **Writers** pick a name and the word before it, and get the phrase to write with its reason, such as *yng Nghaernarfon*. They can type a form to find every name behind it, or paste an article to have its names checked.
+- **Writers** pick a name and the word before it, and get the phrase to write with its reason, such as *yng Nghaernarfon*. They can type a form to find every name behind it, or paste an article to have its names checked. A name is found even with an ending joined to it, as in *Caergybi'r*.
 - **Volunteers** also add names with their exceptions, and propose corrections.
 - **The editor** keeps the tables of letter changes and the words that trigger them, accepts or declines proposals, and gives out roles.
 
@@ -20,10 +20,10 @@ The server also starts with no settings, but then has no editor. `stet run --wat
 - A proposal is made by a volunteer or an editor in their own name, and is never reworded. It's settled at most once: accepted or declined by the editor, or withdrawn by its author.
 - Every change to a name adds to its history, and no line of that is ever altered or put in another's name. What the line says is only tested.
 
-It shows these for every name and table (share/forms.stet, share/letters.stet, src/tracing.stet and src/merging.stet):
+It shows these for every name and table (share/forms.stet, share/letters.stet, share/spelling.stet, src/tracing.stet and src/merging.stet):
 - A name's own exception beats the table.
 - A two-letter beginning is matched before a single letter, and if it stays, the name is left whole. Replacing letters, moving the capital, and respelling the word in front (*yn*, *ym*, *yng*) are only tested.
-- Whatever form a name takes after any word, searching for that form finds the name. Finding it from a whole phrase, ignoring accents and hyphens, and leaving out other names are only tested.
+- Whatever form a name takes after any word, searching for that form under Find finds the name, with or without an ending such as *'r*. Finding it from a whole phrase, ignoring accents, hyphens and the punctuation after an ending, and leaving out other names are only tested. So are endings in an article, in the list's search and in the picker.
 - Merging a correction keeps what was asked for, and each part that has changed since. It's refused just when one part has been changed in two different ways. That Accept saves this result is only tested.
 
 Apart from the rules and an index, only one function can look inside a proposal, and it's proved to refuse a writer's role. That it's given the caller's role, and that a writer's replies show no sign of a proposal, are tested.

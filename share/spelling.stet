@@ -27,6 +27,28 @@ pub fn search_key(text: Str) -> Text {
   key
 }
 
+// The short words that Welsh joins to the end of another by an apostrophe, as in Caergybi'r.
+const endings: [Str] = ["r", "n", "i", "u", "m", "w", "ch", "th"]
+
+// What comes before the ending, or none if the text doesn't finish with one.
+pub fn before_ending(text: Str) -> Str? {
+  for apostrophe in ["'", "’"] {
+    (stem, some(letters)) = text.cut_last_text(apostrophe) else continue
+    if endings.has(letters.lower_ascii()) { return stem }
+  }
+
+  none
+}
+
+// What a search has to look for: the form alone if an ending was typed, and then the whole text,
+// since the apostrophe may be the name's own.
+pub fn search_texts(typed: Str) -> List<Text> {
+  claim result.has(typed)
+
+  (words, _) = unicode.split_suffix_where(typed, c => not unicode.is_word_char(c))
+  if before_ending(words) is some(form) { [form, typed] } else { [typed] }
+}
+
 // Cuts "Y Bala" into its definite article and the rest. Most names have none.
 pub fn split_article(name: Str) -> (Text, Text)? {
   (first, some(rest)) = name.cut(' ') else return none
@@ -44,4 +66,15 @@ pub fn sort_key(name: Str) -> Text {
   }
 
   key
+}
+
+// Whatever the form is, a search for it with an ending also looks for it alone.
+pub proof fn form_alone_is_searched(form: Str, apostrophe: Str, letters: Str, typed: Str) {
+  require apostrophe is "'" | "’"
+  require letters.lower_ascii() is "r" | "n" | "i" | "u" | "m" | "w" | "ch" | "th"
+  require typed == "{form}{apostrophe}{letters}"
+  claim search_texts(typed).has(form)
+
+  prove appears_at(typed, apostrophe, form.size)
+  prove before_ending(typed) == form
 }

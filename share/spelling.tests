@@ -24,3 +24,13 @@ test "names sort in the order of the Welsh alphabet" {
 
   expect names.reversed().sorted_by(sort_key) == names
 }
+
+expect before_ending(each("Bala'n", "Bala’R", "Bala'Ch", "Bala’th")) == "Bala"
+expect before_ending(each("Tre'r-ddôl’i", "Tre'r-ddôl'i")) == "Tre'r-ddôl"
+expect before_ending("Tre’r-ddôl'i") == "Tre’r-ddôl"
+
+expect before_ending(each("", "Balan", "Bala'", "Bala's", "Bala'nh", "Bala'ŵ", "Tre'r-ddôl"))
+  is none
+
+expect search_texts("“i Gaergybi'n.”") == ["“i Gaergybi", "“i Gaergybi'n.”"]
+expect search_texts("Pentre'r Felin") == ["Pentre'r Felin"]

@@ -2,7 +2,7 @@
 import server/backend { User }
 import ../share/entries { Entry }
 import ../share/forms { advise, Rulebook }
-import ../share/spelling { sort_key }
+import ../share/spelling { search_texts, sort_key }
 import ../share/triggers { Phrase }
 import ./access
 import ./near_misses { nearness }
@@ -29,31 +29,49 @@ export query find(user: User, db: State, typed: Typed) -> Found {
 }
 
 fn search(typed: Str, list: [Listed], rulebook: Rulebook) -> Found {
-  readings = tracing.readings_of(typed)
+  readings = search_texts(typed).flat_map(text => tracing.readings_of(text))
   found = tracing.sources(list, rulebook, typed)
 
   var sources = found.map(listed => Source {
     listed,
     routes: tracing.forms_matching(listed.entry, rulebook, readings)
       .filter_map(form => route(form, listed.entry, rulebook)),
-    verdict: verdict(typed, readings, listed.entry, rulebook),
+    verdict: verdict(readings, listed.entry, rulebook),
   })
 
   sources.sort_by(it => (it.verdict is :wrong(_), sort_key(it.listed.entry.spelling)))
 
-  found_ids = Set.of(found.map(listed => listed.id))
-  var near_misses = list.filter(listed => not found_ids.has(listed.id)).filter_map(listed => {
-    NearMiss {
-      listed,
-      is_overruled: (try nearness(listed.entry, rulebook, readings)) is :overruled,
-    }
-  })
+  Found { sources, near_misses: near_misses_of(typed, list, found, rulebook) }
+}
 
-  // Similar names are only a help when nothing has matched.
-  near_misses.retain(it => it.is_overruled or sources.is_empty())
-  near_misses.sort_by(it => (not it.is_overruled, sort_key(it.listed.entry.spelling)))
+// The form alone has its turn first, so that an ending crowds out none of its near misses.
+fn near_misses_of(
+  typed: Str,
+  list: [Listed],
+  found: [Listed],
+  rulebook: Rulebook,
+) -> List<NearMiss> {
+  var near_misses = List<NearMiss>(), shown_ids = Set.of(found.map(it => it.id)), has_match = false
+  for text in search_texts(typed) {
+    readings = tracing.readings_of(text)
+    var misses = list.filter(listed => not shown_ids.has(listed.id)).filter_map(listed => {
+      NearMiss {
+        listed,
+        is_overruled: (try nearness(listed.entry, rulebook, readings)) is :overruled,
+      }
+    })
+
+    // Similar names are only a help when nothing has matched.
+    has_match = has_match
+      or found.any(it => not tracing.forms_matching(it.entry, rulebook, readings).is_empty())
+    misses.retain(it => it.is_overruled or not has_match)
+    misses.sort_by(it => (not it.is_overruled, sort_key(it.listed.entry.spelling)))
+    for miss in misses { shown_ids.add(miss.listed.id) }
+    near_misses.append(misses)
+  }
+
   near_misses.truncate(max_near_misses)
-  Found { sources, near_misses }
+  near_misses
 }
 
 // A table that leaves the name as it's listed isn't worth a line of its own.
@@ -73,11 +91,11 @@ fn route(form: Produced, entry: Entry, rulebook: Rulebook) -> Route? {
   }
 }
 
-fn verdict(typed: Str, readings: [Reading], entry: Entry, rulebook: Rulebook) -> Verdict {
+fn verdict(readings: [Reading], entry: Entry, rulebook: Rulebook) -> Verdict {
   keys = tracing.forms_of(entry, rulebook).flat_map(form => tracing.keys_of(form.text))
   reading = readings.first_where(it => it.fits(keys, entry, rulebook)) else return :no_word
   phrases = tracing.phrases_after(reading.lead, entry, rulebook)
-  if phrases.first_where(it => tracing.is_written_as(typed, it.text())) is some(phrase) {
+  if phrases.first_where(it => tracing.is_written_as(reading.text, it.text())) is some(phrase) {
     return :right(phrase)
   }
 

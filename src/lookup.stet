@@ -1,17 +1,27 @@
 // What a writer asks of the list.
 import server/backend { User }
-import ../share/spelling { search_key, sort_key }
+import ../share/spelling { search_key, search_texts, sort_key }
 import ./access
 import ./places { Listed }
 import ./state { State }
 
 const max_suggestions = 10
 
-// The names to offer for what has been typed so far, best first.
+// The names to offer for what has been typed so far, best first. Pentre'r is likelier to be the
+// start of Pentre'r Felin than Pentre with an ending, so the whole text goes first.
 export query suggest(user: User, db: State, typed: Text) -> List<Listed> {
-  key = search_key(typed)
+  list = places.everything(db, user)
+  var offered = List<Listed>()
+  for text in reverse search_texts(typed) {
+    offered.append(closest(list, search_key(text)).filter(listed => not offered.has(listed)))
+  }
+
+  offered
+}
+
+fn closest(list: [Listed], key: Str) -> List<Listed> {
   var ranked = List<(Int, Text, Listed)>()
-  for listed in places.everything(db, user) {
+  for listed in list {
     rank = listed.entry.closeness(key) else continue
     ranked.push((rank, sort_key(listed.entry.spelling), listed))
   }

@@ -5,7 +5,7 @@ import extra/data_table { Query, ServerPage }
 import server/backend { Tx, User }
 import ../share/entries { Entry }
 import ../share/forms { form_under, Rulebook }
-import ../share/spelling { search_key, sort_key }
+import ../share/spelling { search_key, search_texts, sort_key }
 import ./access
 import ./history
 import ./state { State }
@@ -37,9 +37,10 @@ export query one(user: User, db: State, id: Text) -> Listed {
 
 export query list(user: User, db: State, query: Query) -> ServerPage<NameRow> {
   rulebook = access.rulebook(db, user)
-  (words, kinds) = (query.search_words().map(search_key), query.filter_values("exceptions"))
+  keys_by_word = query.search_words().map(word => search_texts(word).map(search_key))
+  kinds = query.filter_values("exceptions")
   var rows = access.places(db, user).map(((id, place)) => name_row(id, place.entry, rulebook))
-  rows.retain(row => words.all(word => row.mentions(word)))
+  rows.retain(row => keys_by_word.all(keys => keys.any(key => row.mentions(key))))
   rows.retain(
     row => kinds.is_empty() or kinds.has(if row.has_exceptions { "some" } else { "none" })
   )

@@ -1,5 +1,5 @@
 import ./standard
-import ./tracing { DrawnPhrase, Ending, list_with_apostrophes, sample_list }
+import ./tracing { DrawnPhrase, Ending, list_of, list_with_apostrophes, sample_list }
 
 // Each mention, with a tick if it's right, a question mark if it's doubtful, and its corrections.
 fn marked(article: Str) -> Text {
@@ -55,6 +55,19 @@ test "the report has all of the article, in order" (picks: List<(u8, Bool)>, noi
   article = words.join("") + noise
   report = proofread(article, sample_list(), standard.rulebook())
   expect report.mentions.map(it => it.before + it.text).join("") + report.rest == article
+}
+
+test "only an ending is cut off, and only from a name's last word" {
+  expect marked(each("i Caergybi's", "i Caergybi'r-ddôl", "i Caergybir", "i caergybi'r")) == ""
+  expect marked("i Blaenau'r Ffestiniog") == ""
+  expect marked("Caergybi'i Bangor") == "Caergybi ✓; Bangor ✓"
+}
+
+test "a longer name is taken even where its last letters could be an ending" {
+  list = list_of(["Hendre", "Hendre'r", "Cae", "Caer"])
+  mentions = proofread("i Hendre'r, i Hendre'n, i Gae'r", list, standard.rulebook()).mentions
+  expect mentions.flat_map(it => it.meanings).map(it => it.spelling)
+    == ["Hendre'r", "Hendre", "Caer"]
 }
 
 const gaps = [" ", ". ", " wedyn ", "’ ", "\n\n", ", mae'r "]

@@ -2,17 +2,21 @@
 import unicode
 import ../share/forms { Rulebook }
 import ../share/letters { starts_with_capital }
-import ../share/spelling { search_key }
+import ../share/spelling { before_ending, search_key }
 import ../share/triggers { word_key }
 import ./near_misses { overruled_keys }
 import ./places { Listed }
 import ./tracing { forms_of, keys_of, words_behind }
 
-// Positions count bytes. `lead` is "" if the word in front isn't one of the paper's.
+// Positions count bytes, and leave out an ending, so a correction can't touch it. `lead` is "" if
+// the word in front isn't one of the paper's.
 pub data Sighting { start: Int, end: Int, lead: Text, key: Text, names: List<Listed> }
 
 // `is_joined` says that only a space or a line break comes between it and the word before.
 data Token { start: Int, end: Int, is_joined: Bool }
+
+// A name that takes up `length` tokens, or all of them but an ending.
+data Fit { length: Int, end: Int, key: Text }
 
 // The longest name and the longest lead that are looked for, in words.
 const max_name_words = 10
@@ -22,14 +26,14 @@ pub fn sightings(article: Str, list: [Listed], rulebook: Rulebook) -> List<Sight
   (tokens, names_by_key) = (tokens_of(article), index_of(list, rulebook))
   var found = List<Sighting>(), at = 0, first_unused = 0
   while at < tokens.size {
-    (length, key) = longest_name(article, tokens[at..], names_by_key) else {
+    Fit { length, end, key } = longest_name(article, tokens[at..], names_by_key) else {
       at += 1
       continue
     }
 
     names = names_by_key[key].map(i => copy list[i])
     (start, lead) = lead_before(article, tokens[first_unused..=at], names, rulebook)
-    found.push(Sighting { start, end: tokens[at + length - 1].end, lead, key, names })
+    found.push(Sighting { start, end, lead, key, names })
     at += length
     first_unused = at
   }
@@ -50,14 +54,20 @@ fn index_of(list: [Listed], rulebook: Rulebook) -> Map<Text, List<Int>> {
   index
 }
 
-// How many of these words make a name, and its key. Without a capital, porth is just a gate.
-fn longest_name(article: Str, tokens: [Token], index: Map<Text, List<Int>>) -> (Int, Text)? {
+// The longest name that these words begin with. Without a capital, porth is just a gate.
+fn longest_name(article: Str, tokens: [Token], index: Map<Text, List<Int>>) -> Fit? {
   if not starts_with_capital(article[tokens[0].start..tokens[0].end]) { return none }
-  var key = "", longest: (Int, Text)? = none
+  var key = "", longest: Fit? = none
   for i, token in tokens[..min(tokens.size, max_name_words)] {
     if i > 0 and not token.is_joined { break }
-    key.add(search_key(article[token.start..token.end]))
-    if index.has(key) { longest = (i + 1, copy key) }
+    word = article[token.start..token.end]
+    if before_ending(word) is some(stem) {
+      fit = Fit { length: i + 1, end: token.start + stem.size, key: key + search_key(stem) }
+      if index.has(fit.key) { longest = fit }
+    }
+
+    key.add(search_key(word))
+    if index.has(key) { longest = Fit { length: i + 1, end: token.end, key } }
   }
 
   longest

@@ -4,7 +4,7 @@ import unicode
 import ../share/entries { Entry }
 import ../share/forms { advise, form_under, Rulebook }
 import ../share/letters { capitalized }
-import ../share/spelling { search_key, split_article, tidy }
+import ../share/spelling { form_alone_is_searched, search_key, search_texts, split_article, tidy }
 import ../share/triggers { Phrase, word_key }
 import ./places { Listed }
 
@@ -38,19 +38,19 @@ pub fn keys_of(form: Str) -> List<Text> {
   keys
 }
 
-// One way to read what was typed: as a form with this search key, after the words in `lead`.
-pub data Reading { lead: Text, key: Text }
+// One way to read `text`: as a form with this search key, after the words in `lead`.
+pub data Reading { text: Text, lead: Text, key: Text }
 
 // The first reading has no lead, and each later one has a word more.
 pub fn readings_of(typed: Str) -> List<Reading> {
-  claim result.has(Reading { lead: "", key: search_key(typed) })
+  claim result.has(Reading { text: typed, lead: "", key: search_key(typed) })
 
   tidied = tidy(without_punctuation_around(typed))
   words = tidied.words().list()
-  var readings: List<Reading> = [Reading { lead: "", key: search_key(typed) }]
+  var readings: List<Reading> = [Reading { text: typed, lead: "", key: search_key(typed) }]
   for at in 1..words.size {
     lead = word_key(words[..at].join(" "))
-    readings.push(Reading { lead, key: search_key(words[at..].join(" ")) })
+    readings.push(Reading { text: typed, lead, key: search_key(words[at..].join(" ")) })
   }
 
   readings
@@ -79,9 +79,10 @@ pub fn forms_matching(entry: Entry, rulebook: Rulebook, readings: [Reading]) -> 
   })
 }
 
-// The names that could have produced what was typed, which may begin with the word before it.
+// The names that could have produced what was typed, which may begin with the word before it, and
+// may have an ending.
 pub fn sources(list: [Listed], rulebook: Rulebook, typed: Str) -> List<Listed> {
-  readings = readings_of(typed)
+  readings = search_texts(typed).flat_map(text => readings_of(text))
   list.filter(listed => not forms_matching(listed.entry, rulebook, readings).is_empty())
 }
 
@@ -96,6 +97,8 @@ pub proof fn every_form_is_traced(
   require list.has(listed)
   require search_key(typed) == search_key(advise(listed.entry, rulebook, word).form.text)
   claim sources(list, rulebook, typed).has(listed)
+
+  searched_form_is_traced(list, rulebook, listed, word, typed, typed)
 }
 
 // Joining an ending to that form doesn't hide the name.
@@ -115,6 +118,28 @@ pub proof fn no_ending_hides_a_name(
   require letters.lower_ascii() is "r" | "n" | "i" | "u" | "m" | "w" | "ch" | "th"
   require typed == "{form}{apostrophe}{letters}"
   claim sources(list, rulebook, typed).has(listed)
+
+  form_alone_is_searched(form, apostrophe, letters, typed)
+  searched_form_is_traced(list, rulebook, listed, word, form, typed)
+}
+
+proof fn searched_form_is_traced(
+  list: [Listed],
+  rulebook: Rulebook,
+  listed: Listed,
+  word: Str,
+  form: Str,
+  typed: Str,
+) {
+  require list.has(listed) and search_texts(typed).has(form)
+  require search_key(form) == search_key(advise(listed.entry, rulebook, word).form.text)
+  claim sources(list, rulebook, typed).has(listed)
+
+  reading = Reading { text: form, lead: "", key: search_key(form) }
+  readings = search_texts(typed).flat_map(text => readings_of(text))
+  advised = advise(listed.entry, rulebook, word).form.text
+  prove readings.has(reading)
+  prove forms_of(listed.entry, rulebook).any(it => it.text == advised)
 }
 
 // What the paper writes for this name where a text has `lead` in front of it.

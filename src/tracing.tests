@@ -7,6 +7,10 @@ pub fn sample_list() -> List<Listed> {
   sample_entries("soft").map(entry => Listed { id: entry.spelling, entry })
 }
 
+pub fn list_of(names: List<Text>) -> List<Listed> {
+  names.map(name => Listed { id: name, entry: Entry { spelling: name } })
+}
+
 fn traced(typed: Str) -> Text {
   sources(sample_list(), standard.rulebook(), typed).map(it => it.id).join(", ")
 }
@@ -68,8 +72,7 @@ pub fn Ending.text(self) -> Text {
 
 // The sample list, and names that have an apostrophe of their own.
 pub fn list_with_apostrophes() -> List<Listed> {
-  names: List<Text> = ["Pentre", "Pentre'r Felin", "Tre'r-ddôl", "Tŷ'n Lôn", "Hendre'r"]
-  sample_list() + names.map(name => Listed { id: name, entry: Entry { spelling: name } })
+  sample_list() + list_of(["Pentre", "Pentre'r Felin", "Tre'r-ddôl", "Tŷ'n Lôn", "Hendre'r"])
 }
 
 // Any form of any of those names, right or wrong, after one of the paper's words or by itself.

@@ -55,6 +55,16 @@ def check():
     mentions = timed("proofreading/report", article=sentence * count)["mentions"]
     assert [it["meanings"][0]["wanted"] for it in mentions] == ["i Fryncoed 3"] * count
 
+    assert timed("finding/find", typed="i Lanaber 7'n")["sources"] == found
+    assert timed("finding/find", typed="a " * 98 + "ab'r")["sources"] == []
+    assert len(timed("lookup/suggest", typed="Bryncoed 3’r")) == 1
+    assert timed("places/list", query={"search": "nghaecoed'n"})["total"] == 20
+
+    sentence = "Aeth i Bryncoed 3'r ddoe. "
+    count = 50_000 // len(sentence)
+    mentions = timed("proofreading/report", article=sentence * count)["mentions"]
+    assert [it["meanings"][0]["wanted"] for it in mentions] == ["i Fryncoed 3"] * count
+
 with tempfile.TemporaryDirectory() as data:
     settings = {"DATA": data, "ADMIN_EMAIL": "editor@example.com", "ADMIN_PASSWORD": "a-long-password"}
     server = subprocess.Popen([os.environ["PROGRAM"]], env=os.environ | settings, stderr=subprocess.DEVNULL)

@@ -3,7 +3,7 @@ import calls
 import icons { Icon }
 import widgets/combobox
 import ../../share/forms { advise, Rulebook }
-import ../../share/spelling { search_key }
+import ../../share/spelling { search_key, search_texts }
 import ../../share/triggers { Trigger, word_key }
 import ../../src/lookup
 import ../../src/places { Listed }
@@ -69,8 +69,9 @@ view NamePicker(picked: Listed?, on.pick: Text) {
   live previous = calls.keep_previous(@latest)
 
   // While a reply is on its way, Enter mustn't pick a name that was offered for other letters.
-  live key = search_key(@typed else "")
-  live options = (@previous.value else []).filter(it => it.entry.closeness(@key) is not none)
+  live keys = search_texts(@typed else "").map(search_key)
+  live options =
+    (@previous.value else []).filter(it => @keys.any(key => it.entry.closeness(key) is not none))
 
   <label>
     "Place"
