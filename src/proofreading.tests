@@ -88,3 +88,16 @@ test "each name is found, and marked as it is with no ending" (
 
   expect proofread(article, list, rulebook) == Report { mentions: expected, rest: before }
 }
+
+// The article with each name's first correction taken.
+fn all_corrected(article: Str, list: [Listed]) -> Text {
+  report = proofread(article, list, standard.rulebook())
+  report.mentions.map(it => it.before + it.meanings[0].wanted).join("") + report.rest
+}
+
+test "a correction doesn't double a name's own apostrophe" {
+  list = list_of(["Pentre'"])
+  expect all_corrected("yn Pentre'r wythnos", list) == "ym Mhentre'r wythnos"
+  expect all_corrected("yn Pentre’ heddiw", list) == "ym Mhentre’ heddiw"
+  expect all_corrected("yn Pentre heddiw", list) == "ym Mhentre' heddiw"
+}
