@@ -101,3 +101,13 @@ test "a correction doesn't double a name's own apostrophe" {
   expect all_corrected("yn Pentre’ heddiw", list) == "ym Mhentre’ heddiw"
   expect all_corrected("yn Pentre heddiw", list) == "ym Mhentre' heddiw"
 }
+
+test "a correction adds no punctuation that the article already has at either end of the name" {
+  (opening, closing) = (each("", "'"), each("", "'", "!", "."))
+  list = list_of(["{opening}Rallt-goch{closing}"])
+  (before, after) = (each("Ie, {opening}", "({opening}"), each("{closing} ddoe", "{closing})"))
+  apostrophe = each("'", "’")
+  written = (before.replace("'", apostrophe), after.replace("'", apostrophe))
+  expect all_corrected("{written.0}Ralltgoch{written.1}", list)
+    == "{written.0}Rallt-goch{written.1}"
+}
