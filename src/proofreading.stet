@@ -4,7 +4,7 @@ import server/backend { User }
 import ../share/entries { Entry }
 import ../share/forms { Rulebook }
 import ../share/letters { capitalized, starts_with_capital }
-import ../share/spelling { search_key, split_article }
+import ../share/spelling { search_key, split_article, tidy }
 import ./access
 import ./places { Listed }
 import ./scanning { Sighting, sightings }
@@ -40,6 +40,10 @@ fn proofread(article: Str, list: [Listed], rulebook: Rulebook) -> Report {
 
     meanings.sort_by(it => Int(it.mark))
     before = article[done..sighting.start]
+    for edit it in meanings {
+      it.wanted = fitted_between(before, it.wanted, article[sighting.end..])
+    }
+
     mentions.push(Mention { before, text, mark: overall(meanings), meanings })
     done = sighting.end
   }
@@ -89,4 +93,26 @@ fn judge_alone(text: Str, key: Str, entry: Entry, rulebook: Rulebook) -> (Mark, 
 fn in_case_of(text: Str, wanted: Str) -> Text {
   if unicode.upper(text) == text { return unicode.upper(wanted) }
   if starts_with_capital(text) { capitalized(wanted) } else { wanted }
+}
+
+// A mention begins and ends with a letter, so the apostrophe of Pentre' may be beside it already.
+fn fitted_between(before: Str, wanted: Str, after: Str) -> Text {
+  var fitted = wanted
+  if tidy(leading_punctuation(after)).starts_with(trailing_punctuation(wanted)) {
+    fitted = fitted.trim_suffix(trailing_punctuation(wanted))
+  }
+
+  if tidy(trailing_punctuation(before)).ends_with(leading_punctuation(wanted)) {
+    fitted = fitted.trim_prefix(leading_punctuation(wanted))
+  }
+
+  fitted
+}
+
+fn leading_punctuation(text: Str) -> Str {
+  unicode.split_prefix_where(text, unicode.is_punctuation_or_symbol).0
+}
+
+fn trailing_punctuation(text: Str) -> Str {
+  unicode.split_suffix_where(text, unicode.is_punctuation_or_symbol).1
 }
