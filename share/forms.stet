@@ -64,6 +64,8 @@ pub fn regular_form(name: Str, letters: LetterTable) -> Form {
     result.text == name
   }
 
+  // A row for y is for Ynys Môn, and not for the article of Y Bala.
+  if split_article(name) is not none { return Form { text: name, reason: :no_row } }
   match matching_change(letters.changes, name) {
     some(change) => Form { text: change.apply(name), reason: :row(change) }
     none => Form { text: name, reason: :no_row }

@@ -47,3 +47,10 @@ test "a word's exception isn't respelled to suit the name" {
   expect phrases(Entry { spelling: "Malta" })[2] == "ym Malta"
   expect phrases(Entry { spelling: "Malta", word_exceptions: [exception] })[2] == "yn Malta"
 }
+
+test "a row for y changes a name that begins with that letter, but never an article" {
+  letters = LetterTable { id: "h", name: "H", changes: [Change { from: "y", to: "hy" }] }
+  expect regular_form("Ynys Môn", letters).text == "Hynys Môn"
+  name = each("Y Bala", "Yr Wyddgrug")
+  expect regular_form(name, letters) == Form { text: name, reason: :no_row }
+}
