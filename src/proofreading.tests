@@ -1,3 +1,5 @@
+import ../share/forms { advise }
+import ./drawn_paper { DrawnPaper }
 import ./standard
 import ./tracing { DrawnPhrase, Ending, list_of, list_with_apostrophes, sample_list }
 
@@ -70,6 +72,15 @@ test "a longer name is taken even where its last letters could be an ending" {
     == ["Hendre'r", "Hendre", "Caer"]
 }
 
+test "a right phrase isn't taken for another name that has the same letters" {
+  expect all_corrected("Ar Fôn, AR FÔN", list_of(["Môn", "Arfon"])) == "Ar Fôn, AR FÔN"
+  expect all_corrected("Ar Fôn", list_of(["Arfon"])) == "Arfon"
+  expect all_corrected("Ar y Bryn", list_of(["Bryn", "Ar-y-bryn"])) == "Ar-y-bryn"
+
+  mentions = proofread("Ar y Bryn", list_of(["Y Bryn", "Ar y Bryn"]), standard.rulebook()).mentions
+  expect mentions.flat_map(it => it.meanings).map(it => it.spelling) == ["Ar y Bryn"]
+}
+
 const gaps = [" ", ". ", " wedyn ", "’ ", "\n\n", ", mae'r "]
 
 // A correction replaces a mention's text, so that has to be the name and its word, and no more.
@@ -110,4 +121,23 @@ test "a correction adds no punctuation that the article already has at either en
   written = (before.replace("'", apostrophe), after.replace("'", apostrophe))
   expect all_corrected("{written.0}Ralltgoch{written.1}", list)
     == "{written.0}Rallt-goch{written.1}"
+}
+
+// Another place may have the same form and want another phrase, so this asks about one place.
+fn Mention.is_right_for(self, id: Str) -> Bool {
+  @meanings.any(it => it.place_id == id and it.mark is :right)
+}
+
+test "the checker passes each phrase that the Write screen gives" (paper: DrawnPaper) {
+  (list, rulebook) = (paper.list(), paper.rulebook())
+  for listed in list {
+    for word in rulebook.words_for(listed.entry) {
+      phrase = advise(listed.entry, rulebook, word).phrase.text()
+      for written in [copy phrase, capitalized(phrase), unicode.upper(phrase)] {
+        mentions = proofread("Ie, {written}, wedyn.", list, rulebook).mentions
+        expect mentions.map(it => it.text) == [tracing.without_punctuation_around(written)]
+        expect mentions[0].is_right_for(listed.id)
+      }
+    }
+  }
 }

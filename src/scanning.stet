@@ -6,7 +6,7 @@ import ../share/spelling { before_ending, search_key }
 import ../share/triggers { word_key }
 import ./near_misses { overruled_keys }
 import ./places { Listed }
-import ./tracing { forms_of, keys_of, words_behind }
+import ./tracing { forms_of, is_written_as, keys_of, phrases_after, words_behind }
 
 // Positions count bytes, and leave out an ending, so a correction can't touch it. `lead` is "" if
 // the word in front isn't one of the paper's.
@@ -22,23 +22,55 @@ data Fit { length: Int, end: Int, key: Text }
 const max_name_words = 10
 const max_lead_words = 4
 
+// An article, and what to look for in it. `index` has the positions in `list` of each key's names.
+data Scan {
+  article: Str,
+  tokens: List<Token>,
+  list: [Listed],
+  index: Map<Text, List<Int>>,
+  rulebook: read Rulebook,
+}
+
 pub fn sightings(article: Str, list: [Listed], rulebook: Rulebook) -> List<Sighting> {
-  (tokens, names_by_key) = (tokens_of(article), index_of(list, rulebook))
+  (tokens, index) = (tokens_of(article), index_of(list, rulebook))
+  scan = Scan { article, tokens, list, index, rulebook }
   var found = List<Sighting>(), at = 0, first_unused = 0
-  while at < tokens.size {
-    Fit { length, end, key } = longest_name(article, tokens[at..], names_by_key) else {
-      at += 1
-      continue
+  while at < scan.tokens.size {
+    if scan.name_at(first_unused, at) is some((sighting, next))
+        and not scan.is_word_and_name(sighting, first_unused, at, next) {
+      found.push(sighting)
+      first_unused = next
     }
 
-    names = names_by_key[key].map(i => copy list[i])
-    (start, lead) = lead_before(article, tokens[first_unused..=at], names, rulebook)
-    found.push(Sighting { start, end, lead, key, names })
-    at += length
-    first_unused = at
+    at = max(at + 1, first_unused)
   }
 
   found
+}
+
+// The name that begins with this token, and the position of the token after it.
+fn Scan.name_at(self, first_unused: Int, at: Int) -> (Sighting, Int)? {
+  Fit { length, end, key } = try longest_name(@article, @tokens[at..], @index)
+  names = @index[key].map(i => copy @list[i])
+  (start, lead) = lead_before(@article, @tokens[first_unused..=at], names, @rulebook)
+  (Sighting { start, end, lead, key, names }, at + length)
+}
+
+// Spaces are ignored, so "Ar Fôn" fits Arfon. But that's not how Arfon is spelled, and it's just
+// what the paper writes for Môn after ar.
+fn Scan.is_word_and_name(self, whole: Sighting, first_unused: Int, at: Int, next: Int) -> Bool {
+  name_start = @tokens[at].start
+  for later in at + 1..next {
+    (part, _) = @name_at(first_unused, later) else continue
+    if part.start > name_start or part.end < whole.end { continue }
+    phrases = part.names.flat_map(it => phrases_after(part.lead, it.entry, @rulebook))
+    if phrases.any(it => is_written_as(@article[part.start..part.end], it.text())) {
+      forms = whole.names.flat_map(it => forms_of(it.entry, @rulebook))
+      return not forms.any(it => is_written_as(@article[name_start..whole.end], it.text))
+    }
+  }
+
+  false
 }
 
 // A form that an exception rules out is indexed too, since that's a mistake worth catching.
