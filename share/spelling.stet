@@ -27,6 +27,14 @@ pub fn search_key(text: Str) -> Text {
   key
 }
 
+pub fn leading_punctuation(text: Str) -> Str {
+  unicode.split_prefix_where(text, unicode.is_punctuation_or_symbol).0
+}
+
+pub fn trailing_punctuation(text: Str) -> Str {
+  unicode.split_suffix_where(text, unicode.is_punctuation_or_symbol).1
+}
+
 // The short words that Welsh joins to the end of another by an apostrophe, as in Caergybi'r.
 const endings: [Str] = ["r", "n", "i", "u", "m", "w", "ch", "th"]
 

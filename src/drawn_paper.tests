@@ -17,9 +17,13 @@ pub table Stem | text: Str {
   with_ending  | "orth'r Felin"
   numbered     | "orth 2"
   clipped      | "orth'"
+  clipped_inside | "orth' Isaf"
+  abbreviated | "orth St. Ioan"
+  bracketed | "orth (Isaf)"
+  long | "orth y Cae a'r Tŷ ar Ben y Bryn Mawr Du"
 }
 
-pub type Opening = bare | y | yr
+pub type Opening = bare | y | yr | apostrophe
 
 pub data DrawnName { opening: Opening, start: Start, stem: Stem }
 
@@ -29,6 +33,7 @@ pub fn DrawnName.text(self) -> Text {
     :bare => name
     :y => "Y {name}"
     :yr => "Yr {name}"
+    :apostrophe => "'{name}"
   }
 }
 
@@ -41,6 +46,9 @@ pub table DrawnWord | text: Str {
   merged            | "i'r"
   wrth              | "wrth"
   two_words         | "oddi wrth"
+  five_words | "ar y ffordd fawr i"
+  no_start | "'da"
+  no_end | "o'"
 }
 
 pub type TableId = first | second

@@ -8,7 +8,8 @@ pub type Nearness = overruled | similar
 
 pub fn nearness(entry: Entry, rulebook: Rulebook, readings: [Reading]) -> Nearness? {
   typed_keys = readings.map(reading => reading.key)
-  if overruled_keys(entry, rulebook).any(key => typed_keys.has(key)) { return :overruled }
+  overruled_keys = overruled_forms(entry, rulebook).flat_map(form => keys_of(form))
+  if overruled_keys.any(key => typed_keys.has(key)) { return :overruled }
 
   form_keys = forms_of(entry, rulebook).flat_map(form => keys_of(form.text))
   if form_keys.any(key => typed_keys.any(typed => is_similar(typed, key))) {
@@ -18,14 +19,14 @@ pub fn nearness(entry: Entry, rulebook: Rulebook, readings: [Reading]) -> Nearne
   }
 }
 
-pub fn overruled_keys(entry: Entry, rulebook: Rulebook) -> List<Text> {
-  var keys = List<Text>()
+pub fn overruled_forms(entry: Entry, rulebook: Rulebook) -> List<Text> {
+  var forms = List<Text>()
   for letters in rulebook.tables {
     regular = regular_form(entry.spelling, letters).text
-    if regular != form_under(entry, letters).text { keys.append(keys_of(regular)) }
+    if regular != form_under(entry, letters).text { forms.push(regular) }
   }
 
-  keys
+  forms
 }
 
 // With fewer letters than this, most of the list would be similar.

@@ -4,7 +4,9 @@ import server/backend { User }
 import ../share/entries { Entry }
 import ../share/forms { Rulebook }
 import ../share/letters { capitalized, starts_with_capital }
-import ../share/spelling { search_key, split_article, tidy }
+import ../share/spelling {
+  leading_punctuation, search_key, split_article, tidy, trailing_punctuation,
+}
 import ./access
 import ./places { Listed }
 import ./scanning { Sighting, sightings }
@@ -107,12 +109,4 @@ fn fitted_between(before: Str, wanted: Str, after: Str) -> Text {
   }
 
   fitted
-}
-
-fn leading_punctuation(text: Str) -> Str {
-  unicode.split_prefix_where(text, unicode.is_punctuation_or_symbol).0
-}
-
-fn trailing_punctuation(text: Str) -> Str {
-  unicode.split_suffix_where(text, unicode.is_punctuation_or_symbol).1
 }

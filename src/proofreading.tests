@@ -81,6 +81,14 @@ test "a right phrase isn't taken for another name that has the same letters" {
   expect mentions.flat_map(it => it.meanings).map(it => it.spelling) == ["Ar y Bryn"]
 }
 
+test "a name reaches over punctuation that's its own, and over no other" {
+  list = list_of(["Capel St. Ioan", "Pentre' Isaf", "Bryn Du"])
+  expect all_corrected("yn Capel St. Ioan", list) == "yng Nghapel St. Ioan"
+  expect all_corrected("i Pentre’ Isaf, i Pentre Isaf", list) == "i Bentre' Isaf, i Bentre' Isaf"
+  article = each("i Pentre, Isaf", "i Bryn. Du", "i Capel St.\n\nIoan", "i “Bryn Du”")
+  expect all_corrected(article, list) == article
+}
+
 const gaps = [" ", ". ", " wedyn ", "’ ", "\n\n", ", mae'r "]
 
 // A correction replaces a mention's text, so that has to be the name and its word, and no more.

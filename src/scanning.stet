@@ -1,33 +1,29 @@
 // Picks out the listed names in an article, each with the word in front of it.
 import unicode
+import ../share/entries { Entry }
 import ../share/forms { Rulebook }
 import ../share/letters { starts_with_capital }
-import ../share/spelling { before_ending, search_key }
-import ../share/triggers { word_key }
-import ./near_misses { overruled_keys }
+import ../share/spelling { before_ending, leading_punctuation, search_key, split_article, tidy, trailing_punctuation }
+import ./near_misses { overruled_forms }
 import ./places { Listed }
-import ./tracing { forms_of, is_written_as, keys_of, phrases_after, words_behind }
+import ./tracing { forms_of, is_written_as, keys_of, leads_in, phrases_after, words_behind }
 
 // Positions count bytes, and leave out an ending, so a correction can't touch it. `lead` is "" if
 // the word in front isn't one of the paper's.
 pub data Sighting { start: Int, end: Int, lead: Text, key: Text, names: List<Listed> }
 
-// `is_joined` says that only a space or a line break comes between it and the word before.
-data Token { start: Int, end: Int, is_joined: Bool }
+// `punctuation` is what comes between it and the word before, apart from spaces.
+data Token { start: Int, end: Int, punctuation: Text, starts_paragraph: Bool }
 
-// A name that takes up `length` tokens, or all of them but an ending.
-data Fit { length: Int, end: Int, key: Text }
+// `names` has the positions in the list of each key's names. The sizes say when to stop looking.
+data Index { names: Map<Text, List<Int>>, longest_key: Int, longest_lead: Int }
 
-// The longest name and the longest lead that are looked for, in words.
-const max_name_words = 10
-const max_lead_words = 4
-
-// An article, and what to look for in it. `index` has the positions in `list` of each key's names.
+// An article, and what to look for in it.
 data Scan {
   article: Str,
   tokens: List<Token>,
   list: [Listed],
-  index: Map<Text, List<Int>>,
+  index: Index,
   rulebook: read Rulebook,
 }
 
@@ -50,10 +46,11 @@ pub fn sightings(article: Str, list: [Listed], rulebook: Rulebook) -> List<Sight
 
 // The name that begins with this token, and the position of the token after it.
 fn Scan.name_at(self, first_unused: Int, at: Int) -> (Sighting, Int)? {
-  Fit { length, end, key } = try longest_name(@article, @tokens[at..], @index)
-  names = @index[key].map(i => copy @list[i])
-  (start, lead) = lead_before(@article, @tokens[first_unused..=at], names, @rulebook)
-  (Sighting { start, end, lead, key, names }, at + length)
+  (end, next) = try @longest_name(at)
+  key = search_key(@article[@tokens[at].start..end])
+  names = (try @index.names.get(key)).map(i => copy @list[i])
+  (start, lead) = @lead_before(first_unused, at, names)
+  (Sighting { start, end, lead, key, names }, next)
 }
 
 // Spaces are ignored, so "Ar Fôn" fits Arfon. But that's not how Arfon is spelled, and it's just
@@ -73,51 +70,82 @@ fn Scan.is_word_and_name(self, whole: Sighting, first_unused: Int, at: Int, next
   false
 }
 
-// A form that an exception rules out is indexed too, since that's a mistake worth catching.
-fn index_of(list: [Listed], rulebook: Rulebook) -> Map<Text, List<Int>> {
-  var index = Map<Text, List<Int>>()
+fn index_of(list: [Listed], rulebook: Rulebook) -> Index {
+  var names = Map<Text, List<Int>>(), leads = rulebook.triggers.flat_map(it => it.leads())
   for i, listed in list {
-    keys = forms_of(listed.entry, rulebook).flat_map(form => keys_of(form.text))
-    for key in Set.of(keys + overruled_keys(listed.entry, rulebook)) {
-      index.get_or_insert(key, []).push(i)
-    }
+    for key in Set.of(keys_for(listed.entry, rulebook)) { names.get_or_insert(key, []).push(i) }
+    for it in listed.entry.word_exceptions { leads.append([it.word, it.lead]) }
   }
 
-  index
+  longest_key = names.keys().map(key => key.size).max() else 0
+  Index { names, longest_key, longest_lead: leads.map(lead => lead.size).max() else 0 }
 }
 
-// The longest name that these words begin with. Without a capital, porth is just a gate.
-fn longest_name(article: Str, tokens: [Token], index: Map<Text, List<Int>>) -> Fit? {
-  if not starts_with_capital(article[tokens[0].start..tokens[0].end]) { return none }
-  var key = "", longest: Fit? = none
-  for i, token in tokens[..min(tokens.size, max_name_words)] {
-    if i > 0 and not token.is_joined { break }
-    word = article[token.start..token.end]
-    if before_ending(word) is some(stem) {
-      fit = Fit { length: i + 1, end: token.start + stem.size, key: key + search_key(stem) }
-      if index.has(fit.key) { longest = fit }
+// A form that an exception rules out is looked for too, since that's a mistake worth catching.
+fn keys_for(entry: Entry, rulebook: Rulebook) -> List<Text> {
+  forms = forms_of(entry, rulebook).map(form => form.text) + overruled_forms(entry, rulebook)
+  forms.flat_map(form => keys_of(form) + punctuated_keys(form))
+}
+
+// A name reaches over punctuation only where that's its own, as in Capel St. Ioan. So such a name
+// also has keys that keep it.
+fn punctuated_keys(form: Str) -> List<Text> {
+  if form.bytes.all(c => c is 'a'..='z' | 'A'..='Z' | ' ') { return [] }
+  [Text(form), split_article(form)?.1 else form].map(text => {
+    tokens_of(text).map(it => it.punctuation + search_key(text[it.start..it.end])).join("")
+  })
+}
+
+// Where the longest name that begins with this token ends, and the position of the next token.
+// Without a capital, porth is just a gate.
+fn Scan.longest_name(self, at: Int) -> (Int, Int)? {
+  if not starts_with_capital(@article[@tokens[at].start..@tokens[at].end]) { return none }
+  var key = "", longest: (Int, Int)? = none
+  for i in at..@tokens.size {
+    token = @tokens[i]
+    if i > at {
+      if token.starts_paragraph or key.size >= @index.longest_key { break }
+      key.add(token.punctuation)
+    }
+
+    word = @article[token.start..token.end]
+    if before_ending(word) is some(stem) and @index.names.has(key + search_key(stem)) {
+      longest = (token.start + stem.size, i + 1)
     }
 
     key.add(search_key(word))
-    if index.has(key) { longest = Fit { length: i + 1, end: token.end, key } }
+    if @index.names.has(key) { longest = (token.end, i + 1) }
   }
 
   longest
 }
 
-// The last token is the name's first word. This gives the longest lead, and where that starts.
-fn lead_before(article: Str, tokens: [Token], names: [Listed], rulebook: Rulebook) -> (Int, Text) {
-  name_start = tokens[tokens.size - 1].start
-  var longest = (name_start, Text(""))
-  for i in reverse max(0, tokens.size - 1 - max_lead_words)..tokens.size - 1 {
-    if not tokens[i + 1].is_joined { break }
-    lead = word_key(article[tokens[i].start..name_start])
-    if names.any(it => not words_behind(lead, it.entry, rulebook).is_empty()) {
-      longest = (tokens[i].start, lead)
+// The longest lead in front of the names that begin with this token, and where that starts. A lead
+// has any punctuation in it, so it doesn't reach over a full stop.
+fn Scan.lead_before(self, first_unused: Int, at: Int, names: [Listed]) -> (Int, Text) {
+  lead_end = @tokens[at].start - @own_opening(at, names).size
+  var longest = (@tokens[at].start, Text(""))
+  for i in reverse first_unused..at {
+    if @tokens[i + 1].starts_paragraph { break }
+    leads = leads_in(@article[if i > 0 { @tokens[i - 1].end } else { 0 }..lead_end])
+    if leads.all(lead => lead.size > @index.longest_lead) { break }
+    for lead in leads {
+      if names.any(it => not words_behind(lead, it.entry, @rulebook).is_empty()) {
+        longest = (@tokens[i].start, lead)
+      }
     }
   }
 
   longest
+}
+
+// The punctuation just before this token, if it's part of the name, as in 'Rallt.
+fn Scan.own_opening(self, at: Int, names: [Listed]) -> Text {
+  opening = trailing_punctuation(@article[..@tokens[at].start])
+  if opening.is_empty() { return "" }
+  forms = names.flat_map(it => forms_of(it.entry, @rulebook))
+  is_own = forms.any(it => leading_punctuation(split_article(it.text)?.1 else it.text) == tidy(opening))
+  if is_own { opening } else { "" }
 }
 
 // A hyphen or an apostrophe between letters is part of the word, as in Pen-y-groes and i'r.
@@ -130,8 +158,8 @@ fn tokens_of(article: Str) -> List<Token> {
     if not tokens.is_empty() and gap is "" | "-" | "‑" | "'" | "’" | "\u{ad}" {
       tokens[tokens.size - 1].end = end
     } else {
-      is_joined = unicode.trim(gap).is_empty() and gap.count("\n") <= 1
-      tokens.push(Token { start: at, end, is_joined })
+      punctuation = if tokens.is_empty() or gap == " " { "" } else { tidy(gap) }
+      tokens.push(Token { start: at, end, punctuation, starts_paragraph: gap.count("\n") > 1 })
     }
   }
 

@@ -60,6 +60,15 @@ pub fn without_punctuation_around(text: Str) -> Text {
   unicode.trim_where(text, c => not unicode.is_word_char(c))
 }
 
+// The ways to read the text in front of a name as a word, shortest first. Punctuation before it may
+// be a quotation mark, or the word's own, as in 'da.
+pub fn leads_in(front: Str) -> List<Text> {
+  (outside, words) = unicode.split_prefix_where(front, c => not unicode.is_word_char(c))
+  var leads: List<Text> = [word_key(words)], marks = outside
+  if marks.next_back() is some(mark) and not mark.is_space() { leads.push(word_key("{mark}{words}")) }
+  leads
+}
+
 // The words that `lead` may be a spelling of, in front of this name.
 pub fn words_behind(lead: Str, entry: Entry, rulebook: Rulebook) -> List<Text> {
   own = entry.word_exceptions.filter(it => it.lead == lead or it.word == lead)
