@@ -1,7 +1,8 @@
 // A paper whose tables, words and names are generated. Each part comes from a few choices, so that
 // names often share a form, and words a spelling.
+import unicode
 import ../share/entries { Entry, TableException, WordException }
-import ../share/forms { Rulebook }
+import ../share/forms { form_under, regular_form, Rulebook }
 import ../share/letters { capitalized, Change, LetterTable }
 import ../share/triggers { Trigger, Variant }
 import ./places { Listed }
@@ -129,4 +130,38 @@ fn DrawnEntry.entry(self, area: Str) -> Entry {
   }
 
   entry
+}
+
+// The forms that a name has, worked out apart from the search and the checker.
+pub fn agreed_forms(entry: Entry, rulebook: Rulebook) -> List<Text> {
+  [Text(entry.spelling)]
+    + rulebook.tables.map(letters => form_under(entry, letters).text)
+    + entry.word_exceptions.map(it => Text(it.form))
+}
+
+// Those, and the forms that a writer who forgot its exceptions would use.
+pub fn written_forms(entry: Entry, rulebook: Rulebook) -> List<Text> {
+  agreed_forms(entry, rulebook) + rulebook.tables.map(it => regular_form(entry.spelling, it).text)
+}
+
+pub type Slip = no_slip | headline | first_capital | no_article | no_accents_or_marks
+
+const marks = ascii_set("-'.()")
+
+// One of the paper's names as a writer might have it: in any form, after any word or none.
+pub data DrawnUse { word: DrawnWord?, name: u8, form: u8, slip: Slip }
+
+pub fn DrawnUse.text(self, paper: DrawnPaper) -> Text {
+  (list, rulebook) = (paper.list(), paper.rulebook())
+  entry = list[Int(@name) % list.size].entry
+  forms = written_forms(entry, rulebook)
+  form = forms[Int(@form) % forms.size]
+  lead = @word.map(word => "{word.text} ") else ""
+  match @slip {
+    :no_slip => lead + form
+    :headline => unicode.upper(lead + form)
+    :first_capital => capitalized(lead + form)
+    :no_article => lead + form.trim_prefix("Y ").trim_prefix("Yr ")
+    :no_accents_or_marks => lead + form.replace("ŵ", "w").split_in(marks).join("")
+  }
 }

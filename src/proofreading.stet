@@ -4,26 +4,17 @@ import server/backend { User }
 import ../share/entries { Entry }
 import ../share/forms { Rulebook }
 import ../share/letters { capitalized, starts_with_capital }
+import ../share/reports { Mark, Meaning, Mention, Report }
 import ../share/spelling {
   leading_punctuation, search_key, split_article, tidy, trailing_punctuation,
 }
 import ./access
 import ./places { Listed }
-import ./scanning { Sighting, sightings }
+import ./scanning { Candidate, Sighting, sightings }
 import ./state { State }
 import ./tracing { forms_of, is_written_as, keys_of, phrases_after }
 
 pub type Article = Text where it.size <= 50_000, "That's too long. Check it a part at a time."
-
-// `doubtful` is for a name that may be right, which the tables alone can't tell.
-pub type Mark = right | doubtful | wrong
-
-// What the paper would write there if the text means this place.
-pub data Meaning { place_id: Text, spelling: Text, area: Text, mark: Mark, wanted: Text }
-
-// `before` is the article's text since the last mention.
-pub data Mention { before: Text, text: Text, mark: Mark, meanings: List<Meaning> }
-pub data Report { mentions: List<Mention>, rest: Text }
 
 export query report(user: User, db: State, article: Article) -> Report {
   proofread(article, places.everything(db, user), access.rulebook(db, user))
@@ -33,19 +24,15 @@ fn proofread(article: Str, list: [Listed], rulebook: Rulebook) -> Report {
   var mentions = List<Mention>(), done = 0
   for sighting in sightings(article, list, rulebook) {
     text = article[sighting.start..sighting.end]
-    var meanings = sighting.names.map(listed => meaning(text, sighting, listed, rulebook))
+    var meanings = sighting.candidates.map(it => meaning(article, sighting, it, rulebook))
 
     // With no word to change it, Borth is Borth, and there's no cause to ask if it's Porth.
-    if sighting.lead.is_empty() and meanings.any(it => it.mark is :right) {
+    if sighting.start == sighting.name_start and meanings.any(it => it.mark is :right) {
       meanings.retain(it => it.mark is :right)
     }
 
     meanings.sort_by(it => Int(it.mark))
     before = article[done..sighting.start]
-    for edit it in meanings {
-      it.wanted = fitted_between(before, it.wanted, article[sighting.end..])
-    }
-
     mentions.push(Mention { before, text, mark: overall(meanings), meanings })
     done = sighting.end
   }
@@ -58,21 +45,23 @@ fn overall(meanings: [Meaning]) -> Mark {
   if meanings.all(it => it.mark is :wrong) { :wrong } else { :doubtful }
 }
 
-fn meaning(text: Str, sighting: Sighting, listed: Listed, rulebook: Rulebook) -> Meaning {
-  entry = listed.entry
-  phrases = phrases_after(sighting.lead, entry, rulebook).map(phrase => phrase.text())
-  (mark, wanted) = match phrases.first() {
+fn meaning(article: Str, sighting: Sighting, candidate: Candidate, rulebook: Rulebook) -> Meaning {
+  (entry, from) = (candidate.listed.entry, candidate.start)
+  phrases = phrases_after(candidate.lead, entry, rulebook).map(phrase => phrase.text())
+  text = article[from..sighting.end]
+  (mark, agreed) = match phrases.first() {
     none => judge_alone(text, sighting.key, entry, rulebook)
     some(_) if phrases.any(phrase => is_written_as(text, phrase)) => (Mark.right, Text(text))
     some(phrase) => (Mark.wrong, copy phrase)
   }
 
+  fitted = in_case_of(text, fitted_between(article[..from], agreed, article[sighting.end..]))
   Meaning {
-    place_id: listed.id,
+    place_id: candidate.listed.id,
     spelling: entry.spelling,
     area: entry.area,
     mark,
-    wanted: in_case_of(text, wanted),
+    wanted: article[sighting.start..from] + fitted,  // Another place's longer lead stays.
   }
 }
 

@@ -1,5 +1,5 @@
 import ../share/forms { advise }
-import ./drawn_paper { DrawnPaper }
+import ./drawn_paper { agreed_forms, DrawnPaper, DrawnUse, written_forms }
 import ./standard
 import ./tracing { DrawnPhrase, Ending, list_of, list_with_apostrophes, sample_list }
 
@@ -89,6 +89,24 @@ test "a name reaches over punctuation that's its own, and over no other" {
   expect all_corrected(article, list) == article
 }
 
+test "a correction for one place keeps a word that only another has an exception for" {
+  var list = list_of(["Pen-y-groes", "Penygroes"])
+  exception = entries.WordException { word: "heibio", lead: "heibio", form: "Penygroes" }
+  list[1].entry.word_exceptions.push(exception)
+  mentions = proofread("heibio Pen y Groes", list, standard.rulebook()).mentions
+  expect mentions.flat_map(it => it.meanings).map(it => it.wanted)
+    == ["heibio Pen-y-groes", "heibio Penygroes"]
+}
+
+test "each place is judged by the longest word that's known for it" {
+  var list = list_of(["Porth", "Porth"])
+  exception = entries.WordException { word: "oddi wrth", lead: "o'r", form: "Porth" }
+  list[1].entry.word_exceptions.push(exception)
+  mentions = proofread("oddi wrth Porth", list, standard.rulebook()).mentions
+  expect mentions.flat_map(it => it.meanings).map(it => it.wanted)
+    == ["oddi wrth Borth", "o'r Porth"]
+}
+
 const gaps = [" ", ". ", " wedyn ", "’ ", "\n\n", ", mae'r "]
 
 // A correction replaces a mention's text, so that has to be the name and its word, and no more.
@@ -147,5 +165,78 @@ test "the checker passes each phrase that the Write screen gives" (paper: DrawnP
         expect mentions[0].is_right_for(listed.id)
       }
     }
+  }
+}
+
+// Each name is followed by any ending, and then by text that isn't a name or one of the words.
+type DrawnArticle = List<(DrawnUse, Ending?, u8)> where 1 <= it.size <= 4
+
+fn pieces_of(article: DrawnArticle, paper: DrawnPaper) -> List<(Text, Text)> {
+  article.map(((use, ending, gap)) => {
+    text = use.text(paper)
+    joined = if text.bytes.last() is some('\'' | ')') { "" } else { ending?.text() else "" }
+    (text, joined + gaps[Int(gap) % gaps.size])
+  })
+}
+
+fn joined(pieces: [(Text, Text)]) -> Text { pieces.map(((use, gap)) => use + gap).join("") }
+
+test "taking a correction changes only that name and its word" (
+  paper: DrawnPaper,
+  drawn: DrawnArticle,
+) {
+  (list, rulebook, pieces) = (paper.list(), paper.rulebook(), pieces_of(drawn, paper))
+  report = proofread(joined(pieces), list, rulebook)
+  expect report.mentions.size == pieces.size
+  for i, mention in report.mentions {
+    (earlier, later) = (joined(pieces[..i]), pieces[i].1 + joined(pieces[i + 1..]))
+    for meaning in mention.meanings.filter(it => it.mark is not :right) {
+      corrected = report.corrected(i, meaning.wanted)
+      expect corrected.starts_with(earlier) and corrected.ends_with(later)
+
+      // Spaces are ignored, so in a wrong phrase such as "Ar Fon", the word may be part of a name.
+      entry = (list.first_where(it => it.id == meaning.place_id) else never).entry
+      if written_forms(entry, rulebook).map(search_key).has(search_key(mention.text)) { continue }
+
+      // Otherwise the word stays, or else it or its last part is respelled. It's never lost.
+      written = loosely(corrected[earlier.size..corrected.size - later.size])
+      word = loosely((drawn[i].0.word else continue).text)
+      phrases = rulebook.words_for(entry).map(it => advise(entry, rulebook, it).phrase.text())
+      expect written.starts_with(word) or phrases.any(phrase => {
+        written.strip_suffix(loosely(phrase)) is some(kept) and word.starts_with(loosely(kept))
+      })
+    }
+  }
+}
+
+fn loosely(text: Str) -> Text { unicode.lower(tracing.without_punctuation_around(text)) }
+
+test "once a place's corrections are taken, there's nothing more to correct for it" (
+  paper: DrawnPaper,
+  drawn: DrawnArticle,
+  choice: u8,
+) {
+  (list, rulebook) = (paper.list(), paper.rulebook())
+  var report = proofread(joined(pieces_of(drawn, paper)), list, rulebook), meant = List<Text>()
+  for i in 0..drawn.size {
+    meanings = report.mentions[i].meanings
+    id = copy meanings[Int(choice) % meanings.size].place_id
+    meant.push(id)
+
+    // With no word in front, a misspelled form is mended first, and is then only doubtful.
+    for _ in 0..2 {
+      meaning = report.mentions[i].meanings.first_where(it => it.place_id == id) else break
+      if meaning.mark is :right { break }
+      report = proofread(report.corrected(i, meaning.wanted), list, rulebook)
+      expect report.mentions.size == drawn.size and report.mentions[i].mark is not :wrong
+    }
+  }
+
+  // With no word in front, Borth is Borth, and the checker says no more about Porth.
+  for i, mention in report.mentions {
+    entry = (list.first_where(it => it.id == meant[i]) else never).entry
+    is_alone =
+      agreed_forms(entry, rulebook).any(form => keys_of(form).has(search_key(mention.text)))
+    expect mention.is_right_for(meant[i]) or (is_alone and mention.mark is :right)
   }
 }

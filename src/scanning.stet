@@ -8,9 +8,13 @@ import ./near_misses { overruled_forms }
 import ./places { Listed }
 import ./tracing { forms_of, is_written_as, keys_of, leads_in, phrases_after, words_behind }
 
-// Positions count bytes, and leave out an ending, so a correction can't touch it. `lead` is "" if
-// the word in front isn't one of the paper's.
-pub data Sighting { start: Int, end: Int, lead: Text, key: Text, names: List<Listed> }
+// Positions count bytes, and leave out an ending, so a correction can't touch it. It starts where
+// the longest of its candidates' leads does.
+pub data Sighting { start: Int, name_start: Int, end: Int, key: Text, candidates: List<Candidate> }
+
+// A place that the name may mean. Each has its own `lead`, since a word may be known only from one
+// place's exception. With no such word it's "", and `start` is the name's.
+pub data Candidate { listed: Listed, start: Int, lead: Text }
 
 // `punctuation` is what comes between it and the word before, apart from spaces.
 data Token { start: Int, end: Int, punctuation: Text, starts_paragraph: Bool }
@@ -47,23 +51,27 @@ pub fn sightings(article: Str, list: [Listed], rulebook: Rulebook) -> List<Sight
 // The name that begins with this token, and the position of the token after it.
 fn Scan.name_at(self, first_unused: Int, at: Int) -> (Sighting, Int)? {
   (end, next) = try @longest_name(at)
-  key = search_key(@article[@tokens[at].start..end])
-  names = (try @index.names.get(key)).map(i => copy @list[i])
-  (start, lead) = @lead_before(first_unused, at, names)
-  (Sighting { start, end, lead, key, names }, next)
+  name_start = @tokens[at].start
+  key = search_key(@article[name_start..end])
+  candidates = (try @index.names.get(key)).map(i => @candidate(@list[i], first_unused, at))
+  start = try candidates.map(it => it.start).min()
+  (Sighting { start, name_start, end, key, candidates }, next)
 }
 
 // Spaces are ignored, so "Ar Fôn" fits Arfon. But that's not how Arfon is spelled, and it's just
 // what the paper writes for Môn after ar.
 fn Scan.is_word_and_name(self, whole: Sighting, first_unused: Int, at: Int, next: Int) -> Bool {
-  name_start = @tokens[at].start
   for later in at + 1..next {
     (part, _) = @name_at(first_unused, later) else continue
-    if part.start > name_start or part.end < whole.end { continue }
-    phrases = part.names.flat_map(it => phrases_after(part.lead, it.entry, @rulebook))
-    if phrases.any(it => is_written_as(@article[part.start..part.end], it.text())) {
-      forms = whole.names.flat_map(it => forms_of(it.entry, @rulebook))
-      return not forms.any(it => is_written_as(@article[name_start..whole.end], it.text))
+    is_right = part.end >= whole.end and part.candidates.any(it => {
+      phrases = phrases_after(it.lead, it.listed.entry, @rulebook)
+      it.start <= whole.name_start
+        and phrases.any(phrase => is_written_as(@article[it.start..part.end], phrase.text()))
+    })
+
+    if is_right {
+      forms = whole.candidates.flat_map(it => forms_of(it.listed.entry, @rulebook))
+      return not forms.any(it => is_written_as(@article[whole.name_start..whole.end], it.text))
     }
   }
 
@@ -120,32 +128,31 @@ fn Scan.longest_name(self, at: Int) -> (Int, Int)? {
   longest
 }
 
-// The longest lead in front of the names that begin with this token, and where that starts. A lead
-// has any punctuation in it, so it doesn't reach over a full stop.
-fn Scan.lead_before(self, first_unused: Int, at: Int, names: [Listed]) -> (Int, Text) {
-  lead_end = @tokens[at].start - @own_opening(at, names).size
-  var longest = (@tokens[at].start, Text(""))
+// Finds the longest lead in front of this token. A lead has any punctuation in it, so it doesn't
+// reach over a full stop.
+fn Scan.candidate(self, listed: Listed, first_unused: Int, at: Int) -> Candidate {
+  lead_end = @tokens[at].start - @own_opening(listed.entry, at).size
+  var start = @tokens[at].start, longest = ""
   for i in reverse first_unused..at {
     if @tokens[i + 1].starts_paragraph { break }
     leads = leads_in(@article[if i > 0 { @tokens[i - 1].end } else { 0 }..lead_end])
     if leads.all(lead => lead.size > @index.longest_lead) { break }
     for lead in leads {
-      if names.any(it => not words_behind(lead, it.entry, @rulebook).is_empty()) {
-        longest = (@tokens[i].start, lead)
-      }
+      if words_behind(lead, listed.entry, @rulebook).is_empty() { continue }
+      start = @tokens[i].start
+      longest = lead
     }
   }
 
-  longest
+  Candidate { listed, start, lead: longest }
 }
 
 // The punctuation just before this token, if it's part of the name, as in 'Rallt.
-fn Scan.own_opening(self, at: Int, names: [Listed]) -> Text {
+fn Scan.own_opening(self, entry: Entry, at: Int) -> Text {
   opening = trailing_punctuation(@article[..@tokens[at].start])
   if opening.is_empty() { return "" }
-  forms = names.flat_map(it => forms_of(it.entry, @rulebook))
-  is_own = forms.any(it => leading_punctuation(split_article(it.text)?.1 else it.text) == tidy(opening))
-  if is_own { opening } else { "" }
+  names = forms_of(entry, @rulebook).map(it => split_article(it.text)?.1 else it.text)
+  if names.any(name => leading_punctuation(name) == tidy(opening)) { opening } else { "" }
 }
 
 // A hyphen or an apostrophe between letters is part of the word, as in Pen-y-groes and i'r.

@@ -1,7 +1,8 @@
 // Where a writer pastes an article, and has each listed name in it checked.
 import calls
 import icons { Icon }
-import ../../src/proofreading { Article, Meaning, Mention, Report }
+import ../../share/reports { Meaning, Mention, Report }
+import ../../src/proofreading { Article }
 import ./layout { copy_text, Shell }
 
 view ProofreadScreen() at "/proofread" in Shell {
@@ -65,7 +66,7 @@ view Checked(article: Article, on.correct: Text) {
           <Doubt
             mention={mention}
             is_stale={@latest is none}
-            on.use={on.correct(corrected(report, i, value))}
+            on.use={on.correct(report.corrected(i, value))}
           />
         }
       </aside>
@@ -78,17 +79,6 @@ fn summary(report: Report) -> Text {
   found = "{report.mentions.size.with_noun("name", "names")} found"
   doubts = report.mentions.count(mention => mention.mark is not :right)
   if doubts == 0 { "{found}, nothing to correct" } else { "{found}, {doubts} to look at" }
-}
-
-// The article, with one mention replaced.
-fn corrected(report: Report, position: Int, wanted: Str) -> Text {
-  var article = ""
-  for i, mention in report.mentions {
-    article.add(mention.before)
-    article.add(if i == position { wanted } else { mention.text })
-  }
-
-  article + report.rest
 }
 
 view Doubt(mention: Mention, is_stale: Bool, on.use: Text) {
