@@ -91,13 +91,20 @@ fn route(form: Produced, entry: Entry, rulebook: Rulebook) -> Route? {
   }
 }
 
+// The text is right if it is by any reading. Otherwise the one with the shortest lead decides.
 fn verdict(readings: [Reading], entry: Entry, rulebook: Rulebook) -> Verdict {
   keys = tracing.forms_of(entry, rulebook).flat_map(form => tracing.keys_of(form.text))
-  reading = readings.first_where(it => it.fits(keys, entry, rulebook)) else return :no_word
-  phrases = tracing.phrases_after(reading.lead, entry, rulebook)
-  if phrases.first_where(it => tracing.is_written_as(reading.text, it.text())) is some(phrase) {
-    return :right(phrase)
+  fitting = readings.filter(it => it.fits(keys, entry, rulebook))
+  for reading in fitting {
+    for phrase in tracing.phrases_after(reading.lead, entry, rulebook) {
+      if tracing.is_written_as(reading.text, phrase.text()) { return :right(phrase) }
+    }
   }
 
-  if phrases.first() is some(phrase) { :wrong(phrase) } else { :no_word }
+  lead = fitting.first()?.lead else return :no_word
+  if tracing.phrases_after(lead, entry, rulebook).first() is some(it) {
+    :wrong(it)
+  } else {
+    :no_word
+  }
 }

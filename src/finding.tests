@@ -1,3 +1,7 @@
+import unicode
+import ../share/letters { Change, LetterTable }
+import ../share/triggers { Trigger }
+import ./drawn_paper { agreed_forms, DrawnPaper, DrawnUse }
 import ./standard
 import ./tracing { DrawnPhrase, Ending, list_of, list_with_apostrophes }
 
@@ -22,6 +26,14 @@ test "an ending loses no near miss, of the form alone or of the whole text" {
   expect shown("Morfa'n", crowd + ["Morfa Nefyn"]).starts_with(" | Morfa Nefyn, Mor0an")
 }
 
+test "a phrase is right even if its word begins with an apostrophe, or it spells the name whole" {
+  dropping = LetterTable { id: "t", name: "T", changes: [Change { from: "a", to: "" }] }
+  words = ["a", "'da"].map(word => Trigger { word, table_id: "t" })
+  rulebook = Rulebook { tables: [dropping], triggers: words }
+  sources = search(each("a Berth", "“'da Berth”"), list_of(["Aberth"]), rulebook).sources
+  expect sources.size == 1 and sources[0].verdict is :right(_)
+}
+
 const surroundings = [("", ""), ("“", ".”"), ("'", "'"), (" ", " \n"), ("‘", "\u{200b}’")]
 
 // With letters cut off, the form has only near misses.
@@ -42,4 +54,58 @@ test "a search with an ending shows all that the form alone does" (
   for miss in alone.near_misses {
     expect joined.near_misses.has(miss) or joined.sources.any(it => it.listed == miss.listed)
   }
+}
+
+test "each phrase that the Write screen gives finds its name, and is said to be right" (
+  paper: DrawnPaper,
+  around: u8,
+) {
+  (list, rulebook) = (paper.list(), paper.rulebook())
+  (opening, closing) = surroundings[Int(around) % surroundings.size]
+  for listed in list {
+    for word in rulebook.words_for(listed.entry) {
+      phrase = advise(listed.entry, rulebook, word).phrase.text()
+      for typed in [copy phrase, unicode.upper(phrase), phrase.replace(" ", "\u{a0} ")] {
+        sources = search(opening + typed + closing, list, rulebook).sources
+        expect sources.any(it => it.listed == listed and it.verdict is :right(_))
+      }
+    }
+  }
+}
+
+// The model's own way to ignore capitals, accents and punctuation, for the letters that are drawn.
+fn letters_of(text: Str) -> List<u8> {
+  plain = unicode.lower(text).replace("ŵ", "w").replace("ŷ", "y").replace("â", "a")
+  plain.bytes.filter(c => c is 'a'..='z' | '0'..='9')
+}
+
+fn has_form(entry: Entry, rulebook: Rulebook, text: Str) -> Bool {
+  agreed_forms(entry, rulebook).any(form => {
+    bare = form.strip_prefix("Y ") else form.strip_prefix("Yr ") else form
+    letters_of(text) == letters_of(form) or letters_of(text) == letters_of(bare)
+  })
+}
+
+fn is_known_before(entry: Entry, rulebook: Rulebook, front: Str) -> Bool {
+  entry.word_exceptions.any(it => it.word == front or it.lead == front)
+    or rulebook.triggers.any(it => {
+      it.with_article == front
+        or it.variants.any(variant => variant.written == front)
+        or ["", " y", " yr"].any(article => it.word + article == front)
+    })
+}
+
+test "a search shows just the names that a plain model does" (paper: DrawnPaper, use: DrawnUse) {
+  (list, rulebook, typed) = (paper.list(), paper.rulebook(), use.text(paper))
+  words = unicode.lower(typed).words().list()
+  expected = list.filter(listed => {
+    any cut in 0..words.size {
+      front = words[..cut].join(" ")
+      has_form(listed.entry, rulebook, words[cut..].join(" "))
+        and (cut == 0 or is_known_before(listed.entry, rulebook, front))
+    }
+  })
+
+  expect search(typed, list, rulebook).sources.map(it => it.listed).sorted_by(it => it.id)
+    == expected
 }

@@ -41,20 +41,24 @@ pub fn keys_of(form: Str) -> List<Text> {
 // One way to read `text`: as a form with this search key, after the words in `lead`.
 pub data Reading { text: Text, lead: Text, key: Text }
 
-// The first reading has no lead, and each later one has a word more.
+// The first reading has no lead, and the others cut the text at each space in turn.
 pub fn readings_of(typed: Str) -> List<Reading> {
   claim result.has(Reading { text: typed, lead: "", key: search_key(typed) })
 
-  tidied = tidy(without_punctuation_around(typed))
-  words = tidied.words().list()
   var readings: List<Reading> = [Reading { text: typed, lead: "", key: search_key(typed) }]
-  for at in 1..words.size {
-    lead = word_key(words[..at].join(" "))
-    readings.push(Reading { text: typed, lead, key: search_key(words[at..].join(" ")) })
+  for at in 1..typed.size {
+    (some(front), some(form)) = (typed.slice(0, at), typed.slice(at, typed.size)) else continue
+    if not starts_with_space(form) { continue }
+    for lead in leads_in(front) {
+      reading = Reading { text: typed, lead, key: search_key(form) }
+      if not readings.has(reading) { readings.push(reading) }
+    }
   }
 
   readings
 }
+
+fn starts_with_space(text: Str) -> Bool { text.first_chars(1).chars.any(c => c.is_space()) }
 
 pub fn without_punctuation_around(text: Str) -> Text {
   unicode.trim_where(text, c => not unicode.is_word_char(c))
