@@ -8,6 +8,9 @@ import ./triggers { Phrase, Trigger }
 pub data Rulebook { tables: List<LetterTable> = [], triggers: List<Trigger> = [] }
 
 pub fn Rulebook.trigger(self, word: Str) -> Trigger? {
+  claim (result is none) == @triggers.all(it => it.word != word)
+  claim if result is some(trigger) { @triggers.has(trigger) and trigger.word == word }
+
   @triggers.first_where(it => it.word == word)
 }
 
@@ -65,11 +68,34 @@ pub fn regular_form(name: Str, letters: LetterTable) -> Form {
   }
 
   // A row for y is for Ynys Môn, and not for the article of Y Bala.
+  claim if split_article(name) is not none { result == Form { text: name, reason: :no_row } }
+
+  // A name is only ever changed by a row for its own beginning.
+  claim result.text == name or letters.changes.any(row => {
+    row.from.lower_ascii() == two or row.from.lower_ascii() == name.first_chars(1).lower_ascii()
+  })
+
   if split_article(name) is not none { return Form { text: name, reason: :no_row } }
   match matching_change(letters.changes, name) {
     some(change) => Form { text: change.apply(name), reason: :row(change) }
     none => Form { text: name, reason: :no_row }
   }
+}
+
+// A row that fits does change the name, unless a two-letter beginning comes before it.
+pub proof fn a_row_changes_a_name(name: Str, letters: LetterTable, row: Change) {
+  require letters.changes.has(row) and row.fits(name) and not row.stays()
+  require letters.changes.all(it => it == row or it.from.lower_ascii() != row.from.lower_ascii())
+  require split_article(name) is none
+  require row.from.size == 2
+    or not (digraphs.has(name.first_chars(2).lower_ascii())
+      or letters.changes.any(it => it.from.lower_ascii() == name.first_chars(2).lower_ascii()))
+  claim row.turns(name, regular_form(name, letters).text)
+
+  prove every i in 0..row.from.size { name[i] is 'a'..='z' | 'A'..='Z' }
+  prove name.first_chars(row.from.size).size == row.from.size
+  prove name.first_chars(row.from.size).lower_ascii() == row.from.lower_ascii()
+  prove matching_change(letters.changes, name) == row
 }
 
 pub fn form_under(entry: Entry, letters: LetterTable) -> Form {
@@ -118,6 +144,19 @@ pub fn advise(entry: Entry, rulebook: Rulebook, word: Str) -> Advice {
   claim result.phrase.name == result.form.text
     or result.phrase.name == split_article(result.form.text)?.1
 
+  // The word is spelled to suit the form, and not the name as it's listed.
+  claim if not has_exception {
+    match rulebook.trigger(word) {
+      some(trigger) => if result.form.reason is :row(_) {
+        result.phrase.name == result.form.text
+          and trigger.is_spelled_for(result.form.text, result.phrase.lead)
+      } else {
+        result.phrase == trigger.before(result.form.text)
+      }
+      none => result.phrase == Phrase { lead: word, name: entry.spelling }
+    }
+  }
+
   if entry.word_exceptions.first_where(it => it.word == word) is some(exception) {
     return Advice {
       form: Form { text: exception.form, reason: :word_exception },
@@ -133,6 +172,14 @@ pub fn advise(entry: Entry, rulebook: Rulebook, word: Str) -> Advice {
   form = match rulebook.table_after(word) {
     some(letters) => form_under(entry, letters)
     none => Form { text: entry.spelling, reason: :word_changes_nothing }
+  }
+
+  // What a row has made is never an article, though Gyr Ddu becomes Yr Ddu.
+  if form.reason is :row(_) {
+    return Advice {
+      phrase: Phrase { lead: trigger.written_before(form.text), name: form.text },
+      form,
+    }
   }
 
   Advice { phrase: trigger.before(form.text), form }

@@ -55,21 +55,59 @@ pub fn matching_change(changes: [Change], name: Str) -> Change? {
   row_for(changes, name.first_chars(1).lower_ascii())
 }
 
+pub spec fn Change.fits(self, name: Str) -> Bool {
+  name.size > @from.size and name.bytes[..@from.size].lower_ascii() == @from.lower_ascii()
+}
+
+// The row's letters take the place of the beginning, with a capital if that had one, and the rest
+// of the name is untouched. If the beginning is dropped, its capital moves to the next letter.
+pub spec fn Change.turns(self, name: Str, changed: Str) -> Bool {
+  rest = name.bytes[@from.size..]
+  to = @to.lower_ascii().bytes
+  if name[0] is 'a'..='z' { return changed == to + rest }
+  if to.is_empty() { return is_capitalized(rest, changed) }
+  changed == [to[0] - 32] + to[1..] + rest
+}
+
+spec fn is_capitalized(text: [u8], changed: [u8]) -> Bool {
+  utf8_chars(changed)
+    == [Int(unicode.upper_char(Char(utf8_chars(text)[0])))] + utf8_chars(text)[1..]
+}
+
 // The name with its beginning replaced. The capital moves to whichever letter is now first, so
 // Gŵyr becomes Ŵyr.
 pub fn Change.apply(self, name: Str) -> Text {
   claim if @stays() { result == name }
   claim if not name.is_empty() { not result.is_empty() }
+  claim if @fits(name) and not @stays() { @turns(name, result) }
 
-  changed = @to.lower_ascii() + name.trim_prefix(name.first_chars(@from.size))
+  beginning = name.first_chars(@from.size)
+  changed = @to.lower_ascii() + name.trim_prefix(beginning)
+  prove if @fits(name) {
+    every i in 0..@from.size { name[i] is 'a'..='z' | 'A'..='Z' }
+  }
+
+  prove if @fits(name) { beginning.size == @from.size }
+  prove if @fits(name) {
+    changed == @to.lower_ascii().bytes + name.bytes[@from.size..]
+  }
+
+  prove if not @to.is_empty() { changed[0] is 'a'..='z' }
   if @stays() or changed.is_empty() { return name }
   if starts_with_capital(name) { capitalized(changed) } else { changed }
 }
 
-pub fn starts_with_capital(text: Str) -> Bool { text.first_chars(1).chars.any(unicode.is_upper) }
+pub fn starts_with_capital(text: Str) -> Bool {
+  claim if not text.is_empty() and text[0] < 128 { result == (text[0] is 'A'..='Z') }
+
+  text.first_chars(1).chars.any(unicode.is_upper)
+}
 
 pub fn capitalized(text: Str) -> Text {
-  claim if not text.is_empty() { not result.is_empty() }
+  claim if not text.is_empty() { not result.is_empty() and is_capitalized(text, result) }
+  claim if not text.is_empty() and text[0] is 'a'..='z' {
+    result == [text[0] - 32] + text.bytes[1..]
+  }
 
   var rest = text, upper = ""
   first = rest.next_char() else return ""

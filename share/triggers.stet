@@ -47,11 +47,30 @@ pub fn Trigger.tidied(self) -> Trigger? {
   trigger
 }
 
+spec fn Variant.suits(self, letters: Str) -> Bool { @before.lower_ascii().word_list().has(letters) }
+
+// The word has the spelling that the editor gave for the form's first two letters, or else for its
+// first, unless that's half of a double letter. With neither, it's written as it is.
+pub spec fn Trigger.is_spelled_for(self, form: Str, lead: Str) -> Bool {
+  two = text_search.fold(form).first_chars(2)
+  letters = if digraphs.has(two) or @variants.any(it => it.suits(two)) {
+    two
+  } else {
+    two.first_chars(1)
+  }
+
+  if @variants.all(it => not it.suits(letters)) { return lead == @word }
+  @variants.any(it => it.suits(letters) and it.written == lead)
+}
+
 // Puts the word in front of a form of a name.
 pub fn Trigger.before(self, form: Str) -> Phrase {
   claim match split_article(form) {
-    some((_, rest)) => result.name == rest
-    none => result.name == form
+    some((article, rest)) => result.name == rest and match @with_article {
+      some(merged) => result.lead == merged
+      none => result.lead == "{@word} {article}"
+    }
+    none => result.name == form and @is_spelled_for(form, result.lead)
   }
 
   (article, name) = split_article(form)
@@ -60,14 +79,27 @@ pub fn Trigger.before(self, form: Str) -> Phrase {
 }
 
 // As in a table, two letters are matched before one.
-fn Trigger.written_before(self, form: Str) -> Text {
+pub fn Trigger.written_before(self, form: Str) -> Text {
+  claim @is_spelled_for(form, result)
+
   pair = text_search.fold(form).first_chars(2)
   if @variant_for(pair) is some(written) { return written }
   if digraphs.has(pair) { @word } else { @variant_for(pair.first_chars(1)) else @word }
 }
 
 fn Trigger.variant_for(self, letters: Str) -> Text? {
-  @variants.first_where(it => it.before.lower_ascii().words().any(one => one == letters))?.written
+  claim (result is none) == @variants.all(it => not it.suits(letters))
+  claim if result is some(lead) {
+    @variants.any(it => it.suits(letters) and it.written == lead)
+  }
+
+  @variants.first_where(it => it.is_for(letters))?.written
+}
+
+fn Variant.is_for(self, letters: Str) -> Bool {
+  claim result == @suits(letters)
+
+  @before.lower_ascii().words().any(one => one == letters)
 }
 
 // Every way that this word is found in front of a name, rightly or not.
@@ -76,4 +108,24 @@ pub fn Trigger.leads(self) -> List<Text> {
   for variant in @variants { leads.push(variant.written) }
   if @with_article is some(merged) { leads.push(merged) }
   leads
+}
+
+// With yn entered as the standard tables have it, this is the rule that a Welsh grammar gives.
+pub proof fn yn_is_respelled(yn: Trigger, form: Str, folded: Str) {
+  require yn.word == "yn" and yn.variants.size == 2
+  require yn.variants[0].written == "ym" and yn.variants[0].before == "m"
+  require yn.variants[1].written == "yng" and yn.variants[1].before == "ng"
+  require folded == text_search.fold(form)
+  claim yn.written_before(form)
+    == if folded.starts_with("m") { "ym" } else if folded.starts_with("ng") { "yng" } else { "yn" }
+
+  two = folded.first_chars(2)
+  one = two.first_chars(1)
+  prove yn.variants[0].before.lower_ascii().word_list() == ["m"]
+  prove yn.variants[1].before.lower_ascii().word_list() == ["ng"]
+  prove (two == "ng") == folded.starts_with("ng")
+  prove (one == "m") == folded.starts_with("m")
+  prove if two == "m" { one == "m" }
+  prove if digraphs.has(two) { one != "m" }
+  prove one != "ng"
 }

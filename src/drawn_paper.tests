@@ -9,19 +9,20 @@ import ./places { Listed }
 
 pub type Start = p | t | c | b | g | m | l | ll | ch | ng | tr | a | y
 
-pub table Stem | text: Str {
-  short        | "orth"
-  accented     | "ŵyr"
-  hyphenated   | "en-y-groes"
-  unhyphenated | "enygroes"
-  two_words    | "orth Isaf"
-  with_ending  | "orth'r Felin"
-  numbered     | "orth 2"
-  clipped      | "orth'"
+pub table Stem   | text: Str {
+  short          | "orth"
+  accented       | "ŵyr"
+  hyphenated     | "en-y-groes"
+  unhyphenated   | "enygroes"
+  two_words      | "orth Isaf"
+  with_ending    | "orth'r Felin"
+  like_article   | "yr Ddu"
+  numbered       | "orth 2"
+  clipped        | "orth'"
   clipped_inside | "orth' Isaf"
-  abbreviated | "orth St. Ioan"
-  bracketed | "orth (Isaf)"
-  long | "orth y Cae a'r Tŷ ar Ben y Bryn Mawr Du"
+  abbreviated    | "orth St. Ioan"
+  bracketed      | "orth (Isaf)"
+  long           | "orth y Cae a'r Tŷ ar Ben y Bryn Mawr Du"
 }
 
 pub type Opening = bare | y | yr | apostrophe
@@ -47,9 +48,9 @@ pub table DrawnWord | text: Str {
   merged            | "i'r"
   wrth              | "wrth"
   two_words         | "oddi wrth"
-  five_words | "ar y ffordd fawr i"
-  no_start | "'da"
-  no_end | "o'"
+  five_words        | "ar y ffordd fawr i"
+  no_start          | "'da"
+  no_end            | "o'"
 }
 
 pub type TableId = first | second

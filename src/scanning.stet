@@ -3,7 +3,9 @@ import unicode
 import ../share/entries { Entry }
 import ../share/forms { Rulebook }
 import ../share/letters { starts_with_capital }
-import ../share/spelling { before_ending, leading_punctuation, search_key, split_article, tidy, trailing_punctuation }
+import ../share/spelling {
+  before_ending, leading_punctuation, search_key, split_article, tidy, trailing_punctuation,
+}
 import ./near_misses { overruled_forms }
 import ./places { Listed }
 import ./tracing { forms_of, is_written_as, keys_of, leads_in, phrases_after, words_behind }

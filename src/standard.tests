@@ -23,7 +23,13 @@ test "the standard tables give the forms of a Welsh grammar" {
   expect to_in_and("Rhuthun") == "i Ruthun, yn Rhuthun, a Rhuthun"
   expect to_in_and("Chwilog") == "i Chwilog, yn Chwilog, a Chwilog"
   expect to_in_and("Abersoch") == "i Abersoch, yn Abersoch, ac Abersoch"
+  expect to_in_and("Gyr Ddu") == "i Yr Ddu, yng Ngyr Ddu, a Gyr Ddu"
   expect to_in_and("Yr Wyddgrug") == "i'r Wyddgrug, yn yr Wyddgrug, a'r Wyddgrug"
+}
+
+test "yn is entered as the proof of its spellings supposes" {
+  expect rulebook().trigger("yn")?.variants
+    == [Variant { written: "ym", before: "m" }, Variant { written: "yng", before: "ng" }]
 }
 
 test "each word that ends in a vowel merges with the article" {

@@ -69,7 +69,10 @@ pub fn without_punctuation_around(text: Str) -> Text {
 pub fn leads_in(front: Str) -> List<Text> {
   (outside, words) = unicode.split_prefix_where(front, c => not unicode.is_word_char(c))
   var leads: List<Text> = [word_key(words)], marks = outside
-  if marks.next_back() is some(mark) and not mark.is_space() { leads.push(word_key("{mark}{words}")) }
+  if marks.next_back() is some(mark) and not mark.is_space() {
+    leads.push(word_key("{mark}{words}"))
+  }
+
   leads
 }
 
