@@ -73,6 +73,8 @@ pub fn Trigger.before(self, form: Str) -> Phrase {
     none => result.name == form and @is_spelled_for(form, result.lead)
   }
 
+  claim @is_written(result.lead)
+
   (article, name) = split_article(form)
     else return Phrase { lead: @written_before(form), name: form }
   Phrase { lead: @with_article else "{@word} {article}", name }
@@ -102,8 +104,15 @@ fn Variant.is_for(self, letters: Str) -> Bool {
   @before.lower_ascii().words().any(one => one == letters)
 }
 
+pub spec fn Trigger.is_written(self, lead: Str) -> Bool {
+  lead == @word or lead == "{@word} y" or lead == "{@word} yr" or @with_article == lead
+    or @variants.any(it => it.written == lead)
+}
+
 // Every way that this word is found in front of a name, rightly or not.
 pub fn Trigger.leads(self) -> List<Text> {
+  claim every lead: Text { result.has(lead) == @is_written(lead) }
+
   var leads: List<Text> = [@word, "{@word} y", "{@word} yr"]
   for variant in @variants { leads.push(variant.written) }
   if @with_article is some(merged) { leads.push(merged) }

@@ -68,10 +68,14 @@ pub fn recent_history(
 // ## The tables
 
 pub fn rulebook(db: State, _user: User) -> Rulebook {
+  // The Write screen and the searches are given every saved table and word, and no others.
+  claim result.tables == db.tables.entries().map(((id, saved)) => saved.with_id(id))
+  claim is_permutation(result.triggers, db.triggers.entries().map(((_, saved)) => saved.trigger))
+
   Rulebook {
-    tables: db.tables.all().map(row => row.value().with_id(row.key())),
-    triggers: db.triggers.all()
-      .map(row => row.value().trigger)
+    tables: db.tables.all().to_list().map(((id, saved)) => saved.with_id(id)),
+    triggers: db.triggers.all().to_list()
+      .map(((_, saved)) => saved.trigger)
       .sorted_by(it => spelling.sort_key(it.word)),
   }
 }

@@ -1,4 +1,6 @@
 // Finds the names behind a form that a writer has met in an article.
+part proofs/finding
+
 import server/backend { User }
 import ../share/entries { Entry }
 import ../share/forms { advise, Rulebook }
@@ -29,6 +31,9 @@ export query find(user: User, db: State, typed: Typed) -> Found {
 }
 
 fn search(typed: Str, list: [Listed], rulebook: Rulebook) -> Found {
+  // Sorting loses none of the names, and only the near misses are trimmed.
+  claim is_permutation(result.sources.map(it => it.listed), tracing.sources(list, rulebook, typed))
+
   readings = search_texts(typed).flat_map(text => tracing.readings_of(text))
   found = tracing.sources(list, rulebook, typed)
 

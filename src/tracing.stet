@@ -4,12 +4,18 @@ import unicode
 import ../share/entries { Entry }
 import ../share/forms { advise, form_under, Rulebook }
 import ../share/letters { capitalized }
-import ../share/spelling { form_alone_is_searched, search_key, search_texts, split_article, tidy }
+import ../share/spelling { search_key, search_texts, split_article, tidy }
 import ../share/triggers { Phrase, word_key }
 import ./places { Listed }
 
 pub type Origin = as_listed | under_table(Text) | after_word(Text)
 pub data Produced { text: Text, origin: Origin }
+
+pub spec fn is_form_of(entry: Entry, rulebook: Rulebook, form: Str) -> Bool {
+  form == entry.spelling
+    or rulebook.tables.any(letters => form_under(entry, letters).text == form)
+    or entry.word_exceptions.any(it => it.form == form)
+}
 
 // Every form that a name can take.
 pub fn forms_of(entry: Entry, rulebook: Rulebook) -> List<Produced> {
@@ -20,6 +26,8 @@ pub fn forms_of(entry: Entry, rulebook: Rulebook) -> List<Produced> {
 
   claim every exception in entry.word_exceptions { result.any(it => it.text == exception.form) }
 
+  claim every produced in result { is_form_of(entry, rulebook, produced.text) }
+
   by_table = rulebook.tables.map(letters => {
     Produced { text: form_under(entry, letters).text, origin: :under_table(letters.id) }
   })
@@ -29,9 +37,16 @@ pub fn forms_of(entry: Entry, rulebook: Rulebook) -> List<Produced> {
   [Produced { text: entry.spelling, origin: :as_listed }] + by_table + by_word
 }
 
+pub spec fn is_key_of(form: Str, key: Str) -> Bool {
+  if form.size > Size.max_items() { return false }  // Only a proof's text can be that long.
+  key == search_key(form) or (split_article(form) is some((_, rest)) and key == search_key(rest))
+}
+
 // The search keys that a form is found by. Y Bala is also found without its article.
 pub fn keys_of(form: Str) -> List<Text> {
   claim result.has(search_key(form))
+  claim if split_article(form) is some((_, rest)) { result.has(search_key(rest)) }
+  claim every key in result { is_key_of(form, key) }
 
   var keys: List<Text> = [search_key(form)]
   if split_article(form) is some((_, rest)) { keys.push(search_key(rest)) }
@@ -44,13 +59,15 @@ pub data Reading { text: Text, lead: Text, key: Text }
 // The first reading has no lead, and the others cut the text at each space in turn.
 pub fn readings_of(typed: Str) -> List<Reading> {
   claim result.has(Reading { text: typed, lead: "", key: search_key(typed) })
+  claim every at in 1..typed.size { every reading in cut_at(typed, at) { result.has(reading) } }
+  claim every reading in result {
+    reading == Reading { text: typed, lead: "", key: search_key(typed) }
+      or any at in 1..typed.size { cut_at(typed, at).has(reading) }
+  }
 
   var readings: List<Reading> = [Reading { text: typed, lead: "", key: search_key(typed) }]
   for at in 1..typed.size {
-    (some(front), some(form)) = (typed.slice(0, at), typed.slice(at, typed.size)) else continue
-    if not starts_with_space(form) { continue }
-    for lead in leads_in(front) {
-      reading = Reading { text: typed, lead, key: search_key(form) }
+    for reading in cut_at(typed, at) {
       if not readings.has(reading) { readings.push(reading) }
     }
   }
@@ -58,7 +75,23 @@ pub fn readings_of(typed: Str) -> List<Reading> {
   readings
 }
 
-fn starts_with_space(text: Str) -> Bool { text.first_chars(1).chars.any(c => c.is_space()) }
+// There are none unless a space begins at this byte.
+pub fn cut_at(typed: Str, at: Int) -> List<Reading> {
+  claim every reading in result {
+    typed.slice(0, at) is some(front) and leads_in(front).has(reading.lead)
+      and typed.slice(at, typed.size) is some(rest) and after_space(rest) is some(form)
+      and reading.key == search_key(form)
+  }
+
+  (some(front), some(rest)) = (typed.slice(0, at), typed.slice(at, typed.size)) else return []
+  key = search_key(after_space(rest) else return [])
+  leads_in(front).map(lead => Reading { text: typed, lead, key })
+}
+
+pub fn after_space(text: Str) -> Str? {
+  var rest = text
+  if (try rest.next_char()).is_space() { rest } else { none }
+}
 
 pub fn without_punctuation_around(text: Str) -> Text {
   unicode.trim_where(text, c => not unicode.is_word_char(c))
@@ -67,6 +100,8 @@ pub fn without_punctuation_around(text: Str) -> Text {
 // The ways to read the text in front of a name as a word, shortest first. Punctuation before it may
 // be a quotation mark, or the word's own, as in 'da.
 pub fn leads_in(front: Str) -> List<Text> {
+  claim if front.first_chars(1).chars.all(unicode.is_word_char) { result.has(word_key(front)) }
+
   (outside, words) = unicode.split_prefix_where(front, c => not unicode.is_word_char(c))
   var leads: List<Text> = [word_key(words)], marks = outside
   if marks.next_back() is some(mark) and not mark.is_space() {
@@ -76,8 +111,16 @@ pub fn leads_in(front: Str) -> List<Text> {
   leads
 }
 
+// It's a spelling of one of the paper's words, or it's in one of this name's exceptions.
+pub spec fn is_known_lead(lead: Str, entry: Entry, rulebook: Rulebook) -> Bool {
+  rulebook.triggers.any(it => it.is_written(lead))
+    or entry.word_exceptions.any(it => it.word == lead or it.lead == lead)
+}
+
 // The words that `lead` may be a spelling of, in front of this name.
 pub fn words_behind(lead: Str, entry: Entry, rulebook: Rulebook) -> List<Text> {
+  claim result.is_empty() == not is_known_lead(lead, entry, rulebook)
+
   own = entry.word_exceptions.filter(it => it.lead == lead or it.word == lead)
   usual = rulebook.triggers.filter(it => it.leads().has(lead))
   own.map(it => Text(it.word)) + usual.map(it => Text(it.word))
@@ -88,7 +131,15 @@ pub fn Reading.fits(self, form_keys: [Text], entry: Entry, rulebook: Rulebook) -
   form_keys.has(@key) and (@lead.is_empty() or not words_behind(@lead, entry, rulebook).is_empty())
 }
 
+// The reading is one of the name's forms, by itself or after a word that's known for it.
+pub spec fn Reading.is_of(self, entry: Entry, rulebook: Rulebook) -> Bool {
+  (any form: Text { is_form_of(entry, rulebook, form) and is_key_of(form, @key) })
+    and (@lead.is_empty() or is_known_lead(@lead, entry, rulebook))
+}
+
 pub fn forms_matching(entry: Entry, rulebook: Rulebook, readings: [Reading]) -> List<Produced> {
+  claim result.is_empty() == readings.all(reading => not reading.is_of(entry, rulebook))
+
   forms_of(entry, rulebook).filter(form => {
     keys = keys_of(form.text)
     readings.any(reading => reading.fits(keys, entry, rulebook))
@@ -100,62 +151,6 @@ pub fn forms_matching(entry: Entry, rulebook: Rulebook, readings: [Reading]) -> 
 pub fn sources(list: [Listed], rulebook: Rulebook, typed: Str) -> List<Listed> {
   readings = search_texts(typed).flat_map(text => readings_of(text))
   list.filter(listed => not forms_matching(listed.entry, rulebook, readings).is_empty())
-}
-
-// Whatever form a writer is told to use, after any word at all, typing it finds the name again.
-pub proof fn every_form_is_traced(
-  list: [Listed],
-  rulebook: Rulebook,
-  listed: Listed,
-  word: Str,
-  typed: Str,
-) {
-  require list.has(listed)
-  require search_key(typed) == search_key(advise(listed.entry, rulebook, word).form.text)
-  claim sources(list, rulebook, typed).has(listed)
-
-  searched_form_is_traced(list, rulebook, listed, word, typed, typed)
-}
-
-// Joining an ending to that form doesn't hide the name.
-pub proof fn no_ending_hides_a_name(
-  list: [Listed],
-  rulebook: Rulebook,
-  listed: Listed,
-  word: Str,
-  form: Str,
-  apostrophe: Str,
-  letters: Str,
-  typed: Str,
-) {
-  require list.has(listed)
-  require search_key(form) == search_key(advise(listed.entry, rulebook, word).form.text)
-  require apostrophe is "'" | "’"
-  require letters.lower_ascii() is "r" | "n" | "i" | "u" | "m" | "w" | "ch" | "th"
-  require typed == "{form}{apostrophe}{letters}"
-  claim sources(list, rulebook, typed).has(listed)
-
-  form_alone_is_searched(form, apostrophe, letters, typed)
-  searched_form_is_traced(list, rulebook, listed, word, form, typed)
-}
-
-proof fn searched_form_is_traced(
-  list: [Listed],
-  rulebook: Rulebook,
-  listed: Listed,
-  word: Str,
-  form: Str,
-  typed: Str,
-) {
-  require list.has(listed) and search_texts(typed).has(form)
-  require search_key(form) == search_key(advise(listed.entry, rulebook, word).form.text)
-  claim sources(list, rulebook, typed).has(listed)
-
-  reading = Reading { text: form, lead: "", key: search_key(form) }
-  readings = search_texts(typed).flat_map(text => readings_of(text))
-  advised = advise(listed.entry, rulebook, word).form.text
-  prove readings.has(reading)
-  prove forms_of(listed.entry, rulebook).any(it => it.text == advised)
 }
 
 // What the paper writes for this name where a text has `lead` in front of it.
