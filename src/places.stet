@@ -99,6 +99,11 @@ export mutation remove(edit db: State, edit tx: Tx, seen: Seen<Listed>) {
 // Gives the entry as it should be saved under this id, or refuses it.
 pub fn checked(db: State, id: Str, typed: Entry) -> Entry {
   entry = typed.tidied() else fail calls.invalid("Part of this entry is too long.")
+  check_can_list(db, id, entry)
+  entry
+}
+
+pub fn check_can_list(db: State, id: Str, entry: Entry) {
   if db.places.find(it => it.place, entry.place_key()) is some((other_id, other))
       and other_id != id {
     fail calls.invalid(
@@ -108,7 +113,6 @@ pub fn checked(db: State, id: Str, typed: Entry) -> Entry {
   }
 
   check_exceptions(db, entry)
-  entry
 }
 
 fn check_exceptions(db: State, entry: Entry) {

@@ -93,7 +93,9 @@ pub fn if_accepted(db: State, correction: Correction) -> Entry? {
 
   merged = merge(correction.was, wanted, current)
     else fail calls.invalid("The same part of this name has been changed since this was proposed.")
-  places.checked(db, correction.place_id, merged) catch refusal {
+  places.check_can_list(db, correction.place_id, merged) catch refusal {
     fail calls.invalid(refusal.message)
   }
+
+  merged
 }

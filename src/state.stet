@@ -7,6 +7,7 @@ import server/store
 import ../share/entries { Entry, Note }
 import ../share/letters { Change, LetterTable, TableName }
 import ../share/triggers { Trigger }
+import ./merging { merge }
 import ./roles { Role }
 
 pub type UserName = Text
@@ -48,6 +49,14 @@ pub EventIndexes is store.Indexes<(Text, Text), Event> {
 
 // What a volunteer asks for. `was` is the entry that they saw, and `wanted` is none for a removal.
 pub data Correction { place_id: Text, was: Entry, wanted: Entry?, reason: Note, at: Moment }
+
+// Whether accepting it may leave `listed` where the list had `current`.
+fn Correction.turns(self, current: Entry, listed: Entry?) -> Bool {
+  match @wanted {
+    some(wanted) => listed is not none and listed == merge(@was, wanted, current)
+    none => listed is none and current == @was
+  }
+}
 
 pub type Status = accepted | declined | withdrawn
 pub data Settlement { status: Status, by_id: Text, at: Moment, reply: Note }
@@ -132,6 +141,17 @@ pub State is saved_state.Stored {
     kept_history = tx.keeps_rule("the history is never rewritten or forged", is_only_added_to)
     proved require kept_history
 
+    is_truthful = history.all_changes(before.history, ((id, _), _, line) => {
+      event = line else return true
+      event.was == before.places.get(id)?.entry
+        and event.now == places.get(id)?.entry
+        and event.was != event.now
+        and event.at == tx.now
+    })
+
+    kept_truthful = tx.keeps_rule("a line of the history says what changed, and when", is_truthful)
+    proved require kept_truthful
+
     // A new proposal is waiting, and is its maker's. The only later change gives it a settlement.
     in_order = proposals.all_changes(before.proposals, (_, old_row, new_row) => {
       row = new_row else return false
@@ -149,6 +169,33 @@ pub State is saved_state.Stored {
       in_order,
     )
     proved require kept_proposals
+
+    is_carried_out = proposals.all_changes(before.proposals, (_, _, new_row) => {
+      row = new_row else return true
+      proposal = row.read(private_rows.read_as(row.owner)) else return false
+      if proposal.settlement?.status != :accepted { return same_places }
+      correction = proposal.correction
+      id = correction.place_id
+      current = before.places.get(id)?.entry else return false
+      correction.turns(current, places.get(id)?.entry)
+        and places.all_changes(before.places, (changed_id, _, _) => changed_id == id)
+    })
+
+    kept_carried_out = tx.keeps_rule(
+      "a proposal changes the list only when it's accepted, and then as it asks",
+      is_carried_out,
+    )
+    proved require kept_carried_out
+
+    is_credited = history.all_changes(before.history, (_, _, line) => {
+      event = line else return true
+      is_proposed = not proposals.all_changes(before.proposals, (_, _, _) => false)
+      (event.proposer_id is not none) == is_proposed
+        and proposals.all_changes(before.proposals, (_, _, row) => row?.owner == event.proposer_id)
+    })
+
+    kept_credited = tx.keeps_rule("the history names whoever proposed a change", is_credited)
+    proved require kept_credited
   }
 
   // These hold for all the rows, so a new release tests them as it starts.

@@ -14,14 +14,17 @@ fn word_for(word: Str, table_id: Text) -> SavedWord {
 
 const empty_table = SavedTable { name: "Empty", changes: [] }
 
-fn event_by(by_id: Str) -> Event {
-  Event { by_id, proposer_id: none, at: Moment.epoch(), was: none, now: none }
+const bangor = excepted("Bangor", "nasal").entry
+
+fn event_by(role: Role, was: Entry?, now: Entry?) -> Event {
+  Event { by_id: role.name, proposer_id: none, at: Moment.epoch(), was, now }
 }
 
 // Changes the list and records that, with none of a mutation's checks.
-fn relist(edit db: State, role: Role, id: Str, listed: Place?) {
+fn relist(edit db: State, role: Role, id: Str, listed: Place?, proposer: Role? = none) {
+  event = event_by(role, db.places.get(id)?.entry, listed?.entry)
   if listed is some(row) { db.places.put(id, row) } else { db.places.remove(id) }
-  db.history.put((id, "2"), event_by(role.name))
+  db.history.put((id, "2"), Event { ..event, proposer_id: proposer.map(it => Text(it.name)) })
 }
 
 // A proposal to remove Bangor. With a status, it has been settled by `settler`.
@@ -32,26 +35,37 @@ fn proposal(
   reason: Note = "",
 ) -> Private<Proposal> {
   at = Moment.epoch()
-  correction = Correction {
-    place_id: "bangor",
-    was: place("Bangor").entry,
-    wanted: none,
-    reason,
-    at,
-  }
+  correction = Correction { place_id: "bangor", was: bangor, wanted: none, reason, at }
 
   settlement = status.map(it => Settlement { status: it, by_id: settler.name, at, reply: "" })
   Private(author.name, Proposal { correction, settlement })
 }
 
+// Saves the waiting proposal as this, and removes Bangor if it's accepted.
+fn settle(edit db: State, role: Role, settled: Private<Proposal>, status: Status?) {
+  db.proposals.put("waiting", settled)
+  if status == :accepted { relist(edit db, role, "bangor", none, proposer: :volunteer) }
+}
+
+// A volunteer's proposal about Bangor, made when it was listed as `was`.
+fn asking(was: Entry, wanted: Entry?, is_accepted: Bool = false) -> Private<Proposal> {
+  at = Moment.epoch()
+  correction = Correction { place_id: "bangor", was, wanted, reason: "", at }
+  accepted = Settlement { status: :accepted, by_id: "editor", at, reply: "" }
+  Private("volunteer", Proposal {
+    correction,
+    settlement: if is_accepted { accepted } else { none },
+  })
+}
+
 // Returns whether the rules let someone make this edit. Their id is the name of their role.
-fn is_allowed(role: Role, make_edit: fn(edit State)) -> Bool {
+fn is_allowed(role: Role, make_edit: fn(edit State), waiting: Private<Proposal>? = none) -> Bool {
   var before = State {}
   for id in ["soft", "nasal", "spare"] { before.tables.insert(id, empty_table) }
   before.triggers.insert("i", word_for("i", "soft"))
-  before.places.insert("bangor", excepted("Bangor", "nasal"))
-  before.history.insert(("bangor", "1"), event_by("volunteer"))
-  before.proposals.insert("waiting", proposal(:volunteer))
+  before.places.insert("bangor", Place { entry: bangor })
+  before.history.insert(("bangor", "1"), event_by(:volunteer, none, bangor))
+  before.proposals.insert("waiting", waiting else proposal(:volunteer))
   before.proposals.insert("declined", proposal(:volunteer, status: :declined))
   var after = copy before, tx = saved_state.fake_tx(role.name, Moment.epoch(), role.rank())
   make_edit(edit after)
@@ -94,8 +108,31 @@ test "a word's table and an exception's table exist" {
 test "every change to a name is in its history, which is never rewritten or forged" {
   expect not is_allowed(:editor, db => db.places.put(each("bangor", "conwy"), place("Conwy")))
   expect not is_allowed(:editor, db => db.history.remove(("bangor", "1")))
-  expect not is_allowed(:editor, db => db.history.put(("bangor", "1"), event_by("editor")))
-  expect not is_allowed(:editor, db => db.history.put(("bangor", "2"), event_by("volunteer")))
+  expect not is_allowed(:editor, db => relist(edit db, :volunteer, "bangor", none))
+  expect not is_allowed(:editor, db => {
+    relist(edit db, :editor, "bangor", none)
+    db.history.put(("bangor", "1"), event_by(:editor, bangor, none))
+  })
+}
+
+test "a line of the history says what changed, and when" {
+  (bangar, other) = (place("Bangar"), some(place("Conwy").entry))
+  truth = event_by(:editor, bangor, bangar.entry)
+  line = each(
+    truth,
+    Event { ..truth, was: none },
+    Event { ..truth, was: other },
+    Event { ..truth, now: none },
+    Event { ..truth, now: other },
+    Event { ..truth, at: Moment.epoch() + 1s },
+  )
+  is_saved = is_allowed(:editor, db => {
+    db.places.put("bangor", bangar)
+    db.history.put(("bangor", "2"), line)
+  })
+
+  expect is_saved == (line == truth)
+  expect not is_allowed(:editor, db => relist(edit db, :editor, "bangor", Place { entry: bangor }))
 }
 
 test "a proposal begins as waiting, in the name of the volunteer who makes it" {
@@ -112,15 +149,58 @@ test "the editor accepts or declines a proposal, and its author withdraws it, ju
   (role, status) = (each(Role.all), each(Status.all))
   settled = proposal(:volunteer, status: status, settler: role)
   may_settle = if status is :withdrawn { role is :volunteer } else { role is :editor }
-  expect is_allowed(role, db => db.proposals.put("waiting", settled)) == may_settle
+  expect is_allowed(role, db => settle(edit db, role, settled, status)) == may_settle
   if settled != proposal(:volunteer, status: :declined) {
     expect not is_allowed(role, db => db.proposals.put("declined", settled))
   }
 }
 
 test "a proposal is never reworded, reopened or removed" {
-  reworded = proposal(:volunteer, status: each(none, some(Status.accepted)), reason: "Other words")
-  expect not is_allowed(:editor, db => db.proposals.put("waiting", reworded))
+  status = each(none, some(Status.accepted))
+  reworded = proposal(:volunteer, status: status, reason: "Other words")
+  expect not is_allowed(:editor, db => settle(edit db, :editor, reworded, status))
   expect not is_allowed(:editor, db => db.proposals.put("declined", proposal(:volunteer)))
   expect not is_allowed(:editor, db => db.proposals.remove("waiting"))
+}
+
+// Whether the editor may accept this proposal and leave Bangor listed so.
+fn may_accept(was: Entry, wanted: Entry?, listed: Entry?, proposer: Role? = :volunteer) -> Bool {
+  is_allowed(:editor, db => {
+    db.proposals.put("waiting", asking(was, wanted, is_accepted: true))
+    if listed != bangor {
+      relist(edit db, :editor, "bangor", listed.map(entry => Place { entry }), proposer: proposer)
+    }
+  }, waiting: asking(was, wanted))
+}
+
+test "accepting saves what was asked for, and undoes no later change" {
+  // Its spelling has been corrected since the volunteer asked to give it an area.
+  was = Entry { ..bangor, spelling: "Bangar" }
+  (wanted, merged) = (Entry { ..was, area: "Arfon" }, Entry { ..bangor, area: "Arfon" })
+  listed = each(some(merged), some(wanted), some(bangor), none)
+  expect may_accept(was, wanted, listed) == (listed == merged)
+  expect not may_accept(was, Entry { ..was, spelling: "Bangur" }, listed)
+  expect not may_accept(was, none, listed)
+  expect may_accept(bangor, none, listed) == (listed is none)
+}
+
+test "a proposal changes no name until it's accepted, and then no other" {
+  role = each(Role.volunteer, :editor)
+  expect not is_allowed(role, db => {
+    db.proposals.put("new", proposal(role))
+    relist(edit db, role, "conwy", place("Conwy"), proposer: role)
+  })
+
+  status = each(Status.declined, :accepted)
+  expect not is_allowed(:editor, db => {
+    settle(edit db, :editor, proposal(:volunteer, status: status), status)
+    relist(edit db, :editor, "conwy", place("Conwy"), proposer: :volunteer)
+  })
+}
+
+test "the history names whoever proposed a change, and nobody else" {
+  proposer = each(none, some(Role.volunteer), some(Role.writer))
+  expect may_accept(bangor, none, none, proposer: proposer) == (proposer == :volunteer)
+  expect is_allowed(:editor, db => relist(edit db, :editor, "bangor", none, proposer: proposer))
+    == (proposer is none)
 }
