@@ -1,11 +1,12 @@
 // The mutations of standard Welsh, which the editor can start from and then adjust.
 import calls
 import server/backend { Tx }
+import server/store
 import ../share/forms { Rulebook }
 import ../share/letters { Beginning, Change, LetterTable, Replacement }
 import ../share/triggers { Trigger, Variant, Word }
 import ./access
-import ./state { SavedTable, SavedWord, State }
+import ./state { SavedTable, SavedWord, State, WordIndexes }
 
 export mutation load(edit db: State, edit tx: Tx) {
   access.permit(tx.role, :change_tables)
@@ -20,14 +21,33 @@ export mutation load(edit db: State, edit tx: Tx) {
 fn save(edit db: State, edit tx: Tx, standard: Rulebook) {
   var saved_ids = Map<Text, Text>()
   for letters in standard.tables {
+    invariant every _, saved_id in saved_ids { db.tables.row(saved_id) is not none }
+
     id = tx.new_id()
     saved_ids[letters.id] = id
     db.tables.insert(id, SavedTable { name: letters.name, changes: letters.changes })
   }
 
-  for trigger in standard.triggers {
+  save_words(edit db.triggers, standard.triggers, saved_ids)
+}
+
+fn save_words(
+  edit saved: store.Table<Text, SavedWord, store.InMemory, WordIndexes>,
+  triggers: [Trigger],
+  saved_ids: Map<Text, Text>,
+) {
+  // Each word that's added is under its own key, and has one of those tables or none.
+  claim saved.has_same_origin(old saved)
+  claim every word: Text {
+    identical(saved.row(word), (old saved).row(word))
+      or (saved.row(word) is some(row)
+        and row.trigger.word == word
+        and (row.trigger.table_id is none or any _, id in saved_ids { row.trigger.table_id == id }))
+  }
+
+  for trigger in triggers {
     table_id = saved_ids.get(trigger.table_id else "")
-    db.triggers.insert(trigger.word, SavedWord { trigger: Trigger { ..trigger, table_id } })
+    saved.insert(trigger.word, SavedWord { trigger: Trigger { ..trigger, table_id } })
   }
 }
 

@@ -202,25 +202,35 @@ pub State is saved_state.Stored {
   fn invariants(before: State, after: State, edit checks: saved_state.Checks) {
     State { tables, triggers, places, .. } = after
 
+    is_under_its_word = triggers.all_changes(before.triggers, (word, _, saved) => {
+      saved is none or saved?.trigger.word == word
+    })
+
+    kept_one_table = checks.keeps_rule("a word is entered once, so it triggers one table", is_under_its_word)
+    proved require kept_one_table
+
     words_have_tables = triggers.all_new_values(
       before.triggers,
       saved => saved.trigger.table_id,
       table_id => tables.has(table_id else return true),
     )
-    checks.guard_rule("a word's table exists", words_have_tables)
+    kept_words_tables = checks.keeps_rule("a word's table exists", words_have_tables)
+    proved require kept_words_tables
 
     exceptions_have_tables = places.all_new_values(
       before.places,
       place => place.entry.table_exceptions,
       exceptions => exceptions.all(exception => tables.has(exception.table_id)),
     )
-    checks.guard_rule("an exception's table exists", exceptions_have_tables)
+    kept_exceptions_tables = checks.keeps_rule("an exception's table exists", exceptions_have_tables)
+    proved require kept_exceptions_tables
 
     used_tables_stay = tables.all_changes(before.tables, (id, _, _) => {
       tables.has(id)
         or (triggers.count_by(it => it.table, id) == 0 and places.count_by(it => it.table, id) == 0)
     })
 
-    checks.guard_rule("a table that's in use isn't removed", used_tables_stay)
+    kept_used_tables = checks.keeps_rule("a table that's in use isn't removed", used_tables_stay)
+    proved require kept_used_tables
   }
 }

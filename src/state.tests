@@ -105,6 +105,11 @@ test "a word's table and an exception's table exist" {
   expect not is_allowed(:editor, db => relist(edit db, :editor, "conwy", excepted("Conwy", "x")))
 }
 
+test "a word can't be entered a second time under another key" {
+  expect is_allowed(:editor, db => db.triggers.put("o", word_for("o", "nasal")))
+  expect not is_allowed(:editor, db => db.triggers.put("o", word_for("i", "nasal")))
+}
+
 test "every change to a name is in its history, which is never rewritten or forged" {
   expect not is_allowed(:editor, db => db.places.put(each("bangor", "conwy"), place("Conwy")))
   expect not is_allowed(:editor, db => db.history.remove(("bangor", "1")))
