@@ -10,10 +10,30 @@ pub data Meaning { place_id: Text, spelling: Text, area: Text, mark: Mark, wante
 pub data Mention { before: Text, text: Text, mark: Mark, meanings: List<Meaning> }
 pub data Report { mentions: List<Mention>, rest: Text }
 
+pub spec fn text_of(mentions: [Mention]) -> [u8] { mentions.flat_map(it => it.before.bytes + it.text.bytes) }
+
+// All of the article that's in front of a mention, and all that follows it.
+pub spec fn Report.text_before(self, position: Int) -> [u8] {
+  text_of(@mentions[..position]) + @mentions[position].before.bytes
+}
+
+pub spec fn Report.text_after(self, position: Int) -> [u8] {
+  text_of(@mentions[position + 1..]) + @rest.bytes
+}
+
 // The article, with one mention replaced.
 pub fn Report.corrected(self, position: Int, wanted: Str) -> Text {
+  claim if 0 <= position < @mentions.size {
+    result == @text_before(position) + wanted.bytes + @text_after(position)
+  }
+
   var article = ""
   for i, mention in @mentions {
+    invariant if 0 <= position < i {
+      article == @text_before(position) + wanted.bytes + text_of(@mentions[position + 1..i])
+    } else {
+      article == text_of(@mentions[..i])
+    }
     article.add(mention.before)
     article.add(if i == position { wanted } else { mention.text })
   }

@@ -4,7 +4,7 @@ import server/backend { User }
 import ../share/entries { Entry }
 import ../share/forms { Rulebook }
 import ../share/letters { capitalized, starts_with_capital }
-import ../share/reports { Mark, Meaning, Mention, Report }
+import ../share/reports { Mark, Meaning, Mention, Report, text_of }
 import ../share/spelling {
   leading_punctuation, search_key, split_article, tidy, trailing_punctuation,
 }
@@ -21,8 +21,23 @@ export query report(user: User, db: State, article: Article) -> Report {
 }
 
 fn proofread(article: Str, list: [Listed], rulebook: Rulebook) -> Report {
+  spec found = sightings(article, list, rulebook)
+
+  // The report has all of the article, and its mentions are the sightings.
+  claim text_of(result.mentions) + result.rest.bytes == article
+  claim result.mentions.size == found.size
+  claim every i, sighting in found {
+    text_of(result.mentions[..i]).size + result.mentions[i].before.size == sighting.start
+      and article.slice(sighting.start, sighting.end) == result.mentions[i].text
+  }
+
   var mentions = List<Mention>(), done = 0
-  for sighting in sightings(article, list, rulebook) {
+  for at, sighting in sightings(article, list, rulebook) {
+    invariant mentions.size == at and 0 <= done <= article.size and text_of(mentions) == article.bytes[..done]
+    invariant every i in 0..at {
+      text_of(mentions[..i]).size + mentions[i].before.size == found[i].start
+        and article.slice(found[i].start, found[i].end) == mentions[i].text
+    }
     text = article[sighting.start..sighting.end]
     var meanings = sighting.candidates.map(it => meaning(article, sighting, it, rulebook))
 
@@ -38,6 +53,21 @@ fn proofread(article: Str, list: [Listed], rulebook: Rulebook) -> Report {
   }
 
   Report { mentions, rest: article[done..] }
+}
+
+// Taking a correction puts it in the place of one sighting, which is a listed name and the word
+// before it, and leaves every other byte of the article as it was.
+pub proof fn a_correction_changes_nothing_else(article: Str, list: [Listed], rulebook: Rulebook, position: Int, sighting: Sighting, wanted: Str) {
+  require sightings(article, list, rulebook).get(position) == sighting
+  claim if proofread(article, list, rulebook) returns report {
+    report.corrected(position, wanted)
+      == article.bytes[..sighting.start] + wanted.bytes + article.bytes[sighting.end..]
+  }
+
+  if proofread(article, list, rulebook) returns report {
+    prove report.mentions == report.mentions[..position] + [report.mentions[position]] + report.mentions[position + 1..]
+    prove article == report.text_before(position) + report.mentions[position].text.bytes + report.text_after(position)
+  }
 }
 
 fn overall(meanings: [Meaning]) -> Mark {

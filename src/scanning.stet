@@ -8,7 +8,7 @@ import ../share/spelling {
 }
 import ./near_misses { overruled_forms }
 import ./places { Listed }
-import ./tracing { forms_of, is_written_as, keys_of, leads_in, phrases_after, words_behind }
+import ./tracing { forms_of, is_known_lead, is_written_as, keys_of, leads_after, phrases_after, words_behind }
 
 // Positions count bytes, and leave out an ending, so a correction can't touch it. It starts where
 // the longest of its candidates' leads does.
@@ -18,6 +18,23 @@ pub data Sighting { start: Int, name_start: Int, end: Int, key: Text, candidates
 // place's exception. With no such word it's "", and `start` is the name's.
 pub data Candidate { listed: Listed, start: Int, lead: Text }
 
+// All that it has in front of the name is a word that's known for this place, or nothing.
+spec fn Candidate.is_before(self, name_start: Int, article: Str, rulebook: Rulebook) -> Bool {
+  @start == name_start
+    or (is_known_lead(@lead, @listed.entry, rulebook)
+      and leads_between(article, @start, name_start, @listed.entry, rulebook).has(@lead))
+}
+
+// Its text is a form of each of its places, which are all listed, after the word of one of them.
+pub spec fn Sighting.is_name_and_word(self, article: Str, list: [Listed], rulebook: Rulebook) -> Bool {
+  article.slice(@name_start, @end) is some(name) and search_key(name) == @key
+    and @candidates.any(it => it.start == @start)
+    and @candidates.all(it => {
+      list.has(it.listed) and keys_for(it.listed.entry, rulebook).has(@key)
+        and it.is_before(@name_start, article, rulebook)
+    })
+}
+
 // `punctuation` is what comes between it and the word before, apart from spaces.
 data Token { start: Int, end: Int, punctuation: Text, starts_paragraph: Bool }
 
@@ -25,15 +42,24 @@ data Token { start: Int, end: Int, punctuation: Text, starts_paragraph: Bool }
 data Index { names: Map<Text, List<Int>>, longest_key: Int, longest_lead: Int }
 
 // An article, and what to look for in it.
-data Scan {
+type Scan {
   article: Str,
   tokens: List<Token>,
   list: [Listed],
   index: Index,
   rulebook: read Rulebook,
 }
+  claim @index.is_of(@list, @rulebook)
+
+spec fn Index.is_of(self, list: [Listed], rulebook: Rulebook) -> Bool {
+  every key, positions in @names {
+    every i in positions { 0 <= i < list.size and keys_for(list[i].entry, rulebook).has(key) }
+  }
+}
 
 pub fn sightings(article: Str, list: [Listed], rulebook: Rulebook) -> List<Sighting> {
+  claim result.all(it => it.is_name_and_word(article, list, rulebook))
+
   (tokens, index) = (tokens_of(article), index_of(list, rulebook))
   scan = Scan { article, tokens, list, index, rulebook }
   var found = List<Sighting>(), at = 0, first_unused = 0
@@ -52,6 +78,8 @@ pub fn sightings(article: Str, list: [Listed], rulebook: Rulebook) -> List<Sight
 
 // The name that begins with this token, and the position of the token after it.
 fn Scan.name_at(self, first_unused: Int, at: Int) -> (Sighting, Int)? {
+  claim if result is some((sighting, _)) { sighting.is_name_and_word(@article, @list, @rulebook) }
+
   (end, next) = try @longest_name(at)
   name_start = @tokens[at].start
   key = search_key(@article[name_start..end])
@@ -81,6 +109,8 @@ fn Scan.is_word_and_name(self, whole: Sighting, first_unused: Int, at: Int, next
 }
 
 fn index_of(list: [Listed], rulebook: Rulebook) -> Index {
+  claim result.is_of(list, rulebook)
+
   var names = Map<Text, List<Int>>(), leads = rulebook.triggers.flat_map(it => it.leads())
   for i, listed in list {
     for key in Set.of(keys_for(listed.entry, rulebook)) { names.get_or_insert(key, []).push(i) }
@@ -133,11 +163,14 @@ fn Scan.longest_name(self, at: Int) -> (Int, Int)? {
 // Finds the longest lead in front of this token. A lead has any punctuation in it, so it doesn't
 // reach over a full stop.
 fn Scan.candidate(self, listed: Listed, first_unused: Int, at: Int) -> Candidate {
-  lead_end = @tokens[at].start - @own_opening(listed.entry, at).size
-  var start = @tokens[at].start, longest = ""
+  claim result.listed == listed and result.is_before(@tokens[at].start, @article, @rulebook)
+
+  name_start = @tokens[at].start
+  var start = name_start, longest = ""
   for i in reverse first_unused..at {
+    invariant Candidate { listed, start, lead: longest }.is_before(name_start, @article, @rulebook)
     if @tokens[i + 1].starts_paragraph { break }
-    leads = leads_in(@article[if i > 0 { @tokens[i - 1].end } else { 0 }..lead_end])
+    leads = leads_between(@article, @tokens[i].start, name_start, listed.entry, @rulebook)
     if leads.all(lead => lead.size > @index.longest_lead) { break }
     for lead in leads {
       if words_behind(lead, listed.entry, @rulebook).is_empty() { continue }
@@ -149,12 +182,17 @@ fn Scan.candidate(self, listed: Listed, first_unused: Int, at: Int) -> Candidate
   Candidate { listed, start, lead: longest }
 }
 
-// The punctuation just before this token, if it's part of the name, as in 'Rallt.
-fn Scan.own_opening(self, entry: Entry, at: Int) -> Text {
-  opening = trailing_punctuation(@article[..@tokens[at].start])
-  if opening.is_empty() { return "" }
-  names = forms_of(entry, @rulebook).map(it => split_article(it.text)?.1 else it.text)
-  if names.any(name => leading_punctuation(name) == tidy(opening)) { opening } else { "" }
+// The ways to read this part of the article as a word. Punctuation at its end is left out if it's
+// the name's own, as in 'Rallt.
+fn leads_between(article: Str, start: Int, name_start: Int, entry: Entry, rulebook: Rulebook) -> List<Text> {
+  (some(before), some(front)) = (article.slice(0, start), article.slice(start, name_start))
+    else return []
+  opening = trailing_punctuation(front)
+  is_own = not opening.is_empty() and forms_of(entry, rulebook).any(it => {
+    leading_punctuation(split_article(it.text)?.1 else it.text) == tidy(opening)
+  })
+
+  leads_after(before, if is_own { front.trim_suffix(opening) } else { front })
 }
 
 // A hyphen or an apostrophe between letters is part of the word, as in Pen-y-groes and i'r.

@@ -103,7 +103,11 @@ pub fn leads_in(front: Str) -> List<Text> {
   claim if front.first_chars(1).chars.all(unicode.is_word_char) { result.has(word_key(front)) }
 
   (outside, words) = unicode.split_prefix_where(front, c => not unicode.is_word_char(c))
-  var leads: List<Text> = [word_key(words)], marks = outside
+  leads_after(outside, words)
+}
+
+pub fn leads_after(before: Str, words: Str) -> List<Text> {
+  var leads: List<Text> = [word_key(words)], marks = before
   if marks.next_back() is some(mark) and not mark.is_space() {
     leads.push(word_key("{mark}{words}"))
   }
