@@ -74,7 +74,8 @@ pub fn rulebook(db: State, _user: User) -> Rulebook {
 
   Rulebook {
     tables: db.tables.all().to_list().map(((id, saved)) => saved.with_id(id)),
-    triggers: db.triggers.all().to_list()
+    triggers: db.triggers.all()
+      .to_list()
       .map(((_, saved)) => saved.trigger)
       .sorted_by(it => spelling.sort_key(it.word)),
   }

@@ -2,7 +2,7 @@ import calls { Edit }
 import server/access_test { Customer }
 import server/scenarios { TestClient, anonymous }
 import server/two_worlds
-import ../share/entries { Entry }
+import ../share/entries { Entry, TableException }
 import ../share/triggers { Trigger }
 import ./account { joined, signed_in }
 import ./main { play }
@@ -11,6 +11,7 @@ import ./proposals { proposed }
 import ./tables { one_row }
 import ./words
 import ./places
+import ./standard
 
 // Everyone works on the same list, so this is about roles. It finds each export by itself, and
 // fails if a visitor, a writer or a volunteer can use one that isn't listed for them below.
@@ -25,12 +26,14 @@ test "only the editor can tell what a member's email address is" with scenarios 
   set_time_limit(5m)
   two_worlds.run(play, worlds => {
     (editor, (bo, _)) = (signed_in("editor"), invited("bo", :volunteer))
+    table_id = editor.send(Server.tables.add(one_row("Soft", "c", "g")))
     _ = worlds.secretly_either(
       owner: editor,
       outsiders: [bo, anonymous()],
       () => editor.post_call(Server.people.invite("Ann", "ann@example.com", :writer)),
       () => editor.post_call(Server.people.invite("Ann", "amy@example.com", :writer)),
     )
+    try_the_tables(bo, table_id, "ann@example.com")
   })
 }
 
@@ -40,9 +43,25 @@ test "a writer can't tell that a correction has been proposed" with scenarios {
     (mair, wyn, entry) =
       (invited("mair", :volunteer).0, joined("wyn"), Entry { spelling: "Conway" })
     id = mair.send(Server.places.add(entry))
+    table_id = signed_in("editor").send(Server.tables.add(one_row("Soft", "c", "g")))
     proposing = Server.proposals.propose(id, Edit.of(entry, Entry { spelling: "Conwy" }), "Welsh")
     _ = worlds.secretly(owner: mair, outsiders: [wyn, anonymous()], () => mair.post_call(proposing))
+    try_the_tables(wyn, table_id, "Conwy")
   })
+}
+
+// `two_worlds` can't make up these requests, so the outsider sends them with a guess at the secret.
+fn try_the_tables(outsider: TestClient, table_id: Str, guess: Str) {
+  (sheet, word) = (one_row(guess, "c", "g"), Trigger { word: guess })
+  replies = [
+    outsider.post_call(Server.tables.effect(table_id, [])),
+    outsider.post_call(Server.tables.update(table_id, Edit.of(one_row("Soft", "c", "g"), sheet))),
+    outsider.post_call(Server.words.add(word)),
+    outsider.post_call(Server.standard.load()),
+    outsider.post_call(Server.words.update(guess, Edit.of(word, word))),
+  ]
+
+  expect replies.all(reply => reply.status() == 403)
 }
 
 // What a role may use comes after `except`, so a route that's added later has to refuse it.
@@ -66,8 +85,16 @@ fn set_up_users(name: Str) -> Customer {
     (invited("helper-{name}", :volunteer), invited("left-{name}", :editor))
   editor.send(Server.people.set_disabled(leaver_id, true))
   change_the_tables(editor, name)
-  place_id = helper.send(Server.places.add(Entry { spelling: name }))
-  _ = proposed(helper, place_id, Entry { spelling: name, area: "Arfon" })
+  table_exceptions = ["Soft", "Nasal"].map(kind => {
+    table_id = editor.send(Server.tables.add(one_row("{kind} {name}", "c", "g")))
+    TableException { table_id, form: name }
+  })
+
+  first = Entry { spelling: name, table_exceptions }
+  (second, third) = (Entry { ..first, english: name }, Entry { ..first, area: "Arfon" })
+  place_id = helper.send(Server.places.add(first))
+  _ = editor.send(Server.places.update(place_id, Edit.of(first, second)))
+  _ = proposed(helper, place_id, third)
   Customer {
     people: [copy helper, copy writer],
     staff: [editor],
@@ -81,7 +108,8 @@ fn set_up_users(name: Str) -> Customer {
   }
 }
 
-// The test can't make up these requests, so it copies them.
+// The test can't make up an edit that has a row or a spelling, so it copies these. In
+// tables_model.tests, every role sends made-up ones.
 fn change_the_tables(editor: TestClient, name: Str) {
   (sheet, word) = (one_row(name, "c", "g"), Trigger { word: name })
   id = editor.send(Server.tables.add(sheet))

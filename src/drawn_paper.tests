@@ -93,7 +93,7 @@ fn table_of(id: TableId, rows: [DrawnRow]) -> LetterTable {
   LetterTable { id: id.name, name: id.name, changes: changes.values() }
 }
 
-fn DrawnTrigger.trigger(self) -> Trigger {
+pub fn DrawnTrigger.trigger(self) -> Trigger {
   Trigger {
     word: @word.text,
     table_id: @table_id.map(id => Text(id.name)),
