@@ -1,0 +1,222 @@
+// Made-up changes and proposals from every role, against a plain model of the list and its history.
+import calls { Edit, ExportCall, Seen }
+import server/scenarios { kill, start, TestClient }
+import ../share/entries { Entry }
+import ./account { joined, signed_in }
+import ./history
+import ./lookup
+import ./main { play }
+import ./people { volunteer }
+import ./places { Listed }
+import ./proposal_lists
+import ./proposals { Decision }
+
+// Wyn is a writer, and Mair and Huw are volunteers.
+type Person = editor | mair | huw | wyn
+
+type Name = conwy | conway | bangor
+type Area = none_given | arfon | llyn
+
+// Each gives one part of an entry a value.
+type Part = spelling(Name) | area(Area) | note(Area) | never_changes(Bool)
+
+// A number picks one of the places or the proposals that there have been.
+type Request =
+  | add(Person, Name, Area)
+  | update(Person, u8, Part)
+  | remove(Person, u8)
+  | propose(Person, u8, Part, Part)
+  | propose_removal(Person, u8)
+  | accept(Person, u8)
+  | decline(Person, u8)
+  | withdraw(Person, u8)
+  | restart
+
+type Requests = List<Request> where 12 <= it.size <= 24
+
+data Line { by: Person, proposer: Person?, was: Entry?, now: Entry? }
+data ModelPlace { id: Text, entry: Entry?, lines: List<Line> = [] }
+data Asked { id: Text, by: Person, place: Int, was: Entry, wanted: Entry?, is_waiting: Bool = true }
+data Model { clients: List<TestClient>, places: List<ModelPlace> = [], proposals: List<Asked> = [] }
+
+// So that there's something to correct and to decide from the first request.
+const opening: List<Request> = [
+  :add(:mair, :conway, :none_given),
+  :propose(:mair, 0, :spelling(:conwy), :spelling(:conwy)),
+  :propose(:huw, 0, :area(:arfon), :area(:arfon)),
+]
+
+test "the list, its history and its proposals agree with a plain model" (requests: Requests)
+    with scenarios {
+  set_time_limit(2m)
+  play(() => {
+    var model = Model {
+      clients: [signed_in("editor"), volunteer("mair"), volunteer("huw"), joined("wyn")],
+    }
+
+    for request in opening + requests {
+      model.take_step(request)
+      model.compare()
+    }
+  })
+}
+
+fn Model.compare(self) {
+  writer = @clients[Int(Person.wyn)]
+  for place in @places {
+    expect writer.send(Server.lookup.picked(place.id))?.entry == place.entry
+    events = writer.send(Server.history.of_place(place.id)).reversed()
+    expect events.map(it => (it.by, it.proposer, it.was, it.now))
+      == place.lines.map(it => (shown(it.by), it.proposer.map(shown), it.was, it.now))
+  }
+
+  waiting = @clients[Int(Person.huw)].send(Server.proposal_lists.waiting(none))
+  expect waiting.map(it => (it.id, it.author, it.obstacle is none))
+    == @proposals
+      .filter(it => it.is_waiting)
+      .map(it => (it.id, shown(it.by), @outcome(it) is not none))
+}
+
+fn shown(person: Person) -> Text {
+  if person is :editor { "The editor" } else { person.name }
+}
+
+// A caller who may not is refused for that, whatever they ask.
+fn Model.send<T: Owned>(
+  self,
+  person: Person,
+  call: ExportCall<T>,
+  may: Bool,
+  is_valid: Bool,
+) -> Bool {
+  status = @clients[Int(person)].post_call(call).status()
+  expect status == if not may { 403 } else if is_valid { 200 } else { 400 }
+  may and is_valid
+}
+
+fn Model.take_step(edit self, request: Request) {
+  match request {
+    :add(by, name, area) => {
+      entry = Entry { spelling: name.name, area: area.text() }
+      if not @send(by, Server.places.add(entry), by != :wyn, @is_free(entry, @places.size)) {
+        return
+      }
+
+      id = copy @clients[0].send(Server.history.recent(none)).events[0].place_id
+      @places.push(ModelPlace { id, entry: none })
+      @relist(@places.size - 1, entry, by)
+    }
+    :update(by, pick, part) => {
+      (at, was) = @listed(pick) else return
+      entry = part.set_in(was)
+      call = Server.places.update(@places[at].id, Edit.of(was, entry))
+      if @send(by, call, by == :editor, @is_free(entry, at)) { @relist(at, entry, by) }
+    }
+    :remove(by, pick) => {
+      (at, entry) = @listed(pick) else return
+      call = Server.places.remove(Seen.of(Listed { id: @places[at].id, entry }))
+      if @send(by, call, by == :editor, true) { @relist(at, none, by) }
+    }
+    :propose(by, pick, first, second) => {
+      (at, was) = @listed(pick) else return
+      wanted = second.set_in(first.set_in(was))
+      call = Server.proposals.propose(@places[at].id, Edit.of(was, wanted), "")
+      is_valid = wanted != was and @is_free(wanted, at)
+      if @send(by, call, by != :wyn, is_valid) { @ask(by, at, was, wanted) }
+    }
+    :propose_removal(by, pick) => {
+      (at, entry) = @listed(pick) else return
+      call = Server.proposals.propose_removal(Seen.of(Listed { id: @places[at].id, entry }), "")
+      if @send(by, call, by != :wyn, true) { @ask(by, at, entry, none) }
+    }
+    :accept(by, pick) => {
+      asked = copy @proposals[Int(pick) % @proposals.size]
+      decision = Decision { proposal_id: asked.id, current: @places[asked.place].entry }
+      (call, outcome) = (Server.proposals.accept(Seen.of(decision)), @outcome(asked))
+      if not @send(by, call, by == :editor, asked.is_waiting and outcome is not none) { return }
+      @relist(asked.place, (outcome else never).entry, by, proposer: asked.by)
+      @settle(pick)
+    }
+    :decline(by, pick) => {
+      asked = copy @proposals[Int(pick) % @proposals.size]
+      call = Server.proposals.decline(asked.id, "")
+      if @send(by, call, by == :editor, asked.is_waiting) { @settle(pick) }
+    }
+    :withdraw(by, pick) => {
+      asked = copy @proposals[Int(pick) % @proposals.size]
+      may = by != :wyn and (by == asked.by or not asked.is_waiting)
+      if @send(by, Server.proposals.withdraw(asked.id), may, asked.is_waiting) { @settle(pick) }
+    }
+    :restart => {
+      kill()
+      start([])
+    }
+  }
+}
+
+fn Area.text(self) -> Text {
+  if self is :none_given { "" } else { @name }
+}
+
+fn Part.set_in(self, entry: Entry) -> Entry {
+  match self {
+    :spelling(name) => Entry { ..entry, spelling: name.name }
+    :area(area) => Entry { ..entry, area: area.text() }
+    :note(area) => Entry { ..entry, note: area.text() }
+    :never_changes(never_changes) => Entry { ..entry, never_changes }
+  }
+}
+
+fn Model.listed(self, pick: u8) -> (Int, Entry)? {
+  at = Int(pick) % @places.size
+  (at, try @places[at].entry)
+}
+
+// No other place has this name and area.
+fn Model.is_free(self, entry: Entry, at: Int) -> Bool {
+  every i, other in @places {
+    i == at or other.entry?.spelling != entry.spelling or other.entry?.area != entry.area
+  }
+}
+
+fn Model.relist(edit self, at: Int, now: Entry?, by: Person, proposer: Person? = none) {
+  edit place = @places[at]
+  if place.entry != now {
+    place.lines.push(Line { by, proposer, was: place.entry, now })
+  }
+
+  place.entry = now
+}
+
+fn Model.ask(edit self, by: Person, place: Int, was: Entry, wanted: Entry?) {
+  id = copy (@clients[0].send(Server.proposal_lists.waiting(none)).last() else never).id
+  @proposals.push(Asked { id, by, place, was, wanted })
+}
+
+fn Model.settle(edit self, pick: u8) { @proposals[Int(pick) % @proposals.size].is_waiting = false }
+
+data Outcome { entry: Entry? }
+
+// What accepting it would leave on the list. It's none if it can't be accepted.
+fn Model.outcome(self, asked: Asked) -> Outcome? {
+  (was, current) = (asked.was, try @places[asked.place].entry)
+  wanted = asked.wanted else return if current == was { Outcome { entry: none } } else { none }
+  entry = Entry {
+    spelling: try settled_part(was.spelling, wanted.spelling, current.spelling),
+    area: try settled_part(was.area, wanted.area, current.area),
+    note: try settled_part(was.note, wanted.note, current.note),
+    never_changes: try settled_part(was.never_changes, wanted.never_changes, current.never_changes),
+  }
+
+  if @is_free(entry, asked.place) { Outcome { entry } } else { none }
+}
+
+// A part may have been given one new value at most, by the proposal or since.
+fn settled_part<T: Equal + Copy + Owned>(was: T, wanted: T, current: T) -> T? {
+  new_values = [copy wanted, copy current].filter(value => value != was)
+  if new_values.all(value => value == new_values[0]) {
+    copy (new_values.first() else was)
+  } else {
+    none
+  }
+}
