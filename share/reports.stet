@@ -10,7 +10,9 @@ pub data Meaning { place_id: Text, spelling: Text, area: Text, mark: Mark, wante
 pub data Mention { before: Text, text: Text, mark: Mark, meanings: List<Meaning> }
 pub data Report { mentions: List<Mention>, rest: Text }
 
-pub spec fn text_of(mentions: [Mention]) -> [u8] { mentions.flat_map(it => it.before.bytes + it.text.bytes) }
+pub spec fn text_of(mentions: [Mention]) -> [u8] {
+  mentions.flat_map(it => it.before.bytes + it.text.bytes)
+}
 
 // All of the article that's in front of a mention, and all that follows it.
 pub spec fn Report.text_before(self, position: Int) -> [u8] {
@@ -34,6 +36,7 @@ pub fn Report.corrected(self, position: Int, wanted: Str) -> Text {
     } else {
       article == text_of(@mentions[..i])
     }
+
     article.add(mention.before)
     article.add(if i == position { wanted } else { mention.text })
   }

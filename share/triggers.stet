@@ -105,7 +105,10 @@ fn Variant.is_for(self, letters: Str) -> Bool {
 }
 
 pub spec fn Trigger.is_written(self, lead: Str) -> Bool {
-  lead == @word or lead == "{@word} y" or lead == "{@word} yr" or @with_article == lead
+  lead == @word
+    or lead == "{@word} y"
+    or lead == "{@word} yr"
+    or @with_article == lead
     or @variants.any(it => it.written == lead)
 }
 

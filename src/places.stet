@@ -28,7 +28,10 @@ pub data NameRow {
 pub NameRow is fields.Fields
 
 pub fn everything(db: State, user: User) -> List<Listed> {
-  claim every id: Text { if db.places.row(id) is some(place) { result.has(Listed { id, entry: place.entry }) } }
+  claim every id: Text {
+    if db.places.row(id) is some(place) { result.has(Listed { id, entry: place.entry }) }
+  }
+
   claim every listed in result { db.places.row(listed.id)?.entry == listed.entry }
 
   access.places(db, user).map(((id, place)) => Listed { id, entry: place.entry })

@@ -33,11 +33,14 @@ fn proofread(article: Str, list: [Listed], rulebook: Rulebook) -> Report {
 
   var mentions = List<Mention>(), done = 0
   for at, sighting in sightings(article, list, rulebook) {
-    invariant mentions.size == at and 0 <= done <= article.size and text_of(mentions) == article.bytes[..done]
+    invariant mentions.size == at
+      and 0 <= done <= article.size
+      and text_of(mentions) == article.bytes[..done]
     invariant every i in 0..at {
       text_of(mentions[..i]).size + mentions[i].before.size == found[i].start
         and article.slice(found[i].start, found[i].end) == mentions[i].text
     }
+
     text = article[sighting.start..sighting.end]
     var meanings = sighting.candidates.map(it => meaning(article, sighting, it, rulebook))
 
@@ -57,7 +60,14 @@ fn proofread(article: Str, list: [Listed], rulebook: Rulebook) -> Report {
 
 // Taking a correction puts it in the place of one sighting, which is a listed name and the word
 // before it, and leaves every other byte of the article as it was.
-pub proof fn a_correction_changes_nothing_else(article: Str, list: [Listed], rulebook: Rulebook, position: Int, sighting: Sighting, wanted: Str) {
+pub proof fn a_correction_changes_nothing_else(
+  article: Str,
+  list: [Listed],
+  rulebook: Rulebook,
+  position: Int,
+  sighting: Sighting,
+  wanted: Str,
+) {
   require sightings(article, list, rulebook).get(position) == sighting
   claim if proofread(article, list, rulebook) returns report {
     report.corrected(position, wanted)
@@ -65,8 +75,12 @@ pub proof fn a_correction_changes_nothing_else(article: Str, list: [Listed], rul
   }
 
   if proofread(article, list, rulebook) returns report {
-    prove report.mentions == report.mentions[..position] + [report.mentions[position]] + report.mentions[position + 1..]
-    prove article == report.text_before(position) + report.mentions[position].text.bytes + report.text_after(position)
+    prove report.mentions
+      == report.mentions[..position] + [report.mentions[position]] + report.mentions[position + 1..]
+    prove article
+      == report.text_before(position)
+        + report.mentions[position].text.bytes
+        + report.text_after(position)
   }
 }
 

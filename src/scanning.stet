@@ -8,7 +8,9 @@ import ../share/spelling {
 }
 import ./near_misses { overruled_forms }
 import ./places { Listed }
-import ./tracing { forms_of, is_known_lead, is_written_as, keys_of, leads_after, phrases_after, words_behind }
+import ./tracing {
+  forms_of, is_known_lead, is_written_as, keys_of, leads_after, phrases_after, words_behind,
+}
 
 // Positions count bytes, and leave out an ending, so a correction can't touch it. It starts where
 // the longest of its candidates' leads does.
@@ -26,11 +28,18 @@ spec fn Candidate.is_before(self, name_start: Int, article: Str, rulebook: Ruleb
 }
 
 // Its text is a form of each of its places, which are all listed, after the word of one of them.
-pub spec fn Sighting.is_name_and_word(self, article: Str, list: [Listed], rulebook: Rulebook) -> Bool {
-  article.slice(@name_start, @end) is some(name) and search_key(name) == @key
+pub spec fn Sighting.is_name_and_word(
+  self,
+  article: Str,
+  list: [Listed],
+  rulebook: Rulebook,
+) -> Bool {
+  article.slice(@name_start, @end) is some(name)
+    and search_key(name) == @key
     and @candidates.any(it => it.start == @start)
     and @candidates.all(it => {
-      list.has(it.listed) and keys_for(it.listed.entry, rulebook).has(@key)
+      list.has(it.listed)
+        and keys_for(it.listed.entry, rulebook).has(@key)
         and it.is_before(@name_start, article, rulebook)
     })
 }
@@ -53,7 +62,9 @@ type Scan {
 
 spec fn Index.is_of(self, list: [Listed], rulebook: Rulebook) -> Bool {
   every key, positions in @names {
-    every i in positions { 0 <= i < list.size and keys_for(list[i].entry, rulebook).has(key) }
+    every i in positions {
+      0 <= i < list.size and keys_for(list[i].entry, rulebook).has(key)
+    }
   }
 }
 
@@ -169,6 +180,7 @@ fn Scan.candidate(self, listed: Listed, first_unused: Int, at: Int) -> Candidate
   var start = name_start, longest = ""
   for i in reverse first_unused..at {
     invariant Candidate { listed, start, lead: longest }.is_before(name_start, @article, @rulebook)
+
     if @tokens[i + 1].starts_paragraph { break }
     leads = leads_between(@article, @tokens[i].start, name_start, listed.entry, @rulebook)
     if leads.all(lead => lead.size > @index.longest_lead) { break }
@@ -184,9 +196,15 @@ fn Scan.candidate(self, listed: Listed, first_unused: Int, at: Int) -> Candidate
 
 // The ways to read this part of the article as a word. Punctuation at its end is left out if it's
 // the name's own, as in 'Rallt.
-fn leads_between(article: Str, start: Int, name_start: Int, entry: Entry, rulebook: Rulebook) -> List<Text> {
-  (some(before), some(front)) = (article.slice(0, start), article.slice(start, name_start))
-    else return []
+fn leads_between(
+  article: Str,
+  start: Int,
+  name_start: Int,
+  entry: Entry,
+  rulebook: Rulebook,
+) -> List<Text> {
+  (some(before), some(front)) =
+    (article.slice(0, start), article.slice(start, name_start)) else return []
   opening = trailing_punctuation(front)
   is_own = not opening.is_empty() and forms_of(entry, rulebook).any(it => {
     leading_punctuation(split_article(it.text)?.1 else it.text) == tidy(opening)

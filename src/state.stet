@@ -206,7 +206,8 @@ pub State is saved_state.Stored {
       saved is none or saved?.trigger.word == word
     })
 
-    kept_one_table = checks.keeps_rule("a word is entered once, so it triggers one table", is_under_its_word)
+    kept_one_table =
+      checks.keeps_rule("a word is entered once, so it triggers one table", is_under_its_word)
     proved require kept_one_table
 
     words_have_tables = triggers.all_new_values(
@@ -222,7 +223,8 @@ pub State is saved_state.Stored {
       place => place.entry.table_exceptions,
       exceptions => exceptions.all(exception => tables.has(exception.table_id)),
     )
-    kept_exceptions_tables = checks.keeps_rule("an exception's table exists", exceptions_have_tables)
+    kept_exceptions_tables =
+      checks.keeps_rule("an exception's table exists", exceptions_have_tables)
     proved require kept_exceptions_tables
 
     used_tables_stay = tables.all_changes(before.tables, (id, _, _) => {

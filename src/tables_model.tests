@@ -9,7 +9,6 @@ import ./account { joined, signed_in }
 import ./drawn_paper { DrawnRow, DrawnTrigger, TableId }
 import ./main { play }
 import ./people { invited, volunteer }
-import ./standard
 import ./tables { Sheet, SheetRow }
 import ./words
 

@@ -59,7 +59,10 @@ pub data Reading { text: Text, lead: Text, key: Text }
 // The first reading has no lead, and the others cut the text at each space in turn.
 pub fn readings_of(typed: Str) -> List<Reading> {
   claim result.has(Reading { text: typed, lead: "", key: search_key(typed) })
-  claim every at in 1..typed.size { every reading in cut_at(typed, at) { result.has(reading) } }
+  claim every at in 1..typed.size {
+    every reading in cut_at(typed, at) { result.has(reading) }
+  }
+
   claim every reading in result {
     reading == Reading { text: typed, lead: "", key: search_key(typed) }
       or any at in 1..typed.size { cut_at(typed, at).has(reading) }
@@ -78,8 +81,10 @@ pub fn readings_of(typed: Str) -> List<Reading> {
 // There are none unless a space begins at this byte.
 pub fn cut_at(typed: Str, at: Int) -> List<Reading> {
   claim every reading in result {
-    typed.slice(0, at) is some(front) and leads_in(front).has(reading.lead)
-      and typed.slice(at, typed.size) is some(rest) and after_space(rest) is some(form)
+    typed.slice(0, at) is some(front)
+      and leads_in(front).has(reading.lead)
+      and typed.slice(at, typed.size) is some(rest)
+      and after_space(rest) is some(form)
       and reading.key == search_key(form)
   }
 
