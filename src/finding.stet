@@ -59,11 +59,9 @@ fn near_misses_of(
   var near_misses = List<NearMiss>(), shown_ids = Set.of(found.map(it => it.id)), has_match = false
   for text in search_texts(typed) {
     readings = tracing.readings_of(text)
+    keys = Set.of(readings.map(reading => reading.key))
     var misses = list.filter(listed => not shown_ids.has(listed.id)).filter_map(listed => {
-      NearMiss {
-        listed,
-        is_overruled: (try nearness(listed.entry, rulebook, readings)) is :overruled,
-      }
+      NearMiss { listed, is_overruled: (try nearness(listed.entry, rulebook, keys)) is :overruled }
     })
 
     // Similar names are only a help when nothing has matched.

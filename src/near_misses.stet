@@ -1,13 +1,12 @@
 // Names that couldn't have produced a form, but that its writer may have meant.
 import ../share/entries { Entry }
 import ../share/forms { form_under, regular_form, Rulebook }
-import ./tracing { forms_of, keys_of, Reading }
+import ./tracing { forms_of, keys_of }
 
 // `overruled` is the form that a table would give, if the name had no exception to it.
 pub type Nearness = overruled | similar
 
-pub fn nearness(entry: Entry, rulebook: Rulebook, readings: [Reading]) -> Nearness? {
-  typed_keys = readings.map(reading => reading.key)
+pub fn nearness(entry: Entry, rulebook: Rulebook, typed_keys: Set<Text>) -> Nearness? {
   overruled_keys = overruled_forms(entry, rulebook).flat_map(form => keys_of(form))
   if overruled_keys.any(key => typed_keys.has(key)) { return :overruled }
 

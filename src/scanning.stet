@@ -141,7 +141,7 @@ fn keys_for(entry: Entry, rulebook: Rulebook) -> List<Text> {
 // A name reaches over punctuation only where that's its own, as in Capel St. Ioan. So such a name
 // also has keys that keep it.
 fn punctuated_keys(form: Str) -> List<Text> {
-  if form.bytes.all(c => c is 'a'..='z' | 'A'..='Z' | ' ') { return [] }
+  if form.chars.all(c => unicode.is_word_char(c) or c == ' ') { return [] }
   [Text(form), split_article(form)?.1 else form].map(text => {
     tokens_of(text).map(it => it.punctuation + search_key(text[it.start..it.end])).join("")
   })

@@ -65,6 +65,11 @@ def check():
     mentions = timed("proofreading/report", article=sentence * count)["mentions"]
     assert [it["meanings"][0]["wanted"] for it in mentions] == ["i Fryncoed 3"] * count
 
+    # In capitals any word may begin a name, and with quotation marks a word has two readings.
+    assert timed("proofreading/report", article="A " * 25_000)["mentions"] == []
+    assert timed("proofreading/report", article="A. " * 16_000)["mentions"] == []
+    assert timed("finding/find", typed="“" + "a " * 97 + "ab'r")["sources"] == []
+
 with tempfile.TemporaryDirectory() as data:
     settings = {"DATA": data, "ADMIN_EMAIL": "editor@example.com", "ADMIN_PASSWORD": "a-long-password"}
     server = subprocess.Popen([os.environ["PROGRAM"]], env=os.environ | settings, stderr=subprocess.DEVNULL)
