@@ -29,9 +29,16 @@ pub fn Rulebook.table_after(self, word: Str) -> LetterTable? {
   @table_with(try @trigger(word)?.table_id)
 }
 
-// The word that this is a spelling of, so "yn" for "ym". Any other word is given back.
-pub fn Rulebook.base_word(self, written: Str) -> Text {
+// The word that this is a spelling of, so "yn" for "ym". Any other word is given back, and so is
+// one that the name has an exception for.
+pub fn Rulebook.base_word(self, written: Str, entry: Entry?) -> Text {
+  // What a writer types is never swapped for a word that would miss the name's exception.
+  claim if entry is some(named) and named.word_exceptions.any(it => it.word == written) { result == written }
+  claim if @triggers.any(it => it.word == written) { result == written }
+  claim result == written or @triggers.any(it => it.word == result and it.is_written(written))
+
   if @trigger(written) is not none { return written }
+  if entry is some(named) and named.word_exceptions.any(it => it.word == written) { return written }
   @triggers.first_where(it => it.leads().has(written))?.word else written
 }
 

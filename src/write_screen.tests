@@ -1,6 +1,7 @@
 import calls { Edit, Seen }
 import test_tabs { BrowserTab, css }
 import server/scenarios { wait }
+import ../share/entries { Entry, WordException }
 import ./account { joined }
 import ./main { play }
 import ./paper { place_id, stocked_paper }
@@ -114,5 +115,19 @@ test "names that begin with what's typed come first, and a picked name's note is
     pick(tab, "caernarfon")
     tab.click("i")
     expect tab.is_visible("Never Caernarvon, except in a quotation.")
+  })
+}
+
+test "an exception for a word still applies when that's only a spelling of another" {
+  play(() => {
+    editor = stocked_paper()
+    exception = WordException { word: "ym", lead: "ym", form: "Methel Bach" }
+    _ = editor.send(Server.places.add(Entry { spelling: "Bethel", word_exceptions: [exception] }))
+    tab = editor.open_tab("/")
+    pick(tab, "bethel")
+    tab.type("Word before it", "ym")
+    expect answer(tab) == "ym Methel Bach | Bethel has its own exception after “ym”."
+    tab.type("Word before it", "yng")
+    expect answer(tab).starts_with("ym Methel |")
   })
 }

@@ -17,7 +17,7 @@ import ./name_screen { whereabouts }
 view WriteScreen(edit name: Text = "", edit word: Text = "") at "/" in Shell {
   live rulebook = await Server.tables.rulebook()
   live picked = await Server.lookup.picked(@name)
-  live base_word = @rulebook.base_word(word_key(@word))
+  live base_word = @rulebook.base_word(word_key(@word), @picked?.entry)
 
   <title>"Which form do I write?"</title>
   <hgroup>
