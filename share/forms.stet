@@ -33,7 +33,10 @@ pub fn Rulebook.table_after(self, word: Str) -> LetterTable? {
 // one that the name has an exception for.
 pub fn Rulebook.base_word(self, written: Str, entry: Entry?) -> Text {
   // What a writer types is never swapped for a word that would miss the name's exception.
-  claim if entry is some(named) and named.word_exceptions.any(it => it.word == written) { result == written }
+  claim if entry is some(named) and named.word_exceptions.any(it => it.word == written) {
+    result == written
+  }
+
   claim if @triggers.any(it => it.word == written) { result == written }
   claim result == written or @triggers.any(it => it.word == result and it.is_written(written))
 

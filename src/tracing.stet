@@ -111,7 +111,10 @@ pub fn leads_in(front: Str) -> List<Text> {
   leads_after(outside, words)
 }
 
+// The same, for a caller that knows where the words begin.
 pub fn leads_after(before: Str, words: Str) -> List<Text> {
+  claim result.has(word_key(words))
+
   var leads: List<Text> = [word_key(words)], marks = before
   if marks.next_back() is some(mark) and not mark.is_space() {
     leads.push(word_key("{mark}{words}"))

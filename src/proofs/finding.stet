@@ -2,7 +2,7 @@
 part of finding
 
 import unicode
-import ../../share/spelling { form_alone_is_searched, search_key, split_article }
+import ../../share/spelling { form_alone_is_searched, search_key }
 import ../../share/triggers { word_key }
 
 spec fn Found.shows(self, listed: Listed) -> Bool { @sources.any(it => it.listed == listed) }
@@ -70,7 +70,7 @@ proof fn form_is_traced(
   prove tracing.forms_of(listed.entry, rulebook).any(it => it.text == advised)
 }
 
-// So does typing the whole phrase, if the word is a known one that begins with a letter.
+// Typing the whole phrase finds the name too, if the word is a known one that begins with a letter.
 pub proof fn every_phrase_is_traced(
   user: User,
   db: State,
