@@ -17,13 +17,14 @@ Forms:
 - A two-letter beginning is matched before a single letter, even when it stays unchanged.
 - A search for a form shows every listed name that could have produced it.
 - An ending never hides a listed name from a search or from the article checker.
+- A phrase that the Write screen gives is right for that place under Find, and in an article.
 - Taking a correction in an article changes only that name and the word before it.
 
 Corrections:
 - A volunteer's correction changes nothing that a writer sees until the editor accepts it.
 - Nobody proposes in someone else's name, a proposal is never reworded, and it's settled only once.
 - Accepting a proposal never undoes a change that was made after it was proposed.
-- Every change to a name is in its history, which is never rewritten.
+- Every change to a name is in its history, which says what really changed, and is never rewritten.
 
 The list:
 - No name is listed twice for the same place.
@@ -50,7 +51,8 @@ The list:
 - If a name begins or ends with punctuation, as Pentre' does, a correction adds that only where the article lacks it.
 - Names sort by the Welsh alphabet, without their article. Ng sorts as an n and a g.
 - The article checker only looks at names that begin with a capital. It marks a name as doubtful if it has changed with no known word before it, or is right for one listed place and wrong for another.
-- In an article, a right phrase isn't taken for a misspelling of another name. "Ar Fôn" is Môn, and not Arfon, if both are listed.
+- In an article, a right phrase isn't taken for a misspelling of another name. "Ar Fôn" is Môn, and not Arfon, if both are listed. A wrong one, such as "Ar Fon", is taken for the longer name.
+- If places in an article share a form, each is checked against the longest word in front that's known for it. Its correction leaves alone a word that only another's exception has.
 - A proposal can't be accepted once the part that it changes has been changed another way, or its name has been removed. All of a name's exceptions count as one part. A removal can't be accepted once the name has changed at all. Such a proposal waits until it's declined or withdrawn.
 - The 50 proposals that were settled last are shown.
 - The standard tables can only be loaded while there are no tables or words.
