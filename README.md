@@ -30,7 +30,7 @@ A server that refused everything would keep these too. That a valid request is a
 **Forms,** for every name and table (share/forms.stet, share/letters.stet and share/triggers.stet):
 - A name's own exception beats the table.
 - A two-letter beginning is matched before a single letter, and if it stays, the name is left whole.
-- A row that fits a longer name replaces just that beginning, and keeps the capital, or moves it to the next letter if the beginning is dropped. No other row changes a name, and none changes its article.
+- The row that is matched replaces just that beginning, if the name has more letters, and keeps the capital, or moves it to the next letter if the beginning is dropped. A name with no row for its beginning is unchanged, and so is one with an article.
 - The word in front has the spelling that the editor gave for the changed form, or merges with the article. With *yn* entered as in the standard tables, that's *ym* before m, *yng* before ng, and otherwise *yn*.
 
 Recognizing *Y* or *Yr* as an article, and that the page shows this answer, are only tested.
