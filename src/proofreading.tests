@@ -81,6 +81,22 @@ test "a right phrase isn't taken for another name that has the same letters" {
   expect mentions.flat_map(it => it.meanings).map(it => it.spelling) == ["Ar y Bryn"]
 }
 
+test "a name doesn't take its last letters from the word after it" {
+  list = list_of(["Môn", "Mona", "Caergybi"])
+  article = each("Ym Môn a Chaergybi", "YM MÔN A CHAERGYBI", "ym Môn a'r fro")
+  expect all_corrected(article, list) == article
+  expect all_corrected("Ym Môn a Caergybi", list[1..]) == "Ym Môn a Chaergybi"
+}
+
+test "a name doesn't take its last letters from an ending" {
+  expect all_corrected("i Cae'r wythnos hon", list_of(["Cae", "Caer"])) == "i Gae'r wythnos hon"
+  expect all_corrected("Mae'n braf", list_of(["Maen"])) == "Mae'n braf"
+}
+
+test "a name's last word may be one of the paper's, if it's listed so" {
+  expect all_corrected("i Bont ar", list_of(["Pont", "Pont-ar"])) == "i Bont-ar"
+}
+
 test "a name reaches over punctuation that's its own, and over no other" {
   list = list_of(["Capel St. Ioan", "Pentre' Isaf", "Bryn Du"])
   expect all_corrected("yn Capel St. Ioan", list) == "yng Nghapel St. Ioan"
