@@ -256,3 +256,26 @@ test "once a place's corrections are taken, there's nothing more to correct for 
     expect mention.is_right_for(meant[i]) or (is_alone and mention.mark is :right)
   }
 }
+
+// What comes straight after a name: an ending, or a spelling of one of the paper's words.
+type Follower = ending(Ending) | word(u8)
+
+test "listing a name with the letters of another and what follows it changes no report" (
+  paper: DrawnPaper,
+  first: DrawnUse,
+  follower: Follower,
+  second: DrawnUse,
+) {
+  (list, rulebook) = (paper.list(), paper.rulebook())
+  leads = rulebook.triggers.flat_map(it => it.leads())
+  following = match follower {
+    :ending(ending) => ending.text()
+    :word(pick) => " {leads[Int(pick) % leads.size]}"
+  }
+
+  name = tracing.without_punctuation_around(DrawnUse { ..first, word: none }.text(paper))
+  letters = search_key(following.trim().cut(' ').0)
+  longer = Listed { id: "longer", entry: Entry { spelling: name + letters, never_changes: true } }
+  article = "{first.text(paper)}{following} {DrawnUse { ..second, word: none }.text(paper)}"
+  expect proofread(article, list + [longer], rulebook) == proofread(article, list, rulebook)
+}
