@@ -1,7 +1,7 @@
 # Notes
 
 ## Open questions
-- **Is Cae'r the name Cae with an ending, or Caer misspelled, if both are listed?** Names are compared without their punctuation, so the text fits both. The article checker takes the longer one, Caer, and marks it for the writer to look at. A search shows both.
+There are none.
 
 ## Rules that must always hold
 Who may do what:
@@ -52,6 +52,7 @@ The list:
 - Names sort by the Welsh alphabet, without their article. Ng sorts as an n and a g.
 - The article checker only looks at names that begin with a capital. It marks a name as doubtful if it has changed with no known word before it, or is right for one listed place and wrong for another.
 - In an article, a right phrase isn't taken for a misspelling of another name. "Ar Fôn" is Môn, and not Arfon, if both are listed. A wrong one, such as "Ar Fon", is taken for the longer name.
+- In an article, a name doesn't take its last letters from an ending or from one of the paper's words, unless it's listed with them apart, as Hendre'r is. "Môn a" is never Mona, and "Cae'r" is never Caer. A search shows both.
 - If places in an article share a form, each is checked against the longest word in front that's known for it. Its correction leaves alone a word that only another's exception has.
 - A proposal can't be accepted once the part that it changes has been changed another way, or its name has been removed. All of a name's exceptions count as one part. A removal can't be accepted once the name has changed at all. Such a proposal waits until it's declined or withdrawn.
 - The 50 proposals that were settled last are shown.

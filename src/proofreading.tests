@@ -65,11 +65,11 @@ test "only an ending is cut off, and only from a name's last word" {
   expect marked("Caergybi'i Bangor") == "Caergybi ✓; Bangor ✓"
 }
 
-test "a longer name is taken even where its last letters could be an ending" {
+test "a longer name is taken where what could be an ending is listed as its own" {
   list = list_of(["Hendre", "Hendre'r", "Cae", "Caer"])
   mentions = proofread("i Hendre'r, i Hendre'n, i Gae'r", list, standard.rulebook()).mentions
   expect mentions.flat_map(it => it.meanings).map(it => it.spelling)
-    == ["Hendre'r", "Hendre", "Caer"]
+    == ["Hendre'r", "Hendre", "Cae"]
 }
 
 test "a right phrase isn't taken for another name that has the same letters" {

@@ -9,7 +9,7 @@ import ../share/spelling {
 import ./near_misses { overruled_forms }
 import ./places { Listed }
 import ./tracing {
-  forms_of, is_known_lead, is_written_as, keys_of, leads_after, phrases_after, words_behind,
+  forms_of, is_known_lead, is_written_as, keys_of, leads_after, phrases_after, without_punctuation_around, words_behind,
 }
 
 // Positions count bytes, and leave out an ending, so a correction can't touch it. It starts where
@@ -47,8 +47,14 @@ pub spec fn Sighting.is_name_and_word(
 // `punctuation` is what comes between it and the word before, apart from spaces.
 data Token { start: Int, end: Int, punctuation: Text, starts_paragraph: Bool }
 
-// `names` has the positions in the list of each key's names. The sizes say when to stop looking.
-data Index { names: Map<Text, List<Int>>, longest_key: Int, longest_lead: Int }
+// `names` has the positions in the list of each key's names, and `lead_starts` has the key of each
+// lead's first word. The sizes say when to stop looking.
+data Index {
+  names: Map<Text, List<Int>>,
+  lead_starts: Set<Text>,
+  longest_key: Int,
+  longest_lead: Int,
+}
 
 // An article, and what to look for in it.
 type Scan {
@@ -128,14 +134,21 @@ fn index_of(list: [Listed], rulebook: Rulebook) -> Index {
     for it in listed.entry.word_exceptions { leads.append([it.word, it.lead]) }
   }
 
-  longest_key = names.keys().map(key => key.size).max() else 0
-  Index { names, longest_key, longest_lead: leads.map(lead => lead.size).max() else 0 }
+  Index {
+    lead_starts: Set.of(leads.map(lead => search_key(lead.cut(' ').0))),
+    longest_key: names.keys().map(key => key.size).max() else 0,
+    longest_lead: leads.map(lead => lead.size).max() else 0,
+    names,
+  }
 }
 
 // A form that an exception rules out is looked for too, since that's a mistake worth catching.
+fn forms_sought(entry: Entry, rulebook: Rulebook) -> List<Text> {
+  forms_of(entry, rulebook).map(form => form.text) + overruled_forms(entry, rulebook)
+}
+
 fn keys_for(entry: Entry, rulebook: Rulebook) -> List<Text> {
-  forms = forms_of(entry, rulebook).map(form => form.text) + overruled_forms(entry, rulebook)
-  forms.flat_map(form => keys_of(form) + punctuated_keys(form))
+  forms_sought(entry, rulebook).flat_map(form => keys_of(form) + punctuated_keys(form))
 }
 
 // A name reaches over punctuation only where that's its own, as in Capel St. Ioan. So such a name
@@ -160,15 +173,34 @@ fn Scan.longest_name(self, at: Int) -> (Int, Int)? {
     }
 
     word = @article[token.start..token.end]
-    if before_ending(word) is some(stem) and @index.names.has(key + search_key(stem)) {
+    if before_ending(word) is some(stem) and @ends_name(key + search_key(stem), stem) {
       longest = (token.start + stem.size, i + 1)
     }
 
     key.add(search_key(word))
-    if @index.names.has(key) { longest = (token.end, i + 1) }
+    if @ends_name(key, word) { longest = (token.end, i + 1) }
   }
 
   longest
+}
+
+// Whether the text with this key and this last word is a name. Spaces and apostrophes are ignored,
+// but "Môn a" isn't Mona, nor is "Cae'r" Caer: an ending or one of the paper's words is only part
+// of a name that's listed with it apart.
+fn Scan.ends_name(self, key: Str, last_word: Str) -> Bool {
+  positions = @index.names.get(key) else return false
+  if before_ending(last_word) is none and not @index.lead_starts.has(search_key(last_word)) {
+    return true
+  }
+
+  positions.any(i => {
+    forms_sought(@list[i].entry, @rulebook).any(form => last_part(form) == last_part(last_word))
+  })
+}
+
+// The key of what follows the last space, hyphen or apostrophe that's inside the text.
+fn last_part(text: Str) -> Text {
+  search_key(unicode.split_suffix_where(without_punctuation_around(text), unicode.is_word_char).1)
 }
 
 // Finds the longest lead in front of this token. A lead has any punctuation in it, so it doesn't
