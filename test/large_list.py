@@ -28,6 +28,13 @@ def timed(export, **arguments):
     print(f"{export}: {(time.monotonic() - start) * 1000:.0f} ms")
     return result
 
+# Anyone may join and send an article, so none may hold up the server. These take under 0.1 s.
+def check_is_quick(article):
+    start = time.monotonic()
+    call("proofreading/report", article=article)
+    seconds = time.monotonic() - start
+    assert seconds < 3, (ascii(article[:10]), ascii(article[-10:]), seconds)
+
 def sign_in():
     for _ in range(300):
         try:
@@ -69,6 +76,11 @@ def check():
     assert timed("proofreading/report", article="A " * 25_000)["mentions"] == []
     assert timed("proofreading/report", article="A. " * 16_000)["mentions"] == []
     assert timed("finding/find", typed="“" + "a " * 97 + "ab'r")["sources"] == []
+
+    for number in range(10):
+        call("places/add", entry={"spelling": "Bryn", "area": f"Plwyf {number}"})
+
+    check_is_quick("\ufe0f " * 12_000 + "Bryn")
 
 with tempfile.TemporaryDirectory() as data:
     settings = {"DATA": data, "ADMIN_EMAIL": "editor@example.com", "ADMIN_PASSWORD": "a-long-password"}
