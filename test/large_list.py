@@ -1,7 +1,7 @@
 #!/usr/bin/env python3
 # Runs the built server with far more names than a community paper has, and the longest article
 # that it accepts. It checks the answers, and prints how long each took.
-import http.client, itertools, json, os, subprocess, tempfile, time, uuid
+import http.client, itertools, json, os, subprocess, tempfile, time, unicodedata, uuid
 
 port = int(os.environ["PORT"])
 cookie = ""
@@ -80,7 +80,13 @@ def check():
     for number in range(10):
         call("places/add", entry={"spelling": "Bryn", "area": f"Plwyf {number}"})
 
-    check_is_quick("\ufe0f " * 12_000 + "Bryn")
+    # A character of each Unicode category, and of each that has invisible ones.
+    samples = {unicodedata.category(chr(n)): chr(n) for n in reversed(range(0x10000))}
+    del samples["Cs"]  # Half of a surrogate pair isn't text.
+    for sample, gap in itertools.product([*samples.values(), *"\ufe0f\u3164\u200b\u2065"], ["", " "]):
+        filler = (sample + gap) * (24_000 // len((sample + gap).encode()))
+        check_is_quick(f"{filler}{filler} Bryn")
+        check_is_quick(f"i {filler} Bryn {filler}")
 
 with tempfile.TemporaryDirectory() as data:
     settings = {"DATA": data, "ADMIN_EMAIL": "editor@example.com", "ADMIN_PASSWORD": "a-long-password"}
