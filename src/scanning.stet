@@ -245,11 +245,12 @@ fn leads_between(
   leads_after(before, if is_own { front.trim_suffix(opening) } else { front })
 }
 
-// A hyphen or an apostrophe between letters is part of the word, as in Pen-y-groes and i'r.
+// A hyphen or an apostrophe between letters is part of the word, as in Pen-y-groes and i'r. What
+// can't be seen is never a word, so each token makes a lead longer, and the search for one ends.
 fn tokens_of(article: Str) -> List<Token> {
   var tokens = List<Token>()
   for (at, c) in unicode.char_indices(article) {
-    if not unicode.is_word_char(c) { continue }
+    if not unicode.is_word_char(c) or unicode.is_default_ignorable(c) { continue }
     end = at + "{c}".size
     gap = article[tokens.last()?.end else 0..at]
     if not tokens.is_empty() and gap is "" | "-" | "‑" | "'" | "’" | "\u{ad}" {
