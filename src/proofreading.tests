@@ -32,6 +32,12 @@ test "exceptions, articles and agreed spellings are checked too" {
   expect marked("Ysgol Pen y Groes") == "Pen y Groes → Pen-y-groes"
 }
 
+test "a typesetter's hyphen is a hyphen" {
+  hyphen = each("\u{2010}", "\u{2011}", "-\u{200b}")
+  name = "en{hyphen}y{hyphen}groes"
+  expect marked("yn P{name}, i B{name}") == "yn P{name} → ym Mhen-y-groes; i B{name} ✓"
+}
+
 test "what the tables can't settle is only doubtful" {
   expect marked("i Borth") == "i Borth ? i Forth"
   expect marked("Gwelais Fangor a Borth") == "Fangor ? Bangor; a Borth ? a Phorth"
