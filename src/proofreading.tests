@@ -285,3 +285,32 @@ test "listing a name with the letters of another and what follows it changes no 
   article = "{first.text(paper)}{following} {DrawnUse { ..second, word: none }.text(paper)}"
   expect proofread(article, list + [longer], rulebook) == proofread(article, list, rulebook)
 }
+
+// Each is plain text, and something else that looks like it in print.
+const lookalikes: List<(Text, Text)> = [
+  ("-", "\u{2010}"),
+  ("-", "\u{2011}"),
+  ("-", "-\u{200b}"),
+  ("-", "\u{ad}-"),
+  ("'", "’"),
+  (" ", "\u{a0}"),
+  (" ", "\u{202f}"),
+  (" ", "\u{feff} "),
+  ("ŵ", "w\u{302}"),
+  ("â", "a\u{302}"),
+  ("or", "o\u{ad}r"),
+  ("en", "e\u{200b}n"),
+  ("yn", "y\u{2060}n"),
+]
+
+fn marks_in(article: Str, paper: DrawnPaper) -> List<List<(Text, Mark)>> {
+  mentions = proofread(article, paper.list(), paper.rulebook()).mentions
+  mentions.map(mention => mention.meanings.map(it => (it.place_id, it.mark)))
+}
+
+test "articles that look the same are marked the same" (paper: DrawnPaper, drawn: DrawnArticle) {
+  article = joined(pieces_of(drawn, paper))
+  for (plain, typeset) in lookalikes {
+    expect marks_in(article.replace(plain, typeset), paper) == marks_in(article, paper)
+  }
+}
