@@ -5,12 +5,13 @@ import unicode
 // These pairs are single letters of the Welsh alphabet.
 pub const digraphs: [Str] = ["ch", "dd", "ff", "ng", "ll", "ph", "rh", "th"]
 
-// Pasted text brings curly apostrophes, soft hyphens, odd spaces and accents that are separate
+// Pasted text brings curly apostrophes, odd hyphens and spaces, and accents that are separate
 // characters. This gives each of them one form.
 pub fn tidy(text: Str) -> Text {
   var visible = ""
   for c in text.chars {
-    if not unicode.is_default_ignorable(c) { visible.push_char(c) }
+    if unicode.is_default_ignorable(c) { continue }
+    visible.push_char(if c is '\u{2010}' | '\u{2011}' { '-' } else { c })
   }
 
   unicode.nfc(unicode.words(visible).join(" ")).replace("’", "'")

@@ -253,7 +253,7 @@ fn tokens_of(article: Str) -> List<Token> {
     if not unicode.is_word_char(c) or unicode.is_default_ignorable(c) { continue }
     end = at + "{c}".size
     gap = article[tokens.last()?.end else 0..at]
-    if not tokens.is_empty() and gap is "" | "-" | "‑" | "'" | "’" | "\u{ad}" {
+    if not tokens.is_empty() and is_inside_word(gap) {
       tokens[tokens.size - 1].end = end
     } else {
       punctuation = if tokens.is_empty() or gap == " " { "" } else { tidy(gap) }
@@ -262,4 +262,8 @@ fn tokens_of(article: Str) -> List<Token> {
   }
 
   tokens
+}
+
+fn is_inside_word(gap: Str) -> Bool {
+  gap is "" | "'" | "’" or (not gap.chars.any(c => c.is_space()) and tidy(gap) is "" | "-")
 }

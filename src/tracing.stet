@@ -172,6 +172,7 @@ pub fn phrases_after(lead: Str, entry: Entry, rulebook: Rulebook) -> List<Phrase
 
 // Allows for a sentence's first capital, and for text that's all in one case, such as a headline.
 pub fn is_written_as(written: Str, agreed: Str) -> Bool {
-  (text, wanted) = (tidy(without_punctuation_around(written)), without_punctuation_around(agreed))
+  text = tidy(without_punctuation_around(written))
+  wanted = tidy(without_punctuation_around(agreed))
   [copy wanted, capitalized(wanted), unicode.lower(wanted), unicode.upper(wanted)].has(text)
 }

@@ -60,6 +60,9 @@ test "every phrase that a writer is given is traced to its name, and is found to
 expect is_written_as(each("ym Mangor", "Ym  Mangor", "YM MANGOR", "ym mangor"), "ym Mangor")
 expect not is_written_as(each("yn Mangor", "ym Mangôr", "ym ManGor"), "ym Mangor")
 
+// A name may have been saved before its hyphens were tidied.
+expect is_written_as(each("Tan-lan", "Tan\u{2011}lan"), "Tan\u{2011}lan")
+
 // The rest is for tests of endings. These are written out from the rule, apart from the code's
 // list.
 pub type Joined = r | n | i | u | m | w | ch | th
