@@ -154,6 +154,13 @@ fn all_corrected(article: Str, list: [Listed]) -> Text {
   report.mentions.map(it => it.before + it.meanings[0].wanted).join("") + report.rest
 }
 
+test "a correction keeps the line break or tab between the word and the name" {
+  gap = each("\n", "\r\n", "\t", "\u{a0}", "  ")
+  list = list_of(["Bangor", "Y Bala", "'Rallt"])
+  expect all_corrected("yn{gap}Bangor, yn{gap}Bala, yn y{gap}'Rallt", list)
+    == "ym{gap}Mangor, yn y{gap}Bala, yn{gap}'Rallt"
+}
+
 test "a correction doesn't double a name's own apostrophe" {
   list = list_of(["Pentre'"])
   expect all_corrected("yn Pentre'r wythnos", list) == "ym Mhentre'r wythnos"
