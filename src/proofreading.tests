@@ -321,3 +321,18 @@ test "articles that look the same are marked the same" (paper: DrawnPaper, drawn
     expect marks_in(article.replace(plain, typeset), paper) == marks_in(article, paper)
   }
 }
+
+const blanks = ["\n", "\r\n", "\t", "\u{a0}", "  ", " \n\t"]
+
+test "a correction keeps whatever parts the word from the name" (
+  paper: DrawnPaper,
+  use: DrawnUse,
+  pick: u8,
+) {
+  (list, rulebook, blank) = (paper.list(), paper.rulebook(), blanks[Int(pick) % blanks.size])
+  word = rulebook.triggers[Int(pick) % rulebook.triggers.size].word
+  report = proofread(word + blank + DrawnUse { ..use, word: none }.text(paper), list, rulebook)
+  for meaning in report.mentions[0].meanings {
+    expect report.corrected(0, meaning.wanted).count(blank) == 1
+  }
+}
