@@ -48,6 +48,7 @@ The list:
 - The search on the list of names, and the picker, allow for an ending too. The picker offers the whole text's names first, and then the form's.
 - In an article, a name with an ending is marked as it would be without it, and a correction leaves the ending as it was typed. Where the text also fits a longer listed name, such as Pentre'r Felin, that one is taken.
 - In an article, a name or a word reaches over punctuation only where that's its own, as in Capel St. Ioan or 'da, and never over a blank line. So in i “Bangor”, the name is checked without the word.
+- A correction keeps a line break or a tab between the word and the name. Inside the name, it has the listed spaces.
 - If a name begins or ends with punctuation, as Pentre' does, a correction adds that only where the article lacks it.
 - Names sort by the Welsh alphabet, without their article. Ng sorts as an n and a g.
 - The article checker only looks at names that begin with a capital. It marks a name as doubtful if it has changed with no known word before it, or is right for one listed place and wrong for another.

@@ -91,12 +91,14 @@ fn overall(meanings: [Meaning]) -> Mark {
 
 fn meaning(article: Str, sighting: Sighting, candidate: Candidate, rulebook: Rulebook) -> Meaning {
   (entry, from) = (candidate.listed.entry, candidate.start)
-  phrases = phrases_after(candidate.lead, entry, rulebook).map(phrase => phrase.text())
+  phrases = phrases_after(candidate.lead, entry, rulebook)
   text = article[from..sighting.end]
   (mark, agreed) = match phrases.first() {
     none => judge_alone(text, sighting.key, entry, rulebook)
-    some(_) if phrases.any(phrase => is_written_as(text, phrase)) => (Mark.right, Text(text))
-    some(phrase) => (Mark.wrong, copy phrase)
+    some(_) if phrases.any(it => is_written_as(text, it.text())) => (Mark.right, Text(text))
+    some(phrase) => {
+      (Mark.wrong, phrase.lead + space_in(article[from..sighting.name_start]) + phrase.name)
+    }
   }
 
   fitted = in_case_of(text, fitted_between(article[..from], agreed, article[sighting.end..]))
@@ -122,6 +124,18 @@ fn judge_alone(text: Str, key: Str, entry: Entry, rulebook: Rulebook) -> (Mark, 
 
   if not is_written_as(text, agreed) { return (:wrong, agreed) }
   if form.origin is :as_listed { (:right, text) } else { (:doubtful, entry.spelling) }
+}
+
+// A correction keeps a line break, a tab or any other odd space that's in front of the name.
+fn space_in(front: Str) -> Text {
+  var rest = front
+  while not rest.is_empty() {
+    (words, space) = unicode.split_suffix_where(rest, c => c.is_space())
+    if space is not "" | " " { return space }
+    rest = unicode.split_suffix_where(words, c => not c.is_space()).0
+  }
+
+  " "
 }
 
 // A correction keeps the capitals of a headline, or of the start of a sentence.

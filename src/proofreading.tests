@@ -159,6 +159,7 @@ test "a correction keeps the line break or tab between the word and the name" {
   list = list_of(["Bangor", "Y Bala", "'Rallt"])
   expect all_corrected("yn{gap}Bangor, yn{gap}Bala, yn y{gap}'Rallt", list)
     == "ym{gap}Mangor, yn y{gap}Bala, yn{gap}'Rallt"
+  expect all_corrected("i{gap}y Bala", list) == "i'r{gap}Bala"
 }
 
 test "a correction doesn't double a name's own apostrophe" {
