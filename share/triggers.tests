@@ -26,5 +26,9 @@ test "a name's article merges with the word, or else loses its capital" {
   expect yn.before("Y Bala") == Phrase { lead: "yn y", name: "Bala" }
 }
 
+test "a word that doesn't merge with the article is spelled to suit it" {
+  expect Trigger { ..a, with_article: none }.before("Yr Wyddgrug").text() == "ac yr Wyddgrug"
+}
+
 expect word_key(" Â ") == "â" and word_key("I’R") == "i'r"
 expect Beginnings.of(each("", "m, ng", "ngh")) is none

@@ -32,6 +32,11 @@ test "exceptions, articles and agreed spellings are checked too" {
   expect marked("Ysgol Pen y Groes") == "Pen y Groes → Pen-y-groes"
 }
 
+test "a word is checked in any of its spellings before a name's article" {
+  expect marked("ac y Bala, ym y Bala, i'r y Bala")
+    == "ac y Bala → a'r Bala; ym y Bala → yn y Bala; i'r y Bala → i'r Bala"
+}
+
 test "a typesetter's hyphen is a hyphen" {
   hyphen = each("\u{2010}", "\u{2011}", "-\u{200b}")
   name = "en{hyphen}y{hyphen}groes"
