@@ -68,7 +68,9 @@ pub fn Trigger.before(self, form: Str) -> Phrase {
   claim match split_article(form) {
     some((article, rest)) => result.name == rest and match @with_article {
       some(merged) => result.lead == merged
-      none => result.lead == "{@word} {article}"
+      none => any written: Text {
+        result.lead == "{written} {article}" and @is_spelled_for(form, written)
+      }
     }
     none => result.name == form and @is_spelled_for(form, result.lead)
   }

@@ -12,6 +12,12 @@ fn shown(typed: Str, names: List<Text>) -> Text {
   "{sources} | {found.near_misses.map(it => it.listed.id).join(", ")}"
 }
 
+// The places for which Find says that the paper writes something else.
+pub fn wrong_for(typed: Str, paper: DrawnPaper) -> List<Text> {
+  sources = search(typed, paper.list(), paper.rulebook()).sources
+  sources.filter(it => it.verdict is :wrong(_)).map(it => it.listed.id)
+}
+
 test "a search shows every name that fits, with its ending or without" {
   expect shown("i Gae'r", ["Cae", "Caer", "Caergybi"]) == "Cae, Caer | "
   expect shown("Bentre'r Felin", ["Pentre", "Pentre'r Felin"]) == "Pentre'r Felin | "

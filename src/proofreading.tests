@@ -1,5 +1,6 @@
 import ../share/forms { advise }
 import ./drawn_paper { agreed_forms, DrawnPaper, DrawnUse, written_forms }
+import ./finding
 import ./standard
 import ./tracing { DrawnPhrase, Ending, list_of, list_with_apostrophes, sample_list }
 
@@ -340,5 +341,18 @@ test "a correction keeps whatever parts the word from the name" (
   report = proofread(word + blank + DrawnUse { ..use, word: none }.text(paper), list, rulebook)
   for meaning in report.mentions[0].meanings {
     expect report.corrected(0, meaning.wanted).count(blank) == 1
+  }
+}
+
+test "a phrase that Find calls wrong for a place isn't right for it in an article" (
+  paper: DrawnPaper,
+  use: DrawnUse,
+) {
+  written = use.text(paper)
+  for text in [copy written, written.replace("Y ", "y ").replace("Yr ", "yr ")] {
+    mentions = proofread(text, paper.list(), paper.rulebook()).mentions
+    for id in finding.wrong_for(text, paper) {
+      expect not mentions.any(mention => mention.is_right_for(id))
+    }
   }
 }
