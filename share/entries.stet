@@ -1,6 +1,6 @@
 // What the list says about one place. A form shows the message that follows each `where`.
 import ./spelling { search_key, tidy }
-import ./triggers { Word, word_key }
+import ./triggers { is_lead_of, leads_of, Word, word_key }
 
 pub type Spelling = Text
   where it.char_count() <= 80 and not search_key(it).is_empty(),
@@ -14,6 +14,17 @@ pub data TableException { key table_id: Text, form: Spelling }
 
 // The phrase for a name after one word. `lead` is how that word is written in it.
 pub data WordException { key word: Word, lead: Word, form: Spelling }
+
+pub spec fn WordException.is_written(self, lead: Str) -> Bool {
+  is_lead_of(lead, @word) or is_lead_of(lead, @lead)
+}
+
+// Every way that its word is found in front of the name, rightly or not.
+pub fn WordException.leads(self) -> List<Text> {
+  claim every lead: Text { result.has(lead) == @is_written(lead) }
+
+  leads_of(@word) + leads_of(@lead)
+}
 
 pub data Entry {
   spelling: Spelling,

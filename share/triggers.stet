@@ -79,7 +79,7 @@ pub fn Trigger.before(self, form: Str) -> Phrase {
 
   (article, name) = split_article(form)
     else return Phrase { lead: @written_before(form), name: form }
-  Phrase { lead: @with_article else "{@word} {article}", name }
+  Phrase { lead: @with_article else "{@written_before(form)} {article}", name }
 }
 
 // As in a table, two letters are matched before one.
@@ -106,21 +106,29 @@ fn Variant.is_for(self, letters: Str) -> Bool {
   @before.lower_ascii().words().any(one => one == letters)
 }
 
+// The lead is this spelling of a word, by itself or followed by a name's article.
+pub spec fn is_lead_of(lead: Str, written: Str) -> Bool {
+  lead == written or lead == "{written} y" or lead == "{written} yr"
+}
+
+pub fn leads_of(written: Str) -> List<Text> {
+  claim every lead: Text { result.has(lead) == is_lead_of(lead, written) }
+
+  [written, "{written} y", "{written} yr"]
+}
+
 pub spec fn Trigger.is_written(self, lead: Str) -> Bool {
-  lead == @word
-    or lead == "{@word} y"
-    or lead == "{@word} yr"
-    or @with_article == lead
-    or @variants.any(it => it.written == lead)
+  is_lead_of(lead, @word)
+    or (@with_article is some(merged) and is_lead_of(lead, merged))
+    or @variants.any(it => is_lead_of(lead, it.written))
 }
 
 // Every way that this word is found in front of a name, rightly or not.
 pub fn Trigger.leads(self) -> List<Text> {
   claim every lead: Text { result.has(lead) == @is_written(lead) }
 
-  var leads: List<Text> = [@word, "{@word} y", "{@word} yr"]
-  for variant in @variants { leads.push(variant.written) }
-  if @with_article is some(merged) { leads.push(merged) }
+  var leads = leads_of(@word) + @variants.flat_map(it => leads_of(it.written))
+  if @with_article is some(merged) { leads.append(leads_of(merged)) }
   leads
 }
 

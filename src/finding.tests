@@ -13,9 +13,9 @@ fn shown(typed: Str, names: List<Text>) -> Text {
 }
 
 // The places for which Find says that the paper writes something else.
-pub fn wrong_for(typed: Str, paper: DrawnPaper) -> List<Text> {
+pub fn wrong_for(typed: Str, paper: DrawnPaper) -> List<Listed> {
   sources = search(typed, paper.list(), paper.rulebook()).sources
-  sources.filter(it => it.verdict is :wrong(_)).map(it => it.listed.id)
+  sources.filter(it => it.verdict is :wrong(_)).map(it => it.listed)
 }
 
 test "a search shows every name that fits, with its ending or without" {
@@ -93,11 +93,12 @@ fn has_form(entry: Entry, rulebook: Rulebook, text: Str) -> Bool {
 }
 
 fn is_known_before(entry: Entry, rulebook: Rulebook, front: Str) -> Bool {
-  entry.word_exceptions.any(it => it.word == front or it.lead == front)
+  word = front.strip_suffix(" y") else front.strip_suffix(" yr") else front
+  entry.word_exceptions.any(it => it.word == word or it.lead == word)
     or rulebook.triggers.any(it => {
-      it.with_article == front
-        or it.variants.any(variant => variant.written == front)
-        or ["", " y", " yr"].any(article => it.word + article == front)
+      it.word == word
+        or it.with_article == word
+        or it.variants.any(variant => variant.written == word)
     })
 }
 

@@ -232,7 +232,7 @@ test "taking a correction changes only that name and its word" (
 
       // Spaces are ignored, so in a wrong phrase such as "Ar Fon", the word may be part of a name.
       entry = (list.first_where(it => it.id == meaning.place_id) else never).entry
-      if written_forms(entry, rulebook).map(search_key).has(search_key(mention.text)) { continue }
+      if written_forms(entry, rulebook).flat_map(keys_of).has(search_key(mention.text)) { continue }
 
       // Otherwise the word stays, or else it or its last part is respelled. It's never lost.
       written = loosely(corrected[earlier.size..corrected.size - later.size])
@@ -351,8 +351,11 @@ test "a phrase that Find calls wrong for a place isn't right for it in an articl
   written = use.text(paper)
   for text in [copy written, written.replace("Y ", "y ").replace("Yr ", "yr ")] {
     mentions = proofread(text, paper.list(), paper.rulebook()).mentions
-    for id in finding.wrong_for(text, paper) {
-      expect not mentions.any(mention => mention.is_right_for(id))
+    for listed in finding.wrong_for(text, paper) {
+      // To a place with no apostrophe of its own that's a quotation mark, which hides the word.
+      forms = agreed_forms(listed.entry, paper.rulebook())
+      if text.contains(" '") and not forms.any(form => form.starts_with("'")) { continue }
+      expect not mentions.any(mention => mention.is_right_for(listed.id))
     }
   }
 }

@@ -131,7 +131,7 @@ fn index_of(list: [Listed], rulebook: Rulebook) -> Index {
   var names = Map<Text, List<Int>>(), leads = rulebook.triggers.flat_map(it => it.leads())
   for i, listed in list {
     for key in Set.of(keys_for(listed.entry, rulebook)) { names.get_or_insert(key, []).push(i) }
-    for it in listed.entry.word_exceptions { leads.append([it.word, it.lead]) }
+    for it in listed.entry.word_exceptions { leads.append(it.leads()) }
   }
 
   Index {

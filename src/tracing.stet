@@ -126,14 +126,14 @@ pub fn leads_after(before: Str, words: Str) -> List<Text> {
 // It's a spelling of one of the paper's words, or it's in one of this name's exceptions.
 pub spec fn is_known_lead(lead: Str, entry: Entry, rulebook: Rulebook) -> Bool {
   rulebook.triggers.any(it => it.is_written(lead))
-    or entry.word_exceptions.any(it => it.word == lead or it.lead == lead)
+    or entry.word_exceptions.any(it => it.is_written(lead))
 }
 
 // The words that `lead` may be a spelling of, in front of this name.
 pub fn words_behind(lead: Str, entry: Entry, rulebook: Rulebook) -> List<Text> {
   claim result.is_empty() == not is_known_lead(lead, entry, rulebook)
 
-  own = entry.word_exceptions.filter(it => it.lead == lead or it.word == lead)
+  own = entry.word_exceptions.filter(it => it.leads().has(lead))
   usual = rulebook.triggers.filter(it => it.leads().has(lead))
   own.map(it => Text(it.word)) + usual.map(it => Text(it.word))
 }
