@@ -131,3 +131,15 @@ test "an exception for a word still applies when that's only a spelling of anoth
     expect answer(tab).starts_with("ym Methel |")
   })
 }
+
+test "a word typed as a name's exception spells it gets that exception" {
+  play(() => {
+    editor = stocked_paper()
+    exception = WordException { word: "o", lead: "oddi ar", form: "Ynys Enlli" }
+    _ = editor.send(Server.places.add(Entry { spelling: "Enlli", word_exceptions: [exception] }))
+    tab = editor.open_tab("/")
+    pick(tab, "enlli")
+    tab.type("Word before it", "oddi ar")
+    expect answer(tab) == "oddi ar Ynys Enlli | Enlli has its own exception after “o”."
+  })
+}
