@@ -32,13 +32,20 @@ pub fn Rulebook.table_after(self, word: Str) -> LetterTable? {
 // The word that this is a spelling of, so "yn" for "ym". Any other word is given back, and so is
 // one that the name has an exception for.
 pub fn Rulebook.base_word(self, written: Str, entry: Entry?) -> Text {
+  spec exceptions = if entry is some(named) { named.word_exceptions[..] } else { [] }
+
   // What a writer types is never swapped for a word that would miss the name's exception.
-  claim if entry is some(named) and named.word_exceptions.any(it => it.word == written) {
+  claim if exceptions.any(it => it.word == written) { result == written }
+  claim if @triggers.any(it => it.word == written) { result == written }
+
+  // Any spelling that Find and the checker know for this name leads to a word that it belongs to.
+  claim if @triggers.any(it => it.is_written(written))
+      or exceptions.any(it => it.is_written(written)) {
+    @triggers.any(it => it.word == result and it.is_written(written))
+      or exceptions.any(it => it.word == result and it.is_written(written))
+  } else {
     result == written
   }
-
-  claim if @triggers.any(it => it.word == written) { result == written }
-  claim result == written or @triggers.any(it => it.word == result and it.is_written(written))
 
   if @trigger(written) is not none { return written }
   if entry is some(named) and named.word_exceptions.any(it => it.word == written) { return written }
