@@ -38,7 +38,7 @@ The list:
 - Among a name's exceptions, one for a word beats one for a table, which beats "never changes".
 - A word's exception is written exactly as it was agreed. It stays with that spelling of the word, even if the editor removes or respells the word.
 - After a word that isn't in the tables, the name is shown as it's listed, with a warning.
-- A writer who types a changed word, such as "yng" or "i'r", gets the answer for the word that it comes from, unless the name has an exception for that very spelling.
+- A writer who types a changed word, such as "yng" or "i'r", gets the answer for the word that it comes from, unless the name has an exception for that very spelling. A spelling that only the name's exception has gets that exception.
 - The Y or Yr of a name merges with the word before it where the editor has said how (i'r Bala), and otherwise loses its capital (yn y Bala). The word then has any spelling that the editor gave it before y.
 - A table never changes the Y or Yr of a name, even if it has a row for y. What a row makes is never taken for one, so Gyr Ddu gives i Yr Ddu.
 - Searches ignore capitals, accents, spaces and punctuation, and so does the test of whether a name is already listed. Words keep their accents, since a and â differ.

@@ -29,8 +29,8 @@ pub fn Rulebook.table_after(self, word: Str) -> LetterTable? {
   @table_with(try @trigger(word)?.table_id)
 }
 
-// The word that this is a spelling of, so "yn" for "ym". Any other word is given back, and so is
-// one that the name has an exception for.
+// The word that this is a spelling of, in the tables or in one of the name's exceptions, so "yn"
+// for "ym". Any other word is given back, and so is one that the name has an exception for.
 pub fn Rulebook.base_word(self, written: Str, entry: Entry?) -> Text {
   spec exceptions = if entry is some(named) { named.word_exceptions[..] } else { [] }
 
@@ -49,7 +49,9 @@ pub fn Rulebook.base_word(self, written: Str, entry: Entry?) -> Text {
 
   if @trigger(written) is not none { return written }
   if entry is some(named) and named.word_exceptions.any(it => it.word == written) { return written }
-  @triggers.first_where(it => it.leads().has(written))?.word else written
+  if @triggers.first_where(it => it.leads().has(written)) is some(trigger) { return trigger.word }
+  named = entry else return written
+  named.word_exceptions.first_where(it => it.leads().has(written))?.word else written
 }
 
 // The tables' words, and any others that this name has an exception for.
