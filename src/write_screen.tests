@@ -143,3 +143,16 @@ test "a word typed as a name's exception spells it gets that exception" {
     expect answer(tab) == "oddi ar Ynys Enlli | Enlli has its own exception after “o”."
   })
 }
+
+test "each of a dozen places that share a name can be picked" {
+  play(() => {
+    editor = stocked_paper()
+    for number in reverse 10..22 {
+      _ = editor.send(Server.places.add(Entry { spelling: "Tŷ Newydd", area: "Plwyf {number}" }))
+    }
+
+    tab = editor.open_tab("/")
+    tab.type("Place", "ty newydd")
+    expect tab.texts(css("[role=option] small")) == List.filled_by(12, i => "Plwyf {10 + i}")
+  })
+}
