@@ -19,6 +19,13 @@ export query suggest(user: User, db: State, typed: Text) -> List<Listed> {
   offered
 }
 
+// However many places share a name, typing it in full offers each of them.
+pub proof fn every_namesake_is_offered(user: User, db: State, listed: Listed, typed: Text) {
+  require db.places.row(listed.id)?.entry == listed.entry
+  require search_key(listed.entry.spelling) == search_key(typed)
+  claim suggest(user, db, typed).has(listed)
+}
+
 fn closest(list: [Listed], key: Str) -> List<Listed> {
   var ranked = List<(Int, Text, Listed)>()
   for listed in list {

@@ -9,7 +9,8 @@ import ../share/spelling {
 import ./near_misses { overruled_forms }
 import ./places { Listed }
 import ./tracing {
-  forms_of, is_known_lead, is_written_as, keys_of, leads_after, phrases_after, without_punctuation_around, words_behind,
+  forms_of, is_known_lead, is_written_as, keys_of, leads_after, phrases_after,
+  without_punctuation_around, words_behind,
 }
 
 // Positions count bytes, and leave out an ending, so a correction can't touch it. It starts where
