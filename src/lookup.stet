@@ -26,16 +26,22 @@ pub proof fn every_namesake_is_offered(user: User, db: State, listed: Listed, ty
   claim suggest(user, db, typed).has(listed)
 }
 
+// Typing more can't narrow down places that have the very name, so none of them is left out.
 fn closest(list: [Listed], key: Str) -> List<Listed> {
+  claim every listed in list {
+    if listed.entry.closeness(key) == 0 { result.has(listed) }
+  }
+
+  namesakes = list.filter(it => it.entry.closeness(key) == 0)
   var ranked = List<(Int, Text, Listed)>()
   for listed in list {
     rank = listed.entry.closeness(key) else continue
-    ranked.push((rank, sort_key(listed.entry.spelling), listed))
+    if rank > 0 { ranked.push((rank, sort_key(listed.entry.spelling), listed)) }
   }
 
   ranked.sort_by(it => (it.0, it.1[..]))
-  ranked.truncate(max_suggestions)
-  ranked.map(it => it.2)
+  ranked.truncate(max(0, max_suggestions - namesakes.size))
+  namesakes.sorted_by(it => sort_key(it.entry.area)) + ranked.map(it => it.2)
 }
 
 // The name that the writer has picked. It's none before they have, or if it has been removed.
