@@ -156,3 +156,11 @@ test "each of a dozen places that share a name can be picked" {
     expect tab.texts(css("[role=option] small")) == List.filled_by(12, i => "Plwyf {10 + i}")
   })
 }
+
+test "the menu's Write link leads back to the first screen" {
+  play(() => {
+    tab = joined("wyn").open_tab("/find")
+    tab.click("Write")
+    expect tab.texts(css("h1")) == ["Which form do I write?"]
+  })
+}
