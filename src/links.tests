@@ -1,0 +1,38 @@
+import test_tabs { css }
+import server/scenarios
+import ../share/entries { Entry }
+import ./main { play }
+import ./paper { place_id, stocked_paper }
+import ./people { volunteer }
+import ./proposals { proposed }
+
+with scenarios, test_tabs
+
+test "every link on every screen leads to a screen" {
+  set_time_limit(2m)
+  play(() => {
+    (editor, mair) = (stocked_paper(), volunteer("mair"))
+    id = place_id(editor, "Bangor")
+    _ = proposed(mair, id, Entry { spelling: "Bangar" })
+    (client, address) = each(
+      (copy editor, Text("/?name={id}&word=i")),
+      (copy editor, Text("/find?form=Borth")),
+      (copy editor, Text("/find?form=Farchlyn")),
+      (copy editor, Text("/names?search=bala")),
+      (copy editor, Text("/names/history")),
+      (copy editor, Text("/names/{id}")),
+      (copy mair, Text("/names/{id}")),
+      (copy editor, Text("/tables")),
+      (copy editor, Text("/proposals")),
+    )
+
+    tab = client.open_tab(address)
+    links = tab.texts(css("a"))
+    expect links.has("Write")
+    for link in links.filter(text => links.count(other => other == text) == 1) {
+      tab.visit(address)
+      tab.click(css("a", text: link))
+      expect tab.is_visible("Sign out") and tab.count(css("h1")) == 1
+    }
+  })
+}
