@@ -39,3 +39,15 @@ test "an article with no listed names, or one that's too long, is told so" {
     expect tab.is_disabled("Check the names")
   })
 }
+
+test "the corrections that were taken outlast a look at another screen" {
+  play(() => {
+    tab = stocked_paper().open_tab("/proofread")
+    tab.type("Article", "Aeth i Bangor.")
+    tab.click("Check the names")
+    tab.click("Use “i Fangor”")
+    tab.click("Write")
+    tab.click("Check")
+    expect tab.value("Article") == "Aeth i Fangor."
+  })
+}
