@@ -1,4 +1,4 @@
-import test_tabs { css }
+import test_tabs { BrowserTab, css }
 import server/scenarios
 import ./account { joined }
 import ./main { play }
@@ -49,5 +49,53 @@ test "the corrections that were taken outlast a look at another screen" {
     tab.click("Write")
     tab.click("Check")
     expect tab.value("Article") == "Aeth i Fangor."
+  })
+}
+
+// Each is one step further than the last.
+type Stage = typed | checked | corrected | edited
+
+// Works on an article as far as this stage, and gives its text.
+fn work_until(tab: BrowserTab, stage: Stage) -> Text {
+  tab.type("Article", "Aeth i Bangor.")
+  if stage is :typed { return "Aeth i Bangor." }
+  tab.click("Check the names")
+  if stage is :checked { return "Aeth i Bangor." }
+  tab.click("Use “i Fangor”")
+  if stage is :corrected { return "Aeth i Fangor." }
+  tab.click("Edit the text")
+  tab.type("Article", "Aeth i Fangor ddoe.")
+  "Aeth i Fangor ddoe."
+}
+
+type Return = reload | back | link
+
+test "an article is as she left it, at any stage and however she comes back" {
+  play(() => {
+    tab = stocked_paper().open_tab("/proofread")
+    article = work_until(tab, each(Stage.all))
+    way = each(Return.all)
+    if way is not :reload { tab.click("Write") }
+    match way {
+      :reload => tab.reload()
+      :back => tab.back()
+      :link => tab.click("Check")
+    }
+
+    expect tab.value("Article") == article
+  })
+}
+
+test "whoever signs in next isn't shown the article" {
+  play(() => {
+    _ = joined("wyn")
+    tab = stocked_paper().open_tab("/proofread")
+    _ = work_until(tab, each(Stage.all))
+    tab.click("Sign out")
+    tab.type("Email", "wyn@example.com")
+    tab.type("Password", "a-password")
+    tab.click("Sign in")
+    tab.click("Check")
+    expect tab.value("Article") == "" and not tab.screen().contains("Aeth")
   })
 }
