@@ -57,6 +57,7 @@ The list:
 - In an article, a name doesn't take its last letters from an ending or from one of the paper's words, unless it's listed with them apart, as Hendre'r is. "Môn a" is never Mona, and "Cae'r" is never Caer. A search shows both.
 - If places in an article share a form, each is checked against the longest word in front that's known for it. Its correction leaves alone a word that only another's exception has.
 - A proposal can't be accepted once the part that it changes has been changed another way, or its name has been removed. All of a name's exceptions count as one part. A removal can't be accepted once the name has changed at all. Such a proposal waits until it's declined or withdrawn.
+- An article stays in its browser tab, with the corrections that were taken, until the tab is closed or the writer signs out.
 - The 50 proposals that were settled last are shown.
 - The standard tables can only be loaded while there are no tables or words.
 - The page is in English.

@@ -1,12 +1,15 @@
 // Where a writer pastes an article, and has each listed name in it checked.
 import calls
 import icons { Icon }
+import storage
 import ../../share/reports { Meaning, Mention, Report }
 import ../../src/proofreading { Article }
 import ./layout { copy_text, Shell }
 
 view ProofreadScreen() at "/proofread" in Shell {
-  var article = ""
+  // The page only keeps a field's text by itself, and there's no field while it's being checked.
+  live kept = storage.slot("article", Text(""), area: :session)
+  live article = @kept.value
   var is_checking = false
 
   <title>"Check an article"</title>
@@ -23,7 +26,7 @@ view ProofreadScreen() at "/proofread" in Shell {
     }
   </header>
   if @is_checking and Article.of(@article) is some(text) {
-    <Checked article={text} on.correct={@article = value}/>
+    <Checked article={text} on.correct={@kept.set(value)}/>
   } else {
     <form on.submit={@is_checking = true}>
       <textarea
@@ -32,7 +35,8 @@ view ProofreadScreen() at "/proofread" in Shell {
         aria-label="Article"
         placeholder="Paste an article here."
         required
-        value={edit @article}
+        value={@article}
+        on.input={@kept.set(value)}
       ></textarea>
       if Article.of(@article) is none {
         <p class="alert warning">"That's too long. Check it a part at a time."</p>
