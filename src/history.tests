@@ -1,11 +1,12 @@
 import calls { Edit, Seen }
 import test_tabs { css }
 import server/scenarios
-import ../share/entries { WordException }
+import ../share/entries { TableException, WordException }
 import ./account { joined, signed_in }
 import ./main { play }
 import ./people { volunteer }
 import ./places { Listed }
+import ./tables { one_row, table_named }
 
 with scenarios, test_tabs
 
@@ -29,6 +30,25 @@ test "a name's history says who changed what, and outlasts its removal" {
     tab.click("Recent changes")
     expect tab.texts(css(".events p"))[0] == "The editor removed Conwy"
     expect tab.count(css(".events li")) == 3 and tab.count(css(".events a")) == 0
+  })
+}
+
+test "the history still shows each exception once its table has been removed" {
+  play(() => {
+    (editor, plain) = (signed_in("editor"), Entry { spelling: "Conwy" })
+    table_exceptions = ["Soft", "Nasal"].map(name => {
+      table_id = editor.send(Server.tables.add(one_row(name, "c", "g")))
+      TableException { table_id, form: "{name} Conwy" }
+    })
+
+    odd = Entry { ..plain, table_exceptions }
+    id = editor.send(Server.places.add(odd))
+    _ = editor.send(Server.places.update(id, Edit.of(odd, plain)))
+    for name in ["Soft", "Nasal"] {
+      editor.send(Server.tables.remove(Seen.of(table_named(editor, name))))
+    }
+
+    expect editor.open_tab("/names/{id}").texts(css("del")) == ["Soft Conwy", "Nasal Conwy"]
   })
 }
 
