@@ -1,0 +1,36 @@
+import ../../share/entries { TableException, WordException }
+import ../../share/letters { LetterTable }
+
+type Key = first | second | third
+type Value = conwy | gonwy
+
+// A name's exceptions, for tables and for words.
+data Exceptions { tables: Map<Key, Value>, words: Map<Key, Value> }
+
+fn Exceptions.entry(self) -> Entry {
+  Entry {
+    spelling: "Conwy",
+    table_exceptions: @tables.map((key, form) => TableException {
+      table_id: key.name,
+      form: form.name,
+    }),
+    word_exceptions: @words.map((key, form) => WordException {
+      word: key.name,
+      lead: "i",
+      form: form.name,
+    }),
+  }
+}
+
+test "each exception that changed has a line, whichever tables are left" (
+  was: Exceptions,
+  now: Exceptions,
+  left: Set<Key>,
+) {
+  tables = Key.all
+    .filter(key => left.has(key))
+    .map(key => LetterTable { id: key.name, name: key.name, changes: [] })
+  changed = Key.all.count(key => was.tables.get(key) != now.tables.get(key))
+    + Key.all.count(key => was.words.get(key) != now.words.get(key))
+  expect differences(was.entry(), now.entry(), Rulebook { tables }).size == changed
+}
