@@ -2,7 +2,8 @@
 import ../../share/entries { Entry }
 import ../../share/forms { Rulebook }
 
-data Part { label: Text, text: Text }
+// Removed tables all have the same label, so a table's exception is told apart by `table_id`.
+data Part { label: Text, table_id: Text = "", text: Text }
 data Difference { label: Text, was: Text, now: Text }
 
 fn parts_of(entry: Entry, rulebook: Rulebook) -> List<Part> {
@@ -16,7 +17,7 @@ fn parts_of(entry: Entry, rulebook: Rulebook) -> List<Part> {
 
   for exception in entry.table_exceptions {
     name = rulebook.table_with(exception.table_id)?.name else "A removed table's"
-    parts.push(Part { label: "{name} form", text: exception.form })
+    parts.push(Part { label: "{name} form", table_id: exception.table_id, text: exception.form })
   }
 
   for exception in entry.word_exceptions {
@@ -30,22 +31,22 @@ fn parts_of(entry: Entry, rulebook: Rulebook) -> List<Part> {
 }
 
 fn differences(was: Entry, now: Entry, rulebook: Rulebook) -> List<Difference> {
-  var by_label = Map<Text, Difference>()
+  var by_part = Map<(Text, Text), Difference>()
   for part in parts_of(was, rulebook) {
-    by_label[part.label] = Difference { label: part.label, was: part.text, now: "" }
+    by_part[(part.label, part.table_id)] = Difference { label: part.label, was: part.text, now: "" }
   }
 
   for part in parts_of(now, rulebook) {
     blank = Difference { label: part.label, was: "", now: "" }
-    by_label.get_or_insert(part.label, blank).now = part.text
+    by_part.get_or_insert((part.label, part.table_id), blank).now = part.text
   }
 
-  by_label.values().filter(it => it.was != it.now)
+  by_part.values().filter(it => it.was != it.now)
 }
 
 pub view Differences(was: Entry, now: Entry, rulebook: Rulebook) {
   <dl class="differences">
-    for difference in differences(was, now, rulebook) key difference.label {
+    for i, difference in differences(was, now, rulebook) key i {
       <div>
         <dt>{difference.label}</dt>
         <dd>
