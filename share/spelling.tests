@@ -25,6 +25,11 @@ test "names sort in the order of the Welsh alphabet" {
   expect names.reversed().sorted_by(sort_key) == names
 }
 
+test "the last letter of one word and the first of the next aren't a double letter" {
+  names: List<Text> = ["Pant Hir", "Pant Teg", "Tir-hen", "Tir Isaf"]
+  expect names.reversed().sorted_by(sort_key) == names
+}
+
 expect before_ending(each("Bala'n", "Bala’R", "Bala'Ch", "Bala’th")) == "Bala"
 expect before_ending(each("Tre'r-ddôl’i", "Tre'r-ddôl'i")) == "Tre'r-ddôl"
 expect before_ending("Tre’r-ddôl'i") == "Tre’r-ddôl"
