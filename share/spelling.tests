@@ -30,6 +30,23 @@ test "the last letter of one word and the first of the next aren't a double lett
   expect names.reversed().sorted_by(sort_key) == names
 }
 
+// Some of the Welsh alphabet, in its order.
+type Letter = a | c | ch | d | dd | e | f | ff | h | l | ll | m | p | ph | r | rh | s | t | th | u
+
+// Each letter is a word of its own, so there's no doubt which are double.
+data Spelled { letters: List<Letter>, has_hyphens: Bool }
+
+fn Spelled.text(self) -> Text {
+  @letters.map(letter => Text(letter.name)).join(if @has_hyphens { "-" } else { " " })
+}
+
+fn Spelled.positions(self) -> List<Int> { @letters.map(letter => Int(letter)) }
+
+test "names sort letter by letter, as the alphabet has them" (one: Spelled, next: Letter) {
+  other = Spelled { ..one, letters: one.letters[..one.letters.size / 2] + [next] }
+  expect (sort_key(one.text()) < sort_key(other.text())) == (one.positions() < other.positions())
+}
+
 expect before_ending(each("Bala'n", "Bala’R", "Bala'Ch", "Bala’th")) == "Bala"
 expect before_ending(each("Tre'r-ddôl’i", "Tre'r-ddôl'i")) == "Tre'r-ddôl"
 expect before_ending("Tre’r-ddôl'i") == "Tre’r-ddôl"
