@@ -67,7 +67,13 @@ pub fn split_article(name: Str) -> (Text, Text)? {
 
 // Sorts as a Welsh gazetteer does: Chwilog follows Cricieth, and Y Bala is under B.
 pub fn sort_key(name: Str) -> Text {
-  var key = search_key(split_article(name)?.1 else name)
+  // Each word is taken by itself, since Pant Hir has no th.
+  words = unicode.split_where(split_article(name)?.1 else name, c => not unicode.is_word_char(c))
+  words.map(word_sort_key).join("")
+}
+
+fn word_sort_key(word: Str) -> Text {
+  var key = search_key(word)
 
   // Inside a name, ng is usually an n and a g, as in Bangor.
   for pair in digraphs {
