@@ -128,14 +128,8 @@ fn judge_alone(text: Str, key: Str, entry: Entry, rulebook: Rulebook) -> (Mark, 
 
 // A correction keeps a line break, a tab or any other odd space that's in front of the name.
 fn space_in(front: Str) -> Text {
-  var rest = front
-  while not rest.is_empty() {
-    (words, space) = unicode.split_suffix_where(rest, c => c.is_space())
-    if space is not "" | " " { return space }
-    rest = unicode.split_suffix_where(words, c => not c.is_space()).0
-  }
-
-  " "
+  spaces = unicode.split_where(front, c => not c.is_space())
+  spaces.last_where(it => it is not "" | " ") else " "
 }
 
 // A correction keeps the capitals of a headline, or of the start of a sentence.
