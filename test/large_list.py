@@ -6,7 +6,7 @@ import http.client, itertools, json, os, subprocess, tempfile, time, unicodedata
 port = int(os.environ["PORT"])
 cookie = ""
 
-def call(export, **arguments):
+def call(export, status=200, **arguments):
     global cookie
     connection = http.client.HTTPConnection("127.0.0.1", port, timeout=30)
     headers = {
@@ -18,7 +18,7 @@ def call(export, **arguments):
     connection.request("POST", f"/_calls/{export}", json.dumps(arguments), headers)
     reply = connection.getresponse()
     body = reply.read()
-    assert reply.status == 200, (export, reply.status, body)
+    assert reply.status == status, (export, reply.status, body[:200])
     cookie = reply.getheader("set-cookie", cookie).split(";")[0]
     return json.loads(body)
 
@@ -28,12 +28,14 @@ def timed(export, **arguments):
     print(f"{export}: {(time.monotonic() - start) * 1000:.0f} ms")
     return result
 
-# Anyone may join and send an article, so none may hold up the server. These take under 0.1 s.
-def check_is_quick(article):
+# Anyone may join and send a query, so none may hold up the server. These take under 0.2 s.
+def check_is_quick(export, **arguments):
     start = time.monotonic()
-    call("proofreading/report", article=article)
-    seconds = time.monotonic() - start
-    assert seconds < 3, (ascii(article[:10]), ascii(article[-10:]), seconds)
+    try:
+        call(export, **arguments)
+    finally:
+        seconds = time.monotonic() - start
+        assert seconds < 3, (export, ascii(arguments)[:80], seconds)
 
 def sign_in():
     for _ in range(300):
@@ -85,8 +87,12 @@ def check():
     del samples["Cs"]  # Half of a surrogate pair isn't text.
     for sample, gap in itertools.product([*samples.values(), *"\ufe0f\u3164\u200b\u2065"], ["", " "]):
         filler = (sample + gap) * (24_000 // len((sample + gap).encode()))
-        check_is_quick(f"{filler}{filler} Bryn")
-        check_is_quick(f"i {filler} Bryn {filler}")
+        check_is_quick("proofreading/report", article=f"{filler}{filler} Bryn")
+        check_is_quick("proofreading/report", article=f"i {filler} Bryn {filler}")
+
+    # Each of these words is different, and has no letters, so every name matches it.
+    words = ["".join(word) for word in itertools.product("!#$&()*+-./;<=>?", repeat=4)]
+    check_is_quick("places/list", status=400, query={"search": " ".join(words)})
 
 with tempfile.TemporaryDirectory() as data:
     settings = {"DATA": data, "ADMIN_EMAIL": "editor@example.com", "ADMIN_PASSWORD": "a-long-password"}
