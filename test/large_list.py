@@ -92,7 +92,17 @@ def check():
 
     # Each of these words is different, and has no letters, so every name matches it.
     words = ["".join(word) for word in itertools.product("!#$&()*+-./;<=>?", repeat=4)]
-    check_is_quick("places/list", status=400, query={"search": " ".join(words)})
+    for text in [" ".join(words), ",".join(f"a:{word}" for word in words)]:
+        for part in ["filter", "sort", "search"]:
+            check_is_quick("places/list", status=400, query={part: text})
+            check_is_quick("places/list", query={part: text[:1_000]})
+        check_is_quick("finding/find", status=400, typed=text)
+        check_is_quick("proofreading/report", status=400, article=text)
+        check_is_quick("lookup/suggest", typed=text)
+        check_is_quick("lookup/picked", id=text)
+        check_is_quick("places/one", status=404, id=text)
+        check_is_quick("history/of_place", id=text)
+        check_is_quick("history/recent", status=400, before=text)
 
 with tempfile.TemporaryDirectory() as data:
     settings = {"DATA": data, "ADMIN_EMAIL": "editor@example.com", "ADMIN_PASSWORD": "a-long-password"}
