@@ -45,6 +45,7 @@ The list:
 - A search also lists, apart, names that only an exception keeps from having the form. If nothing matches, it offers names that contain it or are one slip away. There are at most eight of these.
 - An ending is an apostrophe, straight or curly, and then r, n, i, u, m, w, ch or th, in either case, at the very end of a word.
 - A search for a form with an ending shows every name that the form alone would, near misses included, and says the same about the word before it. It also shows any name that the whole text fits.
+- A search of the list is refused if it's over 1,000 characters, with its filter and its order.
 - The picker offers every place that has the typed name, in the order of their areas, and then the closest others, up to ten in all.
 - The search on the list of names, and the picker, allow for an ending too. The picker offers the whole text's names first, and then the form's.
 - In an article, a name with an ending is marked as it would be without it, and a correction leaves the ending as it was typed. Where the text also fits a longer listed name, such as Pentre'r Felin, that one is taken.

@@ -12,6 +12,9 @@ import ./state { State }
 
 const max_word_exceptions = 100
 
+// Each word of a search is tried on every name. This has room for a name, its area and its English.
+const max_query_chars = 1_000
+
 pub data Listed { key id: Text, entry: Entry }
 
 pub data TableForm { table_id: Text, text: Text }
@@ -42,6 +45,10 @@ export query one(user: User, db: State, id: Text) -> Listed {
 }
 
 export query list(user: User, db: State, query: Query) -> ServerPage<NameRow> {
+  if query.search.char_count() + query.filter.size + query.sort.size > max_query_chars {
+    fail calls.invalid("That search is too long.")
+  }
+
   rulebook = access.rulebook(db, user)
   keys_by_word = query.search_words().map(word => search_texts(word).map(search_key))
   kinds = query.filter_values("exceptions")

@@ -65,3 +65,14 @@ test "a name has only one exception for a word, however that's typed" {
       and e.message == "A name can have only one exception for each table or word."
   })
 }
+
+test "the longest name is found by all of its parts at once, but a longer search is refused" {
+  play(() => {
+    (mair, long) = (volunteer("mair"), "ŵ".repeat(80))
+    _ = mair.send(Server.places.add(Entry { spelling: long, area: long, english: long }))
+    query = Query { search: "{long} {long} {long}", filter: "exceptions:none", sort: "-spelling" }
+    expect mair.send(Server.places.list(query)).total == 1
+    expect mair.send(Server.places.list(Query { search: "a".repeat(1_001) })) fails e
+      and e.message == "That search is too long."
+  })
+}

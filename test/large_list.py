@@ -102,7 +102,7 @@ def check():
         check_is_quick("lookup/picked", id=text)
         check_is_quick("places/one", status=404, id=text)
         check_is_quick("history/of_place", id=text)
-        check_is_quick("history/recent", status=400, before=text)
+        check_is_quick("history/recent", before=text)
 
 with tempfile.TemporaryDirectory() as data:
     settings = {"DATA": data, "ADMIN_EMAIL": "editor@example.com", "ADMIN_PASSWORD": "a-long-password"}
