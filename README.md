@@ -20,8 +20,8 @@ The proofs are about calls that return, and they take the word of Stet's librari
 **Saved data.** `stet prove` shows these for every mutation, and the server also checks them at each save (src/state.stet):
 - Only the editor changes the tables or their words, or changes or removes a listed name. A writer can't add one.
 - A proposal is made by a volunteer or an editor in their own name, and is never reworded. It's settled at most once: accepted or declined by the editor, or withdrawn by its author.
-- Making, declining or withdrawing a proposal changes no name. Accepting one saves the merged entry, or removes a name that hasn't changed since, and touches no other name.
-- The merged entry has what was asked for, and each part that has changed since. There's none just when one part has been changed in two different ways (src/merging.stet).
+- Making, declining or withdrawing a proposal changes no name. Accepting one saves the merged entry, or removes a name that's still as the volunteer saw it, and touches no other name.
+- The merged entry has what was asked for, and each part that now differs from what the volunteer saw. There's none just when one part has been changed in two different ways (src/merging.stet). A change that was later changed back counts as none, and nothing says that the parts suit each other.
 - Every change to a name adds to its history. A line has the entry as it really was before and after, the time, who made the change and who proposed it. No line is ever altered.
 - A word is entered once. No word or exception is given a table that doesn't exist, and no table is removed while its indexes show it in use.
 
@@ -29,9 +29,10 @@ A server that refused everything would keep these too. That a valid request is a
 
 **Forms,** for every name and table (share/forms.stet, share/letters.stet and share/triggers.stet):
 - A name's own exception beats the table.
-- A two-letter beginning is matched before a single letter, and if it stays, the name is left whole.
+- A two-letter beginning is matched before a single letter, and if it stays, the name is left whole. An accented letter matches no row.
 - The row that is matched replaces just that beginning, if the name has more letters, and keeps the capital, or moves it to the next letter if the beginning is dropped. A name with no row for its beginning is unchanged, and so is one with an article.
 - The word in front has the spelling that the editor gave for the changed form, or merges with the article. With *yn* entered as in the standard tables, that's *ym* before m, *yng* before ng, and otherwise *yn*.
+- A word that's typed in any spelling that the tables or the name's exceptions have is taken for a word with that spelling.
 
 Recognizing *Y* or *Yr* as an article, and that the page shows this answer, are only tested.
 
@@ -40,14 +41,16 @@ Recognizing *Y* or *Yr* as an article, and that the page shows this answer, are 
 - So does searching for the whole phrase, if its word is a known one that begins with a letter.
 - Every name that's said to have the form is listed, and does have a form that's the text, or what follows a known word in it.
 
-These go by helpers that are only tested: the ones that ignore capitals, accents and punctuation, and that cut an ending or a quotation mark off the text. Also only tested are a phrase with an ending, whether a phrase is called right, the near misses, the order, the list's search and the picker.
+These go by helpers that are only tested: the ones that ignore capitals, accents and punctuation, and that cut an ending or a quotation mark off the text. Also only tested are a phrase with an ending, whether a phrase is called right, the near misses, the order and the list's search.
+
+**The picker's query** offers every place whose name has been typed in full, however many there are (src/lookup.stet). Its other offers, and their order, are only tested.
 
 **The article checker** (src/proofreading.stet, src/scanning.stet and share/reports.stet):
 - Its report has all of the article, in order.
 - Taking a correction replaces one marked stretch, and leaves every other byte as it was.
 - A marked stretch is a listed name, with nothing in front of it but a word that's known for that name.
 
-Which spellings count as a name's, and how the text in front is read as a word, are only tested. So are that it finds every name, how it marks each, and what a correction says.
+Which spellings count as a name's, where it ends, and how the text in front is read as a word, are only tested. So are that it finds every name, how it marks each, and what a correction says.
 
 **Proposals are hidden from writers.** Adding, changing or removing one makes no difference to a writer's reply or refusal, from any query that's listed in src/privacy.stet. Today that's every query that is given the saved data. Apart from the rules and an index, only one function can look inside a proposal, and it refuses a writer's role. That a mutation's refusal gives nothing away is only tested, and timing isn't covered.
 
@@ -55,9 +58,9 @@ Which spellings count as a name's, and how the text in front is read as a word, 
 The server checks at each save that no name is listed twice for one place, and that only the editor sets someone else's name. Neither is proved.
 
 Everything else is only tested, including the page, the standard tables, the accounts, that a visitor sees nothing, and that only the editor sees email addresses.
-- **On drawn tables, words and names** (src/drawn_paper.tests), Find agrees with a plain model. Find and the checker both pass each phrase that the Write screen gives. A correction never loses the word in front, and once a place's corrections are taken, nothing is left to correct for it. Those names all have a capital, since the checker looks at no others.
+- **On drawn tables, words and names** (src/drawn_paper.tests), Find agrees with a plain model. Find and the checker both pass each phrase that the Write screen gives. A correction never loses the word in front, and once a place's corrections are taken, nothing is left to correct for it. A longer name never swallows the word or ending after another, and text that looks the same is marked the same. Those names all have a capital, since the checker looks at no others.
 - **Made-up requests from each role** are compared with plain models of the tables (src/tables_model.tests), and of the list, its history and its proposals (src/list_model.tests). src/access.tests finds each export by itself, and tries it as each role.
-- The tests include lost replies, stale screens, races and crashes, and test/large_list.py runs the built server with 2,000 names.
+- The tests include lost replies, stale screens, races and crashes, and test/large_list.py runs the built server with 2,000 names, and times it on hostile articles and searches.
 
     stet prove --thorough
     stet test --thorough --scripts
