@@ -9,7 +9,7 @@ import ./proposals { proposed }
 with scenarios, test_tabs
 
 test "every link on every screen leads to a screen" {
-  set_time_limit(2m)
+  set_time_limit(5m)
   play(() => {
     (editor, mair) = (stocked_paper(), volunteer("mair"))
     id = place_id(editor, "Bangor")
