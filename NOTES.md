@@ -5,10 +5,7 @@ The first three are ways round a rule that must always hold.
 - **Should a second entry for a listed name wait for the editor?** A volunteer's new name is listed at once, and counts as another place if its area differs or is blank, or if it lacks the article (Bala beside Y Bala). So by adding a Bangor that never changes, she has the checker say that "i Bangor" may be right, with no proposal. Such an entry could be a proposal instead.
 - **Should Accept be refused where it brings back a spelling that the editor has replaced?** It compares an entry's parts, and not its history. So a proposal for Conwy can be accepted after the editor has tried Conwy and gone back. And an exception "i Conway" can be accepted after Conway has become Conwy. The card shows what will change. Both could count as clashes instead.
 - **Should a name's exceptions follow a word that the editor respells?** They stay with the old spelling, so after the new one the table applies. They could move with it, as a change to each name.
-- **Should the checker look further?** It marks the name in i “Bangor” as right, since it doesn't read the word past a quotation mark. It doesn't see "i bangor", "i Bangor-Caernarfon", or a name that's broken over a line at its hyphen. It could mark these as doubtful, with more false alarms.
-- **Is "Ar Fon" a slip for Ar Fôn or for Arfon, if both are listed?** The checker offers only Arfon. It could offer both.
-- **Does a table's row cover accented letters?** It doesn't, and a row can't have an accent. So a row that keeps ty doesn't keep Tŷ Mawr, and one for w passes over Ŵyr. Rows could ignore accents, as a word's spellings do. The standard tables aren't affected.
-- **May two people have the same name?** Each chooses their own, even "The editor", and the history and the proposals show nothing else. A name that's taken could be refused.
+- **Should the checker read a word past a quotation mark?** It marks the name in i “Bangor” as right.
 
 ## Rules that must always hold
 Who may do what:
@@ -40,8 +37,10 @@ The list:
 ## Other rules
 - A volunteer's new name is listed at once, and the history says who added it.
 - Anyone who joins may read the list, as a writer. The editor decides who is a volunteer.
+- Two people may share a name. Each chooses their own, and the history and the proposals show nothing else.
 - A word triggers one table at most, so that a writer always gets one answer. "Yn" is entered in its sense of "in".
 - A Welsh double letter (ch, dd, ff, ng, ll, ph, rh or th) with no row in a table stays unchanged. The row for c never reaches Chwilog.
+- A row doesn't match an accented letter, and can't have one. So a row for w passes over Ŵyr.
 - Among a name's exceptions, one for a word beats one for a table, which beats "never changes".
 - A word's exception is written exactly as it was agreed. It stays with that spelling of the word, even if the editor removes or respells the word.
 - After a word that isn't in the tables, the name is shown as it's listed, with a warning.
@@ -61,7 +60,7 @@ The list:
 - If a name begins or ends with punctuation, as Pentre' does, a correction adds that only where the article lacks it.
 - Names sort by the Welsh alphabet, without their article. Ng sorts as an n and a g, and letters in different words are never a double letter.
 - The article checker only looks at names that begin with a capital. It marks a name as doubtful if it has changed with no known word before it, or is right for one listed place and wrong for another.
-- In an article, a right phrase isn't taken for a misspelling of another name. "Ar Fôn" is Môn, and not Arfon, if both are listed. A wrong one, such as "Ar Fon", is taken for the longer name.
+- In an article, a right phrase isn't taken for a misspelling of another name. "Ar Fôn" is Môn, and not Arfon, if both are listed. A wrong one, such as "Ar Fon", is offered only as the longer name.
 - In an article, a name doesn't take its last letters from an ending or from one of the paper's words, unless it's listed with them apart, as Hendre'r is. "Môn a" is never Mona, and "Cae'r" is never Caer. A search shows both.
 - If places in an article share a form, each is checked against the longest word in front that's known for it. Its correction leaves alone a word that only another's exception has.
 - A proposal can't be accepted once the part that it changes has been changed another way, or its name has been removed. All of a name's exceptions count as one part. A removal can't be accepted while the entry differs at all from the one that was proposed for it. Such a proposal waits until it's declined or withdrawn.

@@ -6,6 +6,9 @@ A Welsh community paper's list of local place names, and of the forms that they 
 - **Volunteers** also add names with their exceptions, and propose corrections.
 - **The editor** keeps the tables of letter changes and the words that trigger them, accepts or declines proposals, and gives out roles.
 
+## Limits
+- The checker doesn't see a name without its capital ("i bangor"), one that's joined to another by a hyphen ("i Bangor-Caernarfon"), or one that's broken over a line at its hyphen.
+
 ## Starting it
 
     ADMIN_EMAIL=you@example.com ADMIN_PASSWORD=a-long-password stet run --watch

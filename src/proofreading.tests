@@ -55,6 +55,10 @@ test "a word doesn't reach over punctuation or a paragraph, and a common noun is
   expect marked(each("", "wrth y porth", "Porth-cawl")) == ""
 }
 
+test "the checker has the limits that README.md gives" {
+  expect marked(each("i bangor", "i Bangor-Caernarfon", "i Pen-y-\ngroes")) == ""
+}
+
 const scraps = [
   "i", "yn y", "Bala", "Y", "Fangor", "Blaenau", "Ffestiniog", "ŵ", "’r", "-", " ", "\n",
 ]
@@ -86,6 +90,7 @@ test "a longer name is taken where what could be an ending is listed as its own"
 
 test "a right phrase isn't taken for another name that has the same letters" {
   expect all_corrected("Ar Fôn, AR FÔN", list_of(["Môn", "Arfon"])) == "Ar Fôn, AR FÔN"
+  expect all_corrected("Ar Fon", list_of(["Môn", "Arfon"])) == "Arfon"
   expect all_corrected("Ar Fôn", list_of(["Arfon"])) == "Arfon"
   expect all_corrected("Ar y Bryn", list_of(["Bryn", "Ar-y-bryn"])) == "Ar-y-bryn"
 
