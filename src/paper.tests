@@ -2,8 +2,10 @@
 import extra/data_table { Query }
 import server/scenarios { TestClient }
 import ../share/entries { Entry, TableException, WordException }
+import ../share/reports { Mark }
 import ./account { signed_in }
 import ./places
+import ./proofreading
 import ./standard
 import ./tables { table_named }
 
@@ -47,6 +49,25 @@ pub fn sample_entries(soft_id: Str) -> List<Entry> {
     },
     Entry { spelling: "Talysarn Halt", area: "Dyffryn Nantlle", never_changes: true },
   ]
+}
+
+// A shorter list, where only Bangor has an area. It returns the editor too.
+pub fn small_paper() -> TestClient {
+  editor = signed_in("editor")
+  editor.send(Server.standard.load())
+  besda = WordException { word: "trwy", lead: "trwy", form: "Besda" }
+  _ = editor.send(Server.places.add(Entry { spelling: "Bethesda", word_exceptions: [besda] }))
+  _ = editor.send(Server.places.add(Entry { spelling: "Bangor", area: "Arfon" }))
+  for spelling in ["Y Bala", "Caernarfon", "Porth", "Conway", "Criccieth"] {
+    _ = editor.send(Server.places.add(Entry { spelling }))
+  }
+
+  editor
+}
+
+// How the checker marks each name in the article.
+pub fn checked_marks(client: TestClient, article: Str) -> List<Mark> {
+  client.send(Server.proofreading.report(article)).mentions.map(it => it.mark)
 }
 
 pub fn place_id(client: TestClient, name: Str) -> Text {
