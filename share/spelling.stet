@@ -65,6 +65,18 @@ pub fn split_article(name: Str) -> (Text, Text)? {
   if article == "y" or article == "yr" { (article, Text(rest)) } else { none }
 }
 
+// Two spellings are the same name if they share one of these keys. A Y or Yr is ignored however
+// it's parted from the rest, so Y-Bala is both Bala and YBala.
+pub fn name_keys(name: Str) -> List<Text> {
+  claim result.has(search_key(name))
+
+  parts = unicode.split_where(name, c => not unicode.is_word_char(c)).map(search_key)
+  words = parts.filter(it => not it.is_empty())
+  var keys: List<Text> = [search_key(name)]
+  if words is ["y" | "yr", _, ..] { keys.push(words[1..].join("")) }
+  keys
+}
+
 // Sorts as a Welsh gazetteer does: Chwilog follows Cricieth, and Y Bala is under B.
 pub fn sort_key(name: Str) -> Text {
   // Each word is taken by itself, since Pant Hir has no th.

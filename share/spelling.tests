@@ -56,3 +56,10 @@ expect before_ending(each("", "Balan", "Bala'", "Bala's", "Bala'nh", "Bala'ŵ", 
 
 expect search_texts("“i Gaergybi'n.”") == ["“i Gaergybi", "“i Gaergybi'n.”"]
 expect search_texts("Pentre'r Felin") == ["Pentre'r Felin"]
+
+test "a name is known with and without its Y or Yr, which has to be a word of its own" {
+  expect name_keys(each("Y Bala", "y-bala", "“Ŷ” BALA")) == ["ybala", "bala"]
+  expect name_keys("Yr Hen Dŷ") == ["yrhendy", "hendy"]
+  name = each("Ystrad", "Pen-y-groes", "Y", "Yr!")
+  expect name_keys(name) == [search_key(name)]
+}

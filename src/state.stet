@@ -6,6 +6,7 @@ import server/saved_state
 import server/store
 import ../share/entries { Entry, Note }
 import ../share/letters { Change, LetterTable, TableName }
+import ../share/spelling { name_keys }
 import ../share/triggers { Trigger }
 import ./merging { merge }
 import ./roles { Role }
@@ -29,11 +30,17 @@ pub WordIndexes is store.Indexes<Text, SavedWord> {
 }
 
 pub data Place { entry: Entry }
-pub data PlaceIndexes { place: store.Index<(Text, Text)>, table: store.Index<Text> }
+
+pub data PlaceIndexes {
+  place: store.Index<(Text, Text)>,
+  name: store.Index<Text>,
+  table: store.Index<Text>,
+}
 
 pub PlaceIndexes is store.Indexes<Text, Place> {
   fn add_keys(edit self, _id: Text, place: Place) {
     @place.add_unique(place.entry.place_key())  // No name is listed twice for the same place.
+    for key in name_keys(place.entry.spelling) { @name.add(key) }
     for exception in place.entry.table_exceptions { @table.add(exception.table_id) }
   }
 }
@@ -128,6 +135,18 @@ pub State is saved_state.Stored {
     kept_listed_names =
       tx.keeps_rule("only the editor changes or removes a listed name", is_editor or only_additions)
     proved require kept_listed_names
+
+    only_new_names = places.all_new_values(
+      before.places,
+      place => place.entry.spelling,
+      name => {
+        name_keys(name).all(key => places.count_by(it => it.name, key) <= 1)
+      },
+    )
+
+    kept_second_entries =
+      tx.keeps_rule("only the editor lists a second entry for a name", is_editor or only_new_names)
+    proved require kept_second_entries
 
     is_recorded = places.all_changes(before.places, (id, _, _) => {
       history.count_under(id) > before.history.count_under(id)

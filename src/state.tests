@@ -92,6 +92,17 @@ test "only the editor changes or removes a listed name" {
   expect is_allowed(role, db => relist(edit db, role, "bangor", none)) == (role is :editor)
 }
 
+test "only the editor lists a second entry for a name" {
+  role = each(Role.all)
+  second = Place { entry: Entry { spelling: each("BANGOR", "Y Bangor"), area: "Môn" } }
+  expect is_allowed(role, db => relist(edit db, role, "second", second)) == (role is :editor)
+  is_pair_saved = is_allowed(role, db => {
+    for name in ["Bala", "Y Bala"] { relist(edit db, role, name, place(name)) }
+  })
+
+  expect is_pair_saved == (role is :editor)
+}
+
 test "only the editor changes the tables" {
   role = each(Role.all)
   expect is_allowed(role, db => db.tables.put("new", empty_table)) == (role is :editor)
