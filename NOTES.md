@@ -1,8 +1,7 @@
 # Notes
 
 ## Open questions
-The first three are ways round a rule that must always hold.
-- **Should a second entry for a listed name wait for the editor?** A volunteer's new name is listed at once, and counts as another place if its area differs or is blank, or if it lacks the article (Bala beside Y Bala). So by adding a Bangor that never changes, she has the checker say that "i Bangor" may be right, with no proposal. Such an entry could be a proposal instead.
+The first two are ways round a rule that must always hold.
 - **Should Accept be refused where it brings back a spelling that the editor has replaced?** It compares an entry's parts, and not its history. So a proposal for Conwy can be accepted after the editor has tried Conwy and gone back. And an exception "i Conway" can be accepted after Conway has become Conwy. The card shows what will change. Both could count as clashes instead.
 - **Should a name's exceptions follow a word that the editor respells?** They stay with the old spelling, so after the new one the table applies. They could move with it, as a change to each name.
 - **Should the checker read a word past a quotation mark?** It marks the name in i “Bangor” as right.
@@ -32,10 +31,13 @@ Corrections:
 
 The list:
 - No name is listed twice for the same place.
+- A volunteer never gets a second entry for a listed name onto the list without the editor.
 - A table isn't removed while a word or an exception uses it.
 
 ## Other rules
-- A volunteer's new name is listed at once, and the history says who added it.
+- A volunteer's new entry becomes a proposal if its name is listed anywhere, ignoring capitals, accents, spaces, punctuation and a leading Y or Yr. Any other new entry is listed at once, and so are the editor's. The history says who added it, and who proposed it.
+- An entry with the name and the area of a listed one is refused, and makes no proposal. There the Y or Yr counts, so Bala beside Y Bala is another place.
+- A new entry can't be accepted if that place has been listed since it was proposed, even if it was then respelled or removed.
 - Anyone who joins may read the list, as a writer. The editor decides who is a volunteer.
 - Two people may share a name. Each chooses their own, and the history and the proposals show nothing else.
 - A word triggers one table at most, so that a writer always gets one answer. "Yn" is entered in its sense of "in".

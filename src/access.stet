@@ -11,13 +11,21 @@ import ./roles
 import ./roles { Role }
 import ./state { Correction, Event, Place, Proposal, SavedTable, State }
 
-pub type Action = add_name | propose | decide | change_name | change_tables | manage_people
+pub type Action =
+  | add_name
+  | add_namesake
+  | propose
+  | decide
+  | change_name
+  | change_tables
+  | manage_people
 
 // Says why a role may not do something, or none if it may. The first row that matches wins.
 table refusal(role: Role, action: Action) -> Str? {
   :editor    | _                     => none
   :volunteer | :add_name or :propose => none
   _          | :add_name             => "Only volunteers can add names. Ask the editor to make you one."
+  _          | :add_namesake         => "Only the editor can list a name a second time."
   _          | :propose              => "Only volunteers can propose corrections, or read them."
   _          | :decide               => "Only the editor can accept or decline a proposal."
   _          | :change_name          => "Only the editor can change a listed name."
@@ -25,10 +33,10 @@ table refusal(role: Role, action: Action) -> Str? {
   _          | :manage_people        => "Only the editor can manage people."
 }
 
+pub fn may(rank: Int, action: Action) -> Bool { refusal(roles.with_rank(rank), action) is none }
+
 // The page asks for this, so that it offers only what the server would allow.
-pub fn allowed(user: User) -> List<Action> {
-  Action.all.filter(action => refusal(roles.with_rank(user.role), action) is none)
-}
+pub fn allowed(user: User) -> List<Action> { Action.all.filter(action => may(user.role, action)) }
 
 // A mutation passes `tx.role`, which is the rank that `State.rules` goes by.
 pub fn permit(rank: Int, action: Action) {

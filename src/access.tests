@@ -42,11 +42,23 @@ test "a writer can't tell that a correction has been proposed" with scenarios {
   two_worlds.run(play, worlds => {
     (mair, wyn, entry) =
       (invited("mair", :volunteer).0, joined("wyn"), Entry { spelling: "Conway" })
-    id = mair.send(Server.places.add(entry))
+    id = mair.send(Server.places.add(entry)).id
     table_id = signed_in("editor").send(Server.tables.add(one_row("Soft", "c", "g")))
     proposing = Server.proposals.propose(id, Edit.of(entry, Entry { spelling: "Conwy" }), "Welsh")
     _ = worlds.secretly(owner: mair, outsiders: [wyn, anonymous()], () => mair.post_call(proposing))
     try_the_tables(wyn, table_id, "Conwy")
+  })
+}
+
+test "a writer can't tell that a second entry is waiting" with scenarios {
+  set_time_limit(5m)
+  two_worlds.run(play, worlds => {
+    (mair, wyn) = (invited("mair", :volunteer).0, joined("wyn"))
+    _ = mair.send(Server.places.add(Entry { spelling: "Y Bala" }))
+    table_id = signed_in("editor").send(Server.tables.add(one_row("Soft", "b", "f")))
+    adding = Server.places.add(Entry { spelling: "Bala" })
+    _ = worlds.secretly(owner: mair, outsiders: [wyn, anonymous()], () => mair.post_call(adding))
+    try_the_tables(wyn, table_id, "Bala")
   })
 }
 
@@ -92,7 +104,7 @@ fn set_up_users(name: Str) -> Customer {
 
   first = Entry { spelling: name, table_exceptions }
   (second, third) = (Entry { ..first, english: name }, Entry { ..first, area: "Arfon" })
-  place_id = helper.send(Server.places.add(first))
+  place_id = helper.send(Server.places.add(first)).id
   _ = editor.send(Server.places.update(place_id, Edit.of(first, second)))
   _ = proposed(helper, place_id, third)
   Customer {

@@ -13,7 +13,7 @@ with scenarios, test_tabs
 test "a name's history says who changed what, and outlasts its removal" {
   play(() => {
     (editor, first) = (signed_in("editor"), Entry { spelling: "Conway", note: "Check this." })
-    id = volunteer("mair").send(Server.places.add(first))
+    id = volunteer("mair").send(Server.places.add(first)).id
     exception = WordException { word: "i", lead: "i", form: "Gonwy" }
     second = Entry { spelling: "Conwy", word_exceptions: [exception] }
     _ = editor.send(Server.places.update(id, Edit.of(first, second)))
@@ -42,7 +42,7 @@ test "the history still shows each exception once its table has been removed" {
     })
 
     odd = Entry { ..plain, table_exceptions }
-    id = editor.send(Server.places.add(odd))
+    id = editor.send(Server.places.add(odd)).id
     _ = editor.send(Server.places.update(id, Edit.of(odd, plain)))
     for name in ["Soft", "Nasal"] {
       editor.send(Server.tables.remove(Seen.of(table_named(editor, name))))

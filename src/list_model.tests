@@ -1,7 +1,7 @@
 // Made-up changes and proposals from every role, against a plain model of the list and its history.
 import calls { Edit, ExportCall, Seen }
 import server/scenarios { kill, start, TestClient }
-import ../share/entries { Entry }
+import ../share/entries { Entry, Spelling }
 import ./account { joined, signed_in }
 import ./history
 import ./lookup
@@ -14,7 +14,13 @@ import ./proposals { Decision }
 // Wyn is a writer, and Mair and Huw are volunteers.
 type Person = editor | mair | huw | wyn
 
-type Name = conwy | conway | bangor
+table Name | text: Spelling {
+  conwy    | "Conwy"
+  conway   | "Conway"
+  bangor   | "Bangor"
+  y_bangor | "Y Bangor"
+}
+
 type Area = none_given | arfon | llyn
 
 // Each gives one part of an entry a value.
@@ -34,16 +40,33 @@ type Request =
 
 type Requests = List<Request> where 12 <= it.size <= 24
 
-data Line { by: Person, proposer: Person?, was: Entry?, now: Entry? }
+// A line's `step` is the number of the request that made it, and so is a proposal's.
+data Line { step: Int, by: Person, proposer: Person?, was: Entry?, now: Entry? }
 data ModelPlace { id: Text, entry: Entry?, lines: List<Line> = [] }
-data Asked { id: Text, by: Person, place: Int, was: Entry, wanted: Entry?, is_waiting: Bool = true }
-data Model { clients: List<TestClient>, places: List<ModelPlace> = [], proposals: List<Asked> = [] }
+
+data Asked {
+  id: Text,
+  step: Int,
+  by: Person,
+  place: Int,
+  was: Entry?,
+  wanted: Entry?,
+  is_waiting: Bool = true,
+}
+
+data Model {
+  clients: List<TestClient>,
+  step: Int = 0,
+  places: List<ModelPlace> = [],
+  proposals: List<Asked> = [],
+}
 
 // So that there's something to correct and to decide from the first request.
 const opening: List<Request> = [
   :add(:mair, :conway, :none_given),
   :propose(:mair, 0, :spelling(:conwy), :spelling(:conwy)),
   :propose(:huw, 0, :area(:arfon), :area(:arfon)),
+  :add(:huw, :conway, :llyn),
 ]
 
 test "the list, its history and its proposals agree with a plain model" (requests: Requests)
@@ -95,10 +118,18 @@ fn Model.send<T: Owned>(
 }
 
 fn Model.take_step(edit self, request: Request) {
+  @step += 1
   match request {
     :add(by, name, area) => {
-      entry = Entry { spelling: name.name, area: area.text() }
+      entry = Entry { spelling: name.text, area: area.text() }
       if not @send(by, Server.places.add(entry), by != :wyn, @is_free(entry, @places.size)) {
+        return
+      }
+
+      if by != :editor and @has_name(entry.spelling) {
+        waiting = @clients[0].send(Server.proposal_lists.waiting(none))
+        @places.push(ModelPlace { id: (waiting.last() else never).place_id, entry: none })
+        @ask(by, @places.size - 1, none, entry)
         return
       }
 
@@ -160,7 +191,7 @@ fn Area.text(self) -> Text {
 
 fn Part.set_in(self, entry: Entry) -> Entry {
   match self {
-    :spelling(name) => Entry { ..entry, spelling: name.name }
+    :spelling(name) => Entry { ..entry, spelling: name.text }
     :area(area) => Entry { ..entry, area: area.text() }
     :note(area) => Entry { ..entry, note: area.text() }
     :never_changes(never_changes) => Entry { ..entry, never_changes }
@@ -170,6 +201,10 @@ fn Part.set_in(self, entry: Entry) -> Entry {
 fn Model.listed(self, pick: u8) -> (Int, Entry)? {
   at = Int(pick) % @places.size
   (at, try @places[at].entry)
+}
+
+fn Model.has_name(self, name: Str) -> Bool {
+  @places.any(it => it.entry?.spelling.trim_prefix("Y ") == name.trim_prefix("Y "))
 }
 
 // No other place has this name and area.
@@ -182,15 +217,15 @@ fn Model.is_free(self, entry: Entry, at: Int) -> Bool {
 fn Model.relist(edit self, at: Int, now: Entry?, by: Person, proposer: Person? = none) {
   edit place = @places[at]
   if place.entry != now {
-    place.lines.push(Line { by, proposer, was: place.entry, now })
+    place.lines.push(Line { step: @step, by, proposer, was: place.entry, now })
   }
 
   place.entry = now
 }
 
-fn Model.ask(edit self, by: Person, place: Int, was: Entry, wanted: Entry?) {
+fn Model.ask(edit self, by: Person, place: Int, was: Entry?, wanted: Entry?) {
   id = copy (@clients[0].send(Server.proposal_lists.waiting(none)).last() else never).id
-  @proposals.push(Asked { id, by, place, was, wanted })
+  @proposals.push(Asked { id, step: @step, by, place, was, wanted })
 }
 
 fn Model.settle(edit self, pick: u8) { @proposals[Int(pick) % @proposals.size].is_waiting = false }
@@ -199,7 +234,17 @@ data Outcome { entry: Entry? }
 
 // What accepting it would leave on the list. It's none if it can't be accepted.
 fn Model.outcome(self, asked: Asked) -> Outcome? {
-  (was, current) = (asked.was, try @places[asked.place].entry)
+  was = asked.was else {
+    is_overtaken = @places.flat_map(it => it.lines).any(line => {
+      line.step > asked.step
+        and line.now?.spelling == asked.wanted?.spelling
+        and line.now?.area == asked.wanted?.area
+    })
+
+    return if is_overtaken { none } else { Outcome { entry: asked.wanted } }
+  }
+
+  current = try @places[asked.place].entry
   wanted = asked.wanted else return if current == was { Outcome { entry: none } } else { none }
   entry = Entry {
     spelling: try settled_part(was.spelling, wanted.spelling, current.spelling),

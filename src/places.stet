@@ -5,10 +5,11 @@ import extra/data_table { Query, ServerPage }
 import server/backend { Tx, User }
 import ../share/entries { Entry }
 import ../share/forms { form_under, Rulebook }
-import ../share/spelling { search_key, search_texts, sort_key }
+import ../share/spelling { name_keys, search_key, search_texts, sort_key }
 import ./access
 import ./history
-import ./state { State }
+import ./proposals
+import ./state { Correction, State }
 
 const max_word_exceptions = 100
 
@@ -85,12 +86,27 @@ fn NameRow.mentions(self, key: Str) -> Bool {
   texts.any(text => search_key(text).contains(key))
 }
 
-export mutation add(edit db: State, edit tx: Tx, entry: Entry) -> Text {
+// An entry that's waiting for the editor is listed under this id once it's accepted.
+pub data Added { id: Text, is_waiting: Bool }
+
+export mutation add(edit db: State, edit tx: Tx, entry: Entry) -> Added {
   access.permit(tx.role, :add_name)
   id = tx.new_id()
   if db.places.has(id) { panic("a new id isn't in use") }
-  history.record(edit db, edit tx, id, some(checked(db, id, entry)))
-  id
+  wanted = checked(db, id, entry)
+  is_waiting = is_listed(db, wanted.spelling) and not access.may(tx.role, :add_namesake)
+  if is_waiting {
+    correction = Correction { place_id: id, was: none, wanted, reason: "", at: tx.now }
+    proposals.submit(edit db, edit tx, correction)
+  } else {
+    history.record(edit db, edit tx, id, wanted)
+  }
+
+  Added { id, is_waiting }
+}
+
+fn is_listed(db: State, name: Str) -> Bool {
+  name_keys(name).any(key => db.places.count_by(it => it.name, key) > 0)
 }
 
 export mutation update(edit db: State, edit tx: Tx, id: Text, change: Edit<Entry>) -> Entry {

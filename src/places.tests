@@ -10,10 +10,10 @@ test "a name is added once, even if it's sent again after the server is killed" 
   play(() => {
     mair = volunteer("mair")
     same_call = mair.with_header("idempotency-key", "k1")
-    id = same_call.send(Server.places.add(Entry { spelling: "Bangor" }))
+    id = same_call.send(Server.places.add(Entry { spelling: "Bangor" })).id
     kill()
     start([])
-    expect same_call.send(Server.places.add(Entry { spelling: "Bangor" })) == id
+    expect same_call.send(Server.places.add(Entry { spelling: "Bangor" })).id == id
     expect mair.send(Server.places.list(Query {})).total == 1
   })
 }
@@ -39,7 +39,7 @@ test "a writer can't add a name, and a visitor can't read the list" {
 test "a volunteer can't edit or remove a name, even one that they added" {
   play(() => {
     (mair, entry) = (volunteer("mair"), Entry { spelling: "Bangor" })
-    id = mair.send(Server.places.add(entry))
+    id = mair.send(Server.places.add(entry)).id
     expect mair.send(Server.places.update(id, Edit.of(entry, Entry { spelling: "Bangar" }))) fails e
       and e.kind is :forbidden
     expect mair.send(Server.places.remove(Seen.of(Listed { id, entry }))) fails e
@@ -50,7 +50,7 @@ test "a volunteer can't edit or remove a name, even one that they added" {
 test "a name isn't removed if it has changed since the editor saw it" {
   play(() => {
     (editor, entry) = (signed_in("editor"), Entry { spelling: "Bangar" })
-    id = editor.send(Server.places.add(entry))
+    id = editor.send(Server.places.add(entry)).id
     _ = editor.send(Server.places.update(id, Edit.of(entry, Entry { spelling: "Bangor" })))
     expect editor.send(Server.places.remove(Seen.of(Listed { id, entry }))) fails e
       and e.code == "changed_elsewhere"

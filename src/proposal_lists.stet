@@ -8,7 +8,8 @@ import ./state { State, Status }
 
 pub data Outcome { status: Status, by: Text, at: Moment, reply: Text }
 
-// `was` and `now` are the entry before and after the correction, and `now` is none for a removal.
+// `was` and `now` are the entry before and after the correction. `was` is none for a new entry, and
+// `now` for a removal.
 pub data ShownProposal {
   key id: Text,
   decision: Decision,
@@ -16,7 +17,7 @@ pub data ShownProposal {
   author: Text,
   at: Moment,
   reason: Text,
-  was: Entry,
+  was: Entry?,
   now: Entry?,
   outcome: Outcome?,
   is_merged: Bool = false,  // The name has changed in other ways since this was proposed.
@@ -44,7 +45,7 @@ fn shown_waiting(db: State, user: User, row: ProposalRow) -> ShownProposal {
   var proposal = shown(db, row)
   proposal.may_decide = access.allowed(user).has(:decide)
   proposal.may_withdraw = access.is_author(user.id, row)
-  proposal.now = if_accepted(db, row.proposal.correction) catch refusal {
+  proposal.now = if_accepted(db, row.id, row.proposal.correction) catch refusal {
     proposal.obstacle = refusal.message
     return proposal
   }

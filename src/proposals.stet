@@ -1,4 +1,5 @@
-// Volunteers' corrections. The list doesn't change until the editor accepts one.
+// Volunteers' corrections, and their new entries for names that are already listed. The list
+// doesn't change until the editor accepts one.
 import calls { Edit, Seen }
 import server/backend { Tx, User }
 import server/private_rows { Private }
@@ -43,7 +44,7 @@ export mutation propose_removal(
   submit(edit db, edit tx, Correction { place_id: id, was, wanted: none, reason, at: tx.now })
 }
 
-fn submit(edit db: State, edit tx: Tx, correction: Correction) {
+pub fn submit(edit db: State, edit tx: Tx, correction: Correction) {
   db.proposals.insert(tx.new_id(), Private(tx.user_id, Proposal { correction }))
 }
 
@@ -51,7 +52,7 @@ export mutation accept(edit db: State, edit tx: Tx, seen: Seen<Decision>) {
   proposal_id = seen.value.proposal_id
   (author_id, correction) = access.proposal_to_decide(db, tx.role, proposal_id)
   current = db.places.get(correction.place_id)?.entry
-  entry = if_accepted(db, correction)
+  entry = if_accepted(db, proposal_id, correction)
   seen.check_unchanged(Decision { proposal_id, current })
   history.record(edit db, edit tx, correction.place_id, entry, proposer_id: author_id)
   settle(edit db, tx, proposal_id, author_id, correction, :accepted)
@@ -83,19 +84,41 @@ fn settle(
 
 // What the list would have for the place, which is none for a removal. If the correction can't be
 // made any more, this fails with the reason.
-pub fn if_accepted(db: State, correction: Correction) -> Entry? {
-  current = db.places.get(correction.place_id)?.entry
-    else fail calls.invalid("This name is no longer on the list.")
-  wanted = correction.wanted else {
-    if current == correction.was { return none }
-    fail calls.invalid("The name has been corrected since its removal was proposed.")
+pub fn if_accepted(db: State, proposal_id: Str, correction: Correction) -> Entry? {
+  entry = match correction.was {
+    some(was) => try corrected(db, correction.place_id, was, correction.wanted)
+    none => {
+      wanted = correction.wanted else panic("a proposal asks for something")
+      if db.places.has(correction.place_id) { panic("a new id isn't in use") }
+      check_not_listed_since(db, proposal_id, wanted)
+      wanted
+    }
   }
 
-  merged = merge(correction.was, wanted, current)
-    else fail calls.invalid("The same part of this name has been changed since this was proposed.")
-  places.check_can_list(db, correction.place_id, merged) catch refusal {
+  places.check_can_list(db, correction.place_id, entry) catch refusal {
     fail calls.invalid(refusal.message)
   }
 
-  merged
+  entry
+}
+
+fn corrected(db: State, place_id: Str, was: Entry, asked: Entry?) -> Entry? {
+  current =
+    db.places.get(place_id)?.entry else fail calls.invalid("This name is no longer on the list.")
+  wanted = asked else {
+    if current == was { return none }
+    fail calls.invalid("The name has been corrected since its removal was proposed.")
+  }
+
+  merge(was, wanted, current)
+    else fail calls.invalid("The same part of this name has been changed since this was proposed.")
+}
+
+// This goes by the history, since the editor may have listed the place and then respelled or
+// removed it. Ids sort in the order that they were made, whatever the clock says.
+fn check_not_listed_since(db: State, proposal_id: Str, entry: Entry) {
+  listings = db.history.all_with_key(it => it.listed_as, entry.place_key()).keys()
+  if listings.any(((_, event_id)) => event_id > proposal_id) {
+    fail calls.invalid("This place has been listed since this was proposed.")
+  }
 }

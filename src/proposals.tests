@@ -19,7 +19,7 @@ pub fn proposed(author: TestClient, place_id: Str, wanted: Entry, reason: Str = 
   newest_waiting(author)
 }
 
-fn newest_waiting(client: TestClient) -> Text {
+pub fn newest_waiting(client: TestClient) -> Text {
   copy (client.send(Server.proposal_lists.waiting(none)).last() else never).id
 }
 
@@ -32,7 +32,7 @@ pub fn accepting(editor: TestClient, proposal_id: Str) -> calls.ExportCall<()> {
 test "a correction changes nothing until the editor accepts it, even across a restart" {
   play(() => {
     (editor, mair, wyn) = (signed_in("editor"), volunteer("mair"), joined("wyn"))
-    id = mair.send(Server.places.add(conway))
+    id = mair.send(Server.places.add(conway)).id
     proposal = proposed(mair, id, Entry { spelling: "Conwy" })
     kill()
     start([])
@@ -47,7 +47,7 @@ test "a writer can't propose, a volunteer can't decide, and only its author with
   play(() => {
     (editor, mair, huw, wyn) =
       (signed_in("editor"), volunteer("mair"), volunteer("huw"), joined("wyn"))
-    (id, conwy) = (mair.send(Server.places.add(conway)), Entry { spelling: "Conwy" })
+    (id, conwy) = (mair.send(Server.places.add(conway)).id, Entry { spelling: "Conwy" })
     expect proposed(wyn, id, conwy) fails e and e.message.starts_with("Only volunteers can propose")
     expect wyn.send(
       Server.proposals.propose_removal(Seen.of(Listed { id, entry: conway }), "")
@@ -74,7 +74,7 @@ test "a writer can't propose, a volunteer can't decide, and only its author with
 test "a second correction is merged with the first, unless it's to the same part" {
   play(() => {
     (editor, mair) = (signed_in("editor"), volunteer("mair"))
-    id = mair.send(Server.places.add(conway))
+    id = mair.send(Server.places.add(conway)).id
     respelling = proposed(mair, id, Entry { spelling: "Conwy" })
     placing = proposed(mair, id, Entry { ..conway, area: "Arfon" })
     rival = proposed(mair, id, Entry { spelling: "Aberconwy" })
@@ -94,7 +94,7 @@ test "a second correction is merged with the first, unless it's to the same part
 test "a correction can't list a name twice, or bring back one that was removed" {
   play(() => {
     (editor, mair) = (signed_in("editor"), volunteer("mair"))
-    id = mair.send(Server.places.add(conway))
+    id = mair.send(Server.places.add(conway)).id
     expect proposed(mair, id, Entry { spelling: " Conway " }) fails e
       and e.message == "You haven't changed anything yet."
 
@@ -113,7 +113,7 @@ test "a correction can't list a name twice, or bring back one that was removed" 
 test "when accepting, declining and withdrawing race, just one of them counts" {
   play(() => {
     (editor, mair) = (signed_in("editor"), volunteer("mair"))
-    id = mair.send(Server.places.add(conway))
+    id = mair.send(Server.places.add(conway)).id
     proposal = proposed(mair, id, Entry { spelling: "Conwy" })
     accept = accepting(editor, proposal)
     simulate(only: [], () => {
@@ -132,7 +132,7 @@ test "when accepting, declining and withdrawing race, just one of them counts" {
 test "a proposal is accepted once and in full, even if the server crashes or its disk fails" {
   play(() => {
     (editor, mair) = (signed_in("editor"), volunteer("mair"))
-    id = mair.send(Server.places.add(conway))
+    id = mair.send(Server.places.add(conway)).id
     accept = accepting(editor, proposed(mair, id, Entry { spelling: "Conwy" }))
     same_call = editor.with_header("idempotency-key", "k1")
     _ = simulate(() => same_call.post_call(accept))

@@ -1,14 +1,25 @@
 // A volunteer's new entry for a name that's already listed.
+import calls { Edit, Seen }
+import tasks
 import unicode
 import extra/data_table { Query }
-import server/scenarios
+import server/scenarios { kill, start, TestClient }
 import ../share/entries { Entry }
+import ./account { joined }
+import ./finding
+import ./history
 import ./main { play }
 import ./paper { checked_marks, small_paper }
 import ./people { volunteer }
-import ./places
+import ./places { Listed }
+import ./proposal_lists
+import ./proposals { accepting, newest_waiting }
 
 with scenarios
+
+const second_bangor = Entry { spelling: "Bangor", area: "Ceredigion", never_changes: true }
+
+fn bangors(client: TestClient) -> Int { client.send(Server.finding.find("Bangor")).sources.size }
 
 test "a volunteer's second entry doesn't overrule the first" {
   play(() => {
@@ -16,6 +27,78 @@ test "a volunteer's second entry doesn't overrule the first" {
     _ = mair.send(Server.places.add(Entry { spelling: "Bangor", never_changes: true }))
     _ = mair.send(Server.places.add(Entry { spelling: "Bala" }))
     expect checked_marks(editor, "i Bangor, i Fala") == [:wrong]
+  })
+}
+
+test "it's listed once the editor accepts it, and its history names them both" {
+  play(() => {
+    (editor, mair, wyn) = (small_paper(), volunteer("mair"), joined("wyn"))
+    added = mair.send(Server.places.add(second_bangor))
+    kill()
+    start([])
+    expect added.is_waiting and bangors(wyn) == 1 and checked_marks(wyn, "i Bangor") == [:wrong]
+    editor.send(accepting(editor, newest_waiting(editor)))
+    expect bangors(wyn) == 2 and checked_marks(wyn, "i Bangor") == [:doubtful]
+    [line] = wyn.send(Server.history.of_place(added.id)) else never
+    expect line.by == "The editor" and line.proposer == "mair" and line.now == second_bangor
+  })
+}
+
+test "only a volunteer's entry for a listed name waits, and one for a listed place is refused" {
+  play(() => {
+    (editor, mair) = (small_paper(), volunteer("mair"))
+    expect mair.send(Server.places.add(Entry { spelling: "Bala" })).is_waiting
+    expect mair.send(Server.places.add(Entry { spelling: "Y Bangor", area: "Môn" })).is_waiting
+    expect mair.send(Server.places.add(Entry { spelling: "YBala", area: "Môn" })).is_waiting
+    expect checked_marks(mair, "i Fala").is_empty()
+    expect mair.send(Server.places.add(Entry { spelling: "BANGOR", area: "Arfon" })) fails e
+      and e.message.starts_with("Bangor is already listed.")
+    expect not mair.send(Server.places.add(Entry { spelling: "Borth" })).is_waiting
+    maelor = Entry { spelling: "Bangor", area: "Maelor" }
+    expect not editor.send(Server.places.add(maelor)).is_waiting
+    expect mair.send(Server.proposal_lists.waiting_count()) == 3
+    expect mair.send(Server.places.list(Query {})).total == 9
+  })
+}
+
+type Afterwards = kept | respelled | removed
+
+test "it can't be accepted once the editor has listed that place, whatever became of it" {
+  play(() => {
+    (editor, mair) = (small_paper(), volunteer("mair"))
+    _ = mair.send(Server.places.add(second_bangor))
+    entry = Entry { spelling: "Bangor", area: "Ceredigion" }
+    (id, afterwards) = (editor.send(Server.places.add(entry)).id, each(Afterwards.all))
+    teifi = Entry { ..entry, spelling: "Bangor Teifi" }
+    match afterwards {
+      :kept => {}
+      :respelled => _ = editor.send(Server.places.update(id, Edit.of(entry, teifi)))
+      :removed => editor.send(Server.places.remove(Seen.of(Listed { id, entry })))
+    }
+
+    expect editor.send(accepting(editor, newest_waiting(editor))) fails e
+      and e.message == "This place has been listed since this was proposed."
+    expect bangors(mair) == if afterwards is :kept { 2 } else { 1 }
+    mair.send(Server.proposals.withdraw(newest_waiting(mair)))
+    if afterwards is :kept { return }
+
+    // What happened before a proposal doesn't stand in its way.
+    _ = mair.send(Server.places.add(second_bangor))
+    editor.send(accepting(editor, newest_waiting(editor)))
+    expect bangors(mair) == 2
+  })
+}
+
+test "when two volunteers add a new name at once, one is listed and the other waits" {
+  play(() => {
+    helpers = [volunteer("mair"), volunteer("huw")]
+    simulate(only: [], () => {
+      waits = tasks.map_index(2, i => {
+        helpers[i].send(Server.places.add(Entry { spelling: "Bangor", area: "{i}" })).is_waiting
+      })
+
+      expect waits[0] != waits[1] and bangors(helpers[0]) == 1
+    })
   })
 }
 

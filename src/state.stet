@@ -47,21 +47,26 @@ pub PlaceIndexes is store.Indexes<Text, Place> {
 
 // One change to the list. `was` is none for a name that's added, and `now` for one that's removed.
 pub data Event { by_id: Text, proposer_id: Text?, at: Moment, was: Entry?, now: Entry? }
-pub data EventIndexes { order: store.Index<Text> }
+pub data EventIndexes { order: store.Index<Text>, listed_as: store.Index<(Text, Text)> }
 
 // An event's key is its place's id and its own, which sorts after those of earlier events.
 pub EventIndexes is store.Indexes<(Text, Text), Event> {
-  fn add_keys(edit self, key: (Text, Text), _event: Event) { @order.add(key.1) }
+  fn add_keys(edit self, key: (Text, Text), event: Event) {
+    @order.add(key.1)
+    if event.now is some(entry) { @listed_as.add(entry.place_key()) }
+  }
 }
 
 // What a volunteer asks for. `was` is the entry that they saw, and `wanted` is none for a removal.
-pub data Correction { place_id: Text, was: Entry, wanted: Entry?, reason: Note, at: Moment }
+// For a new entry `was` is none, and `place_id` is the id that it would be listed under.
+pub data Correction { place_id: Text, was: Entry?, wanted: Entry?, reason: Note, at: Moment }
 
 // Whether accepting it may leave `listed` where the list had `current`.
-fn Correction.turns(self, current: Entry, listed: Entry?) -> Bool {
-  match @wanted {
-    some(wanted) => listed is not none and listed == merge(@was, wanted, current)
-    none => listed is none and current == @was
+fn Correction.turns(self, current: Entry?, listed: Entry?) -> Bool {
+  if @was is some(was) and @wanted is some(wanted) {
+    current is some(entry) and listed is not none and listed == merge(was, wanted, entry)
+  } else {
+    current == @was and listed == @wanted
   }
 }
 
@@ -195,8 +200,7 @@ pub State is saved_state.Stored {
       if proposal.settlement?.status != :accepted { return same_places }
       correction = proposal.correction
       id = correction.place_id
-      current = before.places.get(id)?.entry else return false
-      correction.turns(current, places.get(id)?.entry)
+      correction.turns(before.places.get(id)?.entry, places.get(id)?.entry)
         and places.all_changes(before.places, (changed_id, _, _) => changed_id == id)
     })
 

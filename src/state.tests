@@ -200,6 +200,24 @@ test "accepting saves what was asked for, and undoes no later change" {
   expect may_accept(bangor, none, listed) == (listed is none)
 }
 
+test "accepting a new entry lists just that, and never in place of another" {
+  (place_id, wanted, at) = (each("new", "bangor"), place("Y Bangor"), Moment.epoch())
+  correction = Correction { place_id, was: none, wanted: wanted.entry, reason: "", at }
+  settlement = Settlement { status: :accepted, by_id: "editor", at, reply: "" }
+  listed = each(some(wanted), some(place("Y Bangar")), none)
+  is_saved = is_allowed(
+    :editor,
+    db => {
+      db.proposals.put("waiting", Private("volunteer", Proposal { correction, settlement }))
+      if listed is not none {
+        relist(edit db, :editor, place_id, listed, proposer: :volunteer)
+      }
+    },
+    waiting: Private("volunteer", Proposal { correction }),
+  )
+  expect is_saved == (place_id == "new" and listed == wanted)
+}
+
 test "a proposal changes no name until it's accepted, and then no other" {
   role = each(Role.volunteer, :editor)
   expect not is_allowed(role, db => {

@@ -30,9 +30,10 @@ fn parts_of(entry: Entry, rulebook: Rulebook) -> List<Part> {
   parts
 }
 
-fn differences(was: Entry, now: Entry, rulebook: Rulebook) -> List<Difference> {
+// With no earlier version, it's every part that has been filled in.
+fn differences(was: Entry?, now: Entry, rulebook: Rulebook) -> List<Difference> {
   var by_part = Map<(Text, Text), Difference>()
-  for part in parts_of(was, rulebook) {
+  for part in was.map(it => parts_of(it, rulebook)) else [] {
     by_part[(part.label, part.table_id)] = Difference { label: part.label, was: part.text, now: "" }
   }
 
@@ -44,7 +45,7 @@ fn differences(was: Entry, now: Entry, rulebook: Rulebook) -> List<Difference> {
   by_part.values().filter(it => it.was != it.now)
 }
 
-pub view Differences(was: Entry, now: Entry, rulebook: Rulebook) {
+pub view Differences(was: Entry?, now: Entry, rulebook: Rulebook) {
   <dl class="differences">
     for i, difference in differences(was, now, rulebook) key i {
       <div>

@@ -3,6 +3,7 @@ import calls
 import editing { Draft }
 import router
 import widgets/dialog
+import widgets/toasts
 import ../../share/entries { Entry }
 import ../../src/account
 import ../../src/places { Listed }
@@ -18,7 +19,10 @@ view AddName() at "/names/new" in Shell {
   <title>"Add a name"</title>
   <hgroup>
     <h1>"Add a name"</h1>
-    <p>"It's listed at once, so check its forms. Later corrections go through the editor."</p>
+    <p>
+      "A new name is listed at once, so check its forms. "
+      "Later corrections go through the editor, and so does a second entry for a name."
+    </p>
   </hgroup>
   <div class="form-and-preview">
     <form
@@ -26,9 +30,15 @@ view AddName() at "/names/new" in Shell {
       edits={edit @draft}
       key={1}
       on.submit={
-        id = await Server.places.add(form)
+        added = await Server.places.add(form)
         form.reset()
-        router.push("/names/{id}")
+        if added.is_waiting {
+          notice = "That name is already listed, so your entry is waiting for the editor."
+          toasts.show(notice, duration: 15s)
+          router.push("/proposals")
+        } else {
+          router.push("/names/{added.id}")
+        }
       }
     >
       <EntryFields entry={edit @draft} rulebook={@rulebook}/>

@@ -46,8 +46,8 @@ pub view Events(events: List<ShownEvent>, rulebook: Rulebook, has_links: Bool = 
           </p>
           <small class="muted end"><RelativeTime at={event.at} is_past={true}/></small>
         </div>
-        if event.was is some(was) and event.now is some(now) {
-          <Differences was={was} now={now} rulebook={rulebook}/>
+        if event.was is not none and event.now is some(now) {
+          <Differences was={event.was} now={now} rulebook={rulebook}/>
         }
       </li>
     }

@@ -10,18 +10,18 @@ import ./differences { Differences }
 import ./layout { Field, Welsh }
 
 pub view ProposalCard(proposal: ShownProposal, rulebook: Rulebook) {
-  live name = proposal.was.spelling
+  entry = proposal.was else proposal.now else return
 
   <article class="card proposal">
     <div class="row">
       <h3 lang="cy">
         if proposal.decision.current is none {
-          {@name}
+          {entry.spelling}
         } else {
-          <a href="/names/{proposal.place_id}">{@name}</a>
+          <a href="/names/{proposal.place_id}">{entry.spelling}</a>
         }
       </h3>
-      <span class="muted">{proposal.was.area}</span>
+      <span class="muted">{entry.area}</span>
       <small class="muted end">
         "Proposed by {proposal.author}, " <RelativeTime at={proposal.at} is_past={true}/>
       </small>
