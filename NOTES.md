@@ -37,6 +37,7 @@ The list:
 ## Other rules
 - A volunteer's new entry becomes a proposal if its name is listed anywhere, ignoring capitals, accents, spaces, punctuation and a leading Y or Yr. Any other new entry is listed at once, and so are the editor's. The history says who added it, and who proposed it.
 - An entry with the name and the area of a listed one is refused, and makes no proposal. There the Y or Yr counts, so Bala beside Y Bala is another place.
+- A new entry's card shows all of it, and while it waits, the places that are listed under that name. If those change while the editor is deciding, Accept has to be pressed again.
 - A new entry can't be accepted if that place has been listed since it was proposed, even if it was then respelled or removed.
 - Anyone who joins may read the list, as a writer. The editor decides who is a volunteer.
 - Two people may share a name. Each chooses their own, and the history and the proposals show nothing else.

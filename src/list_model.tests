@@ -162,7 +162,13 @@ fn Model.take_step(edit self, request: Request) {
     }
     :accept(by, pick) => {
       asked = copy @proposals[Int(pick) % @proposals.size]
-      decision = Decision { proposal_id: asked.id, current: @places[asked.place].entry }
+      cards = @clients[0].send(Server.proposal_lists.waiting(@places[asked.place].id))
+      decision = Decision {
+        proposal_id: asked.id,
+        current: @places[asked.place].entry,
+        namesakes: cards.first_where(it => it.id == asked.id)?.decision.namesakes else [],
+      }
+
       (call, outcome) = (Server.proposals.accept(Seen.of(decision)), @outcome(asked))
       if not @send(by, call, by == :editor, asked.is_waiting and outcome is not none) { return }
       @relist(asked.place, (outcome else never).entry, by, proposer: asked.by)

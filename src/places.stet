@@ -109,6 +109,18 @@ fn is_listed(db: State, name: Str) -> Bool {
   name_keys(name).any(key => db.places.count_by(it => it.name, key) > 0)
 }
 
+pub data Namesake { key id: Text, spelling: Text, area: Text }
+
+// The places that are listed under this name, in the order of their areas.
+pub fn namesakes(db: State, name: Str) -> List<Namesake> {
+  rows = name_keys(name).flat_map(key => db.places.all_with_key(it => it.name, key).to_list())
+  by_id = Map.of(rows, ((id, place)) => {
+    (id, Namesake { id, spelling: place.entry.spelling, area: place.entry.area })
+  })
+
+  by_id.values().sorted_by(it => sort_key(it.area))
+}
+
 export mutation update(edit db: State, edit tx: Tx, id: Text, change: Edit<Entry>) -> Entry {
   saved = access.place_to_change(db, tx.role, id)
   entry = checked(db, id, change.over(saved.entry))

@@ -3,7 +3,7 @@ import server/backend { User }
 import ../share/entries { Entry }
 import ./access { ProposalRow }
 import ./account
-import ./proposals { Decision, if_accepted }
+import ./proposals { Decision, decision_on, if_accepted }
 import ./state { State, Status }
 
 pub data Outcome { status: Status, by: Text, at: Moment, reply: Text }
@@ -62,7 +62,7 @@ fn shown(db: State, row: ProposalRow) -> ShownProposal {
   correction = row.proposal.correction
   ShownProposal {
     id: row.id,
-    decision: Decision { proposal_id: row.id, current: db.places.get(correction.place_id)?.entry },
+    decision: decision_on(db, row.id, correction),
     place_id: correction.place_id,
     author: account.name_of(db, row.author_id),
     at: correction.at,

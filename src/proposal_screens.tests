@@ -1,11 +1,13 @@
 import test_tabs { css }
 import server/scenarios { wait }
-import ../share/entries { Entry }
+import ../share/entries { Entry, TableException, WordException }
 import ./account { joined }
 import ./main { play }
-import ./paper { place_id, stocked_paper }
+import ./paper { place_id, small_paper, stocked_paper }
 import ./people { volunteer }
+import ./places
 import ./proposals { accepting, entry_of, proposed }
+import ./tables { table_named }
 
 with scenarios, test_tabs
 
@@ -105,5 +107,51 @@ test "a proposal is sent once, though its reply is lost" {
     tab.click("Send to the editor")
     wait(45s)
     expect tab.texts(css(".proposal ins")) == ["Y Borth"]
+  })
+}
+
+test "a volunteer is told why her second Bangor is waiting, and the editor accepts it" {
+  play(() => {
+    editor = small_paper()
+    tab = volunteer("mair").open_tab("/names/new")
+    tab.type("Agreed spelling", "Bangor")
+    tab.type("Where it is", "Ceredigion")
+    tab.click("This name never changes")
+    tab.click("Add to the list")
+    expect tab.is_visible("That name is already listed, so your entry is waiting for the editor.")
+    expect tab.is_visible("Waiting for the editor") and tab.is_visible("Withdraw")
+
+    office = editor.open_tab("/proposals")
+    expect office.texts(css(".proposal ins")) == ["Bangor", "Ceredigion", "Never changes"]
+    expect office.texts(css(".namesakes span")) == ["Bangor (Arfon)"]
+    office.click("Accept")
+    expect office.is_visible("The new entry has been listed.")
+    office.click("Recently settled")
+    office.click(css(".proposal h3 a"))
+    expect office.texts(css(".events p")) == ["The editor added Bangor, as mair proposed"]
+  })
+}
+
+test "a new entry's card has all of its parts and today's namesakes, and it can be declined" {
+  play(() => {
+    editor = small_paper()
+    _ = volunteer("mair").send(Server.places.add(Entry {
+      spelling: "Y Bala",
+      area: "Llŷn",
+      english: "Outlet",
+      note: "A farm.",
+      table_exceptions: [TableException { table_id: table_named(editor, "Soft").id, form: "Fala" }],
+      word_exceptions: [WordException { word: "yn", lead: "ym", form: "Mala" }],
+    }))
+
+    _ = editor.send(Server.places.add(Entry { spelling: "Bala", area: "Môn" }))
+    office = editor.open_tab("/proposals")
+    parts: List<Text> = ["Y Bala", "Llŷn", "Outlet", "A farm.", "Fala", "ym Mala"]
+    expect office.texts(css(".proposal ins")) == parts
+    expect office.texts(css(".namesakes span")) == ["Y Bala", "Bala (Môn)"]
+    office.click("Decline")
+    office.click("Decline it")
+    office.click("Recently settled")
+    expect office.texts(css(".proposal ins")) == parts and office.count(css(".proposal a")) == 0
   })
 }

@@ -7,11 +7,21 @@ import ../share/entries { Entry, Note }
 import ./access
 import ./history
 import ./merging { merge }
-import ./places { Listed }
+import ./places { Listed, Namesake }
 import ./state { Correction, Proposal, Settlement, State, Status }
 
 // What the editor's decision rests on. If it has changed since they saw it, they're asked again.
-pub data Decision { proposal_id: Text, current: Entry? }
+// Only a new entry has `namesakes`.
+pub data Decision { proposal_id: Text, current: Entry?, namesakes: List<Namesake> = [] }
+
+pub fn decision_on(db: State, proposal_id: Str, correction: Correction) -> Decision {
+  var decision = Decision { proposal_id, current: db.places.get(correction.place_id)?.entry }
+  if correction.was is none and correction.wanted is some(entry) {
+    decision.namesakes = places.namesakes(db, entry.spelling)
+  }
+
+  decision
+}
 
 // The form goes on from what this returns, which is the entry as it's still listed.
 export mutation propose(
@@ -51,9 +61,8 @@ pub fn submit(edit db: State, edit tx: Tx, correction: Correction) {
 export mutation accept(edit db: State, edit tx: Tx, seen: Seen<Decision>) {
   proposal_id = seen.value.proposal_id
   (author_id, correction) = access.proposal_to_decide(db, tx.role, proposal_id)
-  current = db.places.get(correction.place_id)?.entry
   entry = if_accepted(db, proposal_id, correction)
-  seen.check_unchanged(Decision { proposal_id, current })
+  seen.check_unchanged(decision_on(db, proposal_id, correction))
   history.record(edit db, edit tx, correction.place_id, entry, proposer_id: author_id)
   settle(edit db, tx, proposal_id, author_id, correction, :accepted)
 }

@@ -89,6 +89,18 @@ test "it can't be accepted once the editor has listed that place, whatever becam
   })
 }
 
+test "the editor is asked again if a namesake was listed after the card was shown" {
+  play(() => {
+    (editor, mair) = (small_paper(), volunteer("mair"))
+    _ = mair.send(Server.places.add(second_bangor))
+    from_an_old_screen = accepting(editor, newest_waiting(editor))
+    _ = editor.send(Server.places.add(Entry { spelling: "Bangor", area: "Dyffryn Teifi" }))
+    expect editor.send(from_an_old_screen) fails e and e.code == "changed_elsewhere"
+    editor.send(accepting(editor, newest_waiting(editor)))
+    expect bangors(mair) == 3
+  })
+}
+
 test "when two volunteers add a new name at once, one is listed and the other waits" {
   play(() => {
     helpers = [volunteer("mair"), volunteer("huw")]

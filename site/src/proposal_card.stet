@@ -4,6 +4,7 @@ import widgets/relative_time { RelativeTime }
 import widgets/toasts
 import ../../share/entries { Entry }
 import ../../share/forms { form_under, Rulebook }
+import ../../src/places { Namesake }
 import ../../src/proposal_lists { Outcome, ShownProposal }
 import ../../src/proposals
 import ./differences { Differences }
@@ -22,6 +23,7 @@ pub view ProposalCard(proposal: ShownProposal, rulebook: Rulebook) {
         }
       </h3>
       <span class="muted">{entry.area}</span>
+      if proposal.was is none { <span class="badge">"New entry"</span> }
       <small class="muted end">
         "Proposed by {proposal.author}, " <RelativeTime at={proposal.at} is_past={true}/>
       </small>
@@ -33,6 +35,9 @@ pub view ProposalCard(proposal: ShownProposal, rulebook: Rulebook) {
       }
     } else {
       <p class="danger">"Remove this name from the list."</p>
+    }
+    if proposal.was is none and proposal.outcome is none {
+      <Namesakes namesakes={proposal.decision.namesakes}/>
     }
     if not proposal.reason.is_empty() { <p class="note">{proposal.reason}</p> }
     if proposal.obstacle is some(obstacle) {
@@ -66,6 +71,21 @@ view NewForms(entry: Entry, rulebook: Rulebook) {
   }
 }
 
+view Namesakes(namesakes: List<Namesake>) {
+  <div class="namesakes">
+    <small class="muted">"Already listed"</small>
+    <div class="row">
+      if namesakes.is_empty() { <span>"No place has this name any more."</span> }
+      for place in namesakes {
+        <span>
+          <a class="welsh" lang="cy" href="/names/{place.id}">{place.spelling}</a>
+          if not place.area.is_empty() { " ({place.area})" }
+        </span>
+      }
+    </div>
+  </div>
+}
+
 view Settled(outcome: Outcome) {
   <p class="outcome">
     match outcome.status {
@@ -97,8 +117,13 @@ view Buttons(proposal: ShownProposal) {
           class="primary"
           disabled={proposal.obstacle is not none}
           on.click={
+            notice = if proposal.was is none {
+              "The new entry has been listed."
+            } else {
+              "The list has been corrected."
+            }
             await Server.proposals.accept(@decision.seen)
-            toasts.show("The list has been corrected.", kind: :success)
+            toasts.show(notice, kind: :success)
           }
         >
           "Accept"
