@@ -1,7 +1,9 @@
 import tasks
 import server/scenarios { TestClient, kill, start }
+import ../share/entries { WordException }
 import ./account { joined, signed_in }
 import ./main { play }
+import ./paper { checked_marks, small_paper }
 import ./people { volunteer }
 import ./proposal_lists
 
@@ -88,6 +90,49 @@ test "a second correction is merged with the first, unless it's to the same part
     expect editor.send(accepting(editor, newest_waiting(editor))) fails e
       and e.message.starts_with("The name has been corrected since")
     expect entry_of(mair, id) == Entry { spelling: "Conwy", area: "Arfon" }
+  })
+}
+
+fn respell(editor: TestClient, id: Str, spelling: entries.Spelling) {
+  was = entry_of(editor, id)
+  _ = editor.send(Server.places.update(id, Edit.of(was, Entry { ..was, spelling })))
+}
+
+test "a proposal can't undo a change back, but can still change another part" {
+  play(() => {
+    (editor, mair) = (small_paper(), volunteer("mair"))
+    id = paper.place_id(editor, "Conway")
+    respelling = proposed(mair, id, Entry { spelling: "Conwy" })
+    mair.send(Server.proposals.propose_removal(Seen.of(Listed { id, entry: conway }), ""))
+    removal = newest_waiting(mair)
+    noting = proposed(mair, id, Entry { ..conway, note: "castell" })
+    respell(editor, id, "Conwy")
+    respell(editor, id, "Conway")
+
+    expect editor.send(accepting(editor, respelling)) fails e
+      and e.message.starts_with("The same part of this name has been changed and changed back")
+    expect editor.send(accepting(editor, removal)) fails e
+      and e.message == "The name has been corrected since its removal was proposed."
+    editor.send(accepting(editor, noting))
+    expect entry_of(mair, id) == Entry { ..conway, note: "castell" }
+    expect mair.send(Server.proposal_lists.waiting(none)).map(it => it.id) == [respelling, removal]
+  })
+}
+
+test "an exception can't bring back a spelling that has been replaced" {
+  play(() => {
+    (editor, mair) = (small_paper(), volunteer("mair"))
+    id = paper.place_id(editor, "Criccieth")
+    after_i = WordException { word: "i", lead: "i", form: "Criccieth" }
+    after_o = WordException { word: "o", lead: "o", form: "Cricieth" }
+    first = proposed(mair, id, Entry { spelling: "Criccieth", word_exceptions: [after_i] })
+    second = proposed(mair, id, Entry { spelling: "Cricieth", word_exceptions: [after_o] })
+    respell(editor, id, "Cricieth")
+
+    expect editor.send(accepting(editor, first)) fails e
+      and e.message == "The name has been respelled since these exceptions were proposed."
+    editor.send(accepting(editor, second))
+    expect checked_marks(mair, "i Gricieth, o Cricieth") == [:right, :right]
   })
 }
 
