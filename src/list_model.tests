@@ -30,6 +30,7 @@ type Part = spelling(Name) | area(Area) | note(Area) | never_changes(Bool)
 type Request =
   | add(Person, Name, Area)
   | update(Person, u8, Part)
+  | try_and_go_back(u8, Part)
   | remove(Person, u8)
   | propose(Person, u8, Part, Part)
   | propose_removal(Person, u8)
@@ -139,9 +140,12 @@ fn Model.take_step(edit self, request: Request) {
     }
     :update(by, pick, part) => {
       (at, was) = @listed(pick) else return
-      entry = part.set_in(was)
-      call = Server.places.update(@places[at].id, Edit.of(was, entry))
-      if @send(by, call, by == :editor, @is_free(entry, at)) { @relist(at, entry, by) }
+      @update(by, at, part.set_in(was))
+    }
+    :try_and_go_back(pick, part) => {
+      (at, was) = @listed(pick) else return
+      @update(:editor, at, part.set_in(was))
+      @update(:editor, at, was)
     }
     :remove(by, pick) => {
       (at, entry) = @listed(pick) else return
@@ -189,6 +193,11 @@ fn Model.take_step(edit self, request: Request) {
       start([])
     }
   }
+}
+
+fn Model.update(edit self, by: Person, at: Int, entry: Entry) {
+  call = Server.places.update(@places[at].id, Edit.of(@places[at].entry else never, entry))
+  if @send(by, call, by == :editor, @is_free(entry, at)) { @relist(at, entry, by) }
 }
 
 fn Area.text(self) -> Text {
@@ -250,24 +259,27 @@ fn Model.outcome(self, asked: Asked) -> Outcome? {
     return if is_overtaken { none } else { Outcome { entry: asked.wanted } }
   }
 
-  current = try @places[asked.place].entry
-  wanted = asked.wanted else return if current == was { Outcome { entry: none } } else { none }
+  if @places[asked.place].entry is none { return none }
+  since = @places[asked.place].lines.filter(it => it.step > asked.step).filter_map(it => it.now)
+  wanted = asked.wanted else return if since.is_empty() { Outcome { entry: none } } else { none }
   entry = Entry {
-    spelling: try settled_part(was.spelling, wanted.spelling, current.spelling),
-    area: try settled_part(was.area, wanted.area, current.area),
-    note: try settled_part(was.note, wanted.note, current.note),
-    never_changes: try settled_part(was.never_changes, wanted.never_changes, current.never_changes),
+    spelling: try settled_part(was.spelling, wanted.spelling, since.map(it => it.spelling)),
+    area: try settled_part(was.area, wanted.area, since.map(it => it.area)),
+    note: try settled_part(was.note, wanted.note, since.map(it => it.note)),
+    never_changes: try settled_part(
+      was.never_changes,
+      wanted.never_changes,
+      since.map(it => it.never_changes),
+    ),
   }
 
+  if wanted.never_changes != was.never_changes and entry.spelling != wanted.spelling { return none }
   if @is_free(entry, asked.place) { Outcome { entry } } else { none }
 }
 
-// A part may have been given one new value at most, by the proposal or since.
-fn settled_part<T: Equal + Copy + Owned>(was: T, wanted: T, current: T) -> T? {
-  new_values = [copy wanted, copy current].filter(value => value != was)
-  if new_values.all(value => value == new_values[0]) {
-    copy (new_values.first() else was)
-  } else {
-    none
-  }
+// `since` is the value that a part had after each later change to its entry.
+fn settled_part<T: Equal + Copy + Owned>(was: T, wanted: T, since: [T]) -> T? {
+  if since.all(value => value == was) { return copy wanted }
+  latest = since.last() else never
+  if wanted == was or wanted == latest { copy latest } else { none }
 }

@@ -22,6 +22,11 @@ pub fn merge(was: Entry, wanted: Entry, current: Entry) -> Entry? {
       and is_fair(was.exceptions(), wanted.exceptions(), current.exceptions(), merged.exceptions())
   }
 
+  // A proposal's exceptions are only saved beside the spelling that they were written for.
+  claim if result is some(merged) and merged.exceptions() != current.exceptions() {
+    merged.spelling == wanted.spelling
+  }
+
   claim (result is none)
     == (clashes(was.spelling, wanted.spelling, current.spelling)
       or clashes(was.area, wanted.area, current.area)

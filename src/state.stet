@@ -57,6 +57,15 @@ pub EventIndexes is store.Indexes<(Text, Text), Event> {
   }
 }
 
+// Whether going from `current` to `listed` leaves alone each part that this event changed.
+fn Event.stands(self, current: Entry?, listed: Entry?) -> Bool {
+  (@was?.spelling == @now?.spelling or listed?.spelling == current?.spelling)
+    and (@was?.area == @now?.area or listed?.area == current?.area)
+    and (@was?.english == @now?.english or listed?.english == current?.english)
+    and (@was?.note == @now?.note or listed?.note == current?.note)
+    and (@was?.exceptions() == @now?.exceptions() or listed?.exceptions() == current?.exceptions())
+}
+
 // What a volunteer asks for. `was` is the entry that they saw, and `wanted` is none for a removal.
 // For a new entry `was` is none, and `place_id` is the id that it would be listed under.
 pub data Correction { place_id: Text, was: Entry?, wanted: Entry?, reason: Note, at: Moment }
@@ -100,6 +109,18 @@ pub type State {
 }
 
 pub State is store.Tables
+
+// The changes to a place that came after a proposal. Ids sort in the order that they were made, even
+// if the clock has gone back.
+pub fn State.changes_since(self, place_id: Str, proposal_id: Str) -> List<Event> {
+  claim every event_id: Text {
+    if event_id > proposal_id and @history.row((place_id, event_id)) is some(event) {
+      result.has(event)
+    }
+  }
+
+  @history.all().under(place_id).after((place_id, proposal_id)).values()
+}
 
 pub const database = saved_state.Database<State>.new()
 
@@ -209,6 +230,15 @@ pub State is saved_state.Stored {
       is_carried_out,
     )
     proved require kept_carried_out
+
+    undoes_nothing = proposals.all_changes(before.proposals, (proposal_id, _, _) => {
+      places.all_changes(before.places, (id, current, listed) => {
+        before.changes_since(id, proposal_id).all(it => it.stands(current?.entry, listed?.entry))
+      })
+    })
+
+    kept_later_changes = tx.keeps_rule("a proposal never undoes a later change", undoes_nothing)
+    proved require kept_later_changes
 
     is_credited = history.all_changes(before.history, (_, _, line) => {
       event = line else return true
