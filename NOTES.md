@@ -1,8 +1,7 @@
 # Notes
 
 ## Open questions
-The first two are ways round a rule that must always hold.
-- **Should Accept be refused where it brings back a spelling that the editor has replaced?** It compares an entry's parts, and not its history. So a proposal for Conwy can be accepted after the editor has tried Conwy and gone back. And an exception "i Conway" can be accepted after Conway has become Conwy. The card shows what will change. Both could count as clashes instead.
+The first is a way round a rule that must always hold.
 - **Should a name's exceptions follow a word that the editor respells?** They stay with the old spelling, so after the new one the table applies. They could move with it, as a change to each name.
 - **Should the checker read a word past a quotation mark?** It marks the name in i “Bangor” as right.
 
@@ -26,7 +25,7 @@ Forms:
 Corrections:
 - A volunteer's correction changes nothing that a writer sees until the editor accepts it.
 - Nobody proposes in someone else's name, a proposal is never reworded, and it's settled only once.
-- Accepting a proposal never undoes a change that was made after it was proposed.
+- Accepting a proposal never undoes a change that was made after it was proposed, even a change back.
 - Every change to a name is in its history, which says what really changed, and is never rewritten.
 
 The list:
@@ -66,7 +65,10 @@ The list:
 - In an article, a right phrase isn't taken for a misspelling of another name. "Ar Fôn" is Môn, and not Arfon, if both are listed. A wrong one, such as "Ar Fon", is offered only as the longer name.
 - In an article, a name doesn't take its last letters from an ending or from one of the paper's words, unless it's listed with them apart, as Hendre'r is. "Môn a" is never Mona, and "Cae'r" is never Caer. A search shows both.
 - If places in an article share a form, each is checked against the longest word in front that's known for it. Its correction leaves alone a word that only another's exception has.
-- A proposal can't be accepted once the part that it changes has been changed another way, or its name has been removed. All of a name's exceptions count as one part. A removal can't be accepted while the entry differs at all from the one that was proposed for it. Such a proposal waits until it's declined or withdrawn.
+- A proposal can't be accepted once a part that it changes has been changed another way, or changed and changed back, or its name has been removed. A part that now has just what was asked for is no clash. All of a name's exceptions count as one part.
+- A removal can't be accepted after any later change to the entry, even one that was undone.
+- A proposal that changes the exceptions can't be accepted if the name would then be spelled otherwise than in the proposal.
+- A proposal that can't be accepted says why, and waits until it's declined or withdrawn.
 - An article stays in its browser tab, with the corrections that were taken, until the tab is closed or the writer signs out.
 - The 50 proposals that were settled last are shown.
 - The standard tables can only be loaded while there are no tables or words.

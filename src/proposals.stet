@@ -8,7 +8,7 @@ import ./access
 import ./history
 import ./merging { merge }
 import ./places { Listed, Namesake }
-import ./state { Correction, Proposal, Settlement, State, Status }
+import ./state { Correction, Event, Proposal, Settlement, State, Status }
 
 // What the editor's decision rests on. If it has changed since they saw it, they're asked again.
 // Only a new entry has `namesakes`.
@@ -94,11 +94,13 @@ fn settle(
 // What the list would have for the place, which is none for a removal. If the correction can't be
 // made any more, this fails with the reason.
 pub fn if_accepted(db: State, proposal_id: Str, correction: Correction) -> Entry? {
+  listed = db.places.get(correction.place_id)?.entry
+  later = db.changes_since(correction.place_id, proposal_id)
   entry = match correction.was {
-    some(was) => try corrected(db, correction.place_id, was, correction.wanted)
+    some(was) => try corrected(was, correction.wanted, listed, later)
     none => {
       wanted = correction.wanted else panic("a proposal asks for something")
-      if db.places.has(correction.place_id) { panic("a new id isn't in use") }
+      if listed is not none or not later.is_empty() { panic("a new id has never been used") }
       check_not_listed_since(db, proposal_id, wanted)
       wanted
     }
@@ -111,20 +113,18 @@ pub fn if_accepted(db: State, proposal_id: Str, correction: Correction) -> Entry
   entry
 }
 
-fn corrected(db: State, place_id: Str, was: Entry, asked: Entry?) -> Entry? {
-  current =
-    db.places.get(place_id)?.entry else fail calls.invalid("This name is no longer on the list.")
+fn corrected(was: Entry, asked: Entry?, listed: Entry?, later: [Event]) -> Entry? {
+  current = listed else fail calls.invalid("This name is no longer on the list.")
   wanted = asked else {
-    if current == was { return none }
+    if current == was and later.is_empty() { return none }
     fail calls.invalid("The name has been corrected since its removal was proposed.")
   }
 
-  merge(was, wanted, current)
-    else fail calls.invalid("The same part of this name has been changed since this was proposed.")
+  merge(was, wanted, current, later) catch clash { fail calls.invalid(clash.reason) }
 }
 
 // This goes by the history, since the editor may have listed the place and then respelled or
-// removed it. Ids sort in the order that they were made, whatever the clock says.
+// removed it. Ids sort in the order that they were made.
 fn check_not_listed_since(db: State, proposal_id: Str, entry: Entry) {
   listings = db.history.all_with_key(it => it.listed_as, entry.place_key()).keys()
   if listings.any(((_, event_id)) => event_id > proposal_id) {

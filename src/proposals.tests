@@ -119,6 +119,20 @@ test "a proposal can't undo a change back, but can still change another part" {
   })
 }
 
+test "a part that ends up as she asked is no clash, and nor is a change back before she asked" {
+  play(() => {
+    (editor, mair) = (signed_in("editor"), volunteer("mair"))
+    id = mair.send(Server.places.add(conway)).id
+    first = proposed(mair, id, Entry { spelling: "Conwy", note: "castell" })
+    for spelling in ["Aberconwy", "Conway", "Conwy"] { respell(editor, id, spelling) }
+    editor.send(accepting(editor, first))
+    expect entry_of(mair, id) == Entry { spelling: "Conwy", note: "castell" }
+
+    editor.send(accepting(editor, proposed(mair, id, conway)))
+    expect entry_of(mair, id) == conway
+  })
+}
+
 test "an exception can't bring back a spelling that has been replaced" {
   play(() => {
     (editor, mair) = (small_paper(), volunteer("mair"))

@@ -70,13 +70,12 @@ fn Event.stands(self, current: Entry?, listed: Entry?) -> Bool {
 // For a new entry `was` is none, and `place_id` is the id that it would be listed under.
 pub data Correction { place_id: Text, was: Entry?, wanted: Entry?, reason: Note, at: Moment }
 
-// Whether accepting it may leave `listed` where the list had `current`.
-fn Correction.turns(self, current: Entry?, listed: Entry?) -> Bool {
-  if @was is some(was) and @wanted is some(wanted) {
-    current is some(entry) and listed is not none and listed == merge(was, wanted, entry)
-  } else {
-    current == @was and listed == @wanted
-  }
+// Whether accepting it may leave `listed` where the list had `current`, after the `later` changes.
+fn Correction.turns(self, current: Entry?, listed: Entry?, later: [Event]) -> Bool {
+  (some(was), some(wanted)) =
+    (@was, @wanted) else return later.is_empty() and current == @was and listed == @wanted
+  merged = merge(was, wanted, current else return false, later) catch _ { return false }
+  listed == merged
 }
 
 pub type Status = accepted | declined | withdrawn
@@ -110,8 +109,8 @@ pub type State {
 
 pub State is store.Tables
 
-// The changes to a place that came after a proposal. Ids sort in the order that they were made, even
-// if the clock has gone back.
+// The changes to a place that came after a proposal. Ids sort in the order that they were made,
+// even if the clock has gone back.
 pub fn State.changes_since(self, place_id: Str, proposal_id: Str) -> List<Event> {
   claim every event_id: Text {
     if event_id > proposal_id and @history.row((place_id, event_id)) is some(event) {
@@ -215,13 +214,14 @@ pub State is saved_state.Stored {
     )
     proved require kept_proposals
 
-    is_carried_out = proposals.all_changes(before.proposals, (_, _, new_row) => {
+    is_carried_out = proposals.all_changes(before.proposals, (proposal_id, _, new_row) => {
       row = new_row else return true
       proposal = row.read(private_rows.read_as(row.owner)) else return false
       if proposal.settlement?.status != :accepted { return same_places }
       correction = proposal.correction
       id = correction.place_id
-      correction.turns(before.places.get(id)?.entry, places.get(id)?.entry)
+      later = before.changes_since(id, proposal_id)
+      correction.turns(before.places.get(id)?.entry, places.get(id)?.entry, later)
         and places.all_changes(before.places, (changed_id, _, _) => changed_id == id)
     })
 

@@ -58,8 +58,14 @@ fn asking(was: Entry, wanted: Entry?, is_accepted: Bool = false) -> Private<Prop
   })
 }
 
-// Returns whether the rules let someone make this edit. Their id is the name of their role.
-fn is_allowed(role: Role, make_edit: fn(edit State), waiting: Private<Proposal>? = none) -> Bool {
+// Returns whether the rules let someone make this edit. Their id is the name of their role. `tried`
+// is what Bangor has been changed to, and back from, since the waiting proposal was made.
+fn is_allowed(
+  role: Role,
+  make_edit: fn(edit State),
+  waiting: Private<Proposal>? = none,
+  tried: Entry? = none,
+) -> Bool {
   var before = State {}
   for id in ["soft", "nasal", "spare"] { before.tables.insert(id, empty_table) }
   before.triggers.insert("i", word_for("i", "soft"))
@@ -67,6 +73,11 @@ fn is_allowed(role: Role, make_edit: fn(edit State), waiting: Private<Proposal>?
   before.history.insert(("bangor", "1"), event_by(:volunteer, none, bangor))
   before.proposals.insert("waiting", waiting else proposal(:volunteer))
   before.proposals.insert("declined", proposal(:volunteer, status: :declined))
+  if tried is not none {
+    before.history.insert(("bangor", "waiting 1"), event_by(:editor, bangor, tried))
+    before.history.insert(("bangor", "waiting 2"), event_by(:editor, tried, bangor))
+  }
+
   var after = copy before, tx = saved_state.fake_tx(role.name, Moment.epoch(), role.rank())
   make_edit(edit after)
   saved_state.run_rules(before, after, edit tx)
@@ -180,13 +191,24 @@ test "a proposal is never reworded, reopened or removed" {
 }
 
 // Whether the editor may accept this proposal and leave Bangor listed so.
-fn may_accept(was: Entry, wanted: Entry?, listed: Entry?, proposer: Role? = :volunteer) -> Bool {
-  is_allowed(:editor, db => {
-    db.proposals.put("waiting", asking(was, wanted, is_accepted: true))
-    if listed != bangor {
-      relist(edit db, :editor, "bangor", listed.map(entry => Place { entry }), proposer: proposer)
-    }
-  }, waiting: asking(was, wanted))
+fn may_accept(
+  was: Entry,
+  wanted: Entry?,
+  listed: Entry?,
+  proposer: Role? = :volunteer,
+  tried: Entry? = none,
+) -> Bool {
+  is_allowed(
+    :editor,
+    db => {
+      db.proposals.put("waiting", asking(was, wanted, is_accepted: true))
+      if listed != bangor {
+        relist(edit db, :editor, "bangor", listed.map(entry => Place { entry }), proposer: proposer)
+      }
+    },
+    waiting: asking(was, wanted),
+    tried: tried,
+  )
 }
 
 test "accepting saves what was asked for, and undoes no later change" {
@@ -198,6 +220,20 @@ test "accepting saves what was asked for, and undoes no later change" {
   expect not may_accept(was, Entry { ..was, spelling: "Bangur" }, listed)
   expect not may_accept(was, none, listed)
   expect may_accept(bangor, none, listed) == (listed is none)
+}
+
+test "accepting doesn't undo a change back, to any part" {
+  versions = [
+    Entry { ..bangor, spelling: "Bangar" },
+    Entry { ..bangor, area: "Arfon" },
+    Entry { ..bangor, english: "Bangor" },
+    Entry { ..bangor, note: "A city." },
+    Entry { ..bangor, never_changes: true },
+  ]
+
+  (wanted, tried) = (versions[each(0..5)], versions[each(0..5)])
+  expect may_accept(bangor, wanted, wanted, tried: tried) == (wanted != tried)
+  expect not may_accept(bangor, none, none, tried: tried)
 }
 
 test "accepting a new entry lists just that, and never in place of another" {
