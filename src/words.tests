@@ -1,6 +1,7 @@
 import server/scenarios { TestClient }
 import ./account { signed_in }
 import ./main { play }
+import ./paper { checked_marks, small_paper }
 import ./people { volunteer }
 import ./tables
 
@@ -29,6 +30,33 @@ test "a word can be respelled, but not as another that's there" {
     expect saved_words(editor) == ["i", "o"]
     _ = editor.send(Server.words.update("i", Edit.of(i, Trigger { word: "am" })))
     expect saved_words(editor) == ["am", "o"]
+  })
+}
+
+fn saved_word(client: TestClient, word: Str) -> Trigger {
+  client.send(Server.tables.rulebook()).trigger(word) else never
+}
+
+fn respell(editor: TestClient, word: Str, spelling: triggers.Word) {
+  was = saved_word(editor, word)
+  _ = editor.send(Server.words.update(word, Edit.of(was, Trigger { ..was, word: spelling })))
+}
+
+test "a word that a name has an exception for can be edited or removed, but not respelled" {
+  play(() => {
+    editor = small_paper()
+    expect respell(editor, "trwy", "trw") fails e
+      and e.message == "“trwy” can't be respelled, since 1 name has an exception for it: Bethesda."
+    expect checked_marks(editor, "trwy Besda") == [:right]
+
+    trwy = saved_word(editor, "trwy")
+    explained = Trigger { ..trwy, meaning: "by way of" }
+    _ = editor.send(Server.words.update("trwy", Edit.of(trwy, explained)))
+    expect saved_word(editor, "trwy") == explained
+    respell(editor, "drwy", "drw")
+    expect saved_words(editor).has("drw")
+    editor.send(Server.words.remove(Seen.of(explained)))
+    expect checked_marks(editor, "trwy Besda") == [:right]
   })
 }
 
