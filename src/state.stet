@@ -35,6 +35,7 @@ pub data PlaceIndexes {
   place: store.Index<(Text, Text)>,
   name: store.Index<Text>,
   table: store.Index<Text>,
+  word: store.Index<Text>,
 }
 
 pub PlaceIndexes is store.Indexes<Text, Place> {
@@ -42,6 +43,7 @@ pub PlaceIndexes is store.Indexes<Text, Place> {
     @place.add_unique(place.entry.place_key())  // No name is listed twice for the same place.
     for key in name_keys(place.entry.spelling) { @name.add(key) }
     for exception in place.entry.table_exceptions { @table.add(exception.table_id) }
+    for exception in place.entry.word_exceptions { @word.add(exception.word) }
   }
 }
 
@@ -151,6 +153,20 @@ pub State is saved_state.Stored {
       and triggers.all_changes(before.triggers, (_, _, _) => false)
     kept_tables = tx.keeps_rule("only the editor changes the tables", is_editor or same_tables)
     proved require kept_tables
+
+    // To the store, a respelling is one word's removal and another's addition. Testing the size
+    // changes no answer, but lets the prover pass the loading of the standard tables.
+    excepted_words_stay = before.triggers.size() == 0
+      or triggers.all_changes(before.triggers, (word, _, new_row) => {
+        new_row is not none or places.count_by(it => it.word, word) == 0
+      })
+      or triggers.all_changes(before.triggers, (_, old_row, _) => old_row is not none)
+
+    kept_excepted_words = tx.keeps_rule(
+      "a word isn't respelled while a name has an exception for it",
+      excepted_words_stay,
+    )
+    proved require kept_excepted_words
 
     same_places = places.all_changes(before.places, (_, _, _) => false)
     kept_writers_out = tx.keeps_rule("a writer can't change the list", is_volunteer or same_places)

@@ -127,6 +127,19 @@ test "a word's table and an exception's table exist" {
   expect not is_allowed(:editor, db => relist(edit db, :editor, "conwy", excepted("Conwy", "x")))
 }
 
+test "a word isn't respelled while a name has an exception for it" {
+  (word, is_respelled) = (each("i", "o"), each(true, false))
+  exception = entries.WordException { word, lead: "i", form: "Conwy" }
+  entry = Entry { spelling: "Conwy", word_exceptions: [exception] }
+  is_saved = is_allowed(:editor, db => {
+    relist(edit db, :editor, "conwy", Place { entry })
+    db.triggers.remove("i")
+    if is_respelled { db.triggers.put("y", word_for("y", "soft")) }
+  })
+
+  expect is_saved == (word == "o" or not is_respelled)
+}
+
 test "a word can't be entered a second time under another key" {
   expect is_allowed(:editor, db => db.triggers.put("o", word_for("o", "nasal")))
   expect not is_allowed(:editor, db => db.triggers.put("o", word_for("i", "nasal")))

@@ -1,8 +1,12 @@
 import server/scenarios { TestClient }
+import ../share/entries { Entry, WordException }
+import ../share/forms { advise }
 import ./account { signed_in }
+import ./drawn_paper { DrawnTrigger }
 import ./main { play }
 import ./paper { checked_marks, small_paper }
 import ./people { volunteer }
+import ./places
 import ./tables
 
 with scenarios
@@ -57,6 +61,25 @@ test "a word that a name has an exception for can be edited or removed, but not 
     expect saved_words(editor).has("drw")
     editor.send(Server.words.remove(Seen.of(explained)))
     expect checked_marks(editor, "trwy Besda") == [:right]
+  })
+}
+
+test "whatever the editor makes of a word, a name's exception still follows it" (
+  first: DrawnTrigger,
+  second: DrawnTrigger,
+) {
+  play(() => {
+    editor = signed_in("editor")
+    [was, edited] = [first, second].map(it => Trigger { ..it.trigger(), table_id: none }) else never
+    exception = WordException { word: was.word, lead: was.word, form: "Besda" }
+    entry = Entry { spelling: "Bethesda", word_exceptions: [exception] }
+    editor.send(Server.words.add(was))
+    _ = editor.send(Server.places.add(entry))
+    status = editor.post_call(Server.words.update(was.word, Edit.of(was, edited))).status()
+
+    rulebook = editor.send(Server.tables.rulebook())
+    expect advise(entry, rulebook, rulebook.triggers[0].word).form.text == "Besda"
+    expect status == if edited.word == was.word { 200 } else { 400 }
   })
 }
 
