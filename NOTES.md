@@ -1,8 +1,6 @@
 # Notes
 
 ## Open questions
-The first is a way round a rule that must always hold.
-- **Should a name's exceptions follow a word that the editor respells?** They stay with the old spelling, so after the new one the table applies. They could move with it, as a change to each name.
 - **Should the checker read a word past a quotation mark?** It marks the name in i “Bangor” as right.
 
 ## Rules that must always hold
@@ -44,7 +42,8 @@ The list:
 - A Welsh double letter (ch, dd, ff, ng, ll, ph, rh or th) with no row in a table stays unchanged. The row for c never reaches Chwilog.
 - A row doesn't match an accented letter, and can't have one. So a row for w passes over Ŵyr.
 - Among a name's exceptions, one for a word beats one for a table, which beats "never changes".
-- A word's exception is written exactly as it was agreed. It stays with that spelling of the word, even if the editor removes or respells the word.
+- A word's exception is written exactly as it was agreed, and still applies if the editor removes the word.
+- A word can't be respelled while a listed name has an exception for it. The refusal says how many do, and names the first five in the list's order. Its other details can still be edited.
 - After a word that isn't in the tables, the name is shown as it's listed, with a warning.
 - A writer who types a changed word, such as "yng" or "i'r", gets the answer for the word that it comes from, unless the name has an exception for that very spelling. A spelling that only the name's exception has gets that exception.
 - The Y or Yr of a name merges with the word before it where the editor has said how (i'r Bala), and otherwise loses its capital (yn y Bala). The word then has any spelling that the editor gave it before y.

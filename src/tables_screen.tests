@@ -102,3 +102,13 @@ test "a volunteer is offered no way to edit the tables, and can't open the edito
     expect tab.is_visible("Only the editor can change the tables.")
   })
 }
+
+test "the editor is told which names keep a word from being respelled" {
+  play(() => {
+    tab = stocked_paper().open_tab("/tables")
+    tab.click("Edit o")
+    tab.type("Word", "oddi")
+    tab.click("Save")
+    expect tab.is_visible("“o” can't be respelled, since 1 name has an exception for it: Bethesda.")
+  })
+}

@@ -64,6 +64,31 @@ test "a word that a name has an exception for can be edited or removed, but not 
   })
 }
 
+test "the refusal counts the names, and gives the first five in the list's order" {
+  play(() => {
+    editor = small_paper()
+    for spelling in ["Nefyn", "Chwilog", "Y Bontnewydd", "Llanberis", "Cwm", "Aber"] {
+      exception = WordException { word: "Trwy", lead: "drwy", form: spelling }
+      _ = editor.send(Server.places.add(Entry { spelling, word_exceptions: [exception] }))
+    }
+
+    expect respell(editor, "trwy", "trw") fails e
+      and e.message.ends_with(
+        "7 names have an exception for it: Aber, Bethesda, Y Bontnewydd, Cwm, Chwilog and 2 more."
+      )
+  })
+}
+
+test "a capital is no respelling, and a word can be respelled as one that an exception has" {
+  play(() => {
+    editor = small_paper()
+    respell(editor, "trwy", " Trwy")
+    editor.send(Server.words.remove(Seen.of(saved_word(editor, "trwy"))))
+    respell(editor, "drwy", "trwy")
+    expect saved_words(editor).has("trwy")
+  })
+}
+
 test "whatever the editor makes of a word, a name's exception still follows it" (
   first: DrawnTrigger,
   second: DrawnTrigger,
