@@ -55,6 +55,23 @@ test "a word doesn't reach over punctuation or a paragraph, and a common noun is
   expect marked(each("", "wrth y porth", "Porth-cawl")) == ""
 }
 
+test "a right phrase is still right with a quotation or a bracket opened in it" {
+  expect marked("i “Fangor”, yng 'Nghaernarfon'") == "i “Fangor ✓; yng 'Nghaernarfon ✓"
+  expect marked(`i'r "Bala", yn [‘y Bala’]`) == `i'r "Bala ✓; yn [‘y Bala ✓`
+}
+
+test "a wrong phrase is doubtful with a quotation or a bracket opened in it" {
+  expect marked("i “Bangor”") == "i “Bangor ? i Fangor"
+  expect marked("yn (Caernarfon)") == "yn (Caernarfon ? yng Nghaernarfon"
+  expect marked(`i "Y Bala", I "Y BALA"`) == `i "Y Bala ? i'r Bala; I "Y BALA ? I'R BALA`
+}
+
+test "any other punctuation, or a mark that isn't directly before the name, hides the word" {
+  expect marked("meddai o. “Bangor amdani!”") == "Bangor ✓"
+  gap = each("\n\n“", " “\n\n", ", (", " (…", "” ", `" `, `" "`, " ( ", " - ", " «")
+  expect marked("i{gap}Bangor") == "Bangor ✓"
+}
+
 test "the checker has the limits that README.md gives" {
   expect marked(each("i bangor", "i Bangor-Caernarfon", "i Pen-y-\ngroes")) == ""
 }
