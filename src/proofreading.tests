@@ -381,3 +381,45 @@ test "a phrase that Find calls wrong for a place isn't right for it in an articl
     }
   }
 }
+
+table Opener   | text: Str {
+  curly_double | "“"
+  curly_single | "‘"
+  double       | `"`
+  single       | "'"
+  round        | "("
+  square       | "["
+}
+
+type Openers = List<Opener> where 1 <= it.size <= 3
+
+test "opening a quotation or a bracket leaves a right phrase right, and makes any other doubtful" (
+  paper: DrawnPaper,
+  use: DrawnUse,
+  pick: u8,
+  openers: Openers,
+) {
+  (list, rulebook) = (paper.list(), paper.rulebook())
+  entry = list[Int(use.name) % list.size].entry
+  word = rulebook.triggers[Int(pick) % rulebook.triggers.size].word
+  (form, agreed) =
+    (DrawnUse { ..use, word: none }.text(paper), advise(entry, rulebook, word).phrase)
+  var cuts: List<(Text, Text)> = [(word, form), (agreed.lead, agreed.name)]
+  if split_article(form) is some((y, rest)) {
+    cuts.append([(word, "{y} {rest}"), ("{word} {y}", rest)])
+  }
+
+  opening = openers.map(it => it.text).join("")
+  for (front, name) in cuts {
+    [plain] = marks_in("{front} {name}", paper) else never
+    [quoted] = marks_in("{front} {opening}{name}", paper) else never
+    expect quoted.size == plain.size
+    for (id, mark) in plain {
+      // To 'Porth, an apostrophe before Porth is its own, and no quotation mark.
+      forms = agreed_forms((list.first_where(it => it.id == id) else never).entry, rulebook)
+      is_own = forms.any(it => it.starts_with("'") and search_key(it) == search_key(name))
+      if is_own and opening.ends_with("'") and not name.starts_with("'") { continue }
+      expect quoted.has((id, if mark is :right { :right } else { :doubtful }))
+    }
+  }
+}
