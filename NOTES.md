@@ -1,7 +1,9 @@
 # Notes
 
 ## Open questions
-- **Should the checker read a word past a quotation mark?** It marks the name in i “Bangor” as right.
+- **Should the checker read past more kinds of opening?** It reads past only the marks that the owner listed, directly before the name. So it still passes i «Bangor», i ( Bangor ) and i “…Bangor”, though each opens a quotation or a bracket. They could be doubtful too.
+- **Should Find read past a quotation mark too?** For i “Fangor” it finds Bangor, but says that the paper writes i Fangor, where the checker calls the phrase right.
+- **Should a waiting proposal's exception keep its word from being respelled?** Only a listed name's does. So "trwy Besda" can be accepted after trwy has become trw, and then applies only after trwy. Accept could be refused instead.
 
 ## Rules that must always hold
 Who may do what:
@@ -19,6 +21,7 @@ Forms:
 - An ending never hides a listed name from a search or from the article checker.
 - A phrase that the Write screen gives is right for that place under Find, and in an article.
 - Taking a correction in an article changes only that name and the word before it.
+- Opening a quotation or a bracket before a name never makes a wrong phrase pass as right.
 
 Corrections:
 - A volunteer's correction changes nothing that a writer sees until the editor accepts it.
@@ -56,7 +59,8 @@ The list:
 - The picker offers every place that has the typed name, in the order of their areas, and then the closest others, up to ten in all.
 - The search on the list of names, and the picker, allow for an ending too. The picker offers the whole text's names first, and then the form's.
 - In an article, a name with an ending is marked as it would be without it, and a correction leaves the ending as it was typed. Where the text also fits a longer listed name, such as Pentre'r Felin, that one is taken.
-- In an article, a name or a word reaches over punctuation only where that's its own, as in Capel St. Ioan or 'da, and never over a blank line. So in i “Bangor”, the name is checked without the word.
+- In an article, a name or a word reaches over punctuation only where that's its own, as in Capel St. Ioan or 'da, and never over a blank line. A name's leading apostrophe is its own only in a form that has one.
+- But a known word is read past opening quotation marks (single or double, straight or curly) and round or square brackets that stand directly before the name or its Y. A curly apostrophe there counts as a straight one. If the phrase is right without them, it's right. Otherwise it's doubtful, and the paper's phrase is shown with no correction to take.
 - A correction keeps a line break or a tab between the word and the name. Inside the name, it has the listed spaces.
 - If a name begins or ends with punctuation, as Pentre' does, a correction adds that only where the article lacks it.
 - Names sort by the Welsh alphabet, without their article. Ng sorts as an n and a g, and letters in different words are never a double letter.

@@ -3,8 +3,19 @@
 // `doubtful` is for a name that may be right, which the tables alone can't tell.
 pub type Mark = right | doubtful | wrong
 
-// What the paper would write there if the text means this place.
-pub data Meaning { place_id: Text, spelling: Text, area: Text, mark: Mark, wanted: Text }
+// What the paper would write there if the text means this place. `is_quoted` says that a quotation
+// or a bracket opens between the word and the name.
+pub data Meaning {
+  place_id: Text,
+  spelling: Text,
+  area: Text,
+  mark: Mark,
+  wanted: Text,
+  is_quoted: Bool,
+}
+
+// A title may be left unchanged on purpose, so there `wanted` is only shown.
+pub fn Meaning.has_correction(self) -> Bool { @mark is not :right and not @is_quoted }
 
 // `before` is the article's text since the last mention.
 pub data Mention { before: Text, text: Text, mark: Mark, meanings: List<Meaning> }

@@ -27,6 +27,19 @@ test "a writer checks an article, takes the corrections and copies it" {
   })
 }
 
+test "a quoted name is shown with the paper's phrase, and has no correction to take" {
+  play(() => {
+    tab = stocked_paper().open_tab("/proofread")
+    tab.type("Article", "o Bangor i “Caernarfon”")
+    tab.click("Check the names")
+    tab.click("Use “o Fangor”")
+    expect tab.is_visible("2 names found, 1 to look at") and tab.count(css(".doubt button")) == 0
+    expect tab.texts(css(".usual")) == ["The paper writes i Gaernarfon"]
+    tab.click("Edit the text")
+    expect tab.value("Article") == "o Fangor i “Caernarfon”"
+  })
+}
+
 test "an article with no listed names, or one that's too long, is told so" {
   play(() => {
     tab = joined("wyn").open_tab("/proofread")

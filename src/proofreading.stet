@@ -91,23 +91,32 @@ fn overall(meanings: [Meaning]) -> Mark {
 
 fn meaning(article: Str, sighting: Sighting, candidate: Candidate, rulebook: Rulebook) -> Meaning {
   (entry, from) = (candidate.listed.entry, candidate.start)
-  phrases = phrases_after(candidate.lead, entry, rulebook)
-  text = article[from..sighting.end]
+  phrases = phrases_after(candidate.lead.text, entry, rulebook)
+  text = sighting.phrase_for(candidate, article)
+  is_quoted = candidate.lead.unquoted is not none
   (mark, agreed) = match phrases.first() {
     none => judge_alone(text, sighting.key, entry, rulebook)
-    some(_) if phrases.any(it => is_written_as(text, it.text())) => (Mark.right, Text(text))
+    some(_) if phrases.any(it => is_written_as(text, it.text())) => (Mark.right, copy text)
+    some(phrase) if is_quoted => (Mark.doubtful, phrase.text())
     some(phrase) => {
       (Mark.wrong, phrase.lead + space_in(article[from..sighting.name_start]) + phrase.name)
     }
   }
 
-  fitted = in_case_of(text, fitted_between(article[..from], agreed, article[sighting.end..]))
+  wanted = if is_quoted {
+    in_case_of(text, agreed)
+  } else {
+    fitted = in_case_of(text, fitted_between(article[..from], agreed, article[sighting.end..]))
+    article[sighting.start..from] + fitted  // Another place's longer lead stays.
+  }
+
   Meaning {
     place_id: candidate.listed.id,
     spelling: entry.spelling,
     area: entry.area,
     mark,
-    wanted: article[sighting.start..from] + fitted,  // Another place's longer lead stays.
+    wanted,
+    is_quoted,
   }
 }
 

@@ -179,7 +179,23 @@ test "each name is found, and marked as it is with no ending" (
 // The article with each name's first correction taken.
 fn all_corrected(article: Str, list: [Listed]) -> Text {
   report = proofread(article, list, standard.rulebook())
-  report.mentions.map(it => it.before + it.meanings[0].wanted).join("") + report.rest
+  pieces = report.mentions.map(it => {
+    it.before + if it.meanings[0].has_correction() { it.meanings[0].wanted } else { it.text }
+  })
+
+  pieces.join("") + report.rest
+}
+
+test "there's no correction to take past an opening mark, but a name's own apostrophe isn't one" {
+  expect all_corrected("o Bangor i “Caernarfon”", sample_list()) == "o Fangor i “Caernarfon”"
+  expect all_corrected("ym 'Rallt, ym “'Rallt”", list_of(["'Rallt"])) == "yn 'Rallt, ym “'Rallt”"
+}
+
+test "an apostrophe that only another form of the name has is a quotation mark" {
+  var list = list_of(["Yr Allt"])
+  list[0].entry.word_exceptions.push(entries.WordException { word: "i", lead: "i", form: "'Rallt" })
+  report = proofread("i 'Rallt, i ('Rallt), yn yr 'Allt', yn 'Allt'", list, standard.rulebook())
+  expect report.mentions.map(it => it.mark) == [:right, :right, :right, :doubtful]
 }
 
 test "a correction keeps the line break or tab between the word and the name" {
@@ -248,7 +264,7 @@ test "taking a correction changes only that name and its word" (
   expect report.mentions.size == pieces.size
   for i, mention in report.mentions {
     (earlier, later) = (joined(pieces[..i]), pieces[i].1 + joined(pieces[i + 1..]))
-    for meaning in mention.meanings.filter(it => it.mark is not :right) {
+    for meaning in mention.meanings.filter(it => it.has_correction()) {
       corrected = report.corrected(i, meaning.wanted)
       expect corrected.starts_with(earlier) and corrected.ends_with(later)
 
@@ -361,7 +377,7 @@ test "a correction keeps whatever parts the word from the name" (
   (list, rulebook, blank) = (paper.list(), paper.rulebook(), blanks[Int(pick) % blanks.size])
   word = rulebook.triggers[Int(pick) % rulebook.triggers.size].word
   report = proofread(word + blank + DrawnUse { ..use, word: none }.text(paper), list, rulebook)
-  for meaning in report.mentions[0].meanings {
+  for meaning in report.mentions[0].meanings.filter(it => not it.is_quoted) {
     expect report.corrected(0, meaning.wanted).count(blank) == 1
   }
 }
@@ -374,9 +390,14 @@ test "a phrase that Find calls wrong for a place isn't right for it in an articl
   for text in [copy written, written.replace("Y ", "y ").replace("Yr ", "yr ")] {
     mentions = proofread(text, paper.list(), paper.rulebook()).mentions
     for listed in finding.wrong_for(text, paper) {
-      // To a place with no apostrophe of its own that's a quotation mark, which hides the word.
-      forms = agreed_forms(listed.entry, paper.rulebook())
-      if text.contains(" '") and not forms.any(form => form.starts_with("'")) { continue }
+      // To a form with no apostrophe of its own that's a quotation mark, which the checker leaves
+      // out.
+      is_quoted =
+        mentions.flat_map(it => it.meanings).any(it => it.place_id == listed.id and it.is_quoted)
+      if is_quoted and not finding.wrong_for(text.replace(" '", " "), paper).has(listed) {
+        continue
+      }
+
       expect not mentions.any(mention => mention.is_right_for(listed.id))
     }
   }

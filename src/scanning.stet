@@ -18,14 +18,29 @@ import ./tracing {
 pub data Sighting { start: Int, name_start: Int, end: Int, key: Text, candidates: List<Candidate> }
 
 // A place that the name may mean. Each has its own `lead`, since a word may be known only from one
-// place's exception. With no such word it's "", and `start` is the name's.
-pub data Candidate { listed: Listed, start: Int, lead: Text }
+// place's exception. With no such word its text is "", and `start` is the name's.
+pub data Candidate { listed: Listed, start: Int, lead: Lead }
+
+// A way to read what's in front of a name as a word. If it's read past opening quotation marks or
+// brackets, `unquoted` is what the article would have there without them.
+pub data Lead { text: Text, unquoted: Text? = none }
 
 // All that it has in front of the name is a word that's known for this place, or nothing.
-spec fn Candidate.is_before(self, name_start: Int, article: Str, rulebook: Rulebook) -> Bool {
+spec fn Candidate.is_before(
+  self,
+  name_start: Int,
+  key: Str,
+  article: Str,
+  rulebook: Rulebook,
+) -> Bool {
   @start == name_start
-    or (is_known_lead(@lead, @listed.entry, rulebook)
-      and leads_between(article, @start, name_start, @listed.entry, rulebook).has(@lead))
+    or (is_known_lead(@lead.text, @listed.entry, rulebook)
+      and leads_between(article, @start, name_start, key, @listed.entry, rulebook).has(@lead))
+}
+
+// This place's word and the name, as they're written but for any opening marks.
+pub fn Sighting.phrase_for(self, candidate: Candidate, article: Str) -> Text {
+  "{candidate.lead.unquoted else article[candidate.start..@name_start]}{article[@name_start..@end]}"
 }
 
 // Its text is a form of each of its places, which are all listed, after the word of one of them.
@@ -41,7 +56,7 @@ pub spec fn Sighting.is_name_and_word(
     and @candidates.all(it => {
       list.has(it.listed)
         and keys_for(it.listed.entry, rulebook).has(@key)
-        and it.is_before(@name_start, article, rulebook)
+        and it.is_before(@name_start, @key, article, rulebook)
     })
 }
 
@@ -101,7 +116,7 @@ fn Scan.name_at(self, first_unused: Int, at: Int) -> (Sighting, Int)? {
   (end, next) = try @longest_name(at)
   name_start = @tokens[at].start
   key = search_key(@article[name_start..end])
-  candidates = (try @index.names.get(key)).map(i => @candidate(@list[i], first_unused, at))
+  candidates = (try @index.names.get(key)).map(i => @candidate(@list[i], key, first_unused, at))
   start = try candidates.map(it => it.start).min()
   (Sighting { start, name_start, end, key, candidates }, next)
 }
@@ -112,9 +127,9 @@ fn Scan.is_word_and_name(self, whole: Sighting, first_unused: Int, at: Int, next
   for later in at + 1..next {
     (part, _) = @name_at(first_unused, later) else continue
     is_right = part.end >= whole.end and part.candidates.any(it => {
-      phrases = phrases_after(it.lead, it.listed.entry, @rulebook)
+      phrases = phrases_after(it.lead.text, it.listed.entry, @rulebook)
       it.start <= whole.name_start
-        and phrases.any(phrase => is_written_as(@article[it.start..part.end], phrase.text()))
+        and phrases.any(phrase => is_written_as(part.phrase_for(it, @article), phrase.text()))
     })
 
     if is_right {
@@ -204,21 +219,23 @@ fn last_part(text: Str) -> Text {
   search_key(unicode.split_suffix_where(without_punctuation_around(text), unicode.is_word_char).1)
 }
 
-// Finds the longest lead in front of this token. A lead has any punctuation in it, so it doesn't
-// reach over a full stop.
-fn Scan.candidate(self, listed: Listed, first_unused: Int, at: Int) -> Candidate {
-  claim result.listed == listed and result.is_before(@tokens[at].start, @article, @rulebook)
+// Finds the longest lead in front of the name that has this key, and begins with this token. A lead
+// has any punctuation in it but opening marks, so it doesn't reach over a full stop.
+fn Scan.candidate(self, listed: Listed, key: Str, first_unused: Int, at: Int) -> Candidate {
+  claim result.listed == listed and result.is_before(@tokens[at].start, key, @article, @rulebook)
 
   name_start = @tokens[at].start
-  var start = name_start, longest = ""
+  var start = name_start, longest = Lead { text: "" }
   for i in reverse first_unused..at {
-    invariant Candidate { listed, start, lead: longest }.is_before(name_start, @article, @rulebook)
+    invariant Candidate { listed, start, lead: longest }.is_before(
+      name_start, key, @article, @rulebook,
+    )
 
     if @tokens[i + 1].starts_paragraph { break }
-    leads = leads_between(@article, @tokens[i].start, name_start, listed.entry, @rulebook)
-    if leads.all(lead => lead.size > @index.longest_lead) { break }
+    leads = leads_between(@article, @tokens[i].start, name_start, key, listed.entry, @rulebook)
+    if leads.all(lead => lead.text.size > @index.longest_lead) { break }
     for lead in leads {
-      if words_behind(lead, listed.entry, @rulebook).is_empty() { continue }
+      if words_behind(lead.text, listed.entry, @rulebook).is_empty() { continue }
       start = @tokens[i].start
       longest = lead
     }
@@ -227,24 +244,55 @@ fn Scan.candidate(self, listed: Listed, first_unused: Int, at: Int) -> Candidate
   Candidate { listed, start, lead: longest }
 }
 
-// The ways to read this part of the article as a word. Punctuation at its end is left out if it's
-// the name's own, as in 'Rallt.
+// The ways to read this part of the article as a word, with the best last. Punctuation at its end
+// is left out if it belongs to the form that has this key, as in 'Rallt.
 fn leads_between(
   article: Str,
   start: Int,
   name_start: Int,
+  key: Str,
   entry: Entry,
   rulebook: Rulebook,
-) -> List<Text> {
+) -> List<Lead> {
   (some(before), some(front)) =
     (article.slice(0, start), article.slice(start, name_start)) else return []
-  opening = trailing_punctuation(front)
-  is_own = not opening.is_empty() and forms_of(entry, rulebook).any(it => {
-    leading_punctuation(split_article(it.text)?.1 else it.text) == tidy(opening)
-  })
-
-  leads_after(before, if is_own { front.trim_suffix(opening) } else { front })
+  (words, own) = split_own_punctuation(front, key, entry, rulebook)
+  as_written = leads_after(before, words).map(text => Lead { text })
+  bare = without_opening_marks(words) else return as_written
+  leads_after(before, bare).map(text => Lead { text, unquoted: "{bare} {own}" }) + as_written
 }
+
+fn split_own_punctuation(front: Str, key: Str, entry: Entry, rulebook: Rulebook) -> (Text, Text) {
+  typed = trailing_punctuation(front)
+  if typed.is_empty() { return (front, "") }
+  marks = tidy(typed)
+  own = forms_of(entry, rulebook)
+      .filter(form => keys_of(form.text).has(key))
+      .map(form => Text(leading_punctuation(split_article(form.text)?.1 else form.text)))
+      .filter(it => marks.ends_with(it))
+      .max_by(it => it.size)
+    else ""
+  ("{front.trim_suffix(typed)}{marks.trim_suffix(own)}", own)
+}
+
+// Leaves out those that stand directly before the name or its Y. It's none if there aren't any.
+fn without_opening_marks(front: Str) -> Text? {
+  if not front.chars.any(is_opening_mark) { return none }
+  var bare = tidy(before_opening_marks(front))
+  (earlier, last) = unicode.split_suffix_where(bare, unicode.is_word_char)
+  if last.lower_ascii() is "y" | "yr" and before_opening_marks(earlier) != earlier {
+    bare = tidy("{before_opening_marks(earlier)} {last}")
+  }
+
+  if bare == tidy(front) { none } else { bare }
+}
+
+fn before_opening_marks(text: Str) -> Str {
+  unicode.split_suffix_where(text, c => is_opening_mark(c) or unicode.is_default_ignorable(c)).0
+}
+
+// A curly apostrophe counts as a straight one here, as it does everywhere.
+fn is_opening_mark(c: Char) -> Bool { c is '"' | '“' | '\'' | '‘' | '’' | '(' | '[' }
 
 // A hyphen or an apostrophe between letters is part of the word, as in Pen-y-groes and i'r. What
 // can't be seen is never a word, so each token makes a lead longer, and the search for one ends.

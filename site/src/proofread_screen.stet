@@ -94,10 +94,14 @@ view Doubt(mention: Mention, is_stale: Bool, on.use: Text) {
           <a lang="cy" href="/names/{meaning.place_id}" target="_blank">{meaning.spelling}</a>
           <small class="muted">{remark(meaning, mention)}</small>
         </span>
-        if meaning.mark is not :right {
+        if meaning.has_correction() {
           <button class="end" disabled={is_stale} on.click={on.use(meaning.wanted)}>
             "Use “{meaning.wanted}”"
           </button>
+        } else if meaning.mark is not :right {
+          <div class="usual">
+            "The paper writes " <b class="welsh" lang="cy">{meaning.wanted}</b>
+          </div>
         }
       </div>
     }
@@ -108,6 +112,8 @@ fn remark(meaning: Meaning, mention: Mention) -> Text {
   this_place = if meaning.area.is_empty() { "this place" } else { "this place ({meaning.area})" }
   match meaning.mark {
     :right => "It's right if you mean {this_place}."
+    :doubtful if meaning.is_quoted =>
+      "If it's a title or a quotation, it may be left so on purpose."
     :doubtful => "It has changed, but not after a word in the tables. Grammar may call for that."
     :wrong => if mention.meanings.size > 1 { "If you mean {this_place}." } else { meaning.area }
   }
