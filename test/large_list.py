@@ -90,6 +90,22 @@ def check():
         check_is_quick("proofreading/report", article=f"{filler}{filler} Bryn")
         check_is_quick("proofreading/report", article=f"i {filler} Bryn {filler}")
 
+    sentence = "i (“Bryncoed 3”) "
+    count = 50_000 // len(sentence.encode())
+    mentions = timed("proofreading/report", article=sentence * count)["mentions"]
+    assert [it["mark"] for it in mentions] == ["doubtful"] * count
+    for mark in "\"'“‘([":
+        marks = mark * (24_000 // len(mark.encode()))
+        check_is_quick("proofreading/report", article=f"a a a a i {marks}y {marks}Bryn")
+
+    exception = {"word": "trwy", "lead": "trwy", "form": "Cae"}
+    for number in range(1_000):
+        call("places/add", entry={"spelling": f"Cae {number:03}", "word_exceptions": [exception]})
+    trwy = next(it for it in call("tables/rulebook")["triggers"] if it["word"] == "trwy")
+    change = {"was": trwy, "now": trwy | {"word": "trw"}}
+    message = timed("words/update", status=400, word="trwy", change=change)["message"]
+    assert message.endswith("Cae 003, Cae 004 and 995 more."), message
+
     # Each of these words is different, and has no letters, so every name matches it.
     words = ["".join(word) for word in itertools.product("!#$&()*+-./;<=>?", repeat=4)]
     for text in [" ".join(words), ",".join(f"a:{word}" for word in words)]:
