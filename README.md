@@ -3,11 +3,13 @@
 A Welsh community paper's list of local place names, and of the forms that they take. *Treiglo* is Welsh for "to mutate".
 
 - **Writers** pick a name and the word before it, and get the phrase to write with its reason, such as *yng Nghaernarfon*. They can type a form to find every name behind it, or paste an article to have its names checked. A name is found even with an ending joined to it, as in *Caergybi'r*.
-- **Volunteers** also add names with their exceptions, and propose corrections.
+- **Volunteers** also add names with their exceptions, and propose corrections. A second entry for a name that's already listed waits for the editor, as a proposal.
 - **The editor** keeps the tables of letter changes and the words that trigger them, accepts or declines proposals, and gives out roles.
 
 ## Limits
+- A volunteer's new name is listed at once even if it shares a form with another, as Borth does with Porth. So it can still change how the checker marks that form.
 - The checker doesn't see a name without its capital ("i bangor"), one that's joined to another by a hyphen ("i Bangor-Caernarfon"), or one that's broken over a line at its hyphen.
+- It reads a word past an opening quotation mark or bracket, as in i “Bangor”, but only one that's directly before the name or its Y. After any other punctuation, the name is checked by itself.
 
 ## Starting it
 
@@ -22,13 +24,15 @@ The proofs are about calls that return, and they take the word of Stet's librari
 
 **Saved data.** `stet prove` shows these for every mutation, and the server also checks them at each save (src/state.stet):
 - Only the editor changes the tables or their words, or changes or removes a listed name. A writer can't add one.
+- Only the editor lists an entry whose name the list's index already has. That the index ignores capitals, accents, spaces, punctuation and a leading Y or Yr is only tested.
 - A proposal is made by a volunteer or an editor in their own name, and is never reworded. It's settled at most once: accepted or declined by the editor, or withdrawn by its author.
-- Making, declining or withdrawing a proposal changes no name. Accepting one saves the merged entry, or removes a name that's still as the volunteer saw it, and touches no other name.
-- The merged entry has what was asked for, and each part that now differs from what the volunteer saw. There's none just when one part has been changed in two different ways (src/merging.stet). A change that was later changed back counts as none, and nothing says that the parts suit each other.
+- Making, declining or withdrawing a proposal changes no name. Accepting one saves the merged entry, lists a new entry as it was proposed, or removes a name that hasn't been changed since. It touches no other name.
+- Accepting leaves alone each part of the entry that its history shows was changed after the proposal, even if it was changed back. That the store's ids tell which came first is only tested.
+- The merged entry has what was asked for, and each part that now differs from what the volunteer saw. There's none just when a part that she changes has been changed since and isn't as she asked, or she changes the exceptions and the name wouldn't have her spelling (src/merging.stet).
 - Every change to a name adds to its history. A line has the entry as it really was before and after, the time, who made the change and who proposed it. No line is ever altered.
-- A word is entered once. No word or exception is given a table that doesn't exist, and no table is removed while its indexes show it in use.
+- A word is entered once. No word or exception is given a table that doesn't exist, and no table is removed while its indexes show it in use. No word is respelled while the list's index shows an exception for it.
 
-A server that refused everything would keep these too. That a valid request is accepted, and saves what was typed, is only tested, and so is how the history is shown.
+A server that refused everything would keep these too. That a valid request is accepted, and saves what was typed, is only tested, and so is how the history is shown. So is the refusal of a new entry whose place has been listed meanwhile.
 
 **Forms,** for every name and table (share/forms.stet, share/letters.stet and share/triggers.stet):
 - A name's own exception beats the table.
@@ -51,7 +55,7 @@ These go by helpers that are only tested: the ones that ignore capitals, accents
 **The article checker** (src/proofreading.stet, src/scanning.stet and share/reports.stet):
 - Its report has all of the article, in order.
 - Taking a correction replaces one marked stretch, and leaves every other byte as it was.
-- A marked stretch is a listed name, with nothing in front of it but a word that's known for that name.
+- A marked stretch is a listed name, with nothing in front of it but a word that's known for that name, and any opening quotation marks or brackets.
 
 Which spellings count as a name's, where it ends, and how the text in front is read as a word, are only tested. So are that it finds every name, how it marks each, and what a correction says.
 
@@ -61,7 +65,7 @@ Which spellings count as a name's, where it ends, and how the text in front is r
 The server checks at each save that no name is listed twice for one place, and that only the editor sets someone else's name. Neither is proved.
 
 Everything else is only tested, including the page, the standard tables, the accounts, that a visitor sees nothing, and that only the editor sees email addresses.
-- **On drawn tables, words and names** (src/drawn_paper.tests), Find agrees with a plain model. Find and the checker both pass each phrase that the Write screen gives. A correction never loses the word in front, and once a place's corrections are taken, nothing is left to correct for it. A longer name never swallows the word or ending after another, and text that looks the same is marked the same. Those names all have a capital, since the checker looks at no others.
+- **On drawn tables, words and names** (src/drawn_paper.tests), Find agrees with a plain model. Find and the checker both pass each phrase that the Write screen gives. A correction never loses the word in front, and once a place's corrections are taken, nothing is left to correct for it. A longer name never swallows the word or ending after another, and text that looks the same is marked the same. Opening a quotation or a bracket leaves a right phrase right, and makes any other doubtful. Those names all have a capital, since the checker looks at no others.
 - **Made-up requests from each role** are compared with plain models of the tables (src/tables_model.tests), and of the list, its history and its proposals (src/list_model.tests). src/access.tests finds each export by itself, and tries it as each role.
 - The tests include lost replies, stale screens, races and crashes, and test/large_list.py runs the built server with 2,000 names, and times it on hostile articles and searches.
 
