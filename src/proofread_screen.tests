@@ -37,6 +37,13 @@ test "a quoted name is shown with the paper's phrase, and has no correction to t
     expect tab.texts(css(".usual")) == ["The paper writes i Gaernarfon"]
     tab.click("Edit the text")
     expect tab.value("Article") == "o Fangor i “Caernarfon”"
+
+    tab.type("Article", "i (Borth)")
+    tab.click("Check the names")
+    expect tab.texts(css(".meaning small")) == [
+      "It's right if you mean this place (Rhondda).",
+      "If you mean this place (Ceredigion). A title may be left unchanged on purpose.",
+    ]
   })
 }
 

@@ -112,8 +112,10 @@ fn remark(meaning: Meaning, mention: Mention) -> Text {
   this_place = if meaning.area.is_empty() { "this place" } else { "this place ({meaning.area})" }
   match meaning.mark {
     :right => "It's right if you mean {this_place}."
-    :doubtful if meaning.is_quoted =>
-      "If it's a title or a quotation, it may be left so on purpose."
+    :doubtful if meaning.is_quoted => {
+      which = if mention.meanings.size > 1 { "If you mean {this_place}. " } else { "" }
+      "{which}A title may be left unchanged on purpose."
+    }
     :doubtful => "It has changed, but not after a word in the tables. Grammar may call for that."
     :wrong => if mention.meanings.size > 1 { "If you mean {this_place}." } else { meaning.area }
   }
