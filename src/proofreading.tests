@@ -436,11 +436,20 @@ test "opening a quotation or a bracket leaves a right phrase right, and makes an
     [quoted] = marks_in("{front} {opening}{name}", paper) else never
     expect quoted.size == plain.size
     for (id, mark) in plain {
+      place = (list.first_where(it => it.id == id) else never).entry
+
       // To 'Porth, an apostrophe before Porth is its own, and no quotation mark.
-      forms = agreed_forms((list.first_where(it => it.id == id) else never).entry, rulebook)
+      forms = agreed_forms(place, rulebook)
       is_own = forms.any(it => it.starts_with("'") and search_key(it) == search_key(name))
       if is_own and opening.ends_with("'") and not name.starts_with("'") { continue }
-      expect quoted.has((id, if mark is :right { :right } else { :doubtful }))
+
+      // A word that only another place's exception has makes no phrase with this one.
+      words = unicode.lower(front).words().list()
+      is_phrase = any i in 0..words.size {
+        not tracing.words_behind(words[i..].join(" "), place, rulebook).is_empty()
+      }
+
+      expect quoted.has((id, if is_phrase and mark is :wrong { :doubtful } else { mark }))
     }
   }
 }
