@@ -1,5 +1,5 @@
 // What the list says about one place. A form shows the message that follows each `where`.
-import ./spelling { search_key, tidy }
+import ./spelling { is_same_name, search_key, tidy }
 import ./triggers { is_lead_of, leads_of, Word, word_key }
 
 pub type Spelling = Text
@@ -34,6 +34,34 @@ pub data Entry {
   never_changes: Bool = false,
   table_exceptions: List<TableException> = [],
   word_exceptions: List<WordException> = [],
+  avoided: List<Spelling> = [],  // Old or mistaken spellings, which the paper doesn't print.
+}
+
+const max_avoided = 20
+
+// Why a name can't have these spellings to avoid, or none if it can.
+pub fn objection_to(avoided: [Spelling], agreed: Str) -> Text? {
+  claim (result is none)
+    == (avoided.size <= 20 and every i in 0..avoided.size {
+      not is_same_name(avoided[i], agreed)
+        and avoided[..i].all(it => not is_same_name(avoided[i], it))
+    })
+
+  if avoided.size > max_avoided {
+    return "A name can have up to {max_avoided} spellings to avoid."
+  }
+
+  for i, spelling in avoided {
+    if is_same_name(spelling, agreed) {
+      return "{spelling} can't be a spelling to avoid, since it counts as the agreed one, {agreed}."
+    }
+
+    if avoided[..i].first_where(it => is_same_name(spelling, it)) is some(earlier) {
+      return "{spelling} counts as {earlier}, which is already a spelling to avoid."
+    }
+  }
+
+  none
 }
 
 pub fn Entry.has_exceptions(self) -> Bool {
@@ -66,6 +94,8 @@ pub fn Entry.tidied(self) -> Entry? {
     english: try Label.of(tidy(@english)),
     note: try Note.of(@note.trim()),
   }
+
+  for edit spelling in entry.avoided { spelling = try Spelling.of(tidy(spelling)) }
 
   for edit exception in entry.table_exceptions {
     exception.form = try Spelling.of(tidy(exception.form))

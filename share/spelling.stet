@@ -77,6 +77,11 @@ pub fn name_keys(name: Str) -> List<Text> {
   keys
 }
 
+pub fn is_same_name(one: Str, other: Str) -> Bool {
+  keys = name_keys(other)
+  name_keys(one).any(key => keys.has(key))
+}
+
 // Sorts as a Welsh gazetteer does: Chwilog follows Cricieth, and Y Bala is under B.
 pub fn sort_key(name: Str) -> Text {
   // Each word is taken by itself, since Pant Hir has no th.

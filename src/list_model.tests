@@ -23,8 +23,8 @@ table Name | text: Spelling {
 
 type Area = none_given | arfon | llyn
 
-// Each gives one part of an entry a value.
-type Part = spelling(Name) | area(Area) | note(Area) | never_changes(Bool)
+// Each gives one part of an entry a value, but for `avoid`, which adds a spelling or takes it away.
+type Part = spelling(Name) | area(Area) | note(Area) | never_changes(Bool) | avoid(Name)
 
 // A number picks one of the places or the proposals that there have been.
 type Request =
@@ -123,7 +123,7 @@ fn Model.take_step(edit self, request: Request) {
   match request {
     :add(by, name, area) => {
       entry = Entry { spelling: name.text, area: area.text() }
-      if not @send(by, Server.places.add(entry), by != :wyn, @is_free(entry, @places.size)) {
+      if not @send(by, Server.places.add(entry), by != :wyn, @can_list(entry, @places.size)) {
         return
       }
 
@@ -156,7 +156,7 @@ fn Model.take_step(edit self, request: Request) {
       (at, was) = @listed(pick) else return
       wanted = second.set_in(first.set_in(was))
       call = Server.proposals.propose(@places[at].id, Edit.of(was, wanted), "")
-      is_valid = wanted != was and @is_free(wanted, at)
+      is_valid = wanted != was and @can_list(wanted, at)
       if @send(by, call, by != :wyn, is_valid) { @ask(by, at, was, wanted) }
     }
     :propose_removal(by, pick) => {
@@ -197,7 +197,7 @@ fn Model.take_step(edit self, request: Request) {
 
 fn Model.update(edit self, by: Person, at: Int, entry: Entry) {
   call = Server.places.update(@places[at].id, Edit.of(@places[at].entry else never, entry))
-  if @send(by, call, by == :editor, @is_free(entry, at)) { @relist(at, entry, by) }
+  if @send(by, call, by == :editor, @can_list(entry, at)) { @relist(at, entry, by) }
 }
 
 fn Area.text(self) -> Text {
@@ -210,6 +210,10 @@ fn Part.set_in(self, entry: Entry) -> Entry {
     :area(area) => Entry { ..entry, area: area.text() }
     :note(area) => Entry { ..entry, note: area.text() }
     :never_changes(never_changes) => Entry { ..entry, never_changes }
+    :avoid(name) if entry.avoided.has(name.text) => {
+      Entry { ..entry, avoided: entry.avoided.filter(it => it != name.text) }
+    }
+    :avoid(name) => Entry { ..entry, avoided: entry.avoided + [Spelling(name.text)] }
   }
 }
 
@@ -222,8 +226,10 @@ fn Model.has_name(self, name: Str) -> Bool {
   @places.any(it => it.entry?.spelling.trim_prefix("Y ") == name.trim_prefix("Y "))
 }
 
-// No other place has this name and area.
-fn Model.is_free(self, entry: Entry, at: Int) -> Bool {
+// Its spellings all differ, and no other place has this name and area.
+fn Model.can_list(self, entry: Entry, at: Int) -> Bool {
+  spellings = (entry.avoided + [entry.spelling]).map(it => Text(it.trim_prefix("Y ")))
+  if Set.of(spellings).size < spellings.size { return false }
   every i, other in @places {
     i == at or other.entry?.spelling != entry.spelling or other.entry?.area != entry.area
   }
@@ -266,6 +272,7 @@ fn Model.outcome(self, asked: Asked) -> Outcome? {
     spelling: try settled_part(was.spelling, wanted.spelling, since.map(it => it.spelling)),
     area: try settled_part(was.area, wanted.area, since.map(it => it.area)),
     note: try settled_part(was.note, wanted.note, since.map(it => it.note)),
+    avoided: try settled_part(was.avoided, wanted.avoided, since.map(it => it.avoided)),
     never_changes: try settled_part(
       was.never_changes,
       wanted.never_changes,
@@ -274,7 +281,7 @@ fn Model.outcome(self, asked: Asked) -> Outcome? {
   }
 
   if wanted.never_changes != was.never_changes and entry.spelling != wanted.spelling { return none }
-  if @is_free(entry, asked.place) { Outcome { entry } } else { none }
+  if @can_list(entry, asked.place) { Outcome { entry } } else { none }
 }
 
 // `since` is the value that a part had after each later change to its entry.

@@ -9,7 +9,14 @@ pub table Clash | reason: Str {
 }
 
 // Which of an entry's parts have been changed at some time, even if they were then changed back.
-data Touched { spelling: Bool, area: Bool, english: Bool, note: Bool, exceptions: Bool }
+data Touched {
+  spelling: Bool,
+  area: Bool,
+  english: Bool,
+  note: Bool,
+  avoided: Bool,
+  exceptions: Bool,
+}
 
 fn touched_by(events: [Event]) -> Touched {
   Touched {
@@ -17,6 +24,7 @@ fn touched_by(events: [Event]) -> Touched {
     area: events.any(it => it.was?.area != it.now?.area),
     english: events.any(it => it.was?.english != it.now?.english),
     note: events.any(it => it.was?.note != it.now?.note),
+    avoided: events.any(it => it.was?.avoided != it.now?.avoided),
     exceptions: events.any(it => it.was?.exceptions() != it.now?.exceptions()),
   }
 }
@@ -42,6 +50,7 @@ pub fn merge(was: Entry, wanted: Entry, current: Entry, later: [Event]) -> Entry
       and is_fair(was.area, wanted.area, current.area, result.area)
       and is_fair(was.english, wanted.english, current.english, result.english)
       and is_fair(was.note, wanted.note, current.note, result.note)
+      and is_fair(was.avoided, wanted.avoided, current.avoided, result.avoided)
       and is_fair(was.exceptions(), wanted.exceptions(), current.exceptions(), result.exceptions())
   }
 
@@ -55,6 +64,7 @@ pub fn merge(was: Entry, wanted: Entry, current: Entry, later: [Event]) -> Entry
       or clashes(was.area, wanted.area, current.area, since.area)
       or clashes(was.english, wanted.english, current.english, since.english)
       or clashes(was.note, wanted.note, current.note, since.note)
+      or clashes(was.avoided, wanted.avoided, current.avoided, since.avoided)
       or clashes(was.exceptions(), wanted.exceptions(), current.exceptions(), since.exceptions)
       or (wanted.exceptions() != was.exceptions()
         and wanted.spelling == was.spelling
@@ -70,6 +80,7 @@ pub fn merge(was: Entry, wanted: Entry, current: Entry, later: [Event]) -> Entry
     area: merge_part(was.area, wanted.area, current.area, touched.area),
     english: merge_part(was.english, wanted.english, current.english, touched.english),
     note: merge_part(was.note, wanted.note, current.note, touched.note),
+    avoided: merge_part(was.avoided, wanted.avoided, current.avoided, touched.avoided),
     never_changes,
     table_exceptions,
     word_exceptions,

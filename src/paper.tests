@@ -65,6 +65,31 @@ pub fn small_paper() -> TestClient {
   editor
 }
 
+// Places with spellings to avoid and English names. None has an area.
+pub fn renamed_entries() -> List<Entry> {
+  besda = WordException { word: "trwy", lead: "trwy", form: "Besda" }
+  [
+    Entry { spelling: "Caernarfon", avoided: ["Caernarvon", "Carnarvon"] },
+    Entry { spelling: "Conwy", english: "Conway", avoided: ["Conway"] },
+    Entry { spelling: "Bethesda", avoided: ["Bethesta"], word_exceptions: [besda] },
+    Entry { spelling: "Caergybi", english: "Holyhead" },
+    Entry { spelling: "Yr Wyddgrug", english: "Mold" },
+    Entry { spelling: "Y Bala", english: "Bala" },
+    Entry { spelling: "Casnewydd", english: "Newport" },
+    Entry { spelling: "Trefdraeth", english: "Newport" },
+    Entry { spelling: "Porthaethwy", english: "Menai Bridge" },
+    Entry { spelling: "Menai" },
+  ]
+}
+
+// Loads the standard tables and those places, and returns the editor.
+pub fn paper_with_other_names() -> TestClient {
+  editor = signed_in("editor")
+  editor.send(Server.standard.load())
+  for entry in renamed_entries() { _ = editor.send(Server.places.add(entry)) }
+  editor
+}
+
 // How the checker marks each name in the article.
 pub fn checked_marks(client: TestClient, article: Str) -> List<Mark> {
   client.send(Server.proofreading.report(article)).mentions.map(it => it.mark)

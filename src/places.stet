@@ -3,7 +3,7 @@ import calls { Edit, Seen }
 import fields
 import extra/data_table { Query, ServerPage }
 import server/backend { Tx, User }
-import ../share/entries { Entry }
+import ../share/entries { Entry, objection_to }
 import ../share/forms { form_under, Rulebook }
 import ../share/spelling { name_keys, search_key, search_texts, sort_key }
 import ./access
@@ -150,6 +150,7 @@ pub fn check_can_list(db: State, id: Str, entry: Entry) {
     )
   }
 
+  if objection_to(entry.avoided, entry.spelling) is some(reason) { fail calls.invalid(reason) }
   check_exceptions(db, entry)
 }
 

@@ -4,7 +4,7 @@ import server/members
 import server/private_rows { Private }
 import server/saved_state
 import server/store
-import ../share/entries { Entry, Note }
+import ../share/entries { Entry, Note, objection_to }
 import ../share/letters { Change, LetterTable, TableName }
 import ../share/spelling { name_keys }
 import ../share/triggers { Trigger }
@@ -65,6 +65,7 @@ fn Event.stands(self, current: Entry?, listed: Entry?) -> Bool {
     and (@was?.area == @now?.area or listed?.area == current?.area)
     and (@was?.english == @now?.english or listed?.english == current?.english)
     and (@was?.note == @now?.note or listed?.note == current?.note)
+    and (@was?.avoided == @now?.avoided or listed?.avoided == current?.avoided)
     and (@was?.exceptions() == @now?.exceptions() or listed?.exceptions() == current?.exceptions())
 }
 
@@ -295,6 +296,17 @@ pub State is saved_state.Stored {
     kept_exceptions_tables =
       checks.keeps_rule("an exception's table exists", exceptions_have_tables)
     proved require kept_exceptions_tables
+
+    avoided_are_apart = places.all_new_values(
+      before.places,
+      place => place.entry,
+      entry => objection_to(entry.avoided, entry.spelling) is none,
+    )
+    kept_avoided = checks.keeps_rule(
+      "a name avoids up to 20 different spellings, and not its own",
+      avoided_are_apart,
+    )
+    proved require kept_avoided
 
     used_tables_stay = tables.all_changes(before.tables, (id, _, _) => {
       tables.has(id)

@@ -127,6 +127,14 @@ test "a word's table and an exception's table exist" {
   expect not is_allowed(:editor, db => relist(edit db, :editor, "conwy", excepted("Conwy", "x")))
 }
 
+test "a name avoids up to 20 different spellings, and not its own" {
+  (last, count) = (each("Conway", "Y Conwy", "conwy-0"), each(19, 20))
+  avoided = List.filled_by(count, i => entries.Spelling("Conwy {i}")) + [entries.Spelling(last)]
+  conwy = Place { entry: Entry { spelling: "Conwy", avoided } }
+  expect is_allowed(:editor, db => relist(edit db, :editor, "conwy", conwy))
+    == (last == "Conway" and count == 19)
+}
+
 test "a word isn't respelled while a name has an exception for it" {
   (word, is_respelled) = (each("i", "o"), each(true, false))
   exception = entries.WordException { word, lead: "i", form: "Conwy" }
@@ -242,9 +250,10 @@ test "accepting doesn't undo a change back, to any part" {
     Entry { ..bangor, english: "Bangor" },
     Entry { ..bangor, note: "A city." },
     Entry { ..bangor, never_changes: true },
+    Entry { ..bangor, avoided: ["Bangore"] },
   ]
 
-  (wanted, tried) = (versions[each(0..5)], versions[each(0..5)])
+  (wanted, tried) = (versions[each(0..6)], versions[each(0..6)])
   expect may_accept(bangor, wanted, wanted, tried: tried) == (wanted != tried)
   expect not may_accept(bangor, none, none, tried: tried)
 }
