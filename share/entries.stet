@@ -72,6 +72,11 @@ pub fn Entry.exceptions(self) -> (Bool, List<TableException>, List<WordException
   (@never_changes, @table_exceptions, @word_exceptions)
 }
 
+// A spelling that has a comma is quoted, so that it isn't read as two.
+pub fn Entry.avoided_text(self) -> Text {
+  @avoided.map(it => if it.has(',') { "“{it}”" } else { Text(it) }).join(", ")
+}
+
 // Two entries are for the same place if they have the same key.
 pub fn Entry.place_key(self) -> (Text, Text) { (search_key(@spelling), search_key(@area)) }
 

@@ -11,6 +11,7 @@ fn parts_of(entry: Entry, rulebook: Rulebook) -> List<Part> {
     Part { label: "Spelling", text: entry.spelling },
     Part { label: "Where", text: entry.area },
     Part { label: "English name", text: entry.english },
+    Part { label: "To avoid", text: entry.avoided_text() },
     Part { label: "Note", text: entry.note },
     Part { label: "Exception", text: if entry.never_changes { "Never changes" } else { "" } },
   ]

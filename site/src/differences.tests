@@ -34,3 +34,10 @@ test "each exception that changed has a line, whichever tables are left" (
     + Key.all.count(key => was.words.get(key) != now.words.get(key))
   expect differences(was.entry(), now.entry(), Rulebook { tables }).size == changed
 }
+
+test "a change to the spellings to avoid has one line, even if it only moves or joins them" {
+  was = Entry { spelling: "Conwy", avoided: ["Conway", "Conwey"] }
+  var now = copy was
+  now.avoided = each([], ["Conwey", "Conway"], ["Conway, Conwey"])
+  expect differences(was, now, Rulebook {}).map(it => it.label) == ["To avoid"]
+}

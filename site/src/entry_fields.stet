@@ -1,13 +1,14 @@
 // The fields of an entry, which adding, editing and proposing all use.
 import editing { Draft }
 import icons { Icon }
-import ../../share/entries { Entry, Spelling, TableException, WordException }
+import ../../share/entries { Entry, objection_to, Spelling, TableException, WordException }
 import ../../share/forms { advise, form_under, Rulebook }
 import ../../share/triggers { Word }
 import ./layout { Field }
 import ./name_forms { NameForms }
 
-pub view EntryFields(edit entry: Draft<Entry>, rulebook: Rulebook) {
+// `listed_as` is the name's spelling on the list, which a new entry doesn't have.
+pub view EntryFields(edit entry: Draft<Entry>, rulebook: Rulebook, listed_as: Spelling? = none) {
   <Field
     label="Agreed spelling"
     lang="cy"
@@ -15,6 +16,7 @@ pub view EntryFields(edit entry: Draft<Entry>, rulebook: Rulebook) {
     required
     autocomplete="off"
   />
+  if listed_as is some(spelling) { <OfferToAvoid entry={edit @entry} spelling={spelling}/> }
   <div class="pair">
     <Field label="Where it is" value={edit @entry.area} placeholder="A parish or a district"/>
     <Field label="English name, if any" value={edit @entry.english}/>
@@ -22,6 +24,7 @@ pub view EntryFields(edit entry: Draft<Entry>, rulebook: Rulebook) {
   <div>
     <label>"Note for writers" <textarea rows="2" value={edit @entry.note}></textarea></label>
   </div>
+  <AvoidedFields entry={edit @entry}/>
   <fieldset class="stack">
     <legend>"Exceptions"</legend>
     <label>
@@ -56,6 +59,44 @@ pub view EntryFields(edit entry: Draft<Entry>, rulebook: Rulebook) {
       </ExceptionRow>
     }
     <AddException entry={edit @entry} rulebook={rulebook}/>
+  </fieldset>
+}
+
+// A name can't avoid its own spelling, so this only appears once it has been respelled.
+view OfferToAvoid(edit entry: Draft<Entry>, spelling: Spelling) {
+  live avoided = @entry.avoided.filter_map(it => it.value()) + [spelling]
+
+  if @entry.spelling.value() is some(agreed) and objection_to(@avoided, agreed) is none {
+    <p class="offer">
+      <button type="button" on.click={@entry.avoided.push(Draft.of(spelling))}>
+        "Add {spelling} to the spellings to avoid"
+      </button>
+    </p>
+  }
+}
+
+view AvoidedFields(edit entry: Draft<Entry>) {
+  <fieldset class="stack">
+    <legend>"Spellings to avoid"</legend>
+    for i, _ in @entry.avoided key i {
+      <div class="exception-row">
+        <div>
+          <input aria-label="Spelling to avoid {i + 1}" lang="cy" value={edit @entry.avoided[i]}/>
+        </div>
+        // The next row moves up, so the rest of a double click would remove that too.
+        <button
+          type="button"
+          class="ghost icon"
+          aria-label="Remove spelling to avoid {i + 1}"
+          on.click={if event.click_count < 2 { _ = @entry.avoided.remove(i) }}
+        >
+          <Icon name={icons.x}/>
+        </button>
+      </div>
+    }
+    <div>
+      <button type="button" on.click={_ = @entry.avoided.add()}>"Add a spelling to avoid"</button>
+    </div>
   </fieldset>
 }
 

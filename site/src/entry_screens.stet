@@ -72,7 +72,7 @@ view EditName(id: Text) at "/names/{id}/edit" in Shell {
         router.push("/names/{id}")
       }
     >
-      <EntryFields entry={edit @draft} rulebook={@rulebook}/>
+      <EntryFields entry={edit @draft} rulebook={@rulebook} listed_as={@place.entry.spelling}/>
       <footer>
         <button class="primary">"Save"</button>
         <button type="button" on.click={router.push("/names/{id}")}>"Cancel"</button>

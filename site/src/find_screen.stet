@@ -3,7 +3,7 @@ import icons { Icon }
 import ../../src/finding { NearMiss, Source, Typed }
 import ./layout { Shell, Welsh }
 import ./name_forms { WelshPhrase }
-import ./name_screen { whereabouts }
+import ./name_screen { Avoided, whereabouts }
 
 view FindScreen(edit form: Text = "") at "/find" in Shell {
   live found = await Server.finding.find(Typed(@form.first_chars(200)))
@@ -57,6 +57,7 @@ view SourceCard(source: Source) {
       <h2><a lang="cy" href="/names/{source.listed.id}">{@entry.spelling}</a></h2>
       <p>{whereabouts(@entry)}</p>
     </hgroup>
+    <Avoided entry={@entry}/>
     for i, route in source.routes key i {
       <div class="route">
         <p>

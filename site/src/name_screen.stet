@@ -30,6 +30,7 @@ view NameScreen(id: Text) at "/names/{id}" in Shell {
       <a class="button" href="/names/{id}/propose">"Propose a correction"</a>
     }
   </header>
+  <Avoided entry={@entry}/>
   if not @entry.note.is_empty() { <p class="note">{@entry.note}</p> }
   if @me.may.has(:propose) { <WaitingProposals place_id={id} rulebook={@rulebook}/> }
   if @rulebook.tables.is_empty() {
@@ -46,6 +47,15 @@ view WaitingProposals(place_id: Text, rulebook: Rulebook) {
   live waiting = Server.proposal_lists.waiting(place_id)
 
   for proposal in @waiting else [] { <ProposalCard proposal={proposal} rulebook={rulebook}/> }
+}
+
+pub view Avoided(entry: Entry) {
+  if not entry.avoided.is_empty() {
+    <p class="avoided">
+      <span class="muted">"To avoid: "</span>
+      <span class="welsh" lang="cy">{entry.avoided_text()}</span>
+    </p>
+  }
 }
 
 pub fn whereabouts(entry: Entry) -> Text {

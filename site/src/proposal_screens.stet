@@ -78,7 +78,7 @@ view ProposeScreen(id: Text) at "/names/{id}/propose" in Shell {
         router.push("/names/{id}")
       }
     >
-      <EntryFields entry={edit @draft} rulebook={@rulebook}/>
+      <EntryFields entry={edit @draft} rulebook={@rulebook} listed_as={@place.entry.spelling}/>
       <Field label="Your reason" name="reason" placeholder="A source, or how local people say it"/>
       <footer>
         <button class="primary">"Send to the editor"</button>
