@@ -72,6 +72,23 @@ pub fn Entry.exceptions(self) -> (Bool, List<TableException>, List<WordException
   (@never_changes, @table_exceptions, @word_exceptions)
 }
 
+pub table OtherKind | phrase: Str {
+  avoided           | "a spelling to avoid"
+  english           | "the English name"
+}
+
+// Something that a place is called, but not by the paper.
+pub data OtherName { text: Text, kind: OtherKind }
+
+pub fn Entry.other_names(self) -> List<OtherName> {
+  var names = @avoided.map(it => OtherName { text: it, kind: :avoided })
+  is_another = not search_key(@english).is_empty()
+    and not is_same_name(@english, @spelling)
+    and not @avoided.any(it => is_same_name(@english, it))
+  if is_another { names.push(OtherName { text: @english, kind: :english }) }
+  names
+}
+
 // A spelling that has a comma is quoted, so that it isn't read as two.
 pub fn Entry.avoided_text(self) -> Text {
   @avoided.map(it => if it.has(',') { "“{it}”" } else { Text(it) }).join(", ")

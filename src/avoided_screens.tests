@@ -98,3 +98,23 @@ test "a volunteer is made the offer too, and her proposal's card shows it" {
     expect tab.texts(css(".proposal dd")) == ["Conwy Aberconwy", "Conway Conway, Conwy"]
   })
 }
+
+test "a volunteer is told whose other name hers is, and its card shows that place" {
+  play(() => {
+    editor = paper_with_other_names()
+    tab = volunteer("mair").open_tab("/names/new")
+    for (name, reason) in [
+      ("Conway", "Conway is a spelling to avoid for Conwy"),
+      ("Y Mold", "Mold is the English name for Yr Wyddgrug"),
+    ] {
+      tab.visit("/names/new")
+      tab.type("Agreed spelling", name)
+      tab.type("Where it is", "Llŷn")
+      tab.click("Add to the list")
+      expect tab.is_visible("{reason}, so your entry is waiting for the editor.")
+    }
+
+    expect editor.open_tab("/proposals").texts(css(".namesakes span"))
+      == ["Conwy has Conway as a spelling to avoid", "Yr Wyddgrug has Mold as the English name"]
+  })
+}

@@ -24,7 +24,13 @@ table Name | text: Spelling {
 type Area = none_given | arfon | llyn
 
 // Each gives one part of an entry a value, but for `avoid`, which adds a spelling or takes it away.
-type Part = spelling(Name) | area(Area) | note(Area) | never_changes(Bool) | avoid(Name)
+type Part =
+  | spelling(Name)
+  | area(Area)
+  | note(Area)
+  | never_changes(Bool)
+  | english(Name)
+  | avoid(Name)
 
 // A number picks one of the places or the proposals that there have been.
 type Request =
@@ -210,6 +216,7 @@ fn Part.set_in(self, entry: Entry) -> Entry {
     :area(area) => Entry { ..entry, area: area.text() }
     :note(area) => Entry { ..entry, note: area.text() }
     :never_changes(never_changes) => Entry { ..entry, never_changes }
+    :english(name) => Entry { ..entry, english: name.text }
     :avoid(name) if entry.avoided.has(name.text) => {
       Entry { ..entry, avoided: entry.avoided.filter(it => it != name.text) }
     }
@@ -222,8 +229,12 @@ fn Model.listed(self, pick: u8) -> (Int, Entry)? {
   (at, try @places[at].entry)
 }
 
+// A place has it as its name, as its English name or as a spelling to avoid.
 fn Model.has_name(self, name: Str) -> Bool {
-  @places.any(it => it.entry?.spelling.trim_prefix("Y ") == name.trim_prefix("Y "))
+  @places.filter_map(it => it.entry).any(entry => {
+    names = [Text(entry.spelling), Text(entry.english)] + entry.avoided.map(it => Text(it))
+    names.any(it => it.trim_prefix("Y ") == name.trim_prefix("Y "))
+  })
 }
 
 // Its spellings all differ, and no other place has this name and area.
@@ -272,6 +283,7 @@ fn Model.outcome(self, asked: Asked) -> Outcome? {
     spelling: try settled_part(was.spelling, wanted.spelling, since.map(it => it.spelling)),
     area: try settled_part(was.area, wanted.area, since.map(it => it.area)),
     note: try settled_part(was.note, wanted.note, since.map(it => it.note)),
+    english: try settled_part(was.english, wanted.english, since.map(it => it.english)),
     avoided: try settled_part(was.avoided, wanted.avoided, since.map(it => it.avoided)),
     never_changes: try settled_part(
       was.never_changes,

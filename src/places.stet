@@ -3,9 +3,9 @@ import calls { Edit, Seen }
 import fields
 import extra/data_table { Query, ServerPage }
 import server/backend { Tx, User }
-import ../share/entries { Entry, objection_to }
+import ../share/entries { Entry, objection_to, OtherName }
 import ../share/forms { form_under, Rulebook }
-import ../share/spelling { name_keys, search_key, search_texts, sort_key }
+import ../share/spelling { is_same_name, name_keys, search_key, search_texts, sort_key }
 import ./access
 import ./history
 import ./proposals
@@ -87,14 +87,15 @@ fn NameRow.mentions(self, key: Str) -> Bool {
 }
 
 // An entry that's waiting for the editor is listed under this id once it's accepted.
-pub data Added { id: Text, is_waiting: Bool }
+// `namesakes` are the places that it's waiting because of.
+pub data Added { id: Text, is_waiting: Bool, namesakes: List<Namesake> = [] }
 
 export mutation add(edit db: State, edit tx: Tx, entry: Entry) -> Added {
   access.permit(tx.role, :add_name)
   id = tx.new_id()
   if db.places.has(id) { panic("a new id isn't in use") }
   wanted = checked(db, id, entry)
-  is_waiting = is_listed(db, wanted.spelling) and not access.may(tx.role, :add_namesake)
+  is_waiting = is_taken(db, wanted.spelling) and not access.may(tx.role, :add_namesake)
   if is_waiting {
     correction = Correction { place_id: id, was: none, wanted, reason: "", at: tx.now }
     proposals.submit(edit db, edit tx, correction)
@@ -102,23 +103,37 @@ export mutation add(edit db: State, edit tx: Tx, entry: Entry) -> Added {
     history.record(edit db, edit tx, id, wanted)
   }
 
-  Added { id, is_waiting }
+  Added { id, is_waiting, namesakes: if is_waiting { namesakes(db, wanted.spelling) } else { [] } }
 }
 
-fn is_listed(db: State, name: Str) -> Bool {
-  name_keys(name).any(key => db.places.count_by(it => it.name, key) > 0)
+fn is_taken(db: State, name: Str) -> Bool {
+  name_keys(name).any(key => {
+    db.places.count_by(it => it.name, key) > 0 or db.places.count_by(it => it.other_name, key) > 0
+  })
 }
 
-pub data Namesake { key id: Text, spelling: Text, area: Text }
+// `other_name` is none for a place that's listed under the name itself.
+pub data Namesake { key id: Text, spelling: Text, area: Text, other_name: OtherName? = none }
 
-// The places that are listed under this name, in the order of their areas.
+// The places that are listed under this name, and then those that have it as an other name. Each
+// are in the order of their areas.
 pub fn namesakes(db: State, name: Str) -> List<Namesake> {
-  rows = name_keys(name).flat_map(key => db.places.all_with_key(it => it.name, key).to_list())
-  by_id = Map.of(rows, ((id, place)) => {
-    (id, Namesake { id, spelling: place.entry.spelling, area: place.entry.area })
+  rows = name_keys(name).flat_map(key => {
+    db.places.all_with_key(it => it.name, key).to_list()
+      + db.places.all_with_key(it => it.other_name, key).to_list()
   })
 
-  by_id.values().sorted_by(it => sort_key(it.area))
+  by_id = Map.of(rows, ((id, place)) => (id, namesake(id, place.entry, name)))
+  by_id.values().sorted_by(it => (it.other_name is not none, sort_key(it.area)))
+}
+
+fn namesake(id: Str, entry: Entry, name: Str) -> Namesake {
+  var place = Namesake { id, spelling: entry.spelling, area: entry.area }
+  if not is_same_name(entry.spelling, name) {
+    place.other_name = entry.other_names().first_where(it => is_same_name(it.text, name))
+  }
+
+  place
 }
 
 export mutation update(edit db: State, edit tx: Tx, id: Text, change: Edit<Entry>) -> Entry {

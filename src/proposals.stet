@@ -1,4 +1,4 @@
-// Volunteers' corrections, and their new entries for names that are already listed. The list
+// Volunteers' corrections, and their new entries for names that a listed place has. The list
 // doesn't change until the editor accepts one.
 import calls { Edit, Seen }
 import server/backend { Tx, User }

@@ -1,4 +1,4 @@
-// A volunteer's new entry for a name that's already listed.
+// A volunteer's new entry for a name that's already listed, or is a listed place's other name.
 import calls { Edit, Seen }
 import tasks
 import unicode
@@ -9,11 +9,11 @@ import ./account { joined }
 import ./finding
 import ./history
 import ./main { play }
-import ./paper { checked_marks, small_paper }
+import ./paper { checked_marks, paper_with_other_names, place_id, small_paper }
 import ./people { volunteer }
 import ./places { Listed }
 import ./proposal_lists
-import ./proposals { accepting, newest_waiting }
+import ./proposals { accepting, entry_of, newest_waiting }
 
 with scenarios
 
@@ -114,6 +114,54 @@ test "when two volunteers add a new name at once, one is listed and the other wa
   })
 }
 
+// The places that a volunteer's new entry would wait because of.
+fn waits_for(volunteer: TestClient, spelling: Str) -> List<Text> {
+  added = volunteer.send(Server.places.add(Entry { spelling, area: "Llŷn" }))
+  expect added.is_waiting == not added.namesakes.is_empty()
+  added.namesakes.map(it => it.spelling)
+}
+
+test "her entry waits if its name is a place's other name, and not for a changed form of one" {
+  play(() => {
+    (editor, mair) = (paper_with_other_names(), volunteer("mair"))
+    expect waits_for(mair, "Conway") == ["Conwy"]
+    expect waits_for(mair, "Y Mold") == ["Yr Wyddgrug"]
+    expect waits_for(mair, "new-port") == ["Casnewydd", "Trefdraeth"]
+    expect waits_for(mair, "Gonway").is_empty()
+    expect mair.send(Server.places.list(Query {})).total == 11
+    editor.send(accepting(editor, newest_waiting(editor)))
+    expect waits_for(mair, "Y Newport") == ["new-port", "Casnewydd", "Trefdraeth"]
+    expect not editor.send(Server.places.add(Entry { spelling: "Holyhead" })).is_waiting
+  })
+}
+
+test "the editor is asked again if a place took that other name after the card was shown" {
+  play(() => {
+    (editor, mair) = (paper_with_other_names(), volunteer("mair"))
+    _ = waits_for(mair, "Conway")
+    from_an_old_screen = accepting(editor, newest_waiting(editor))
+    id = place_id(editor, "Menai")
+    was = entry_of(editor, id)
+    _ = editor.send(Server.places.update(id, Edit.of(was, Entry { ..was, english: "Conway" })))
+    expect editor.send(from_an_old_screen) fails e and e.code == "changed_elsewhere"
+  })
+}
+
+test "when one volunteer adds a name as another avoids it, it waits unless it came first" {
+  play(() => {
+    helpers = [volunteer("mair"), volunteer("huw")]
+    entries = [
+      Entry { spelling: "Criccieth" },
+      Entry { spelling: "Cricieth", avoided: ["Criccieth"] },
+    ]
+    simulate(only: [], () => {
+      added = tasks.map_index(2, i => helpers[i].send(Server.places.add(entries[i])))
+      first = copy (helpers[0].send(Server.history.recent(none)).events.last() else never)
+      expect not added[1].is_waiting and added[0].is_waiting == (first.place_id == added[1].id)
+    })
+  })
+}
+
 table Name | text: Str {
   glan     | "Glan-y-môr"
   allt     | "Allt Wen"
@@ -152,5 +200,21 @@ test "a volunteer lists each name once, however she writes it" (additions: Addit
       names.add(written.name)
       expect mair.send(Server.places.list(Query {})).total == names.size
     }
+  })
+}
+
+test "a volunteer never lists a place's other name, however either is written" (
+  other: Written,
+  is_english: Bool,
+  additions: Additions,
+) {
+  play(() => {
+    (mair, text) = (volunteer("mair"), other.entry().spelling)
+    var place = Entry { spelling: "Nefyn" }
+    if is_english { place.english = text } else { place.avoided.push(text) }
+    _ = mair.send(Server.places.add(place))
+    for written in additions { _ = mair.post_call(Server.places.add(written.entry())) }
+    has_another = additions.any(it => it.name != other.name)
+    expect mair.send(Server.places.list(Query {})).total == if has_another { 2 } else { 1 }
   })
 }

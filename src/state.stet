@@ -34,6 +34,7 @@ pub data Place { entry: Entry }
 pub data PlaceIndexes {
   place: store.Index<(Text, Text)>,
   name: store.Index<Text>,
+  other_name: store.Index<Text>,
   table: store.Index<Text>,
   word: store.Index<Text>,
 }
@@ -42,6 +43,10 @@ pub PlaceIndexes is store.Indexes<Text, Place> {
   fn add_keys(edit self, _id: Text, place: Place) {
     @place.add_unique(place.entry.place_key())  // No name is listed twice for the same place.
     for key in name_keys(place.entry.spelling) { @name.add(key) }
+    for other in place.entry.other_names() {
+      for key in name_keys(other.text) { @other_name.add(key) }
+    }
+
     for exception in place.entry.table_exceptions { @table.add(exception.table_id) }
     for exception in place.entry.word_exceptions { @word.add(exception.word) }
   }
@@ -189,6 +194,18 @@ pub State is saved_state.Stored {
     kept_second_entries =
       tx.keeps_rule("only the editor lists a second entry for a name", is_editor or only_new_names)
     proved require kept_second_entries
+
+    no_other_names = places.all_new_values(
+      before.places,
+      place => place.entry.spelling,
+      name => name_keys(name).all(key => before.places.count_by(it => it.other_name, key) == 0),
+    )
+
+    kept_other_names = tx.keeps_rule(
+      "only the editor lists a place's other name as a name",
+      is_editor or no_other_names,
+    )
+    proved require kept_other_names
 
     is_recorded = places.all_changes(before.places, (id, _, _) => {
       history.count_under(id) > before.history.count_under(id)

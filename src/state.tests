@@ -14,7 +14,11 @@ fn word_for(word: Str, table_id: Text) -> SavedWord {
 
 const empty_table = SavedTable { name: "Empty", changes: [] }
 
-const bangor = excepted("Bangor", "nasal").entry
+const bangor = Entry {
+  ..excepted("Bangor", "nasal").entry,
+  english: "Banger",
+  avoided: ["Bangore"],
+}
 
 fn event_by(role: Role, was: Entry?, now: Entry?) -> Event {
   Event { by_id: role.name, proposer_id: none, at: Moment.epoch(), was, now }
@@ -112,6 +116,12 @@ test "only the editor lists a second entry for a name" {
   })
 
   expect is_pair_saved == (role is :editor)
+}
+
+test "only the editor lists a place's other name as a name" {
+  (role, name) = (each(Role.all), each("BANGORE", "Y Bangore", "Banger", "Fangore"))
+  is_saved = is_allowed(role, db => relist(edit db, role, "second", place(name)))
+  expect is_saved == (role is :editor or (role is :volunteer and name == "Fangore"))
 }
 
 test "only the editor changes the tables" {
@@ -250,7 +260,7 @@ test "accepting doesn't undo a change back, to any part" {
     Entry { ..bangor, english: "Bangor" },
     Entry { ..bangor, note: "A city." },
     Entry { ..bangor, never_changes: true },
-    Entry { ..bangor, avoided: ["Bangore"] },
+    Entry { ..bangor, avoided: ["Bancor"] },
   ]
 
   (wanted, tried) = (versions[each(0..6)], versions[each(0..6)])

@@ -6,7 +6,7 @@ import widgets/dialog
 import widgets/toasts
 import ../../share/entries { Entry }
 import ../../src/account
-import ../../src/places { Listed }
+import ../../src/places { Listed, Namesake }
 import ../../src/tables
 import ./entry_fields { EntryFields, EntryPreview }
 import ./layout { Shell }
@@ -21,7 +21,8 @@ view AddName() at "/names/new" in Shell {
     <h1>"Add a name"</h1>
     <p>
       "A new name is listed at once, so check its forms. "
-      "Later corrections go through the editor, and so does a second entry for a name."
+      "Later corrections go through the editor, and so does a name that a listed place has, "
+      "even as a spelling to avoid or in English."
     </p>
   </hgroup>
   <div class="form-and-preview">
@@ -33,7 +34,7 @@ view AddName() at "/names/new" in Shell {
         added = await Server.places.add(form)
         form.reset()
         if added.is_waiting {
-          notice = "That name is already listed, so your entry is waiting for the editor."
+          notice = "{why_waiting(added.namesakes)}, so your entry is waiting for the editor."
           toasts.show(notice, duration: 15s)
           router.push("/proposals")
         } else {
@@ -49,6 +50,14 @@ view AddName() at "/names/new" in Shell {
     </form>
     <EntryPreview typed={@draft.value()} rulebook={@rulebook}/>
   </div>
+}
+
+fn why_waiting(namesakes: [Namesake]) -> Text {
+  if namesakes.first() is some(place) and place.other_name is some(other) {
+    return "{other.text} is {other.kind.phrase} for {place.spelling}"
+  }
+
+  "That name is already listed"
 }
 
 view EditName(id: Text) at "/names/{id}/edit" in Shell {
