@@ -1,10 +1,11 @@
 // What the article checker says of an article, and what taking one of its corrections does.
+import ./entries { OtherName }
 
 // `doubtful` is for a name that may be right, which the tables alone can't tell.
 pub type Mark = right | doubtful | wrong
 
 // What the paper would write there if the text means this place. `is_quoted` says that a quotation
-// or a bracket opens between the word and the name.
+// or a bracket opens between the word and the name. `other_name` is there if the text is one.
 pub data Meaning {
   place_id: Text,
   spelling: Text,
@@ -12,6 +13,7 @@ pub data Meaning {
   mark: Mark,
   wanted: Text,
   is_quoted: Bool,
+  other_name: OtherName?,
 }
 
 // A title may be left unchanged on purpose, so there `wanted` is only shown.

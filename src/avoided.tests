@@ -2,8 +2,9 @@
 import calls { Edit }
 import server/scenarios { kill, start, TestClient }
 import ../share/entries { Entry, Spelling }
+import ./account { joined }
 import ./main { play }
-import ./paper { paper_with_other_names, place_id }
+import ./paper { checked_marks, corrections, paper_with_other_names, place_id }
 import ./people { volunteer }
 import ./places
 import ./proposal_lists
@@ -68,8 +69,10 @@ test "they're one part, so of two proposals that add one, only the first can be 
     was = entry_of(editor, id)
     first = proposed(mair, id, avoiding(was, ["Porthaethwey"]))
     second = proposed(mair, id, avoiding(was, ["Porthathwy"]))
+    expect checked_marks(joined("wyn"), "i Borthaethwey").is_empty()
     save(editor, id, Entry { ..was, note: "On the strait." })
     editor.send(accepting(editor, first))
+    expect corrections(mair, "i Borthaethwey") == ["i Borthaethwy"]
     expect entry_of(mair, id) == Entry { ..was, note: "On the strait.", avoided: ["Porthaethwey"] }
     expect editor.send(accepting(editor, second)) fails e
       and e.message == "The same part of this name has been changed since this was proposed."
@@ -87,6 +90,6 @@ test "a proposal can't be accepted once the name has the spelling that it would 
       and e.message.starts_with("Aberconwy can't be a spelling to avoid")
     [card] = mair.send(Server.proposal_lists.waiting(none)) else never
     expect card.id == proposal and card.obstacle is not none
-    expect entry_of(mair, id).avoided == ["Conway"]
+    expect entry_of(mair, id).avoided == ["Conway"] and checked_marks(mair, "i Gonwy").is_empty()
   })
 }

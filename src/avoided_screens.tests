@@ -4,7 +4,7 @@ import test_tabs { css }
 import server/scenarios
 import ../share/entries { Entry, Spelling }
 import ./main { play }
-import ./paper { paper_with_other_names, place_id }
+import ./paper { checked_marks, corrections, paper_with_other_names, place_id }
 import ./people { volunteer }
 import ./places
 import ./proposals { entry_of }
@@ -58,6 +58,8 @@ test "the editor takes the offer to avoid an old spelling, and one line has both
       == ["The editor changed Tudraeth", "The editor added Trefdraeth"]
     expect tab.texts(css(".events dt")) == ["Spelling", "To avoid"]
     expect tab.texts(css(".events ins")) == ["Tudraeth", "Trefdraeth"]
+    expect checked_marks(editor, "i Drefdraeth") == [:wrong]
+    expect corrections(editor, "i Drefdraeth") == ["i Dudraeth"]
   })
 }
 

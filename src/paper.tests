@@ -95,6 +95,12 @@ pub fn checked_marks(client: TestClient, article: Str) -> List<Mark> {
   client.send(Server.proofreading.report(article)).mentions.map(it => it.mark)
 }
 
+// The corrections that the checker offers for the article.
+pub fn corrections(client: TestClient, article: Str) -> List<Text> {
+  mentions = client.send(Server.proofreading.report(article)).mentions
+  mentions.flat_map(it => it.meanings).filter(it => it.has_correction()).map(it => it.wanted)
+}
+
 pub fn place_id(client: TestClient, name: Str) -> Text {
   rows = client.send(Server.places.list(Query { search: name })).rows
   copy (rows.first_where(it => it.spelling == name) else never).id

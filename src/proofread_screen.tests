@@ -2,7 +2,7 @@ import test_tabs { BrowserTab, css }
 import server/scenarios
 import ./account { joined }
 import ./main { play }
-import ./paper { stocked_paper }
+import ./paper { paper_with_other_names, stocked_paper }
 
 with scenarios, test_tabs
 
@@ -44,6 +44,30 @@ test "a quoted name is shown with the paper's phrase, and has no correction to t
       "It's right if you mean this place (Rhondda).",
       "If you mean this place (Ceredigion). A title may be left unchanged on purpose.",
     ]
+  })
+}
+
+test "a writer is told which kind of other name each is, and takes the corrections" {
+  play(() => {
+    _ = paper_with_other_names()
+    tab = joined("wyn").open_tab("/proofread")
+    tab.type("Article", "O Garnarvon i Holyhead, yn Newport, i “Caernarvon”")
+    tab.click("Check the names")
+    expect tab.texts(css(".proof .is-wrong")) == ["O Garnarvon"]
+    expect tab.texts(css(".other-name")) == [
+      "Carnarvon is a spelling to avoid.",
+      "Holyhead is the English name.",
+      "Newport is the English name.",
+      "Newport is the English name.",
+      "Caernarvon is a spelling to avoid.",
+    ]
+
+    expect tab.is_visible("It may belong to a club or a firm.")
+    expect tab.texts(css(".usual")) == ["The paper writes i Gaernarfon"]
+    for phrase in ["O Gaernarfon", "i Gaergybi", "yn Nhrefdraeth"] { tab.click("Use “{phrase}”") }
+    expect tab.is_visible("4 names found, 1 to look at") and tab.count(css(".doubt button")) == 0
+    tab.click("Edit the text")
+    expect tab.value("Article") == "O Gaernarfon i Gaergybi, yn Nhrefdraeth, i “Caernarvon”"
   })
 }
 

@@ -1,4 +1,5 @@
-// Checks each listed name in an article against the word in front of it. Nothing is saved.
+// Checks each listed name in an article against the word in front of it, and points out the places'
+// other names. Nothing is saved.
 import unicode
 import server/backend { User }
 import ../share/entries { Entry }
@@ -8,9 +9,11 @@ import ../share/reports { Mark, Meaning, Mention, Report, text_of }
 import ../share/spelling {
   leading_punctuation, search_key, split_article, tidy, trailing_punctuation,
 }
+import ../share/triggers { Phrase }
 import ./access
+import ./other_names { OtherForm, phrase_instead }
 import ./places { Listed }
-import ./scanning { Candidate, Sighting, sightings }
+import ./scanning { Candidate, ends_with_article, Sighting, sightings }
 import ./state { State }
 import ./tracing { forms_of, is_written_as, keys_of, phrases_after }
 
@@ -95,12 +98,11 @@ fn meaning(article: Str, sighting: Sighting, candidate: Candidate, rulebook: Rul
   text = sighting.phrase_for(candidate, article)
   is_quoted = candidate.lead.unquoted is not none
   (mark, agreed) = match phrases.first() {
+    _ if candidate.other is some(form) => judge_other(form, article, sighting, candidate, rulebook)
     none => judge_alone(text, sighting.key, entry, rulebook)
     some(_) if phrases.any(it => is_written_as(text, it.text())) => (Mark.right, copy text)
     some(phrase) if is_quoted => (Mark.doubtful, phrase.text())
-    some(phrase) => {
-      (Mark.wrong, phrase.lead + space_in(article[from..sighting.name_start]) + phrase.name)
-    }
+    some(phrase) => (Mark.wrong, spaced_like(article[from..sighting.name_start], phrase))
   }
 
   wanted = if is_quoted {
@@ -117,6 +119,24 @@ fn meaning(article: Str, sighting: Sighting, candidate: Candidate, rulebook: Rul
     mark,
     wanted,
     is_quoted,
+    other_name: candidate.other?.name,
+  }
+}
+
+// An English name is only doubtful, since it may belong to a club or a firm.
+fn judge_other(
+  form: OtherForm,
+  article: Str,
+  sighting: Sighting,
+  candidate: Candidate,
+  rulebook: Rulebook,
+) -> (Mark, Text) {
+  (entry, before) = (candidate.listed.entry, article[..sighting.name_start])
+  mark = if form.name.kind is :avoided { Mark.wrong } else { Mark.doubtful }
+  match phrase_instead(candidate.lead.text, entry, rulebook) {
+    none => (mark, form.name_instead(entry, rulebook, has_article: ends_with_article(before)))
+    some(phrase) if candidate.lead.unquoted is not none => (Mark.doubtful, phrase.text())
+    some(phrase) => (mark, spaced_like(before[candidate.start..], phrase))
   }
 }
 
@@ -136,9 +156,9 @@ fn judge_alone(text: Str, key: Str, entry: Entry, rulebook: Rulebook) -> (Mark, 
 }
 
 // A correction keeps a line break, a tab or any other odd space that's in front of the name.
-fn space_in(front: Str) -> Text {
+fn spaced_like(front: Str, phrase: Phrase) -> Text {
   spaces = unicode.split_where(front, c => not c.is_space())
-  spaces.last_where(it => it is not "" | " ") else " "
+  phrase.lead + (spaces.last_where(it => it is not "" | " ") else " ") + phrase.name
 }
 
 // A correction keeps the capitals of a headline, or of the start of a sentence.

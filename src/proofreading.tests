@@ -5,8 +5,10 @@ import ./standard
 import ./tracing { DrawnPhrase, Ending, list_of, list_with_apostrophes, sample_list }
 
 // Each mention, with a tick if it's right, a question mark if it's doubtful, and its corrections.
-fn marked(article: Str) -> Text {
-  mentions = proofread(article, sample_list(), standard.rulebook()).mentions
+fn marked(article: Str) -> Text { marked_with(article, sample_list()) }
+
+pub fn marked_with(article: Str, list: [Listed]) -> Text {
+  mentions = proofread(article, list, standard.rulebook()).mentions
   mentions
     .map(mention => {
       fixes = mention.meanings.filter(it => it.mark is not :right).map(it => it.wanted).join(" or ")
@@ -177,7 +179,7 @@ test "each name is found, and marked as it is with no ending" (
 }
 
 // The article with each name's first correction taken.
-fn all_corrected(article: Str, list: [Listed]) -> Text {
+pub fn all_corrected(article: Str, list: [Listed]) -> Text {
   report = proofread(article, list, standard.rulebook())
   pieces = report.mentions.map(it => {
     it.before + if it.meanings[0].has_correction() { it.meanings[0].wanted } else { it.text }

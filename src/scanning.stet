@@ -1,4 +1,4 @@
-// Picks out the listed names in an article, each with the word in front of it.
+// Picks out the listed names and the other names in an article, each with the word in front of it.
 import unicode
 import ../share/entries { Entry }
 import ../share/forms { Rulebook }
@@ -7,6 +7,7 @@ import ../share/spelling {
   before_ending, leading_punctuation, search_key, split_article, tidy, trailing_punctuation,
 }
 import ./near_misses { overruled_forms }
+import ./other_names { other_forms, OtherForm }
 import ./places { Listed }
 import ./tracing {
   forms_of, is_known_lead, is_written_as, keys_of, leads_after, phrases_after,
@@ -18,8 +19,17 @@ import ./tracing {
 pub data Sighting { start: Int, name_start: Int, end: Int, key: Text, candidates: List<Candidate> }
 
 // A place that the name may mean. Each has its own `lead`, since a word may be known only from one
-// place's exception. With no such word its text is "", and `start` is the name's.
-pub data Candidate { listed: Listed, start: Int, lead: Lead }
+// place's exception. With no such word its text is "", and `start` is the name's. `other` is
+// there if the text is one of the place's other names.
+pub data Candidate { listed: Listed, other: OtherForm?, start: Int, lead: Lead }
+
+// The key is one of the place's own forms, or of the other name that it's said to be.
+spec fn is_key_for(key: Str, entry: Entry, other: OtherForm?, rulebook: Rulebook) -> Bool {
+  match other {
+    none => keys_for(entry, rulebook).has(key)
+    some(form) => other_forms(entry, rulebook).has(form) and keys_sought(form.text).has(key)
+  }
+}
 
 // A way to read what's in front of a name as a word. If it's read past opening quotation marks or
 // brackets, `unquoted` is what the article would have there without them.
@@ -35,7 +45,8 @@ spec fn Candidate.is_before(
 ) -> Bool {
   @start == name_start
     or (is_known_lead(@lead.text, @listed.entry, rulebook)
-      and leads_between(article, @start, name_start, key, @listed.entry, rulebook).has(@lead))
+      and leads_between(article, @start, name_start, key, @listed.entry, @other, rulebook)
+        .has(@lead))
 }
 
 // This place's word and the name, as they're written but for any opening marks.
@@ -43,7 +54,8 @@ pub fn Sighting.phrase_for(self, candidate: Candidate, article: Str) -> Text {
   "{candidate.lead.unquoted else article[candidate.start..@name_start]}{article[@name_start..@end]}"
 }
 
-// Its text is a form of each of its places, which are all listed, after the word of one of them.
+// Its text is a form or an other name of each of its places, which are all listed, after the word
+// of one of them.
 pub spec fn Sighting.is_name_and_word(
   self,
   article: Str,
@@ -55,7 +67,7 @@ pub spec fn Sighting.is_name_and_word(
     and @candidates.any(it => it.start == @start)
     and @candidates.all(it => {
       list.has(it.listed)
-        and keys_for(it.listed.entry, rulebook).has(@key)
+        and is_key_for(@key, it.listed.entry, it.other, rulebook)
         and it.is_before(@name_start, @key, article, rulebook)
     })
 }
@@ -63,12 +75,19 @@ pub spec fn Sighting.is_name_and_word(
 // `punctuation` is what comes between it and the word before, apart from spaces.
 data Token { start: Int, end: Int, punctuation: Text, starts_paragraph: Bool }
 
-// `names` has the positions in the list of each key's names, and `lead_starts` has the key of each
-// lead's first word. The sizes say when to stop looking.
+// The two kinds of name are looked for apart, so that other names can't alter how a listed one is
+// read.
+type Sought = listed | other
+
+// `names` has the positions in the list of each key's names, and `others` has those of its other
+// names, in order. `lead_starts` has the key of each lead's first word. The sizes say when to stop
+// looking.
 data Index {
   names: Map<Text, List<Int>>,
+  others: Map<Text, List<(Int, OtherForm)>>,
   lead_starts: Set<Text>,
   longest_key: Int,
+  longest_other_key: Int,
   longest_lead: Int,
 }
 
@@ -83,10 +102,20 @@ type Scan {
   claim @index.is_of(@list, @rulebook)
 
 spec fn Index.is_of(self, list: [Listed], rulebook: Rulebook) -> Bool {
-  every key, positions in @names {
+  are_others_of(@others, list, rulebook) and every key, positions in @names {
     every i in positions {
       0 <= i < list.size and keys_for(list[i].entry, rulebook).has(key)
     }
+  }
+}
+
+spec fn are_others_of(
+  others: Map<Text, List<(Int, OtherForm)>>,
+  list: [Listed],
+  rulebook: Rulebook,
+) -> Bool {
+  every key, forms in others {
+    forms.all(((i, form)) => 0 <= i < list.size and is_key_for(key, list[i].entry, form, rulebook))
   }
 }
 
@@ -97,8 +126,7 @@ pub fn sightings(article: Str, list: [Listed], rulebook: Rulebook) -> List<Sight
   scan = Scan { article, tokens, list, index, rulebook }
   var found = List<Sighting>(), at = 0, first_unused = 0
   while at < scan.tokens.size {
-    if scan.name_at(first_unused, at) is some((sighting, next))
-        and not scan.is_word_and_name(sighting, first_unused, at, next) {
+    if scan.sighting_at(first_unused, at) is some((sighting, next)) {
       found.push(sighting)
       first_unused = next
     }
@@ -109,16 +137,65 @@ pub fn sightings(article: Str, list: [Listed], rulebook: Rulebook) -> List<Sight
   found
 }
 
-// The name that begins with this token, and the position of the token after it.
+// The name that begins with this token, and the position of the token after it. An other name is
+// only taken if it's longer than any listed one.
+fn Scan.sighting_at(self, first_unused: Int, at: Int) -> (Sighting, Int)? {
+  claim if result is some((sighting, _)) { sighting.is_name_and_word(@article, @list, @rulebook) }
+
+  listed = @name_at(first_unused, at)
+  if @other_name_at(first_unused, at, longer_than: listed?.0.end else 0) is some(other) {
+    return other
+  }
+
+  (sighting, next) = try listed
+  if @is_word_and_name(sighting, first_unused, at, next) { none } else { (sighting, next) }
+}
+
 fn Scan.name_at(self, first_unused: Int, at: Int) -> (Sighting, Int)? {
   claim if result is some((sighting, _)) { sighting.is_name_and_word(@article, @list, @rulebook) }
 
-  (end, next) = try @longest_name(at)
+  (end, next) = try @longest_name(:listed, at)
   name_start = @tokens[at].start
   key = search_key(@article[name_start..end])
-  candidates = (try @index.names.get(key)).map(i => @candidate(@list[i], key, first_unused, at))
+  candidates =
+    (try @index.names.get(key)).map(i => @candidate(@list[i], none, key, first_unused, at))
   start = try candidates.map(it => it.start).min()
   (Sighting { start, name_start, end, key, candidates }, next)
+}
+
+fn Scan.other_name_at(self, first_unused: Int, at: Int, longer_than: Int) -> (Sighting, Int)? {
+  claim if result is some((sighting, _)) { sighting.is_name_and_word(@article, @list, @rulebook) }
+
+  (letters_end, next) = try @longest_name(:other, at)
+  if letters_end <= longer_than { return none }
+  name_start = @tokens[at].start
+  end = past_own_bracket(@article, name_start, letters_end)
+  key = search_key(@article[name_start..end])
+  candidates = first_for_each_place(try @index.others.get(key))
+    .map(((i, form)) => @candidate(@list[i], form, key, first_unused, at))
+  start = try candidates.map(it => it.start).min()
+  (Sighting { start, name_start, end, key, candidates }, next)
+}
+
+fn first_for_each_place(forms: [(Int, OtherForm)]) -> List<(Int, OtherForm)> {
+  claim result.all(it => forms.has(it))
+
+  var firsts = List<(Int, OtherForm)>()
+  for it in forms {
+    if firsts.last()?.0 != it.0 { firsts.push(it) }
+  }
+
+  firsts
+}
+
+// Correcting Newport (Gwent) mustn't leave its closing bracket behind.
+fn past_own_bracket(article: Str, start: Int, end: Int) -> Int {
+  name = article[start..end]
+  is_closed = [("(", ")"), ("[", "]")].any(((opening, closing)) => {
+    article[end..].starts_with(closing) and name.count(opening) > name.count(closing)
+  })
+
+  if is_closed { end + 1 } else { end }
 }
 
 // Spaces are ignored, so "Ar Fôn" fits Arfon. But that's not how Arfon is spelled, and it's just
@@ -150,12 +227,28 @@ fn index_of(list: [Listed], rulebook: Rulebook) -> Index {
     for it in listed.entry.word_exceptions { leads.append(it.leads()) }
   }
 
+  others = others_by_key(list, rulebook)
   Index {
     lead_starts: Set.of(leads.map(lead => search_key(lead.cut(' ').0))),
     longest_key: names.keys().map(key => key.size).max() else 0,
+    longest_other_key: others.keys().map(key => key.size).max() else 0,
     longest_lead: leads.map(lead => lead.size).max() else 0,
     names,
+    others,
   }
+}
+
+fn others_by_key(list: [Listed], rulebook: Rulebook) -> Map<Text, List<(Int, OtherForm)>> {
+  claim are_others_of(result, list, rulebook)
+
+  var others = Map<Text, List<(Int, OtherForm)>>()
+  for i, listed in list {
+    for form in other_forms(listed.entry, rulebook) {
+      for key in keys_sought(form.text) { others.get_or_insert(key, []).push((i, form)) }
+    }
+  }
+
+  others
 }
 
 // A form that an exception rules out is looked for too, since that's a mistake worth catching.
@@ -164,8 +257,10 @@ fn forms_sought(entry: Entry, rulebook: Rulebook) -> List<Text> {
 }
 
 fn keys_for(entry: Entry, rulebook: Rulebook) -> List<Text> {
-  forms_sought(entry, rulebook).flat_map(form => keys_of(form) + punctuated_keys(form))
+  forms_sought(entry, rulebook).flat_map(form => keys_sought(form))
 }
+
+fn keys_sought(form: Str) -> List<Text> { keys_of(form) + punctuated_keys(form) }
 
 // A name reaches over punctuation only where that's its own, as in Capel St. Ioan. So such a name
 // also has keys that keep it.
@@ -178,23 +273,24 @@ fn punctuated_keys(form: Str) -> List<Text> {
 
 // Where the longest name that begins with this token ends, and the position of the next token.
 // Without a capital, porth is just a gate.
-fn Scan.longest_name(self, at: Int) -> (Int, Int)? {
+fn Scan.longest_name(self, sought: Sought, at: Int) -> (Int, Int)? {
   if not starts_with_capital(@article[@tokens[at].start..@tokens[at].end]) { return none }
+  longest_key = if sought is :listed { @index.longest_key } else { @index.longest_other_key }
   var key = "", longest: (Int, Int)? = none
   for i in at..@tokens.size {
     token = @tokens[i]
     if i > at {
-      if token.starts_paragraph or key.size >= @index.longest_key { break }
+      if token.starts_paragraph or key.size >= longest_key { break }
       key.add(token.punctuation)
     }
 
     word = @article[token.start..token.end]
-    if before_ending(word) is some(stem) and @ends_name(key + search_key(stem), stem) {
+    if before_ending(word) is some(stem) and @ends_name(sought, key + search_key(stem), stem) {
       longest = (token.start + stem.size, i + 1)
     }
 
     key.add(search_key(word))
-    if @ends_name(key, word) { longest = (token.end, i + 1) }
+    if @ends_name(sought, key, word) { longest = (token.end, i + 1) }
   }
 
   longest
@@ -203,15 +299,20 @@ fn Scan.longest_name(self, at: Int) -> (Int, Int)? {
 // Whether the text with this key and this last word is a name. Spaces and apostrophes are ignored,
 // but "Môn a" isn't Mona, nor is "Cae'r" Caer: an ending or one of the paper's words is only part
 // of a name that's listed with it apart.
-fn Scan.ends_name(self, key: Str, last_word: Str) -> Bool {
-  positions = @index.names.get(key) else return false
+fn Scan.ends_name(self, sought: Sought, key: Str, last_word: Str) -> Bool {
+  is_known = if sought is :listed { @index.names.has(key) } else { @index.others.has(key) }
+  if not is_known { return false }
   if before_ending(last_word) is none and not @index.lead_starts.has(search_key(last_word)) {
     return true
   }
 
-  positions.any(i => {
-    forms_sought(@list[i].entry, @rulebook).any(form => last_part(form) == last_part(last_word))
-  })
+  last = last_part(last_word)
+  match sought {
+    :listed => @index.names[key].any(i => {
+      forms_sought(@list[i].entry, @rulebook).any(form => last_part(form) == last)
+    })
+    :other => @index.others[key].any(((_, form)) => last_part(form.text) == last)
+  }
 }
 
 // The key of what follows the last space, hyphen or apostrophe that's inside the text.
@@ -221,18 +322,27 @@ fn last_part(text: Str) -> Text {
 
 // Finds the longest lead in front of the name that has this key, and begins with this token. A lead
 // has any punctuation in it but opening marks, so it doesn't reach over a full stop.
-fn Scan.candidate(self, listed: Listed, key: Str, first_unused: Int, at: Int) -> Candidate {
-  claim result.listed == listed and result.is_before(@tokens[at].start, key, @article, @rulebook)
+fn Scan.candidate(
+  self,
+  listed: Listed,
+  other: OtherForm?,
+  key: Str,
+  first_unused: Int,
+  at: Int,
+) -> Candidate {
+  claim result.listed == listed and result.other == other
+  claim result.is_before(@tokens[at].start, key, @article, @rulebook)
 
   name_start = @tokens[at].start
   var start = name_start, longest = Lead { text: "" }
   for i in reverse first_unused..at {
-    invariant Candidate { listed, start, lead: longest }.is_before(
+    invariant Candidate { listed, other, start, lead: longest }.is_before(
       name_start, key, @article, @rulebook,
     )
 
     if @tokens[i + 1].starts_paragraph { break }
-    leads = leads_between(@article, @tokens[i].start, name_start, key, listed.entry, @rulebook)
+    leads =
+      leads_between(@article, @tokens[i].start, name_start, key, listed.entry, other, @rulebook)
     if leads.all(lead => lead.text.size > @index.longest_lead) { break }
     for lead in leads {
       if words_behind(lead.text, listed.entry, @rulebook).is_empty() { continue }
@@ -241,7 +351,7 @@ fn Scan.candidate(self, listed: Listed, key: Str, first_unused: Int, at: Int) ->
     }
   }
 
-  Candidate { listed, start, lead: longest }
+  Candidate { listed, other, start, lead: longest }
 }
 
 // The ways to read this part of the article as a word, with the best last. Punctuation at its end
@@ -252,23 +362,35 @@ fn leads_between(
   name_start: Int,
   key: Str,
   entry: Entry,
+  other: OtherForm?,
   rulebook: Rulebook,
 ) -> List<Lead> {
   (some(before), some(front)) =
     (article.slice(0, start), article.slice(start, name_start)) else return []
-  (words, own) = split_own_punctuation(front, key, entry, rulebook)
+  (words, own) = split_own_punctuation(front, key, entry, other, rulebook)
   as_written = leads_after(before, words).map(text => Lead { text })
   bare = without_opening_marks(words) else return as_written
   leads_after(before, bare).map(text => Lead { text, unquoted: "{bare} {own}" }) + as_written
 }
 
-fn split_own_punctuation(front: Str, key: Str, entry: Entry, rulebook: Rulebook) -> (Text, Text) {
+fn split_own_punctuation(
+  front: Str,
+  key: Str,
+  entry: Entry,
+  other: OtherForm?,
+  rulebook: Rulebook,
+) -> (Text, Text) {
   typed = trailing_punctuation(front)
   if typed.is_empty() { return (front, "") }
   marks = tidy(typed)
-  own = forms_of(entry, rulebook)
-      .filter(form => keys_of(form.text).has(key))
-      .map(form => Text(leading_punctuation(split_article(form.text)?.1 else form.text)))
+  forms: List<Text> = match other {
+    some(form) => [form.text]
+    none => forms_of(entry, rulebook).map(form => form.text)
+  }
+
+  own = forms
+      .filter(form => keys_of(form).has(key))
+      .map(form => Text(leading_punctuation(split_article(form)?.1 else form)))
       .filter(it => marks.ends_with(it))
       .max_by(it => it.size)
     else ""
@@ -293,6 +415,20 @@ fn before_opening_marks(text: Str) -> Str {
 
 // A curly apostrophe counts as a straight one here, as it does everywhere.
 fn is_opening_mark(c: Char) -> Bool { c is '"' | '“' | '\'' | '‘' | '’' | '(' | '[' }
+
+// Whether the last word is y, yr or 'r, with only spaces and opening marks after it.
+pub fn ends_with_article(text: Str) -> Bool {
+  (words, gap) = unicode.split_suffix_where(text, c => {
+    c.is_space() or is_opening_mark(c) or unicode.is_default_ignorable(c)
+  })
+
+  (_, last) = unicode.split_suffix_where(words, c => {
+    unicode.is_word_char(c) or c is '\'' | '’' or unicode.is_default_ignorable(c)
+  })
+
+  word = tidy(last).lower_ascii()
+  gap.count("\n") <= 1 and (word.trim_prefix("'") is "y" | "yr" or word.ends_with("'r"))
+}
 
 // A hyphen or an apostrophe between letters is part of the word, as in Pen-y-groes and i'r. What
 // can't be seen is never a word, so each token makes a lead longer, and the search for one ends.

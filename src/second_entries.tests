@@ -9,7 +9,7 @@ import ./account { joined }
 import ./finding
 import ./history
 import ./main { play }
-import ./paper { checked_marks, paper_with_other_names, place_id, small_paper }
+import ./paper { checked_marks, corrections, paper_with_other_names, place_id, small_paper }
 import ./people { volunteer }
 import ./places { Listed }
 import ./proposal_lists
@@ -127,11 +127,21 @@ test "her entry waits if its name is a place's other name, and not for a changed
     expect waits_for(mair, "Conway") == ["Conwy"]
     expect waits_for(mair, "Y Mold") == ["Yr Wyddgrug"]
     expect waits_for(mair, "new-port") == ["Casnewydd", "Trefdraeth"]
+    expect checked_marks(mair, "i Gonway") == [:wrong]
     expect waits_for(mair, "Gonway").is_empty()
     expect mair.send(Server.places.list(Query {})).total == 11
     editor.send(accepting(editor, newest_waiting(editor)))
     expect waits_for(mair, "Y Newport") == ["new-port", "Casnewydd", "Trefdraeth"]
     expect not editor.send(Server.places.add(Entry { spelling: "Holyhead" })).is_waiting
+  })
+}
+
+test "her new entry's own spellings to avoid count at once" {
+  play(() => {
+    (_, mair) = (paper_with_other_names(), volunteer("mair"))
+    cricieth = Entry { spelling: "Cricieth", avoided: ["Criccieth"] }
+    expect not mair.send(Server.places.add(cricieth)).is_waiting
+    expect corrections(mair, "o Criccieth") == ["o Gricieth"]
   })
 }
 

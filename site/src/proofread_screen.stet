@@ -16,7 +16,7 @@ view ProofreadScreen() at "/proofread" in Shell {
   <header>
     <hgroup>
       <h1>"Check an article"</h1>
-      <p>"Only listed names are checked. The server doesn't keep your text."</p>
+      <p>"Only listed places are checked. The server doesn't keep your text."</p>
     </hgroup>
     if @is_checking {
       <button on.click={@is_checking = false}>"Edit the text"</button>
@@ -92,6 +92,9 @@ view Doubt(mention: Mention, is_stale: Bool, on.use: Text) {
       <div class="row meaning">
         <span>
           <a lang="cy" href="/names/{meaning.place_id}" target="_blank">{meaning.spelling}</a>
+          if meaning.other_name is some(other) {
+            <small class="other-name">"{other.text} is {other.kind.phrase}."</small>
+          }
           <small class="muted">{remark(meaning, mention)}</small>
         </span>
         if meaning.has_correction() {
@@ -110,12 +113,11 @@ view Doubt(mention: Mention, is_stale: Bool, on.use: Text) {
 
 fn remark(meaning: Meaning, mention: Mention) -> Text {
   this_place = if meaning.area.is_empty() { "this place" } else { "this place ({meaning.area})" }
+  which = if mention.meanings.size > 1 { "If you mean {this_place}. " } else { "" }
   match meaning.mark {
     :right => "It's right if you mean {this_place}."
-    :doubtful if meaning.is_quoted => {
-      which = if mention.meanings.size > 1 { "If you mean {this_place}. " } else { "" }
-      "{which}A title may be left unchanged on purpose."
-    }
+    :doubtful if meaning.is_quoted => "{which}A title may be left unchanged on purpose."
+    :doubtful if meaning.other_name is not none => "{which}It may belong to a club or a firm."
     :doubtful => "It has changed, but not after a word in the tables. Grammar may call for that."
     :wrong => if mention.meanings.size > 1 { "If you mean {this_place}." } else { meaning.area }
   }

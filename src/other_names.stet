@@ -1,0 +1,45 @@
+// The texts that a place's spellings to avoid and its English name are found as, and what the paper
+// writes instead.
+import ../share/entries { Entry, OtherName }
+import ../share/forms { advise, form_under, regular_form, Rulebook }
+import ../share/spelling { split_article }
+import ../share/triggers { Phrase }
+
+// `table_id` is the table that has changed it, and is none if it's as entered.
+pub data OtherForm { text: Text, name: OtherName, table_id: Text? = none }
+
+// Those as entered come first, and then each table's in turn. A text is taken for the first it
+// fits.
+pub fn other_forms(entry: Entry, rulebook: Rulebook) -> List<OtherForm> {
+  names = entry.other_names()
+  avoided = names.filter(it => it.kind is :avoided)
+  changed = rulebook.tables.flat_map(letters => {
+    avoided.map(name => {
+      OtherForm { text: regular_form(name.text, letters).text, name, table_id: letters.id }
+    })
+  })
+
+  names.map(name => OtherForm { text: name.text, name })
+    + changed.filter(it => it.text != it.name.text)
+}
+
+// The Write screen's phrase. It's none if there's no word in front.
+pub fn phrase_instead(lead: Str, entry: Entry, rulebook: Rulebook) -> Phrase? {
+  if lead.is_empty() { return none }
+  advise(entry, rulebook, rulebook.base_word(lead, entry)).phrase
+}
+
+// What to write where there's no known word in front. `has_article` says that the text has a y, yr
+// or 'r there already.
+pub fn OtherForm.name_instead(self, entry: Entry, rulebook: Rulebook, has_article: Bool) -> Text {
+  var name = Text(entry.spelling)
+  if @table_id is some(id) {
+    form = form_under(entry, rulebook.table_with(id) else panic("it came from that table"))
+
+    // What a row has made is never an article, though Gyr Ddu becomes Yr Ddu.
+    if form.reason is :row(_) { return form.text }
+    name = form.text
+  }
+
+  if has_article and split_article(name) is some((_, rest)) { rest } else { name }
+}
