@@ -1,8 +1,11 @@
 // Spellings to avoid and English names in an article.
-import ../share/entries { TableException, WordException }
+import unicode
+import ../share/entries { Spelling, TableException, WordException }
+import ../share/letters { capitalized }
+import ./drawn_paper { DrawnPaper, DrawnUse }
 import ./paper { renamed_entries }
 import ./places { Listed }
-import ./proofreading { all_corrected, marked_with }
+import ./proofreading { all_corrected, marked_with, report_on }
 
 pub fn renamed_list(more: List<Entry> = []) -> List<Listed> {
   entries = renamed_entries() + more
@@ -105,4 +108,81 @@ test "the correction is the Write screen's, where an exception has another word'
   odd = WordException { word: "drwy", lead: "trwy", form: "Dwyn" }
   tywyn = Entry { spelling: "Tywyn", avoided: ["Towyn"], word_exceptions: [odd] }
   expect corrected("trwy Towyn, drwy Towyn", [tywyn]) == "trwy Dywyn, trwy Dwyn"
+}
+
+fn avoiding(avoided: List<Spelling>) -> Entry { Entry { spelling: "Tref", avoided } }
+
+test "an other name that's only the word in front of a name is that word" {
+  more = [avoiding(["Tros"])]
+  expect marked("Dros Gonwy. Dros Conwy. Dros Holyhead", more)
+    == "Dros Gonwy ✓; Dros Conwy → Dros Gonwy; Dros Holyhead ? Dros Gaergybi"
+  expect marked("Dros. Conwy, i Dros", more) == "Dros → Dref; Conwy ✓; i Dros → i Dref"
+}
+
+test "an other name gives way to a right phrase, unless it has its name and more" {
+  expect marked("Ar Fenai, Ar Menai", [avoiding(["Ar Fenai", "Ar Menai"])])
+    == "Ar Fenai ✓; Ar Menai → Tref"
+  expect marked("Pont ar Gonwy, Pont ar", [avoiding(["Pont ar"])]) == "ar Gonwy ✓; Pont ar → Tref"
+  expect marked("ger Menai a Chonwy", [avoiding(["Menai a"])]) == "ger Menai ✓; a Chonwy ✓"
+  expect marked("Pont ar Gonwy, Ar Gonwy Isaf", [avoiding(["Pont ar Gonwy", "Ar Gonwy Isaf"])])
+    == "Pont ar Gonwy → Tref; Ar Gonwy Isaf → Tref"
+}
+
+// The list, and one more place that has this other name.
+fn with_other_name(list: [Listed], text: Str, is_english: Bool) -> List<Listed> {
+  var entry = Entry { spelling: "Nefyn" }
+  if is_english { entry.english = text } else { entry.avoided.push(text) }
+  list + [Listed { id: "other", entry }]
+}
+
+test "no other name that's made of its words alters a phrase that the Write screen gives" (
+  paper: DrawnPaper,
+  name: u8,
+  word: u8,
+  is_english: Bool,
+  is_run_together: Bool,
+) {
+  set_time_limit(2m)
+  (list, rulebook) = (paper.list(), paper.rulebook())
+  entry = list[Int(name) % list.size].entry
+  known = rulebook.words_for(entry)
+  phrase = advise(entry, rulebook, known[Int(word) % known.size]).phrase.text()
+  for written in [copy phrase, capitalized(phrase), unicode.upper(phrase)] {
+    (article, words) = ("Clwb {written}, wedyn.", "Clwb {written}".words().list())
+    expected = report_on(article, list, paper)
+    for from in 0..words.size {
+      // One that has all of the phrase, and the word before that, is the longer name.
+      for to in from + 1..=words.size - if from == 0 { 1 } else { 0 } {
+        text = words[from..to].join(if is_run_together { "" } else { " " })
+        if text == "Clwb" { continue }
+        expect report_on(article, with_other_name(list, text, is_english), paper) == expected
+      }
+    }
+  }
+}
+
+test "other names play no part where that very text is taken for a listed name" (
+  paper: DrawnPaper,
+  use: DrawnUse,
+  is_english: Bool,
+) {
+  list = with_other_name(paper.list(), DrawnUse { ..use, word: none }.text(paper), is_english)
+  expect report_on(use.text(paper), list, paper) == report_on(use.text(paper), paper.list(), paper)
+}
+
+test "text that's only an other name is never right, and its correction leaves none behind" (
+  paper: DrawnPaper,
+  use: DrawnUse,
+  is_english: Bool,
+) {
+  // It begins with a listed name's form, which mustn't pass for the whole.
+  name = DrawnUse { ..use, word: none }.text(paper)
+  list = with_other_name(paper.list(), "{name} Road", is_english)
+  report = report_on("{use.text(paper)} Road", list, paper)
+  [mention] = report.mentions else never
+  [meaning] = mention.meanings else never
+  expect meaning.place_id == "other" and report.rest == ""
+  expect mention.mark == if is_english { :doubtful } else { :wrong }
+  [again] = report_on(report.corrected(0, meaning.wanted), list, paper).mentions else never
+  expect again.mark is :right
 }

@@ -357,6 +357,10 @@ const lookalikes: List<(Text, Text)> = [
   ("yn", "y\u{2060}n"),
 ]
 
+pub fn report_on(article: Str, list: [Listed], paper: DrawnPaper) -> Report {
+  proofread(article, list, paper.rulebook())
+}
+
 fn marks_in(article: Str, paper: DrawnPaper) -> List<List<(Text, Mark)>> {
   mentions = proofread(article, paper.list(), paper.rulebook()).mentions
   mentions.map(mention => mention.meanings.map(it => (it.place_id, it.mark)))

@@ -89,6 +89,7 @@ data Index {
   longest_key: Int,
   longest_other_key: Int,
   longest_lead: Int,
+  most_lead_tokens: Int,
 }
 
 // An article, and what to look for in it.
@@ -143,8 +144,9 @@ fn Scan.sighting_at(self, first_unused: Int, at: Int) -> (Sighting, Int)? {
   claim if result is some((sighting, _)) { sighting.is_name_and_word(@article, @list, @rulebook) }
 
   listed = @name_at(first_unused, at)
-  if @other_name_at(first_unused, at, longer_than: listed?.0.end else 0) is some(other) {
-    return other
+  if @other_name_at(first_unused, at, longer_than: listed?.0.end else 0) is some((other, after))
+      and not @gives_way(other, first_unused, at, after) {
+    return (other, after)
   }
 
   (sighting, next) = try listed
@@ -203,16 +205,48 @@ fn past_own_bracket(article: Str, start: Int, end: Int) -> Int {
 fn Scan.is_word_and_name(self, whole: Sighting, first_unused: Int, at: Int, next: Int) -> Bool {
   for later in at + 1..next {
     (part, _) = @name_at(first_unused, later) else continue
-    is_right = part.end >= whole.end and part.candidates.any(it => {
-      phrases = phrases_after(it.lead.text, it.listed.entry, @rulebook)
-      it.start <= whole.name_start
-        and phrases.any(phrase => is_written_as(part.phrase_for(it, @article), phrase.text()))
-    })
+    is_right = part.end >= whole.end
+      and part.candidates.any(it => { it.start <= whole.name_start and @is_right_phrase(part, it) })
 
     if is_right {
       forms = whole.candidates.flat_map(it => forms_of(it.listed.entry, @rulebook))
       return not forms.any(it => is_written_as(@article[whole.name_start..whole.end], it.text))
     }
+  }
+
+  false
+}
+
+fn Scan.is_right_phrase(self, sighting: Sighting, candidate: Candidate) -> Bool {
+  phrases_after(candidate.lead.text, candidate.listed.entry, @rulebook)
+    .any(phrase => is_written_as(sighting.phrase_for(candidate, @article), phrase.text()))
+}
+
+// Whatever other names the list has, "Dros Fangor" is a word and a name. So one isn't taken if it's
+// only the word in front of a name. Nor is it taken out of a right phrase, unless it has all of
+// that phrase's name and reaches beyond the phrase.
+fn Scan.gives_way(self, other: Sighting, first_unused: Int, at: Int, next: Int) -> Bool {
+  end = min(other.end, @tokens[next - 1].end)  // This leaves out any closing bracket.
+  for later in at + 1..min(next + @index.most_lead_tokens, @tokens.size) {
+    listed = @name_at(first_unused, later)
+    if later >= next {
+      if listed is some((part, _)) and part.start <= other.name_start { return true }
+      following = @other_name_at(first_unused, later, longer_than: 0)
+      if following is some((part, _)) and part.start <= other.name_start { return true }
+    }
+
+    (part, _) = listed else continue
+    breaks_a_phrase = part.candidates.any(it => {
+      is_broken = if part.end == end {
+        it.start <= other.name_start
+      } else {
+        it.start < end < part.end
+      }
+
+      is_broken and @is_right_phrase(part, it)
+    })
+
+    if breaks_a_phrase { return true }
   }
 
   false
@@ -233,6 +267,7 @@ fn index_of(list: [Listed], rulebook: Rulebook) -> Index {
     longest_key: names.keys().map(key => key.size).max() else 0,
     longest_other_key: others.keys().map(key => key.size).max() else 0,
     longest_lead: leads.map(lead => lead.size).max() else 0,
+    most_lead_tokens: Set.of(leads).keys().map(lead => tokens_of(lead).size).max() else 0,
     names,
     others,
   }
