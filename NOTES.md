@@ -87,7 +87,7 @@ Spellings to avoid, and English names:
 - A spelling to avoid is looked for as entered, and as each table would change it, whatever the place's exceptions. An English name is looked for only as entered. If a text fits a place both ways, it's taken as entered.
 - In an article, a spelling to avoid is wrong and an English name is doubtful. Places that share one are all offered, and the text is wrong only if it's wrong for each. Past an opening mark it's doubtful, with no correction.
 - After a known word, the correction is the Write screen's phrase. Otherwise it's the agreed spelling, or the name's own form under the first table that changed the text. That has no Y or Yr after y, yr or 'r, even across a line break or an opening mark.
-- The longest name is taken, of either kind. Where the checker takes that very text for a listed name, other names play no part.
+- The longest name is taken, of either kind. A listed name that begins first keeps its words, unless an other name that reaches further begins after its Y or Yr. Where the checker takes that very text for a listed name, other names play no part.
 - An other name gives way if it's only the word in front of another name, as Dros is in "Dros Fangor". It also gives way to a right phrase, unless it has all of that phrase's name and reaches beyond the phrase, as Menai Bridge does in "ger Menai Bridge".
 - Correcting an other name such as Newport (Gwent) replaces its closing bracket too. Any other punctuation around it stays.
 - Find shows every place that the text is an other name of, after the names that have the form and before the near misses. It says which name matched, and gives the paper's phrase after a known word. A place is shown only in the first group that it fits.

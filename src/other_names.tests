@@ -128,6 +128,13 @@ test "an other name gives way to a right phrase, unless it has its name and more
     == "Pont ar Gonwy → Tref; Ar Gonwy Isaf → Tref"
 }
 
+test "the longest name is taken even if a shorter one of the other kind begins first" {
+  lake = Entry { spelling: "Llyn Tegid", english: "Bala Lake" }
+  expect marked("YN Y BALA LAKE, Y Bala", [lake]) == "YN Y BALA LAKE ? YN LLYN TEGID; Y Bala ✓"
+  expect marked("Y Waen Fach, Y Waen", [avoiding(["Y Waen"]), Entry { spelling: "Waen Fach" }])
+    == "Waen Fach ✓; Y Waen → Tref"
+}
+
 // The list, and one more place that has this other name.
 fn with_other_name(list: [Listed], text: Str, is_english: Bool) -> List<Listed> {
   var entry = Entry { spelling: "Nefyn" }

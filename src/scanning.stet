@@ -150,7 +150,17 @@ fn Scan.sighting_at(self, first_unused: Int, at: Int) -> (Sighting, Int)? {
   }
 
   (sighting, next) = try listed
-  if @is_word_and_name(sighting, first_unused, at, next) { none } else { (sighting, next) }
+  is_passed_over = @is_word_and_name(sighting, first_unused, at, next)
+    or @is_cut_short(sighting, first_unused, at, next)
+  if is_passed_over { none } else { (sighting, next) }
+}
+
+// A longer other name begins after its Y or Yr, as Bala Lake does in "Y Bala Lake".
+fn Scan.is_cut_short(self, listed: Sighting, first_unused: Int, at: Int, next: Int) -> Bool {
+  next > at + 1
+    and @article[@tokens[at].start..@tokens[at].end].lower_ascii() is "y" | "yr"
+    and @other_name_at(first_unused, at + 1, longer_than: listed.end) is some((other, after))
+    and not @gives_way(other, first_unused, at + 1, after)
 }
 
 fn Scan.name_at(self, first_unused: Int, at: Int) -> (Sighting, Int)? {
@@ -223,8 +233,8 @@ fn Scan.is_right_phrase(self, sighting: Sighting, candidate: Candidate) -> Bool 
 }
 
 // Whatever other names the list has, "Dros Fangor" is a word and a name. So one isn't taken if it's
-// only the word in front of a name. Nor is it taken out of a right phrase, unless it has all of
-// that phrase's name and reaches beyond the phrase.
+// only the word in front of a name, or if a longer listed name begins inside it. Nor is it taken
+// out of a right phrase, unless it has all of that phrase's name and reaches beyond the phrase.
 fn Scan.gives_way(self, other: Sighting, first_unused: Int, at: Int, next: Int) -> Bool {
   end = min(other.end, @tokens[next - 1].end)  // This leaves out any closing bracket.
   for later in at + 1..min(next + @index.most_lead_tokens, @tokens.size) {
@@ -236,6 +246,7 @@ fn Scan.gives_way(self, other: Sighting, first_unused: Int, at: Int, next: Int) 
     }
 
     (part, _) = listed else continue
+    if later < next and part.end - part.name_start > end - other.name_start { return true }
     breaks_a_phrase = part.candidates.any(it => {
       is_broken = if part.end == end {
         it.start <= other.name_start
