@@ -104,7 +104,8 @@ pub fn Entry.closeness(self, key: Str) -> Int? {
   if welsh == key { return 0 }
   if welsh.starts_with(key) { return 1 }
   if welsh.contains(key) { return 2 }
-  if search_key(@english).contains(key) or search_key(@area).contains(key) { 3 } else { none }
+  if search_key(@english).contains(key) or search_key(@area).contains(key) { return 3 }
+  if @avoided.any(it => search_key(it).contains(key)) { 3 } else { none }
 }
 
 // The entry as it's saved. It's none in the rare case that tidying makes a part too long.

@@ -1,8 +1,10 @@
 import test_tabs { BrowserTab, css }
 import server/scenarios
+import ../share/entries { Entry }
 import ./account { joined }
 import ./main { play }
-import ./paper { stocked_paper }
+import ./paper { paper_with_other_names, stocked_paper }
+import ./places
 
 with scenarios, test_tabs
 
@@ -49,5 +51,29 @@ test "a form that an exception rules out, or a misspelling, is offered apart" {
     expect find(tab, "Nghaer").is_empty()
       and tab.texts(css(".near a")) == ["Caergybi", "Caernarfon"]
     expect find(tab, "Llundain").is_empty() and tab.count(css(".near")) == 0
+  })
+}
+
+test "a place is found by an other name, once, with the paper's phrase after a known word" {
+  play(() => {
+    _ = paper_with_other_names()
+    tab = joined("wyn").open_tab("/find")
+    expect find(tab, "Nghaernarvon") == ["Caernarfon"] and tab.count(css(".near")) == 0
+    expect tab.is_visible("No listed name has this form. It's another name for 1 place.")
+    expect tab.texts(css(".renamed .route")) == ["Caernarvon is a spelling to avoid."]
+    expect tab.count(css(".verdict")) == 0
+    expect find(tab, "yn Holyhead") == ["Caergybi"]
+    expect tab.texts(css(".renamed .route")) == ["Holyhead is the English name."]
+    expect tab.texts(css(".verdict")) == ["For this name, the paper writes yng Nghaergybi."]
+  })
+}
+
+test "those places come after the names that have the form" {
+  play(() => {
+    editor = paper_with_other_names()
+    _ = editor.send(Server.places.add(Entry { spelling: "Conway", area: "Llŷn" }))
+    tab = editor.open_tab("/find")
+    expect find(tab, "Gonway") == ["Conway", "Conwy"]
+    expect tab.texts(css(".renamed h2")) == ["Conwy"]
   })
 }

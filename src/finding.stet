@@ -2,12 +2,13 @@
 part proofs/finding
 
 import server/backend { User }
-import ../share/entries { Entry }
+import ../share/entries { Entry, OtherName }
 import ../share/forms { advise, Rulebook }
 import ../share/spelling { search_texts, sort_key }
 import ../share/triggers { Phrase }
 import ./access
 import ./near_misses { nearness }
+import ./other_names { other_forms, phrase_instead }
 import ./places { Listed }
 import ./state { State }
 import ./tracing { Produced, Reading }
@@ -21,8 +22,13 @@ pub data Route { form: Text, label: Text, words: List<Text> }
 pub type Verdict = no_word | right(Phrase) | wrong(Phrase)
 
 pub data Source { listed: Listed, routes: List<Route>, verdict: Verdict }
+
+// A place that the text is an other name of. It has no verdict, since that's never right. `phrase`
+// is what the paper writes, if a known word was typed.
+pub data Renamed { listed: Listed, other_name: OtherName, phrase: Phrase? }
+
 pub data NearMiss { listed: Listed, is_overruled: Bool }
-pub data Found { sources: List<Source>, near_misses: List<NearMiss> }
+pub data Found { sources: List<Source>, renamed: List<Renamed>, near_misses: List<NearMiss> }
 
 const max_near_misses = 8
 
@@ -46,7 +52,25 @@ fn search(typed: Str, list: [Listed], rulebook: Rulebook) -> Found {
 
   sources.sort_by(it => (it.verdict is :wrong(_), sort_key(it.listed.entry.spelling)))
 
-  Found { sources, near_misses: near_misses_of(typed, list, found, rulebook) }
+  renamed = list
+    .filter_map(listed => as_other_name(listed, rulebook, readings))
+    .sorted_by(it => sort_key(it.listed.entry.spelling))
+
+  Found { sources, renamed, near_misses: near_misses_of(typed, list, found, renamed, rulebook) }
+}
+
+// It's none for a place that has the form too, so that no place is shown twice.
+fn as_other_name(listed: Listed, rulebook: Rulebook, readings: [Reading]) -> Renamed? {
+  entry = listed.entry
+  for form in other_forms(entry, rulebook) {
+    keys = tracing.keys_of(form.text)
+    reading = readings.first_where(it => it.fits(keys, entry, rulebook)) else continue
+    if not tracing.forms_matching(entry, rulebook, readings).is_empty() { return none }
+    phrase = phrase_instead(reading.lead, entry, rulebook)
+    return Renamed { listed, other_name: form.name, phrase }
+  }
+
+  none
 }
 
 // The form alone has its turn first, so that an ending crowds out none of its near misses.
@@ -54,9 +78,11 @@ fn near_misses_of(
   typed: Str,
   list: [Listed],
   found: [Listed],
+  renamed: [Renamed],
   rulebook: Rulebook,
 ) -> List<NearMiss> {
   var near_misses = List<NearMiss>(), shown_ids = Set.of(found.map(it => it.id)), has_match = false
+  for it in renamed { shown_ids.add(it.listed.id) }
   for text in search_texts(typed) {
     readings = tracing.readings_of(text)
     keys = Set.of(readings.map(reading => reading.key))
@@ -64,7 +90,7 @@ fn near_misses_of(
       NearMiss { listed, is_overruled: (try nearness(listed.entry, rulebook, keys)) is :overruled }
     })
 
-    // Similar names are only a help when nothing has matched.
+    // Similar names are only a help when no name has the form.
     has_match = has_match
       or found.any(it => not tracing.forms_matching(it.entry, rulebook, readings).is_empty())
     misses.retain(it => it.is_overruled or not has_match)

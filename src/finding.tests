@@ -1,7 +1,10 @@
 import unicode
+import ../share/entries { Spelling }
+import ../share/forms { regular_form }
 import ../share/letters { Change, LetterTable }
 import ../share/triggers { Trigger }
-import ./drawn_paper { agreed_forms, DrawnPaper, DrawnUse }
+import ./drawn_paper { agreed_forms, DrawnName, DrawnPaper, DrawnUse }
+import ./other_names { renamed_list }
 import ./standard
 import ./tracing { DrawnPhrase, Ending, list_of, list_with_apostrophes }
 
@@ -85,8 +88,8 @@ fn letters_of(text: Str) -> List<u8> {
   plain.bytes.filter(c => c is 'a'..='z' | '0'..='9')
 }
 
-fn has_form(entry: Entry, rulebook: Rulebook, text: Str) -> Bool {
-  agreed_forms(entry, rulebook).any(form => {
+fn is_one_of(forms: [Text], text: Str) -> Bool {
+  forms.any(form => {
     bare = form.strip_prefix("Y ") else form.strip_prefix("Yr ") else form
     letters_of(text) == letters_of(form) or letters_of(text) == letters_of(bare)
   })
@@ -102,17 +105,75 @@ fn is_known_before(entry: Entry, rulebook: Rulebook, front: Str) -> Bool {
     })
 }
 
+// The text is one of these forms, by itself or after a word that's known for the place.
+fn is_typed(forms: [Text], entry: Entry, rulebook: Rulebook, typed: Str) -> Bool {
+  words = unicode.lower(typed).words().list()
+  any cut in 0..words.size {
+    is_one_of(forms, words[cut..].join(" "))
+      and (cut == 0 or is_known_before(entry, rulebook, words[..cut].join(" ")))
+  }
+}
+
 test "a search shows just the names that a plain model does" (paper: DrawnPaper, use: DrawnUse) {
   (list, rulebook, typed) = (paper.list(), paper.rulebook(), use.text(paper))
-  words = unicode.lower(typed).words().list()
-  expected = list.filter(listed => {
-    any cut in 0..words.size {
-      front = words[..cut].join(" ")
-      has_form(listed.entry, rulebook, words[cut..].join(" "))
-        and (cut == 0 or is_known_before(listed.entry, rulebook, front))
-    }
-  })
-
+  expected =
+    list.filter(it => is_typed(agreed_forms(it.entry, rulebook), it.entry, rulebook, typed))
   expect search(typed, list, rulebook).sources.map(it => it.listed).sorted_by(it => it.id)
     == expected
+}
+
+// The model's own way to tell whether two names are the same.
+fn are_same(one: Str, other: Str) -> Bool {
+  is_one_of([one], other) or is_one_of([one], other.trim_prefix("Y ").trim_prefix("Yr "))
+}
+
+// Each place is given the next one's name in English or to avoid, and one more to avoid.
+test "other names add just the places that a plain model does, and none twice" (
+  paper: DrawnPaper,
+  use: DrawnUse,
+  extra: DrawnName,
+  is_english: Bool,
+) {
+  (plain, rulebook, typed) = (paper.list(), paper.rulebook(), use.text(paper))
+  var list = copy plain, expected = List<Text>()
+  for i in 0..list.size {
+    edit entry = list[i].entry
+    next = plain[(i + 1) % plain.size].entry.spelling
+    entry.avoided = [Spelling(extra.text())]
+    if is_english { entry.english = next } else { entry.avoided.push(next) }
+    var forms = entry.avoided.flat_map(name => {
+      [Text(name)] + rulebook.tables.map(letters => regular_form(name, letters).text)
+    })
+
+    if not are_same(next, entry.spelling) and not are_same(next, extra.text()) { forms.push(next) }
+    if is_typed(forms, entry, rulebook, typed)
+        and not is_typed(agreed_forms(entry, rulebook), entry, rulebook, typed) {
+      expected.push(plain[i].id)
+    }
+  }
+
+  (found, before) = (search(typed, list, rulebook), search(typed, plain, rulebook))
+  expect found.renamed.map(it => it.listed.id).sorted() == expected
+  expect found.sources.map(it => (it.listed.id, it.verdict))
+    == before.sources.map(it => (it.listed.id, it.verdict))
+  expect found.near_misses.map(it => it.listed.id)
+    == before.near_misses.map(it => it.listed.id).filter(id => not expected.has(id))
+}
+
+fn renamed(typed: Str, more: List<Entry> = []) -> List<Text> {
+  search(typed, renamed_list(more), standard.rulebook()).renamed.map(it => {
+    "{it.listed.entry.spelling}: {it.other_name.text}, {it.phrase?.text() else "-"}"
+  })
+}
+
+test "an other name is found with an ending or a word, but an English name only as entered" {
+  expect renamed("“I GARNARVON’R”") == ["Caernarfon: Carnarvon, i Gaernarfon"]
+  expect renamed("trwy Fethesta") == ["Bethesda: Bethesta, trwy Besda"]
+  expect renamed("newport") == ["Casnewydd: Newport, -", "Trefdraeth: Newport, -"]
+  expect renamed(each("", "i Fold", "Bala", "Clwb Holyhead")).is_empty()
+}
+
+test "every place that has the other name is shown, however many there are" {
+  more = List.filled_by(30, i => Entry { spelling: "Tref {i}", english: "Newtown" })
+  expect renamed("Newtown", more).size == 30
 }

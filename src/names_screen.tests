@@ -2,7 +2,7 @@ import test_tabs { css }
 import server/scenarios
 import ./account { joined }
 import ./main { play }
-import ./paper { place_id, stocked_paper }
+import ./paper { paper_with_other_names, place_id, stocked_paper }
 
 with scenarios, test_tabs
 
@@ -33,6 +33,13 @@ test "the list is searched by a spelling, a form, an area or an English name" {
       ("search=aber&sort=-area", "Llanaber, Glanaber"),
     )
     expect editor.open_tab("/names?{address}").texts(listed_names).join(", ") == names
+  })
+}
+
+test "the list is searched by a spelling to avoid, or part of one" {
+  play(() => {
+    tab = paper_with_other_names().open_tab("/names?search={each("Carnarvon", "arvon")}")
+    expect tab.texts(listed_names) == ["Caernarfon"]
   })
 }
 

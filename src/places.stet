@@ -25,6 +25,7 @@ pub data NameRow {
   spelling: Text,
   english: Text,
   area: Text,
+  avoided: List<Text>,
   forms: List<TableForm>,
   has_exceptions: Bool,
 }
@@ -73,6 +74,7 @@ fn name_row(id: Str, entry: Entry, rulebook: Rulebook) -> NameRow {
     spelling: entry.spelling,
     english: entry.english,
     area: entry.area,
+    avoided: entry.avoided.map(it => Text(it)),
     forms: rulebook.tables.map(it => TableForm {
       table_id: it.id,
       text: form_under(entry, it).text,
@@ -83,7 +85,7 @@ fn name_row(id: Str, entry: Entry, rulebook: Rulebook) -> NameRow {
 
 fn NameRow.mentions(self, key: Str) -> Bool {
   texts = [copy @spelling, copy @english, copy @area] + @forms.map(form => form.text)
-  texts.any(text => search_key(text).contains(key))
+  (texts + @avoided).any(text => search_key(text).contains(key))
 }
 
 // An entry that's waiting for the editor is listed under this id once it's accepted.

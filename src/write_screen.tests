@@ -4,7 +4,7 @@ import server/scenarios { wait }
 import ../share/entries { Entry, WordException }
 import ./account { joined }
 import ./main { play }
-import ./paper { place_id, stocked_paper }
+import ./paper { paper_with_other_names, place_id, stocked_paper }
 import ./places
 import ./tables
 
@@ -162,5 +162,15 @@ test "the menu's Write link leads back to the first screen" {
     tab = joined("wyn").open_tab("/find")
     tab.click("Write")
     expect tab.texts(css("h1")) == ["Which form do I write?"]
+  })
+}
+
+test "a place is picked by a spelling to avoid" {
+  play(() => {
+    tab = paper_with_other_names().open_tab("/?word=i")
+    tab.type("Place", "Carnarvon")
+    expect tab.texts(css("[role=option]")) == ["Caernarfon"]
+    tab.press("enter")
+    expect tab.texts(css(".headline")) == ["i Gaernarfon"]
   })
 }

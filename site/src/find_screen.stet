@@ -1,6 +1,8 @@
 // Where a writer types a form from an article, and sees each name that it could be.
 import icons { Icon }
-import ../../src/finding { NearMiss, Source, Typed }
+import ../../share/triggers { Phrase }
+import ../../src/finding { NearMiss, Renamed, Source, Typed }
+import ../../src/places { Listed }
 import ./layout { Shell, Welsh }
 import ./name_forms { WelshPhrase }
 import ./name_screen { Avoided, whereabouts }
@@ -32,12 +34,23 @@ view FindScreen(edit form: Text = "") at "/find" in Shell {
         1 => "One listed name has this form."
         else => "{@found.sources.size} listed names have this form."
       }
+      if not @found.renamed.is_empty() {
+        " It's another name for {@found.renamed.size.with_noun("place", "places")}."
+      }
     </p>
   }
   if not @found.sources.is_empty() {
     <ul class="sources">
       for source in @found.sources key source.listed.id { <SourceCard source={source}/> }
     </ul>
+  }
+  if not @found.renamed.is_empty() {
+    <section>
+      <h2>"It's another name for"</h2>
+      <ul class="sources renamed">
+        for place in @found.renamed key place.listed.id { <RenamedCard place={place}/> }
+      </ul>
+    </section>
   }
   if not @found.near_misses.is_empty() {
     <section>
@@ -53,11 +66,7 @@ view SourceCard(source: Source) {
   live entry = source.listed.entry
 
   <li class="card">
-    <hgroup>
-      <h2><a lang="cy" href="/names/{source.listed.id}">{@entry.spelling}</a></h2>
-      <p>{whereabouts(@entry)}</p>
-    </hgroup>
-    <Avoided entry={@entry}/>
+    <CardHeading listed={source.listed}/>
     for i, route in source.routes key i {
       <div class="route">
         <p>
@@ -75,14 +84,36 @@ view SourceCard(source: Source) {
         <Icon name={icons.check}/>
         <span><span class="welsh" lang="cy">{phrase.text()}</span> " is right for this name."</span>
       </p>
-      :wrong(phrase) => <p class="verdict">
-        <Icon name={icons.triangle_alert} class="warning"/>
-        <span>
-          "For this name, the paper writes " <WelshPhrase phrase={phrase} of={@entry.spelling}/> "."
-        </span>
-      </p>
+      :wrong(phrase) => <PaperWrites phrase={phrase} of={@entry.spelling}/>
     }
   </li>
+}
+
+view RenamedCard(place: Renamed) {
+  <li class="card">
+    <CardHeading listed={place.listed}/>
+    <p class="route">
+      <span class="welsh">{place.other_name.text}</span> " is {place.other_name.kind.phrase}."
+    </p>
+    if place.phrase is some(phrase) {
+      <PaperWrites phrase={phrase} of={place.listed.entry.spelling}/>
+    }
+  </li>
+}
+
+view CardHeading(listed: Listed) {
+  <hgroup>
+    <h2><a lang="cy" href="/names/{listed.id}">{listed.entry.spelling}</a></h2>
+    <p>{whereabouts(listed.entry)}</p>
+  </hgroup>
+  <Avoided entry={listed.entry}/>
+}
+
+view PaperWrites(phrase: Phrase, of: Str) {
+  <p class="verdict">
+    <Icon name={icons.triangle_alert} class="warning"/>
+    <span>"For this name, the paper writes " <WelshPhrase phrase={phrase} of={of}/> "."</span>
+  </p>
 }
 
 view NearMissRow(miss: NearMiss) {
