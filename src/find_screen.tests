@@ -77,3 +77,11 @@ test "those places come after the names that have the form" {
     expect tab.texts(css(".renamed h2")) == ["Conwy"]
   })
 }
+
+test "a right phrase is right with a quotation opened in it" {
+  play(() => {
+    tab = paper_with_other_names().open_tab("/find")
+    expect find(tab, "i “Gaernarfon”") == ["Caernarfon"]
+    expect tab.texts(css(".verdict")) == ["i Gaernarfon is right for this name."]
+  })
+}

@@ -122,9 +122,12 @@ fn route(form: Produced, entry: Entry, rulebook: Rulebook) -> Route? {
 
 // The text is right if it is by any reading. Otherwise the one with the shortest lead decides.
 fn verdict(readings: [Reading], entry: Entry, rulebook: Rulebook) -> Verdict {
-  keys = tracing.forms_of(entry, rulebook).flat_map(form => tracing.keys_of(form.text))
+  forms = tracing.forms_of(entry, rulebook).map(form => form.text)
+  keys = forms.flat_map(form => tracing.keys_of(form))
   fitting = readings.filter(it => it.fits(keys, entry, rulebook))
   for reading in fitting {
+    // The name's own apostrophe isn't a quotation mark.
+    if not tracing.own_punctuation(reading.left_out, reading.key, forms).is_empty() { continue }
     for phrase in tracing.phrases_after(reading.lead, entry, rulebook) {
       if tracing.is_written_as(reading.text, phrase.text()) { return :right(phrase) }
     }

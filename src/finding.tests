@@ -15,6 +15,12 @@ fn shown(typed: Str, names: List<Text>) -> Text {
   "{sources} | {found.near_misses.map(it => it.listed.id).join(", ")}"
 }
 
+// The places for which Find calls the phrase right.
+pub fn right_for(typed: Str, paper: DrawnPaper) -> List<Text> {
+  sources = search(typed, paper.list(), paper.rulebook()).sources
+  sources.filter(it => it.verdict is :right(_)).map(it => it.listed.id)
+}
+
 // The places for which Find says that the paper writes something else.
 pub fn wrong_for(typed: Str, paper: DrawnPaper) -> List<Listed> {
   sources = search(typed, paper.list(), paper.rulebook()).sources
@@ -176,4 +182,35 @@ test "an other name is found with an ending or a word, but an English name only 
 test "every place that has the other name is shown, however many there are" {
   more = List.filled_by(30, i => Entry { spelling: "Tref {i}", english: "Newtown" })
   expect renamed("Newtown", more).size == 30
+}
+
+fn verdicts(typed: Str) -> List<Text> {
+  list = renamed_list([Entry { spelling: "'Rallt" }])
+  search(typed, list, standard.rulebook()).sources.map(it => match it.verdict {
+    :no_word => "{it.listed.entry.spelling}"
+    :right(phrase) => "{phrase.text()} ✓"
+    :wrong(phrase) => "→ {phrase.text()}"
+  })
+}
+
+test "a word is read past opening marks, as it is in an article" {
+  expect verdicts(each("i “Gaernarfon”", "i(Gaernarfon)", "“I [‘Gaernarfon’r"))
+    == ["i Gaernarfon ✓"]
+  expect verdicts(each(`yn "y Bala"`, "yn y (Bala)", "yn (y “Bala”)")) == ["yn y Bala ✓"]
+  expect verdicts("yn “'Rallt”") == ["yn 'Rallt ✓"]
+  expect verdicts(each("i “Caernarfon”", "i (y Gaernarfon)")) == ["→ i Gaernarfon"]
+  expect renamed("yn “y Mold”") == ["Yr Wyddgrug: Mold, yn yr Wyddgrug"]
+}
+
+test "no other punctuation is read past, and nor is an apostrophe inside a word" {
+  gap = each(" «", " ( ", " “…", ", (", " “\u{200b} ")
+  expect not verdicts("i{gap}Gaernarfon").has("i Gaernarfon ✓")
+  expect verdicts(each("i'r Allt", "i’Gaernarfon")).is_empty()
+}
+
+test "a name's own apostrophe isn't read past, where an exception drops it" {
+  var list = list_of(["'Rallt"])
+  list[0].entry.word_exceptions.push(entries.WordException { word: "i", lead: "i", form: "Rallt" })
+  (typed, is_right) = each(("i 'Rallt", false), ("i ('Rallt)", false), ("i (Rallt)", true))
+  expect (search(typed, list, standard.rulebook()).sources[0].verdict is :right(_)) == is_right
 }

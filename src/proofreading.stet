@@ -11,9 +11,10 @@ import ../share/spelling {
 }
 import ../share/triggers { Phrase }
 import ./access
+import ./opening_marks { ends_with_article }
 import ./other_names { OtherForm, phrase_instead }
 import ./places { Listed }
-import ./scanning { Candidate, ends_with_article, Sighting, sightings }
+import ./scanning { Candidate, Sighting, sightings }
 import ./state { State }
 import ./tracing { forms_of, is_written_as, keys_of, phrases_after }
 

@@ -396,14 +396,6 @@ test "a phrase that Find calls wrong for a place isn't right for it in an articl
   for text in [copy written, written.replace("Y ", "y ").replace("Yr ", "yr ")] {
     mentions = proofread(text, paper.list(), paper.rulebook()).mentions
     for listed in finding.wrong_for(text, paper) {
-      // To a form with no apostrophe of its own that's a quotation mark, which the checker leaves
-      // out.
-      is_quoted =
-        mentions.flat_map(it => it.meanings).any(it => it.place_id == listed.id and it.is_quoted)
-      if is_quoted and not finding.wrong_for(text.replace(" '", " "), paper).has(listed) {
-        continue
-      }
-
       expect not mentions.any(mention => mention.is_right_for(listed.id))
     }
   }
@@ -441,6 +433,7 @@ test "opening a quotation or a bracket leaves a right phrase right, and makes an
     [plain] = marks_in("{front} {name}", paper) else never
     [quoted] = marks_in("{front} {opening}{name}", paper) else never
     expect quoted.size == plain.size
+    passed = finding.right_for("{front} {opening}{name}", paper)
     for (id, mark) in plain {
       place = (list.first_where(it => it.id == id) else never).entry
 
@@ -456,6 +449,10 @@ test "opening a quotation or a bracket leaves a right phrase right, and makes an
       }
 
       expect quoted.has((id, if is_phrase and mark is :wrong { :doubtful } else { mark }))
+
+      // Find agrees, wherever it's given just a word and a name.
+      if tracing.words_behind(words.join(" "), place, rulebook).is_empty() { continue }
+      expect passed.has(id) == (mark is :right)
     }
   }
 }

@@ -4,13 +4,14 @@ import ../share/entries { Entry }
 import ../share/forms { Rulebook }
 import ../share/letters { starts_with_capital }
 import ../share/spelling {
-  before_ending, leading_punctuation, search_key, split_article, tidy, trailing_punctuation,
+  before_ending, search_key, split_article, tidy, trailing_punctuation,
 }
 import ./near_misses { overruled_forms }
+import ./opening_marks { without_opening_marks }
 import ./other_names { other_forms, OtherForm }
 import ./places { Listed }
 import ./tracing {
-  forms_of, is_known_lead, is_written_as, keys_of, leads_after, phrases_after,
+  forms_of, is_known_lead, is_written_as, keys_of, leads_after, own_punctuation, phrases_after,
   without_punctuation_around, words_behind,
 }
 
@@ -434,46 +435,8 @@ fn split_own_punctuation(
     none => forms_of(entry, rulebook).map(form => form.text)
   }
 
-  own = forms
-      .filter(form => keys_of(form).has(key))
-      .map(form => Text(leading_punctuation(split_article(form)?.1 else form)))
-      .filter(it => marks.ends_with(it))
-      .max_by(it => it.size)
-    else ""
+  own = own_punctuation(marks, key, forms)
   ("{front.trim_suffix(typed)}{marks.trim_suffix(own)}", own)
-}
-
-// Leaves out those that stand directly before the name or its Y. It's none if there aren't any.
-fn without_opening_marks(front: Str) -> Text? {
-  if not front.chars.any(is_opening_mark) { return none }
-  var bare = tidy(before_opening_marks(front))
-  (earlier, last) = unicode.split_suffix_where(bare, unicode.is_word_char)
-  if last.lower_ascii() is "y" | "yr" and before_opening_marks(earlier) != earlier {
-    bare = tidy("{before_opening_marks(earlier)} {last}")
-  }
-
-  if bare == tidy(front) { none } else { bare }
-}
-
-fn before_opening_marks(text: Str) -> Str {
-  unicode.split_suffix_where(text, c => is_opening_mark(c) or unicode.is_default_ignorable(c)).0
-}
-
-// A curly apostrophe counts as a straight one here, as it does everywhere.
-fn is_opening_mark(c: Char) -> Bool { c is '"' | '“' | '\'' | '‘' | '’' | '(' | '[' }
-
-// Whether the last word is y, yr or 'r, with only spaces and opening marks after it.
-pub fn ends_with_article(text: Str) -> Bool {
-  (words, gap) = unicode.split_suffix_where(text, c => {
-    c.is_space() or is_opening_mark(c) or unicode.is_default_ignorable(c)
-  })
-
-  (_, last) = unicode.split_suffix_where(words, c => {
-    unicode.is_word_char(c) or c is '\'' | '’' or unicode.is_default_ignorable(c)
-  })
-
-  word = tidy(last).lower_ascii()
-  gap.count("\n") <= 1 and (word.trim_prefix("'") is "y" | "yr" or word.ends_with("'r"))
 }
 
 // A hyphen or an apostrophe between letters is part of the word, as in Pen-y-groes and i'r. What

@@ -4,8 +4,9 @@ import unicode
 import ../share/entries { Entry }
 import ../share/forms { advise, form_under, Rulebook }
 import ../share/letters { capitalized }
-import ../share/spelling { search_key, search_texts, split_article, tidy }
+import ../share/spelling { leading_punctuation, search_key, search_texts, split_article, tidy, trailing_punctuation }
 import ../share/triggers { Phrase, word_key }
+import ./opening_marks { without_opening_marks }
 import ./places { Listed }
 
 pub type Origin = as_listed | under_table(Text) | after_word(Text)
@@ -53,10 +54,12 @@ pub fn keys_of(form: Str) -> List<Text> {
   keys
 }
 
-// One way to read `text`: as a form with this search key, after the words in `lead`.
-pub data Reading { text: Text, lead: Text, key: Text }
+// One way to read `text`: as a form with this search key, after the words in `lead`. `left_out` is
+// any punctuation that was typed directly before the form's first letter, and isn't in `text`.
+pub data Reading { text: Text, lead: Text, key: Text, left_out: Text = "" }
 
-// The first reading has no lead, and the others cut the text at each space in turn.
+// The first reading has no lead. The next cut the text at each space in turn, and the last leave
+// out opening marks.
 pub fn readings_of(typed: Str) -> List<Reading> {
   claim result.has(Reading { text: typed, lead: "", key: search_key(typed) })
   claim every at in 1..typed.size {
@@ -65,12 +68,20 @@ pub fn readings_of(typed: Str) -> List<Reading> {
 
   claim every reading in result {
     reading == Reading { text: typed, lead: "", key: search_key(typed) }
-      or any at in 1..typed.size { cut_at(typed, at).has(reading) }
+      or any at in 1..typed.size {
+        cut_at(typed, at).has(reading) or cut_past_marks(typed, at).has(reading)
+      }
   }
 
   var readings: List<Reading> = [Reading { text: typed, lead: "", key: search_key(typed) }]
   for at in 1..typed.size {
     for reading in cut_at(typed, at) {
+      if not readings.has(reading) { readings.push(reading) }
+    }
+  }
+
+  for at in 1..typed.size {
+    for reading in cut_past_marks(typed, at) {
       if not readings.has(reading) { readings.push(reading) }
     }
   }
@@ -91,6 +102,42 @@ pub fn cut_at(typed: Str, at: Int) -> List<Reading> {
   (some(front), some(rest)) = (typed.slice(0, at), typed.slice(at, typed.size)) else return []
   key = search_key(after_space(rest) else return [])
   leads_in(front).map(lead => Reading { text: typed, lead, key })
+}
+
+// There are none unless a name could begin at this byte, with opening marks before it or its Y.
+pub fn cut_past_marks(typed: Str, at: Int) -> List<Reading> {
+  claim every reading in result {
+    typed.slice(0, at) is some(front)
+      and without_opening_marks(front) is some(bare)
+      and leads_in(bare).has(reading.lead)
+      and typed.slice(at, typed.size) is some(rest)
+      and reading.key == search_key(rest)
+  }
+
+  (some(front), some(rest)) = (typed.slice(0, at), typed.slice(at, typed.size)) else return []
+  if not could_begin_name(front, rest) { return [] }
+  bare = without_opening_marks(front) else return []
+  left_out = if leading_punctuation(rest).is_empty() { tidy(trailing_punctuation(front)) } else { "" }
+  leads_in(bare).map(lead => Reading { text: "{bare} {rest}", lead, key: search_key(rest), left_out })
+}
+
+// The end of this punctuation that belongs to the form with this key, as in 'Rallt.
+pub fn own_punctuation(marks: Str, key: Str, forms: [Text]) -> Text {
+  forms
+      .filter(form => keys_of(form).has(key))
+      .map(form => Text(leading_punctuation(split_article(form)?.1 else form)))
+      .filter(it => marks.ends_with(it))
+      .max_by(it => it.size)
+    else ""
+}
+
+// An apostrophe between letters is part of a word, so i'r Allt is never i 'Rallt.
+fn could_begin_name(front: Str, rest: Str) -> Bool {
+  first = rest.first_chars(1).chars
+  (words, gap) = unicode.split_suffix_where(front, c => not unicode.is_word_char(c))
+  is_inside_word = gap.is_empty() or (gap is "'" | "’" and first.all(unicode.is_word_char))
+  is_blank = first.all(c => c.is_space() or unicode.is_default_ignorable(c))
+  not (words.is_empty() or is_inside_word or is_blank)
 }
 
 pub fn after_space(text: Str) -> Str? {
