@@ -55,7 +55,7 @@ export query list(user: User, db: State, query: Query) -> ServerPage<NameRow> {
   keys_by_word = query.search_words().map(word => search_texts(word).map(search_key))
   kinds = query.filter_values("exceptions")
   var rows = access.places(db, user).map(((id, place)) => name_row(id, place.entry, rulebook))
-  rows.retain(row => keys_by_word.all(keys => keys.any(key => row.mentions(key))))
+  if not keys_by_word.is_empty() { rows.retain(row => row.mentions(keys_by_word)) }
   rows.retain(
     row => kinds.is_empty() or kinds.has(if row.has_exceptions { "some" } else { "none" })
   )
@@ -83,9 +83,11 @@ fn name_row(id: Str, entry: Entry, rulebook: Rulebook) -> NameRow {
   }
 }
 
-fn NameRow.mentions(self, key: Str) -> Bool {
-  texts = [copy @spelling, copy @english, copy @area] + @forms.map(form => form.text)
-  (texts + @avoided).any(text => search_key(text).contains(key))
+// It has one of each word's keys somewhere in it.
+fn NameRow.mentions(self, keys_by_word: [List<Text>]) -> Bool {
+  texts = [copy @spelling, copy @english, copy @area] + @forms.map(form => form.text) + @avoided
+  own_keys = texts.map(text => search_key(text))
+  keys_by_word.all(keys => keys.any(key => own_keys.any(it => it.contains(key))))
 }
 
 // An entry that's waiting for the editor is listed under this id once it's accepted.

@@ -3,9 +3,7 @@ import unicode
 import ../share/entries { Entry }
 import ../share/forms { Rulebook }
 import ../share/letters { starts_with_capital }
-import ../share/spelling {
-  before_ending, search_key, split_article, tidy, trailing_punctuation,
-}
+import ../share/spelling { before_ending, search_key, split_article, tidy, trailing_punctuation }
 import ./near_misses { overruled_forms }
 import ./opening_marks { without_opening_marks }
 import ./other_names { other_forms, OtherForm }
@@ -313,7 +311,8 @@ fn keys_sought(form: Str) -> List<Text> { keys_of(form) + punctuated_keys(form) 
 // also has keys that keep it.
 fn punctuated_keys(form: Str) -> List<Text> {
   if form.chars.all(c => unicode.is_word_char(c) or c == ' ') { return [] }
-  [Text(form), split_article(form)?.1 else form].map(text => {
+  texts: List<Text> = if split_article(form) is some((_, rest)) { [form, rest] } else { [form] }
+  texts.map(text => {
     tokens_of(text).map(it => it.punctuation + search_key(text[it.start..it.end])).join("")
   })
 }

@@ -4,7 +4,9 @@ import unicode
 import ../share/entries { Entry }
 import ../share/forms { advise, form_under, Rulebook }
 import ../share/letters { capitalized }
-import ../share/spelling { leading_punctuation, search_key, search_texts, split_article, tidy, trailing_punctuation }
+import ../share/spelling {
+  leading_punctuation, search_key, search_texts, split_article, tidy, trailing_punctuation,
+}
 import ../share/triggers { Phrase, word_key }
 import ./opening_marks { without_opening_marks }
 import ./places { Listed }
@@ -117,8 +119,14 @@ pub fn cut_past_marks(typed: Str, at: Int) -> List<Reading> {
   (some(front), some(rest)) = (typed.slice(0, at), typed.slice(at, typed.size)) else return []
   if not could_begin_name(front, rest) { return [] }
   bare = without_opening_marks(front) else return []
-  left_out = if leading_punctuation(rest).is_empty() { tidy(trailing_punctuation(front)) } else { "" }
-  leads_in(bare).map(lead => Reading { text: "{bare} {rest}", lead, key: search_key(rest), left_out })
+  left_out = if leading_punctuation(rest).is_empty() {
+    tidy(trailing_punctuation(front))
+  } else {
+    ""
+  }
+
+  leads_in(bare)
+    .map(lead => Reading { text: "{bare} {rest}", lead, key: search_key(rest), left_out })
 }
 
 // The end of this punctuation that belongs to the form with this key, as in 'Rallt.

@@ -29,13 +29,13 @@ def timed(export, **arguments):
     return result
 
 # Anyone may join and send a query, so none may hold up the server. These take under 0.2 s.
-def check_is_quick(export, **arguments):
+def check_is_quick(export, limit=3, **arguments):
     start = time.monotonic()
     try:
         call(export, **arguments)
     finally:
         seconds = time.monotonic() - start
-        assert seconds < 3, (export, ascii(arguments)[:80], seconds)
+        assert seconds < limit, (export, ascii(arguments)[:80], seconds)
 
 def sign_in():
     for _ in range(300):
@@ -120,11 +120,45 @@ def check():
         check_is_quick("history/of_place", id=text)
         check_is_quick("history/recent", before=text)
 
+# Each of 2,000 more places has an English name and 20 spellings to avoid, all of 80 characters.
+def check_other_names():
+    def longest(start):
+        return (start + " Pen-y-bŵlch" * 7)[:79] + "a"
+
+    for number in range(2_000):
+        avoided = [longest(f"Coed {number:04} {i:02}") for i in range(20)]
+        entry = {"spelling": f"Pentref {number}", "english": longest(f"Wood {number}"), "avoided": avoided}
+        call("places/add", entry=entry)
+    call("places/add", entry={"spelling": "Caergybi", "english": "Holyhead", "avoided": ["A", "Tros"]})
+
+    changed = longest("Goed 0007 19")
+    [place] = timed("finding/find", typed=f"i “{changed}”")["renamed"]
+    assert place["phrase"] == {"lead": "i", "name": "Bentref 7"}
+    assert len(timed("lookup/suggest", typed=longest("Coed 0007 19"))) == 1
+    assert timed("places/list", query={"search": "coed000719pen"})["total"] == 1
+
+    for name, mark, wanted in [(changed, "wrong", "i Bentref 7"), ("Holyhead", "doubtful", "i Gaergybi")]:
+        sentence = f"i {name}. "
+        count = 50_000 // len(sentence.encode())
+        mentions = timed("proofreading/report", article=sentence * count)["mentions"]
+        assert [(it["mark"], it["meanings"][0]["wanted"]) for it in mentions] == [(mark, wanted)] * count
+
+    # With this many other names, these take up to a second.
+    for article in ["A " * 25_000, "Dros " * 10_000, "Y A. " * 10_000, "(" * 49_000 + "Holyhead"]:
+        check_is_quick("proofreading/report", limit=10, article=article)
+    for typed in ["a " * 100, "a (" * 66, "i " + "(" * 190 + "Holyhead"]:
+        check_is_quick("finding/find", limit=10, typed=typed)
+
+    # Every word of this search is different, and most places have it only in their last spelling.
+    search = " ".join("19p" + chr(0x2190 + i) for i in range(200))
+    assert timed("places/list", query={"search": search})["total"] == 2_000
+
 with tempfile.TemporaryDirectory() as data:
     settings = {"DATA": data, "ADMIN_EMAIL": "editor@example.com", "ADMIN_PASSWORD": "a-long-password"}
     server = subprocess.Popen([os.environ["PROGRAM"]], env=os.environ | settings, stderr=subprocess.DEVNULL)
     try:
         check()
+        check_other_names()
     finally:
         server.terminate()
         server.wait()
