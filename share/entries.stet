@@ -81,6 +81,16 @@ pub table OtherKind | phrase: Str {
 pub data OtherName { text: Text, kind: OtherKind }
 
 pub fn Entry.other_names(self) -> List<OtherName> {
+  claim every name: OtherName {
+    result.has(name) == match name.kind {
+      :avoided => @avoided.any(it => it == name.text)
+      :english => name.text == @english
+        and not search_key(@english).is_empty()
+        and not is_same_name(@english, @spelling)
+        and @avoided.all(it => not is_same_name(@english, it))
+    }
+  }
+
   var names = @avoided.map(it => OtherName { text: it, kind: :avoided })
   is_another = not search_key(@english).is_empty()
     and not is_same_name(@english, @spelling)

@@ -40,6 +40,13 @@ fn search(typed: Str, list: [Listed], rulebook: Rulebook) -> Found {
   // Sorting loses none of the names, and only the near misses are trimmed.
   claim is_permutation(result.sources.map(it => it.listed), tracing.sources(list, rulebook, typed))
 
+  // The later group has just the places that the text is only an other name of.
+  spec all_readings = search_texts(typed).flat_map(text => tracing.readings_of(text))
+  claim every listed: Listed {
+    result.renamed.any(it => it.listed == listed)
+      == (list.has(listed) and as_other_name(listed, rulebook, all_readings) is not none)
+  }
+
   readings = search_texts(typed).flat_map(text => tracing.readings_of(text))
   found = tracing.sources(list, rulebook, typed)
 
@@ -59,8 +66,19 @@ fn search(typed: Str, list: [Listed], rulebook: Rulebook) -> Found {
   Found { sources, renamed, near_misses: near_misses_of(typed, list, found, renamed, rulebook) }
 }
 
+// The reading is one of the place's other names, by itself or after a word that's known for it.
+spec fn is_other_name_of(reading: Reading, entry: Entry, rulebook: Rulebook) -> Bool {
+  other_forms(entry, rulebook).any(form => tracing.is_key_of(form.text, reading.key))
+    and (reading.lead.is_empty() or tracing.is_known_lead(reading.lead, entry, rulebook))
+}
+
 // It's none for a place that has the form too, so that no place is shown twice.
 fn as_other_name(listed: Listed, rulebook: Rulebook, readings: [Reading]) -> Renamed? {
+  claim if result is some(renamed) { renamed.listed == listed }
+  claim (result is not none)
+    == (readings.all(it => not it.is_of(listed.entry, rulebook))
+      and readings.any(it => is_other_name_of(it, listed.entry, rulebook)))
+
   entry = listed.entry
   for form in other_forms(entry, rulebook) {
     keys = tracing.keys_of(form.text)

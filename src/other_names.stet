@@ -2,6 +2,7 @@
 // writes instead.
 import ../share/entries { Entry, OtherName }
 import ../share/forms { advise, form_under, regular_form, Rulebook }
+import ../share/letters { LetterTable }
 import ../share/spelling { split_article }
 import ../share/triggers { Phrase }
 
@@ -11,16 +12,51 @@ pub data OtherForm { text: Text, name: OtherName, table_id: Text? = none }
 // Those as entered come first, and then each table's in turn. A text is taken for the first it
 // fits.
 pub fn other_forms(entry: Entry, rulebook: Rulebook) -> List<OtherForm> {
-  names = entry.other_names()
-  avoided = names.filter(it => it.kind is :avoided)
-  changed = rulebook.tables.flat_map(letters => {
-    avoided.map(name => {
-      OtherForm { text: regular_form(name.text, letters).text, name, table_id: letters.id }
-    })
-  })
+  claim every name in entry.other_names() { result.any(it => it.text == name.text) }
+  claim every name in entry.other_names() {
+    every letters in rulebook.tables {
+      name.kind is :english or result.any(it => it.text == regular_form(name.text, letters).text)
+    }
+  }
 
-  names.map(name => OtherForm { text: name.text, name })
-    + changed.filter(it => it.text != it.name.text)
+  claim every form in result {
+    entry.other_names().has(form.name)
+      and (form.name.kind is :avoided or form.text == form.name.text)
+  }
+
+  names = entry.other_names()
+  var forms = names.map(name => OtherForm { text: name.text, name })
+  for at, letters in rulebook.tables {
+    invariant every name in names { forms.any(it => it.text == name.text) }
+    invariant every name in names {
+      every done in rulebook.tables[..at] {
+        name.kind is :english or forms.any(it => it.text == regular_form(name.text, done).text)
+      }
+    }
+
+    forms.append(changed_by(letters, names))
+  }
+
+  forms
+}
+
+fn changed_by(letters: LetterTable, names: [OtherName]) -> List<OtherForm> {
+  claim every name in names {
+    name.kind is :english
+      or regular_form(name.text, letters).text == name.text
+      or result.any(it => it.text == regular_form(name.text, letters).text)
+  }
+
+  claim every form in result { names.has(form.name) and form.name.kind is :avoided }
+
+  names
+    .filter(it => it.kind is :avoided)
+    .map(name => OtherForm {
+      text: regular_form(name.text, letters).text,
+      name,
+      table_id: letters.id,
+    })
+    .filter(it => it.text != it.name.text)
 }
 
 // The Write screen's phrase. It's none if there's no word in front.

@@ -14,7 +14,7 @@ import ./access
 import ./opening_marks { ends_with_article }
 import ./other_names { OtherForm, phrase_instead }
 import ./places { Listed }
-import ./scanning { Candidate, Sighting, sightings }
+import ./scanning { Candidate, keys_for, Sighting, sightings }
 import ./state { State }
 import ./tracing { forms_of, is_written_as, keys_of, phrases_after }
 
@@ -35,6 +35,11 @@ fn proofread(article: Str, list: [Listed], rulebook: Rulebook) -> Report {
       and article.slice(sighting.start, sighting.end) == result.mentions[i].text
   }
 
+  // Nothing is called right unless it's a form of a listed name, whatever other names there are.
+  claim every i, sighting in found {
+    passes_only_forms(result.mentions[i], sighting.key, list, rulebook)
+  }
+
   var mentions = List<Mention>(), done = 0
   for at, sighting in sightings(article, list, rulebook) {
     invariant mentions.size == at
@@ -45,21 +50,27 @@ fn proofread(article: Str, list: [Listed], rulebook: Rulebook) -> Report {
         and article.slice(found[i].start, found[i].end) == mentions[i].text
     }
 
+    invariant every i in 0..at { passes_only_forms(mentions[i], found[i].key, list, rulebook) }
+
     text = article[sighting.start..sighting.end]
-    var meanings = sighting.candidates.map(it => meaning(article, sighting, it, rulebook))
-
-    // With no word to change it, Borth is Borth, and there's no cause to ask if it's Porth.
-    if sighting.start == sighting.name_start and meanings.any(it => it.mark is :right) {
-      meanings.retain(it => it.mark is :right)
-    }
-
-    meanings.sort_by(it => Int(it.mark))
+    meanings = meanings_of(article, sighting, rulebook)
     before = article[done..sighting.start]
     mentions.push(Mention { before, text, mark: overall(meanings), meanings })
     done = sighting.end
   }
 
   Report { mentions, rest: article[done..] }
+}
+
+// If it's right, it's right for some place. Any such place is listed, and has a form with this key.
+spec fn passes_only_forms(mention: Mention, key: Str, list: [Listed], rulebook: Rulebook) -> Bool {
+  (mention.mark is not :right or mention.meanings.any(it => it.mark is :right))
+    and mention.meanings.all(it => {
+      it.mark is not :right
+        or list.any(
+          listed => listed.id == it.place_id and keys_for(listed.entry, rulebook).has(key)
+        )
+    })
 }
 
 // Taking a correction puts it in the place of one sighting, which is a listed name and the word
@@ -88,12 +99,35 @@ pub proof fn a_correction_changes_nothing_else(
   }
 }
 
+fn meanings_of(article: Str, sighting: Sighting, rulebook: Rulebook) -> List<Meaning> {
+  claim result.is_empty() == sighting.candidates.is_empty()
+  claim every shown in result {
+    shown.mark is not :right
+      or sighting.candidates.any(it => it.listed.id == shown.place_id and it.other is none)
+  }
+
+  var meanings = sighting.candidates.map(it => meaning(article, sighting, it, rulebook))
+
+  // With no word to change it, Borth is Borth, and there's no cause to ask if it's Porth.
+  if sighting.start == sighting.name_start and meanings.any(it => it.mark is :right) {
+    meanings.retain(it => it.mark is :right)
+  }
+
+  meanings.sort_by(it => Int(it.mark))
+  meanings
+}
+
 fn overall(meanings: [Meaning]) -> Mark {
   if meanings.all(it => it.mark is :right) { return :right }
   if meanings.all(it => it.mark is :wrong) { :wrong } else { :doubtful }
 }
 
 fn meaning(article: Str, sighting: Sighting, candidate: Candidate, rulebook: Rulebook) -> Meaning {
+  claim result.place_id == candidate.listed.id
+  claim if candidate.other is some(form) {
+    result.mark is not :right and result.other_name == form.name
+  }
+
   (entry, from) = (candidate.listed.entry, candidate.start)
   phrases = phrases_after(candidate.lead.text, entry, rulebook)
   text = sighting.phrase_for(candidate, article)

@@ -301,7 +301,7 @@ fn forms_sought(entry: Entry, rulebook: Rulebook) -> List<Text> {
   forms_of(entry, rulebook).map(form => form.text) + overruled_forms(entry, rulebook)
 }
 
-fn keys_for(entry: Entry, rulebook: Rulebook) -> List<Text> {
+pub fn keys_for(entry: Entry, rulebook: Rulebook) -> List<Text> {
   forms_sought(entry, rulebook).flat_map(form => keys_sought(form))
 }
 

@@ -75,19 +75,37 @@ pub fn readings_of(typed: Str) -> List<Reading> {
       }
   }
 
-  var readings: List<Reading> = [Reading { text: typed, lead: "", key: search_key(typed) }]
+  [Reading { text: typed, lead: "", key: search_key(typed) }]
+    + readings_at_spaces(typed)
+    + readings_past_marks(typed)
+}
+
+fn readings_at_spaces(typed: Str) -> List<Reading> {
+  claim every at in 1..typed.size {
+    every reading in cut_at(typed, at) { result.has(reading) }
+  }
+
+  claim every reading in result {
+    any at in 1..typed.size { cut_at(typed, at).has(reading) }
+  }
+
+  var readings = List<Reading>()
   for at in 1..typed.size {
     for reading in cut_at(typed, at) {
       if not readings.has(reading) { readings.push(reading) }
     }
   }
 
-  for at in 1..typed.size {
-    for reading in cut_past_marks(typed, at) {
-      if not readings.has(reading) { readings.push(reading) }
-    }
+  readings
+}
+
+fn readings_past_marks(typed: Str) -> List<Reading> {
+  claim every reading in result {
+    any at in 1..typed.size { cut_past_marks(typed, at).has(reading) }
   }
 
+  var readings = List<Reading>()
+  for at in 1..typed.size { readings.append(cut_past_marks(typed, at)) }
   readings
 }
 

@@ -173,3 +173,53 @@ proof fn source_is_read(list: [Listed], rulebook: Rulebook, listed: Listed, type
   readings = search_texts(typed).flat_map(text => tracing.readings_of(text))
   prove readings.any(it => it.is_of(listed.entry, rulebook))
 }
+
+spec fn Found.shows_as_renamed(self, listed: Listed) -> Bool {
+  @renamed.any(it => it.listed == listed)
+}
+
+// Typing any text that an other name is looked for as shows its place, in just one of the groups.
+pub proof fn every_other_name_is_traced(
+  user: User,
+  db: State,
+  listed: Listed,
+  form: other_names.OtherForm,
+  typed: Typed,
+) {
+  require is_saved(db, listed)
+  require other_forms(listed.entry, access.rulebook(db, user)).has(form)
+  require search_key(typed) == search_key(form.text)
+  claim find(user, db, typed).shows(listed) != find(user, db, typed).shows_as_renamed(listed)
+
+  other_name_is_read(places.everything(db, user), access.rulebook(db, user), listed, form, typed)
+  source_is_shown(user, db, typed, listed)
+}
+
+proof fn other_name_is_read(
+  list: [Listed],
+  rulebook: Rulebook,
+  listed: Listed,
+  form: other_names.OtherForm,
+  typed: Str,
+) {
+  require list.has(listed) and other_forms(listed.entry, rulebook).has(form)
+  require search_key(typed) == search_key(form.text)
+  claim search(typed, list, rulebook).shows_as_renamed(listed)
+    != tracing.sources(list, rulebook, typed).has(listed)
+
+  reading = Reading { text: typed, lead: "", key: search_key(typed) }
+  readings = search_texts(typed).flat_map(text => tracing.readings_of(text))
+  prove readings.has(reading)
+  prove is_other_name_of(reading, listed.entry, rulebook)
+  prove (as_other_name(listed, rulebook, readings) is not none)
+    == tracing.forms_matching(listed.entry, rulebook, readings).is_empty()
+  prove tracing.sources(list, rulebook, typed).has(listed)
+    != tracing.forms_matching(listed.entry, rulebook, readings).is_empty()
+}
+
+// Whatever is typed, a place that has the form isn't in the later group too.
+pub proof fn no_place_is_in_both_groups(user: User, db: State, listed: Listed, typed: Typed) {
+  claim not (find(user, db, typed).shows(listed) and find(user, db, typed).shows_as_renamed(listed))
+
+  source_is_shown(user, db, typed, listed)
+}
