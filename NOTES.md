@@ -81,12 +81,12 @@ The list:
 
 Spellings to avoid, and English names:
 - An entry has up to 20 spellings to avoid, each limited like an agreed spelling. None is the same as another, or as the agreed spelling. A proposal that would now break this can't be accepted.
-- They keep the order that they were entered in, and show on the name's page, on its cards under Find and Proposals, and in its history.
+- They keep the order that they were entered in, and show on the name's page, on its cards under Find and Proposals, and in its history, even on the line that adds it.
 - When a name is respelled, in an edit or a proposal, the form offers to add the old spelling, where that's allowed. Nothing is added unasked.
 - A place's other names are its spellings to avoid and its English name, unless that's the same as the agreed spelling or one of those, or has no letter or digit.
 - A spelling to avoid is looked for as entered, and as each table would change it, whatever the place's exceptions. An English name is looked for only as entered. If a text fits a place both ways, it's taken as entered.
 - In an article, a spelling to avoid is wrong and an English name is doubtful. Places that share one are all offered, and the text is wrong only if it's wrong for each. Past an opening mark it's doubtful, with no correction.
-- After a known word, the correction is the Write screen's phrase. Otherwise it's the agreed spelling, or the name's own form under the first table that changed the text. That has no Y or Yr after y, yr or 'r, even across a line break or an opening mark.
+- After a known word, the correction is the Write screen's phrase. Otherwise it's the agreed spelling, or the name's own form under the first table that changed the text. There it has no Y or Yr after y, yr or 'r, even across a line break or an opening mark.
 - The longest name is taken, of either kind. A listed name that begins first keeps its words, unless an other name that reaches further begins after its Y or Yr. Where the checker takes that very text for a listed name, other names play no part.
 - An other name gives way if it's only the word in front of another name, as Dros is in "Dros Fangor". It also gives way to a right phrase, unless it has all of that phrase's name and reaches beyond the phrase, as Menai Bridge does in "ger Menai Bridge".
 - Correcting an other name such as Newport (Gwent) replaces its closing bracket too. Any other punctuation around it stays.

@@ -51,6 +51,7 @@ input.large { width: 100%; max-width: none; min-width: 0; height: 3rem; font: 1.
   .exception-row > span { flex-basis: 100% }
 }
 .exception-row input { width: 100%; min-width: 0 }
+.offer, .card .avoided { margin: 0 }
 .offer button { height: auto; min-height: 2rem; white-space: normal; overflow-wrap: anywhere }
 .preview .phrases { grid-template-columns: repeat(auto-fill, minmax(10.5rem, 1fr)); font-size: .9rem }
 .sheet-row { display: grid; grid-template-columns: 5.5rem auto 5.5rem 1fr auto; gap: .6rem; align-items: center }

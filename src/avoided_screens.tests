@@ -13,7 +13,7 @@ with scenarios, test_tabs
 
 const offer = css(".offer button")
 
-test "a volunteer enters spellings to avoid, which show on the name's page and under Find" {
+test "a volunteer enters spellings to avoid, which show on its page, its history and Find" {
   play(() => {
     tab = volunteer("mair").open_tab("/names/new")
     tab.type("Agreed spelling", "Cricieth")
@@ -26,6 +26,7 @@ test "a volunteer enters spellings to avoid, which show on the name's page and u
     expect tab.count(offer) == 0
     tab.click("Add to the list")
     expect tab.texts(css(".avoided")) == ["To avoid: Criccieth, Cruccaith"]
+    expect tab.texts(css(".events ins")) == ["Criccieth, Cruccaith"]
     tab.visit("/find?form=Cricieth")
     expect tab.texts(css(".sources .avoided")) == ["To avoid: Criccieth, Cruccaith"]
   })

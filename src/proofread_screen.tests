@@ -62,7 +62,7 @@ test "a writer is told which kind of other name each is, and takes the correctio
       "Caernarvon is a spelling to avoid.",
     ]
 
-    expect tab.is_visible("It may belong to a club or a firm.")
+    expect tab.is_visible("It may mean this place, or belong to a club or a firm.")
     expect tab.texts(css(".usual")) == ["The paper writes i Gaernarfon"]
     for phrase in ["O Gaernarfon", "i Gaergybi", "yn Nhrefdraeth"] { tab.click("Use “{phrase}”") }
     expect tab.is_visible("4 names found, 1 to look at") and tab.count(css(".doubt button")) == 0

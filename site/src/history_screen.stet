@@ -1,5 +1,6 @@
 // What has been added, changed and removed lately.
 import widgets/relative_time { RelativeTime }
+import ../../share/entries { Entry }
 import ../../share/forms { Rulebook }
 import ../../src/history { ShownEvent }
 import ../../src/tables
@@ -48,6 +49,8 @@ pub view Events(events: List<ShownEvent>, rulebook: Rulebook, has_links: Bool = 
         </div>
         if event.was is not none and event.now is some(now) {
           <Differences was={event.was} now={now} rulebook={rulebook}/>
+        } else if event.now is some(added) and not added.avoided.is_empty() {
+          <Differences was={Entry { ..added, avoided: [] }} now={added} rulebook={rulebook}/>
         }
       </li>
     }

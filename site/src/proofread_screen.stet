@@ -113,11 +113,13 @@ view Doubt(mention: Mention, is_stale: Bool, on.use: Text) {
 
 fn remark(meaning: Meaning, mention: Mention) -> Text {
   this_place = if meaning.area.is_empty() { "this place" } else { "this place ({meaning.area})" }
-  which = if mention.meanings.size > 1 { "If you mean {this_place}. " } else { "" }
   match meaning.mark {
     :right => "It's right if you mean {this_place}."
-    :doubtful if meaning.is_quoted => "{which}A title may be left unchanged on purpose."
-    :doubtful if meaning.other_name is not none => "{which}It may belong to a club or a firm."
+    :doubtful if meaning.is_quoted => {
+      which = if mention.meanings.size > 1 { "If you mean {this_place}. " } else { "" }
+      "{which}A title may be left unchanged on purpose."
+    }
+    :doubtful if meaning.other_name is not none => "It may mean {this_place}, or belong to a club or a firm."
     :doubtful => "It has changed, but not after a word in the tables. Grammar may call for that."
     :wrong => if mention.meanings.size > 1 { "If you mean {this_place}." } else { meaning.area }
   }

@@ -81,7 +81,7 @@ view Namesakes(namesakes: List<Namesake>) {
           <a class="welsh" lang="cy" href="/names/{place.id}">{place.spelling}</a>
           if not place.area.is_empty() { " ({place.area})" }
           if place.other_name is some(other) {
-            <small class="muted">" has {other.text} as {other.kind.phrase}"</small>
+            " has {other.text} as {other.kind.phrase}"
           }
         </span>
       }
