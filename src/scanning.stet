@@ -20,7 +20,7 @@ pub data Sighting { start: Int, name_start: Int, end: Int, key: Text, candidates
 // A place that the name may mean. Each has its own `lead`, since a word may be known only from one
 // place's exception. With no such word its text is "", and `start` is the name's. `other` is
 // there if the text is one of the place's other names.
-pub data Candidate { listed: Listed, other: OtherForm?, start: Int, lead: Lead }
+pub data Candidate { listed: Frozen<Listed>, other: OtherForm?, start: Int, lead: Lead }
 
 // The key is one of the place's own forms, or of the other name that it's said to be.
 spec fn is_key_for(key: Str, entry: Entry, other: OtherForm?, rulebook: Rulebook) -> Bool {
@@ -65,7 +65,7 @@ pub spec fn Sighting.is_name_and_word(
     and search_key(name) == @key
     and @candidates.any(it => it.start == @start)
     and @candidates.all(it => {
-      list.has(it.listed)
+      list.has(it.listed.value)
         and is_key_for(@key, it.listed.entry, it.other, rulebook)
         and it.is_before(@name_start, @key, article, rulebook)
     })
@@ -91,15 +91,18 @@ data Index {
   most_lead_tokens: Int,
 }
 
-// An article, and what to look for in it.
+// An article, and what to look for in it. `shared` is the list again, so that a place isn't copied
+// for each time that it's named.
 type Scan {
   article: Str,
   tokens: List<Token>,
   list: [Listed],
+  shared: List<Frozen<Listed>>,
   index: Index,
   rulebook: read Rulebook,
 }
   claim @index.is_of(@list, @rulebook)
+  claim @shared.size == @list.size and every i, listed in @list { @shared[i].value == listed }
 
 spec fn Index.is_of(self, list: [Listed], rulebook: Rulebook) -> Bool {
   are_others_of(@others, list, rulebook) and every key, positions in @names {
@@ -123,7 +126,8 @@ pub fn sightings(article: Str, list: [Listed], rulebook: Rulebook) -> List<Sight
   claim result.all(it => it.is_name_and_word(article, list, rulebook))
 
   (tokens, index) = (tokens_of(article), index_of(list, rulebook))
-  scan = Scan { article, tokens, list, index, rulebook }
+  shared = list.map(listed => Frozen.of(listed))
+  scan = Scan { article, tokens, list, shared, index, rulebook }
   var found = List<Sighting>(), at = 0, first_unused = 0
   while at < scan.tokens.size {
     if scan.sighting_at(first_unused, at) is some((sighting, next)) {
@@ -169,7 +173,7 @@ fn Scan.name_at(self, first_unused: Int, at: Int) -> (Sighting, Int)? {
   name_start = @tokens[at].start
   key = search_key(@article[name_start..end])
   candidates =
-    (try @index.names.get(key)).map(i => @candidate(@list[i], none, key, first_unused, at))
+    (try @index.names.get(key)).map(i => @candidate(@shared[i], none, key, first_unused, at))
   start = try candidates.map(it => it.start).min()
   (Sighting { start, name_start, end, key, candidates }, next)
 }
@@ -183,7 +187,7 @@ fn Scan.other_name_at(self, first_unused: Int, at: Int, longer_than: Int) -> (Si
   end = past_own_bracket(@article, name_start, letters_end)
   key = search_key(@article[name_start..end])
   candidates = first_for_each_place(try @index.others.get(key))
-    .map(((i, form)) => @candidate(@list[i], form, key, first_unused, at))
+    .map(((i, form)) => @candidate(@shared[i], form, key, first_unused, at))
   start = try candidates.map(it => it.start).min()
   (Sighting { start, name_start, end, key, candidates }, next)
 }
@@ -370,7 +374,7 @@ fn last_part(text: Str) -> Text {
 // has any punctuation in it but opening marks, so it doesn't reach over a full stop.
 fn Scan.candidate(
   self,
-  listed: Listed,
+  listed: Frozen<Listed>,
   other: OtherForm?,
   key: Str,
   first_unused: Int,

@@ -143,6 +143,12 @@ def check_other_names():
         mentions = timed("proofreading/report", article=sentence * count)["mentions"]
         assert [(it["mark"], it["meanings"][0]["wanted"]) for it in mentions] == [(mark, wanted)] * count
 
+    for number in range(20):
+        avoided = [longest(f"Porth {number:02} {i:02}") for i in range(20)]
+        call("places/add", entry={"spelling": f"Tref {number}", "english": "Newport", "avoided": avoided})
+    mentions = timed("proofreading/report", article="i Newport " * 5_000)["mentions"]
+    assert [len(it["meanings"]) for it in mentions] == [20] * 5_000
+
     # With this many other names, these take up to a second.
     for article in ["A " * 25_000, "Dros " * 10_000, "Y A. " * 10_000, "(" * 49_000 + "Holyhead"]:
         check_is_quick("proofreading/report", limit=10, article=article)
@@ -151,7 +157,7 @@ def check_other_names():
 
     # Every word of this search is different, and most places have it only in their last spelling.
     search = " ".join("19p" + chr(0x2190 + i) for i in range(200))
-    assert timed("places/list", query={"search": search})["total"] == 2_000
+    assert timed("places/list", query={"search": search})["total"] == 2_000 + 20
 
 with tempfile.TemporaryDirectory() as data:
     settings = {"DATA": data, "ADMIN_EMAIL": "editor@example.com", "ADMIN_PASSWORD": "a-long-password"}

@@ -119,7 +119,8 @@ fn remark(meaning: Meaning, mention: Mention) -> Text {
       which = if mention.meanings.size > 1 { "If you mean {this_place}. " } else { "" }
       "{which}A title may be left unchanged on purpose."
     }
-    :doubtful if meaning.other_name is not none => "It may mean {this_place}, or belong to a club or a firm."
+    :doubtful if meaning.other_name is not none =>
+      "It may mean {this_place}, or belong to a club or a firm."
     :doubtful => "It has changed, but not after a word in the tables. Grammar may call for that."
     :wrong => if mention.meanings.size > 1 { "If you mean {this_place}." } else { meaning.area }
   }

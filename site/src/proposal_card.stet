@@ -80,9 +80,7 @@ view Namesakes(namesakes: List<Namesake>) {
         <span>
           <a class="welsh" lang="cy" href="/names/{place.id}">{place.spelling}</a>
           if not place.area.is_empty() { " ({place.area})" }
-          if place.other_name is some(other) {
-            " has {other.text} as {other.kind.phrase}"
-          }
+          if place.other_name is some(other) { " has {other.text} as {other.kind.phrase}" }
         </span>
       }
     </div>
