@@ -2,14 +2,16 @@
 
 A Welsh community paper's list of local place names, and of the forms that they take. *Treiglo* is Welsh for "to mutate".
 
-- **Writers** pick a name and the word before it, and get the phrase to write with its reason, such as *yng Nghaernarfon*. They can type a form to find every name behind it, or paste an article to have its names checked. A name is found even with an ending joined to it, as in *Caergybi'r*.
-- **Volunteers** also add names with their exceptions, and propose corrections. A second entry for a name that's already listed waits for the editor, as a proposal.
+- **Writers** pick a name and the word before it, and get the phrase to write with its reason, such as *yng Nghaernarfon*. They can type a form to find every name behind it, or paste an article to have its names checked. A name is found even with an ending joined to it, as in *Caergybi'r*. Find and the checker also know a place's *other names*, which are its spellings to avoid and its English name, so *yn Caernarvon* is wrong and *i Holyhead* is doubtful.
+- **Volunteers** also add names with their exceptions and spellings to avoid, and propose corrections. An entry waits for the editor, as a proposal, if its name is already listed or is a listed place's other name.
 - **The editor** keeps the tables of letter changes and the words that trigger them, accepts or declines proposals, and gives out roles.
 
 ## Limits
-- A volunteer's new name is listed at once even if it shares a form with another, as Borth does with Porth. So it can still change how the checker marks that form.
+- A volunteer's new name is listed at once even if it shares a form with another, as Borth does with Porth. So it can still change how the checker marks that form. The same goes for a changed form of an other name: where Conway is a spelling to avoid, she can list Gonway, and the checker then takes that text for her entry.
+- Her new entry's own other names count at once, and don't make it wait. The checker ignores one wherever that very text is a listed name.
+- An English name isn't looked for in a changed form ("i Fold"). The picker and the list's search find a spelling to avoid only as it was entered.
 - The checker doesn't see a name without its capital ("i bangor"), one that's joined to another by a hyphen ("i Bangor-Caernarfon"), or one that's broken over a line at its hyphen.
-- It reads a word past an opening quotation mark or bracket, as in i “Bangor”, but only one that's directly before the name or its Y. After any other punctuation, the name is checked by itself.
+- The checker and Find read a word past an opening quotation mark or bracket, as in i “Bangor”, but only one that's directly before the name or its Y. After any other punctuation, the checker takes the name by itself.
 
 ## Starting it
 
@@ -25,6 +27,8 @@ The proofs are about calls that return, and they take the word of Stet's librari
 **Saved data.** `stet prove` shows these for every mutation, and the server also checks them at each save (src/state.stet):
 - Only the editor changes the tables or their words, or changes or removes a listed name. A writer can't add one.
 - Only the editor lists an entry whose name the list's index already has. That the index ignores capitals, accents, spaces, punctuation and a leading Y or Yr is only tested.
+- Only the editor lists a name that the index has as a place's other name. That the index has them all is only tested.
+- A name has at most 20 spellings to avoid, and none is the same as another or as its agreed spelling. Which spellings count as the same is only tested.
 - A proposal is made by a volunteer or an editor in their own name, and is never reworded. It's settled at most once: accepted or declined by the editor, or withdrawn by its author.
 - Making, declining or withdrawing a proposal changes no name. Accepting one saves the merged entry, lists a new entry as it was proposed, or removes a name that hasn't been changed since. It touches no other name.
 - Accepting leaves alone each part of the entry that its history shows was changed after the proposal, even if it was changed back. That the store's ids tell which came first is only tested.
@@ -46,18 +50,20 @@ Recognizing *Y* or *Yr* as an article, and that the page shows this answer, are 
 **Find,** from the saved rows to the query's reply (src/proofs/finding.stet):
 - Whatever form a name takes after any word, searching for that form finds the name, with or without an ending such as *'r*.
 - So does searching for the whole phrase, if its word is a known one that begins with a letter.
-- Every name that's said to have the form is listed, and does have a form that's the text, or what follows a known word in it.
+- Every name that's said to have the form is listed, and does have a form that's the text, or what follows a known word in it, past any opening marks.
+- Searching for a spelling to avoid, as entered or as any table would change it, or for an English name, shows its place. No place is shown both for its form and for an other name.
 
-These go by helpers that are only tested: the ones that ignore capitals, accents and punctuation, and that cut an ending or a quotation mark off the text. Also only tested are a phrase with an ending, whether a phrase is called right, the near misses, the order and the list's search.
+These go by helpers that are only tested: the ones that ignore capitals, accents and punctuation, and that cut an ending or a quotation mark off the text. Also only tested are a phrase with an ending, an other name with a word or an ending, which other name and phrase are shown, whether a phrase is called right, the near misses, the order and the list's search.
 
 **The picker's query** offers every place whose name has been typed in full, however many there are (src/lookup.stet). Its other offers, and their order, are only tested.
 
 **The article checker** (src/proofreading.stet, src/scanning.stet and share/reports.stet):
 - Its report has all of the article, in order.
 - Taking a correction replaces one marked stretch, and leaves every other byte as it was.
-- A marked stretch is a listed name, with nothing in front of it but a word that's known for that name, and any opening quotation marks or brackets.
+- A marked stretch is a listed name or a place's other name, with nothing in front of it but a word that's known for that place, and any opening quotation marks or brackets.
+- A stretch that's taken for an other name is never called right. One is only right for a place if its name is a form of that place's own, or one that a table would give it.
 
-Which spellings count as a name's, where it ends, and how the text in front is read as a word, are only tested. So are that it finds every name, how it marks each, and what a correction says.
+Which spellings count as a name's, where it ends, and how the text in front is read as a word, are only tested. So are that it finds every name, which it takes where two overlap, the rest of how it marks each, and what a correction says.
 
 **Proposals are hidden from writers.** Adding, changing or removing one makes no difference to a writer's reply or refusal, from any query that's listed in src/privacy.stet. Today that's every query that is given the saved data. Apart from the rules and an index, only one function can look inside a proposal, and it refuses a writer's role. That a mutation's refusal gives nothing away is only tested, and timing isn't covered.
 
@@ -65,9 +71,9 @@ Which spellings count as a name's, where it ends, and how the text in front is r
 The server checks at each save that no name is listed twice for one place, and that only the editor sets someone else's name. Neither is proved.
 
 Everything else is only tested, including the page, the standard tables, the accounts, that a visitor sees nothing, and that only the editor sees email addresses.
-- **On drawn tables, words and names** (src/drawn_paper.tests), Find agrees with a plain model. Find and the checker both pass each phrase that the Write screen gives. A correction never loses the word in front, and once a place's corrections are taken, nothing is left to correct for it. A longer name never swallows the word or ending after another, and text that looks the same is marked the same. Opening a quotation or a bracket leaves a right phrase right, and makes any other doubtful. Those names all have a capital, since the checker looks at no others.
+- **On drawn tables, words and names** (src/drawn_paper.tests), Find agrees with a plain model. Find and the checker both pass each phrase that the Write screen gives. A correction never loses the word in front, and once a place's corrections are taken, nothing is left to correct for it. A longer name never swallows the word or ending after another, and text that looks the same is marked the same. Opening a quotation or a bracket leaves a right phrase right, and makes any other doubtful, and Find passes the same ones. No other name that's made of its words alters a phrase from the Write screen, and an other name that begins with a listed name never passes for it. Those names all have a capital, since the checker looks at no others.
 - **Made-up requests from each role** are compared with plain models of the tables (src/tables_model.tests), and of the list, its history and its proposals (src/list_model.tests). src/access.tests finds each export by itself, and tries it as each role.
-- The tests include lost replies, stale screens, races and crashes, and test/large_list.py runs the built server with 2,000 names, and times it on hostile articles and searches.
+- The tests include lost replies, stale screens, races and crashes, and test/large_list.py runs the built server with 2,000 names, and then 40,000 spellings to avoid, and times it on hostile articles and searches.
 
     stet prove --thorough
     stet test --thorough --scripts
@@ -87,4 +93,4 @@ For a hosting service, run `stet release --verify --target x86_64-linux-gnu` and
 - ADMIN_EMAIL and ADMIN_PASSWORD add an editor. Use an address that's yours, since its mail can reset the password. If no editor can sign in, a new address adds another.
 - SMTP is the mail relay's HOST:PORT, and SMTP_LOGIN is user:password@HOST if it needs a login. MAIL_FROM is the sender's address, and SITE_URL is where a mail's links lead.
 
-Once a volunteer's second entry has been proposed, a release from before such proposals can't open the data. So take a backup before you upgrade from one.
+A release from before spellings to avoid can't open data that this one has saved. So take a backup before you upgrade from one.
