@@ -51,7 +51,7 @@ Recognizing *Y* or *Yr* as an article, and that the page shows this answer, are 
 - Whatever form a name takes after any word, searching for that form finds the name, with or without an ending such as *'r*.
 - So does searching for the whole phrase, if its word is a known one that begins with a letter.
 - Every name that's said to have the form is listed, and does have a form that's the text, or what follows a known word in it, past any opening marks.
-- Searching for a spelling to avoid, as entered or as any table would change it, or for an English name, shows its place. No place is shown both for its form and for an other name.
+- Searching for an other name shows its place, and so does a spelling to avoid as any table would change it. No place is shown both for its form and for an other name.
 
 These go by helpers that are only tested: the ones that ignore capitals, accents and punctuation, and that cut an ending or a quotation mark off the text. Also only tested are a phrase with an ending, an other name with a word or an ending, which other name and phrase are shown, whether a phrase is called right, the near misses, the order and the list's search.
 
