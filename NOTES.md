@@ -1,8 +1,7 @@
 # Notes
 
 ## Open questions
-- **Should a volunteer's new entry also wait if one of its other names is a listed name?** Only its own name is tested. So she can list Criccieth, and then Cricieth with Criccieth to avoid, and the checker goes on passing Criccieth.
-- **Should Find still offer similar names when the text is an other name?** It does, as long as no listed name has the form.
+- **Should a name be put back without an exception whose table has since been removed?** It can't then be exactly as it was, so the editor is refused and told why. A new table with the same name doesn't help, and she has to enter the name again.
 
 ## Rules that must always hold
 Who may do what:
@@ -11,6 +10,7 @@ Who may do what:
 - A volunteer can also add a name, propose a correction or a removal, read the proposals, and withdraw their own.
 - Only the editor changes the tables, or the words that trigger them.
 - Only the editor changes or removes a name that's listed, and only the editor accepts or declines a proposal.
+- Only the editor puts a name back.
 - Only the editor gives out roles, and sees other people's email addresses.
 
 Forms:
@@ -34,10 +34,12 @@ The list:
 - A volunteer never gets a second entry for a listed name onto the list without the editor.
 - A volunteer never gets a listed place's other name listed as a name without the editor.
 - A table isn't removed while a word or an exception uses it.
+- A name that's put back is exactly as it was when it was removed.
+- Putting a name back changes no other name.
 
 ## Other rules
 - Two names are the same if they differ only in capitals, accents, spaces, punctuation and a leading Y or Yr.
-- A volunteer's new entry becomes a proposal if its name is the same as a listed name, or as a listed place's other name, and she's told which. Any other new entry is listed at once, and so are the editor's. The history says who added it, and who proposed it.
+- A volunteer's new entry becomes a proposal if its name is the same as a listed name, or as a listed place's other name, and she's told which. Any other new entry is listed at once, whatever its own other names are, and so are the editor's. The history says who added it, and who proposed it.
 - An entry with the name and the area of a listed one is refused, and makes no proposal. There the Y or Yr counts, so Bala beside Y Bala is another place.
 - A new entry's card shows all of it, and while it waits, the places that have that name, or have it as an other name. If those change while the editor is deciding, Accept has to be pressed again.
 - A new entry can't be accepted if that place has been listed since it was proposed, even if it was then respelled or removed.
@@ -54,7 +56,7 @@ The list:
 - The Y or Yr of a name merges with the word before it where the editor has said how (i'r Bala), and otherwise loses its capital (yn y Bala). The word then has any spelling that the editor gave it before y.
 - A table never changes the Y or Yr of a name, even if it has a row for y. What a row makes is never taken for one, so Gyr Ddu gives i Yr Ddu.
 - Searches ignore capitals, accents, spaces and punctuation, and so does the test of whether a name is already listed. Words keep their accents, since a and â differ.
-- A search also lists, apart, names that only an exception keeps from having the form. If no listed name has the form, it offers names that contain it or are one slip away. There are at most eight of these.
+- A search also lists, apart, names that only an exception keeps from having the form. If no listed name has the form, it offers names that contain it or are one slip away, even if the text is an other name. There are at most eight of these.
 - An ending is an apostrophe, straight or curly, and then r, n, i, u, m, w, ch or th, in either case, at the very end of a word.
 - A search for a form with an ending shows every name that the form alone would, near misses included, and says the same about the word before it. It also shows any name that the whole text fits.
 - A search of the list is refused if it's over 1,000 characters, with its filter and its order.
@@ -70,7 +72,7 @@ The list:
 - In an article, a right phrase isn't taken for a misspelling of another name. "Ar Fôn" is Môn, and not Arfon, if both are listed. A wrong one, such as "Ar Fon", is offered only as the longer name.
 - In an article, a name doesn't take its last letters from an ending or from one of the paper's words, unless it's listed with them apart, as Hendre'r is. "Môn a" is never Mona, and "Cae'r" is never Caer. A search shows both.
 - If places in an article share a form, each is checked against the longest word in front that's known for it. Its correction leaves alone a word that only another's exception has.
-- A proposal can't be accepted once a part that it changes has been changed another way, or changed and changed back, or its name has been removed. A part that now has just what was asked for is no clash. All of a name's exceptions count as one part, and so do all of its spellings to avoid.
+- A proposal can't be accepted once a part that it changes has been changed another way, or changed and changed back, or its name has been removed, even if it was then put back. A part that now has just what was asked for is no clash. All of a name's exceptions count as one part, and so do all of its spellings to avoid.
 - A removal can't be accepted after any later change to the entry, even one that was undone.
 - A proposal that changes the exceptions can't be accepted if the name would then be spelled otherwise than in the proposal.
 - A proposal that can't be accepted says why, and waits until it's declined or withdrawn.
@@ -92,3 +94,10 @@ Spellings to avoid, and English names:
 - Correcting an other name such as Newport (Gwent) replaces its closing bracket too. Any other punctuation around it stays.
 - Find shows every place that the text is an other name of, after the names that have the form and before the near misses. It says which name matched, and gives the paper's phrase after a known word. A place is shown only in the first group that it fits.
 - The picker and the list's search find a place by a spelling to avoid, as they do by its English name.
+
+Putting a name back:
+- Under Recent changes, the editor has a "Put back" button on a name's latest removal while it's off the list, however it was removed and however long ago.
+- The name returns to its old address, with its history. That gains one line, which names the editor and no proposer. A proposal that removed it stays accepted.
+- A removal is undone once. Its button then changes nothing and says so, even if the name has been removed again.
+- It's refused, with the reason, while another entry has the same name and area, or if one of its exceptions is for a table that has been removed. The button stays. A namesake elsewhere, or another place's other name, is no obstacle.
+- A removed name holds up no change to the tables. If a word has been respelled meanwhile, the name's exception comes back for the old spelling.
