@@ -4,6 +4,7 @@ import calls
 import server/backend { User }
 import server/private_rows { Private }
 import server/store
+import ../share/entries { Entry }
 import ../share/forms { Rulebook }
 import ../share/spelling
 import ../share/triggers { Trigger }
@@ -17,6 +18,7 @@ pub type Action =
   | propose
   | decide
   | change_name
+  | put_back
   | change_tables
   | manage_people
 
@@ -29,6 +31,7 @@ table refusal(role: Role, action: Action) -> Str? {
   _          | :propose              => "Only volunteers can propose corrections, or read them."
   _          | :decide               => "Only the editor can accept or decline a proposal."
   _          | :change_name          => "Only the editor can change a listed name."
+  _          | :put_back             => "Only the editor can put a name back."
   _          | :change_tables        => "Only the editor can change the tables."
   _          | :manage_people        => "Only the editor can manage people."
 }
@@ -57,6 +60,22 @@ pub fn place(db: State, user: User, id: Str) -> Place {
 pub fn place_to_change(db: State, rank: Int, id: Str) -> Place {
   permit(rank, :change_name)
   db.places.get(id) else fail calls.not_found("That name is no longer on the list.")
+}
+
+// The entry that this line of the history took off the list, unless that has been undone.
+pub fn entry_to_put_back(db: State, rank: Int, id: Str, removal_id: Str) -> Entry {
+  permit(rank, :put_back)
+  removal = db.history.get((id, removal_id)) else fail calls.not_found()
+  (some(entry), none) = (removal.was, removal.now) else fail calls.not_found()
+  if db.places.has(id) {
+    fail calls.invalid("{entry.spelling} has already been put back.")
+  }
+
+  if db.last_change(id)?.0 != removal_id {
+    fail calls.invalid("{entry.spelling} has already been put back, and was then removed again.")
+  }
+
+  entry
 }
 
 pub fn history_of(db: State, _user: User, place_id: Str) -> List<((Text, Text), Event)> {

@@ -153,6 +153,19 @@ export mutation remove(edit db: State, edit tx: Tx, seen: Seen<Listed>) {
   history.record(edit db, edit tx, id, none)
 }
 
+// The history is never rewritten, so the removal's id says all that the editor saw. The entry isn't
+// tidied again, and it's refused if it can't be listed just as it was.
+export mutation put_back(edit db: State, edit tx: Tx, id: Text, removal_id: Text) {
+  entry = access.entry_to_put_back(db, tx.role, id, removal_id)
+  refused = "{entry.spelling} can't be put back."
+  if db.places.count_by(it => it.place, entry.place_key()) > 0 {
+    fail calls.invalid("{refused} Another entry has its name and area. Change or remove that first.")
+  }
+
+  check_can_list(db, id, entry) catch refusal { fail calls.invalid("{refused} {refusal.message}") }
+  history.record(edit db, edit tx, id, entry)
+}
+
 // Gives the entry as it should be saved under this id, or refuses it.
 pub fn checked(db: State, id: Str, typed: Entry) -> Entry {
   entry = typed.tidied() else fail calls.invalid("Part of this entry is too long.")

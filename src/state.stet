@@ -129,6 +129,13 @@ pub fn State.changes_since(self, place_id: Str, proposal_id: Str) -> List<Event>
   @history.all().under(place_id).after((place_id, proposal_id)).values()
 }
 
+// The newest line of a place's history, and its id. For a name that's off the list, that's its
+// latest removal.
+pub fn State.last_change(self, place_id: Str) -> (Text, Event)? {
+  (key, event) = try @history.all().under(place_id).reversed().limit(1).to_list().first()
+  (key.1, event)
+}
+
 pub const database = saved_state.Database<State>.new()
 
 // Users sign in with an email address that they've shown is theirs. Their session is in a cookie.

@@ -1,0 +1,191 @@
+// Putting a removed name back.
+import calls { Edit, ExportCall, Seen }
+import tasks
+import extra/data_table { Query }
+import server/scenarios { kill, start, TestClient }
+import ../share/entries { Entry, TableException, WordException }
+import ../share/triggers { Trigger }
+import ./account { joined, signed_in }
+import ./finding
+import ./history
+import ./lookup
+import ./main { play }
+import ./paper { checked_marks, corrections, place_id }
+import ./people { volunteer }
+import ./places { Listed }
+import ./proposals { entry_of }
+import ./standard
+import ./tables { one_row, table_named }
+import ./words
+
+with scenarios
+
+const bangor = Entry { spelling: "Bangor", area: "Arfon" }
+const caergybi = Entry { spelling: "Caergybi", area: "Môn", english: "Holyhead" }
+
+const bethesda = Entry {
+  spelling: "Bethesda",
+  area: "Dyffryn Ogwen",
+  note: "Pesda in speech",
+  word_exceptions: [WordException { word: "trwy", lead: "trwy", form: "Besda" }],
+  avoided: ["Bethesta"],
+}
+
+// Loads the standard tables and those three names, and returns the editor.
+pub fn three_names() -> TestClient {
+  editor = signed_in("editor")
+  editor.send(Server.standard.load())
+  for entry in [bethesda, caergybi, bangor] { _ = editor.send(Server.places.add(entry)) }
+  editor
+}
+
+// Takes the name off the list, and returns its id.
+pub fn removed(editor: TestClient, name: Str) -> Text {
+  id = place_id(editor, name)
+  editor.send(Server.places.remove(Seen.of(Listed { id, entry: entry_of(editor, id) })))
+  id
+}
+
+// The call that undoes the newest line of the place's history.
+pub fn putting_back(client: TestClient, id: Str) -> ExportCall<()> {
+  Server.places.put_back(id, client.send(Server.history.of_place(id))[0].id)
+}
+
+fn line_count(client: TestClient, id: Str) -> Int { client.send(Server.history.of_place(id)).size }
+
+test "a name comes back whole, and the checker, Find, the picker and the list know it at once" {
+  play(() => {
+    (editor, article) = (three_names(), "trwy Besda, i Bethesta")
+    id = removed(editor, "Bethesda")
+    expect checked_marks(editor, article).is_empty()
+
+    editor.send(putting_back(editor, id))
+    listed = Listed { id, entry: bethesda }
+    expect editor.send(Server.places.one(id)) == listed
+    expect checked_marks(editor, article) == [:right, :wrong]
+    expect corrections(editor, article) == ["i Fethesda"]
+    found = editor.send(Server.finding.find("Fethesda"))
+    expect found.sources.map(it => it.listed) == [copy listed]
+    expect found.renamed.is_empty() and found.near_misses.is_empty()
+    expect editor.send(Server.lookup.suggest("Beth")) == [listed]
+    expect editor.send(Server.places.list(Query {})).total == 3
+  })
+}
+
+test "a removal is undone once, even if the name is removed again" {
+  play(() => {
+    editor = three_names()
+    id = removed(editor, "Bangor")
+    first = putting_back(editor, id)
+    editor.send(first)
+    moved = Entry { ..bangor, area: "Gwynedd" }
+    _ = editor.send(Server.places.update(id, Edit.of(bangor, moved)))
+    expect editor.send(first) fails e and e.message == "Bangor has already been put back."
+    expect entry_of(editor, id) == moved and line_count(editor, id) == 4
+
+    _ = removed(editor, "Bangor")
+    expect editor.send(first) fails e
+      and e.message == "Bangor has already been put back, and was then removed again."
+    editor.send(putting_back(editor, id))
+    expect entry_of(editor, id) == moved and line_count(editor, id) == 6
+  })
+}
+
+test "only the editor puts a name back, and only by a line that removed that name" {
+  play(() => {
+    editor = three_names()
+    (id, other_id) = (removed(editor, "Bangor"), removed(editor, "Caergybi"))
+    for other in [joined("wyn"), volunteer("mair")] {
+      expect other.send(putting_back(other, id)) fails e
+        and e.kind is :forbidden
+        and e.message == "Only the editor can put a name back."
+    }
+
+    addition = copy editor.send(Server.history.of_place(id))[1].id
+    other_removal = copy editor.send(Server.history.of_place(other_id))[0].id
+    for line_id in [addition, other_removal, ""] {
+      expect editor.send(Server.places.put_back(id, line_id)) fails e and e.kind is :not_found
+    }
+
+    expect editor.send(Server.places.list(Query {})).total == 1
+  })
+}
+
+test "it's refused while its place is listed again, but a namesake is no obstacle" {
+  play(() => {
+    editor = three_names()
+    id = removed(editor, "Bangor")
+    retyped = Entry { spelling: "BANGOR", area: "arfon", note: "Typed again" }
+    other_id = editor.send(Server.places.add(retyped)).id
+    expect editor.send(putting_back(editor, id)) fails e
+      and e.message
+        == "Bangor can't be put back. Another entry has its name and area. Change or remove that first."
+    expect entry_of(editor, other_id) == retyped and line_count(editor, id) == 2
+
+    other = each(Entry { ..bangor, area: "Môn" }, Entry { spelling: "Garth", avoided: ["Bangor"] })
+    _ = editor.send(Server.places.update(other_id, Edit.of(retyped, other)))
+    editor.send(putting_back(editor, id))
+    expect entry_of(editor, id) == bangor and entry_of(editor, other_id) == other
+  })
+}
+
+test "an exception comes back with its table, and the name is refused if that has been removed" {
+  play(() => {
+    editor = signed_in("editor")
+    table_id = editor.send(Server.tables.add(one_row("Soft", "c", "g")))
+    exception = TableException { table_id, form: "Conwy" }
+    conwy = Entry { spelling: "Conwy", never_changes: true, table_exceptions: [exception] }
+    id = editor.send(Server.places.add(conwy)).id
+    editor.send(putting_back(editor, removed(editor, "Conwy")))
+    expect entry_of(editor, id) == conwy
+
+    _ = removed(editor, "Conwy")
+    editor.send(Server.tables.remove(Seen.of(table_named(editor, "Soft"))))
+    expect editor.send(putting_back(editor, id)) fails e
+      and e.message == "Conwy can't be put back. An exception is for a table that has been removed."
+    expect editor.send(Server.lookup.picked(id)) is none
+  })
+}
+
+test "an exception comes back as it was, though its word has been respelled" {
+  play(() => {
+    editor = three_names()
+    id = removed(editor, "Bethesda")
+    triggers = editor.send(Server.tables.rulebook()).triggers
+    trwy = triggers.first_where(it => it.word == "trwy") else never
+    _ = editor.send(Server.words.update("trwy", Edit.of(trwy, Trigger { ..trwy, word: "trw" })))
+    editor.send(putting_back(editor, id))
+    expect entry_of(editor, id) == bethesda
+    expect checked_marks(editor, "trwy Besda, trw Fethesda") == [:right, :right]
+  })
+}
+
+test "when it's put back twice and typed in again at once, the place is listed once" {
+  play(() => {
+    (editor, mair) = (three_names(), volunteer("mair"))
+    id = removed(editor, "Bangor")
+    put_back = putting_back(editor, id)
+    simulate(only: [], () => {
+      statuses = tasks.map_index(3, i => match i {
+        0 => mair.post_call(Server.places.add(bangor)).status()
+        else => editor.post_call(put_back).status()
+      })
+
+      expect statuses.sorted() == [200, 400, 400]
+      expect editor.send(Server.places.list(Query {})).total == 3
+      expect line_count(editor, id) == if statuses[0] == 200 { 2 } else { 3 }
+    })
+  })
+}
+
+test "it's put back once and in full, even if the server crashes or its disk fails" {
+  play(() => {
+    editor = signed_in("editor")
+    _ = editor.send(Server.places.add(bethesda))
+    id = removed(editor, "Bethesda")
+    (put_back, same_call) = (putting_back(editor, id), editor.with_header("idempotency-key", "k1"))
+    _ = simulate(() => same_call.post_call(put_back))
+    same_call.send(put_back)
+    expect entry_of(editor, id) == bethesda and line_count(editor, id) == 3
+  })
+}
