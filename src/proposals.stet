@@ -115,6 +115,10 @@ pub fn if_accepted(db: State, proposal_id: Str, correction: Correction) -> Entry
 
 fn corrected(was: Entry, asked: Entry?, listed: Entry?, later: [Event]) -> Entry? {
   current = listed else fail calls.invalid("This name is no longer on the list.")
+  if later.any(it => it.now is none) {
+    fail calls.invalid("This name has been removed and put back since this was proposed.")
+  }
+
   wanted = asked else {
     if current == was and later.is_empty() { return none }
     fail calls.invalid("The name has been corrected since its removal was proposed.")

@@ -13,7 +13,8 @@ import ./main { play }
 import ./paper { checked_marks, corrections, place_id }
 import ./people { volunteer }
 import ./places { Listed }
-import ./proposals { entry_of }
+import ./proposal_lists
+import ./proposals { accepting, entry_of, newest_waiting, proposed }
 import ./standard
 import ./tables { one_row, table_named }
 import ./words
@@ -157,6 +158,40 @@ test "an exception comes back as it was, though its word has been respelled" {
     editor.send(putting_back(editor, id))
     expect entry_of(editor, id) == bethesda
     expect checked_marks(editor, "trwy Besda, trw Fethesda") == [:right, :right]
+  })
+}
+
+test "a proposal from before the removal still can't be accepted, but a later one can" {
+  play(() => {
+    (editor, mair) = (three_names(), volunteer("mair"))
+    (id, noted) = (place_id(editor, "Bangor"), Entry { ..bangor, note: "Y ddinas" })
+    _ = proposed(mair, id, Entry { ..bangor, area: "Gwynedd" })
+    mair.send(Server.proposals.propose_removal(Seen.of(Listed { id, entry: bangor }), ""))
+    _ = proposed(mair, id, noted)
+    _ = editor.send(Server.places.update(id, Edit.of(bangor, noted)))
+    editor.send(putting_back(editor, removed(editor, "Bangor")))
+
+    waiting = editor.send(Server.proposal_lists.waiting(none))
+    expect waiting.size == 3
+    for proposal in waiting {
+      expect proposal.obstacle == "This name has been removed and put back since this was proposed."
+      expect editor.send(accepting(editor, proposal.id)) fails e and e.message == proposal.obstacle
+    }
+
+    editor.send(accepting(editor, proposed(mair, id, bangor)))
+    expect entry_of(mair, id) == bangor
+  })
+}
+
+test "a new entry that's waiting can't be accepted once that place has been put back" {
+  play(() => {
+    (editor, mair) = (three_names(), volunteer("mair"))
+    id = removed(editor, "Bangor")
+    _ = editor.send(Server.places.add(Entry { ..bangor, area: "Môn" }))
+    expect mair.send(Server.places.add(bangor)).is_waiting
+    editor.send(putting_back(editor, id))
+    expect editor.send(accepting(editor, newest_waiting(editor))) fails e
+      and e.message == "This place has been listed since this was proposed."
   })
 }
 
