@@ -1,4 +1,4 @@
-// Who added, changed or removed each name. Every change to the list goes through `record`.
+// Who added, changed, removed or put back a name. Every change to the list goes through `record`.
 import server/backend { Tx, User }
 import ../share/entries { Entry }
 import ./access
@@ -22,6 +22,7 @@ pub data ShownEvent {
   key id: Text,
   place_id: Text,
   is_listed: Bool,
+  is_put_back: Bool,
   by: Text,
   proposer: Text?,
   at: Moment,
@@ -45,10 +46,12 @@ export query recent(user: User, db: State, before: Text?) -> EventPage {
 }
 
 fn shown(db: State, key: (Text, Text), event: Event) -> ShownEvent {
+  is_first = db.history.all().under(key.0).limit(1).keys().has(key)
   ShownEvent {
     id: key.1,
     place_id: key.0,
     is_listed: db.places.has(key.0),
+    is_put_back: event.was is none and not is_first,
     by: account.name_of(db, event.by_id),
     proposer: event.proposer_id.map(id => account.name_of(db, id)),
     at: event.at,

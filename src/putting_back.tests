@@ -2,7 +2,7 @@
 import calls { Edit, ExportCall, Seen }
 import tasks
 import extra/data_table { Query }
-import server/scenarios { kill, start, TestClient }
+import server/scenarios { TestClient }
 import ../share/entries { Entry, TableException, WordException }
 import ../share/triggers { Trigger }
 import ./account { joined, signed_in }

@@ -52,7 +52,8 @@ pub PlaceIndexes is store.Indexes<Text, Place> {
   }
 }
 
-// One change to the list. `was` is none for a name that's added, and `now` for one that's removed.
+// One change to the list. `was` is none for a name that's added or put back, and `now` for one
+// that's removed.
 pub data Event { by_id: Text, proposer_id: Text?, at: Moment, was: Entry?, now: Entry? }
 pub data EventIndexes { order: store.Index<Text>, listed_as: store.Index<(Text, Text)> }
 

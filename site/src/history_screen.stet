@@ -1,4 +1,4 @@
-// What has been added, changed and removed lately.
+// What has been added, changed, removed and put back lately.
 import widgets/relative_time { RelativeTime }
 import ../../share/entries { Entry }
 import ../../share/forms { Rulebook }
@@ -27,7 +27,9 @@ pub view Events(events: List<ShownEvent>, rulebook: Rulebook, has_links: Bool = 
   <ul class="events">
     for event in events {
       name = event.now?.spelling else event.was?.spelling else ""
-      verb = if event.was is none {
+      verb = if event.is_put_back {
+        "put back"
+      } else if event.was is none {
         "added"
       } else if event.now is none {
         "removed"
@@ -49,7 +51,7 @@ pub view Events(events: List<ShownEvent>, rulebook: Rulebook, has_links: Bool = 
         </div>
         if event.was is not none and event.now is some(now) {
           <Differences was={event.was} now={now} rulebook={rulebook}/>
-        } else if event.now is some(added) and not added.avoided.is_empty() {
+        } else if event.now is some(added) and not event.is_put_back and not added.avoided.is_empty() {
           <Differences was={Entry { ..added, avoided: [] }} now={added} rulebook={rulebook}/>
         }
       </li>
