@@ -28,6 +28,7 @@ pub data ShownEvent {
   at: Moment,
   was: Entry?,
   now: Entry?,
+  may_put_back: Bool,
 }
 
 // `next` is what to pass as `before` for the older events, if there are any.
@@ -37,15 +38,16 @@ const page_size = 30
 
 // Both queries give the newest events first.
 export query of_place(user: User, db: State, id: Text) -> List<ShownEvent> {
-  access.history_of(db, user, id).reversed().map(((key, event)) => shown(db, key, event))
+  access.history_of(db, user, id).reversed().map(((key, event)) => shown(db, user, key, event))
 }
 
 export query recent(user: User, db: State, before: Text?) -> EventPage {
   page = access.recent_history(db, user, before else "", page_size)
-  EventPage { events: page.items.map(((key, event)) => shown(db, key, event)), next: page.next }
+  events = page.items.map(((key, event)) => shown(db, user, key, event))
+  EventPage { events, next: page.next }
 }
 
-fn shown(db: State, key: (Text, Text), event: Event) -> ShownEvent {
+fn shown(db: State, user: User, key: (Text, Text), event: Event) -> ShownEvent {
   is_first = db.history.all().under(key.0).limit(1).keys().has(key)
   ShownEvent {
     id: key.1,
@@ -57,5 +59,8 @@ fn shown(db: State, key: (Text, Text), event: Event) -> ShownEvent {
     at: event.at,
     was: event.was,
     now: event.now,
+    may_put_back: event.now is none
+      and access.may(user.role, :put_back)
+      and db.last_change(key.0)?.0 == key.1,
   }
 }

@@ -1,8 +1,10 @@
 // What has been added, changed, removed and put back lately.
 import widgets/relative_time { RelativeTime }
+import widgets/toasts
 import ../../share/entries { Entry }
 import ../../share/forms { Rulebook }
 import ../../src/history { ShownEvent }
+import ../../src/places
 import ../../src/tables
 import ./differences { Differences }
 import ./layout { Shell }
@@ -47,6 +49,7 @@ pub view Events(events: List<ShownEvent>, rulebook: Rulebook, has_links: Bool = 
             }
             if event.proposer is some(proposer) { ", as {proposer} proposed" }
           </p>
+          if event.may_put_back { <PutBack removal={event} name={name}/> }
           <small class="muted end"><RelativeTime at={event.at} is_past={true}/></small>
         </div>
         if event.was is not none and event.now is some(now) {
@@ -57,4 +60,18 @@ pub view Events(events: List<ShownEvent>, rulebook: Rulebook, has_links: Bool = 
       </li>
     }
   </ul>
+}
+
+view PutBack(removal: ShownEvent, name: Str) {
+  <button
+    class="small"
+    aria-label="Put back {name}"
+    on.click={
+      notice = "{name} is back on the list."
+      await Server.places.put_back(removal.place_id, removal.id)
+      toasts.show(notice, kind: :success)
+    }
+  >
+    "Put back"
+  </button>
 }
