@@ -32,12 +32,14 @@ type Part =
   | english(Name)
   | avoid(Name)
 
-// A number picks one of the places or the proposals that there have been.
+// A number picks one of the places, the proposals or the removals that there have been.
 type Request =
   | add(Person, Name, Area)
   | update(Person, u8, Part)
   | try_and_go_back(u8, Part)
   | remove(Person, u8)
+  | put_back(Person, u8)
+  | remove_and_put_back(u8)
   | propose(Person, u8, Part, Part)
   | propose_removal(Person, u8)
   | accept(Person, u8)
@@ -98,6 +100,11 @@ fn Model.compare(self) {
     events = writer.send(Server.history.of_place(place.id)).reversed()
     expect events.map(it => (it.by, it.proposer, it.was, it.now))
       == place.lines.map(it => (shown(it.by), it.proposer.map(shown), it.was, it.now))
+    expect events.all(it => not it.may_put_back)
+    for i, event in @clients[0].send(Server.history.of_place(place.id)).reversed() {
+      expect event.is_put_back == (i > 0 and place.lines[i - 1].now is none)
+      expect event.may_put_back == (place.entry is none and i == place.lines.size - 1)
+    }
   }
 
   waiting = @clients[Int(Person.huw)].send(Server.proposal_lists.waiting(none))
@@ -158,6 +165,24 @@ fn Model.take_step(edit self, request: Request) {
       call = Server.places.remove(Seen.of(Listed { id: @places[at].id, entry }))
       if @send(by, call, by == :editor, true) { @relist(at, none, by) }
     }
+    :put_back(by, pick) => {
+      var removals = List<(Int, Int)>()
+      for at, place in @places {
+        for i, line in place.lines {
+          if line.now is none { removals.push((at, i)) }
+        }
+      }
+
+      if removals.is_empty() { return }
+      (at, line) = removals[Int(pick) % removals.size]
+      @put_back(by, at, line)
+    }
+    :remove_and_put_back(pick) => {
+      (at, _) = @listed(pick) else return
+      @take_step(:remove(:editor, pick))
+      @compare()
+      @put_back(:editor, at, @places[at].lines.size - 1)
+    }
     :propose(by, pick, first, second) => {
       (at, was) = @listed(pick) else return
       wanted = second.set_in(first.set_in(was))
@@ -204,6 +229,16 @@ fn Model.take_step(edit self, request: Request) {
 fn Model.update(edit self, by: Person, at: Int, entry: Entry) {
   call = Server.places.update(@places[at].id, Edit.of(@places[at].entry else never, entry))
   if @send(by, call, by == :editor, @can_list(entry, at)) { @relist(at, entry, by) }
+}
+
+// Any line after a removal means that it has been undone.
+fn Model.put_back(edit self, by: Person, at: Int, line: Int) {
+  place = copy @places[at]
+  entry = place.lines[line].was else never
+  events = @clients[0].send(Server.history.of_place(place.id)).reversed()
+  call = Server.places.put_back(place.id, events[line].id)
+  is_valid = line == place.lines.size - 1 and @can_list(entry, at)
+  if @send(by, call, by == :editor, is_valid) { @relist(at, entry, by) }
 }
 
 fn Area.text(self) -> Text {
@@ -276,8 +311,9 @@ fn Model.outcome(self, asked: Asked) -> Outcome? {
     return if is_overtaken { none } else { Outcome { entry: asked.wanted } }
   }
 
-  if @places[asked.place].entry is none { return none }
-  since = @places[asked.place].lines.filter(it => it.step > asked.step).filter_map(it => it.now)
+  later = @places[asked.place].lines.filter(it => it.step > asked.step)
+  if later.any(it => it.now is none) { return none }
+  since = later.filter_map(it => it.now)
   wanted = asked.wanted else return if since.is_empty() { Outcome { entry: none } } else { none }
   entry = Entry {
     spelling: try settled_part(was.spelling, wanted.spelling, since.map(it => it.spelling)),
