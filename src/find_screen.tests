@@ -68,6 +68,15 @@ test "a place is found by an other name, once, with the paper's phrase after a k
   })
 }
 
+test "similar names are still offered when the text is only an other name" {
+  play(() => {
+    editor = paper_with_other_names()
+    _ = editor.send(Server.places.add(Entry { spelling: "Conway Isaf" }))
+    tab = editor.open_tab("/find")
+    expect find(tab, "Conway") == ["Conwy"] and tab.texts(css(".near a")) == ["Conway Isaf"]
+  })
+}
+
 test "those places come after the names that have the form" {
   play(() => {
     editor = paper_with_other_names()

@@ -145,6 +145,17 @@ test "her new entry's own spellings to avoid count at once" {
   })
 }
 
+test "her new entry doesn't wait on account of its own other names" {
+  play(() => {
+    (_, mair) = (paper_with_other_names(), volunteer("mair"))
+    entry = each(
+      Entry { spelling: "Afon Menai", avoided: ["Menai"] },
+      Entry { spelling: "Afon Menai", english: "Menai" },
+    )
+    expect not mair.send(Server.places.add(entry)).is_waiting
+  })
+}
+
 test "the editor is asked again if a place took that other name after the card was shown" {
   play(() => {
     (editor, mair) = (paper_with_other_names(), volunteer("mair"))
