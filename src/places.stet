@@ -97,7 +97,7 @@ pub data Added { id: Text, is_waiting: Bool, namesakes: List<Namesake> = [] }
 export mutation add(edit db: State, edit tx: Tx, entry: Entry) -> Added {
   access.permit(tx.role, :add_name)
   id = tx.new_id()
-  if db.places.has(id) { panic("a new id isn't in use") }
+  if db.places.has(id) or db.is_removed(id) { panic("a new id isn't in use") }
   wanted = checked(db, id, entry)
   is_waiting = is_taken(db, wanted.spelling) and not access.may(tx.role, :add_namesake)
   if is_waiting {

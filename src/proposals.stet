@@ -100,7 +100,8 @@ pub fn if_accepted(db: State, proposal_id: Str, correction: Correction) -> Entry
     some(was) => try corrected(was, correction.wanted, listed, later)
     none => {
       wanted = correction.wanted else panic("a proposal asks for something")
-      if listed is not none or not later.is_empty() { panic("a new id has never been used") }
+      is_used = listed is not none or db.is_removed(correction.place_id) or not later.is_empty()
+      if is_used { panic("a new id has never been used") }
       check_not_listed_since(db, proposal_id, wanted)
       wanted
     }

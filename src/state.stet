@@ -133,8 +133,18 @@ pub fn State.changes_since(self, place_id: Str, proposal_id: Str) -> List<Event>
 // The newest line of a place's history, and its id. For a name that's off the list, that's its
 // latest removal.
 pub fn State.last_change(self, place_id: Str) -> (Text, Event)? {
+  claim if result is some((id, event)) { @history.row((place_id, id)) == event }
+  claim every event_id: Text {
+    if @history.row((place_id, event_id)) is not none { result is some((id, _)) and event_id <= id }
+  }
+
   (key, event) = try @history.all().under(place_id).reversed().limit(1).to_list().first()
   (key.1, event)
+}
+
+// It was on the list once, and isn't now. So to list anything under this id is to put it back.
+pub fn State.is_removed(self, place_id: Str) -> Bool {
+  not @places.has(place_id) and @history.count_under(place_id) > 0
 }
 
 pub const database = saved_state.Database<State>.new()
@@ -214,6 +224,28 @@ pub State is saved_state.Stored {
       is_editor or no_other_names,
     )
     proved require kept_other_names
+
+    none_put_back = places.all_changes(before.places, (id, _, _) => not before.is_removed(id))
+    kept_removed_names =
+      tx.keeps_rule("only the editor puts a name back", is_editor or none_put_back)
+    proved require kept_removed_names
+
+    is_as_removed = places.all_changes(before.places, (id, _, listed) => {
+      not before.is_removed(id) or listed?.entry == before.last_change(id)?.1.was
+    })
+
+    kept_as_removed = tx.keeps_rule("a name is put back as it was when removed", is_as_removed)
+    proved require kept_as_removed
+
+    is_put_back_alone = places.all_changes(before.places, (id, _, _) => {
+      if not before.is_removed(id) { return true }
+      places.all_changes(before.places, (changed_id, _, _) => changed_id == id)
+        and proposals.all_changes(before.proposals, (_, _, _) => false)
+    })
+
+    kept_put_back_alone =
+      tx.keeps_rule("putting a name back changes no other name, and no proposal", is_put_back_alone)
+    proved require kept_put_back_alone
 
     is_recorded = places.all_changes(before.places, (id, _, _) => {
       history.count_under(id) > before.history.count_under(id)

@@ -20,6 +20,10 @@ const bangor = Entry {
   avoided: ["Bangore"],
 }
 
+// It has been removed twice, and had no note the first time.
+const nefyn = Entry { spelling: "Nefyn", note: "A town." }
+const first_nefyn = Entry { spelling: "Nefyn" }
+
 fn event_by(role: Role, was: Entry?, now: Entry?) -> Event {
   Event { by_id: role.name, proposer_id: none, at: Moment.epoch(), was, now }
 }
@@ -75,6 +79,11 @@ fn is_allowed(
   before.triggers.insert("i", word_for("i", "soft"))
   before.places.insert("bangor", Place { entry: bangor })
   before.history.insert(("bangor", "1"), event_by(:volunteer, none, bangor))
+  versions: List<Entry?> = [none, first_nefyn, none, first_nefyn, nefyn, none]
+  for i in 1..versions.size {
+    before.history.insert(("nefyn", "1.{i}"), event_by(:editor, versions[i - 1], versions[i]))
+  }
+
   before.proposals.insert("waiting", waiting else proposal(:volunteer))
   before.proposals.insert("declined", proposal(:volunteer, status: :declined))
   if tried is not none {
@@ -122,6 +131,38 @@ test "only the editor lists a place's other name as a name" {
   (role, name) = (each(Role.all), each("BANGORE", "Y Bangore", "Banger", "Fangore"))
   is_saved = is_allowed(role, db => relist(edit db, role, "second", place(name)))
   expect is_saved == (role is :editor or (role is :volunteer and name == "Fangore"))
+}
+
+test "only the editor puts a name back" {
+  role = each(Role.all)
+  expect is_allowed(role, db => relist(edit db, role, "nefyn", Place { entry: nefyn }))
+    == (role is :editor)
+}
+
+test "a name is put back as it was when it was last removed" {
+  entry = each(first_nefyn, Entry { ..nefyn, avoided: ["Nevin"] })
+  expect not is_allowed(:editor, db => relist(edit db, :editor, "nefyn", Place { entry }))
+}
+
+test "putting a name back changes no other name, and no proposal" {
+  (id, listed) =
+    each(("conwy", some(place("Conwy"))), ("bangor", place("Bangar")), ("bangor", none))
+  expect not is_allowed(:editor, db => {
+    relist(edit db, :editor, "nefyn", Place { entry: nefyn })
+    relist(edit db, :editor, id, listed)
+  })
+
+  at = Moment.epoch()
+  correction = Correction { place_id: "nefyn", was: none, wanted: nefyn, reason: "", at }
+  settlement = Settlement { status: :accepted, by_id: "editor", at, reply: "" }
+  expect not is_allowed(
+    :editor,
+    db => {
+      db.proposals.put("waiting", Private("volunteer", Proposal { correction, settlement }))
+      relist(edit db, :editor, "nefyn", Place { entry: nefyn }, proposer: :volunteer)
+    },
+    waiting: Private("volunteer", Proposal { correction }),
+  )
 }
 
 test "only the editor changes the tables" {
