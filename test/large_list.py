@@ -159,12 +159,44 @@ def check_other_names():
     search = " ".join("19p" + chr(0x2190 + i) for i in range(200))
     assert timed("places/list", query={"search": search})["total"] == 2_000 + 20
 
+# An entry with every part at its limit is removed and put back 200 times.
+def check_putting_back():
+    def longest(start):
+        return (start + " " + "ŵ" * 80)[:80]
+
+    tables = call("tables/rulebook")["tables"]
+    words = ["".join(word) for word in itertools.product("abcdefghij", repeat=2)]
+    entry = {
+        "spelling": longest("Llanfair"),
+        "area": longest("Môn"),
+        "english": longest("Saint Mary"),
+        "note": "ŵ" * 1_000,
+        "never_changes": True,
+        "table_exceptions": [{"table_id": it["id"], "form": longest("Lanfair")} for it in tables],
+        "word_exceptions": [{"word": word, "lead": word, "form": longest(word)} for word in words],
+        "avoided": [longest(f"Llanvair {i:02}") for i in range(20)],
+    }
+    listed = {"id": call("places/add", entry=entry)["id"], "entry": entry}
+    for count in range(200):
+        send = timed if count == 199 else call
+        call("places/remove", seen=listed)
+        removal = send("history/recent", before=None)["events"][0]
+        assert removal["may_put_back"]
+        send("places/put_back", id=listed["id"], removal_id=removal["id"])
+
+    assert call("places/one", id=listed["id"]) == listed
+    events = timed("history/of_place", id=listed["id"])
+    assert [it["is_put_back"] for it in events] == [True, False] * 200 + [False]
+    check_is_quick("places/put_back", status=400, id=listed["id"], removal_id=events[-2]["id"])
+    check_is_quick("places/put_back", status=404, id="a" * 100_000, removal_id="a" * 100_000)
+
 with tempfile.TemporaryDirectory() as data:
     settings = {"DATA": data, "ADMIN_EMAIL": "editor@example.com", "ADMIN_PASSWORD": "a-long-password"}
     server = subprocess.Popen([os.environ["PROGRAM"]], env=os.environ | settings, stderr=subprocess.DEVNULL)
     try:
         check()
         check_other_names()
+        check_putting_back()
     finally:
         server.terminate()
         server.wait()
