@@ -48,12 +48,11 @@ export query recent(user: User, db: State, before: Text?) -> EventPage {
 }
 
 fn shown(db: State, user: User, key: (Text, Text), event: Event) -> ShownEvent {
-  is_first = db.history.all().under(key.0).limit(1).keys().has(key)
   ShownEvent {
     id: key.1,
     place_id: key.0,
     is_listed: db.places.has(key.0),
-    is_put_back: event.was is none and not is_first,
+    is_put_back: event.was is none and not is_first(db, key),
     by: account.name_of(db, event.by_id),
     proposer: event.proposer_id.map(id => account.name_of(db, id)),
     at: event.at,
@@ -63,4 +62,8 @@ fn shown(db: State, user: User, key: (Text, Text), event: Event) -> ShownEvent {
       and access.may(user.role, :put_back)
       and db.last_change(key.0)?.0 == key.1,
   }
+}
+
+fn is_first(db: State, key: (Text, Text)) -> Bool {
+  db.history.all().under(key.0).limit(1).keys().has(key)
 }
