@@ -4,7 +4,7 @@ A Welsh community paper's list of local place names, and of the forms that they 
 
 - **Writers** pick a name and the word before it, and get the phrase to write with its reason, such as *yng Nghaernarfon*. They can type a form to find every name behind it, or paste an article to have its names checked. A name is found even with an ending joined to it, as in *Caergybi'r*. Find and the checker also know a place's *other names*, which are its spellings to avoid and its English name, so *yn Caernarvon* is wrong and *i Holyhead* is doubtful.
 - **Volunteers** also add names with their exceptions and spellings to avoid, and propose corrections. An entry waits for the editor, as a proposal, if its name is already listed or is a listed place's other name.
-- **The editor** keeps the tables of letter changes and the words that trigger them, accepts or declines proposals, and gives out roles.
+- **The editor** keeps the tables of letter changes and the words that trigger them, accepts or declines proposals, and gives out roles. Under Recent changes she can put a removed name back as it was, with its old page and its history.
 
 ## Limits
 - A volunteer's new name is listed at once even if it shares a form with another, as Borth does with Porth. So it can still change how the checker marks that form. The same goes for a changed form of an other name: where Conway is a spelling to avoid, she can list Gonway, and the checker then takes that text for her entry.
@@ -12,6 +12,7 @@ A Welsh community paper's list of local place names, and of the forms that they 
 - An English name isn't looked for in a changed form ("i Fold"). The picker and the list's search find a spelling to avoid only as it was entered.
 - The checker doesn't see a name without its capital ("i bangor"), one that's joined to another by a hyphen ("i Bangor-Caernarfon"), or one that's broken over a line at its hyphen.
 - The checker and Find read a word past an opening quotation mark or bracket, as in i “Bangor”, but only one that's directly before the name or its Y. After any other punctuation, the checker takes the name by itself.
+- A name can't be put back while another entry has its name and area, or once a table that it has an exception to has been removed.
 
 ## Starting it
 
@@ -33,10 +34,11 @@ The proofs are about calls that return, and they take the word of Stet's librari
 - Making, declining or withdrawing a proposal changes no name. Accepting one saves the merged entry, lists a new entry as it was proposed, or removes a name that hasn't been changed since. It touches no other name.
 - Accepting leaves alone each part of the entry that its history shows was changed after the proposal, even if it was changed back. That the store's ids tell which came first is only tested.
 - The merged entry has what was asked for, and each part that now differs from what the volunteer saw. There's none just when a part that she changes has been changed since and isn't as she asked, or she changes the exceptions and the name wouldn't have her spelling (src/merging.stet).
+- Only the editor puts a removed name back. It's then just what the last line of its history took off the list, and no other name or proposal changes. That the last line by id is the newest is only tested.
 - Every change to a name adds to its history. A line has the entry as it really was before and after, the time, who made the change and who proposed it. No line is ever altered.
 - A word is entered once. No word or exception is given a table that doesn't exist, and no table is removed while its indexes show it in use. No word is respelled while the list's index shows an exception for it.
 
-A server that refused everything would keep these too. That a valid request is accepted, and saves what was typed, is only tested, and so is how the history is shown. So is the refusal of a new entry whose place has been listed meanwhile.
+A server that refused everything would keep these too. That a valid request is accepted, and saves what was typed, is only tested, and so is how the history is shown. So are the refusals of a new entry whose place has been listed meanwhile, of a proposal whose name has been removed and put back, and of a removal that has already been undone.
 
 **Forms,** for every name and table (share/forms.stet, share/letters.stet and share/triggers.stet):
 - A name's own exception beats the table.
@@ -73,7 +75,7 @@ The server checks at each save that no name is listed twice for one place, and t
 Everything else is only tested, including the page, the standard tables, the accounts, that a visitor sees nothing, and that only the editor sees email addresses.
 - **On drawn tables, words and names** (src/drawn_paper.tests), Find agrees with a plain model. Find and the checker both pass each phrase that the Write screen gives. A correction never loses the word in front, and once a place's corrections are taken, nothing is left to correct for it. A longer name never swallows the word or ending after another, and text that looks the same is marked the same. Opening a quotation or a bracket leaves a right phrase right, and makes any other doubtful, and Find passes the same ones. No other name that's made of its words alters a phrase from the Write screen, and an other name that begins with a listed name never passes for it. Those names all have a capital, since the checker looks at no others.
 - **Made-up requests from each role** are compared with plain models of the tables (src/tables_model.tests), and of the list, its history and its proposals (src/list_model.tests). src/access.tests finds each export by itself, and tries it as each role.
-- The tests include lost replies, stale screens, races and crashes, and test/large_list.py runs the built server with 2,000 names, and then 40,000 spellings to avoid, and times it on hostile articles and searches.
+- The tests include lost replies, stale screens, races and crashes, and test/large_list.py runs the built server with 2,000 names, and then 40,000 spellings to avoid, and times it on hostile articles and searches. It also removes the largest entry and puts it back, 200 times.
 
     stet prove --thorough
     stet test --thorough --scripts
