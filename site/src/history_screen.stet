@@ -54,7 +54,9 @@ pub view Events(events: List<ShownEvent>, rulebook: Rulebook, has_links: Bool = 
         </div>
         if event.was is not none and event.now is some(now) {
           <Differences was={event.was} now={now} rulebook={rulebook}/>
-        } else if event.now is some(added) and not event.is_put_back and not added.avoided.is_empty() {
+        } else if event.now is some(added)
+            and not event.is_put_back
+            and not added.avoided.is_empty() {
           <Differences was={Entry { ..added, avoided: [] }} now={added} rulebook={rulebook}/>
         }
       </li>
