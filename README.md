@@ -25,55 +25,56 @@ The server also starts with no settings, but then has no editor. `stet run --wat
 ## What's proved
 The proofs are about calls that return, and they take the word of Stet's libraries, such as the store's.
 
-**Saved data.** `stet prove` shows these for every mutation, and the server also checks them at each save (src/state.stet):
+**Saved data.** `stet prove` shows these for every change, and the server also checks them at each save (src/state.stet):
 - Only the editor changes the tables or their words, or changes or removes a listed name. A writer can't add one.
-- Only the editor lists an entry whose name the list's index already has. That the index ignores capitals, accents, spaces, punctuation and a leading Y or Yr is only tested.
-- Only the editor lists a name that the index has as a place's other name. That the index has them all is only tested.
-- A name has at most 20 spellings to avoid, and none is the same as another or as its agreed spelling. Which spellings count as the same is only tested.
+- Only the editor lists a name a second time, or lists a place's other name as a name.
+- A name has at most 20 spellings to avoid, and none is the same as another or as its agreed spelling.
 - A proposal is made by a volunteer or an editor in their own name, and is never reworded. It's settled at most once: accepted or declined by the editor, or withdrawn by its author.
-- Making, declining or withdrawing a proposal changes no name. Accepting one saves the merged entry, lists a new entry as it was proposed, or removes a name that hasn't been changed since. It touches no other name.
-- Accepting leaves alone each part of the entry that its history shows was changed after the proposal, even if it was changed back. That the store's ids tell which came first is only tested.
-- The merged entry has what was asked for, and each part that now differs from what the volunteer saw. There's none just when a part that she changes has been changed since and isn't as she asked, or she changes the exceptions and the name wouldn't have her spelling (src/merging.stet).
-- Only the editor puts a removed name back. It's then just what the last line of its history took off the list, and no other name or proposal changes. That the last line by id is the newest is only tested.
+- Making, declining or withdrawing a proposal changes no name. Accepting one changes only its own name: it corrects it, lists it as it was proposed, or removes it if it hasn't been changed since.
+- An accepted correction has all that the volunteer asked for, and undoes no later change, even a change back (src/merging.stet).
+- A correction clashes with later changes in just two cases. A part that it changes has been changed since, and isn't as it asks. Or it changes the exceptions, and the name would be spelled otherwise than in the proposal.
+- Only the editor puts a removed name back. It returns as it was at its latest removal, and no other name or proposal changes.
 - Every change to a name adds to its history. A line has the entry as it really was before and after, the time, who made the change and who proposed it. No line is ever altered.
-- A word is entered once. No word or exception is given a table that doesn't exist, and no table is removed while its indexes show it in use. No word is respelled while the list's index shows an exception for it.
+- A word is entered once. No word or listed exception is given a table that doesn't exist, and no table is removed while one of them uses it. No word is respelled while a listed name has an exception for it.
 
-A server that refused everything would keep these too. That a valid request is accepted, and saves what was typed, is only tested, and so is how the history is shown. So are the refusals of a new entry whose place has been listed meanwhile, of a proposal whose name has been removed and put back, and of a removal that has already been undone.
+These rely on three things that are only tested: which spellings count as the same name, that the list's indexes have every name, other name and use of a table or a word, and that the store's ids tell which change came first.
+
+A server that refused everything would keep these rules too. That a valid request is accepted, and saves what was typed, is only tested, and so is how the history is shown. So are three refusals: of a new entry whose place has been listed meanwhile, of a proposal whose name has been removed and put back, and of a removal that has already been undone.
 
 **Forms,** for every name and table (share/forms.stet, share/letters.stet and share/triggers.stet):
 - A name's own exception beats the table.
 - A two-letter beginning is matched before a single letter, and if it stays, the name is left whole. An accented letter matches no row.
-- The row that is matched replaces just that beginning, if the name has more letters, and keeps the capital, or moves it to the next letter if the beginning is dropped. A name with no row for its beginning is unchanged, and so is one with an article.
+- The row that is matched replaces just that beginning, if the name has more letters. The capital goes to whichever letter is then first. A table doesn't change a name that it has no row for, or one with an article.
 - The word in front has the spelling that the editor gave for the changed form, or merges with the article. With *yn* entered as in the standard tables, that's *ym* before m, *yng* before ng, and otherwise *yn*.
-- A word that's typed in any spelling that the tables or the name's exceptions have is taken for a word with that spelling.
+- A writer who types another spelling of a word, such as *yng*, gets the answer for a word that has that spelling, in the tables or in the name's exceptions.
 
 Recognizing *Y* or *Yr* as an article, and that the page shows this answer, are only tested.
 
-**Find,** from the saved rows to the query's reply (src/proofs/finding.stet):
+**Find,** from the saved names to the server's reply (src/proofs/finding.stet):
 - Whatever form a name takes after any word, searching for that form finds the name, with or without an ending such as *'r*.
 - So does searching for the whole phrase, if its word is a known one that begins with a letter.
-- Every name that's said to have the form is listed, and does have a form that's the text, or what follows a known word in it, past any opening marks.
+- Every name that's said to have the form is listed, and does have it. The form is the whole text, or what follows a known word in it, past any opening marks.
 - Searching for an other name shows its place, and so does a spelling to avoid as any table would change it. No place is shown both for its form and for an other name.
 
-These go by helpers that are only tested: the ones that ignore capitals, accents and punctuation, and that cut an ending or a quotation mark off the text. Also only tested are a phrase with an ending, an other name with a word or an ending, which other name and phrase are shown, whether a phrase is called right, the near misses, the order and the list's search.
+Whether Find calls a phrase right is only tested. So are the helpers that ignore capitals, accents and punctuation, and that cut an ending or a quotation mark off the text. Also only tested are a phrase with an ending, an other name with a word or an ending, which other name and phrase are shown, the near misses, the order and the list's search.
 
 **The picker's query** offers every place whose name has been typed in full, however many there are (src/lookup.stet). Its other offers, and their order, are only tested.
 
 **The article checker** (src/proofreading.stet, src/scanning.stet and share/reports.stet):
 - Its report has all of the article, in order.
-- Taking a correction replaces one marked stretch, and leaves every other byte as it was.
-- A marked stretch is a listed name or a place's other name, with nothing in front of it but a word that's known for that place, and any opening quotation marks or brackets.
-- A stretch that's taken for an other name is never called right. One is only right for a place if its name is a form of that place's own, or one that a table would give it.
+- Taking a correction replaces one marked stretch, and leaves the rest of the article as it was.
+- A marked stretch has the letters and digits of a listed name or of a place's other name. In front of that, it has nothing but a word that's known for the place, and any opening quotation marks or brackets.
+- Text that's taken for an other name is never called right. Text that's called right has the letters of one of that place's forms, or of a form that a table would give it.
 
-Which spellings count as a name's, where it ends, and how the text in front is read as a word, are only tested. So are that it finds every name, which it takes where two overlap, the rest of how it marks each, and what a correction says.
+That it's the right form for the word in front is only tested, so no proof stops *i Bangor* from passing. So are that the checker finds every name, which it takes where two overlap, how it reads the word in front, and what a correction says. Nor is it proved that a stretch begins and ends with the name and its word: it can take in a symbol or a short word beside them, which a correction then removes (see REVIEWS.md).
 
-**Proposals are hidden from writers.** Adding, changing or removing one makes no difference to a writer's reply or refusal, from any query that's listed in src/privacy.stet. Today that's every query that is given the saved data. Apart from the rules and an index, only one function can look inside a proposal, and it refuses a writer's role. That a mutation's refusal gives nothing away is only tested, and timing isn't covered.
+**Proposals are hidden from writers,** apart from the line that an accepted one adds to the history. Adding, changing or removing a proposal makes no difference to the reply or refusal that a writer gets from any query listed in src/privacy.stet. Today that's every query that is given the saved data. Apart from the rules and an index, only one function can look inside a proposal, and it refuses a writer. That a refused change gives nothing away is only tested, and timing isn't covered.
 
 ## What's only checked or tested
 The server checks at each save that no name is listed twice for one place, and that only the editor sets someone else's name. Neither is proved.
 
 Everything else is only tested, including the page, the standard tables, the accounts, that a visitor sees nothing, and that only the editor sees email addresses.
-- **On drawn tables, words and names** (src/drawn_paper.tests), Find agrees with a plain model. Find and the checker both pass each phrase that the Write screen gives. A correction never loses the word in front, and once a place's corrections are taken, nothing is left to correct for it. A longer name never swallows the word or ending after another, and text that looks the same is marked the same. Opening a quotation or a bracket leaves a right phrase right, and makes any other doubtful, and Find passes the same ones. No other name that's made of its words alters a phrase from the Write screen, and an other name that begins with a listed name never passes for it. Those names all have a capital, since the checker looks at no others.
+- **On drawn tables, words and names** (src/drawn_paper.tests), Find agrees with a plain model. Find and the checker both pass each phrase that the Write screen gives. A correction never loses the word in front, and once a place's corrections are taken, nothing is left to correct for it. A longer name never swallows a known word or an ending after another, and text that looks the same is marked the same. Opening a quotation or a bracket leaves a right phrase right, and makes any other doubtful, and Find passes the same ones. No other name that's made of its words alters a phrase from the Write screen, and an other name that begins with a listed name never passes for it. Those names all have a capital, since the checker looks at no others.
 - **Made-up requests from each role** are compared with plain models of the tables (src/tables_model.tests), and of the list, its history and its proposals (src/list_model.tests). src/access.tests finds each export by itself, and tries it as each role.
 - The tests include lost replies, stale screens, races and crashes, and test/large_list.py runs the built server with 2,000 names, and then 40,000 spellings to avoid, and times it on hostile articles and searches. It also removes the largest entry and puts it back, 200 times.
 
