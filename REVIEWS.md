@@ -55,3 +55,59 @@ Putting a name back:
 - **It's refused for good** once a table that it has an exception to has been removed. That's the open question in NOTES.md.
 - **Its exception is lost to a respelled word, with no warning.** Remove Bethesda, which has `trwy Besda`, respell trwy as trw, and put it back. `trw Besda` is wrong, and is corrected to `trw Fethesda`.
 - **Two removed places with one name look alike.** Bryn in Arfon and Bryn in Môn both read "The editor removed Bryn", so she can't tell which button is which.
+
+## 2027-01-09, a second review, at 6f47c09
+The code is the same as for the review above, so its four bugs still stand. I looked where it didn't, again by HTTP and in Chromium, with the standard tables.
+
+**Tried, with nothing wrong:**
+- Upgrading from four earlier releases (f07d495, 6d86dc4, b17b933 and 78a5dc6), each killed with proposals waiting and a form half typed. I then saved that form, put back a name that the old release had removed, accepted the old proposals and restarted.
+- The forms for tables, words and proposals: Cancel, a reload, a duplicate row, and two people changing one record. The list's pages, order and filter, and older pages of the history.
+- Inviting or joining with an address that's in use, being demoted in the middle of a proposal, and restarting with another ADMIN_EMAIL. Signing in and Copy over plain HTTP, as on a local network.
+- 20,000 names, where no query took a second, and 87,000 calls with random names, words and articles in odd Unicode, where none panicked or lost text.
+
+I didn't try a backup, since this copy of Stet can't run `stet deploy docker`, nor a clock that goes back.
+
+### Bugs, worst first
+1. **The checker loses a word that begins a sentence, if a listed name has a form like it.**
+   - Input: list Bangor and Gam, whose soft form is Am. Check `Am Fangor y soniodd. Am Bangor y soniodd.`
+   - Right: `Am Fangor` is right and `Am Bangor` is wrong, as they are until Gam is listed. *Am Fangor* is the Write screen's phrase, which NOTES.md says is always right in an article.
+   - Seen: in the good sentence, `Am` and `Fangor` are each doubtful, and are offered “Gam” and “Bangor”. In the bad one, `Bangor` is marked right.
+   - Listing Cân does the same to `Gan Fangor`, and marks `Gan` wrong. A volunteer can list either name without the editor. If she lists Yn and I, then `Yn Bangor. I Bangor` is all marked right.
+2. **On Write, a whole name and a quick Enter pick another place.**
+   - Input: list Aberporth, Porth, and eleven names that sort between them. On Write, with the word `yn` and replies delayed by 400 ms, type `Porth` at 90 ms a key, and press Enter.
+   - Right: Porth and "ym Mhorth", as with no delay, or else nothing until the reply comes. NOTES.md has the picker offer the typed name first.
+   - Seen: the box changes to Aberporth, and the answer is "yn Aberporth". Both stay after the reply has come. With the name pasted and Enter pressed at once, a delay of 100 ms was enough.
+3. **The picker doesn't offer a name that's typed without its Y, or with one.**
+   - Input: list Y Waun, Waunfawr and nine more that begin with Waun, such as Waun Goch and Waun Hir. On Write, type `Waun`.
+   - Right: Y Waun is offered, and first. NOTES.md says that a leading Y makes no difference to a name, and that the picker offers every place that has the typed name.
+   - Seen: the ten others are offered, and Y Waun isn't.
+   - The other way round, with Bala listed, `Y Bala` gets "No listed name matches". Yet a volunteer's Y Bala waits for the editor, because that name is already listed.
+4. **Find says that no name has a form before it has looked.**
+   - Input: list Bangor. Open Find, and paste `ym Mangor`.
+   - Right: Bangor, or a sign that the answer is on its way.
+   - Seen: "No listed name has this form." until the server replies, which is a flash on loopback. With the connection lost it stays, beside the notice that the page couldn't be brought up to date. This is like bug 2 of the review above, on another screen.
+5. **A long name runs off a phone's screen.**
+   - Input: list Llanfairpwllgwyngyllgogerychwyrndrobwllllantysiliogogogoch. As the editor, open its page in a window that's 375 pixels wide.
+   - Right: the name wraps, as it does on Write and Find.
+   - Seen: the page is 870 pixels wide, and Edit covers part of the heading. Its Edit screen is as wide, and under Check its card's text and Use button run off the edge.
+
+### For the owner to decide
+Each of these was seen, and follows the rules as they're written, or is something that they don't cover.
+
+Who changed what:
+- **A volunteer can pass for the editor.** She joins under the name "The editor", which is the first editor's, and the history then reads "The editor added Nefyn".
+- **Nobody can change their name.** NOTES.md says that each person chooses their own, but the editor chooses it for anyone who's invited. Every editor from ADMIN_EMAIL is "The editor".
+- **A respelling can make a second entry with no warning.** A volunteer lists Tŷ Isa, and proposes respelling it as Bangor, never changing. Unlike a new entry's card, this one doesn't say that Bangor is already listed. Once it's accepted, `i Bangor` is only doubtful.
+
+A listed name isn't found:
+- **After a word that isn't in the tables.** Find invites "the word before it", but `Sir Fôn` and `Ynys Môn` show nothing for Môn, not even a near miss. Nor does `ym-Mangor` for Bangor, though the page says that hyphens make no difference.
+- **By its English name, if that's also an area.** Where Môn is Anglesey in English, and ten places that sort before it are in Anglesey, the picker leaves Môn out.
+- **By a word's exception, in the list's search.** `Besda` doesn't find Bethesda there, though it does under Find.
+
+A wrong form is given or passed:
+- **A Y with a hyphen** counts as an article in deciding whether a name is listed, but not in its forms. For Y-Ffôr, Write gives `i Y-Ffôr`, and the checker doesn't see `i'r Ffôr`.
+- **A mistyped apostrophe hides the word.** In `i‘r Bangor`, with an opening quotation mark, Bangor is marked right. `i'r Bangor` is wrong.
+
+On the page:
+- **Tab doesn't pick a name.** Type `Bangor` on Write, press Tab and type `i`. Both boxes are filled in, and the answer still says "Pick a place".
+- **A double click removes two of a word's spellings** in a short window (375 by 450). In the dialog for *yn*, both *ym* and *yng* go, though nothing is saved until Save.
