@@ -65,6 +65,18 @@ pub fn small_paper() -> TestClient {
   editor
 }
 
+// The standard tables, with Bangor, Y Bala, Caergybi and these names. It returns the editor too.
+pub fn paper_with(more: List<Text>) -> TestClient {
+  editor = signed_in("editor")
+  editor.send(Server.standard.load())
+  _ = editor.send(Server.places.add(Entry { spelling: "Caergybi", english: "Holyhead" }))
+  for spelling in ["Bangor", "Y Bala"] + more {
+    _ = editor.send(Server.places.add(Entry { spelling }))
+  }
+
+  editor
+}
+
 // Places with spellings to avoid and English names. None has an area.
 pub fn renamed_entries() -> List<Entry> {
   besda = WordException { word: "trwy", lead: "trwy", form: "Besda" }

@@ -1,0 +1,63 @@
+// A word in front of a name, where another listed name has a form like that word.
+import server/scenarios
+import ../share/entries { Entry }
+import ./main { play }
+import ./paper { checked_marks, corrections, paper_with }
+import ./people { volunteer }
+import ./places { Listed }
+import ./proofreading { all_corrected, marked_with }
+import ./tracing { list_of }
+
+fn listing(more: List<Text>) -> List<Listed> {
+  caergybi = Listed { id: "Caergybi", entry: Entry { spelling: "Caergybi", english: "Holyhead" } }
+  list_of(["Bangor", "Y Bala"]) + [caergybi] + list_of(more)
+}
+
+fn marked(article: Str, more: List<Text> = ["Gam", "Cân", "Tros"]) -> Text {
+  marked_with(article, listing(more))
+}
+
+test "a word that begins a sentence is checked with the name after it" {
+  phrase = each("Am Fangor", "Gan Fangor", "Dros Fangor", "Gan y Bala", "GAN Y BALA", "Am “Fangor")
+  expect marked(phrase) == "{phrase} ✓"
+  expect marked("Am Bangor") == "Am Bangor → Am Fangor"
+  expect marked("Dros Bangor") == "Dros Bangor → Dros Fangor"
+  expect marked("Am Holyhead") == "Am Holyhead ? Am Gaergybi"
+  expect marked("Am “Bangor”") == "Am “Bangor ? Am Fangor"
+  expect all_corrected("Am “Bangor”", listing(["Gam"])) == "Am “Bangor”"
+}
+
+test "it stays a name after a known word, or with no name directly after it" {
+  expect marked("i Am") == "i Am ✓"
+  expect marked("i Am Bangor") == "i Am ✓; Bangor ✓"
+  expect marked("Am Gan Bangor") == "Am Gan → Am Gân; Bangor ✓"
+  expect marked(each("Dros, Bangor", "Dros\n\nBangor", "Dros ben Bangor"))
+    == "Dros ? Tros; Bangor ✓"
+}
+
+test "it stays a name if what follows is only the word in front of another" {
+  expect marked("Am Ar Fôn", ["Gam", "Arfon", "Môn"]) == "Am ? Gam; Ar Fôn ✓"
+}
+
+test "a longer listed name that begins with the word is still taken" {
+  expect marked("Tros y Bala, Dros y Bala", ["Tros", "Tros y Bala"])
+    == "Tros y Bala ✓; Dros y Bala ? Tros y Bala"
+}
+
+test "a name isn't made out of a word and the next name's article" {
+  expect marked("Am y Bala. I'r Bala", ["Amy", "I"]) == "Am y Bala ✓; I'r Bala ✓"
+}
+
+test "a volunteer can't hide a wrong phrase by listing its word" with scenarios {
+  play(() => {
+    _ = paper_with([])
+    mair = volunteer("mair")
+    for spelling in ["Yn", "I"] {
+      expect not mair.send(Server.places.add(Entry { spelling })).is_waiting
+    }
+
+    expect checked_marks(mair, "Yn Bangor. I Bangor") == [:wrong, :wrong]
+    expect corrections(mair, "Yn Bangor. I Bangor") == ["Ym Mangor", "I Fangor"]
+    expect checked_marks(mair, "Ym Mangor. I Fangor") == [:right, :right]
+  })
+}
