@@ -1,11 +1,15 @@
 // A word in front of a name, where another listed name has a form like that word.
+import unicode
 import server/scenarios
 import ../share/entries { Entry }
+import ../share/forms { advise }
+import ../share/letters { capitalized }
+import ./drawn_paper { DrawnPaper, DrawnUse }
 import ./main { play }
 import ./paper { checked_marks, corrections, paper_with }
 import ./people { volunteer }
 import ./places { Listed }
-import ./proofreading { all_corrected, marked_with }
+import ./proofreading { all_corrected, marked_with, report_on }
 import ./tracing { list_of }
 
 fn listing(more: List<Text>) -> List<Listed> {
@@ -60,4 +64,47 @@ test "a volunteer can't hide a wrong phrase by listing its word" with scenarios 
     expect corrections(mair, "Yn Bangor. I Bangor") == ["Ym Mangor", "I Fangor"]
     expect checked_marks(mair, "Ym Mangor. I Fangor") == [:right, :right]
   })
+}
+
+test "no listed name that's made of its first words alters a phrase that the Write screen gives" (
+  paper: DrawnPaper,
+  name: u8,
+  word: u8,
+  is_run_together: Bool,
+) {
+  set_time_limit(2m)
+  (list, rulebook) = (paper.list(), paper.rulebook())
+  entry = list[Int(name) % list.size].entry
+  known = rulebook.words_for(entry)
+  phrase = advise(entry, rulebook, known[Int(word) % known.size]).phrase
+  words = phrase.lead.words().list()
+  for article in [capitalized(phrase.text()), unicode.upper(phrase.text())] {
+    expected = report_on(article, list, paper)
+    for from in 0..words.size {
+      for to in from + 1..=words.size {
+        added = list_of([capitalized(words[from..to].join(if is_run_together { "" } else { " " }))])
+        expect report_on(article, list + added, paper) == expected
+      }
+    }
+  }
+}
+
+const openings = ["", "“", "(", "Y ", "y “"]
+
+test "a word and any name after it are marked as if no listed name had a form like that word" (
+  paper: DrawnPaper,
+  use: DrawnUse,
+  word: u8,
+  opening: u8,
+  is_other_name: Bool,
+) {
+  triggers = paper.rulebook().triggers
+  front = capitalized(triggers[Int(word) % triggers.size].word)
+  name = if is_other_name { "Holyhead" } else { DrawnUse { ..use, word: none }.text(paper) }
+
+  // A name has one article at most.
+  choices = if name.lower_ascii().cut(' ').0 is "y" | "yr" { 3 } else { openings.size }
+  article = "{front} {openings[Int(opening) % choices]}{name}"
+  list = paper.list() + listing([])
+  expect report_on(article, list + list_of([front]), paper) == report_on(article, list, paper)
 }
