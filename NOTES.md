@@ -1,6 +1,7 @@
 # Notes
 
 ## Open questions
+- **Should a phrase from the Write screen be right even where its word is taken for a name?** The owner asked for that in two cases, and they come first. After a known word, the word stays a name, so with Gam listed, "i Am Fangor" leaves Fangor doubtful. And a longer listed name is taken, so with Tros y Bala listed, "Dros y Bala" is doubtful for that place.
 - **Should a name be put back without an exception whose table has since been removed?** It can't then be exactly as it was, so the editor is refused and told why. A new table with the same name doesn't help, and she has to enter the name again.
 
 ## Rules that must always hold
@@ -18,7 +19,7 @@ Forms:
 - A two-letter beginning is matched before a single letter, even when it stays unchanged.
 - A search for a form shows every listed name that could have produced it.
 - An ending never hides a listed name from a search or from the article checker.
-- A phrase that the Write screen gives is right for that place under Find, and in an article, whatever other names the list has.
+- A phrase that the Write screen gives is right for that place under Find, and in an article, even at the start of a sentence, whatever other names are listed. The open question has the two exceptions.
 - Text that's only a place's other name is never called right.
 - Taking a correction in an article changes only that name and the word before it.
 - Opening a quotation or a bracket never makes a wrong phrase pass as right. That means just the marks that are listed below, directly before the name.
@@ -70,6 +71,7 @@ The list:
 - Names sort by the Welsh alphabet, without their article. Ng sorts as an n and a g, and letters in different words are never a double letter.
 - The article checker only looks at names that begin with a capital. It marks a name as doubtful if it has changed with no known word before it, or is right for one listed place and wrong for another.
 - In an article, a right phrase isn't taken for a misspelling of another name. "Ar Fôn" is Môn, and not Arfon, if both are listed. A wrong one, such as "Ar Fon", is offered only as the longer name.
+- In an article, a known word that's directly before a name or an other name is that name's word, even past a Y or an opening mark, and even if a listed name has a form like it. "Am Fangor" is Bangor's phrase though Gam is listed, and "Am y Bala" is Y Bala's though Amy is. The word is a name if it has a known word in front of it, or no name directly after it. A longer listed name that begins with it is still taken.
 - In an article, a name doesn't take its last letters from an ending or from one of the paper's words, unless it's listed with them apart, as Hendre'r is. "Môn a" is never Mona, and "Cae'r" is never Caer. A search shows both.
 - If places in an article share a form, each is checked against the longest word in front that's known for it. Its correction leaves alone a word that only another's exception has.
 - A proposal can't be accepted once a part that it changes has been changed another way, or changed and changed back, or its name has been removed, even if it was then put back. A part that now has just what was asked for is no clash. All of a name's exceptions count as one part, and so do all of its spellings to avoid.

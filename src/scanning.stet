@@ -141,9 +141,32 @@ pub fn sightings(article: Str, list: [Listed], rulebook: Rulebook) -> List<Sight
   found
 }
 
-// The name that begins with this token, and the position of the token after it. An other name is
-// only taken if it's longer than any listed one.
+// The name that begins with this token, and the position of the token after it.
 fn Scan.sighting_at(self, first_unused: Int, at: Int) -> (Sighting, Int)? {
+  claim if result is some((sighting, _)) { sighting.is_name_and_word(@article, @list, @rulebook) }
+
+  (sighting, next) = try @either_name_at(first_unused, at)
+  if @is_word_for_next_name(sighting, first_unused, next) { none } else { (sighting, next) }
+}
+
+// "Am Fangor" is a word and a name, though Am is a form of Gam. With a word of its own in front, as
+// in "i Am Fangor", it's a name, unless the two only make up a longer word in a right phrase.
+fn Scan.is_word_for_next_name(self, sighting: Sighting, first_unused: Int, next: Int) -> Bool {
+  has_word = sighting.start < sighting.name_start
+  for later in next..min(next + @index.most_lead_tokens, @tokens.size) {
+    (following, _) = @either_name_at(first_unused, later) else continue
+    is_in_its_lead = following.candidates.any(it => {
+      it.start <= sighting.start and (not has_word or @is_right_phrase(following, it))
+    })
+
+    if is_in_its_lead { return true }
+  }
+
+  false
+}
+
+// An other name is only taken if it's longer than any listed one.
+fn Scan.either_name_at(self, first_unused: Int, at: Int) -> (Sighting, Int)? {
   claim if result is some((sighting, _)) { sighting.is_name_and_word(@article, @list, @rulebook) }
 
   listed = @name_at(first_unused, at)
