@@ -12,7 +12,8 @@ import ./places { Listed }
 import ./proofreading { all_corrected, marked_with, report_on }
 import ./tracing { list_of }
 
-fn listing(more: List<Text>) -> List<Listed> {
+// Bangor, Y Bala, Caergybi and these names.
+pub fn listing(more: List<Text>) -> List<Listed> {
   caergybi = Listed { id: "Caergybi", entry: Entry { spelling: "Caergybi", english: "Holyhead" } }
   list_of(["Bangor", "Y Bala"]) + [caergybi] + list_of(more)
 }

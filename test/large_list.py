@@ -79,6 +79,9 @@ def check():
     assert timed("proofreading/report", article="A. " * 16_000)["mentions"] == []
     assert timed("finding/find", typed="“" + "a " * 97 + "ab'r")["sources"] == []
 
+    # So may a Roman numeral that's one character.
+    check_is_quick("proofreading/report", limit=1, article="Ⅰ " * 12_500)
+
     for number in range(10):
         call("places/add", entry={"spelling": "Bryn", "area": f"Plwyf {number}"})
 
