@@ -1,5 +1,8 @@
 // Numerals such as Ⅱ, and any other letters or digits that stand beside a name in an article.
-import ./proofreading { all_corrected, marked_with }
+import unicode
+import ../share/triggers { word_key }
+import ./drawn_paper { DrawnPaper, DrawnUse }
+import ./proofreading { all_corrected, marked_with, report_on }
 import ./words_like_names { listing }
 
 fn marked(article: Str, names: List<Text> = []) -> Text { marked_with(article, listing(names)) }
@@ -26,4 +29,42 @@ test "a letter that searches ignore, or a loose accent, is only part of a name t
   expect marked("i Bont {stray} Isaf", ["Pont Isaf"]) == ""
   expect marked("i Bont {stray}", ["Pont {stray}"]) == "i Bont {stray} ✓"
   expect marked("i Bentre{stray}", ["Pentre{stray}"]) == "i Bentre{stray} ✓"
+}
+
+// Unicode's visible letters, numbers and accents, but for those that are Welsh words.
+fn stray_characters() -> List<Char> {
+  List.filled_by(0x20000, code => Char.of(code)).filter_map(it => it).filter(c => {
+    (unicode.is_word_char(c) or unicode.category(c) is :other_number)
+      and not unicode.is_default_ignorable(c)
+      and word_key("{c}") is not "a" | "â" | "i" | "o" | "y"
+  })
+}
+
+test "no correction takes away a letter or a digit that stands beside a name, or inside one" {
+  set_time_limit(2m)
+  list = listing(["Pont Isaf"])
+  for some_of_them in stray_characters().chunks(500) {
+    article = some_of_them.map(c => "i Bangor {c}, i {c} Bangor, i Pont {c} Isaf").join(". ")
+    expect all_corrected(article, list) == article.replace("i Bangor", "i Fangor")
+
+    // One that's joined on is left too, unless it's an accent on the name's last letter.
+    joined = some_of_them.filter(c => unicode.mark_category(c) is none).map(c => "i Bangor{c}")
+    expect all_corrected(joined.join(". "), list).replace("Fangor", "Bangor") == joined.join(". ")
+  }
+}
+
+const strays = ["Ⅱ", "ⅳ", "〇", "²", "\u{2bc}", "\u{640}", "\u{301}", "\u{93e}"]
+
+test "wherever such a character stands in a phrase, the article is marked as it is with II" (
+  paper: DrawnPaper,
+  use: DrawnUse,
+  pick: u8,
+) {
+  (words, stray) = (use.text(paper).words().list(), strays[Int(pick) % strays.size])
+  for at in 0..=words.size {
+    article = (words[..at] + ["II"] + words[at..]).join(" ")
+    expected = report_on(article, paper.list(), paper).mentions
+    mentions = report_on(article.replace("II", stray), paper.list(), paper).mentions
+    expect mentions.map(it => (it.text, it.meanings)) == expected.map(it => (it.text, it.meanings))
+  }
 }

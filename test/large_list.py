@@ -85,10 +85,12 @@ def check():
     for number in range(10):
         call("places/add", entry={"spelling": "Bryn", "area": f"Plwyf {number}"})
 
-    # A character of each Unicode category, and of each that has invisible ones.
+    # A character of each Unicode category, and of each that has invisible ones or capitals, and the
+    # letters that a search ignores.
     samples = {unicodedata.category(chr(n)): chr(n) for n in reversed(range(0x10000))}
     del samples["Cs"]  # Half of a surrogate pair isn't text.
-    for sample, gap in itertools.product([*samples.values(), *"\ufe0f\u3164\u200b\u2065"], ["", " "]):
+    others = "\ufe0f\u3164\u200b\u2065ⅠⒶ\u02bc\u0640"
+    for sample, gap in itertools.product([*samples.values(), *others], ["", " "]):
         filler = (sample + gap) * (24_000 // len((sample + gap).encode()))
         check_is_quick("proofreading/report", article=f"{filler}{filler} Bryn")
         check_is_quick("proofreading/report", article=f"i {filler} Bryn {filler}")
