@@ -39,7 +39,7 @@ The list:
 - Putting a name back changes no other name.
 
 ## Other rules
-- Two names are the same if they differ only in capitals, accents, spaces, punctuation and a leading Y or Yr.
+- Two names are the same if they differ only in capitals, accents, spaces, punctuation and a leading Y or Yr. A numeral such as Ⅱ counts as a letter does, so Pont Ⅱ isn't Pont.
 - A volunteer's new entry becomes a proposal if its name is the same as a listed name, or as a listed place's other name, and she's told which. Any other new entry is listed at once, whatever its own other names are, and so are the editor's. The history says who added it, and who proposed it.
 - An entry with the name and the area of a listed one is refused, and makes no proposal. There the Y or Yr counts, so Bala beside Y Bala is another place.
 - A new entry's card shows all of it, and while it waits, the places that have that name, or have it as an other name. If those change while the editor is deciding, Accept has to be pressed again.
@@ -66,6 +66,7 @@ The list:
 - In an article, a name with an ending is marked as it would be without it, and a correction leaves the ending as it was typed. Where the text also fits a longer listed name, such as Pentre'r Felin, that one is taken.
 - In an article, a name or a word reaches over punctuation only where that's its own, as in Capel St. Ioan or 'da, and never over a blank line. A name's leading apostrophe is its own only in a form that has one.
 - But a known word is read past opening quotation marks (single or double, straight or curly) and round or square brackets that stand directly before the name or its Y. A curly apostrophe there counts as a straight one. If the phrase is right without them, it's right. Otherwise it's doubtful, and the paper's phrase is shown with no correction to take. Find reads past the same marks.
+- In an article, a letter, a digit or a numeral that isn't the name's own is a word like any other, so "i Fangor Ⅱ" is marked as "i Fangor II" is. So is an accent that stands alone.
 - A correction keeps a line break or a tab between the word and the name. Inside the name, it has the listed spaces.
 - If a name begins or ends with punctuation, as Pentre' does, a correction adds that only where the article lacks it.
 - Names sort by the Welsh alphabet, without their article. Ng sorts as an n and a g, and letters in different words are never a double letter.

@@ -66,7 +66,7 @@ Whether Find calls a phrase right is only tested. So are the helpers that ignore
 - A marked stretch has the letters and digits of a listed name or of a place's other name. In front of that, it has nothing but a word that's known for the place, and any opening quotation marks or brackets.
 - Text that's taken for an other name is never called right. Text that's called right has the letters of one of that place's forms, or of a form that a table would give it.
 
-That it's the right form for the word in front is only tested, so no proof stops *i Bangor* from passing. So are that the checker finds every name, which it takes where two overlap, how it reads the word in front, and what a correction says. Nor is it proved that a stretch begins and ends with the name and its word: it can take in a symbol or a short word beside them, which a correction then removes (see REVIEWS.md).
+That it's the right form for the word in front is only tested, so no proof stops *i Bangor* from passing. So are that the checker finds every name, which it takes where two overlap, how it reads the word in front, and what a correction says. Nor is it proved that a stretch begins and ends with the name and its word. That it takes in no stray letter, digit or numeral is only tested. It can take in a short word that completes a longer name, as *Nant lle* does Nantlle, which a correction then joins on.
 
 **Proposals are hidden from writers,** apart from the line that an accepted one adds to the history. Adding, changing or removing a proposal makes no difference to the reply or refusal that a writer gets from any query listed in src/privacy.stet. Today that's every query that is given the saved data. Apart from the rules and an index, only one function can look inside a proposal, and it refuses a writer. That a refused change gives nothing away is only tested, and timing isn't covered.
 
@@ -75,6 +75,7 @@ The server checks at each save that no name is listed twice for one place, and t
 
 Everything else is only tested, including the page, the standard tables, the accounts, that a visitor sees nothing, and that only the editor sees email addresses.
 - **On drawn tables, words and names** (src/drawn_paper.tests), Find agrees with a plain model. Find and the checker both pass each phrase that the Write screen gives. A correction never loses the word in front, and once a place's corrections are taken, nothing is left to correct for it. A longer name never swallows a known word or an ending after another, and text that looks the same is marked the same. Opening a quotation or a bracket leaves a right phrase right, and makes any other doubtful, and Find passes the same ones. Listing a name that's spelled like the word in front of another changes no mark. No other name that's made of its words alters a phrase from the Write screen, and an other name that begins with a listed name never passes for it. Those names all have a capital, since the checker looks at no others.
+- **Each letter, number and accent** in Unicode's first two planes is put beside a name and inside one, and no correction removes it (src/numerals.tests).
 - **Made-up requests from each role** are compared with plain models of the tables (src/tables_model.tests), and of the list, its history and its proposals (src/list_model.tests). src/access.tests finds each export by itself, and tries it as each role.
 - The tests include lost replies, stale screens, races and crashes, and test/large_list.py runs the built server with 2,000 names, and then 40,000 spellings to avoid, and times it on hostile articles and searches. It also removes the largest entry and puts it back, 200 times.
 
@@ -96,4 +97,4 @@ For a hosting service, run `stet release --verify --target x86_64-linux-gnu` and
 - ADMIN_EMAIL and ADMIN_PASSWORD add an editor. Use an address that's yours, since its mail can reset the password. If no editor can sign in, a new address adds another.
 - SMTP is the mail relay's HOST:PORT, and SMTP_LOGIN is user:password@HOST if it needs a login. MAIL_FROM is the sender's address, and SITE_URL is where a mail's links lead.
 
-A release from before spellings to avoid can't open data that this one has saved. So take a backup before you upgrade from one.
+A release from before spellings to avoid can't open data that this one has saved. Nor can one that ignores numerals such as Ⅱ, once a name or a word depends on one. So take a backup before you upgrade.

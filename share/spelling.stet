@@ -22,10 +22,15 @@ pub fn tidy(text: Str) -> Text {
 pub fn search_key(text: Str) -> Text {
   var key = ""
   for c in text_search.fold(text).chars {
-    if unicode.is_letter(c) or unicode.is_digit(c) { key.push_char(c) }
+    if is_letter_or_numeral(c) { key.push_char(c) }
   }
 
   key
+}
+
+// Unicode counts a numeral such as Ⅱ as neither a letter nor a digit.
+pub fn is_letter_or_numeral(c: Char) -> Bool {
+  unicode.is_letter(c) or unicode.is_digit(c) or unicode.category(c) is :letter_number
 }
 
 pub fn leading_punctuation(text: Str) -> Str {

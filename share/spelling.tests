@@ -4,6 +4,7 @@ expect tidy("Ty\u{302}’n Lôn") == "Tŷ'n Lôn"
 expect search_key("Pen-y-groes") == "penygroes"
 expect search_key("TŶ’N LÔN") == "tynlon"
 expect search_key("Ty\u{302}") == "ty"
+expect search_key("Pont Ⅱ") == "pontⅱ"
 
 expect split_article("Yr Wyddgrug") == ("yr", "Wyddgrug")
 expect split_article(each("Ynys Môn", "Y")) is none

@@ -3,7 +3,7 @@ import unicode
 import ../share/entries { Entry }
 import ../share/forms { Rulebook }
 import ../share/letters { starts_with_capital }
-import ../share/spelling { before_ending, search_key, split_article, tidy, trailing_punctuation }
+import ../share/spelling { before_ending, is_letter_or_numeral, search_key, split_article, tidy, trailing_punctuation }
 import ./near_misses { overruled_forms }
 import ./opening_marks { without_opening_marks }
 import ./other_names { other_forms, OtherForm }
@@ -337,12 +337,28 @@ fn keys_sought(form: Str) -> List<Text> { keys_of(form) + punctuated_keys(form) 
 // A name reaches over punctuation only where that's its own, as in Capel St. Ioan. So such a name
 // also has keys that keep it.
 fn punctuated_keys(form: Str) -> List<Text> {
-  if form.chars.all(c => unicode.is_word_char(c) or c == ' ') { return [] }
+  if form.chars.all(c => c == ' ' or (is_letter_or_numeral(c) and not is_ignored_letter(c))) {
+    return []
+  }
+
   texts: List<Text> = if split_article(form) is some((_, rest)) { [form, rest] } else { [form] }
   texts.map(text => {
-    tokens_of(text).map(it => it.punctuation + search_key(text[it.start..it.end])).join("")
+    tokens_of(text).map(it => it.punctuation + token_key(text[it.start..it.end])).join("")
   })
 }
+
+// What a search key would lose around a word's letters counts as punctuation does. Otherwise a name
+// would take in a loose accent or a ʼ beside it, and a correction would delete that.
+fn token_key(word: Str) -> Text {
+  key = search_key(word)
+  if key.is_empty() { return tidy(word) }
+  (front, _) = unicode.split_prefix_where(word, is_ignored_letter)
+  (_, back) = unicode.split_suffix_where(word, is_ignored_letter)
+  "{front}{key}{back}"
+}
+
+// These are letters to Unicode, but a search takes them for apostrophes and padding.
+fn is_ignored_letter(c: Char) -> Bool { c is '\u{2bb}' | '\u{2bc}' | '\u{640}' }
 
 // Where the longest name that begins with this token ends, and the position of the next token.
 // Without a capital, porth is just a gate.
@@ -358,11 +374,11 @@ fn Scan.longest_name(self, sought: Sought, at: Int) -> (Int, Int)? {
     }
 
     word = @article[token.start..token.end]
-    if before_ending(word) is some(stem) and @ends_name(sought, key + search_key(stem), stem) {
+    if before_ending(word) is some(stem) and @ends_name(sought, key + token_key(stem), stem) {
       longest = (token.start + stem.size, i + 1)
     }
 
-    key.add(search_key(word))
+    key.add(token_key(word))
     if @ends_name(sought, key, word) { longest = (token.end, i + 1) }
   }
 
