@@ -79,12 +79,13 @@ data Token { start: Int, end: Int, punctuation: Text, starts_paragraph: Bool }
 type Sought = listed | other
 
 // `names` has the positions in the list of each key's names, and `others` has those of its other
-// names, in order. `lead_starts` has the key of each lead's first word. The sizes say when to stop
-// looking.
+// names, in order. `lead_starts` has the key of each lead's first word, and `lead_tokens` those of
+// all its words. The sizes say when to stop looking.
 data Index {
   names: Map<Text, List<Int>>,
   others: Map<Text, List<(Int, OtherForm)>>,
   lead_starts: Set<Text>,
+  lead_tokens: Set<Text>,
   longest_key: Int,
   longest_other_key: Int,
   longest_lead: Int,
@@ -152,6 +153,8 @@ fn Scan.sighting_at(self, first_unused: Int, at: Int) -> (Sighting, Int)? {
 // "Am Fangor" is a word and a name, though Am is a form of Gam. With a word of its own in front, as
 // in "i Am Fangor", it's a name, unless the two only make up a longer word in a right phrase.
 fn Scan.is_word_for_next_name(self, sighting: Sighting, first_unused: Int, next: Int) -> Bool {
+  last = @tokens[next - 1]
+  if not @index.lead_tokens.has(search_key(@article[last.start..last.end])) { return false }
   has_word = sighting.start < sighting.name_start
   for later in next..min(next + @index.most_lead_tokens, @tokens.size) {
     (following, _) = @either_name_at(first_unused, later) else continue
@@ -299,12 +302,15 @@ fn index_of(list: [Listed], rulebook: Rulebook) -> Index {
   }
 
   others = others_by_key(list, rulebook)
+  token_keys =
+    Set.of(leads).keys().map(lead => tokens_of(lead).map(it => search_key(lead[it.start..it.end])))
   Index {
     lead_starts: Set.of(leads.map(lead => search_key(lead.cut(' ').0))),
+    lead_tokens: Set.of(token_keys.flat_map(keys => keys)),
     longest_key: names.keys().map(key => key.size).max() else 0,
     longest_other_key: others.keys().map(key => key.size).max() else 0,
     longest_lead: leads.map(lead => lead.size).max() else 0,
-    most_lead_tokens: Set.of(leads).keys().map(lead => tokens_of(lead).size).max() else 0,
+    most_lead_tokens: token_keys.map(keys => keys.size).max() else 0,
     names,
     others,
   }

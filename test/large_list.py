@@ -154,6 +154,10 @@ def check_other_names():
     mentions = timed("proofreading/report", article="i Newport " * 5_000)["mentions"]
     assert [len(it["meanings"]) for it in mentions] == [20] * 5_000
 
+    call("places/add", entry={"spelling": "Gam"})
+    mentions = timed("proofreading/report", article="Am " * 16_000)["mentions"]
+    assert [(it["text"], it["mark"]) for it in mentions] == [("Am Am", "right")] * 8_000
+
     # With this many other names, these take up to a second.
     for article in ["A " * 25_000, "Dros " * 10_000, "Y A. " * 10_000, "(" * 49_000 + "Holyhead"]:
         check_is_quick("proofreading/report", limit=10, article=article)
