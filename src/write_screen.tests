@@ -1,10 +1,10 @@
 import calls { Edit, Seen }
 import test_tabs { BrowserTab, css }
-import server/scenarios { wait }
+import server/scenarios { becomes_true, TestClient, wait }
 import ../share/entries { Entry, WordException }
 import ./account { joined }
 import ./main { play }
-import ./paper { paper_with_other_names, place_id, stocked_paper }
+import ./paper { paper_with, paper_with_other_names, place_id, stocked_paper }
 import ./places
 import ./tables
 
@@ -172,5 +172,41 @@ test "a place is picked by a spelling to avoid" {
     expect tab.texts(css("[role=option]")) == ["Caernarfon"]
     tab.press("enter")
     expect tab.texts(css(".headline")) == ["i Gaernarfon"]
+  })
+}
+
+fn paper_with_porth() -> TestClient {
+  names = "Aberporth Porth Bryn Cemaes Dinas Edern Garn Harlech Llanrug Morfa Nefyn"
+  paper_with(names.words().list().map(it => Text(it)))
+}
+
+const offers = css("[role=option] span")
+
+test "a quick Enter picks nothing, and picks the typed name once the offers for it have come" {
+  play(() => {
+    tab = paper_with_porth().open_tab("/?word=yn")
+    tab.click("Place")
+    tab.set_network(:late_reply(1s), only: "Porth")
+    tab.paste("Place", "Porth")
+    expect tab.texts(offers) == ["Aberporth"]
+    if each(false, true) { tab.press("down") }
+    tab.press("enter")
+    expect tab.value("Place") == "Porth" and answer(tab) == "yn …"
+
+    wait(5s)
+    expect tab.value("Place") == "Porth" and tab.texts(offers) == ["Porth", "Aberporth"]
+    tab.press("enter")
+    expect answer(tab).starts_with("ym Mhorth |")
+  })
+}
+
+test "a name that's shown can be clicked before the offers have come" {
+  play(() => {
+    tab = paper_with_porth().open_tab("/?word=yn")
+    tab.set_network(:offline)
+    tab.type("Place", "Porth")
+    tab.click(css("[role=option]", text: "Aberporth"))
+    tab.set_network(:ok)
+    expect becomes_true(10s, () => answer(tab).starts_with("yn Aberporth |"))
   })
 }
