@@ -3,6 +3,7 @@ import test_tabs { BrowserTab, css }
 import server/scenarios { becomes_true, TestClient, wait }
 import ../share/entries { Entry, WordException }
 import ./account { joined }
+import ./lookup
 import ./main { play }
 import ./paper { paper_with, paper_with_other_names, place_id, stocked_paper }
 import ./places
@@ -208,5 +209,31 @@ test "a name that's shown can be clicked before the offers have come" {
     tab.click(css("[role=option]", text: "Aberporth"))
     tab.set_network(:ok)
     expect becomes_true(10s, () => answer(tab).starts_with("yn Aberporth |"))
+  })
+}
+
+test "whatever the box held before, Enter only picks from the server's offers for what it holds" {
+  set_time_limit(2m)
+  play(() => {
+    editor = paper_with_porth()
+    tab = editor.open_tab("/?word=yn")
+    (earlier, is_answered) = (each("", "r", "Aber", "Porthor"), each(true, false))
+    for text in ["Porth", "n", ""] {
+      tab.type("Place", earlier)
+      if not is_answered { tab.set_network(:offline) }
+      tab.type("Place", "{text}x")
+      tab.type("Place", text)
+      tab.press("enter")
+      best = editor.send(Server.lookup.suggest(text))[0].entry.spelling
+      expect tab.value("Place") == if is_answered { Text(best) } else { Text(text) }
+      tab.set_network(:ok)
+      wait(10s)
+    }
+
+    // A name that was picked is text in the box too.
+    pick(tab, "Bangor")
+    tab.click("Place")
+    tab.press("enter")
+    expect tab.value("Place") == "Bangor"
   })
 }
