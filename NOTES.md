@@ -62,6 +62,7 @@ The list:
 - A search for a form with an ending shows every name that the form alone would, near misses included, and says the same about the word before it. It also shows any name that the whole text fits.
 - A search of the list is refused if it's over 1,000 characters, with its filter and its order.
 - The picker offers every place that has the typed name, in the order of their areas, and then the closest others, up to ten in all.
+- The picker's offers are for the text in its box, even if that's the name that was picked. Until they've come, Enter picks nothing and the text stays. Earlier offers that still fit are shown meanwhile, and can be clicked.
 - The search on the list of names, and the picker, allow for an ending too. The picker offers the whole text's names first, and then the form's.
 - In an article, a name with an ending is marked as it would be without it, and a correction leaves the ending as it was typed. Where the text also fits a longer listed name, such as Pentre'r Felin, that one is taken.
 - In an article, a name or a word reaches over punctuation only where that's its own, as in Capel St. Ioan or 'da, and never over a blank line. A name's leading apostrophe is its own only in a form that has one.

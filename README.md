@@ -85,7 +85,7 @@ Everything else is only tested, including the page, the standard tables, the acc
 ## The code
 share/ has the grammar, which the page and the server both use. src/ is the server: state.stet has the data and its rules, and access.stet says who may do what. site/ is the page. NOTES.md has the rules, and the questions that are open.
 
-The page uses Stet's look, data table, combobox, tabs, dialogs and toasts. It leaves extra/diff_view, which compares documents and code, since a proposal changes a few short, labeled fields. A table's letter changes are tiles to read and form fields to edit, and not a data table or its grid, since there's nothing to sort and they're saved together.
+The page uses Stet's look, data table, combobox, tabs, dialogs and toasts. The picker has the combobox's list under a field of its own, so that Enter picks nothing before the server has replied. The page leaves extra/diff_view, which compares documents and code, since a proposal changes a few short, labeled fields. A table's letter changes are tiles to read and form fields to edit, and not a data table or its grid, since there's nothing to sort and they're saved together.
 
 ## Putting it online
 Stet's pages are experimental, and `stet doc KNOWN.pages` lists their known bugs.

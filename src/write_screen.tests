@@ -190,14 +190,15 @@ test "a quick Enter picks nothing, and picks the typed name once the offers for 
     tab.set_network(:late_reply(1s), only: "Porth")
     tab.paste("Place", "Porth")
     expect tab.texts(offers) == ["Aberporth"]
-    if each(false, true) { tab.press("down") }
+    has_moved_down = each(false, true)
+    if has_moved_down { tab.press("down") }
     tab.press("enter")
     expect tab.value("Place") == "Porth" and answer(tab) == "yn …"
 
     wait(5s)
     expect tab.value("Place") == "Porth" and tab.texts(offers) == ["Porth", "Aberporth"]
     tab.press("enter")
-    expect answer(tab).starts_with("ym Mhorth |")
+    expect answer(tab).starts_with(if has_moved_down { "yn Aberporth |" } else { "ym Mhorth |" })
   })
 }
 

@@ -65,38 +65,57 @@ view WriteScreen(edit name: Text = "", edit word: Text = "") at "/" in Shell {
 
 view NamePicker(picked: Listed?, on.pick: Text) {
   var typed: Text? = none  // It's none while the field shows the name that was picked.
-  live latest = Server.lookup.suggest(@typed else "")
+  live text = @typed else Text(picked?.entry.spelling else "")
+  live latest = Server.lookup.suggest(@text)
   live previous = calls.keep_previous(@latest)
 
-  // While a reply is on its way, Enter mustn't pick a name that was offered for other letters.
-  live keys = search_texts(@typed else "").map(search_key)
+  // While a reply is on its way, the earlier offers that still fit are shown. They can be clicked,
+  // but Enter picks none of them, since the best may be missing.
+  live is_waiting = @latest is none
+  live keys = search_texts(@text).map(search_key)
   live options =
     (@previous.value else []).filter(it => @keys.any(key => it.entry.closeness(key) is not none))
+  live list = combobox.choices(
+    @options,
+    mode: if @is_waiting { :suggest } else { :auto_highlight },
+    on.pick: pick(value),
+  )
+  live no_options = if @is_waiting { "Looking…" } else { "No listed name matches" }
+
+  fn pick(listed: Listed) {
+    @typed = none
+    on.pick(listed.id)
+  }
 
   <label>
     "Place"
-    <combobox.Combobox
+    <input
       class="large"
-      text={@typed else picked?.entry.spelling else ""}
-      options={@options}
-      mode={:auto_highlight}
-      no_options={if @latest is none { "Looking…" } else { "No listed name matches" }}
+      type="text"
+      role="combobox"
+      aria-autocomplete="list"
+      aria-expanded={@list.is_showing}
+      aria-controls={@list.id}
+      aria-activedescendant={@list.active_id}
+      autocomplete="off"
       placeholder="Start typing a name"
       lang="cy"
+      value={@text}
       on.input={
         @typed = value
         on.pick("")
+        @list.start_over()
       }
-      on.pick={
-        @typed = none
-        on.pick(value.id)
-      }
-    >
+      on.keydown={if not (@is_waiting and event.key == "Enter") { _ = @list.press(event) }}
+      on.click={@list.open()}
+      on.blur={@list.close()}
+    />
+    <combobox.Listbox list={@list} no_options={if @text.is_empty() { "" } else { @no_options }}>
       view row(listed) {
         <span lang="cy">{listed.entry.spelling}</span>
         <small class="muted">" {whereabouts(listed.entry)}"</small>
       }
-    </combobox.Combobox>
+    </combobox.Listbox>
   </label>
 }
 
