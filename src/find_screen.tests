@@ -1,9 +1,9 @@
 import test_tabs { BrowserTab, css }
-import server/scenarios
+import server/scenarios { becomes_true, wait }
 import ../share/entries { Entry }
 import ./account { joined }
 import ./main { play }
-import ./paper { paper_with_other_names, stocked_paper }
+import ./paper { paper_with, paper_with_other_names, stocked_paper }
 import ./places
 
 with scenarios, test_tabs
@@ -92,5 +92,22 @@ test "a right phrase is right with a quotation opened in it" {
     tab = paper_with_other_names().open_tab("/find")
     expect find(tab, "i “Gaernarfon”") == ["Caernarfon"]
     expect tab.texts(css(".verdict")) == ["i Gaernarfon is right for this name."]
+  })
+}
+
+test "until the server answers, Find says that it's waiting, and not that no name has the form" {
+  play(() => {
+    _ = paper_with([])
+    (tab, status) = (joined("wyn").open_tab("/find"), css("main [role=status]"))
+    tab.set_network(:offline)
+    expect find(tab, "ym Mangor").is_empty() and tab.texts(status) == ["Waiting for the list…"]
+    wait(1m)
+    expect tab.texts(status) == ["Waiting for the list…"]
+    tab.set_network(:ok)
+    expect becomes_true(30s, () => tab.texts(css(".sources h2")) == ["Bangor"])
+
+    expect find(tab, "Zzz").is_empty() and tab.texts(status) == ["No listed name has this form."]
+    tab.set_network(:offline)
+    expect find(tab, "i Gaergybi").is_empty() and tab.texts(status) == ["Waiting for the list…"]
   })
 }

@@ -7,6 +7,7 @@ import ./lookup
 import ./main { play }
 import ./paper { paper_with, paper_with_other_names, place_id, stocked_paper }
 import ./places
+import ./putting_back { removed }
 import ./tables
 
 with scenarios, test_tabs
@@ -236,5 +237,28 @@ test "whatever the box held before, Enter only picks from the server's offers fo
     tab.click("Place")
     tab.press("enter")
     expect tab.value("Place") == "Bangor"
+  })
+}
+
+const no_longer_listed = "That name is no longer on the list."
+
+test "a picked name stays in its box until the server answers, and only then may be gone" {
+  play(() => {
+    editor = paper_with([])
+    tab = joined("wyn").open_tab("/?word=yn")
+    tab.type("Place", "Bang")
+    tab.set_network(:offline)
+    tab.press("enter")
+    for _ in 0..2 {
+      expect tab.value("Place") == "Bangor" and not tab.is_visible(no_longer_listed)
+      expect tab.is_visible("Waiting for the list…")
+      wait(1m)
+    }
+
+    tab.set_network(:ok)
+    expect becomes_true(30s, () => answer(tab).starts_with("ym Mangor |"))
+    _ = removed(editor, "Bangor")
+    expect becomes_true(30s, () => tab.is_visible(no_longer_listed))
+    expect not tab.is_visible("Waiting for the list…")
   })
 }
