@@ -23,6 +23,7 @@ Forms:
 - Text that's only a place's other name is never called right.
 - Taking a correction in an article changes only that name and the word before it.
 - Opening a quotation or a bracket never makes a wrong phrase pass as right. That means just the marks that are listed below, directly before the name.
+- No screen says that a name isn't listed unless the server has said so.
 
 Corrections:
 - A volunteer's correction changes nothing that a writer sees until the editor accepts it.
@@ -63,6 +64,7 @@ The list:
 - A search of the list is refused if it's over 1,000 characters, with its filter and its order.
 - The picker offers every place that has the typed name, in the order of their areas, and then the closest others, up to ten in all.
 - The picker's offers are for the text in its box, even if that's the name that was picked. Until they've come, Enter picks nothing and the text stays. Earlier offers that still fit are shown meanwhile, and can be clicked.
+- Until the server has answered for what's now picked or typed, Write and Find say that they're waiting, and show no earlier answer. Write keeps the picked name in its box. The list of names keeps its earlier rows, and says that it's waiting if there were none.
 - The search on the list of names, and the picker, allow for an ending too. The picker offers the whole text's names first, and then the form's.
 - In an article, a name with an ending is marked as it would be without it, and a correction leaves the ending as it was typed. Where the text also fits a longer listed name, such as Pentre'r Felin, that one is taken.
 - In an article, a name or a word reaches over punctuation only where that's its own, as in Capel St. Ioan or 'da, and never over a blank line. A name's leading apostrophe is its own only in a form that has one.

@@ -33,10 +33,11 @@ test "whatever was looked up before, no screen denies a listed name while it's c
       wait(1s)
       expect not denies(tab)
       tab.press("enter")
-      wait(1m)
       expect not denies(tab)
     }
 
+    wait(35s)  // By now the page has given up its first tries.
+    expect not denies(tab)
     tab.set_network(:ok)
     tab.type(field, "Qqq")
     expect becomes_true(30s, () => denies(tab))

@@ -209,6 +209,7 @@ test "a name that's shown can be clicked before the offers have come" {
     tab.set_network(:offline)
     tab.type("Place", "Porth")
     tab.click(css("[role=option]", text: "Aberporth"))
+    expect tab.value("Place") == "Aberporth" and tab.count(offers) == 0
     tab.set_network(:ok)
     expect becomes_true(10s, () => answer(tab).starts_with("yn Aberporth |"))
   })

@@ -1,14 +1,15 @@
 // Where a writer types a form from an article, and sees each name that it could be.
 import icons { Icon }
 import ../../share/triggers { Phrase }
-import ../../src/finding { NearMiss, Renamed, Source, Typed }
+import ../../src/finding { Found, NearMiss, Renamed, Source, Typed }
 import ../../src/places { Listed }
-import ./layout { Shell, Welsh }
+import ./layout { Shell, waiting, Welsh }
 import ./name_forms { WelshPhrase }
 import ./name_screen { Avoided, whereabouts }
 
 view FindScreen(edit form: Text = "") at "/find" in Shell {
-  live found = await Server.finding.find(Typed(@form.first_chars(200)))
+  // An awaited query would keep its answer for the earlier text.
+  live found = Server.finding.find(Typed(@form.first_chars(200)))
 
   <title>"Which place is this?"</title>
   <hgroup>
@@ -28,35 +29,41 @@ view FindScreen(edit form: Text = "") at "/find" in Shell {
   if @form.is_blank() {
     <p class="muted">"Capitals, accents, hyphens and spaces make no difference."</p>
   } else {
-    <p role="status">
-      match @found.sources.size {
-        0 => "No listed name has this form."
-        1 => "One listed name has this form."
-        else => "{@found.sources.size} listed names have this form."
-      }
-      if not @found.renamed.is_empty() {
-        " It's another name for {@found.renamed.size.with_noun("place", "places")}."
-      }
-    </p>
+    <p role="status">if @found is some(found) { {summary(found)} } else { {waiting} }</p>
   }
-  if not @found.sources.is_empty() {
+  if @found is some(found) { <Results found={found}/> }
+}
+
+fn summary(found: Found) -> Text {
+  having = match found.sources.size {
+    0 => Text("No listed name has this form.")
+    1 => "One listed name has this form."
+    else => "{found.sources.size} listed names have this form."
+  }
+
+  if found.renamed.is_empty() { return having }
+  "{having} It's another name for {found.renamed.size.with_noun("place", "places")}."
+}
+
+view Results(found: Found) {
+  if not found.sources.is_empty() {
     <ul class="sources">
-      for source in @found.sources key source.listed.id { <SourceCard source={source}/> }
+      for source in found.sources key source.listed.id { <SourceCard source={source}/> }
     </ul>
   }
-  if not @found.renamed.is_empty() {
+  if not found.renamed.is_empty() {
     <section>
       <h2>"It's another name for"</h2>
       <ul class="sources renamed">
-        for place in @found.renamed key place.listed.id { <RenamedCard place={place}/> }
+        for place in found.renamed key place.listed.id { <RenamedCard place={place}/> }
       </ul>
     </section>
   }
-  if not @found.near_misses.is_empty() {
+  if not found.near_misses.is_empty() {
     <section>
       <h2>"It may have meant"</h2>
       <ul class="list near">
-        for miss in @found.near_misses key miss.listed.id { <NearMissRow miss={miss}/> }
+        for miss in found.near_misses key miss.listed.id { <NearMissRow miss={miss}/> }
       </ul>
     </section>
   }

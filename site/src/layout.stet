@@ -8,6 +8,9 @@ import ../../src/account
 import ../../src/proposal_lists
 import ./sign_in { SignInAgain }
 
+// What a screen says until the server has answered for what's now picked or typed.
+pub const waiting = "Waiting for the list…"
+
 // Goes around every screen.
 pub view Layout(children: view()) {
   <title>"Treiglo"</title>

@@ -3,7 +3,7 @@ import extra/data_table { Query }
 import ../../src/account
 import ../../src/places { NameRow }
 import ../../src/tables
-import ./layout { Shell, Welsh }
+import ./layout { Shell, waiting, Welsh }
 
 view NamesScreen(
   edit search: Text = "",
@@ -33,8 +33,11 @@ view NamesScreen(
   live columns = [data_table.column("spelling", "Name"), data_table.column("area", "Where")]
     + @rulebook.tables.map(it => data_table.column(it.id, it.name, has_data: false))
     + [data_table.column("exceptions", "Exceptions", sortable: false, options: exception_choices)]
+
+  // That an earlier search found nothing says nothing of this one.
+  live is_waiting = @found.query != @query and @found.rows.is_empty()
   live table = data_table.table(
-    @found.rows,
+    if @is_waiting { none } else { some(@found.rows) },
     row => row.id,
     @columns,
     @query,
@@ -55,6 +58,7 @@ view NamesScreen(
   <data_table.DataTable table={@table} label="Names" empty="No names have been added yet.">
     view cell(row, field) { <Cell row={row} field={field}/> }
   </data_table.DataTable>
+  if @is_waiting { <p role="status">{waiting}</p> }
 }
 
 const exception_choices = [

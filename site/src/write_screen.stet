@@ -9,14 +9,19 @@ import ../../src/lookup
 import ../../src/places { Listed }
 import ../../src/tables
 import ./explaining { reason_after }
-import ./layout { copy_text, Shell }
+import ./layout { copy_text, Shell, waiting }
 import ./name_forms { WelshPhrase }
 import ./name_screen { whereabouts }
 
 // The name's id and the word are in the address, so an answer can be sent to a colleague.
 view WriteScreen(edit name: Text = "", edit word: Text = "") at "/" in Shell {
   live rulebook = await Server.tables.rulebook()
-  live picked = await Server.lookup.picked(@name)
+
+  // An awaited query would keep its answer for the earlier name.
+  live reply = Server.lookup.picked(@name)
+  live picked = @reply else none
+  var offered: Listed? = none  // The name as it was picked, which the box shows meanwhile.
+  live in_box = if @reply is none and @offered?.id == @name { @offered } else { @picked }
   live base_word = @rulebook.base_word(word_key(@word), @picked?.entry)
 
   <title>"Which form do I write?"</title>
@@ -30,7 +35,13 @@ view WriteScreen(edit name: Text = "", edit word: Text = "") at "/" in Shell {
     </p>
   }
   <div class="asking">
-    <NamePicker picked={@picked} on.pick={@name = value}/>
+    <NamePicker
+      picked={@in_box}
+      on.pick={
+        @offered = value
+        @name = value?.id else ""
+      }
+    />
     <label>
       "Word before it"
       <input
@@ -54,6 +65,8 @@ view WriteScreen(edit name: Text = "", edit word: Text = "") at "/" in Shell {
       <p class="muted">
         if @name.is_empty() {
           "Pick a place to see its form."
+        } else if @reply is none {
+          {waiting}
         } else {
           "That name is no longer on the list."
         }
@@ -63,7 +76,7 @@ view WriteScreen(edit name: Text = "", edit word: Text = "") at "/" in Shell {
   <WordButtons rulebook={@rulebook} chosen={@base_word} on.pick={@word = value}/>
 }
 
-view NamePicker(picked: Listed?, on.pick: Text) {
+view NamePicker(picked: Listed?, on.pick: Listed?) {
   var typed: Text? = none  // It's none while the field shows the name that was picked.
   live text = @typed else Text(picked?.entry.spelling else "")
   live latest = Server.lookup.suggest(@text)
@@ -84,7 +97,7 @@ view NamePicker(picked: Listed?, on.pick: Text) {
 
   fn pick(listed: Listed) {
     @typed = none
-    on.pick(listed.id)
+    on.pick(listed)
   }
 
   <label>
@@ -103,7 +116,7 @@ view NamePicker(picked: Listed?, on.pick: Text) {
       value={@text}
       on.input={
         @typed = value
-        on.pick("")
+        on.pick(none)
         @list.start_over()
       }
       on.keydown={if not (@is_waiting and event.key == "Enter") { _ = @list.press(event) }}
