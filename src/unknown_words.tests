@@ -1,9 +1,11 @@
 // Telling the editor when a name comes back with an exception for a word that isn't in the tables.
-import calls { Edit }
+import calls { Edit, Seen }
 import test_tabs { BrowserTab, css }
 import server/scenarios { TestClient, wait }
-import ../share/triggers { Trigger }
+import ../share/entries { Entry, WordException }
+import ../share/triggers { Trigger, Variant }
 import ./main { play }
+import ./places
 import ./proposals { entry_of }
 import ./putting_back { removed, three_names }
 import ./tables
@@ -41,5 +43,52 @@ test "the editor is told when a name comes back with an exception for a respelle
     expect notices(tab).starts_with(notice)
     wait(1m)
     expect notices(tab).starts_with(notice)
+  })
+}
+
+// What has become of an exception's word by the time that the name is put back.
+table Fate         | is_in_tables: Bool {
+  unchanged        | true
+  respelled        | false
+  made_a_variant   | false
+  removed_before   | false
+  removed_since    | false
+  entered_again    | true
+  given_to_another | true
+}
+
+fn remove_word(editor: TestClient, word: Str) {
+  editor.send(Server.words.remove(Seen.of(trigger(editor, word))))
+}
+
+fn Fate.meet(self, editor: TestClient, word: Str) {
+  if self is :respelled | :made_a_variant | :given_to_another { respell(editor, word, "{word}x") }
+  if self is :removed_since | :entered_again { remove_word(editor, word) }
+  if self is :entered_again | :given_to_another { editor.send(Server.words.add(Trigger { word })) }
+  if self is :made_a_variant {
+    variants: List<Variant> = [Variant { written: word, before: "b" }]
+    editor.send(Server.words.add(Trigger { word: "{word}y", variants }))
+  }
+}
+
+test "a notice names just the exceptions' words that aren't in the tables, whatever the reason" {
+  play(() => {
+    (editor, first) = (three_names(), each(Fate.all))
+    fates = [("am", first), ("dros", each(Fate.unchanged, Fate.removed_since)), ("i", :unchanged)]
+    word_exceptions = fates.map(((word, _)) => WordException { word, lead: word, form: "Conwy" })
+    conwy = Entry { spelling: "Conwy", word_exceptions }
+    _ = editor.send(Server.places.add(conwy))
+    if first is :removed_before { remove_word(editor, "am") }
+    id = removed(editor, "Conwy")
+    for (word, fate) in fates { fate.meet(editor, word) }
+
+    tab = editor.open_tab("/names/history")
+    tab.click("Put back Conwy")
+    expect entry_of(editor, id) == conwy
+    for (word, fate) in fates {
+      expect notices(tab).contains("“{word}”") == not fate.is_in_tables
+    }
+
+    expect notices(tab).contains("Conwy") == fates.any(((_, fate)) => not fate.is_in_tables)
   })
 }
