@@ -2,7 +2,6 @@
 
 ## Open questions
 - **Should a phrase from the Write screen be right even where its word is taken for a name?** The owner asked for that in two cases, and they come first. After a known word, the word stays a name, so with Gam listed, "i Am Fangor" leaves Fangor doubtful. And a longer listed name is taken, so with Tros y Bala listed, "Dros y Bala" is doubtful for that place.
-- **Should a name be put back without an exception whose table has since been removed?** It can't then be exactly as it was, so the editor is refused and told why. A new table with the same name doesn't help, and she has to enter the name again.
 
 ## Rules that must always hold
 Who may do what:
@@ -105,5 +104,6 @@ Putting a name back:
 - Under Recent changes, the editor has a "Put back" button on a name's latest removal while it's off the list, however it was removed and however long ago.
 - The name returns to its old address, with its history. That gains one line, which names the editor and no proposer. A proposal that removed it stays accepted.
 - A removal is undone once. Its button then changes nothing and says so, even if the name has been removed again.
-- It's refused, with the reason, while another entry has the same name and area, or if one of its exceptions is for a table that has been removed. The button stays. A namesake elsewhere, or another place's other name, is no obstacle.
+- It's refused, with the reason, while another entry has the same name and area, or if one of its exceptions is for a table that has been removed, even if a new table has that one's name. The button stays. A namesake elsewhere, or another place's other name, is no obstacle.
 - A removed name holds up no change to the tables. If a word has been respelled meanwhile, the name's exception comes back for the old spelling.
+- If any of its exceptions is for a word that isn't then in the tables, for whatever reason, the editor gets a notice that names the place and each such word. Being only another word's changed spelling, as ym is, doesn't count as being in them. The notice has a button to edit the name, and stays until she dismisses it or leaves the screen.

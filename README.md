@@ -4,7 +4,7 @@ A Welsh community paper's list of local place names, and of the forms that they 
 
 - **Writers** pick a name and the word before it, and get the phrase to write with its reason, such as *yng Nghaernarfon*. They can type a form to find every name behind it, or paste an article to have its names checked. A name is found even with an ending joined to it, as in *Caergybi'r*. Find and the checker also know a place's *other names*, which are its spellings to avoid and its English name, so *yn Caernarvon* is wrong and *i Holyhead* is doubtful.
 - **Volunteers** also add names with their exceptions and spellings to avoid, and propose corrections. An entry waits for the editor, as a proposal, if its name is already listed or is a listed place's other name.
-- **The editor** keeps the tables of letter changes and the words that trigger them, accepts or declines proposals, and gives out roles. Under Recent changes she can put a removed name back as it was, with its old page and its history.
+- **The editor** keeps the tables of letter changes and the words that trigger them, accepts or declines proposals, and gives out roles. Under Recent changes she can put a removed name back as it was, with its old page and its history. She's told if it has an exception for a word that isn't in the tables.
 
 ## Limits
 - A volunteer's new name is listed at once even if it shares a form with another, as Borth does with Porth. So it can still change how the checker marks that form. The same goes for a changed form of an other name: where Conway is a spelling to avoid, she can list Gonway, and the checker then takes that text for her entry.
@@ -13,6 +13,7 @@ A Welsh community paper's list of local place names, and of the forms that they 
 - The checker doesn't see a name without its capital ("i bangor"), one that's joined to another by a hyphen ("i Bangor-Caernarfon"), or one that's broken over a line at its hyphen.
 - The checker and Find read a word past an opening quotation mark or bracket, as in i “Bangor”, but only one that's directly before the name or its Y. After any other punctuation, the checker takes the name by itself.
 - A name can't be put back while another entry has its name and area, or once a table that it has an exception to has been removed.
+- If a word was respelled while a name was off the list, and its old spelling has since been entered as another word, putting the name back gives no notice. Its exception then applies to that other word.
 
 ## Starting it
 

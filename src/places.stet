@@ -154,8 +154,16 @@ export mutation remove(edit db: State, edit tx: Tx, seen: Seen<Listed>) {
 }
 
 // The history is never rewritten, so the removal's id says all that the editor saw. The entry isn't
-// tidied again, and it's refused if it can't be listed just as it was.
-export mutation put_back(edit db: State, edit tx: Tx, id: Text, removal_id: Text) {
+// tidied again, and it's refused if it can't be listed just as it was. The reply has the words
+// of its exceptions that aren't in the tables, since a removed name holds up no change to those.
+export mutation put_back(edit db: State, edit tx: Tx, id: Text, removal_id: Text) -> List<Text> {
+  claim if succeeds {
+    db.places.row(id) is some(place) and every word: Text {
+      result.has(word)
+        == (place.entry.word_exceptions.any(it => it.word == word) and db.triggers.row(word) is none)
+    }
+  }
+
   entry = access.entry_to_put_back(db, tx.role, id, removal_id)
   refused = "{entry.spelling} can't be put back."
   if db.places.count_by(it => it.place, entry.place_key()) > 0 {
@@ -166,6 +174,7 @@ export mutation put_back(edit db: State, edit tx: Tx, id: Text, removal_id: Text
 
   check_can_list(db, id, entry) catch refusal { fail calls.invalid("{refused} {refusal.message}") }
   history.record(edit db, edit tx, id, entry)
+  entry.word_exceptions.map(it => Text(it.word)).filter(word => not db.triggers.has(word))
 }
 
 // Gives the entry as it should be saved under this id, or refuses it.

@@ -48,7 +48,7 @@ pub fn removed(editor: TestClient, name: Str) -> Text {
 }
 
 // The call that undoes the newest line of the place's history.
-pub fn putting_back(client: TestClient, id: Str) -> ExportCall<()> {
+pub fn putting_back(client: TestClient, id: Str) -> ExportCall<List<Text>> {
   Server.places.put_back(id, client.send(Server.history.of_place(id))[0].id)
 }
 
@@ -60,7 +60,7 @@ test "a name comes back whole, and the checker, Find, the picker and the list kn
     id = removed(editor, "Bethesda")
     expect checked_marks(editor, article).is_empty()
 
-    editor.send(putting_back(editor, id))
+    _ = editor.send(putting_back(editor, id))
     listed = Listed { id, entry: bethesda }
     expect editor.send(Server.places.one(id)) == listed
     expect checked_marks(editor, article) == [:right, :wrong]
@@ -78,7 +78,7 @@ test "a removal is undone once, even if the name is removed again" {
     editor = three_names()
     id = removed(editor, "Bangor")
     first = putting_back(editor, id)
-    editor.send(first)
+    _ = editor.send(first)
     moved = Entry { ..bangor, area: "Gwynedd" }
     _ = editor.send(Server.places.update(id, Edit.of(bangor, moved)))
     expect editor.send(first) fails e and e.message == "Bangor has already been put back."
@@ -87,7 +87,7 @@ test "a removal is undone once, even if the name is removed again" {
     _ = removed(editor, "Bangor")
     expect editor.send(first) fails e
       and e.message == "Bangor has already been put back, and was then removed again."
-    editor.send(putting_back(editor, id))
+    _ = editor.send(putting_back(editor, id))
     expect entry_of(editor, id) == moved and line_count(editor, id) == 6
   })
 }
@@ -125,7 +125,7 @@ test "it's refused while its place is listed again, but a namesake is no obstacl
 
     other = each(Entry { ..bangor, area: "Môn" }, Entry { spelling: "Garth", avoided: ["Bangor"] })
     _ = editor.send(Server.places.update(other_id, Edit.of(retyped, other)))
-    editor.send(putting_back(editor, id))
+    _ = editor.send(putting_back(editor, id))
     expect entry_of(editor, id) == bangor and entry_of(editor, other_id) == other
   })
 }
@@ -137,7 +137,7 @@ test "an exception comes back with its table, and the name is refused if that ha
     exception = TableException { table_id, form: "Conwy" }
     conwy = Entry { spelling: "Conwy", never_changes: true, table_exceptions: [exception] }
     id = editor.send(Server.places.add(conwy)).id
-    editor.send(putting_back(editor, removed(editor, "Conwy")))
+    _ = editor.send(putting_back(editor, removed(editor, "Conwy")))
     expect entry_of(editor, id) == conwy
 
     _ = removed(editor, "Conwy")
@@ -155,7 +155,7 @@ test "an exception comes back as it was, though its word has been respelled" {
     triggers = editor.send(Server.tables.rulebook()).triggers
     trwy = triggers.first_where(it => it.word == "trwy") else never
     _ = editor.send(Server.words.update("trwy", Edit.of(trwy, Trigger { ..trwy, word: "trw" })))
-    editor.send(putting_back(editor, id))
+    expect editor.send(putting_back(editor, id)) == ["trwy"]
     expect entry_of(editor, id) == bethesda
     expect checked_marks(editor, "trwy Besda, trw Fethesda") == [:right, :right]
   })
@@ -169,7 +169,7 @@ test "a proposal from before the removal still can't be accepted, but a later on
     mair.send(Server.proposals.propose_removal(Seen.of(Listed { id, entry: bangor }), ""))
     _ = proposed(mair, id, noted)
     _ = editor.send(Server.places.update(id, Edit.of(bangor, noted)))
-    editor.send(putting_back(editor, removed(editor, "Bangor")))
+    _ = editor.send(putting_back(editor, removed(editor, "Bangor")))
 
     waiting = editor.send(Server.proposal_lists.waiting(none))
     expect waiting.size == 3
@@ -189,7 +189,7 @@ test "a new entry that's waiting can't be accepted once that place has been put 
     id = removed(editor, "Bangor")
     _ = editor.send(Server.places.add(Entry { ..bangor, area: "Môn" }))
     expect mair.send(Server.places.add(bangor)).is_waiting
-    editor.send(putting_back(editor, id))
+    _ = editor.send(putting_back(editor, id))
     expect editor.send(accepting(editor, newest_waiting(editor))) fails e
       and e.message == "This place has been listed since this was proposed."
   })
@@ -220,7 +220,7 @@ test "it's put back once and in full, even if the server crashes or its disk fai
     id = removed(editor, "Bethesda")
     (put_back, same_call) = (putting_back(editor, id), editor.with_header("idempotency-key", "k1"))
     _ = simulate(() => same_call.post_call(put_back))
-    same_call.send(put_back)
+    _ = same_call.send(put_back)
     expect entry_of(editor, id) == bethesda and line_count(editor, id) == 3
   })
 }

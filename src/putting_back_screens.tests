@@ -31,7 +31,7 @@ test "a name has its old page again, and one more line, across restarts" {
     id = removed(editor, "Bethesda")
     kill()
     start([])
-    editor.send(putting_back(editor, id))
+    _ = editor.send(putting_back(editor, id))
     kill()
     start([])
 
@@ -91,7 +91,7 @@ test "only a name's latest removal has the button" {
   play(() => {
     editor = three_names()
     id = removed(editor, "Bangor")
-    editor.send(putting_back(editor, id))
+    _ = editor.send(putting_back(editor, id))
     change(editor, id, entry => { entry.area = "Gwynedd" })
     _ = removed(editor, "Bangor")
     tab = editor.open_tab("/names/history")

@@ -1,7 +1,7 @@
 // Telling the editor when a name comes back with an exception for a word that isn't in the tables.
 import calls { Edit, Seen }
 import test_tabs { BrowserTab, css }
-import server/scenarios { TestClient, wait }
+import server/scenarios { becomes_true, TestClient, wait }
 import ../share/entries { Entry, WordException }
 import ../share/triggers { Trigger, Variant }
 import ./main { play }
@@ -43,6 +43,35 @@ test "the editor is told when a name comes back with an exception for a respelle
     expect notices(tab).starts_with(notice)
     wait(1m)
     expect notices(tab).starts_with(notice)
+  })
+}
+
+test "each notice stays until it's dismissed or the screen is left, even if a reply was lost" {
+  play(() => {
+    editor = three_names()
+    word_exceptions =
+      ["heibio", "trwy"].map(word => WordException { word, lead: word, form: "Conwy" })
+    _ = editor.send(Server.places.add(Entry { spelling: "Conwy", word_exceptions }))
+    (id, _) = (removed(editor, "Conwy"), removed(editor, "Bethesda"))
+    remove_word(editor, "trwy")
+    tab = editor.open_tab("/names/history")
+    tab.set_network(:lost_reply(1))
+    tab.click("Put back Bethesda")
+    expect becomes_true(45s, () => notices(tab).contains("Bethesda"))
+    wait(10s)
+    tab.click("Put back Conwy")
+    wait(1m)
+    expect notices(tab).contains("Bethesda")
+    expect notices(tab).contains("Conwy has exceptions for “heibio”, “trwy”, which aren't in")
+
+    tab.click(css("[data-kind=warning]:last-of-type [aria-label=Dismiss]"))
+    wait(1s)
+    expect notices(tab).starts_with("Conwy") and not notices(tab).contains("Bethesda")
+
+    (link, address) = each(("Names", Text("/names")), ("Edit", "/names/{id}/edit"))
+    tab.click(link)
+    wait(1s)
+    expect tab.address() == address and notices(tab) == ""
   })
 }
 

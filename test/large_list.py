@@ -191,7 +191,8 @@ def check_putting_back():
         call("places/remove", seen=listed)
         removal = send("history/recent", before=None)["events"][0]
         assert removal["may_put_back"]
-        send("places/put_back", id=listed["id"], removal_id=removal["id"])
+        unknown = send("places/put_back", id=listed["id"], removal_id=removal["id"])
+        assert unknown == words
 
     assert call("places/one", id=listed["id"]) == listed
     events = timed("history/of_place", id=listed["id"])

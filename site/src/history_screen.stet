@@ -1,4 +1,5 @@
 // What has been added, changed, removed and put back lately.
+import router
 import widgets/relative_time { RelativeTime }
 import widgets/toasts
 import ../../share/entries { Entry }
@@ -26,6 +27,9 @@ view HistoryScreen(before: Text? = none) at "/names/history" in Shell {
 }
 
 pub view Events(events: List<ShownEvent>, rulebook: Rulebook, has_links: Bool = false) {
+  var warnings = List<Warning>()
+
+  for i, warning in @warnings key i { <Notice warning={warning}/> }
   <ul class="events">
     for event in events {
       name = event.now?.spelling else event.was?.spelling else ""
@@ -49,7 +53,7 @@ pub view Events(events: List<ShownEvent>, rulebook: Rulebook, has_links: Bool = 
             }
             if event.proposer is some(proposer) { ", as {proposer} proposed" }
           </p>
-          if event.may_put_back { <PutBack removal={event} name={name}/> }
+          if event.may_put_back { <PutBack removal={event} name={name} on.warn={@warnings.push(value)}/> }
           <small class="muted end"><RelativeTime at={event.at} is_past={true}/></small>
         </div>
         if event.was is not none and event.now is some(now) {
@@ -64,16 +68,39 @@ pub view Events(events: List<ShownEvent>, rulebook: Rulebook, has_links: Bool = 
   </ul>
 }
 
-view PutBack(removal: ShownEvent, name: Str) {
+data Warning { place_id: Text, text: Text }
+
+// A task stops when its view goes, so leaving the screen takes the toast away.
+view Notice(warning: Warning) {
+  task show {
+    if await toasts.show_with_button(warning.text, "Edit", kind: :warning, duration: 0s) {
+      router.push("/names/{warning.place_id}/edit")
+    }
+  }
+}
+
+view PutBack(removal: ShownEvent, name: Str, on.warn: Warning) {
   <button
     class="small"
     aria-label="Put back {name}"
     on.click={
-      notice = "{name} is back on the list."
-      await Server.places.put_back(removal.place_id, removal.id)
-      toasts.show(notice, kind: :success)
+      (place_id, spelling) = (copy removal.place_id, Text(name))
+      unknown_words = await Server.places.put_back(place_id, removal.id)
+      toasts.show("{spelling} is back on the list.", kind: :success)
+      if not unknown_words.is_empty() {
+        await on.warn(Warning { place_id, text: about_exceptions(spelling, unknown_words) })
+      }
     }
   >
     "Put back"
   </button>
+}
+
+fn about_exceptions(name: Str, unknown_words: [Text]) -> Text {
+  words = unknown_words.map(word => "“{word}”").join(", ")
+  if unknown_words.size == 1 {
+    "{name} has an exception for {words}, which isn't in the tables."
+  } else {
+    "{name} has exceptions for {words}, which aren't in the tables."
+  }
 }
