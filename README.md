@@ -12,6 +12,7 @@ A Welsh community paper's list of local place names, and of the forms that they 
 - An English name isn't looked for in a changed form ("i Fold"). The picker and the list's search find a spelling to avoid only as it was entered.
 - The checker doesn't see a name without its capital ("i bangor"), one that's joined to another by a hyphen ("i Bangor-Caernarfon"), or one that's broken over a line at its hyphen.
 - The checker and Find read a word past an opening quotation mark or bracket, as in i “Bangor”, but only one that's directly before the name or its Y. After any other punctuation, the checker takes the name by itself.
+- Where a name is spelled like one of the paper's words, the checker takes it for the name after another such word, and where it begins a longer listed name. So with Gam listed, "i Am Fangor" leaves Fangor doubtful.
 - A name can't be put back while another entry has its name and area, or once a table that it has an exception to has been removed.
 - If a word was respelled while a name was off the list, and its old spelling has since been entered as another word, putting the name back gives no notice. Its exception then applies to that other word.
 
@@ -61,6 +62,8 @@ Whether Find calls a phrase right is only tested. So are the helpers that ignore
 
 **The picker's query** offers every place whose name has been typed in full, however many there are (src/lookup.stet). Its other offers, and their order, are only tested.
 
+**Putting a name back** replies with just those words of its exceptions that aren't in the tables (src/places.stet). That the editor is shown them is only tested.
+
 **The article checker** (src/proofreading.stet, src/scanning.stet and share/reports.stet):
 - Its report has all of the article, in order.
 - Taking a correction replaces one marked stretch, and leaves the rest of the article as it was.
@@ -78,6 +81,7 @@ Everything else is only tested, including the page, the standard tables, the acc
 - **On drawn tables, words and names** (src/drawn_paper.tests), Find agrees with a plain model. Find and the checker both pass each phrase that the Write screen gives. A correction never loses the word in front, and once a place's corrections are taken, nothing is left to correct for it. A longer name never swallows a known word or an ending after another, and text that looks the same is marked the same. Opening a quotation or a bracket leaves a right phrase right, and makes any other doubtful, and Find passes the same ones. Listing a name that's spelled like the word in front of another changes no mark. No other name that's made of its words alters a phrase from the Write screen, and an other name that begins with a listed name never passes for it. Those names all have a capital, since the checker looks at no others.
 - **Each letter, number and accent** in Unicode's first two planes is put beside a name and inside one, and no correction removes it (src/numerals.tests).
 - **Made-up requests from each role** are compared with plain models of the tables (src/tables_model.tests), and of the list, its history and its proposals (src/list_model.tests). src/access.tests finds each export by itself, and tries it as each role.
+- **With the connection lost or a reply held back,** scenes check that Write, Find and the list don't deny a listed name (src/waiting.tests), and that Enter picks nothing from earlier offers.
 - The tests include lost replies, stale screens, races and crashes, and test/large_list.py runs the built server with 2,000 names, and then 40,000 spellings to avoid, and times it on hostile articles and searches. It also removes the largest entry and puts it back, 200 times.
 
     stet prove --thorough
