@@ -160,7 +160,8 @@ export mutation put_back(edit db: State, edit tx: Tx, id: Text, removal_id: Text
   claim if succeeds {
     db.places.row(id) is some(place) and every word: Text {
       result.has(word)
-        == (place.entry.word_exceptions.any(it => it.word == word) and db.triggers.row(word) is none)
+        == (place.entry.word_exceptions.any(it => it.word == word)
+          and db.triggers.row(word) is none)
     }
   }
 

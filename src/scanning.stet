@@ -3,7 +3,9 @@ import unicode
 import ../share/entries { Entry }
 import ../share/forms { Rulebook }
 import ../share/letters { starts_with_capital }
-import ../share/spelling { before_ending, is_letter_or_numeral, search_key, split_article, tidy, trailing_punctuation }
+import ../share/spelling {
+  before_ending, is_letter_or_numeral, search_key, split_article, tidy, trailing_punctuation,
+}
 import ./near_misses { overruled_forms }
 import ./opening_marks { without_opening_marks }
 import ./other_names { other_forms, OtherForm }

@@ -29,7 +29,9 @@ view FindScreen(edit form: Text = "") at "/find" in Shell {
   if @form.is_blank() {
     <p class="muted">"Capitals, accents, hyphens and spaces make no difference."</p>
   } else {
-    <p role="status">if @found is some(found) { {summary(found)} } else { {waiting} }</p>
+    <p role="status">
+      if @found is some(found) { {summary(found)} } else { {waiting} }
+    </p>
   }
   if @found is some(found) { <Results found={found}/> }
 }

@@ -53,7 +53,9 @@ pub view Events(events: List<ShownEvent>, rulebook: Rulebook, has_links: Bool = 
             }
             if event.proposer is some(proposer) { ", as {proposer} proposed" }
           </p>
-          if event.may_put_back { <PutBack removal={event} name={name} on.warn={@warnings.push(value)}/> }
+          if event.may_put_back {
+            <PutBack removal={event} name={name} on.warn={@warnings.push(value)}/>
+          }
           <small class="muted end"><RelativeTime at={event.at} is_past={true}/></small>
         </div>
         if event.was is not none and event.now is some(now) {
