@@ -1,7 +1,7 @@
 # Notes
 
 ## Open questions
-- **Should a phrase from the Write screen be right even where its word is taken for a name?** The owner asked for that in two cases, and they come first. After a known word, the word stays a name, so with Gam listed, "i Am Fangor" leaves Fangor doubtful. And a longer listed name is taken, so with Tros y Bala listed, "Dros y Bala" is doubtful for that place.
+- **Should a phrase from the Write screen be right even where its word is taken for a name?** Today it isn't, in the two cases where the owner said to take the name. After a known word, the word stays a name, so with Gam listed, "i Am Fangor" leaves Fangor doubtful. And a longer listed name is taken, so with Tros y Bala listed, "Dros y Bala" is doubtful for that place.
 
 ## Rules that must always hold
 Who may do what:

@@ -12,7 +12,7 @@ A Welsh community paper's list of local place names, and of the forms that they 
 - An English name isn't looked for in a changed form ("i Fold"). The picker and the list's search find a spelling to avoid only as it was entered.
 - The checker doesn't see a name without its capital ("i bangor"), one that's joined to another by a hyphen ("i Bangor-Caernarfon"), or one that's broken over a line at its hyphen.
 - The checker and Find read a word past an opening quotation mark or bracket, as in i “Bangor”, but only one that's directly before the name or its Y. After any other punctuation, the checker takes the name by itself.
-- Where a name is spelled like one of the paper's words, the checker takes it for the name after another such word, and where it begins a longer listed name. So with Gam listed, "i Am Fangor" leaves Fangor doubtful.
+- If a listed name has a form like one of the paper's words, that word is still taken for the name where another of the words is in front of it. A longer listed name that begins with a word is taken too. So with Gam listed, "i Am Fangor" leaves Fangor doubtful.
 - A name can't be put back while another entry has its name and area, or once a table that it has an exception to has been removed.
 - If a word was respelled while a name was off the list, and its old spelling has since been entered as another word, putting the name back gives no notice. Its exception then applies to that other word.
 
