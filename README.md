@@ -7,14 +7,41 @@ A Welsh community paper's list of local place names, and of the forms that they 
 - **The editor** keeps the tables of letter changes and the words that trigger them, accepts or declines proposals, and gives out roles. Under Recent changes she can put a removed name back as it was, with its old page and its history. She's told if it has an exception for a word that isn't in the tables.
 
 ## Limits
-- A volunteer's new name is listed at once even if it shares a form with another, as Borth does with Porth. So it can still change how the checker marks that form. The same goes for a changed form of an other name: where Conway is a spelling to avoid, she can list Gonway, and the checker then takes that text for her entry.
-- Her new entry's own other names count at once, and don't make it wait. The checker ignores one wherever that very text is a listed name.
-- An English name isn't looked for in a changed form ("i Fold"). The picker and the list's search find a spelling to avoid only as it was entered.
-- The checker doesn't see a name without its capital ("i bangor"), one that's joined to another by a hyphen ("i Bangor-Caernarfon"), or one that's broken over a line at its hyphen.
-- The checker and Find read a word past an opening quotation mark or bracket, as in i “Bangor”, but only one that's directly before the name or its Y. After any other punctuation, the checker takes the name by itself.
-- If a listed name has a form like one of the paper's words, that word is still taken for the name where another of the words is in front of it. A longer listed name that begins with a word is taken too. So with Gam listed, "i Am Fangor" leaves Fangor doubtful.
-- A name can't be put back while another entry has its name and area, or once a table that it has an exception to has been removed.
-- If a word was respelled while a name was off the list, and its old spelling has since been entered as another word, putting the name back gives no notice. Its exception then applies to that other word.
+The checker misses some mistakes:
+- It doesn't see `i bangor` with no capital, `i Bangor-Caernarfon`, or a name that's broken over a line at its hyphen.
+- It doesn't see a changed English name (`i Fold` for Mold), or a changed name that should have a Y (`i Fala`).
+- With no known word in front, it passes the wrong Y or Yr, as in `Y Wyddgrug`, and it corrects `y Mold` to `y Wyddgrug`. Nor can Y Wyddgrug be entered as a spelling to avoid.
+- It reads a word past an opening quotation mark or bracket, but past no other punctuation. So it passes `i *Bangor*`, `i «Bangor»` and the mistyped `i‘r Bangor`.
+
+Some forms and corrections are wrong:
+- Correcting `(i Newport)` to Casnewydd (Gwent) leaves a bracket open.
+- An ordinary word can be joined to a name, so with Nantlle listed, `yn Nant lle` is corrected to `yn Nantlle`.
+- Mixed capitals are handled poorly. `yng NGHAERNARFON` is marked wrong, and a name that's entered as CAERGYBI becomes `yng NghAERGYBI`.
+- A Y with a hyphen is treated as part of the name, so Write gives `i Y-Ffôr`, and the checker doesn't see `i'r Ffôr`.
+- A word can be taken for a listed name, so with Gam listed, `i Am Fangor` leaves Fangor doubtful.
+
+A search can miss a listed name:
+- Find shows nothing after a word that it doesn't know (`Sir Fôn`), or one that's joined by a hyphen (`ym-Mangor`).
+- The picker can miss a name that's typed with or without its Y, or by an English name that's also other places' area.
+- The list's search doesn't find a word's exception, such as Besda for Bethesda. It and the picker find a spelling to avoid only as it was entered.
+
+A volunteer can change how a listed place is marked, without the editor:
+- Her new name is listed at once even if it, or one of its exceptions, shares a form with another place's name or other name. Listing Pangor turns `i Bangor` from wrong to doubtful.
+- Her new entry's other names count at once, so if it avoids `Mae`, that word is marked wrong.
+- A look-alike letter, such as a Cyrillic а in Bangor, makes a name count as new.
+
+The editor isn't told everything:
+- Anyone can call herself "The editor", which is also the name of each editor that ADMIN_EMAIL adds. Nobody can change their name later.
+- A respelling's card doesn't warn of a namesake, or of an exception that has since been added in the old spelling.
+- Two removed places with one name look alike under Recent changes.
+- A name can't be put back while another entry has its name and area, or ever again once a table that it has an exception to has been removed.
+- If a word was respelled while a name was off the list, the name's exception comes back for the old spelling. There's no notice if that spelling has since been entered as another word.
+
+The page has some faults:
+- On Write, Tab picks nothing. After Back, the box and the answer can be for different places.
+- Back doesn't restore a half-typed entry.
+- A very long name runs off a phone's screen.
+- In a short window, a double click can remove two of a word's spellings.
 
 ## Starting it
 
