@@ -105,7 +105,7 @@ That it's the right form for the word in front is only tested, so no proof stops
 The server checks at each save that no name is listed twice for one place, and that only the editor sets someone else's name. Neither is proved.
 
 Everything else is only tested, including the page, the standard tables, the accounts, that a visitor sees nothing, and that only the editor sees email addresses.
-- **On drawn tables, words and names** (src/drawn_paper.tests), Find agrees with a plain model. Find and the checker both pass each phrase that the Write screen gives. A correction never loses the word in front, and once a place's corrections are taken, nothing is left to correct for it. A longer name never swallows a known word or an ending after another, and text that looks the same is marked the same. Opening a quotation or a bracket leaves a right phrase right, and makes any other doubtful, and Find passes the same ones. Listing a name that's spelled like the word in front of another changes no mark. No other name that's made of its words alters a phrase from the Write screen, and an other name that begins with a listed name never passes for it. Those names all have a capital, since the checker looks at no others.
+- **On drawn tables, words and names** (src/helpers/drawn_paper.tests), Find agrees with a plain model. Find and the checker both pass each phrase that the Write screen gives. A correction never loses the word in front, and once a place's corrections are taken, nothing is left to correct for it. A longer name never swallows a known word or an ending after another, and text that looks the same is marked the same. Opening a quotation or a bracket leaves a right phrase right, and makes any other doubtful, and Find passes the same ones. Listing a name that's spelled like the word in front of another changes no mark. No other name that's made of its words alters a phrase from the Write screen, and an other name that begins with a listed name never passes for it. Those names all have a capital, since the checker looks at no others.
 - **Each letter, number and accent** in Unicode's first two planes is put beside a name and inside one, and no correction removes it (src/numerals.tests).
 - **Made-up requests from each role** are compared with plain models of the tables (src/tables_model.tests), and of the list, its history and its proposals (src/list_model.tests). src/access.tests finds each export by itself, and tries it as each role.
 - **With the connection lost or a reply held back,** scenes check that Write, Find and the list don't deny a listed name (src/waiting.tests), and that Enter picks nothing from earlier offers.

@@ -3,8 +3,9 @@ import calls { Edit }
 import server/scenarios { kill, start, TestClient }
 import ../share/entries { Entry, Spelling }
 import ./account { joined }
+import ./helpers/samples { other_named_places }
 import ./main { play }
-import ./paper { checked_marks, corrections, paper_with_other_names, place_id }
+import ./helpers/paper { checked_marks, corrections, paper_with, place_id }
 import ./people { volunteer }
 import ./places
 import ./proposal_lists
@@ -33,7 +34,7 @@ test "spellings to avoid are tidied, and keep their order across a restart" {
 
 test "one that's the same as another, or as the agreed spelling, is refused" {
   play(() => {
-    (editor, mair) = (paper_with_other_names(), volunteer("mair"))
+    (editor, mair) = (paper_with(other_named_places), volunteer("mair"))
     id = place_id(editor, "Conwy")
     (spelling, reason) = each(
       ("CONWY", "CONWY can't be a spelling to avoid, since it counts as the agreed one, Conwy."),
@@ -53,7 +54,7 @@ test "one that's the same as another, or as the agreed spelling, is refused" {
 
 test "a name has up to 20" {
   play(() => {
-    editor = paper_with_other_names()
+    editor = paper_with(other_named_places)
     id = place_id(editor, "Conwy")
     full = avoiding(entry_of(editor, id), List.filled_by(19, i => Spelling("Conwy {i}")))
     save(editor, id, full)
@@ -64,7 +65,7 @@ test "a name has up to 20" {
 
 test "they're one part, so of two proposals that add one, only the first can be accepted" {
   play(() => {
-    (editor, mair) = (paper_with_other_names(), volunteer("mair"))
+    (editor, mair) = (paper_with(other_named_places), volunteer("mair"))
     id = place_id(editor, "Porthaethwy")
     was = entry_of(editor, id)
     first = proposed(mair, id, avoiding(was, ["Porthaethwey"]))
@@ -81,7 +82,7 @@ test "they're one part, so of two proposals that add one, only the first can be 
 
 test "a proposal can't be accepted once the name has the spelling that it would avoid" {
   play(() => {
-    (editor, mair) = (paper_with_other_names(), volunteer("mair"))
+    (editor, mair) = (paper_with(other_named_places), volunteer("mair"))
     id = place_id(editor, "Conwy")
     was = entry_of(editor, id)
     proposal = proposed(mair, id, avoiding(was, ["Aberconwy"]))

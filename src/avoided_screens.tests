@@ -3,8 +3,9 @@ import calls { Edit }
 import test_tabs { css }
 import server/scenarios
 import ../share/entries { Entry, Spelling }
+import ./helpers/samples { other_named_places }
 import ./main { play }
-import ./paper { checked_marks, corrections, paper_with_other_names, place_id }
+import ./helpers/paper { checked_marks, corrections, paper_with, place_id }
 import ./people { volunteer }
 import ./places
 import ./proposals { entry_of }
@@ -34,7 +35,7 @@ test "a volunteer enters spellings to avoid, which show on its page, its history
 
 test "one that's refused stays in the form, with the reason" {
   play(() => {
-    editor = paper_with_other_names()
+    editor = paper_with(other_named_places)
     tab = editor.open_tab("/names/{place_id(editor, "Conwy")}/edit")
     tab.click("Add a spelling to avoid")
     tab.click("Save")
@@ -48,7 +49,7 @@ test "one that's refused stays in the form, with the reason" {
 
 test "the editor takes the offer to avoid an old spelling, and one line has both changes" {
   play(() => {
-    editor = paper_with_other_names()
+    editor = paper_with(other_named_places)
     tab = editor.open_tab("/names/{place_id(editor, "Trefdraeth")}/edit")
     expect tab.count(offer) == 0
     tab.type("Agreed spelling", "Tudraeth")
@@ -66,7 +67,7 @@ test "the editor takes the offer to avoid an old spelling, and one line has both
 
 test "nothing is added if the offer isn't taken" {
   play(() => {
-    editor = paper_with_other_names()
+    editor = paper_with(other_named_places)
     tab = editor.open_tab("/names/{place_id(editor, "Conwy")}/edit")
     tab.type("Agreed spelling", "Aberconwy")
     expect tab.texts(offer) == ["Add Conwy to the spellings to avoid"]
@@ -78,7 +79,7 @@ test "nothing is added if the offer isn't taken" {
 
 test "there's no offer if the old spelling is the same as the new, or would be a 21st" {
   play(() => {
-    editor = paper_with_other_names()
+    editor = paper_with(other_named_places)
     id = place_id(editor, "Menai")
     (spelling, count, offers) = each(("Y Menai", 0, 0), ("Fenai", 19, 1), ("Fenai", 20, 0))
     was = entry_of(editor, id)
@@ -92,7 +93,7 @@ test "there's no offer if the old spelling is the same as the new, or would be a
 
 test "a volunteer is made the offer too, and her proposal's card shows it" {
   play(() => {
-    editor = paper_with_other_names()
+    editor = paper_with(other_named_places)
     tab = volunteer("mair").open_tab("/names/{place_id(editor, "Conwy")}/propose")
     tab.type("Agreed spelling", "Aberconwy")
     tab.click("Add Conwy to the spellings to avoid")
@@ -104,7 +105,7 @@ test "a volunteer is made the offer too, and her proposal's card shows it" {
 
 test "a volunteer is told whose other name hers is, and its card shows that place" {
   play(() => {
-    editor = paper_with_other_names()
+    editor = paper_with(other_named_places)
     tab = volunteer("mair").open_tab("/names/new")
     for (name, reason) in [
       ("Conway", "Conway is a spelling to avoid for Conwy"),

@@ -2,20 +2,14 @@
 // names.
 import test_tabs { BrowserTab, css }
 import server/scenarios { TestClient }
-import ../share/entries { Entry }
+import ./helpers/paper { paper_with }
+import ./helpers/samples { named, varied_places }
 import ./main { play }
-import ./paper { stocked_paper }
-import ./places
 
 with scenarios, test_tabs
 
 fn paper_with_longer_names() -> TestClient {
-  editor = stocked_paper()
-  for name in ["Pentre", "Pentre'r Felin", "Tre'r-ddôl"] {
-    _ = editor.send(Server.places.add(Entry { spelling: name }))
-  }
-
-  editor
+  paper_with(varied_places + named(["Pentre", "Pentre'r Felin", "Tre'r-ddôl"]))
 }
 
 fn check_article(tab: BrowserTab, article: Str) {

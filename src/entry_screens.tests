@@ -3,8 +3,9 @@ import test_tabs { css }
 import server/scenarios { wait }
 import ../share/entries { Entry }
 import ./account { joined }
+import ./helpers/paper { paper_with, place_id }
+import ./helpers/samples { varied_places }
 import ./main { play }
-import ./paper { place_id, stocked_paper }
 import ./people { volunteer }
 import ./places
 
@@ -14,7 +15,7 @@ const forms = css(".form strong")
 
 test "a volunteer sees a new name's forms as they type it and its exceptions" {
   play(() => {
-    _ = stocked_paper()
+    _ = paper_with(varied_places)
     tab = volunteer("mair").open_tab("/names")
     tab.click("Add a name")
     tab.type("Agreed spelling", "Portmeirion")
@@ -38,7 +39,7 @@ test "a volunteer sees a new name's forms as they type it and its exceptions" {
 
 test "a name that's already listed is refused, and what was typed stays" {
   play(() => {
-    tab = stocked_paper().open_tab("/names/new")
+    tab = paper_with(varied_places).open_tab("/names/new")
     tab.type("Agreed spelling", "Bangor")
     tab.type("Where it is", "Arfon")
     tab.click("Add to the list")
@@ -60,7 +61,7 @@ test "a name is added once, whatever the network does" {
 
 test "the editor takes away an exception, and then removes the name" {
   play(() => {
-    editor = stocked_paper()
+    editor = paper_with(varied_places)
     tab = editor.open_tab("/names/{place_id(editor, "Marchlyn")}")
     tab.click("Edit")
     tab.click("Remove: Soft form")
@@ -76,7 +77,7 @@ test "the editor takes away an exception, and then removes the name" {
 
 test "an edit doesn't overwrite one that was saved while the form was open" {
   play(() => {
-    editor = stocked_paper()
+    editor = paper_with(varied_places)
     id = place_id(editor, "Bangor")
     tab = editor.open_tab("/names/{id}/edit")
     tab.type("Note for writers", "The city.")
@@ -91,7 +92,7 @@ test "an edit doesn't overwrite one that was saved while the form was open" {
 
 test "a writer isn't offered the forms, and is told why at their addresses" {
   play(() => {
-    id = place_id(stocked_paper(), "Bangor")
+    id = place_id(paper_with(varied_places), "Bangor")
     tab = joined("wyn").open_tab("/names")
     expect not tab.is_visible("Add a name")
     tab.visit("/names/{id}")

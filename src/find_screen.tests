@@ -2,8 +2,9 @@ import test_tabs { BrowserTab, css }
 import server/scenarios { becomes_true, wait }
 import ../share/entries { Entry }
 import ./account { joined }
+import ./helpers/paper { paper_with }
+import ./helpers/samples { basic_places, other_named_places, varied_places }
 import ./main { play }
-import ./paper { paper_with, paper_with_other_names, stocked_paper }
 import ./places
 
 with scenarios, test_tabs
@@ -15,7 +16,7 @@ fn find(tab: BrowserTab, typed: Str) -> List<Text> {
 
 test "a writer sees every name that could have produced a form, and how" {
   play(() => {
-    _ = stocked_paper()
+    _ = paper_with(varied_places)
     tab = joined("wyn").open_tab("/find")
     expect find(tab, "lanaber") == ["Glanaber", "Llanaber"]
     expect tab.is_visible("2 listed names have this form.")
@@ -32,7 +33,7 @@ test "a writer sees every name that could have produced a form, and how" {
 
 test "the word before a form puts the name that fits it first" {
   play(() => {
-    tab = stocked_paper().open_tab("/find")
+    tab = paper_with(varied_places).open_tab("/find")
     expect find(tab, "“I Borth.”") == ["Porth", "Borth"]
     expect tab.texts(css(".verdict"))
       == ["i Borth is right for this name.", "For this name, the paper writes i Forth."]
@@ -43,7 +44,7 @@ test "the word before a form puts the name that fits it first" {
 
 test "a form that an exception rules out, or a misspelling, is offered apart" {
   play(() => {
-    tab = stocked_paper().open_tab("/find")
+    tab = paper_with(varied_places).open_tab("/find")
     expect find(tab, "i Farchlyn").is_empty() and tab.is_visible("No listed name has this form.")
     expect tab.texts(css(".near a")) == ["Marchlyn"]
     expect tab.is_visible("A table would give this form, but the name has an exception.")
@@ -56,7 +57,7 @@ test "a form that an exception rules out, or a misspelling, is offered apart" {
 
 test "a place is found by an other name, once, with the paper's phrase after a known word" {
   play(() => {
-    _ = paper_with_other_names()
+    _ = paper_with(other_named_places)
     tab = joined("wyn").open_tab("/find")
     expect find(tab, "Nghaernarvon") == ["Caernarfon"] and tab.count(css(".near")) == 0
     expect tab.is_visible("No listed name has this form. It's another name for 1 place.")
@@ -70,7 +71,7 @@ test "a place is found by an other name, once, with the paper's phrase after a k
 
 test "similar names are still offered when the text is only an other name" {
   play(() => {
-    editor = paper_with_other_names()
+    editor = paper_with(other_named_places)
     _ = editor.send(Server.places.add(Entry { spelling: "Conway Isaf" }))
     tab = editor.open_tab("/find")
     expect find(tab, "Conway") == ["Conwy"] and tab.texts(css(".near a")) == ["Conway Isaf"]
@@ -79,7 +80,7 @@ test "similar names are still offered when the text is only an other name" {
 
 test "those places come after the names that have the form" {
   play(() => {
-    editor = paper_with_other_names()
+    editor = paper_with(other_named_places)
     _ = editor.send(Server.places.add(Entry { spelling: "Conway", area: "Llŷn" }))
     tab = editor.open_tab("/find")
     expect find(tab, "Gonway") == ["Conway", "Conwy"]
@@ -89,7 +90,7 @@ test "those places come after the names that have the form" {
 
 test "a right phrase is right with a quotation opened in it" {
   play(() => {
-    tab = paper_with_other_names().open_tab("/find")
+    tab = paper_with(other_named_places).open_tab("/find")
     expect find(tab, "i “Gaernarfon”") == ["Caernarfon"]
     expect tab.texts(css(".verdict")) == ["i Gaernarfon is right for this name."]
   })
@@ -97,7 +98,7 @@ test "a right phrase is right with a quotation opened in it" {
 
 test "until the server answers, Find says that it's waiting, and not that no name has the form" {
   play(() => {
-    _ = paper_with([])
+    _ = paper_with(basic_places)
     (tab, status) = (joined("wyn").open_tab("/find"), css("main [role=status]"))
     tab.set_network(:offline)
     expect find(tab, "ym Mangor").is_empty() and tab.texts(status) == ["Waiting for the list…"]

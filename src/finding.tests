@@ -3,10 +3,10 @@ import ../share/entries { Spelling }
 import ../share/forms { regular_form }
 import ../share/letters { Change, LetterTable }
 import ../share/triggers { Trigger }
-import ./drawn_paper { agreed_forms, DrawnName, DrawnPaper, DrawnUse }
-import ./other_names { renamed_list }
+import ./helpers/drawn_paper { agreed_forms, DrawnName, DrawnPaper, DrawnUse }
+import ./helpers/samples { as_list, list_of, other_named_places }
 import ./standard
-import ./tracing { DrawnPhrase, Ending, list_of, list_with_apostrophes }
+import ./tracing { DrawnPhrase, Ending, list_with_apostrophes }
 
 // The names that match, and then the near misses.
 fn shown(typed: Str, names: List<Text>) -> Text {
@@ -167,7 +167,7 @@ test "other names add just the places that a plain model does, and none twice" (
 }
 
 fn renamed(typed: Str, more: List<Entry> = []) -> List<Text> {
-  search(typed, renamed_list(more), standard.rulebook()).renamed.map(it => {
+  search(typed, as_list(other_named_places + more), standard.rulebook()).renamed.map(it => {
     "{it.listed.entry.spelling}: {it.other_name.text}, {it.phrase?.text() else "-"}"
   })
 }
@@ -185,7 +185,7 @@ test "every place that has the other name is shown, however many there are" {
 }
 
 fn verdicts(typed: Str) -> List<Text> {
-  list = renamed_list([Entry { spelling: "'Rallt" }])
+  list = as_list(other_named_places + [Entry { spelling: "'Rallt" }])
   search(typed, list, standard.rulebook()).sources.map(it => match it.verdict {
     :no_word => "{it.listed.entry.spelling}"
     :right(phrase) => "{phrase.text()} ✓"

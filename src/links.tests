@@ -1,8 +1,9 @@
 import test_tabs { css }
 import server/scenarios
 import ../share/entries { Entry }
+import ./helpers/paper { paper_with, place_id }
+import ./helpers/samples { varied_places }
 import ./main { play }
-import ./paper { place_id, stocked_paper }
 import ./people { volunteer }
 import ./proposals { proposed }
 
@@ -11,7 +12,7 @@ with scenarios, test_tabs
 test "every link on every screen leads to a screen" {
   set_time_limit(5m)
   play(() => {
-    (editor, mair) = (stocked_paper(), volunteer("mair"))
+    (editor, mair) = (paper_with(varied_places), volunteer("mair"))
     id = place_id(editor, "Bangor")
     _ = proposed(mair, id, Entry { spelling: "Bangar" })
     (client, address) = each(

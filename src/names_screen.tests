@@ -1,8 +1,9 @@
 import test_tabs { css }
 import server/scenarios
 import ./account { joined }
+import ./helpers/paper { paper_with, place_id }
+import ./helpers/samples { other_named_places, varied_places }
 import ./main { play }
-import ./paper { paper_with_other_names, place_id, stocked_paper }
 
 with scenarios, test_tabs
 
@@ -10,7 +11,7 @@ const listed_names = css("tbody a")
 
 test "the list is in Welsh order, and has each name's forms" {
   play(() => {
-    tab = stocked_paper().open_tab("/names")
+    tab = paper_with(varied_places).open_tab("/names")
     expect tab.texts(listed_names).join(", ")
       == "Y Bala, Bangor, Bethesda, Blaenau Ffestiniog, Borth, Caergybi, Caernarfon, Chwilog, "
         + "Glanaber, Llanaber, Marchlyn, Pen-y-groes, Porth, Talysarn Halt"
@@ -23,7 +24,7 @@ test "the list is in Welsh order, and has each name's forms" {
 
 test "the list is searched by a spelling, a form, an area or an English name" {
   play(() => {
-    editor = stocked_paper()
+    editor = paper_with(varied_places)
     (address, names) = each(
       ("search=penygroes", "Pen-y-groes"),
       ("search=nghaer", "Caergybi, Caernarfon"),
@@ -38,7 +39,7 @@ test "the list is searched by a spelling, a form, an area or an English name" {
 
 test "the list is searched by a spelling to avoid, or part of one" {
   play(() => {
-    tab = paper_with_other_names().open_tab("/names?search={each("Carnarvon", "arvon")}")
+    tab = paper_with(other_named_places).open_tab("/names?search={each("Carnarvon", "arvon")}")
     expect tab.texts(listed_names) == ["Caernarfon"]
   })
 }
@@ -51,7 +52,7 @@ test "an empty list says so" {
 
 test "a name's page has its phrase after each word, and marks an exception" {
   play(() => {
-    editor = stocked_paper()
+    editor = paper_with(varied_places)
     tab = editor.open_tab("/names/{place_id(editor, "Bethesda")}")
     expect tab.texts(css(".form strong")) == ["Fethesda", "Methesda", "Bethesda"]
     expect tab.texts(css(".why")) == ["B becomes F", "B becomes M", "No change"]

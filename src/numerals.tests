@@ -1,16 +1,18 @@
 // Numerals such as Ⅱ, and any other letters or digits that stand beside a name in an article.
 import unicode
 import ../share/triggers { word_key }
-import ./drawn_paper { DrawnPaper, DrawnUse }
+import ./helpers/drawn_paper { DrawnPaper, DrawnUse }
+import ./helpers/samples { as_list, basic_places, named }
 import ./proofreading { all_corrected, marked_with, report_on }
-import ./words_like_names { listing }
 
-fn marked(article: Str, names: List<Text> = []) -> Text { marked_with(article, listing(names)) }
+fn marked(article: Str, names: List<Text> = []) -> Text {
+  marked_with(article, as_list(basic_places + named(names)))
+}
 
 test "a Roman numeral isn't part of the name in front of it" {
   expect marked("Colli i Fangor Ⅱ ddoe") == "i Fangor ✓"
   expect marked("Colli i Bangor Ⅱ ddoe") == "i Bangor → i Fangor"
-  expect all_corrected("Colli i Bangor Ⅱ ddoe", listing([])) == "Colli i Fangor Ⅱ ddoe"
+  expect all_corrected("Colli i Bangor Ⅱ ddoe", as_list(basic_places)) == "Colli i Fangor Ⅱ ddoe"
 }
 
 test "nor is it part of the name after it" {
@@ -42,7 +44,7 @@ fn stray_characters() -> List<Char> {
 
 test "no correction takes away a letter or a digit that stands beside a name, or inside one" {
   set_time_limit(2m)
-  list = listing(["Pont Isaf"])
+  list = as_list(basic_places + named(["Pont Isaf"]))
   for some_of_them in stray_characters().chunks(500) {
     article = some_of_them.map(c => "i Bangor {c}, i {c} Bangor, i Pont {c} Isaf").join(". ")
     expect all_corrected(article, list) == article.replace("i Bangor", "i Fangor")

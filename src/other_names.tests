@@ -2,20 +2,17 @@
 import unicode
 import ../share/entries { Spelling, TableException, WordException }
 import ../share/letters { capitalized }
-import ./drawn_paper { DrawnPaper, DrawnUse }
-import ./paper { renamed_entries }
+import ./helpers/drawn_paper { DrawnPaper, DrawnUse }
+import ./helpers/samples { as_list, other_named_places }
 import ./places { Listed }
 import ./proofreading { all_corrected, marked_with, report_on }
 
-pub fn renamed_list(more: List<Entry> = []) -> List<Listed> {
-  entries = renamed_entries() + more
-  List.filled_by(entries.size, i => Listed { id: "{i}", entry: entries[i] })
+fn marked(article: Str, more: List<Entry> = []) -> Text {
+  marked_with(article, as_list(other_named_places + more))
 }
 
-fn marked(article: Str, more: List<Entry> = []) -> Text { marked_with(article, renamed_list(more)) }
-
 fn corrected(article: Str, more: List<Entry> = []) -> Text {
-  all_corrected(article, renamed_list(more))
+  all_corrected(article, as_list(other_named_places + more))
 }
 
 test "a spelling to avoid is wrong, as entered or as a table would change it" {

@@ -1,14 +1,15 @@
 import test_tabs { BrowserTab, css }
 import server/scenarios
 import ./account { joined }
+import ./helpers/paper { paper_with }
+import ./helpers/samples { other_named_places, varied_places }
 import ./main { play }
-import ./paper { paper_with_other_names, stocked_paper }
 
 with scenarios, test_tabs
 
 test "a writer checks an article, takes the corrections and copies it" {
   play(() => {
-    _ = stocked_paper()
+    _ = paper_with(varied_places)
     tab = joined("wyn").open_tab("/proofread")
     tab.type("Article", "Aeth y côr o Gaernarfon i Bangor, ac yna i Borth. Yn Caergybi mae'r ŵyl.")
     tab.click("Check the names")
@@ -29,7 +30,7 @@ test "a writer checks an article, takes the corrections and copies it" {
 
 test "a quoted name is shown with the paper's phrase, and has no correction to take" {
   play(() => {
-    tab = stocked_paper().open_tab("/proofread")
+    tab = paper_with(varied_places).open_tab("/proofread")
     tab.type("Article", "o Bangor i “Caernarfon”")
     tab.click("Check the names")
     tab.click("Use “o Fangor”")
@@ -49,7 +50,7 @@ test "a quoted name is shown with the paper's phrase, and has no correction to t
 
 test "a writer is told which kind of other name each is, and takes the corrections" {
   play(() => {
-    _ = paper_with_other_names()
+    _ = paper_with(other_named_places)
     tab = joined("wyn").open_tab("/proofread")
     tab.type("Article", "O Garnarvon i Holyhead, yn Newport, i “Caernarvon”")
     tab.click("Check the names")
@@ -86,7 +87,7 @@ test "an article with no listed names, or one that's too long, is told so" {
 
 test "the corrections that were taken outlast a look at another screen" {
   play(() => {
-    tab = stocked_paper().open_tab("/proofread")
+    tab = paper_with(varied_places).open_tab("/proofread")
     tab.type("Article", "Aeth i Bangor.")
     tab.click("Check the names")
     tab.click("Use “i Fangor”")
@@ -116,7 +117,7 @@ type Return = reload | back | link
 
 test "an article is as she left it, at any stage and however she comes back" {
   play(() => {
-    tab = stocked_paper().open_tab("/proofread")
+    tab = paper_with(varied_places).open_tab("/proofread")
     article = work_until(tab, each(Stage.all))
     way = each(Return.all)
     if way is not :reload { tab.click("Write") }
@@ -133,7 +134,7 @@ test "an article is as she left it, at any stage and however she comes back" {
 test "whoever signs in next isn't shown the article" {
   play(() => {
     _ = joined("wyn")
-    tab = stocked_paper().open_tab("/proofread")
+    tab = paper_with(varied_places).open_tab("/proofread")
     _ = work_until(tab, each(Stage.all))
     tab.click("Sign out")
     tab.type("Email", "wyn@example.com")

@@ -1,11 +1,12 @@
 import ../share/forms { advise }
-import ./drawn_paper { agreed_forms, DrawnPaper, DrawnUse, written_forms }
+import ./helpers/drawn_paper { agreed_forms, DrawnPaper, DrawnUse, written_forms }
 import ./finding
+import ./helpers/samples { as_list, list_of, varied_places }
 import ./standard
-import ./tracing { DrawnPhrase, Ending, list_of, list_with_apostrophes, sample_list }
+import ./tracing { DrawnPhrase, Ending, list_with_apostrophes }
 
 // Each mention, with a tick if it's right, a question mark if it's doubtful, and its corrections.
-fn marked(article: Str) -> Text { marked_with(article, sample_list()) }
+fn marked(article: Str) -> Text { marked_with(article, as_list(varied_places)) }
 
 pub fn marked_with(article: Str, list: [Listed]) -> Text {
   mentions = proofread(article, list, standard.rulebook()).mentions
@@ -90,7 +91,7 @@ test "the report has all of the article, in order" (picks: List<(u8, Bool)>, noi
     )) => "{scraps[Int(pick) % scraps.size]}{" ".repeat(if is_spaced { 1 } else { 0 })}"
   )
   article = words.join("") + noise
-  report = proofread(article, sample_list(), standard.rulebook())
+  report = proofread(article, as_list(varied_places), standard.rulebook())
   expect report.mentions.map(it => it.before + it.text).join("") + report.rest == article
 }
 
@@ -189,7 +190,8 @@ pub fn all_corrected(article: Str, list: [Listed]) -> Text {
 }
 
 test "there's no correction to take past an opening mark, but a name's own apostrophe isn't one" {
-  expect all_corrected("o Bangor i “Caernarfon”", sample_list()) == "o Fangor i “Caernarfon”"
+  expect all_corrected("o Bangor i “Caernarfon”", as_list(varied_places))
+    == "o Fangor i “Caernarfon”"
   expect all_corrected("ym 'Rallt, ym “'Rallt”", list_of(["'Rallt"])) == "yn 'Rallt, ym “'Rallt”"
 }
 

@@ -2,8 +2,9 @@ import test_tabs { css }
 import server/scenarios { wait }
 import ../share/entries { Entry, TableException, WordException }
 import ./account { joined }
+import ./helpers/paper { paper_with, place_id }
+import ./helpers/samples { rough_places, varied_places }
 import ./main { play }
-import ./paper { place_id, small_paper, stocked_paper }
 import ./people { volunteer }
 import ./places
 import ./proposals { accepting, entry_of, proposed }
@@ -13,7 +14,7 @@ with scenarios, test_tabs
 
 test "a volunteer proposes a correction, which a writer sees once the editor accepts it" {
   play(() => {
-    editor = stocked_paper()
+    editor = paper_with(varied_places)
     id = place_id(editor, "Bangor")
     (desk, tab) = (joined("wyn").open_tab("/names/{id}"), volunteer("mair").open_tab("/names/{id}"))
     tab.click("Propose a correction")
@@ -42,7 +43,7 @@ test "a volunteer proposes a correction, which a writer sees once the editor acc
 
 test "a volunteer withdraws one proposal, and reads the editor's reply to another" {
   play(() => {
-    (editor, mair) = (stocked_paper(), volunteer("mair"))
+    (editor, mair) = (paper_with(varied_places), volunteer("mair"))
     (bangor, borth) = (place_id(editor, "Bangor"), place_id(editor, "Borth"))
     _ = proposed(mair, bangor, Entry { spelling: "Bangar" })
     tab = mair.open_tab("/names/{borth}/propose")
@@ -68,7 +69,7 @@ test "a volunteer withdraws one proposal, and reads the editor's reply to anothe
 
 test "the editor is shown which proposals an earlier one has overtaken" {
   play(() => {
-    (editor, mair) = (stocked_paper(), volunteer("mair"))
+    (editor, mair) = (paper_with(varied_places), volunteer("mair"))
     id = place_id(editor, "Borth")
     was = entry_of(mair, id)
     first = proposed(mair, id, Entry { ..was, spelling: "Y Borth" })
@@ -88,7 +89,7 @@ test "the editor is shown which proposals an earlier one has overtaken" {
 
 test "an accepted removal takes the name off the list" {
   play(() => {
-    editor = stocked_paper()
+    editor = paper_with(varied_places)
     tab = volunteer("mair").open_tab("/names/{place_id(editor, "Borth")}/propose")
     tab.click("Propose removing it")
     tab.click("Propose its removal")
@@ -100,7 +101,7 @@ test "an accepted removal takes the name off the list" {
 
 test "a proposal is sent once, though its reply is lost" {
   play(() => {
-    editor = stocked_paper()
+    editor = paper_with(varied_places)
     tab = volunteer("mair").open_tab("/names/{place_id(editor, "Borth")}/propose")
     tab.type("Agreed spelling", "Y Borth")
     tab.set_network(:lost_reply(1))
@@ -112,7 +113,7 @@ test "a proposal is sent once, though its reply is lost" {
 
 test "a volunteer is told why her second Bangor is waiting, and the editor accepts it" {
   play(() => {
-    editor = small_paper()
+    editor = paper_with(rough_places)
     tab = volunteer("mair").open_tab("/names/new")
     tab.type("Agreed spelling", "Bangor")
     tab.type("Where it is", "Ceredigion")
@@ -134,7 +135,7 @@ test "a volunteer is told why her second Bangor is waiting, and the editor accep
 
 test "a new entry's card has all of its parts and today's namesakes, and it can be declined" {
   play(() => {
-    editor = small_paper()
+    editor = paper_with(rough_places)
     _ = volunteer("mair").send(Server.places.add(Entry {
       spelling: "Y Bala",
       area: "Llŷn",

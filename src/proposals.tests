@@ -2,8 +2,9 @@ import tasks
 import server/scenarios { TestClient, kill, start }
 import ../share/entries { WordException }
 import ./account { joined, signed_in }
+import ./helpers/samples { rough_places }
 import ./main { play }
-import ./paper { checked_marks, small_paper }
+import ./helpers/paper { checked_marks, paper_with }
 import ./people { volunteer }
 import ./proposal_lists
 
@@ -100,7 +101,7 @@ fn respell(editor: TestClient, id: Str, spelling: entries.Spelling) {
 
 test "a proposal can't undo a change back, but can still change another part" {
   play(() => {
-    (editor, mair) = (small_paper(), volunteer("mair"))
+    (editor, mair) = (paper_with(rough_places), volunteer("mair"))
     id = paper.place_id(editor, "Conway")
     respelling = proposed(mair, id, Entry { spelling: "Conwy" })
     mair.send(Server.proposals.propose_removal(Seen.of(Listed { id, entry: conway }), ""))
@@ -135,7 +136,7 @@ test "a part that ends up as she asked is no clash, and nor is a change back bef
 
 test "an exception can't bring back a spelling that has been replaced" {
   play(() => {
-    (editor, mair) = (small_paper(), volunteer("mair"))
+    (editor, mair) = (paper_with(rough_places), volunteer("mair"))
     id = paper.place_id(editor, "Criccieth")
     after_i = WordException { word: "i", lead: "i", form: "Criccieth" }
     after_o = WordException { word: "o", lead: "o", form: "Cricieth" }

@@ -7,38 +7,19 @@ import ../share/entries { Entry, TableException, WordException }
 import ../share/triggers { Trigger }
 import ./account { joined, signed_in }
 import ./finding
+import ./helpers/samples { bangor, bethesda, detailed_places }
 import ./history
 import ./lookup
 import ./main { play }
-import ./paper { checked_marks, corrections, place_id }
+import ./helpers/paper { checked_marks, corrections, paper_with, place_id }
 import ./people { volunteer }
 import ./places { Listed }
 import ./proposal_lists
 import ./proposals { accepting, entry_of, newest_waiting, proposed }
-import ./standard
 import ./tables { one_row, table_named }
 import ./words
 
 with scenarios
-
-const bangor = Entry { spelling: "Bangor", area: "Arfon" }
-const caergybi = Entry { spelling: "Caergybi", area: "Môn", english: "Holyhead" }
-
-const bethesda = Entry {
-  spelling: "Bethesda",
-  area: "Dyffryn Ogwen",
-  note: "Pesda in speech",
-  word_exceptions: [WordException { word: "trwy", lead: "trwy", form: "Besda" }],
-  avoided: ["Bethesta"],
-}
-
-// Loads the standard tables and those three names, and returns the editor.
-pub fn three_names() -> TestClient {
-  editor = signed_in("editor")
-  editor.send(Server.standard.load())
-  for entry in [bethesda, caergybi, bangor] { _ = editor.send(Server.places.add(entry)) }
-  editor
-}
 
 // Takes the name off the list, and returns its id.
 pub fn removed(editor: TestClient, name: Str) -> Text {
@@ -56,7 +37,7 @@ fn line_count(client: TestClient, id: Str) -> Int { client.send(Server.history.o
 
 test "a name comes back whole, and the checker, Find, the picker and the list know it at once" {
   play(() => {
-    (editor, article) = (three_names(), "trwy Besda, i Bethesta")
+    (editor, article) = (paper_with(detailed_places), "trwy Besda, i Bethesta")
     id = removed(editor, "Bethesda")
     expect checked_marks(editor, article).is_empty()
 
@@ -75,7 +56,7 @@ test "a name comes back whole, and the checker, Find, the picker and the list kn
 
 test "a removal is undone once, even if the name is removed again" {
   play(() => {
-    editor = three_names()
+    editor = paper_with(detailed_places)
     id = removed(editor, "Bangor")
     first = putting_back(editor, id)
     _ = editor.send(first)
@@ -94,7 +75,7 @@ test "a removal is undone once, even if the name is removed again" {
 
 test "only the editor puts a name back, and only by a line that removed that name" {
   play(() => {
-    editor = three_names()
+    editor = paper_with(detailed_places)
     (id, other_id) = (removed(editor, "Bangor"), removed(editor, "Caergybi"))
     for other in [joined("wyn"), volunteer("mair")] {
       expect other.send(putting_back(other, id)) fails e
@@ -114,7 +95,7 @@ test "only the editor puts a name back, and only by a line that removed that nam
 
 test "it's refused while its place is listed again, but a namesake is no obstacle" {
   play(() => {
-    editor = three_names()
+    editor = paper_with(detailed_places)
     id = removed(editor, "Bangor")
     retyped = Entry { spelling: "BANGOR", area: "arfon", note: "Typed again" }
     other_id = editor.send(Server.places.add(retyped)).id
@@ -150,7 +131,7 @@ test "an exception comes back with its table, and the name is refused if that ha
 
 test "an exception comes back as it was, though its word has been respelled" {
   play(() => {
-    editor = three_names()
+    editor = paper_with(detailed_places)
     id = removed(editor, "Bethesda")
     triggers = editor.send(Server.tables.rulebook()).triggers
     trwy = triggers.first_where(it => it.word == "trwy") else never
@@ -163,7 +144,7 @@ test "an exception comes back as it was, though its word has been respelled" {
 
 test "a proposal from before the removal still can't be accepted, but a later one can" {
   play(() => {
-    (editor, mair) = (three_names(), volunteer("mair"))
+    (editor, mair) = (paper_with(detailed_places), volunteer("mair"))
     (id, noted) = (place_id(editor, "Bangor"), Entry { ..bangor, note: "Y ddinas" })
     _ = proposed(mair, id, Entry { ..bangor, area: "Gwynedd" })
     mair.send(Server.proposals.propose_removal(Seen.of(Listed { id, entry: bangor }), ""))
@@ -185,7 +166,7 @@ test "a proposal from before the removal still can't be accepted, but a later on
 
 test "a new entry that's waiting can't be accepted once that place has been put back" {
   play(() => {
-    (editor, mair) = (three_names(), volunteer("mair"))
+    (editor, mair) = (paper_with(detailed_places), volunteer("mair"))
     id = removed(editor, "Bangor")
     _ = editor.send(Server.places.add(Entry { ..bangor, area: "Môn" }))
     expect mair.send(Server.places.add(bangor)).is_waiting
@@ -197,7 +178,7 @@ test "a new entry that's waiting can't be accepted once that place has been put 
 
 test "when it's put back twice and typed in again at once, the place is listed once" {
   play(() => {
-    (editor, mair) = (three_names(), volunteer("mair"))
+    (editor, mair) = (paper_with(detailed_places), volunteer("mair"))
     id = removed(editor, "Bangor")
     put_back = putting_back(editor, id)
     simulate(only: [], () => {

@@ -4,12 +4,13 @@ import test_tabs { css }
 import server/scenarios { becomes_true, kill, start, TestClient, wait }
 import ../share/entries { Entry }
 import ./account { joined }
+import ./helpers/samples { detailed_places }
 import ./main { play }
-import ./paper { checked_marks, corrections, place_id }
+import ./helpers/paper { checked_marks, corrections, paper_with, place_id }
 import ./people { volunteer }
 import ./places { Listed }
 import ./proposals { accepting, entry_of, newest_waiting }
-import ./putting_back { putting_back, removed, three_names }
+import ./putting_back { putting_back, removed }
 import ./lookup
 import ./history
 
@@ -27,7 +28,7 @@ fn change(editor: TestClient, id: Str, make_edit: fn(edit Entry)) {
 
 test "a name has its old page again, and one more line, across restarts" {
   play(() => {
-    editor = three_names()
+    editor = paper_with(detailed_places)
     id = removed(editor, "Bethesda")
     kill()
     start([])
@@ -49,7 +50,7 @@ test "a name has its old page again, and one more line, across restarts" {
 
 test "the editor presses Put back, and each of the name's lines links to its page again" {
   play(() => {
-    editor = three_names()
+    editor = paper_with(detailed_places)
     id = place_id(editor, "Bangor")
     change(editor, id, entry => { entry.note = "Y ddinas" })
     _ = removed(editor, "Bangor")
@@ -68,7 +69,7 @@ test "the editor presses Put back, and each of the name's lines links to its pag
 
 test "a removal that was proposed stays accepted, and only its own line names the volunteer" {
   play(() => {
-    (editor, mair) = (three_names(), volunteer("mair"))
+    (editor, mair) = (paper_with(detailed_places), volunteer("mair"))
     id = place_id(editor, "Caergybi")
     listed = Listed { id, entry: entry_of(mair, id) }
     mair.send(Server.proposals.propose_removal(Seen.of(listed), ""))
@@ -89,7 +90,7 @@ test "a removal that was proposed stays accepted, and only its own line names th
 
 test "only a name's latest removal has the button" {
   play(() => {
-    editor = three_names()
+    editor = paper_with(detailed_places)
     id = removed(editor, "Bangor")
     _ = editor.send(putting_back(editor, id))
     change(editor, id, entry => { entry.area = "Gwynedd" })
@@ -103,7 +104,7 @@ test "only a name's latest removal has the button" {
 
 test "only the editor has the buttons, and each puts back just its own name" {
   play(() => {
-    editor = three_names()
+    editor = paper_with(detailed_places)
     ids = [removed(editor, "Bangor"), removed(editor, "Caergybi")]
     for other in [joined("wyn"), volunteer("mair")] {
       desk = other.open_tab("/names/history")
@@ -120,7 +121,7 @@ test "only the editor has the buttons, and each puts back just its own name" {
 
 test "in a second tab the button changes nothing, and she's still told so once it has gone" {
   play(() => {
-    editor = three_names()
+    editor = paper_with(detailed_places)
     id = removed(editor, "Bangor")
     first = editor.open_tab("/names/history")
     second = editor.open_tab("/names/history", browser: "laptop")
@@ -147,7 +148,7 @@ test "in a second tab the button changes nothing, and she's still told so once i
 
 test "a removal among the older changes has the button too, and a lost reply is no refusal" {
   play(() => {
-    editor = three_names()
+    editor = paper_with(detailed_places)
     id = removed(editor, "Bangor")
     for number in 1..=30 {
       _ = editor.send(Server.places.add(Entry { spelling: "Cae {number}" }))
@@ -164,7 +165,7 @@ test "a removal among the older changes has the button too, and a lost reply is 
 
 test "a refusal gives its reason, and leaves the button for when that's mended" {
   play(() => {
-    editor = three_names()
+    editor = paper_with(detailed_places)
     _ = removed(editor, "Bangor")
     other_id = editor.send(Server.places.add(Entry { spelling: "Bangor", area: "Arfon" })).id
     tab = editor.open_tab("/names/history")

@@ -7,9 +7,10 @@ import server/scenarios { kill, start, TestClient }
 import ../share/entries { Entry }
 import ./account { joined }
 import ./finding
+import ./helpers/samples { other_named_places, rough_places }
 import ./history
 import ./main { play }
-import ./paper { checked_marks, corrections, paper_with_other_names, place_id, small_paper }
+import ./helpers/paper { checked_marks, corrections, paper_with, place_id }
 import ./people { volunteer }
 import ./places { Listed }
 import ./proposal_lists
@@ -23,7 +24,7 @@ fn bangors(client: TestClient) -> Int { client.send(Server.finding.find("Bangor"
 
 test "a volunteer's second entry doesn't overrule the first" {
   play(() => {
-    (editor, mair) = (small_paper(), volunteer("mair"))
+    (editor, mair) = (paper_with(rough_places), volunteer("mair"))
     _ = mair.send(Server.places.add(Entry { spelling: "Bangor", never_changes: true }))
     _ = mair.send(Server.places.add(Entry { spelling: "Bala" }))
     expect checked_marks(editor, "i Bangor, i Fala") == [:wrong]
@@ -32,7 +33,7 @@ test "a volunteer's second entry doesn't overrule the first" {
 
 test "it's listed once the editor accepts it, and its history names them both" {
   play(() => {
-    (editor, mair, wyn) = (small_paper(), volunteer("mair"), joined("wyn"))
+    (editor, mair, wyn) = (paper_with(rough_places), volunteer("mair"), joined("wyn"))
     added = mair.send(Server.places.add(second_bangor))
     kill()
     start([])
@@ -46,7 +47,7 @@ test "it's listed once the editor accepts it, and its history names them both" {
 
 test "only a volunteer's entry for a listed name waits, and one for a listed place is refused" {
   play(() => {
-    (editor, mair) = (small_paper(), volunteer("mair"))
+    (editor, mair) = (paper_with(rough_places), volunteer("mair"))
     expect mair.send(Server.places.add(Entry { spelling: "Bala" })).is_waiting
     expect mair.send(Server.places.add(Entry { spelling: "Y Bangor", area: "Môn" })).is_waiting
     expect mair.send(Server.places.add(Entry { spelling: "YBala", area: "Môn" })).is_waiting
@@ -65,7 +66,7 @@ type Afterwards = kept | respelled | removed
 
 test "it can't be accepted once the editor has listed that place, whatever became of it" {
   play(() => {
-    (editor, mair) = (small_paper(), volunteer("mair"))
+    (editor, mair) = (paper_with(rough_places), volunteer("mair"))
     _ = mair.send(Server.places.add(second_bangor))
     entry = Entry { spelling: "Bangor", area: "Ceredigion" }
     (id, afterwards) = (editor.send(Server.places.add(entry)).id, each(Afterwards.all))
@@ -91,7 +92,7 @@ test "it can't be accepted once the editor has listed that place, whatever becam
 
 test "the editor is asked again if a namesake was listed after the card was shown" {
   play(() => {
-    (editor, mair) = (small_paper(), volunteer("mair"))
+    (editor, mair) = (paper_with(rough_places), volunteer("mair"))
     _ = mair.send(Server.places.add(second_bangor))
     from_an_old_screen = accepting(editor, newest_waiting(editor))
     _ = editor.send(Server.places.add(Entry { spelling: "Bangor", area: "Dyffryn Teifi" }))
@@ -123,7 +124,7 @@ fn waits_for(volunteer: TestClient, spelling: Str) -> List<Text> {
 
 test "her entry waits if its name is a place's other name, and not for a changed form of one" {
   play(() => {
-    (editor, mair) = (paper_with_other_names(), volunteer("mair"))
+    (editor, mair) = (paper_with(other_named_places), volunteer("mair"))
     expect waits_for(mair, "Conway") == ["Conwy"]
     expect waits_for(mair, "Y Mold") == ["Yr Wyddgrug"]
     expect waits_for(mair, "new-port") == ["Casnewydd", "Trefdraeth"]
@@ -138,7 +139,7 @@ test "her entry waits if its name is a place's other name, and not for a changed
 
 test "her new entry's own spellings to avoid count at once" {
   play(() => {
-    (_, mair) = (paper_with_other_names(), volunteer("mair"))
+    (_, mair) = (paper_with(other_named_places), volunteer("mair"))
     cricieth = Entry { spelling: "Cricieth", avoided: ["Criccieth"] }
     expect not mair.send(Server.places.add(cricieth)).is_waiting
     expect corrections(mair, "o Criccieth") == ["o Gricieth"]
@@ -147,7 +148,7 @@ test "her new entry's own spellings to avoid count at once" {
 
 test "her new entry doesn't wait on account of its own other names" {
   play(() => {
-    (_, mair) = (paper_with_other_names(), volunteer("mair"))
+    (_, mair) = (paper_with(other_named_places), volunteer("mair"))
     entry = each(
       Entry { spelling: "Afon Menai", avoided: ["Menai"] },
       Entry { spelling: "Afon Menai", english: "Menai" },
@@ -158,7 +159,7 @@ test "her new entry doesn't wait on account of its own other names" {
 
 test "the editor is asked again if a place took that other name after the card was shown" {
   play(() => {
-    (editor, mair) = (paper_with_other_names(), volunteer("mair"))
+    (editor, mair) = (paper_with(other_named_places), volunteer("mair"))
     _ = waits_for(mair, "Conway")
     from_an_old_screen = accepting(editor, newest_waiting(editor))
     id = place_id(editor, "Menai")

@@ -6,7 +6,7 @@ import ../share/forms { Rulebook }
 import ../share/letters { Change, LetterTable }
 import ../share/triggers { Trigger }
 import ./account { joined, signed_in }
-import ./drawn_paper { DrawnRow, DrawnTrigger, TableId }
+import ./helpers/drawn_paper { DrawnRow, DrawnTrigger, TableId }
 import ./main { play }
 import ./people { invited, volunteer }
 import ./tables { Sheet, SheetRow }

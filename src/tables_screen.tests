@@ -2,8 +2,9 @@ import test_tabs { css }
 import server/scenarios
 import ../share/entries { Entry }
 import ./account { joined, signed_in }
+import ./helpers/paper { paper_with }
+import ./helpers/samples { varied_places }
 import ./main { play }
-import ./paper { stocked_paper }
 import ./people { volunteer }
 import ./places
 import ./tables
@@ -66,7 +67,7 @@ test "the editor enters a table and a word that triggers it, and removes them ag
 
 test "before saving a table, the editor sees whose forms it would change" {
   play(() => {
-    tab = stocked_paper().open_tab("/tables")
+    tab = paper_with(varied_places).open_tab("/tables")
     tab.click("Edit Soft")
     expect tab.is_visible("No listed name would get a different form.")
 
@@ -80,7 +81,7 @@ test "before saving a table, the editor sees whose forms it would change" {
 
 test "an edit that changes many names counts them all, and lists the first few" {
   play(() => {
-    editor = stocked_paper()
+    editor = paper_with(varied_places)
     for number in 1..=13 {
       _ = editor.send(Server.places.add(Entry { spelling: "Tyddyn {number}" }))
     }
@@ -95,7 +96,7 @@ test "an edit that changes many names counts them all, and lists the first few" 
 
 test "a volunteer is offered no way to edit the tables, and can't open the editor's form" {
   play(() => {
-    soft = tables.table_named(stocked_paper(), "Soft")
+    soft = tables.table_named(paper_with(varied_places), "Soft")
     tab = volunteer("mair").open_tab("/tables")
     expect tab.count(css("main button, main a")) == 0
     tab.visit("/tables/{soft.id}/edit")
@@ -105,7 +106,7 @@ test "a volunteer is offered no way to edit the tables, and can't open the edito
 
 test "the editor is told which names keep a word from being respelled" {
   play(() => {
-    tab = stocked_paper().open_tab("/tables")
+    tab = paper_with(varied_places).open_tab("/tables")
     tab.click("Edit o")
     tab.type("Word", "oddi")
     tab.click("Save")

@@ -1,18 +1,10 @@
 import ../share/entries { TableException, WordException }
 import ../share/forms { regular_form }
-import ./paper { sample_entries }
+import ./helpers/samples { as_list, list_of, varied_places }
 import ./standard
 
-pub fn sample_list() -> List<Listed> {
-  sample_entries("soft").map(entry => Listed { id: entry.spelling, entry })
-}
-
-pub fn list_of(names: List<Text>) -> List<Listed> {
-  names.map(name => Listed { id: name, entry: Entry { spelling: name } })
-}
-
 fn traced(typed: Str) -> Text {
-  sources(sample_list(), standard.rulebook(), typed).map(it => it.id).join(", ")
+  sources(as_list(varied_places), standard.rulebook(), typed).map(it => it.id).join(", ")
 }
 
 expect traced("Nghaernarfon") == "Caernarfon"
@@ -75,7 +67,8 @@ pub fn Ending.text(self) -> Text {
 
 // The sample list, and names that have an apostrophe of their own.
 pub fn list_with_apostrophes() -> List<Listed> {
-  sample_list() + list_of(["Pentre", "Pentre'r Felin", "Tre'r-ddôl", "Tŷ'n Lôn", "Hendre'r"])
+  as_list(varied_places)
+    + list_of(["Pentre", "Pentre'r Felin", "Tre'r-ddôl", "Tŷ'n Lôn", "Hendre'r"])
 }
 
 // Any form of any of those names, right or wrong, after one of the paper's words or by itself.

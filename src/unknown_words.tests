@@ -4,10 +4,12 @@ import test_tabs { BrowserTab, css }
 import server/scenarios { becomes_true, TestClient, wait }
 import ../share/entries { Entry, WordException }
 import ../share/triggers { Trigger, Variant }
+import ./helpers/paper { paper_with }
+import ./helpers/samples { detailed_places }
 import ./main { play }
 import ./places
 import ./proposals { entry_of }
-import ./putting_back { removed, three_names }
+import ./putting_back { removed }
 import ./tables
 import ./words
 
@@ -27,7 +29,7 @@ fn notices(tab: BrowserTab) -> Text { tab.texts(css("[data-kind=warning]")).join
 
 test "the editor is told when a name comes back with an exception for a respelled word" {
   play(() => {
-    editor = three_names()
+    editor = paper_with(detailed_places)
     id = removed(editor, "Bethesda")
     tab = editor.open_tab("/names/history")
     tab.click("Put back Bethesda")
@@ -48,7 +50,7 @@ test "the editor is told when a name comes back with an exception for a respelle
 
 test "each notice stays until it's dismissed or the screen is left, even if a reply was lost" {
   play(() => {
-    editor = three_names()
+    editor = paper_with(detailed_places)
     word_exceptions =
       ["heibio", "trwy"].map(word => WordException { word, lead: word, form: "Conwy" })
     _ = editor.send(Server.places.add(Entry { spelling: "Conwy", word_exceptions }))
@@ -102,7 +104,7 @@ fn Fate.meet(self, editor: TestClient, word: Str) {
 
 test "a notice names just the exceptions' words that aren't in the tables, whatever the reason" {
   play(() => {
-    (editor, first) = (three_names(), each(Fate.all))
+    (editor, first) = (paper_with(detailed_places), each(Fate.all))
     fates = [("am", first), ("dros", each(Fate.unchanged, Fate.removed_since)), ("i", :unchanged)]
     word_exceptions = fates.map(((word, _)) => WordException { word, lead: word, form: "Conwy" })
     conwy = Entry { spelling: "Conwy", word_exceptions }

@@ -1,8 +1,9 @@
 // No screen says that a name isn't listed unless the server has said so.
 import test_tabs { BrowserTab, css }
 import server/scenarios { becomes_true, wait }
+import ./helpers/paper { paper_with }
+import ./helpers/samples { basic_places }
 import ./main { play }
-import ./paper { paper_with }
 
 with scenarios, test_tabs
 
@@ -22,7 +23,7 @@ test "whatever was looked up before, no screen denies a listed name while it's c
   set_time_limit(2m)
   play(() => {
     (lookup, earlier) = (each(Lookup.all), each("", "Zzz", "Bala"))
-    (tab, field) = (paper_with([]).open_tab(lookup.address), css(lookup.field))
+    (tab, field) = (paper_with(basic_places).open_tab(lookup.address), css(lookup.field))
     tab.type(field, earlier)
     wait(1s)
     expect denies(tab) == (earlier == "Zzz")
@@ -46,7 +47,7 @@ test "whatever was looked up before, no screen denies a listed name while it's c
 
 test "nor does Write deny a name that was picked, whichever was picked before" {
   play(() => {
-    tab = paper_with([]).open_tab(each("/", "/?name=gone"))
+    tab = paper_with(basic_places).open_tab(each("/", "/?name=gone"))
     for name in ["Bangor", "Caergybi", "Bangor"] {
       tab.type("Place", name)
       tab.set_network(:offline)

@@ -2,9 +2,10 @@ import server/scenarios { TestClient }
 import ../share/entries { Entry, WordException }
 import ../share/forms { advise }
 import ./account { signed_in }
-import ./drawn_paper { DrawnTrigger }
+import ./helpers/drawn_paper { DrawnTrigger }
+import ./helpers/samples { rough_places }
 import ./main { play }
-import ./paper { checked_marks, small_paper }
+import ./helpers/paper { checked_marks, paper_with }
 import ./people { volunteer }
 import ./places
 import ./tables
@@ -48,7 +49,7 @@ fn respell(editor: TestClient, word: Str, spelling: triggers.Word) {
 
 test "a word that a name has an exception for can be edited or removed, but not respelled" {
   play(() => {
-    editor = small_paper()
+    editor = paper_with(rough_places)
     expect respell(editor, "trwy", "trw") fails e
       and e.message == "“trwy” can't be respelled, since 1 name has an exception for it: Bethesda."
     expect checked_marks(editor, "trwy Besda") == [:right]
@@ -66,7 +67,7 @@ test "a word that a name has an exception for can be edited or removed, but not 
 
 test "the refusal counts the names, and gives the first five in the list's order" {
   play(() => {
-    editor = small_paper()
+    editor = paper_with(rough_places)
     for spelling in ["Nefyn", "Chwilog", "Y Bontnewydd", "Llanberis", "Cwm", "Aber"] {
       exception = WordException { word: "Trwy", lead: "drwy", form: spelling }
       _ = editor.send(Server.places.add(Entry { spelling, word_exceptions: [exception] }))
@@ -81,7 +82,7 @@ test "the refusal counts the names, and gives the first five in the list's order
 
 test "a capital is no respelling, and a word can be respelled as one that an exception has" {
   play(() => {
-    editor = small_paper()
+    editor = paper_with(rough_places)
     respell(editor, "trwy", " Trwy")
     editor.send(Server.words.remove(Seen.of(saved_word(editor, "trwy"))))
     respell(editor, "drwy", "trwy")

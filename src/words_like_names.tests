@@ -4,22 +4,16 @@ import server/scenarios
 import ../share/entries { Entry }
 import ../share/forms { advise }
 import ../share/letters { capitalized }
-import ./drawn_paper { DrawnPaper, DrawnUse }
+import ./helpers/drawn_paper { DrawnPaper, DrawnUse }
+import ./helpers/samples { as_list, basic_places, list_of, named }
 import ./main { play }
-import ./paper { checked_marks, corrections, paper_with }
+import ./helpers/paper { checked_marks, corrections, paper_with }
 import ./people { volunteer }
 import ./places { Listed }
 import ./proofreading { all_corrected, marked_with, report_on }
-import ./tracing { list_of }
-
-// Bangor, Y Bala, Caergybi and these names.
-pub fn listing(more: List<Text>) -> List<Listed> {
-  caergybi = Listed { id: "Caergybi", entry: Entry { spelling: "Caergybi", english: "Holyhead" } }
-  list_of(["Bangor", "Y Bala"]) + [caergybi] + list_of(more)
-}
 
 fn marked(article: Str, more: List<Text> = ["Gam", "Cân", "Tros"]) -> Text {
-  marked_with(article, listing(more))
+  marked_with(article, as_list(basic_places + named(more)))
 }
 
 test "a word that begins a sentence is checked with the name after it" {
@@ -29,7 +23,7 @@ test "a word that begins a sentence is checked with the name after it" {
   expect marked("Dros Bangor") == "Dros Bangor → Dros Fangor"
   expect marked("Am Holyhead") == "Am Holyhead ? Am Gaergybi"
   expect marked("Am “Bangor”") == "Am “Bangor ? Am Fangor"
-  expect all_corrected("Am “Bangor”", listing(["Gam"])) == "Am “Bangor”"
+  expect all_corrected("Am “Bangor”", as_list(basic_places + named(["Gam"]))) == "Am “Bangor”"
 }
 
 test "it stays a name after a known word, or with no name directly after it" {
@@ -55,7 +49,7 @@ test "a name isn't made out of a word and the next name's article" {
 
 test "a volunteer can't hide a wrong phrase by listing its word" with scenarios {
   play(() => {
-    _ = paper_with([])
+    _ = paper_with(basic_places)
     mair = volunteer("mair")
     for spelling in ["Yn", "I"] {
       expect not mair.send(Server.places.add(Entry { spelling })).is_waiting
@@ -106,6 +100,6 @@ test "a word and any name after it are marked as if no listed name had a form li
   // A name has one article at most.
   choices = if name.lower_ascii().cut(' ').0 is "y" | "yr" { 3 } else { openings.size }
   article = "{front} {openings[Int(opening) % choices]}{name}"
-  list = paper.list() + listing([])
+  list = paper.list() + as_list(basic_places)
   expect report_on(article, list + list_of([front]), paper) == report_on(article, list, paper)
 }

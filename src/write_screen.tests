@@ -3,9 +3,10 @@ import test_tabs { BrowserTab, css }
 import server/scenarios { becomes_true, TestClient, wait }
 import ../share/entries { Entry, WordException }
 import ./account { joined }
+import ./helpers/paper { paper_with, place_id }
+import ./helpers/samples { basic_places, named, other_named_places, varied_places }
 import ./lookup
 import ./main { play }
-import ./paper { paper_with, paper_with_other_names, place_id, stocked_paper }
 import ./places
 import ./putting_back { removed }
 import ./tables
@@ -21,7 +22,7 @@ fn answer(tab: BrowserTab) -> Text { tab.texts(css(".headline, .reason")).join("
 
 test "a writer picks a name and a word, and copies the phrase" {
   play(() => {
-    _ = stocked_paper()
+    _ = paper_with(varied_places)
     tab = joined("wyn").open_tab("/")
     tab.type("Place", "caer")
     expect tab.texts(css("[role=option] span")) == ["Caergybi", "Caernarfon"]
@@ -39,7 +40,7 @@ test "a writer picks a name and a word, and copies the phrase" {
 
 test "each kind of answer gives its reason" {
   play(() => {
-    tab = stocked_paper().open_tab("/")
+    tab = paper_with(varied_places).open_tab("/")
     for (name, word, expected) in [
       ("chwilog", "i", "i Chwilog | “i” triggers the Soft table, where Ch stays."),
       ("glanaber", "O", "o Lanaber | “o” triggers the Soft table, where G is dropped."),
@@ -72,7 +73,7 @@ test "each kind of answer gives its reason" {
 
 test "an open answer follows the editor's change to a table, and the name's removal" {
   play(() => {
-    editor = stocked_paper()
+    editor = paper_with(varied_places)
     (id, soft) = (place_id(editor, "Bangor"), tables.table_named(editor, "Soft"))
     tab = joined("wyn").open_tab("/?name={id}&word=i")
     expect answer(tab).starts_with("i Fangor")
@@ -99,7 +100,7 @@ test "a new paper's first screen says what's missing" {
 
 test "before the server replies, Enter doesn't pick a name that was offered for other letters" {
   play(() => {
-    tab = stocked_paper().open_tab("/")
+    tab = paper_with(varied_places).open_tab("/")
     tab.type("Place", "b")
     tab.set_network(:offline)
     tab.type("Place", "porth")
@@ -111,7 +112,7 @@ test "before the server replies, Enter doesn't pick a name that was offered for 
 
 test "names that begin with what's typed come first, and a picked name's note is shown" {
   play(() => {
-    tab = stocked_paper().open_tab("/")
+    tab = paper_with(varied_places).open_tab("/")
     tab.type("Place", "lla")
     expect tab.texts(css("[role=option] span")) == ["Llanaber", "Glanaber"]
     pick(tab, "caernarfon")
@@ -122,7 +123,7 @@ test "names that begin with what's typed come first, and a picked name's note is
 
 test "an exception for a word still applies when that's only a spelling of another" {
   play(() => {
-    editor = stocked_paper()
+    editor = paper_with(varied_places)
     exception = WordException { word: "ym", lead: "ym", form: "Methel Bach" }
     _ = editor.send(Server.places.add(Entry { spelling: "Bethel", word_exceptions: [exception] }))
     tab = editor.open_tab("/")
@@ -136,7 +137,7 @@ test "an exception for a word still applies when that's only a spelling of anoth
 
 test "a word typed as a name's exception spells it gets that exception" {
   play(() => {
-    editor = stocked_paper()
+    editor = paper_with(varied_places)
     exception = WordException { word: "o", lead: "oddi ar", form: "Ynys Enlli" }
     _ = editor.send(Server.places.add(Entry { spelling: "Enlli", word_exceptions: [exception] }))
     tab = editor.open_tab("/")
@@ -148,7 +149,7 @@ test "a word typed as a name's exception spells it gets that exception" {
 
 test "each of a dozen places that share a name can be picked" {
   play(() => {
-    editor = stocked_paper()
+    editor = paper_with(varied_places)
     for number in reverse 10..22 {
       _ = editor.send(Server.places.add(Entry { spelling: "Tŷ Newydd", area: "Plwyf {number}" }))
     }
@@ -169,7 +170,7 @@ test "the menu's Write link leads back to the first screen" {
 
 test "a place is picked by a spelling to avoid" {
   play(() => {
-    tab = paper_with_other_names().open_tab("/?word=i")
+    tab = paper_with(other_named_places).open_tab("/?word=i")
     tab.type("Place", "Carnarvon")
     expect tab.texts(css("[role=option]")) == ["Caernarfon"]
     tab.press("enter")
@@ -179,7 +180,7 @@ test "a place is picked by a spelling to avoid" {
 
 fn paper_with_porth() -> TestClient {
   names = "Aberporth Porth Bryn Cemaes Dinas Edern Garn Harlech Llanrug Morfa Nefyn"
-  paper_with(names.words().list().map(it => Text(it)))
+  paper_with(basic_places + named(names.words().list().map(it => Text(it))))
 }
 
 const offers = css("[role=option] span")
@@ -245,7 +246,7 @@ const no_longer_listed = "That name is no longer on the list."
 
 test "a picked name stays in its box until the server answers, and only then may be gone" {
   play(() => {
-    editor = paper_with([])
+    editor = paper_with(basic_places)
     tab = joined("wyn").open_tab("/?word=yn")
     tab.type("Place", "Bang")
     tab.set_network(:offline)

@@ -1,11 +1,11 @@
 // A paper whose tables, words and names are generated. Each part comes from a few choices, so that
 // names often share a form, and words a spelling.
 import unicode
-import ../share/entries { Entry, TableException, WordException }
-import ../share/forms { form_under, regular_form, Rulebook }
-import ../share/letters { capitalized, Change, LetterTable }
-import ../share/triggers { Trigger, Variant }
-import ./places { Listed }
+import ../../share/entries { Entry, TableException, WordException }
+import ../../share/forms { form_under, regular_form, Rulebook }
+import ../../share/letters { capitalized, Change, LetterTable }
+import ../../share/triggers { Trigger, Variant }
+import ../places { Listed }
 
 pub type Start = p | t | c | b | g | m | l | ll | ch | ng | tr | a | y
 
