@@ -5,13 +5,14 @@ import server/two_worlds
 import ../share/entries { Entry, TableException }
 import ../share/triggers { Trigger }
 import ./account { joined, signed_in }
+import ./helpers/requests { one_row, proposed }
 import ./main { play }
 import ./people { invited }
-import ./proposals { proposed }
-import ./tables { one_row }
-import ./words
 import ./places
+import ./proposals
 import ./standard
+import ./tables
+import ./words
 
 // Everyone works on the same list, so this is about roles. It finds each export by itself, and
 // fails if a visitor, a writer or a volunteer can use one that isn't listed for them below.

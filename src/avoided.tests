@@ -1,24 +1,21 @@
 // An entry's spellings to avoid, as they're saved, proposed and merged.
-import calls { Edit }
-import server/scenarios { kill, start, TestClient }
+import server/scenarios { kill, start }
 import ../share/entries { Entry, Spelling }
 import ./account { joined }
+import ./helpers/paper { paper_with }
+import ./helpers/requests {
+  accepting, checked_marks, corrections, edit_entry, entry_of, place_id, proposed,
+}
 import ./helpers/samples { other_named_places }
 import ./main { play }
-import ./helpers/paper { checked_marks, corrections, paper_with, place_id }
 import ./people { volunteer }
 import ./places
 import ./proposal_lists
-import ./proposals { accepting, entry_of, proposed }
 
 with scenarios
 
 fn avoiding(entry: Entry, more: List<Spelling>) -> Entry {
   Entry { ..entry, avoided: entry.avoided + more }
-}
-
-fn save(editor: TestClient, id: Str, entry: Entry) {
-  _ = editor.send(Server.places.update(id, Edit.of(entry_of(editor, id), entry)))
 }
 
 test "spellings to avoid are tidied, and keep their order across a restart" {
@@ -45,7 +42,7 @@ test "one that's the same as another, or as the agreed spelling, is refused" {
       ("Con-way", "Con-way counts as Conway, which is already a spelling to avoid."),
     )
     entry = avoiding(entry_of(editor, id), [Spelling(spelling)])
-    expect save(editor, id, entry) fails e and e.message == reason
+    expect edit_entry(editor, id, _ => entry) fails e and e.message == reason
     expect proposed(mair, id, entry) fails e and e.message == reason
     expect mair.send(Server.places.add(Entry { ..entry, area: "Llŷn" })) fails e
       and e.message == reason
@@ -57,8 +54,8 @@ test "a name has up to 20" {
     editor = paper_with(other_named_places)
     id = place_id(editor, "Conwy")
     full = avoiding(entry_of(editor, id), List.filled_by(19, i => Spelling("Conwy {i}")))
-    save(editor, id, full)
-    expect save(editor, id, avoiding(full, ["Aberconwy"])) fails e
+    edit_entry(editor, id, _ => full)
+    expect edit_entry(editor, id, _ => avoiding(full, ["Aberconwy"])) fails e
       and e.message == "A name can have up to 20 spellings to avoid."
   })
 }
@@ -71,7 +68,7 @@ test "they're one part, so of two proposals that add one, only the first can be 
     first = proposed(mair, id, avoiding(was, ["Porthaethwey"]))
     second = proposed(mair, id, avoiding(was, ["Porthathwy"]))
     expect checked_marks(joined("wyn"), "i Borthaethwey").is_empty()
-    save(editor, id, Entry { ..was, note: "On the strait." })
+    edit_entry(editor, id, it => Entry { ..it, note: "On the strait." })
     editor.send(accepting(editor, first))
     expect corrections(mair, "i Borthaethwey") == ["i Borthaethwy"]
     expect entry_of(mair, id) == Entry { ..was, note: "On the strait.", avoided: ["Porthaethwey"] }
@@ -86,7 +83,7 @@ test "a proposal can't be accepted once the name has the spelling that it would 
     id = place_id(editor, "Conwy")
     was = entry_of(editor, id)
     proposal = proposed(mair, id, avoiding(was, ["Aberconwy"]))
-    save(editor, id, Entry { ..was, spelling: "Aberconwy" })
+    edit_entry(editor, id, it => Entry { ..it, spelling: "Aberconwy" })
     expect editor.send(accepting(editor, proposal)) fails e
       and e.message.starts_with("Aberconwy can't be a spelling to avoid")
     [card] = mair.send(Server.proposal_lists.waiting(none)) else never

@@ -1,14 +1,12 @@
 // An entry's spellings to avoid, on its forms, its page, its cards and its history.
-import calls { Edit }
 import test_tabs { css }
 import server/scenarios
 import ../share/entries { Entry, Spelling }
+import ./helpers/paper { paper_with }
+import ./helpers/requests { checked_marks, corrections, edit_entry, place_id }
 import ./helpers/samples { other_named_places }
 import ./main { play }
-import ./helpers/paper { checked_marks, corrections, paper_with, place_id }
 import ./people { volunteer }
-import ./places
-import ./proposals { entry_of }
 
 with scenarios, test_tabs
 
@@ -82,9 +80,8 @@ test "there's no offer if the old spelling is the same as the new, or would be a
     editor = paper_with(other_named_places)
     id = place_id(editor, "Menai")
     (spelling, count, offers) = each(("Y Menai", 0, 0), ("Fenai", 19, 1), ("Fenai", 20, 0))
-    was = entry_of(editor, id)
     avoided = List.filled_by(count, i => Spelling("Menai {i}"))
-    _ = editor.send(Server.places.update(id, Edit.of(was, Entry { ..was, avoided })))
+    edit_entry(editor, id, was => Entry { ..was, avoided })
     tab = editor.open_tab("/names/{id}/edit")
     tab.type("Agreed spelling", spelling)
     expect tab.count(offer) == offers

@@ -1,13 +1,12 @@
-import calls { Edit }
 import test_tabs { css }
 import server/scenarios { wait }
 import ../share/entries { Entry }
 import ./account { joined }
-import ./helpers/paper { paper_with, place_id }
+import ./helpers/paper { paper_with }
+import ./helpers/requests { edit_entry, place_id }
 import ./helpers/samples { varied_places }
 import ./main { play }
 import ./people { volunteer }
-import ./places
 
 with scenarios, test_tabs
 
@@ -81,8 +80,7 @@ test "an edit doesn't overwrite one that was saved while the form was open" {
     id = place_id(editor, "Bangor")
     tab = editor.open_tab("/names/{id}/edit")
     tab.type("Note for writers", "The city.")
-    was = editor.send(Server.places.one(id)).entry
-    _ = editor.send(Server.places.update(id, Edit.of(was, Entry { ..was, area: "Gwynedd" })))
+    edit_entry(editor, id, was => Entry { ..was, area: "Gwynedd" })
     wait(15s)
     tab.click("Save")
     tab.click("Save")

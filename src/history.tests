@@ -1,12 +1,13 @@
-import calls { Edit, Seen }
+import calls { Seen }
 import test_tabs { css }
 import server/scenarios
 import ../share/entries { TableException, WordException }
 import ./account { joined, signed_in }
+import ./helpers/requests { edit_entry, one_row, remove_place, table_named }
 import ./main { play }
 import ./people { volunteer }
-import ./places { Listed }
-import ./tables { one_row, table_named }
+import ./places
+import ./tables
 
 with scenarios, test_tabs
 
@@ -16,8 +17,8 @@ test "a name's history says who changed what, and outlasts its removal" {
     id = volunteer("mair").send(Server.places.add(first)).id
     exception = WordException { word: "i", lead: "i", form: "Gonwy" }
     second = Entry { spelling: "Conwy", word_exceptions: [exception] }
-    _ = editor.send(Server.places.update(id, Edit.of(first, second)))
-    _ = editor.send(Server.places.update(id, Edit.of(second, second)))
+    edit_entry(editor, id, _ => second)
+    edit_entry(editor, id, unchanged => unchanged)
 
     tab = joined("wyn").open_tab("/names/{id}")
     expect tab.texts(css(".events p")) == ["The editor changed Conwy", "mair added Conway"]
@@ -25,7 +26,7 @@ test "a name's history says who changed what, and outlasts its removal" {
     expect tab.texts(css("del")) == ["Conway", "Check this."]
     expect tab.texts(css("ins")) == ["Conwy", "i Gonwy"]
 
-    editor.send(Server.places.remove(Seen.of(Listed { id, entry: second })))
+    remove_place(editor, id)
     tab.visit("/names")
     tab.click("Recent changes")
     expect tab.texts(css(".events p"))[0] == "The editor removed Conwy"
@@ -43,7 +44,7 @@ test "the history still shows each exception once its table has been removed" {
 
     odd = Entry { ..plain, table_exceptions }
     id = editor.send(Server.places.add(odd)).id
-    _ = editor.send(Server.places.update(id, Edit.of(odd, plain)))
+    edit_entry(editor, id, _ => plain)
     for name in ["Soft", "Nasal"] {
       editor.send(Server.tables.remove(Seen.of(table_named(editor, name))))
     }

@@ -1,11 +1,11 @@
 import test_tabs { css }
 import server/scenarios
 import ../share/entries { Entry }
-import ./helpers/paper { paper_with, place_id }
+import ./helpers/paper { paper_with }
+import ./helpers/requests { place_id, proposed }
 import ./helpers/samples { varied_places }
 import ./main { play }
 import ./people { volunteer }
-import ./proposals { proposed }
 
 with scenarios, test_tabs
 

@@ -1,7 +1,8 @@
 import test_tabs { css }
 import server/scenarios
 import ./account { joined }
-import ./helpers/paper { paper_with, place_id }
+import ./helpers/paper { paper_with }
+import ./helpers/requests { place_id }
 import ./helpers/samples { other_named_places, varied_places }
 import ./main { play }
 

@@ -2,13 +2,12 @@ import test_tabs { css }
 import server/scenarios { wait }
 import ../share/entries { Entry, TableException, WordException }
 import ./account { joined }
-import ./helpers/paper { paper_with, place_id }
+import ./helpers/paper { paper_with }
+import ./helpers/requests { accepting, entry_of, place_id, proposed, table_named }
 import ./helpers/samples { rough_places, varied_places }
 import ./main { play }
 import ./people { volunteer }
 import ./places
-import ./proposals { accepting, entry_of, proposed }
-import ./tables { table_named }
 
 with scenarios, test_tabs
 

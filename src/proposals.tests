@@ -1,36 +1,19 @@
 import tasks
-import server/scenarios { TestClient, kill, start }
+import server/scenarios { kill, start }
 import ../share/entries { WordException }
 import ./account { joined, signed_in }
+import ./helpers/paper { paper_with }
+import ./helpers/requests {
+  accepting, checked_marks, edit_entry, entry_of, newest_waiting, place_id, proposed, remove_place,
+}
 import ./helpers/samples { rough_places }
 import ./main { play }
-import ./helpers/paper { checked_marks, paper_with }
 import ./people { volunteer }
 import ./proposal_lists
 
 with scenarios
 
 const conway = Entry { spelling: "Conway" }
-
-pub fn entry_of(client: TestClient, id: Str) -> Entry { client.send(Server.places.one(id)).entry }
-
-// Proposes this entry in place of the listed one, and returns the proposal's id.
-pub fn proposed(author: TestClient, place_id: Str, wanted: Entry, reason: Str = "") -> Text {
-  _ = author.send(
-    Server.proposals.propose(place_id, Edit.of(entry_of(author, place_id), wanted), reason)
-  )
-  newest_waiting(author)
-}
-
-pub fn newest_waiting(client: TestClient) -> Text {
-  copy (client.send(Server.proposal_lists.waiting(none)).last() else never).id
-}
-
-pub fn accepting(editor: TestClient, proposal_id: Str) -> calls.ExportCall<()> {
-  waiting = editor.send(Server.proposal_lists.waiting(none))
-  shown = waiting.first_where(it => it.id == proposal_id) else never
-  Server.proposals.accept(Seen.of(shown.decision))
-}
 
 test "a correction changes nothing until the editor accepts it, even across a restart" {
   play(() => {
@@ -94,21 +77,16 @@ test "a second correction is merged with the first, unless it's to the same part
   })
 }
 
-fn respell(editor: TestClient, id: Str, spelling: entries.Spelling) {
-  was = entry_of(editor, id)
-  _ = editor.send(Server.places.update(id, Edit.of(was, Entry { ..was, spelling })))
-}
-
 test "a proposal can't undo a change back, but can still change another part" {
   play(() => {
     (editor, mair) = (paper_with(rough_places), volunteer("mair"))
-    id = paper.place_id(editor, "Conway")
+    id = place_id(editor, "Conway")
     respelling = proposed(mair, id, Entry { spelling: "Conwy" })
     mair.send(Server.proposals.propose_removal(Seen.of(Listed { id, entry: conway }), ""))
     removal = newest_waiting(mair)
     noting = proposed(mair, id, Entry { ..conway, note: "castell" })
-    respell(editor, id, "Conwy")
-    respell(editor, id, "Conway")
+    edit_entry(editor, id, was => Entry { ..was, spelling: "Conwy" })
+    edit_entry(editor, id, was => Entry { ..was, spelling: "Conway" })
 
     expect editor.send(accepting(editor, respelling)) fails e
       and e.message.starts_with("The same part of this name has been changed and changed back")
@@ -125,7 +103,10 @@ test "a part that ends up as she asked is no clash, and nor is a change back bef
     (editor, mair) = (signed_in("editor"), volunteer("mair"))
     id = mair.send(Server.places.add(conway)).id
     first = proposed(mair, id, Entry { spelling: "Conwy", note: "castell" })
-    for spelling in ["Aberconwy", "Conway", "Conwy"] { respell(editor, id, spelling) }
+    for spelling in ["Aberconwy", "Conway", "Conwy"] {
+      edit_entry(editor, id, was => Entry { ..was, spelling })
+    }
+
     editor.send(accepting(editor, first))
     expect entry_of(mair, id) == Entry { spelling: "Conwy", note: "castell" }
 
@@ -137,12 +118,12 @@ test "a part that ends up as she asked is no clash, and nor is a change back bef
 test "an exception can't bring back a spelling that has been replaced" {
   play(() => {
     (editor, mair) = (paper_with(rough_places), volunteer("mair"))
-    id = paper.place_id(editor, "Criccieth")
+    id = place_id(editor, "Criccieth")
     after_i = WordException { word: "i", lead: "i", form: "Criccieth" }
     after_o = WordException { word: "o", lead: "o", form: "Cricieth" }
     first = proposed(mair, id, Entry { spelling: "Criccieth", word_exceptions: [after_i] })
     second = proposed(mair, id, Entry { spelling: "Cricieth", word_exceptions: [after_o] })
-    respell(editor, id, "Cricieth")
+    edit_entry(editor, id, was => Entry { ..was, spelling: "Cricieth" })
 
     expect editor.send(accepting(editor, first)) fails e
       and e.message == "The name has been respelled since these exceptions were proposed."
@@ -163,7 +144,7 @@ test "a correction can't list a name twice, or bring back one that was removed" 
     expect editor.send(accepting(editor, proposal)) fails e
       and e.message.starts_with("Conwy is already listed.")
 
-    editor.send(Server.places.remove(Seen.of(Listed { id, entry: conway })))
+    remove_place(editor, id)
     expect editor.send(accepting(editor, proposal)) fails e
       and e.message == "This name is no longer on the list."
     editor.send(Server.proposals.decline(proposal, "It has gone."))

@@ -1,37 +1,27 @@
 // Putting a removed name back.
-import calls { Edit, ExportCall, Seen }
+import calls { Seen }
 import tasks
 import extra/data_table { Query }
 import server/scenarios { TestClient }
-import ../share/entries { Entry, TableException, WordException }
-import ../share/triggers { Trigger }
+import ../share/entries { Entry, TableException }
 import ./account { joined, signed_in }
 import ./finding
+import ./helpers/paper { paper_with }
+import ./helpers/requests {
+  accepting, checked_marks, corrections, edit_entry, entry_of, newest_waiting, one_row, place_id,
+  proposed, putting_back, removed, respell_word, table_named,
+}
 import ./helpers/samples { bangor, bethesda, detailed_places }
 import ./history
 import ./lookup
 import ./main { play }
-import ./helpers/paper { checked_marks, corrections, paper_with, place_id }
 import ./people { volunteer }
 import ./places { Listed }
 import ./proposal_lists
-import ./proposals { accepting, entry_of, newest_waiting, proposed }
-import ./tables { one_row, table_named }
-import ./words
+import ./proposals
+import ./tables
 
 with scenarios
-
-// Takes the name off the list, and returns its id.
-pub fn removed(editor: TestClient, name: Str) -> Text {
-  id = place_id(editor, name)
-  editor.send(Server.places.remove(Seen.of(Listed { id, entry: entry_of(editor, id) })))
-  id
-}
-
-// The call that undoes the newest line of the place's history.
-pub fn putting_back(client: TestClient, id: Str) -> ExportCall<List<Text>> {
-  Server.places.put_back(id, client.send(Server.history.of_place(id))[0].id)
-}
 
 fn line_count(client: TestClient, id: Str) -> Int { client.send(Server.history.of_place(id)).size }
 
@@ -61,7 +51,7 @@ test "a removal is undone once, even if the name is removed again" {
     first = putting_back(editor, id)
     _ = editor.send(first)
     moved = Entry { ..bangor, area: "Gwynedd" }
-    _ = editor.send(Server.places.update(id, Edit.of(bangor, moved)))
+    edit_entry(editor, id, was => Entry { ..was, area: moved.area })
     expect editor.send(first) fails e and e.message == "Bangor has already been put back."
     expect entry_of(editor, id) == moved and line_count(editor, id) == 4
 
@@ -105,7 +95,7 @@ test "it's refused while its place is listed again, but a namesake is no obstacl
     expect entry_of(editor, other_id) == retyped and line_count(editor, id) == 2
 
     other = each(Entry { ..bangor, area: "Môn" }, Entry { spelling: "Garth", avoided: ["Bangor"] })
-    _ = editor.send(Server.places.update(other_id, Edit.of(retyped, other)))
+    edit_entry(editor, other_id, _ => other)
     _ = editor.send(putting_back(editor, id))
     expect entry_of(editor, id) == bangor and entry_of(editor, other_id) == other
   })
@@ -133,9 +123,7 @@ test "an exception comes back as it was, though its word has been respelled" {
   play(() => {
     editor = paper_with(detailed_places)
     id = removed(editor, "Bethesda")
-    triggers = editor.send(Server.tables.rulebook()).triggers
-    trwy = triggers.first_where(it => it.word == "trwy") else never
-    _ = editor.send(Server.words.update("trwy", Edit.of(trwy, Trigger { ..trwy, word: "trw" })))
+    respell_word(editor, "trwy", "trw")
     expect editor.send(putting_back(editor, id)) == ["trwy"]
     expect entry_of(editor, id) == bethesda
     expect checked_marks(editor, "trwy Besda, trw Fethesda") == [:right, :right]
@@ -149,7 +137,7 @@ test "a proposal from before the removal still can't be accepted, but a later on
     _ = proposed(mair, id, Entry { ..bangor, area: "Gwynedd" })
     mair.send(Server.proposals.propose_removal(Seen.of(Listed { id, entry: bangor }), ""))
     _ = proposed(mair, id, noted)
-    _ = editor.send(Server.places.update(id, Edit.of(bangor, noted)))
+    edit_entry(editor, id, _ => noted)
     _ = editor.send(putting_back(editor, removed(editor, "Bangor")))
 
     waiting = editor.send(Server.proposal_lists.waiting(none))

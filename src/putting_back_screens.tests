@@ -1,30 +1,26 @@
 // Putting a name back, under Recent changes and on its own page.
-import calls { Edit, Seen }
+import calls { Seen }
 import test_tabs { css }
-import server/scenarios { becomes_true, kill, start, TestClient, wait }
+import server/scenarios { becomes_true, kill, start, wait }
 import ../share/entries { Entry }
 import ./account { joined }
+import ./helpers/paper { paper_with }
+import ./helpers/requests {
+  accepting, checked_marks, corrections, edit_entry, entry_of, newest_waiting, place_id,
+  putting_back, removed,
+}
 import ./helpers/samples { detailed_places }
+import ./history
+import ./lookup
 import ./main { play }
-import ./helpers/paper { checked_marks, corrections, paper_with, place_id }
 import ./people { volunteer }
 import ./places { Listed }
-import ./proposals { accepting, entry_of, newest_waiting }
-import ./putting_back { putting_back, removed }
-import ./lookup
-import ./history
+import ./proposals
 
 with scenarios, test_tabs
 
 const lines = css(".events p")
 const buttons = css(".events button")
-
-fn change(editor: TestClient, id: Str, make_edit: fn(edit Entry)) {
-  was = entry_of(editor, id)
-  var entry = copy was
-  make_edit(edit entry)
-  _ = editor.send(Server.places.update(id, Edit.of(was, entry)))
-}
 
 test "a name has its old page again, and one more line, across restarts" {
   play(() => {
@@ -52,7 +48,7 @@ test "the editor presses Put back, and each of the name's lines links to its pag
   play(() => {
     editor = paper_with(detailed_places)
     id = place_id(editor, "Bangor")
-    change(editor, id, entry => { entry.note = "Y ddinas" })
+    edit_entry(editor, id, was => Entry { ..was, note: "Y ddinas" })
     _ = removed(editor, "Bangor")
     tab = editor.open_tab("/names/history")
     expect tab.texts(buttons) == ["Put back"]
@@ -93,7 +89,7 @@ test "only a name's latest removal has the button" {
     editor = paper_with(detailed_places)
     id = removed(editor, "Bangor")
     _ = editor.send(putting_back(editor, id))
-    change(editor, id, entry => { entry.area = "Gwynedd" })
+    edit_entry(editor, id, was => Entry { ..was, area: "Gwynedd" })
     _ = removed(editor, "Bangor")
     tab = editor.open_tab("/names/history")
     expect tab.count(buttons) == 1
@@ -131,7 +127,7 @@ test "in a second tab the button changes nothing, and she's still told so once i
     second.set_network(if is_overtaken { :late_request(5s) } else { :offline })
     if is_overtaken { second.click("Put back Bangor") }
     first.click("Put back Bangor")
-    change(editor, id, entry => { entry.note = "Y ddinas" })
+    edit_entry(editor, id, was => Entry { ..was, note: "Y ddinas" })
     if not is_overtaken {
       second.click("Put back Bangor")
       second.set_network(:ok)
@@ -172,7 +168,7 @@ test "a refusal gives its reason, and leaves the button for when that's mended" 
     expect tab.texts(lines)[0] == "The editor added Bangor"
     tab.click("Put back Bangor")
     expect tab.screen().contains("Another entry has its name and area.")
-    change(editor, other_id, entry => { entry.area = "Môn" })
+    edit_entry(editor, other_id, was => Entry { ..was, area: "Môn" })
     tab.click("Put back Bangor")
     expect tab.texts(lines)[0] == "The editor put back Bangor"
   })

@@ -1,5 +1,4 @@
 // A volunteer's new entry for a name that's already listed, or is a listed place's other name.
-import calls { Edit, Seen }
 import tasks
 import unicode
 import extra/data_table { Query }
@@ -7,14 +6,17 @@ import server/scenarios { kill, start, TestClient }
 import ../share/entries { Entry }
 import ./account { joined }
 import ./finding
+import ./helpers/paper { paper_with }
+import ./helpers/requests {
+  accepting, checked_marks, corrections, edit_entry, newest_waiting, place_id, remove_place,
+}
 import ./helpers/samples { other_named_places, rough_places }
 import ./history
 import ./main { play }
-import ./helpers/paper { checked_marks, corrections, paper_with, place_id }
 import ./people { volunteer }
-import ./places { Listed }
+import ./places
 import ./proposal_lists
-import ./proposals { accepting, entry_of, newest_waiting }
+import ./proposals
 
 with scenarios
 
@@ -73,8 +75,8 @@ test "it can't be accepted once the editor has listed that place, whatever becam
     teifi = Entry { ..entry, spelling: "Bangor Teifi" }
     match afterwards {
       :kept => {}
-      :respelled => _ = editor.send(Server.places.update(id, Edit.of(entry, teifi)))
-      :removed => editor.send(Server.places.remove(Seen.of(Listed { id, entry })))
+      :respelled => edit_entry(editor, id, _ => teifi)
+      :removed => remove_place(editor, id)
     }
 
     expect editor.send(accepting(editor, newest_waiting(editor))) fails e
@@ -163,8 +165,7 @@ test "the editor is asked again if a place took that other name after the card w
     _ = waits_for(mair, "Conway")
     from_an_old_screen = accepting(editor, newest_waiting(editor))
     id = place_id(editor, "Menai")
-    was = entry_of(editor, id)
-    _ = editor.send(Server.places.update(id, Edit.of(was, Entry { ..was, english: "Conway" })))
+    edit_entry(editor, id, was => Entry { ..was, english: "Conway" })
     expect editor.send(from_an_old_screen) fails e and e.code == "changed_elsewhere"
   })
 }

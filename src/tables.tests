@@ -1,21 +1,14 @@
-import server/scenarios { TestClient }
+import server/scenarios
 import ../share/entries { Entry, TableException }
 import ../share/triggers { Trigger }
 import ./account { signed_in }
+import ./helpers/requests { one_row, table_named }
 import ./main { play }
 import ./people { volunteer }
-import ./words
 import ./places
+import ./words
 
 with scenarios
-
-pub fn one_row(name: TableName, from: Beginning, to: Replacement) -> Sheet {
-  Sheet { name, rows: [SheetRow { id: from, from, to }] }
-}
-
-pub fn table_named(client: TestClient, name: Str) -> LetterTable {
-  client.send(Server.tables.rulebook()).tables.first_where(it => it.name == name) else never
-}
 
 test "a table is saved in lower case, with one row for each beginning and a name of its own" {
   play(() => {

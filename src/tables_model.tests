@@ -7,6 +7,7 @@ import ../share/letters { Change, LetterTable }
 import ../share/triggers { Trigger }
 import ./account { joined, signed_in }
 import ./helpers/drawn_paper { DrawnRow, DrawnTrigger, TableId }
+import ./helpers/requests { remove_word, table_named }
 import ./main { play }
 import ./people { invited, volunteer }
 import ./tables { Sheet, SheetRow }
@@ -65,7 +66,7 @@ fn take_step(callers: Callers, edit model: Rulebook, request: Request) {
       Server.tables.add(drawn.sheet()),
       drawn.fits(model.tables),
     ) {
-      id = tables.table_named(callers.editor, drawn.name.name).id
+      id = table_named(callers.editor, drawn.name.name).id
       model.tables.push(drawn.letters(id))
     }
     :update_table(pick, drawn) => {

@@ -3,11 +3,11 @@ import server/scenarios
 import ../share/entries { Entry }
 import ./account { joined, signed_in }
 import ./helpers/paper { paper_with }
+import ./helpers/requests { table_named }
 import ./helpers/samples { varied_places }
 import ./main { play }
 import ./people { volunteer }
 import ./places
-import ./tables
 
 with scenarios, test_tabs
 
@@ -96,7 +96,7 @@ test "an edit that changes many names counts them all, and lists the first few" 
 
 test "a volunteer is offered no way to edit the tables, and can't open the editor's form" {
   play(() => {
-    soft = tables.table_named(paper_with(varied_places), "Soft")
+    soft = table_named(paper_with(varied_places), "Soft")
     tab = volunteer("mair").open_tab("/tables")
     expect tab.count(css("main button, main a")) == 0
     tab.visit("/tables/{soft.id}/edit")

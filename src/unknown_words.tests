@@ -1,28 +1,17 @@
 // Telling the editor when a name comes back with an exception for a word that isn't in the tables.
-import calls { Edit, Seen }
+import calls { Edit }
 import test_tabs { BrowserTab, css }
 import server/scenarios { becomes_true, TestClient, wait }
 import ../share/entries { Entry, WordException }
 import ../share/triggers { Trigger, Variant }
 import ./helpers/paper { paper_with }
+import ./helpers/requests { entry_of, remove_word, removed, respell_word }
 import ./helpers/samples { detailed_places }
 import ./main { play }
 import ./places
-import ./proposals { entry_of }
-import ./putting_back { removed }
-import ./tables
 import ./words
 
 with scenarios, test_tabs
-
-fn trigger(editor: TestClient, word: Str) -> Trigger {
-  copy (editor.send(Server.tables.rulebook()).trigger(word) else never)
-}
-
-fn respell(editor: TestClient, word: Str, written: Str) {
-  was = trigger(editor, word)
-  _ = editor.send(Server.words.update(word, Edit.of(was, Trigger { ..was, word: written })))
-}
 
 // What the warnings that are on the screen say.
 fn notices(tab: BrowserTab) -> Text { tab.texts(css("[data-kind=warning]")).join("\n") }
@@ -37,7 +26,7 @@ test "the editor is told when a name comes back with an exception for a respelle
 
     was = entry_of(editor, id)
     _ = removed(editor, "Bethesda")
-    respell(editor, "trwy", "trw")
+    respell_word(editor, "trwy", "trw")
     tab.reload()
     tab.click("Put back Bethesda")
     expect entry_of(editor, id) == was
@@ -88,12 +77,11 @@ table Fate         | is_in_tables: Bool {
   given_to_another | true
 }
 
-fn remove_word(editor: TestClient, word: Str) {
-  editor.send(Server.words.remove(Seen.of(trigger(editor, word))))
-}
-
 fn Fate.meet(self, editor: TestClient, word: Str) {
-  if self is :respelled | :made_a_variant | :given_to_another { respell(editor, word, "{word}x") }
+  if self is :respelled | :made_a_variant | :given_to_another {
+    respell_word(editor, word, "{word}x")
+  }
+
   if self is :removed_since | :entered_again { remove_word(editor, word) }
   if self is :entered_again | :given_to_another { editor.send(Server.words.add(Trigger { word })) }
   if self is :made_a_variant {

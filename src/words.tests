@@ -3,9 +3,10 @@ import ../share/entries { Entry, WordException }
 import ../share/forms { advise }
 import ./account { signed_in }
 import ./helpers/drawn_paper { DrawnTrigger }
+import ./helpers/paper { paper_with }
+import ./helpers/requests { checked_marks, remove_word, respell_word, saved_word }
 import ./helpers/samples { rough_places }
 import ./main { play }
-import ./helpers/paper { checked_marks, paper_with }
 import ./people { volunteer }
 import ./places
 import ./tables
@@ -38,19 +39,10 @@ test "a word can be respelled, but not as another that's there" {
   })
 }
 
-fn saved_word(client: TestClient, word: Str) -> Trigger {
-  client.send(Server.tables.rulebook()).trigger(word) else never
-}
-
-fn respell(editor: TestClient, word: Str, spelling: triggers.Word) {
-  was = saved_word(editor, word)
-  _ = editor.send(Server.words.update(word, Edit.of(was, Trigger { ..was, word: spelling })))
-}
-
 test "a word that a name has an exception for can be edited or removed, but not respelled" {
   play(() => {
     editor = paper_with(rough_places)
-    expect respell(editor, "trwy", "trw") fails e
+    expect respell_word(editor, "trwy", "trw") fails e
       and e.message == "“trwy” can't be respelled, since 1 name has an exception for it: Bethesda."
     expect checked_marks(editor, "trwy Besda") == [:right]
 
@@ -58,7 +50,7 @@ test "a word that a name has an exception for can be edited or removed, but not 
     explained = Trigger { ..trwy, meaning: "by way of" }
     _ = editor.send(Server.words.update("trwy", Edit.of(trwy, explained)))
     expect saved_word(editor, "trwy") == explained
-    respell(editor, "drwy", "drw")
+    respell_word(editor, "drwy", "drw")
     expect saved_words(editor).has("drw")
     editor.send(Server.words.remove(Seen.of(explained)))
     expect checked_marks(editor, "trwy Besda") == [:right]
@@ -73,7 +65,7 @@ test "the refusal counts the names, and gives the first five in the list's order
       _ = editor.send(Server.places.add(Entry { spelling, word_exceptions: [exception] }))
     }
 
-    expect respell(editor, "trwy", "trw") fails e
+    expect respell_word(editor, "trwy", "trw") fails e
       and e.message.ends_with(
         "7 names have an exception for it: Aber, Bethesda, Y Bontnewydd, Cwm, Chwilog and 2 more."
       )
@@ -83,9 +75,9 @@ test "the refusal counts the names, and gives the first five in the list's order
 test "a capital is no respelling, and a word can be respelled as one that an exception has" {
   play(() => {
     editor = paper_with(rough_places)
-    respell(editor, "trwy", " Trwy")
-    editor.send(Server.words.remove(Seen.of(saved_word(editor, "trwy"))))
-    respell(editor, "drwy", "trwy")
+    respell_word(editor, "trwy", " Trwy")
+    remove_word(editor, "trwy")
+    respell_word(editor, "drwy", "trwy")
     expect saved_words(editor).has("trwy")
   })
 }

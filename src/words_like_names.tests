@@ -5,11 +5,12 @@ import ../share/entries { Entry }
 import ../share/forms { advise }
 import ../share/letters { capitalized }
 import ./helpers/drawn_paper { DrawnPaper, DrawnUse }
+import ./helpers/paper { paper_with }
+import ./helpers/requests { checked_marks, corrections }
 import ./helpers/samples { as_list, basic_places, list_of, named }
 import ./main { play }
-import ./helpers/paper { checked_marks, corrections, paper_with }
 import ./people { volunteer }
-import ./places { Listed }
+import ./places
 import ./proofreading { all_corrected, marked_with, report_on }
 
 fn marked(article: Str, more: List<Text> = ["Gam", "Cân", "Tros"]) -> Text {

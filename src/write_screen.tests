@@ -1,14 +1,14 @@
-import calls { Edit, Seen }
+import calls { Edit }
 import test_tabs { BrowserTab, css }
 import server/scenarios { becomes_true, TestClient, wait }
 import ../share/entries { Entry, WordException }
 import ./account { joined }
-import ./helpers/paper { paper_with, place_id }
+import ./helpers/paper { paper_with }
+import ./helpers/requests { one_row, place_id, remove_place, removed, table_named }
 import ./helpers/samples { basic_places, named, other_named_places, varied_places }
 import ./lookup
 import ./main { play }
 import ./places
-import ./putting_back { removed }
 import ./tables
 
 with scenarios, test_tabs
@@ -74,16 +74,16 @@ test "each kind of answer gives its reason" {
 test "an open answer follows the editor's change to a table, and the name's removal" {
   play(() => {
     editor = paper_with(varied_places)
-    (id, soft) = (place_id(editor, "Bangor"), tables.table_named(editor, "Soft"))
+    (id, soft) = (place_id(editor, "Bangor"), table_named(editor, "Soft"))
     tab = joined("wyn").open_tab("/?name={id}&word=i")
     expect answer(tab).starts_with("i Fangor")
 
-    change = Edit.of(editor.send(Server.tables.sheet(soft.id)), tables.one_row("Soft", "b", "v"))
+    change = Edit.of(editor.send(Server.tables.sheet(soft.id)), one_row("Soft", "b", "v"))
     _ = editor.send(Server.tables.update(soft.id, change))
     wait(15s)
     expect answer(tab).starts_with("i Vangor")
 
-    editor.send(Server.places.remove(Seen.of(editor.send(Server.places.one(id)))))
+    remove_place(editor, id)
     wait(15s)
     expect tab.is_visible("That name is no longer on the list.")
   })

@@ -1,13 +1,10 @@
 // A paper that's already in use, for scenes to start from.
-import extra/data_table { Query }
 import server/scenarios { TestClient }
 import ../../share/entries { Entry }
-import ../../share/reports { Mark }
 import ../account { signed_in }
 import ../places
-import ../proofreading
 import ../standard
-import ../tables { table_named }
+import ./requests { table_named }
 
 // Loads the standard tables and these places, and returns the editor. An exception names its table
 // by the id that it has in `standard.rulebook()`.
@@ -25,20 +22,4 @@ pub fn paper_with(entries: [Entry]) -> TestClient {
   }
 
   editor
-}
-
-// How the checker marks each name in the article.
-pub fn checked_marks(client: TestClient, article: Str) -> List<Mark> {
-  client.send(Server.proofreading.report(article)).mentions.map(it => it.mark)
-}
-
-// The corrections that the checker offers for the article.
-pub fn corrections(client: TestClient, article: Str) -> List<Text> {
-  mentions = client.send(Server.proofreading.report(article)).mentions
-  mentions.flat_map(it => it.meanings).filter(it => it.has_correction()).map(it => it.wanted)
-}
-
-pub fn place_id(client: TestClient, name: Str) -> Text {
-  rows = client.send(Server.places.list(Query { search: name })).rows
-  copy (rows.first_where(it => it.spelling == name) else never).id
 }
