@@ -4,6 +4,7 @@ import test_tabs { BrowserTab, css }
 import server/scenarios { TestClient }
 import ./helpers/paper { paper_with }
 import ./helpers/samples { named, varied_places }
+import ./helpers/screens { find }
 import ./main { play }
 
 with scenarios, test_tabs
@@ -58,11 +59,6 @@ test "in an article, a longer name is taken before a name with an ending" {
     expect corrected(tab)
       == "Bu ym Mhentre'r Felin, ac aeth i Dre'r-ddôl. Bydd ym Mhentre'r wythnos nesaf."
   })
-}
-
-fn find(tab: BrowserTab, typed: Str) -> List<Text> {
-  tab.type("The form that you found", typed)
-  tab.texts(css(".sources h2"))
 }
 
 test "a form with an ending is traced to its name, and the word before it is checked" {

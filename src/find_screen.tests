@@ -1,18 +1,14 @@
-import test_tabs { BrowserTab, css }
+import test_tabs { css }
 import server/scenarios { becomes_true, wait }
 import ../share/entries { Entry }
 import ./account { joined }
 import ./helpers/paper { paper_with }
 import ./helpers/samples { basic_places, other_named_places, varied_places }
+import ./helpers/screens { find }
 import ./main { play }
 import ./places
 
 with scenarios, test_tabs
-
-fn find(tab: BrowserTab, typed: Str) -> List<Text> {
-  tab.type("The form that you found", typed)
-  tab.texts(css(".sources h2"))
-}
 
 test "a writer sees every name that could have produced a form, and how" {
   play(() => {

@@ -3,10 +3,10 @@ import ../share/entries { Spelling }
 import ../share/forms { regular_form }
 import ../share/letters { Change, LetterTable }
 import ../share/triggers { Trigger }
+import ./helpers/drawn_endings { DrawnPhrase, Ending, list_with_apostrophes }
 import ./helpers/drawn_paper { agreed_forms, DrawnName, DrawnPaper, DrawnUse }
 import ./helpers/samples { as_list, list_of, other_named_places }
 import ./standard
-import ./tracing { DrawnPhrase, Ending, list_with_apostrophes }
 
 // The names that match, and then the near misses.
 fn shown(typed: Str, names: List<Text>) -> Text {

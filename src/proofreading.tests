@@ -1,9 +1,9 @@
 import ../share/forms { advise }
-import ./helpers/drawn_paper { agreed_forms, DrawnPaper, DrawnUse, written_forms }
 import ./finding
+import ./helpers/drawn_endings { DrawnPhrase, Ending, list_with_apostrophes }
+import ./helpers/drawn_paper { agreed_forms, DrawnPaper, DrawnUse, written_forms }
 import ./helpers/samples { as_list, list_of, varied_places }
 import ./standard
-import ./tracing { DrawnPhrase, Ending, list_with_apostrophes }
 
 // Each mention, with a tick if it's right, a question mark if it's doubtful, and its corrections.
 fn marked(article: Str) -> Text { marked_with(article, as_list(varied_places)) }

@@ -1,24 +1,18 @@
 import calls { Edit }
-import test_tabs { BrowserTab, css }
+import test_tabs { css }
 import server/scenarios { becomes_true, TestClient, wait }
 import ../share/entries { Entry, WordException }
 import ./account { joined }
 import ./helpers/paper { paper_with }
 import ./helpers/requests { one_row, place_id, remove_place, removed, table_named }
 import ./helpers/samples { basic_places, named, other_named_places, varied_places }
+import ./helpers/screens { answer, pick }
 import ./lookup
 import ./main { play }
 import ./places
 import ./tables
 
 with scenarios, test_tabs
-
-fn pick(tab: BrowserTab, typed: Str) {
-  tab.type("Place", typed)
-  tab.press_in("Place", "enter")
-}
-
-fn answer(tab: BrowserTab) -> Text { tab.texts(css(".headline, .reason")).join(" | ") }
 
 test "a writer picks a name and a word, and copies the phrase" {
   play(() => {

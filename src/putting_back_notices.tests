@@ -1,4 +1,4 @@
-// Telling the editor when a name comes back with an exception for a word that isn't in the tables.
+// The notice for a name that's put back with an exception for a word that isn't in the tables.
 import calls { Edit }
 import test_tabs { BrowserTab, css }
 import server/scenarios { becomes_true, TestClient, wait }
