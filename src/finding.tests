@@ -15,6 +15,8 @@ fn shown(typed: Str, names: List<Text>) -> Text {
   "{sources} | {found.near_misses.map(it => it.listed.id).join(", ")}"
 }
 
+// The checker's tests use these two. They're here since `search` is private to this module.
+
 // The places for which Find calls the phrase right.
 pub fn right_for(typed: Str, paper: DrawnPaper) -> List<Text> {
   sources = search(typed, paper.list(), paper.rulebook()).sources

@@ -5,9 +5,9 @@ import ./helpers/drawn_paper { agreed_forms, DrawnPaper, DrawnUse, written_forms
 import ./helpers/samples { as_list, list_of, varied_places }
 import ./standard
 
-// Each mention, with a tick if it's right, a question mark if it's doubtful, and its corrections.
-fn marked(article: Str) -> Text { marked_with(article, as_list(varied_places)) }
+// Other tests use these three too. They're here since `proofread` is private to this module.
 
+// Each mention, with a tick if it's right, a question mark if it's doubtful, and its corrections.
 pub fn marked_with(article: Str, list: [Listed]) -> Text {
   mentions = proofread(article, list, standard.rulebook()).mentions
   mentions
@@ -21,6 +21,22 @@ pub fn marked_with(article: Str, list: [Listed]) -> Text {
     })
     .join("; ")
 }
+
+// The article with each name's first correction taken.
+pub fn all_corrected(article: Str, list: [Listed]) -> Text {
+  report = proofread(article, list, standard.rulebook())
+  pieces = report.mentions.map(it => {
+    it.before + if it.meanings[0].has_correction() { it.meanings[0].wanted } else { it.text }
+  })
+
+  pieces.join("") + report.rest
+}
+
+pub fn report_on(article: Str, list: [Listed], paper: DrawnPaper) -> Report {
+  proofread(article, list, paper.rulebook())
+}
+
+fn marked(article: Str) -> Text { marked_with(article, as_list(varied_places)) }
 
 test "a name is checked against the word in front of it" {
   expect marked("Aeth o Gaernarfon i Bangor.") == "o Gaernarfon ✓; i Bangor → i Fangor"
@@ -177,16 +193,6 @@ test "each name is found, and marked as it is with no ending" (
   }
 
   expect proofread(article, list, rulebook) == Report { mentions: expected, rest: before }
-}
-
-// The article with each name's first correction taken.
-pub fn all_corrected(article: Str, list: [Listed]) -> Text {
-  report = proofread(article, list, standard.rulebook())
-  pieces = report.mentions.map(it => {
-    it.before + if it.meanings[0].has_correction() { it.meanings[0].wanted } else { it.text }
-  })
-
-  pieces.join("") + report.rest
 }
 
 test "there's no correction to take past an opening mark, but a name's own apostrophe isn't one" {
@@ -358,10 +364,6 @@ const lookalikes: List<(Text, Text)> = [
   ("en", "e\u{200b}n"),
   ("yn", "y\u{2060}n"),
 ]
-
-pub fn report_on(article: Str, list: [Listed], paper: DrawnPaper) -> Report {
-  proofread(article, list, paper.rulebook())
-}
 
 fn marks_in(article: Str, paper: DrawnPaper) -> List<List<(Text, Mark)>> {
   mentions = proofread(article, paper.list(), paper.rulebook()).mentions
