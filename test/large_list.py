@@ -45,48 +45,52 @@ def sign_in():
             time.sleep(0.1)
     raise SystemExit("the server didn't start")
 
-def check():
-    sign_in()
+# What the checker finds in the longest article of this sentence, and how many times that fits.
+def proofread_repeated(sentence):
+    count = 50_000 // len(sentence.encode())
+    return timed("proofreading/report", article=sentence * count)["mentions"], count
+
+def list_2000_names():
     call("standard/load")
     starts = "Bryn Cae Dôl Glan Llan Maes Pant Rhos Tŷ Chwarel".split()
     middles = "aber coed derw eithin helyg onnen celyn gwern bedw ywen".split()
     for start, middle, number in itertools.product(starts, middles, range(20)):
         call("places/add", entry={"spelling": f"{start}{middle} {number}"})
 
+# Each kind of search is tried with an ending and without.
+def check_searches():
     found = timed("finding/find", typed="i Lanaber 7")["sources"]
     assert [it["listed"]["entry"]["spelling"] for it in found] == ["Glanaber 7", "Llanaber 7"]
-    assert timed("finding/find", typed="a " * 100)["sources"] == []
-    assert len(timed("lookup/suggest", typed="b")) == 10
-    assert timed("places/list", query={"search": "nghaecoed"})["total"] == 20
-
-    sentence = "Aeth i Bryncoed 3 ddoe. "
-    count = 50_000 // len(sentence)
-    mentions = timed("proofreading/report", article=sentence * count)["mentions"]
-    assert [it["meanings"][0]["wanted"] for it in mentions] == ["i Fryncoed 3"] * count
-
     assert timed("finding/find", typed="i Lanaber 7'n")["sources"] == found
-    assert timed("finding/find", typed="a " * 98 + "ab'r")["sources"] == []
+
+    for typed in ["a " * 100, "a " * 98 + "ab'r", "“" + "a " * 97 + "ab'r"]:
+        assert timed("finding/find", typed=typed)["sources"] == []
+
+    assert len(timed("lookup/suggest", typed="b")) == 10
     assert len(timed("lookup/suggest", typed="Bryncoed 3’r")) == 1
-    assert timed("places/list", query={"search": "nghaecoed'n"})["total"] == 20
 
-    sentence = "Aeth i Bryncoed 3'r ddoe. "
-    count = 50_000 // len(sentence)
-    mentions = timed("proofreading/report", article=sentence * count)["mentions"]
-    assert [it["meanings"][0]["wanted"] for it in mentions] == ["i Fryncoed 3"] * count
+    for search in ["nghaecoed", "nghaecoed'n"]:
+        assert timed("places/list", query={"search": search})["total"] == 20
 
-    # In capitals any word may begin a name, and with quotation marks a word has two readings.
+def check_longest_articles():
+    for sentence in ["Aeth i Bryncoed 3 ddoe. ", "Aeth i Bryncoed 3'r ddoe. "]:
+        mentions, count = proofread_repeated(sentence)
+        assert [it["meanings"][0]["wanted"] for it in mentions] == ["i Fryncoed 3"] * count
+
+# In capitals any word may begin a name, and so may a Roman numeral that's one character.
+def check_articles_of_capitals():
     assert timed("proofreading/report", article="A " * 25_000)["mentions"] == []
     assert timed("proofreading/report", article="A. " * 16_000)["mentions"] == []
-    assert timed("finding/find", typed="“" + "a " * 97 + "ab'r")["sources"] == []
-
-    # So may a Roman numeral that's one character.
     check_is_quick("proofreading/report", limit=1, article="Ⅰ " * 12_500)
 
+# The checker reads what's in front of Bryn once for each of these.
+def list_namesakes():
     for number in range(10):
         call("places/add", entry={"spelling": "Bryn", "area": f"Plwyf {number}"})
 
-    # A character of each Unicode category, and of each that has invisible ones or capitals, and the
-    # letters that a search ignores.
+# A character of each Unicode category, and of each that has invisible ones or capitals, and the
+# letters that a search ignores.
+def check_odd_characters():
     samples = {unicodedata.category(chr(n)): chr(n) for n in reversed(range(0x10000))}
     del samples["Cs"]  # Half of a surrogate pair isn't text.
     others = "\ufe0f\u3164\u200b\u2065ⅠⒶ\u02bc\u0640"
@@ -95,14 +99,14 @@ def check():
         check_is_quick("proofreading/report", article=f"{filler}{filler} Bryn")
         check_is_quick("proofreading/report", article=f"i {filler} Bryn {filler}")
 
-    sentence = "i (“Bryncoed 3”) "
-    count = 50_000 // len(sentence.encode())
-    mentions = timed("proofreading/report", article=sentence * count)["mentions"]
+def check_opening_marks():
+    mentions, count = proofread_repeated("i (“Bryncoed 3”) ")
     assert [it["mark"] for it in mentions] == ["doubtful"] * count
     for mark in "\"'“‘([":
         marks = mark * (24_000 // len(mark.encode()))
         check_is_quick("proofreading/report", article=f"a a a a i {marks}y {marks}Bryn")
 
+def check_respelling_a_word_with_1000_exceptions():
     exception = {"word": "trwy", "lead": "trwy", "form": "Cae"}
     for number in range(1_000):
         call("places/add", entry={"spelling": f"Cae {number:03}", "word_exceptions": [exception]})
@@ -111,6 +115,7 @@ def check():
     message = timed("words/update", status=400, word="trwy", change=change)["message"]
     assert message.endswith("Cae 003, Cae 004 and 995 more."), message
 
+def check_oversized_arguments():
     # Each of these words is different, and has no letters, so every name matches it.
     words = ["".join(word) for word in itertools.product("!#$&()*+-./;<=>?", repeat=4)]
     for text in [" ".join(words), ",".join(f"a:{word}" for word in words)]:
@@ -143,9 +148,7 @@ def check_other_names():
     assert timed("places/list", query={"search": "coed000719pen"})["total"] == 1
 
     for name, mark, wanted in [(changed, "wrong", "i Bentref 7"), ("Holyhead", "doubtful", "i Gaergybi")]:
-        sentence = f"i {name}. "
-        count = 50_000 // len(sentence.encode())
-        mentions = timed("proofreading/report", article=sentence * count)["mentions"]
+        mentions, count = proofread_repeated(f"i {name}. ")
         assert [(it["mark"], it["meanings"][0]["wanted"]) for it in mentions] == [(mark, wanted)] * count
 
     for number in range(20):
@@ -204,7 +207,17 @@ with tempfile.TemporaryDirectory() as data:
     settings = {"DATA": data, "ADMIN_EMAIL": "editor@example.com", "ADMIN_PASSWORD": "a-long-password"}
     server = subprocess.Popen([os.environ["PROGRAM"]], env=os.environ | settings, stderr=subprocess.DEVNULL)
     try:
-        check()
+        # The names that each step lists are still there for the later ones.
+        sign_in()
+        list_2000_names()
+        check_searches()
+        check_longest_articles()
+        check_articles_of_capitals()
+        list_namesakes()
+        check_odd_characters()
+        check_opening_marks()
+        check_respelling_a_word_with_1000_exceptions()
+        check_oversized_arguments()
         check_other_names()
         check_putting_back()
     finally:
