@@ -1,8 +1,15 @@
 // Numerals such as Ⅱ, and any other letters or digits that stand beside a name in an article.
 import unicode
+import server/scenarios
+import ../share/entries { Entry }
 import ../share/triggers { word_key }
+import ./finding
 import ./helpers/drawn_paper { DrawnPaper, DrawnUse }
+import ./helpers/paper { paper_with }
 import ./helpers/samples { as_list, basic_places, named }
+import ./main { play }
+import ./people { volunteer }
+import ./places
 import ./proofreading { all_corrected, marked_with, report_on }
 
 fn marked(article: Str, names: List<Text> = []) -> Text {
@@ -23,6 +30,22 @@ test "a name's own numeral is part of it, and tells it from other names" {
   names: List<Text> = ["Pont", "Pont Ⅱ"]
   expect marked("i Bont Ⅱ, i Pont Ⅱ, i Pont Ⅲ, i Bont", names)
     == "i Bont Ⅱ ✓; i Pont Ⅱ → i Bont Ⅱ; i Pont → i Bont; i Bont ✓"
+}
+
+test "a name with a numeral is a new name, in Find and on the list" with scenarios {
+  play(() => {
+    _ = paper_with(basic_places + named(["Pont"]))
+    mair = volunteer("mair")
+    expect not mair.send(Server.places.add(Entry { spelling: "Pont \u{2161}" })).is_waiting
+    for (typed, name) in [("i Bont \u{2161}", "Pont \u{2161}"), ("i Bont", "Pont")] {
+      found = mair.send(Server.finding.find(typed))
+      expect found.sources.map(it => Text(it.listed.entry.spelling)) == [name]
+      expect found.renamed.is_empty() and found.near_misses.is_empty()
+    }
+
+    expect mair.send(Server.places.add(Entry { spelling: "PONT \u{2171}" })) fails e
+      and e.message == "Pont \u{2161} is already listed. If this is another place, say where it is."
+  })
 }
 
 test "a letter that searches ignore, or a loose accent, is only part of a name that has it" {

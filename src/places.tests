@@ -1,6 +1,9 @@
 import server/scenarios { anonymous, kill, start }
 import ../share/entries { WordException }
 import ./account { joined, signed_in }
+import ./helpers/paper { paper_with }
+import ./helpers/requests { entry_of }
+import ./helpers/samples { basic_places }
 import ./main { play }
 import ./people { volunteer }
 
@@ -63,6 +66,18 @@ test "a name has only one exception for a word, however that's typed" {
     entry = Entry { spelling: "Conwy", word_exceptions: exceptions }
     expect volunteer("mair").send(Server.places.add(entry)) fails e
       and e.message == "A name can have only one exception for each table or word."
+  })
+}
+
+test "a name has exceptions for up to 100 words" {
+  play(() => {
+    editor = paper_with(basic_places)
+    exceptions = List.filled_by(101, i => WordException { word: "i{i}", lead: "i", form: "Gonwy" })
+    too_many = Entry { spelling: "Conwy", word_exceptions: exceptions }
+    expect editor.send(Server.places.add(too_many)) fails e
+      and e.message == "A name can have exceptions for up to 100 words."
+    full = Entry { spelling: "Conwy", word_exceptions: exceptions[..100] }
+    expect entry_of(editor, editor.send(Server.places.add(full)).id) == full
   })
 }
 

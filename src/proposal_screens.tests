@@ -3,11 +3,14 @@ import server/scenarios { wait }
 import ../share/entries { Entry, TableException, WordException }
 import ./account { joined }
 import ./helpers/paper { paper_with }
-import ./helpers/requests { accepting, entry_of, place_id, proposed, table_named }
-import ./helpers/samples { rough_places, varied_places }
+import ./helpers/requests {
+  accepting, checked_marks, entry_of, place_id, proposed, removed, table_named,
+}
+import ./helpers/samples { basic_places, rough_places, varied_places }
 import ./main { play }
 import ./people { volunteer }
 import ./places
+import ./proposals
 
 with scenarios, test_tabs
 
@@ -63,6 +66,26 @@ test "a volunteer withdraws one proposal, and reads the editor's reply to anothe
     expect tab.texts(css(".outcome"))
       == ["Declined by The editor: “Not in print.”", "Withdrawn by mair"]
     expect entry_of(mair, bangor).spelling == "Bangor"
+  })
+}
+
+test "Recently settled has the 50 that were settled last, with the latest first" {
+  set_time_limit(2m)
+  play(() => {
+    (editor, mair) = (paper_with(basic_places), volunteer("mair"))
+    id = place_id(editor, "Bangor")
+    waiting = List.filled_by(51, i => {
+      proposed(mair, id, Entry { spelling: "Bangor", note: "{i + 1}" })
+    })
+
+    for proposal in reverse waiting {
+      editor.send(Server.proposals.decline(proposal, ""))
+      wait(1s)
+    }
+
+    office = editor.open_tab("/proposals")
+    office.click("Recently settled")
+    expect office.texts(css(".proposal ins")) == List.filled_by(50, i => "{i + 1}")
   })
 }
 
@@ -153,5 +176,20 @@ test "a new entry's card has all of its parts and today's namesakes, and it can 
     office.click("Decline it")
     office.click("Recently settled")
     expect office.texts(css(".proposal ins")) == parts and office.count(css(".proposal a")) == 0
+  })
+}
+
+test "a second entry can still be accepted once the first has been removed" {
+  play(() => {
+    editor = paper_with(basic_places)
+    maelor = Entry { spelling: "Bangor", area: "Maelor" }
+    expect volunteer("mair").send(Server.places.add(maelor)).is_waiting
+    _ = removed(editor, "Bangor")
+
+    office = editor.open_tab("/proposals")
+    expect office.texts(css(".namesakes span")) == ["No place has this name any more."]
+    expect checked_marks(editor, "i Fangor").is_empty()
+    office.click("Accept")
+    expect checked_marks(editor, "i Fangor") == [:right]
   })
 }

@@ -5,8 +5,9 @@ import ./account { joined, signed_in }
 import ./helpers/paper { paper_with }
 import ./helpers/requests {
   accepting, checked_marks, edit_entry, entry_of, newest_waiting, place_id, proposed, remove_place,
+  respell_word,
 }
-import ./helpers/samples { rough_places }
+import ./helpers/samples { basic_places, rough_places }
 import ./main { play }
 import ./people { volunteer }
 import ./proposal_lists
@@ -129,6 +130,18 @@ test "an exception can't bring back a spelling that has been replaced" {
       and e.message == "The name has been respelled since these exceptions were proposed."
     editor.send(accepting(editor, second))
     expect checked_marks(mair, "i Gricieth, o Cricieth") == [:right, :right]
+  })
+}
+
+test "a waiting exception doesn't keep its word from being respelled, and can still be accepted" {
+  play(() => {
+    (editor, mair) = (paper_with(basic_places), volunteer("mair"))
+    exception = WordException { word: "trwy", lead: "trwy", form: "Bangor" }
+    wanted = Entry { spelling: "Bangor", word_exceptions: [exception] }
+    proposal = proposed(mair, place_id(editor, "Bangor"), wanted)
+    respell_word(editor, "trwy", "trw")
+    editor.send(accepting(editor, proposal))
+    expect checked_marks(mair, "trwy Bangor, trw Fangor") == [:right, :right]
   })
 }
 

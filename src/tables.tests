@@ -2,7 +2,9 @@ import server/scenarios
 import ../share/entries { Entry, TableException }
 import ../share/triggers { Trigger }
 import ./account { signed_in }
+import ./helpers/paper { paper_with }
 import ./helpers/requests { one_row, table_named }
+import ./helpers/samples { basic_places }
 import ./main { play }
 import ./people { volunteer }
 import ./places
@@ -22,6 +24,26 @@ test "a table is saved in lower case, with one row for each beginning and a name
     twice.rows.push(SheetRow { id: "2", from: "C", to: "g" })
     expect editor.send(Server.tables.add(twice)) fails e
       and e.message == "There's already a row for c."
+  })
+}
+
+// Each row has a beginning of its own, from aa on.
+fn sheet_with(row_count: Int) -> Sheet {
+  rows = List.filled_by(row_count, i => {
+    from = Beginning("{Char(97 + i / 26)}{Char(97 + i % 26)}")
+    SheetRow { id: from, from, to: "x" }
+  })
+
+  Sheet { name: "Table {row_count}", rows }
+}
+
+test "a table has up to 100 rows" {
+  play(() => {
+    editor = paper_with(basic_places)
+    _ = editor.send(Server.tables.add(sheet_with(100)))
+    expect table_named(editor, "Table 100").changes.size == 100
+    expect editor.send(Server.tables.add(sheet_with(101))) fails e
+      and e.message == "A table can have up to 100 rows."
   })
 }
 

@@ -1,11 +1,12 @@
 import server/scenarios { TestClient }
 import ../share/entries { Entry, WordException }
 import ../share/forms { advise }
+import ../share/triggers { Variant }
 import ./account { signed_in }
 import ./helpers/drawn_paper { DrawnTrigger }
 import ./helpers/paper { paper_with }
 import ./helpers/requests { checked_marks, remove_word, respell_word, saved_word }
-import ./helpers/samples { rough_places }
+import ./helpers/samples { basic_places, rough_places }
 import ./main { play }
 import ./people { volunteer }
 import ./places
@@ -25,6 +26,17 @@ test "a word is entered once, whatever its capitals, but an accent makes another
     expect editor.send(Server.words.add(Trigger { word: "Â" })) fails e
       and e.message == "“â” is already in the tables."
     expect saved_words(editor) == ["a", "â"]
+  })
+}
+
+test "a word has up to 10 other spellings" {
+  play(() => {
+    editor = paper_with(basic_places)
+    variants = List.filled_by(11, i => Variant { written: "tan{i}", before: "m" })
+    expect editor.send(Server.words.add(Trigger { word: "tan", variants })) fails e
+      and e.message == "A word can have up to 10 other spellings."
+    editor.send(Server.words.add(Trigger { word: "tan", variants: variants[..10] }))
+    expect saved_word(editor, "tan").variants == variants[..10]
   })
 }
 

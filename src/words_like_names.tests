@@ -48,6 +48,19 @@ test "a name isn't made out of a word and the next name's article" {
   expect marked("Am y Bala. I'r Bala", ["Amy", "I"]) == "Am y Bala ✓; I'r Bala ✓"
 }
 
+test "a word is a name after a known word, but begins no name in lower case" with scenarios {
+  play(() => {
+    editor = paper_with(basic_places + named(["Gam", "Tros y Bala"]))
+    after_a_word = editor.send(Server.proofreading.report("i Am Fangor")).mentions
+    expect after_a_word.map(it => (it.text, it.mark)) == [("i Am", :right), ("Fangor", :doubtful)]
+    expect corrections(editor, "i Am Fangor") == ["Bangor"]
+
+    // In lower case, dros can't begin a name.
+    [mention] = editor.send(Server.proofreading.report("Aeth dros y Bala")).mentions else never
+    expect mention.text == "dros y Bala" and mention.mark is :right
+  })
+}
+
 test "a volunteer can't hide a wrong phrase by listing its word" with scenarios {
   play(() => {
     _ = paper_with(basic_places)

@@ -179,6 +179,22 @@ fn paper_with_porth() -> TestClient {
 
 const offers = css("[role=option] span")
 
+test "Escape closes the offers and keeps the text, and a click shows them again" {
+  play(() => {
+    tab = paper_with(basic_places).open_tab("/?word=i")
+    tab.type("Place", "ba")
+    expect tab.texts(offers) == ["Bangor", "Y Bala"]
+    tab.press("escape")
+    expect tab.count(offers) == 0 and tab.value("Place") == "ba" and answer(tab) == "i …"
+
+    tab.click("Place")
+    expect tab.texts(offers) == ["Bangor", "Y Bala"]
+    tab.press("down")
+    tab.press("enter")
+    expect tab.value("Place") == "Y Bala" and tab.texts(css(".headline")) == ["i'r Bala"]
+  })
+}
+
 test "a quick Enter picks nothing, and picks the typed name once the offers for it have come" {
   play(() => {
     tab = paper_with_porth().open_tab("/?word=yn")
