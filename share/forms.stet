@@ -210,3 +210,43 @@ pub proof fn rows_never_beat_an_exception(entry: Entry, letters: LetterTable, ed
   require entry.never_changes or entry.table_exceptions.any(it => it.table_id == letters.id)
   claim form_under(entry, edited) == form_under(entry, letters)
 }
+
+pub type Origin = as_listed | under_table(Text) | after_word(Text)
+pub data Produced { text: Text, origin: Origin }
+
+pub spec fn is_form_of(entry: Entry, rulebook: Rulebook, form: Str) -> Bool {
+  form == entry.spelling
+    or rulebook.tables.any(letters => form_under(entry, letters).text == form)
+    or entry.word_exceptions.any(it => it.form == form)
+}
+
+// Every form that a name can take.
+pub fn forms_of(entry: Entry, rulebook: Rulebook) -> List<Produced> {
+  claim result.any(it => it.text == entry.spelling)
+  claim every letters in rulebook.tables {
+    result.any(it => it.text == form_under(entry, letters).text)
+  }
+
+  claim every exception in entry.word_exceptions { result.any(it => it.text == exception.form) }
+
+  claim every produced in result { is_form_of(entry, rulebook, produced.text) }
+
+  by_table = rulebook.tables.map(letters => {
+    Produced { text: form_under(entry, letters).text, origin: :under_table(letters.id) }
+  })
+
+  by_word =
+    entry.word_exceptions.map(it => Produced { text: it.form, origin: :after_word(it.word) })
+  [Produced { text: entry.spelling, origin: :as_listed }] + by_table + by_word
+}
+
+// The forms that the tables would give a name, if it had no exceptions to them.
+pub fn overruled_forms(entry: Entry, rulebook: Rulebook) -> List<Text> {
+  var forms = List<Text>()
+  for letters in rulebook.tables {
+    regular = regular_form(entry.spelling, letters).text
+    if regular != form_under(entry, letters).text { forms.push(regular) }
+  }
+
+  forms
+}

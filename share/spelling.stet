@@ -1,6 +1,7 @@
 // How Welsh text is tidied, compared and sorted.
 import text_search
 import unicode
+import ./letters { capitalized }
 
 // These pairs are single letters of the Welsh alphabet.
 pub const digraphs: [Str] = ["ch", "dd", "ff", "ng", "ll", "ph", "rh", "th"]
@@ -39,6 +40,17 @@ pub fn leading_punctuation(text: Str) -> Str {
 
 pub fn trailing_punctuation(text: Str) -> Str {
   unicode.split_suffix_where(text, unicode.is_punctuation_or_symbol).1
+}
+
+pub fn without_punctuation_around(text: Str) -> Text {
+  unicode.trim_where(text, c => not unicode.is_word_char(c))
+}
+
+// Allows for a sentence's first capital, and for text that's all in one case, such as a headline.
+pub fn is_written_as(written: Str, agreed: Str) -> Bool {
+  text = tidy(without_punctuation_around(written))
+  wanted = tidy(without_punctuation_around(agreed))
+  [copy wanted, capitalized(wanted), unicode.lower(wanted), unicode.upper(wanted)].has(text)
 }
 
 // The short words that Welsh joins to the end of another by an apostrophe, as in Caergybi'r.

@@ -64,3 +64,9 @@ test "a name is known with and without its Y or Yr, which has to be a word of it
   name = each("Ystrad", "Pen-y-groes", "Y", "Yr!")
   expect name_keys(name) == [search_key(name)]
 }
+
+expect is_written_as(each("ym Mangor", "Ym  Mangor", "YM MANGOR", "ym mangor"), "ym Mangor")
+expect not is_written_as(each("yn Mangor", "ym Mangôr", "ym ManGor"), "ym Mangor")
+
+// A name may have been saved before its hyphens were tidied.
+expect is_written_as(each("Tan-lan", "Tan\u{2011}lan"), "Tan\u{2011}lan")

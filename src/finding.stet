@@ -3,15 +3,15 @@ part proofs/finding
 
 import server/backend { User }
 import ../share/entries { Entry, OtherName }
-import ../share/forms { advise, Rulebook }
-import ../share/spelling { search_texts, sort_key }
+import ../share/forms { advise, forms_of, Produced, Rulebook }
+import ../share/spelling { is_written_as, search_texts, sort_key }
 import ../share/triggers { Phrase }
 import ./access
 import ./near_misses { nearness }
 import ./other_names { other_forms, phrase_instead }
 import ./places { Listed }
 import ./state { State }
-import ./tracing { Produced, Reading }
+import ./tracing { Reading }
 
 pub type Typed = Text where it.char_count() <= 200, "That's too long to be one name."
 
@@ -140,14 +140,14 @@ fn route(form: Produced, entry: Entry, rulebook: Rulebook) -> Route? {
 
 // The text is right if it is by any reading. Otherwise the one with the shortest lead decides.
 fn verdict(readings: [Reading], entry: Entry, rulebook: Rulebook) -> Verdict {
-  forms = tracing.forms_of(entry, rulebook).map(form => form.text)
+  forms = forms_of(entry, rulebook).map(form => form.text)
   keys = forms.flat_map(form => tracing.keys_of(form))
   fitting = readings.filter(it => it.fits(keys, entry, rulebook))
   for reading in fitting {
     // The name's own apostrophe isn't a quotation mark.
     if not tracing.own_punctuation(reading.left_out, reading.key, forms).is_empty() { continue }
     for phrase in tracing.phrases_after(reading.lead, entry, rulebook) {
-      if tracing.is_written_as(reading.text, phrase.text()) { return :right(phrase) }
+      if is_written_as(reading.text, phrase.text()) { return :right(phrase) }
     }
   }
 

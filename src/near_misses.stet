@@ -1,31 +1,21 @@
 // Names that couldn't have produced a form, but that its writer may have meant.
 import ../share/entries { Entry }
-import ../share/forms { form_under, regular_form, Rulebook }
-import ./tracing { forms_of, keys_of }
+import ../share/forms { Rulebook }
+import ./tracing { keys_of }
 
 // `overruled` is the form that a table would give, if the name had no exception to it.
 pub type Nearness = overruled | similar
 
 pub fn nearness(entry: Entry, rulebook: Rulebook, typed_keys: Set<Text>) -> Nearness? {
-  overruled_keys = overruled_forms(entry, rulebook).flat_map(form => keys_of(form))
+  overruled_keys = forms.overruled_forms(entry, rulebook).flat_map(form => keys_of(form))
   if overruled_keys.any(key => typed_keys.has(key)) { return :overruled }
 
-  form_keys = forms_of(entry, rulebook).flat_map(form => keys_of(form.text))
+  form_keys = forms.forms_of(entry, rulebook).flat_map(form => keys_of(form.text))
   if form_keys.any(key => typed_keys.any(typed => is_similar(typed, key))) {
     :similar
   } else {
     none
   }
-}
-
-pub fn overruled_forms(entry: Entry, rulebook: Rulebook) -> List<Text> {
-  var forms = List<Text>()
-  for letters in rulebook.tables {
-    regular = regular_form(entry.spelling, letters).text
-    if regular != form_under(entry, letters).text { forms.push(regular) }
-  }
-
-  forms
 }
 
 // With fewer letters than this, most of the list would be similar.

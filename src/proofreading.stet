@@ -16,7 +16,7 @@ import ./other_names { OtherForm, phrase_instead }
 import ./places { Listed }
 import ./scanning { Candidate, keys_for, Sighting, sightings }
 import ./state { State }
-import ./tracing { forms_of, is_written_as, keys_of, phrases_after }
+import ./tracing { keys_of, phrases_after }
 
 pub type Article = Text where it.size <= 50_000, "That's too long. Check it a part at a time."
 
@@ -135,7 +135,7 @@ fn meaning(article: Str, sighting: Sighting, candidate: Candidate, rulebook: Rul
   (mark, agreed) = match phrases.first() {
     _ if candidate.other is some(form) => judge_other(form, article, sighting, candidate, rulebook)
     none => judge_alone(text, sighting.key, entry, rulebook)
-    some(_) if phrases.any(it => is_written_as(text, it.text())) => (Mark.right, copy text)
+    some(_) if phrases.any(it => spelling.is_written_as(text, it.text())) => (Mark.right, copy text)
     some(phrase) if is_quoted => (Mark.doubtful, phrase.text())
     some(phrase) => (Mark.wrong, spaced_like(article[from..sighting.name_start], phrase))
   }
@@ -178,7 +178,7 @@ fn judge_other(
 // For a name with none of the paper's words in front. Grammar can change a name there too, so a
 // changed form is only doubtful.
 fn judge_alone(text: Str, key: Str, entry: Entry, rulebook: Rulebook) -> (Mark, Text) {
-  form = forms_of(entry, rulebook).first_where(it => keys_of(it.text).has(key))
+  form = forms.forms_of(entry, rulebook).first_where(it => keys_of(it.text).has(key))
     else return (:wrong, entry.spelling)
   agreed = if search_key(form.text) == key {
     form.text
@@ -186,7 +186,7 @@ fn judge_alone(text: Str, key: Str, entry: Entry, rulebook: Rulebook) -> (Mark, 
     split_article(form.text)?.1 else form.text
   }
 
-  if not is_written_as(text, agreed) { return (:wrong, agreed) }
+  if not spelling.is_written_as(text, agreed) { return (:wrong, agreed) }
   if form.origin is :as_listed { (:right, text) } else { (:doubtful, entry.spelling) }
 }
 

@@ -1,4 +1,5 @@
 import ../share/forms { advise }
+import ../share/spelling { without_punctuation_around }
 import ./finding
 import ./helpers/drawn_endings { DrawnPhrase, Ending, list_with_apostrophes }
 import ./helpers/drawn_paper { agreed_forms, DrawnPaper, DrawnUse, written_forms }
@@ -245,7 +246,7 @@ test "the checker passes each phrase that the Write screen gives" (paper: DrawnP
       phrase = advise(listed.entry, rulebook, word).phrase.text()
       for written in [copy phrase, capitalized(phrase), unicode.upper(phrase)] {
         mentions = proofread("Ie, {written}, wedyn.", list, rulebook).mentions
-        expect mentions.map(it => it.text) == [tracing.without_punctuation_around(written)]
+        expect mentions.map(it => it.text) == [without_punctuation_around(written)]
         expect mentions[0].is_right_for(listed.id)
       }
     }
@@ -293,7 +294,7 @@ test "taking a correction changes only that name and its word" (
   }
 }
 
-fn loosely(text: Str) -> Text { unicode.lower(tracing.without_punctuation_around(text)) }
+fn loosely(text: Str) -> Text { unicode.lower(without_punctuation_around(text)) }
 
 test "once a place's corrections are taken, there's nothing more to correct for it" (
   paper: DrawnPaper,
@@ -341,7 +342,7 @@ test "listing a name with the letters of another and what follows it changes no 
     :word(pick) => " {leads[Int(pick) % leads.size]}"
   }
 
-  name = tracing.without_punctuation_around(DrawnUse { ..first, word: none }.text(paper))
+  name = without_punctuation_around(DrawnUse { ..first, word: none }.text(paper))
   letters = search_key(following.trim().cut(' ').0)
   longer = Listed { id: "longer", entry: Entry { spelling: name + letters, never_changes: true } }
   article = "{first.text(paper)}{following} {DrawnUse { ..second, word: none }.text(paper)}"

@@ -6,13 +6,13 @@ import ../share/letters { starts_with_capital }
 import ../share/spelling {
   before_ending, is_letter_or_numeral, search_key, split_article, tidy, trailing_punctuation,
 }
-import ./near_misses { overruled_forms }
+import ./near_misses
 import ./opening_marks { without_opening_marks }
 import ./other_names { other_forms, OtherForm }
 import ./places { Listed }
+import ./tokens
 import ./tracing {
-  forms_of, is_known_lead, is_written_as, keys_of, leads_after, own_punctuation, phrases_after,
-  without_punctuation_around, words_behind,
+  is_known_lead, keys_of, leads_after, own_punctuation, phrases_after, words_behind,
 }
 
 // Positions count bytes, and leave out an ending, so a correction can't touch it. It starts where
@@ -73,9 +73,6 @@ pub spec fn Sighting.is_name_and_word(
     })
 }
 
-// `punctuation` is what comes between it and the word before, apart from spaces.
-data Token { start: Int, end: Int, punctuation: Text, starts_paragraph: Bool }
-
 // The two kinds of name are looked for apart, so that other names can't alter how a listed one is
 // read.
 type Sought = listed | other
@@ -98,7 +95,7 @@ data Index {
 // for each time that it's named.
 type Scan {
   article: Str,
-  tokens: List<Token>,
+  tokens: List<tokens.Token>,
   list: [Listed],
   shared: List<Frozen<Listed>>,
   index: Index,
@@ -128,7 +125,7 @@ spec fn are_others_of(
 pub fn sightings(article: Str, list: [Listed], rulebook: Rulebook) -> List<Sighting> {
   claim result.all(it => it.is_name_and_word(article, list, rulebook))
 
-  (tokens, index) = (tokens_of(article), index_of(list, rulebook))
+  (tokens, index) = (tokens.tokens_of(article), index_of(list, rulebook))
   shared = list.map(listed => Frozen.of(listed))
   scan = Scan { article, tokens, list, shared, index, rulebook }
   var found = List<Sighting>(), at = 0, first_unused = 0
@@ -250,8 +247,10 @@ fn Scan.is_word_and_name(self, whole: Sighting, first_unused: Int, at: Int, next
       and part.candidates.any(it => { it.start <= whole.name_start and @is_right_phrase(part, it) })
 
     if is_right {
-      forms = whole.candidates.flat_map(it => forms_of(it.listed.entry, @rulebook))
-      return not forms.any(it => is_written_as(@article[whole.name_start..whole.end], it.text))
+      forms = whole.candidates.flat_map(it => forms.forms_of(it.listed.entry, @rulebook))
+      return not forms.any(
+        it => spelling.is_written_as(@article[whole.name_start..whole.end], it.text)
+      )
     }
   }
 
@@ -260,7 +259,7 @@ fn Scan.is_word_and_name(self, whole: Sighting, first_unused: Int, at: Int, next
 
 fn Scan.is_right_phrase(self, sighting: Sighting, candidate: Candidate) -> Bool {
   phrases_after(candidate.lead.text, candidate.listed.entry, @rulebook)
-    .any(phrase => is_written_as(sighting.phrase_for(candidate, @article), phrase.text()))
+    .any(phrase => spelling.is_written_as(sighting.phrase_for(candidate, @article), phrase.text()))
 }
 
 // Whatever other names the list has, "Dros Fangor" is a word and a name. So one isn't taken if it's
@@ -304,8 +303,9 @@ fn index_of(list: [Listed], rulebook: Rulebook) -> Index {
   }
 
   others = others_by_key(list, rulebook)
-  token_keys =
-    Set.of(leads).keys().map(lead => tokens_of(lead).map(it => search_key(lead[it.start..it.end])))
+  token_keys = Set.of(leads)
+    .keys()
+    .map(lead => tokens.tokens_of(lead).map(it => search_key(lead[it.start..it.end])))
   Index {
     lead_starts: Set.of(leads.map(lead => search_key(lead.cut(' ').0))),
     lead_tokens: Set.of(token_keys.flat_map(keys => keys)),
@@ -333,7 +333,7 @@ fn others_by_key(list: [Listed], rulebook: Rulebook) -> Map<Text, List<(Int, Oth
 
 // A form that an exception rules out is looked for too, since that's a mistake worth catching.
 fn forms_sought(entry: Entry, rulebook: Rulebook) -> List<Text> {
-  forms_of(entry, rulebook).map(form => form.text) + overruled_forms(entry, rulebook)
+  forms.forms_of(entry, rulebook).map(form => form.text) + forms.overruled_forms(entry, rulebook)
 }
 
 pub fn keys_for(entry: Entry, rulebook: Rulebook) -> List<Text> {
@@ -351,7 +351,7 @@ fn punctuated_keys(form: Str) -> List<Text> {
 
   texts: List<Text> = if split_article(form) is some((_, rest)) { [form, rest] } else { [form] }
   texts.map(text => {
-    tokens_of(text).map(it => it.punctuation + token_key(text[it.start..it.end])).join("")
+    tokens.tokens_of(text).map(it => it.punctuation + token_key(text[it.start..it.end])).join("")
   })
 }
 
@@ -414,7 +414,9 @@ fn Scan.ends_name(self, sought: Sought, key: Str, last_word: Str) -> Bool {
 
 // The key of what follows the last space, hyphen or apostrophe that's inside the text.
 fn last_part(text: Str) -> Text {
-  search_key(unicode.split_suffix_where(without_punctuation_around(text), unicode.is_word_char).1)
+  search_key(
+    unicode.split_suffix_where(spelling.without_punctuation_around(text), unicode.is_word_char).1
+  )
 }
 
 // Finds the longest lead in front of the name that has this key, and begins with this token. A lead
@@ -482,32 +484,9 @@ fn split_own_punctuation(
   marks = tidy(typed)
   forms: List<Text> = match other {
     some(form) => [form.text]
-    none => forms_of(entry, rulebook).map(form => form.text)
+    none => forms.forms_of(entry, rulebook).map(form => form.text)
   }
 
   own = own_punctuation(marks, key, forms)
   ("{front.trim_suffix(typed)}{marks.trim_suffix(own)}", own)
-}
-
-// A hyphen or an apostrophe between letters is part of the word, as in Pen-y-groes and i'r. What
-// can't be seen is never a word, so each token makes a lead longer, and the search for one ends.
-fn tokens_of(article: Str) -> List<Token> {
-  var tokens = List<Token>()
-  for (at, c) in unicode.char_indices(article) {
-    if not unicode.is_word_char(c) or unicode.is_default_ignorable(c) { continue }
-    end = at + "{c}".size
-    gap = article[tokens.last()?.end else 0..at]
-    if not tokens.is_empty() and is_inside_word(gap) {
-      tokens[tokens.size - 1].end = end
-    } else {
-      punctuation = if tokens.is_empty() or gap == " " { "" } else { tidy(gap) }
-      tokens.push(Token { start: at, end, punctuation, starts_paragraph: gap.count("\n") > 1 })
-    }
-  }
-
-  tokens
-}
-
-fn is_inside_word(gap: Str) -> Bool {
-  gap is "" | "'" | "’" or (not gap.chars.any(c => c.is_space()) and tidy(gap) is "" | "-")
 }

@@ -2,43 +2,13 @@
 // Each name's forms are worked out forwards and compared, so the two directions can't disagree.
 import unicode
 import ../share/entries { Entry }
-import ../share/forms { advise, form_under, Rulebook }
-import ../share/letters { capitalized }
+import ../share/forms { advise, Rulebook }
 import ../share/spelling {
   leading_punctuation, search_key, search_texts, split_article, tidy, trailing_punctuation,
 }
 import ../share/triggers { Phrase, word_key }
 import ./opening_marks { without_opening_marks }
 import ./places { Listed }
-
-pub type Origin = as_listed | under_table(Text) | after_word(Text)
-pub data Produced { text: Text, origin: Origin }
-
-pub spec fn is_form_of(entry: Entry, rulebook: Rulebook, form: Str) -> Bool {
-  form == entry.spelling
-    or rulebook.tables.any(letters => form_under(entry, letters).text == form)
-    or entry.word_exceptions.any(it => it.form == form)
-}
-
-// Every form that a name can take.
-pub fn forms_of(entry: Entry, rulebook: Rulebook) -> List<Produced> {
-  claim result.any(it => it.text == entry.spelling)
-  claim every letters in rulebook.tables {
-    result.any(it => it.text == form_under(entry, letters).text)
-  }
-
-  claim every exception in entry.word_exceptions { result.any(it => it.text == exception.form) }
-
-  claim every produced in result { is_form_of(entry, rulebook, produced.text) }
-
-  by_table = rulebook.tables.map(letters => {
-    Produced { text: form_under(entry, letters).text, origin: :under_table(letters.id) }
-  })
-
-  by_word =
-    entry.word_exceptions.map(it => Produced { text: it.form, origin: :after_word(it.word) })
-  [Produced { text: entry.spelling, origin: :as_listed }] + by_table + by_word
-}
 
 pub spec fn is_key_of(form: Str, key: Str) -> Bool {
   if form.size > Size.max_items() { return false }  // Only a proof's text can be that long.
@@ -171,10 +141,6 @@ pub fn after_space(text: Str) -> Str? {
   if (try rest.next_char()).is_space() { rest } else { none }
 }
 
-pub fn without_punctuation_around(text: Str) -> Text {
-  unicode.trim_where(text, c => not unicode.is_word_char(c))
-}
-
 // The ways to read the text in front of a name as a word, shortest first. Punctuation before it may
 // be a quotation mark, or the word's own, as in 'da.
 pub fn leads_in(front: Str) -> List<Text> {
@@ -218,14 +184,19 @@ pub fn Reading.fits(self, form_keys: [Text], entry: Entry, rulebook: Rulebook) -
 
 // The reading is one of the name's forms, by itself or after a word that's known for it.
 pub spec fn Reading.is_of(self, entry: Entry, rulebook: Rulebook) -> Bool {
-  (any form: Text { is_form_of(entry, rulebook, form) and is_key_of(form, @key) })
-    and (@lead.is_empty() or is_known_lead(@lead, entry, rulebook))
+  (any form: Text {
+    forms.is_form_of(entry, rulebook, form) and is_key_of(form, @key)
+  }) and (@lead.is_empty() or is_known_lead(@lead, entry, rulebook))
 }
 
-pub fn forms_matching(entry: Entry, rulebook: Rulebook, readings: [Reading]) -> List<Produced> {
+pub fn forms_matching(
+  entry: Entry,
+  rulebook: Rulebook,
+  readings: [Reading],
+) -> List<forms.Produced> {
   claim result.is_empty() == readings.all(reading => not reading.is_of(entry, rulebook))
 
-  forms_of(entry, rulebook).filter(form => {
+  forms.forms_of(entry, rulebook).filter(form => {
     keys = keys_of(form.text)
     readings.any(reading => reading.fits(keys, entry, rulebook))
   })
@@ -241,11 +212,4 @@ pub fn sources(list: [Listed], rulebook: Rulebook, typed: Str) -> List<Listed> {
 // What the paper writes for this name where a text has `lead` in front of it.
 pub fn phrases_after(lead: Str, entry: Entry, rulebook: Rulebook) -> List<Phrase> {
   words_behind(lead, entry, rulebook).map(word => advise(entry, rulebook, word).phrase)
-}
-
-// Allows for a sentence's first capital, and for text that's all in one case, such as a headline.
-pub fn is_written_as(written: Str, agreed: Str) -> Bool {
-  text = tidy(without_punctuation_around(written))
-  wanted = tidy(without_punctuation_around(agreed))
-  [copy wanted, capitalized(wanted), unicode.lower(wanted), unicode.upper(wanted)].has(text)
 }

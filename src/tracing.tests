@@ -1,4 +1,5 @@
 import ../share/entries { TableException, WordException }
+import ../share/letters { capitalized }
 import ./helpers/samples { as_list, varied_places }
 import ./standard
 
@@ -47,9 +48,3 @@ test "every phrase that a writer is given is traced to its name, and is found to
     expect phrases_after(phrase.lead, entry, standard.rulebook()).has(phrase)
   }
 }
-
-expect is_written_as(each("ym Mangor", "Ym  Mangor", "YM MANGOR", "ym mangor"), "ym Mangor")
-expect not is_written_as(each("yn Mangor", "ym Mangôr", "ym ManGor"), "ym Mangor")
-
-// A name may have been saved before its hyphens were tidied.
-expect is_written_as(each("Tan-lan", "Tan\u{2011}lan"), "Tan\u{2011}lan")

@@ -4,7 +4,6 @@ import ../../share/forms { regular_form }
 import ../../share/spelling { split_article }
 import ../places { Listed }
 import ../standard
-import ../tracing { forms_of }
 import ./samples { as_list, list_of, varied_places }
 
 // These are written out from the rule, apart from the code's list.
@@ -31,7 +30,7 @@ pub fn DrawnPhrase.text(self) -> Text {
   list = list_with_apostrophes()
   entry = list[Int(@name) % list.size].entry
   regular = standard.rulebook().tables.map(letters => regular_form(entry.spelling, letters).text)
-  forms = forms_of(entry, standard.rulebook()).map(form => form.text) + regular
+  forms = forms.forms_of(entry, standard.rulebook()).map(form => form.text) + regular
   form = forms[Int(@form) % forms.size]
   phrase = leads[Int(@lead) % leads.size] + (split_article(form)?.1 else form)
   if @is_headline { unicode.upper(phrase) } else { phrase }

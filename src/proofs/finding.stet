@@ -2,6 +2,7 @@
 part of finding
 
 import unicode
+import ../../share/forms { is_form_of }
 import ../../share/spelling { form_alone_is_searched, search_key }
 import ../../share/triggers { word_key }
 
@@ -67,7 +68,7 @@ proof fn form_is_traced(
   readings = search_texts(typed).flat_map(text => tracing.readings_of(text))
   advised = advise(listed.entry, rulebook, word).form.text
   prove readings.has(reading)
-  prove tracing.forms_of(listed.entry, rulebook).any(it => it.text == advised)
+  prove forms_of(listed.entry, rulebook).any(it => it.text == advised)
 }
 
 // Typing the whole phrase finds the name too, if the word is a known one that begins with a letter.
@@ -123,7 +124,7 @@ proof fn phrase_fits(entry: Entry, rulebook: Rulebook, word: Str, reading: Readi
   claim reading.is_of(entry, rulebook)
 
   advised = advise(entry, rulebook, word).form.text
-  prove tracing.is_form_of(entry, rulebook, advised)
+  prove is_form_of(entry, rulebook, advised)
   prove tracing.is_key_of(advised, reading.key)
   prove tracing.is_known_lead(reading.lead, entry, rulebook)
 }
