@@ -7,6 +7,7 @@ import ../share/forms { advise, forms_of, Produced, Rulebook }
 import ../share/spelling { is_written_as, search_texts, sort_key }
 import ../share/triggers { Phrase }
 import ./access
+import ./keys { is_plain_key_of, plain_keys }
 import ./near_misses { nearness }
 import ./other_names { other_forms, phrase_instead }
 import ./places { Listed }
@@ -68,7 +69,7 @@ fn search(typed: Str, list: [Listed], rulebook: Rulebook) -> Found {
 
 // The reading is one of the place's other names, by itself or after a word that's known for it.
 spec fn is_other_name_of(reading: Reading, entry: Entry, rulebook: Rulebook) -> Bool {
-  other_forms(entry, rulebook).any(form => tracing.is_key_of(form.text, reading.key))
+  other_forms(entry, rulebook).any(form => is_plain_key_of(form.text, reading.key))
     and (reading.lead.is_empty() or tracing.is_known_lead(reading.lead, entry, rulebook))
 }
 
@@ -81,7 +82,7 @@ fn as_other_name(listed: Listed, rulebook: Rulebook, readings: [Reading]) -> Ren
 
   entry = listed.entry
   for form in other_forms(entry, rulebook) {
-    keys = tracing.keys_of(form.text)
+    keys = plain_keys(form.text)
     reading = readings.first_where(it => it.fits(keys, entry, rulebook)) else continue
     if not tracing.forms_matching(entry, rulebook, readings).is_empty() { return none }
     phrase = phrase_instead(reading.lead, entry, rulebook)
@@ -141,7 +142,7 @@ fn route(form: Produced, entry: Entry, rulebook: Rulebook) -> Route? {
 // The text is right if it is by any reading. Otherwise the one with the shortest lead decides.
 fn verdict(readings: [Reading], entry: Entry, rulebook: Rulebook) -> Verdict {
   forms = forms_of(entry, rulebook).map(form => form.text)
-  keys = forms.flat_map(form => tracing.keys_of(form))
+  keys = forms.flat_map(form => plain_keys(form))
   fitting = readings.filter(it => it.fits(keys, entry, rulebook))
   for reading in fitting {
     // The name's own apostrophe isn't a quotation mark.

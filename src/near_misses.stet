@@ -1,16 +1,16 @@
 // Names that couldn't have produced a form, but that its writer may have meant.
 import ../share/entries { Entry }
-import ../share/forms { Rulebook }
-import ./tracing { keys_of }
+import ../share/forms { forms_of, overruled_forms, Rulebook }
+import ./keys { plain_keys }
 
 // `overruled` is the form that a table would give, if the name had no exception to it.
 pub type Nearness = overruled | similar
 
 pub fn nearness(entry: Entry, rulebook: Rulebook, typed_keys: Set<Text>) -> Nearness? {
-  overruled_keys = forms.overruled_forms(entry, rulebook).flat_map(form => keys_of(form))
+  overruled_keys = overruled_forms(entry, rulebook).flat_map(form => plain_keys(form))
   if overruled_keys.any(key => typed_keys.has(key)) { return :overruled }
 
-  form_keys = forms.forms_of(entry, rulebook).flat_map(form => keys_of(form.text))
+  form_keys = forms_of(entry, rulebook).flat_map(form => plain_keys(form.text))
   if form_keys.any(key => typed_keys.any(typed => is_similar(typed, key))) {
     :similar
   } else {

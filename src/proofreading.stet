@@ -3,20 +3,21 @@
 import unicode
 import server/backend { User }
 import ../share/entries { Entry }
-import ../share/forms { Rulebook }
+import ../share/forms { forms_of, Rulebook }
 import ../share/letters { capitalized, starts_with_capital }
 import ../share/reports { Mark, Meaning, Mention, Report, text_of }
 import ../share/spelling {
-  leading_punctuation, search_key, split_article, tidy, trailing_punctuation,
+  is_written_as, leading_punctuation, search_key, split_article, tidy, trailing_punctuation,
 }
 import ../share/triggers { Phrase }
 import ./access
+import ./keys { keys_of_every_form, plain_keys }
 import ./opening_marks { ends_with_article }
 import ./other_names { OtherForm, phrase_instead }
 import ./places { Listed }
-import ./scanning { Candidate, keys_for, Sighting, sightings }
+import ./scanning { Candidate, Sighting, sightings }
 import ./state { State }
-import ./tracing { keys_of, phrases_after }
+import ./tracing { phrases_after }
 
 pub type Article = Text where it.size <= 50_000, "That's too long. Check it a part at a time."
 
@@ -68,7 +69,7 @@ spec fn passes_only_forms(mention: Mention, key: Str, list: [Listed], rulebook: 
     and mention.meanings.all(it => {
       it.mark is not :right
         or list.any(
-          listed => listed.id == it.place_id and keys_for(listed.entry, rulebook).has(key)
+          listed => listed.id == it.place_id and keys_of_every_form(listed.entry, rulebook).has(key)
         )
     })
 }
@@ -135,7 +136,7 @@ fn meaning(article: Str, sighting: Sighting, candidate: Candidate, rulebook: Rul
   (mark, agreed) = match phrases.first() {
     _ if candidate.other is some(form) => judge_other(form, article, sighting, candidate, rulebook)
     none => judge_alone(text, sighting.key, entry, rulebook)
-    some(_) if phrases.any(it => spelling.is_written_as(text, it.text())) => (Mark.right, copy text)
+    some(_) if phrases.any(it => is_written_as(text, it.text())) => (Mark.right, copy text)
     some(phrase) if is_quoted => (Mark.doubtful, phrase.text())
     some(phrase) => (Mark.wrong, spaced_like(article[from..sighting.name_start], phrase))
   }
@@ -178,7 +179,7 @@ fn judge_other(
 // For a name with none of the paper's words in front. Grammar can change a name there too, so a
 // changed form is only doubtful.
 fn judge_alone(text: Str, key: Str, entry: Entry, rulebook: Rulebook) -> (Mark, Text) {
-  form = forms.forms_of(entry, rulebook).first_where(it => keys_of(it.text).has(key))
+  form = forms_of(entry, rulebook).first_where(it => plain_keys(it.text).has(key))
     else return (:wrong, entry.spelling)
   agreed = if search_key(form.text) == key {
     form.text
@@ -186,7 +187,7 @@ fn judge_alone(text: Str, key: Str, entry: Entry, rulebook: Rulebook) -> (Mark, 
     split_article(form.text)?.1 else form.text
   }
 
-  if not spelling.is_written_as(text, agreed) { return (:wrong, agreed) }
+  if not is_written_as(text, agreed) { return (:wrong, agreed) }
   if form.origin is :as_listed { (:right, text) } else { (:doubtful, entry.spelling) }
 }
 

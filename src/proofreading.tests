@@ -281,7 +281,9 @@ test "taking a correction changes only that name and its word" (
 
       // Spaces are ignored, so in a wrong phrase such as "Ar Fon", the word may be part of a name.
       entry = (list.first_where(it => it.id == meaning.place_id) else never).entry
-      if written_forms(entry, rulebook).flat_map(keys_of).has(search_key(mention.text)) { continue }
+      if written_forms(entry, rulebook).flat_map(plain_keys).has(search_key(mention.text)) {
+        continue
+      }
 
       // Otherwise the word stays, or else it or its last part is respelled. It's never lost.
       written = loosely(corrected[earlier.size..corrected.size - later.size])
@@ -321,7 +323,7 @@ test "once a place's corrections are taken, there's nothing more to correct for 
   for i, mention in report.mentions {
     entry = (list.first_where(it => it.id == meant[i]) else never).entry
     is_alone =
-      agreed_forms(entry, rulebook).any(form => keys_of(form).has(search_key(mention.text)))
+      agreed_forms(entry, rulebook).any(form => plain_keys(form).has(search_key(mention.text)))
     expect mention.is_right_for(meant[i]) or (is_alone and mention.mark is :right)
   }
 }

@@ -1,19 +1,18 @@
 // Picks out the listed names and the other names in an article, each with the word in front of it.
 import unicode
 import ../share/entries { Entry }
-import ../share/forms { Rulebook }
+import ../share/forms { forms_of, Rulebook }
 import ../share/letters { starts_with_capital }
 import ../share/spelling {
-  before_ending, is_letter_or_numeral, search_key, split_article, tidy, trailing_punctuation,
+  before_ending, is_written_as, search_key, tidy, trailing_punctuation, without_punctuation_around,
 }
+import ./keys { forms_sought, keys_of_every_form, plain_and_punctuated_keys, token_key }
 import ./near_misses
 import ./opening_marks { without_opening_marks }
 import ./other_names { other_forms, OtherForm }
 import ./places { Listed }
-import ./tokens
-import ./tracing {
-  is_known_lead, keys_of, leads_after, own_punctuation, phrases_after, words_behind,
-}
+import ./tokens { Token, tokens_of }
+import ./tracing { is_known_lead, leads_after, own_punctuation, phrases_after, words_behind }
 
 // Positions count bytes, and leave out an ending, so a correction can't touch it. It starts where
 // the longest of its candidates' leads does.
@@ -27,8 +26,9 @@ pub data Candidate { listed: Frozen<Listed>, other: OtherForm?, start: Int, lead
 // The key is one of the place's own forms, or of the other name that it's said to be.
 spec fn is_key_for(key: Str, entry: Entry, other: OtherForm?, rulebook: Rulebook) -> Bool {
   match other {
-    none => keys_for(entry, rulebook).has(key)
-    some(form) => other_forms(entry, rulebook).has(form) and keys_sought(form.text).has(key)
+    none => keys_of_every_form(entry, rulebook).has(key)
+    some(form) =>
+      other_forms(entry, rulebook).has(form) and plain_and_punctuated_keys(form.text).has(key)
   }
 }
 
@@ -95,7 +95,7 @@ data Index {
 // for each time that it's named.
 type Scan {
   article: Str,
-  tokens: List<tokens.Token>,
+  tokens: List<Token>,
   list: [Listed],
   shared: List<Frozen<Listed>>,
   index: Index,
@@ -107,7 +107,7 @@ type Scan {
 spec fn Index.is_of(self, list: [Listed], rulebook: Rulebook) -> Bool {
   are_others_of(@others, list, rulebook) and every key, positions in @names {
     every i in positions {
-      0 <= i < list.size and keys_for(list[i].entry, rulebook).has(key)
+      0 <= i < list.size and keys_of_every_form(list[i].entry, rulebook).has(key)
     }
   }
 }
@@ -125,7 +125,7 @@ spec fn are_others_of(
 pub fn sightings(article: Str, list: [Listed], rulebook: Rulebook) -> List<Sighting> {
   claim result.all(it => it.is_name_and_word(article, list, rulebook))
 
-  (tokens, index) = (tokens.tokens_of(article), index_of(list, rulebook))
+  (tokens, index) = (tokens_of(article), index_of(list, rulebook))
   shared = list.map(listed => Frozen.of(listed))
   scan = Scan { article, tokens, list, shared, index, rulebook }
   var found = List<Sighting>(), at = 0, first_unused = 0
@@ -247,10 +247,8 @@ fn Scan.is_word_and_name(self, whole: Sighting, first_unused: Int, at: Int, next
       and part.candidates.any(it => { it.start <= whole.name_start and @is_right_phrase(part, it) })
 
     if is_right {
-      forms = whole.candidates.flat_map(it => forms.forms_of(it.listed.entry, @rulebook))
-      return not forms.any(
-        it => spelling.is_written_as(@article[whole.name_start..whole.end], it.text)
-      )
+      forms = whole.candidates.flat_map(it => forms_of(it.listed.entry, @rulebook))
+      return not forms.any(it => is_written_as(@article[whole.name_start..whole.end], it.text))
     }
   }
 
@@ -259,7 +257,7 @@ fn Scan.is_word_and_name(self, whole: Sighting, first_unused: Int, at: Int, next
 
 fn Scan.is_right_phrase(self, sighting: Sighting, candidate: Candidate) -> Bool {
   phrases_after(candidate.lead.text, candidate.listed.entry, @rulebook)
-    .any(phrase => spelling.is_written_as(sighting.phrase_for(candidate, @article), phrase.text()))
+    .any(phrase => is_written_as(sighting.phrase_for(candidate, @article), phrase.text()))
 }
 
 // Whatever other names the list has, "Dros Fangor" is a word and a name. So one isn't taken if it's
@@ -298,14 +296,16 @@ fn index_of(list: [Listed], rulebook: Rulebook) -> Index {
 
   var names = Map<Text, List<Int>>(), leads = rulebook.triggers.flat_map(it => it.leads())
   for i, listed in list {
-    for key in Set.of(keys_for(listed.entry, rulebook)) { names.get_or_insert(key, []).push(i) }
+    for key in Set.of(keys_of_every_form(listed.entry, rulebook)) {
+      names.get_or_insert(key, []).push(i)
+    }
+
     for it in listed.entry.word_exceptions { leads.append(it.leads()) }
   }
 
   others = others_by_key(list, rulebook)
-  token_keys = Set.of(leads)
-    .keys()
-    .map(lead => tokens.tokens_of(lead).map(it => search_key(lead[it.start..it.end])))
+  token_keys =
+    Set.of(leads).keys().map(lead => tokens_of(lead).map(it => search_key(lead[it.start..it.end])))
   Index {
     lead_starts: Set.of(leads.map(lead => search_key(lead.cut(' ').0))),
     lead_tokens: Set.of(token_keys.flat_map(keys => keys)),
@@ -324,49 +324,14 @@ fn others_by_key(list: [Listed], rulebook: Rulebook) -> Map<Text, List<(Int, Oth
   var others = Map<Text, List<(Int, OtherForm)>>()
   for i, listed in list {
     for form in other_forms(listed.entry, rulebook) {
-      for key in keys_sought(form.text) { others.get_or_insert(key, []).push((i, form)) }
+      for key in plain_and_punctuated_keys(form.text) {
+        others.get_or_insert(key, []).push((i, form))
+      }
     }
   }
 
   others
 }
-
-// A form that an exception rules out is looked for too, since that's a mistake worth catching.
-fn forms_sought(entry: Entry, rulebook: Rulebook) -> List<Text> {
-  forms.forms_of(entry, rulebook).map(form => form.text) + forms.overruled_forms(entry, rulebook)
-}
-
-pub fn keys_for(entry: Entry, rulebook: Rulebook) -> List<Text> {
-  forms_sought(entry, rulebook).flat_map(form => keys_sought(form))
-}
-
-fn keys_sought(form: Str) -> List<Text> { keys_of(form) + punctuated_keys(form) }
-
-// A name reaches over punctuation only where that's its own, as in Capel St. Ioan. So such a name
-// also has keys that keep it.
-fn punctuated_keys(form: Str) -> List<Text> {
-  if form.chars.all(c => c == ' ' or (is_letter_or_numeral(c) and not is_ignored_letter(c))) {
-    return []
-  }
-
-  texts: List<Text> = if split_article(form) is some((_, rest)) { [form, rest] } else { [form] }
-  texts.map(text => {
-    tokens.tokens_of(text).map(it => it.punctuation + token_key(text[it.start..it.end])).join("")
-  })
-}
-
-// What a search key would lose around a word's letters counts as punctuation does. Otherwise a name
-// would take in a loose accent or a ʼ beside it, and a correction would delete that.
-fn token_key(word: Str) -> Text {
-  key = search_key(word)
-  if key.is_empty() { return tidy(word) }
-  (front, _) = unicode.split_prefix_where(word, is_ignored_letter)
-  (_, back) = unicode.split_suffix_where(word, is_ignored_letter)
-  "{front}{key}{back}"
-}
-
-// These are letters to Unicode, but a search takes them for apostrophes and padding.
-fn is_ignored_letter(c: Char) -> Bool { c is '\u{2bb}' | '\u{2bc}' | '\u{640}' }
 
 // Where the longest name that begins with this token ends, and the position of the next token.
 // Without a capital, porth is just a gate.
@@ -414,9 +379,7 @@ fn Scan.ends_name(self, sought: Sought, key: Str, last_word: Str) -> Bool {
 
 // The key of what follows the last space, hyphen or apostrophe that's inside the text.
 fn last_part(text: Str) -> Text {
-  search_key(
-    unicode.split_suffix_where(spelling.without_punctuation_around(text), unicode.is_word_char).1
-  )
+  search_key(unicode.split_suffix_where(without_punctuation_around(text), unicode.is_word_char).1)
 }
 
 // Finds the longest lead in front of the name that has this key, and begins with this token. A lead
@@ -484,7 +447,7 @@ fn split_own_punctuation(
   marks = tidy(typed)
   forms: List<Text> = match other {
     some(form) => [form.text]
-    none => forms.forms_of(entry, rulebook).map(form => form.text)
+    none => forms_of(entry, rulebook).map(form => form.text)
   }
 
   own = own_punctuation(marks, key, forms)

@@ -2,29 +2,14 @@
 // Each name's forms are worked out forwards and compared, so the two directions can't disagree.
 import unicode
 import ../share/entries { Entry }
-import ../share/forms { advise, Rulebook }
+import ../share/forms { advise, forms_of, is_form_of, Produced, Rulebook }
 import ../share/spelling {
   leading_punctuation, search_key, search_texts, split_article, tidy, trailing_punctuation,
 }
 import ../share/triggers { Phrase, word_key }
+import ./keys { is_plain_key_of, plain_keys }
 import ./opening_marks { without_opening_marks }
 import ./places { Listed }
-
-pub spec fn is_key_of(form: Str, key: Str) -> Bool {
-  if form.size > Size.max_items() { return false }  // Only a proof's text can be that long.
-  key == search_key(form) or (split_article(form) is some((_, rest)) and key == search_key(rest))
-}
-
-// The search keys that a form is found by. Y Bala is also found without its article.
-pub fn keys_of(form: Str) -> List<Text> {
-  claim result.has(search_key(form))
-  claim if split_article(form) is some((_, rest)) { result.has(search_key(rest)) }
-  claim every key in result { is_key_of(form, key) }
-
-  var keys: List<Text> = [search_key(form)]
-  if split_article(form) is some((_, rest)) { keys.push(search_key(rest)) }
-  keys
-}
 
 // One way to read `text`: as a form with this search key, after the words in `lead`. `left_out` is
 // any punctuation that was typed directly before the form's first letter, and isn't in `text`.
@@ -120,7 +105,7 @@ pub fn cut_past_marks(typed: Str, at: Int) -> List<Reading> {
 // The end of this punctuation that belongs to the form with this key, as in 'Rallt.
 pub fn own_punctuation(marks: Str, key: Str, forms: [Text]) -> Text {
   forms
-      .filter(form => keys_of(form).has(key))
+      .filter(form => plain_keys(form).has(key))
       .map(form => Text(leading_punctuation(split_article(form)?.1 else form)))
       .filter(it => marks.ends_with(it))
       .max_by(it => it.size)
@@ -185,19 +170,15 @@ pub fn Reading.fits(self, form_keys: [Text], entry: Entry, rulebook: Rulebook) -
 // The reading is one of the name's forms, by itself or after a word that's known for it.
 pub spec fn Reading.is_of(self, entry: Entry, rulebook: Rulebook) -> Bool {
   (any form: Text {
-    forms.is_form_of(entry, rulebook, form) and is_key_of(form, @key)
+    is_form_of(entry, rulebook, form) and is_plain_key_of(form, @key)
   }) and (@lead.is_empty() or is_known_lead(@lead, entry, rulebook))
 }
 
-pub fn forms_matching(
-  entry: Entry,
-  rulebook: Rulebook,
-  readings: [Reading],
-) -> List<forms.Produced> {
+pub fn forms_matching(entry: Entry, rulebook: Rulebook, readings: [Reading]) -> List<Produced> {
   claim result.is_empty() == readings.all(reading => not reading.is_of(entry, rulebook))
 
-  forms.forms_of(entry, rulebook).filter(form => {
-    keys = keys_of(form.text)
+  forms_of(entry, rulebook).filter(form => {
+    keys = plain_keys(form.text)
     readings.any(reading => reading.fits(keys, entry, rulebook))
   })
 }

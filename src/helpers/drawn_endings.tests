@@ -1,6 +1,6 @@
 // Generated endings, and phrases from the standard tables to join them to.
 import unicode
-import ../../share/forms { regular_form }
+import ../../share/forms { forms_of, regular_form }
 import ../../share/spelling { split_article }
 import ../places { Listed }
 import ../standard
@@ -30,7 +30,7 @@ pub fn DrawnPhrase.text(self) -> Text {
   list = list_with_apostrophes()
   entry = list[Int(@name) % list.size].entry
   regular = standard.rulebook().tables.map(letters => regular_form(entry.spelling, letters).text)
-  forms = forms.forms_of(entry, standard.rulebook()).map(form => form.text) + regular
+  forms = forms_of(entry, standard.rulebook()).map(form => form.text) + regular
   form = forms[Int(@form) % forms.size]
   phrase = leads[Int(@lead) % leads.size] + (split_article(form)?.1 else form)
   if @is_headline { unicode.upper(phrase) } else { phrase }

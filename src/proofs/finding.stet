@@ -125,7 +125,7 @@ proof fn phrase_fits(entry: Entry, rulebook: Rulebook, word: Str, reading: Readi
 
   advised = advise(entry, rulebook, word).form.text
   prove is_form_of(entry, rulebook, advised)
-  prove tracing.is_key_of(advised, reading.key)
+  prove is_plain_key_of(advised, reading.key)
   prove tracing.is_known_lead(reading.lead, entry, rulebook)
 }
 
