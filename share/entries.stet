@@ -1,6 +1,6 @@
 // What the list says about one place. A form shows the message that follows each `where`.
 import ./spelling { is_same_name, search_key, tidy }
-import ./triggers { is_lead_of, leads_of, Word, word_key }
+import ./triggers { alone_and_with_y, is_lead_of, Word, word_key }
 
 pub type Spelling = Text
   where it.char_count() <= 80 and not search_key(it).is_empty(),
@@ -23,7 +23,7 @@ pub spec fn WordException.is_written(self, lead: Str) -> Bool {
 pub fn WordException.leads(self) -> List<Text> {
   claim every lead: Text { result.has(lead) == @is_written(lead) }
 
-  leads_of(@word) + leads_of(@lead)
+  alone_and_with_y(@word) + alone_and_with_y(@lead)
 }
 
 pub data Entry {

@@ -111,7 +111,8 @@ pub spec fn is_lead_of(lead: Str, written: Str) -> Bool {
   lead == written or lead == "{written} y" or lead == "{written} yr"
 }
 
-pub fn leads_of(written: Str) -> List<Text> {
+// Reading these out of a text is left to src/leads.stet.
+pub fn alone_and_with_y(written: Str) -> List<Text> {
   claim every lead: Text { result.has(lead) == is_lead_of(lead, written) }
 
   [written, "{written} y", "{written} yr"]
@@ -127,8 +128,8 @@ pub spec fn Trigger.is_written(self, lead: Str) -> Bool {
 pub fn Trigger.leads(self) -> List<Text> {
   claim every lead: Text { result.has(lead) == @is_written(lead) }
 
-  var leads = leads_of(@word) + @variants.flat_map(it => leads_of(it.written))
-  if @with_article is some(merged) { leads.append(leads_of(merged)) }
+  var leads = alone_and_with_y(@word) + @variants.flat_map(it => alone_and_with_y(it.written))
+  if @with_article is some(merged) { leads.append(alone_and_with_y(merged)) }
   leads
 }
 

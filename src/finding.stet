@@ -8,11 +8,12 @@ import ../share/spelling { is_written_as, search_texts, sort_key }
 import ../share/triggers { Phrase }
 import ./access
 import ./keys { is_plain_key_of, plain_keys }
+import ./leads { Reading }
 import ./near_misses { nearness }
 import ./other_names { other_forms, phrase_instead }
 import ./places { Listed }
 import ./state { State }
-import ./tracing { Reading }
+import ./tracing
 
 pub type Typed = Text where it.char_count() <= 200, "That's too long to be one name."
 
@@ -42,13 +43,13 @@ fn search(typed: Str, list: [Listed], rulebook: Rulebook) -> Found {
   claim is_permutation(result.sources.map(it => it.listed), tracing.sources(list, rulebook, typed))
 
   // The later group has just the places that the text is only an other name of.
-  spec all_readings = search_texts(typed).flat_map(text => tracing.readings_of(text))
+  spec all_readings = search_texts(typed).flat_map(text => leads.readings_of(text))
   claim every listed: Listed {
     result.renamed.any(it => it.listed == listed)
       == (list.has(listed) and as_other_name(listed, rulebook, all_readings) is not none)
   }
 
-  readings = search_texts(typed).flat_map(text => tracing.readings_of(text))
+  readings = search_texts(typed).flat_map(text => leads.readings_of(text))
   found = tracing.sources(list, rulebook, typed)
 
   var sources = found.map(listed => Source {
@@ -70,7 +71,7 @@ fn search(typed: Str, list: [Listed], rulebook: Rulebook) -> Found {
 // The reading is one of the place's other names, by itself or after a word that's known for it.
 spec fn is_other_name_of(reading: Reading, entry: Entry, rulebook: Rulebook) -> Bool {
   other_forms(entry, rulebook).any(form => is_plain_key_of(form.text, reading.key))
-    and (reading.lead.is_empty() or tracing.is_known_lead(reading.lead, entry, rulebook))
+    and (reading.lead.is_empty() or leads.is_known_lead(reading.lead, entry, rulebook))
 }
 
 // It's none for a place that has the form too, so that no place is shown twice.
@@ -103,7 +104,7 @@ fn near_misses_of(
   var near_misses = List<NearMiss>(), shown_ids = Set.of(found.map(it => it.id)), has_match = false
   for it in renamed { shown_ids.add(it.listed.id) }
   for text in search_texts(typed) {
-    readings = tracing.readings_of(text)
+    readings = leads.readings_of(text)
     keys = Set.of(readings.map(reading => reading.key))
     var misses = list.filter(listed => not shown_ids.has(listed.id)).filter_map(listed => {
       NearMiss { listed, is_overruled: (try nearness(listed.entry, rulebook, keys)) is :overruled }
@@ -145,17 +146,12 @@ fn verdict(readings: [Reading], entry: Entry, rulebook: Rulebook) -> Verdict {
   keys = forms.flat_map(form => plain_keys(form))
   fitting = readings.filter(it => it.fits(keys, entry, rulebook))
   for reading in fitting {
-    // The name's own apostrophe isn't a quotation mark.
-    if not tracing.own_punctuation(reading.left_out, reading.key, forms).is_empty() { continue }
-    for phrase in tracing.phrases_after(reading.lead, entry, rulebook) {
+    if reading.drops_own_punctuation(forms) { continue }
+    for phrase in leads.phrases_after(reading.lead, entry, rulebook) {
       if is_written_as(reading.text, phrase.text()) { return :right(phrase) }
     }
   }
 
   lead = fitting.first()?.lead else return :no_word
-  if tracing.phrases_after(lead, entry, rulebook).first() is some(it) {
-    :wrong(it)
-  } else {
-    :no_word
-  }
+  if leads.phrases_after(lead, entry, rulebook).first() is some(it) { :wrong(it) } else { :no_word }
 }

@@ -12,12 +12,12 @@ import ../share/spelling {
 import ../share/triggers { Phrase }
 import ./access
 import ./keys { keys_of_every_form, plain_keys }
+import ./leads { phrases_after }
 import ./opening_marks { ends_with_article }
 import ./other_names { OtherForm, phrase_instead }
 import ./places { Listed }
 import ./scanning { Candidate, Sighting, sightings }
 import ./state { State }
-import ./tracing { phrases_after }
 
 pub type Article = Text where it.size <= 50_000, "That's too long. Check it a part at a time."
 
@@ -130,9 +130,9 @@ fn meaning(article: Str, sighting: Sighting, candidate: Candidate, rulebook: Rul
   }
 
   (entry, from) = (candidate.listed.entry, candidate.start)
-  phrases = phrases_after(candidate.lead.text, entry, rulebook)
-  text = sighting.phrase_for(candidate, article)
-  is_quoted = candidate.lead.unquoted is not none
+  phrases = phrases_after(candidate.reading.lead, entry, rulebook)
+  text = candidate.reading.text
+  is_quoted = candidate.reading.is_quoted()
   (mark, agreed) = match phrases.first() {
     _ if candidate.other is some(form) => judge_other(form, article, sighting, candidate, rulebook)
     none => judge_alone(text, sighting.key, entry, rulebook)
@@ -169,9 +169,9 @@ fn judge_other(
 ) -> (Mark, Text) {
   (entry, before) = (candidate.listed.entry, article[..sighting.name_start])
   mark = if form.name.kind is :avoided { Mark.wrong } else { Mark.doubtful }
-  match phrase_instead(candidate.lead.text, entry, rulebook) {
+  match phrase_instead(candidate.reading.lead, entry, rulebook) {
     none => (mark, form.name_instead(entry, rulebook, has_article: ends_with_article(before)))
-    some(phrase) if candidate.lead.unquoted is not none => (Mark.doubtful, phrase.text())
+    some(phrase) if candidate.reading.is_quoted() => (Mark.doubtful, phrase.text())
     some(phrase) => (mark, spaced_like(before[candidate.start..], phrase))
   }
 }

@@ -4,6 +4,7 @@ import ./finding
 import ./helpers/drawn_endings { DrawnPhrase, Ending, list_with_apostrophes }
 import ./helpers/drawn_paper { agreed_forms, DrawnPaper, DrawnUse, written_forms }
 import ./helpers/samples { as_list, list_of, varied_places }
+import ./leads
 import ./standard
 
 // Other tests use these three too. They're here since `proofread` is private to this module.
@@ -452,13 +453,13 @@ test "opening a quotation or a bracket leaves a right phrase right, and makes an
       // A word that only another place's exception has makes no phrase with this one.
       words = unicode.lower(front).words().list()
       is_phrase = any i in 0..words.size {
-        not tracing.words_behind(words[i..].join(" "), place, rulebook).is_empty()
+        not leads.words_behind(words[i..].join(" "), place, rulebook).is_empty()
       }
 
       expect quoted.has((id, if is_phrase and mark is :wrong { :doubtful } else { mark }))
 
       // Find agrees, wherever it's given just a word and a name.
-      if tracing.words_behind(words.join(" "), place, rulebook).is_empty() { continue }
+      if leads.words_behind(words.join(" "), place, rulebook).is_empty() { continue }
       expect passed.has(id) == (mark is :right)
     }
   }

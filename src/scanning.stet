@@ -3,25 +3,22 @@ import unicode
 import ../share/entries { Entry }
 import ../share/forms { forms_of, Rulebook }
 import ../share/letters { starts_with_capital }
-import ../share/spelling {
-  before_ending, is_written_as, search_key, tidy, trailing_punctuation, without_punctuation_around,
-}
+import ../share/spelling { before_ending, is_written_as, search_key, without_punctuation_around }
 import ./keys { forms_sought, keys_of_every_form, plain_and_punctuated_keys, token_key }
+import ./leads { is_known_lead, phrases_after, Reading, readings_in_article, words_behind }
 import ./near_misses
-import ./opening_marks { without_opening_marks }
 import ./other_names { other_forms, OtherForm }
 import ./places { Listed }
 import ./tokens { Token, tokens_of }
-import ./tracing { is_known_lead, leads_after, own_punctuation, phrases_after, words_behind }
 
 // Positions count bytes, and leave out an ending, so a correction can't touch it. It starts where
 // the longest of its candidates' leads does.
 pub data Sighting { start: Int, name_start: Int, end: Int, key: Text, candidates: List<Candidate> }
 
-// A place that the name may mean. Each has its own `lead`, since a word may be known only from one
-// place's exception. With no such word its text is "", and `start` is the name's. `other` is
+// A place that the name may mean. Each has its own reading, since a word may be known only from one
+// place's exception. With no such word the lead is "", and `start` is the name's. `other` is
 // there if the text is one of the place's other names.
-pub data Candidate { listed: Frozen<Listed>, other: OtherForm?, start: Int, lead: Lead }
+pub data Candidate { listed: Frozen<Listed>, other: OtherForm?, start: Int, reading: Reading }
 
 // The key is one of the place's own forms, or of the other name that it's said to be.
 spec fn is_key_for(key: Str, entry: Entry, other: OtherForm?, rulebook: Rulebook) -> Bool {
@@ -32,27 +29,18 @@ spec fn is_key_for(key: Str, entry: Entry, other: OtherForm?, rulebook: Rulebook
   }
 }
 
-// A way to read what's in front of a name as a word. If it's read past opening quotation marks or
-// brackets, `unquoted` is what the article would have there without them.
-pub data Lead { text: Text, unquoted: Text? = none }
-
 // All that it has in front of the name is a word that's known for this place, or nothing.
 spec fn Candidate.is_before(
   self,
   name_start: Int,
-  key: Str,
+  alone: Reading,
   article: Str,
   rulebook: Rulebook,
 ) -> Bool {
   @start == name_start
-    or (is_known_lead(@lead.text, @listed.entry, rulebook)
-      and leads_between(article, @start, name_start, key, @listed.entry, @other, rulebook)
-        .has(@lead))
-}
-
-// This place's word and the name, as they're written but for any opening marks.
-pub fn Sighting.phrase_for(self, candidate: Candidate, article: Str) -> Text {
-  "{candidate.lead.unquoted else article[candidate.start..@name_start]}{article[@name_start..@end]}"
+    or (is_known_lead(@reading.lead, @listed.entry, rulebook)
+      and readings_in_article(article, @start, name_start, alone, @listed.entry, @other, rulebook)
+        .has(@reading))
 }
 
 // Its text is a form or an other name of each of its places, which are all listed, after the word
@@ -69,7 +57,12 @@ pub spec fn Sighting.is_name_and_word(
     and @candidates.all(it => {
       list.has(it.listed.value)
         and is_key_for(@key, it.listed.entry, it.other, rulebook)
-        and it.is_before(@name_start, @key, article, rulebook)
+        and it.is_before(
+          @name_start,
+          Reading { text: name, lead: "", key: @key },
+          article,
+          rulebook,
+        )
     })
 }
 
@@ -158,7 +151,7 @@ fn Scan.is_word_for_next_name(self, sighting: Sighting, first_unused: Int, next:
   for later in next..min(next + @index.most_lead_tokens, @tokens.size) {
     (following, _) = @either_name_at(first_unused, later) else continue
     is_in_its_lead = following.candidates.any(it => {
-      it.start <= sighting.start and (not has_word or @is_right_phrase(following, it))
+      it.start <= sighting.start and (not has_word or @is_right_phrase(it))
     })
 
     if is_in_its_lead { return true }
@@ -197,8 +190,9 @@ fn Scan.name_at(self, first_unused: Int, at: Int) -> (Sighting, Int)? {
   (end, next) = try @longest_name(:listed, at)
   name_start = @tokens[at].start
   key = search_key(@article[name_start..end])
+  alone = Reading { text: @article[name_start..end], lead: "", key }
   candidates =
-    (try @index.names.get(key)).map(i => @candidate(@shared[i], none, key, first_unused, at))
+    (try @index.names.get(key)).map(i => @candidate(@shared[i], none, alone, first_unused, at))
   start = try candidates.map(it => it.start).min()
   (Sighting { start, name_start, end, key, candidates }, next)
 }
@@ -211,8 +205,9 @@ fn Scan.other_name_at(self, first_unused: Int, at: Int, longer_than: Int) -> (Si
   name_start = @tokens[at].start
   end = past_own_bracket(@article, name_start, letters_end)
   key = search_key(@article[name_start..end])
+  alone = Reading { text: @article[name_start..end], lead: "", key }
   candidates = first_for_each_place(try @index.others.get(key))
-    .map(((i, form)) => @candidate(@shared[i], form, key, first_unused, at))
+    .map(((i, form)) => @candidate(@shared[i], form, alone, first_unused, at))
   start = try candidates.map(it => it.start).min()
   (Sighting { start, name_start, end, key, candidates }, next)
 }
@@ -244,7 +239,7 @@ fn Scan.is_word_and_name(self, whole: Sighting, first_unused: Int, at: Int, next
   for later in at + 1..next {
     (part, _) = @name_at(first_unused, later) else continue
     is_right = part.end >= whole.end
-      and part.candidates.any(it => { it.start <= whole.name_start and @is_right_phrase(part, it) })
+      and part.candidates.any(it => { it.start <= whole.name_start and @is_right_phrase(it) })
 
     if is_right {
       forms = whole.candidates.flat_map(it => forms_of(it.listed.entry, @rulebook))
@@ -255,9 +250,9 @@ fn Scan.is_word_and_name(self, whole: Sighting, first_unused: Int, at: Int, next
   false
 }
 
-fn Scan.is_right_phrase(self, sighting: Sighting, candidate: Candidate) -> Bool {
-  phrases_after(candidate.lead.text, candidate.listed.entry, @rulebook)
-    .any(phrase => is_written_as(sighting.phrase_for(candidate, @article), phrase.text()))
+fn Scan.is_right_phrase(self, candidate: Candidate) -> Bool {
+  phrases_after(candidate.reading.lead, candidate.listed.entry, @rulebook)
+    .any(phrase => is_written_as(candidate.reading.text, phrase.text()))
 }
 
 // Whatever other names the list has, "Dros Fangor" is a word and a name. So one isn't taken if it's
@@ -282,7 +277,7 @@ fn Scan.gives_way(self, other: Sighting, first_unused: Int, at: Int, next: Int) 
         it.start < end < part.end
       }
 
-      is_broken and @is_right_phrase(part, it)
+      is_broken and @is_right_phrase(it)
     })
 
     if breaks_a_phrase { return true }
@@ -388,68 +383,31 @@ fn Scan.candidate(
   self,
   listed: Frozen<Listed>,
   other: OtherForm?,
-  key: Str,
+  alone: Reading,
   first_unused: Int,
   at: Int,
 ) -> Candidate {
   claim result.listed == listed and result.other == other
-  claim result.is_before(@tokens[at].start, key, @article, @rulebook)
+  claim result.is_before(@tokens[at].start, alone, @article, @rulebook)
 
   name_start = @tokens[at].start
-  var start = name_start, longest = Lead { text: "" }
+  var start = name_start, longest = alone
   for i in reverse first_unused..at {
-    invariant Candidate { listed, other, start, lead: longest }.is_before(
-      name_start, key, @article, @rulebook,
+    invariant Candidate { listed, other, start, reading: longest }.is_before(
+      name_start, alone, @article, @rulebook,
     )
 
     if @tokens[i + 1].starts_paragraph { break }
-    leads =
-      leads_between(@article, @tokens[i].start, name_start, key, listed.entry, other, @rulebook)
-    if leads.all(lead => lead.text.size > @index.longest_lead) { break }
-    for lead in leads {
-      if words_behind(lead.text, listed.entry, @rulebook).is_empty() { continue }
-      start = @tokens[i].start
-      longest = lead
+    from = @tokens[i].start
+    readings =
+      readings_in_article(@article, from, name_start, alone, listed.entry, other, @rulebook)
+    if readings.all(it => it.lead.size > @index.longest_lead) { break }
+    for reading in readings {
+      if words_behind(reading.lead, listed.entry, @rulebook).is_empty() { continue }
+      start = from
+      longest = reading
     }
   }
 
-  Candidate { listed, other, start, lead: longest }
-}
-
-// The ways to read this part of the article as a word, with the best last. Punctuation at its end
-// is left out if it belongs to the form that has this key, as in 'Rallt.
-fn leads_between(
-  article: Str,
-  start: Int,
-  name_start: Int,
-  key: Str,
-  entry: Entry,
-  other: OtherForm?,
-  rulebook: Rulebook,
-) -> List<Lead> {
-  (some(before), some(front)) =
-    (article.slice(0, start), article.slice(start, name_start)) else return []
-  (words, own) = split_own_punctuation(front, key, entry, other, rulebook)
-  as_written = leads_after(before, words).map(text => Lead { text })
-  bare = without_opening_marks(words) else return as_written
-  leads_after(before, bare).map(text => Lead { text, unquoted: "{bare} {own}" }) + as_written
-}
-
-fn split_own_punctuation(
-  front: Str,
-  key: Str,
-  entry: Entry,
-  other: OtherForm?,
-  rulebook: Rulebook,
-) -> (Text, Text) {
-  typed = trailing_punctuation(front)
-  if typed.is_empty() { return (front, "") }
-  marks = tidy(typed)
-  forms: List<Text> = match other {
-    some(form) => [form.text]
-    none => forms_of(entry, rulebook).map(form => form.text)
-  }
-
-  own = own_punctuation(marks, key, forms)
-  ("{front.trim_suffix(typed)}{marks.trim_suffix(own)}", own)
+  Candidate { listed, other, start, reading: longest }
 }

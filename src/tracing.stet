@@ -1,178 +1,11 @@
 // Goes from a form back to the names that could have produced it. Nothing here undoes a change.
 // Each name's forms are worked out forwards and compared, so the two directions can't disagree.
-import unicode
 import ../share/entries { Entry }
-import ../share/forms { advise, forms_of, is_form_of, Produced, Rulebook }
-import ../share/spelling {
-  leading_punctuation, search_key, search_texts, split_article, tidy, trailing_punctuation,
-}
-import ../share/triggers { Phrase, word_key }
-import ./keys { is_plain_key_of, plain_keys }
-import ./opening_marks { without_opening_marks }
+import ../share/forms { forms_of, Produced, Rulebook }
+import ../share/spelling { search_texts }
+import ./keys { plain_keys }
+import ./leads { Reading, readings_of }
 import ./places { Listed }
-
-// One way to read `text`: as a form with this search key, after the words in `lead`. `left_out` is
-// any punctuation that was typed directly before the form's first letter, and isn't in `text`.
-pub data Reading { text: Text, lead: Text, key: Text, left_out: Text = "" }
-
-// The first reading has no lead. The next cut the text at each space in turn, and the last leave
-// out opening marks.
-pub fn readings_of(typed: Str) -> List<Reading> {
-  claim result.has(Reading { text: typed, lead: "", key: search_key(typed) })
-  claim every at in 1..typed.size {
-    every reading in cut_at(typed, at) { result.has(reading) }
-  }
-
-  claim every reading in result {
-    reading == Reading { text: typed, lead: "", key: search_key(typed) }
-      or any at in 1..typed.size {
-        cut_at(typed, at).has(reading) or cut_past_marks(typed, at).has(reading)
-      }
-  }
-
-  [Reading { text: typed, lead: "", key: search_key(typed) }]
-    + readings_at_spaces(typed)
-    + readings_past_marks(typed)
-}
-
-fn readings_at_spaces(typed: Str) -> List<Reading> {
-  claim every at in 1..typed.size {
-    every reading in cut_at(typed, at) { result.has(reading) }
-  }
-
-  claim every reading in result {
-    any at in 1..typed.size { cut_at(typed, at).has(reading) }
-  }
-
-  var readings = List<Reading>()
-  for at in 1..typed.size {
-    for reading in cut_at(typed, at) {
-      if not readings.has(reading) { readings.push(reading) }
-    }
-  }
-
-  readings
-}
-
-fn readings_past_marks(typed: Str) -> List<Reading> {
-  claim every reading in result {
-    any at in 1..typed.size { cut_past_marks(typed, at).has(reading) }
-  }
-
-  var readings = List<Reading>()
-  for at in 1..typed.size { readings.append(cut_past_marks(typed, at)) }
-  readings
-}
-
-// There are none unless a space begins at this byte.
-pub fn cut_at(typed: Str, at: Int) -> List<Reading> {
-  claim every reading in result {
-    typed.slice(0, at) is some(front)
-      and leads_in(front).has(reading.lead)
-      and typed.slice(at, typed.size) is some(rest)
-      and after_space(rest) is some(form)
-      and reading.key == search_key(form)
-  }
-
-  (some(front), some(rest)) = (typed.slice(0, at), typed.slice(at, typed.size)) else return []
-  key = search_key(after_space(rest) else return [])
-  leads_in(front).map(lead => Reading { text: typed, lead, key })
-}
-
-// There are none unless a name could begin at this byte, with opening marks before it or its Y.
-pub fn cut_past_marks(typed: Str, at: Int) -> List<Reading> {
-  claim every reading in result {
-    typed.slice(0, at) is some(front)
-      and without_opening_marks(front) is some(bare)
-      and leads_in(bare).has(reading.lead)
-      and typed.slice(at, typed.size) is some(rest)
-      and reading.key == search_key(rest)
-  }
-
-  (some(front), some(rest)) = (typed.slice(0, at), typed.slice(at, typed.size)) else return []
-  if not could_begin_name(front, rest) { return [] }
-  bare = without_opening_marks(front) else return []
-  left_out = if leading_punctuation(rest).is_empty() {
-    tidy(trailing_punctuation(front))
-  } else {
-    ""
-  }
-
-  leads_in(bare)
-    .map(lead => Reading { text: "{bare} {rest}", lead, key: search_key(rest), left_out })
-}
-
-// The end of this punctuation that belongs to the form with this key, as in 'Rallt.
-pub fn own_punctuation(marks: Str, key: Str, forms: [Text]) -> Text {
-  forms
-      .filter(form => plain_keys(form).has(key))
-      .map(form => Text(leading_punctuation(split_article(form)?.1 else form)))
-      .filter(it => marks.ends_with(it))
-      .max_by(it => it.size)
-    else ""
-}
-
-// An apostrophe between letters is part of a word, so i'r Allt is never i 'Rallt.
-fn could_begin_name(front: Str, rest: Str) -> Bool {
-  first = rest.first_chars(1).chars
-  (words, gap) = unicode.split_suffix_where(front, c => not unicode.is_word_char(c))
-  is_inside_word = gap.is_empty() or (gap is "'" | "’" and first.all(unicode.is_word_char))
-  is_blank = first.all(c => c.is_space() or unicode.is_default_ignorable(c))
-  not (words.is_empty() or is_inside_word or is_blank)
-}
-
-pub fn after_space(text: Str) -> Str? {
-  var rest = text
-  if (try rest.next_char()).is_space() { rest } else { none }
-}
-
-// The ways to read the text in front of a name as a word, shortest first. Punctuation before it may
-// be a quotation mark, or the word's own, as in 'da.
-pub fn leads_in(front: Str) -> List<Text> {
-  claim if front.first_chars(1).chars.all(unicode.is_word_char) { result.has(word_key(front)) }
-
-  (outside, words) = unicode.split_prefix_where(front, c => not unicode.is_word_char(c))
-  leads_after(outside, words)
-}
-
-// The same, for a caller that knows where the words begin.
-pub fn leads_after(before: Str, words: Str) -> List<Text> {
-  claim result.has(word_key(words))
-
-  var leads: List<Text> = [word_key(words)], marks = before
-  if marks.next_back() is some(mark) and not mark.is_space() {
-    leads.push(word_key("{mark}{words}"))
-  }
-
-  leads
-}
-
-// It's a spelling of one of the paper's words, or it's in one of this name's exceptions.
-pub spec fn is_known_lead(lead: Str, entry: Entry, rulebook: Rulebook) -> Bool {
-  rulebook.triggers.any(it => it.is_written(lead))
-    or entry.word_exceptions.any(it => it.is_written(lead))
-}
-
-// The words that `lead` may be a spelling of, in front of this name.
-pub fn words_behind(lead: Str, entry: Entry, rulebook: Rulebook) -> List<Text> {
-  claim result.is_empty() == not is_known_lead(lead, entry, rulebook)
-
-  own = entry.word_exceptions.filter(it => it.leads().has(lead))
-  usual = rulebook.triggers.filter(it => it.leads().has(lead))
-  own.map(it => Text(it.word)) + usual.map(it => Text(it.word))
-}
-
-// A lead has to be one of the paper's words, or Blaenau Ffestiniog would be read as Ffestiniog.
-pub fn Reading.fits(self, form_keys: [Text], entry: Entry, rulebook: Rulebook) -> Bool {
-  form_keys.has(@key) and (@lead.is_empty() or not words_behind(@lead, entry, rulebook).is_empty())
-}
-
-// The reading is one of the name's forms, by itself or after a word that's known for it.
-pub spec fn Reading.is_of(self, entry: Entry, rulebook: Rulebook) -> Bool {
-  (any form: Text {
-    is_form_of(entry, rulebook, form) and is_plain_key_of(form, @key)
-  }) and (@lead.is_empty() or is_known_lead(@lead, entry, rulebook))
-}
 
 pub fn forms_matching(entry: Entry, rulebook: Rulebook, readings: [Reading]) -> List<Produced> {
   claim result.is_empty() == readings.all(reading => not reading.is_of(entry, rulebook))
@@ -188,9 +21,4 @@ pub fn forms_matching(entry: Entry, rulebook: Rulebook, readings: [Reading]) -> 
 pub fn sources(list: [Listed], rulebook: Rulebook, typed: Str) -> List<Listed> {
   readings = search_texts(typed).flat_map(text => readings_of(text))
   list.filter(listed => not forms_matching(listed.entry, rulebook, readings).is_empty())
-}
-
-// What the paper writes for this name where a text has `lead` in front of it.
-pub fn phrases_after(lead: Str, entry: Entry, rulebook: Rulebook) -> List<Phrase> {
-  words_behind(lead, entry, rulebook).map(word => advise(entry, rulebook, word).phrase)
 }

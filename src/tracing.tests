@@ -1,6 +1,8 @@
 import ../share/entries { TableException, WordException }
+import ../share/forms { advise }
 import ../share/letters { capitalized }
 import ./helpers/samples { as_list, varied_places }
+import ./leads { phrases_after }
 import ./standard
 
 fn traced(typed: Str) -> Text {

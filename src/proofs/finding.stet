@@ -65,7 +65,7 @@ proof fn form_is_traced(
   claim tracing.sources(list, rulebook, typed).has(listed)
 
   reading = Reading { text: form, lead: "", key: search_key(form) }
-  readings = search_texts(typed).flat_map(text => tracing.readings_of(text))
+  readings = search_texts(typed).flat_map(text => leads.readings_of(text))
   advised = advise(listed.entry, rulebook, word).form.text
   prove readings.has(reading)
   prove forms_of(listed.entry, rulebook).any(it => it.text == advised)
@@ -108,12 +108,12 @@ spec fn is_known_word(word: Str, entry: Entry, rulebook: Rulebook) -> Bool {
 proof fn phrase_is_read(front: Str, name: Str, typed: Str) {
   require not front.is_empty() and front.first_chars(1).chars.all(unicode.is_word_char)
   require typed == "{front} {name}"
-  claim tracing.readings_of(typed)
+  claim leads.readings_of(typed)
     .has(Reading { text: typed, lead: word_key(front), key: search_key(name) })
 
   prove typed.slice(0, front.size) == front
-  prove typed.slice(front.size, typed.size) is some(rest) and tracing.after_space(rest) == name
-  prove tracing.cut_at(typed, front.size)
+  prove typed.slice(front.size, typed.size) is some(rest) and leads.after_space(rest) == name
+  prove leads.cut_at(typed, front.size)
     .has(Reading { text: typed, lead: word_key(front), key: search_key(name) })
 }
 
@@ -126,7 +126,7 @@ proof fn phrase_fits(entry: Entry, rulebook: Rulebook, word: Str, reading: Readi
   advised = advise(entry, rulebook, word).form.text
   prove is_form_of(entry, rulebook, advised)
   prove is_plain_key_of(advised, reading.key)
-  prove tracing.is_known_lead(reading.lead, entry, rulebook)
+  prove leads.is_known_lead(reading.lead, entry, rulebook)
 }
 
 proof fn phrase_is_traced(
@@ -148,7 +148,7 @@ proof fn phrase_is_traced(
   reading = Reading { text: typed, lead: word_key(front), key: search_key(name) }
   phrase_is_read(front, name, typed)
   phrase_fits(listed.entry, rulebook, word, reading)
-  prove search_texts(typed).flat_map(text => tracing.readings_of(text)).has(reading)
+  prove search_texts(typed).flat_map(text => leads.readings_of(text)).has(reading)
 }
 
 // No other name is said to have the form. Each that's shown is saved, and has a form that's the
@@ -157,7 +157,7 @@ pub proof fn no_other_name_is_shown(user: User, db: State, listed: Listed, typed
   require find(user, db, typed).shows(listed)
   claim is_saved(db, listed)
   claim search_texts(typed).any(text => {
-    tracing.readings_of(text).any(it => it.is_of(listed.entry, access.rulebook(db, user)))
+    leads.readings_of(text).any(it => it.is_of(listed.entry, access.rulebook(db, user)))
   })
 
   source_is_shown(user, db, typed, listed)
@@ -168,10 +168,10 @@ proof fn source_is_read(list: [Listed], rulebook: Rulebook, listed: Listed, type
   require tracing.sources(list, rulebook, typed).has(listed)
   claim list.has(listed)
   claim search_texts(typed).any(text => {
-    tracing.readings_of(text).any(it => it.is_of(listed.entry, rulebook))
+    leads.readings_of(text).any(it => it.is_of(listed.entry, rulebook))
   })
 
-  readings = search_texts(typed).flat_map(text => tracing.readings_of(text))
+  readings = search_texts(typed).flat_map(text => leads.readings_of(text))
   prove readings.any(it => it.is_of(listed.entry, rulebook))
 }
 
@@ -209,7 +209,7 @@ proof fn other_name_is_read(
     != tracing.sources(list, rulebook, typed).has(listed)
 
   reading = Reading { text: typed, lead: "", key: search_key(typed) }
-  readings = search_texts(typed).flat_map(text => tracing.readings_of(text))
+  readings = search_texts(typed).flat_map(text => leads.readings_of(text))
   prove readings.has(reading)
   prove is_other_name_of(reading, listed.entry, rulebook)
   prove (as_other_name(listed, rulebook, readings) is not none)
