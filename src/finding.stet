@@ -8,7 +8,7 @@ import ../share/spelling { is_written_as, search_texts, sort_key }
 import ../share/triggers { Phrase }
 import ./access
 import ./keys { is_plain_key_of, plain_keys }
-import ./leads { Reading }
+import ./leads { Reading, readings_of_search }
 import ./near_misses { nearness }
 import ./other_names { other_forms, phrase_instead }
 import ./places { Listed }
@@ -39,18 +39,22 @@ export query find(user: User, db: State, typed: Typed) -> Found {
 }
 
 fn search(typed: Str, list: [Listed], rulebook: Rulebook) -> Found {
+  spec all_readings = search_texts(typed).flat_map(text => leads.readings_of(text))
+
   // Sorting loses none of the names, and only the near misses are trimmed.
-  claim is_permutation(result.sources.map(it => it.listed), tracing.sources(list, rulebook, typed))
+  claim is_permutation(
+    result.sources.map(it => it.listed),
+    tracing.sources(list, rulebook, all_readings),
+  )
 
   // The later group has just the places that the text is only an other name of.
-  spec all_readings = search_texts(typed).flat_map(text => leads.readings_of(text))
   claim every listed: Listed {
     result.renamed.any(it => it.listed == listed)
       == (list.has(listed) and as_other_name(listed, rulebook, all_readings) is not none)
   }
 
-  readings = search_texts(typed).flat_map(text => leads.readings_of(text))
-  found = tracing.sources(list, rulebook, typed)
+  readings = readings_of_search(typed)
+  found = tracing.sources(list, rulebook, readings)
 
   var sources = found.map(listed => Source {
     listed,

@@ -4,7 +4,7 @@ import unicode
 import ../share/entries { Entry }
 import ../share/forms { advise, forms_of, is_form_of, Rulebook }
 import ../share/spelling {
-  leading_punctuation, search_key, split_article, tidy, trailing_punctuation,
+  leading_punctuation, search_key, search_texts, split_article, tidy, trailing_punctuation,
 }
 import ../share/triggers { Phrase, word_key }
 import ./keys { is_plain_key_of, plain_keys }
@@ -54,6 +54,11 @@ pub fn phrases_after(lead: Str, entry: Entry, rulebook: Rulebook) -> List<Phrase
 
 // ## Reading a search
 // The name may begin anywhere in the text, so each cut is tried.
+
+// What was typed may begin with the word before the name, and may have an ending.
+pub fn readings_of_search(typed: Str) -> List<Reading> {
+  search_texts(typed).flat_map(text => readings_of(text))
+}
 
 // The first reading has no lead. The next cut the text at each space in turn, and the last leave
 // out opening marks.

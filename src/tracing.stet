@@ -2,9 +2,8 @@
 // Each name's forms are worked out forwards and compared, so the two directions can't disagree.
 import ../share/entries { Entry }
 import ../share/forms { forms_of, Produced, Rulebook }
-import ../share/spelling { search_texts }
 import ./keys { plain_keys }
-import ./leads { Reading, readings_of }
+import ./leads { Reading }
 import ./places { Listed }
 
 pub fn forms_matching(entry: Entry, rulebook: Rulebook, readings: [Reading]) -> List<Produced> {
@@ -16,9 +15,7 @@ pub fn forms_matching(entry: Entry, rulebook: Rulebook, readings: [Reading]) -> 
   })
 }
 
-// The names that could have produced what was typed, which may begin with the word before it, and
-// may have an ending.
-pub fn sources(list: [Listed], rulebook: Rulebook, typed: Str) -> List<Listed> {
-  readings = search_texts(typed).flat_map(text => readings_of(text))
+// The names that could have produced a text with these readings.
+pub fn sources(list: [Listed], rulebook: Rulebook, readings: [Reading]) -> List<Listed> {
   list.filter(listed => not forms_matching(listed.entry, rulebook, readings).is_empty())
 }

@@ -2,11 +2,12 @@ import ../share/entries { TableException, WordException }
 import ../share/forms { advise }
 import ../share/letters { capitalized }
 import ./helpers/samples { as_list, varied_places }
-import ./leads { phrases_after }
+import ./leads { phrases_after, readings_of_search }
 import ./standard
 
 fn traced(typed: Str) -> Text {
-  sources(as_list(varied_places), standard.rulebook(), typed).map(it => it.id).join(", ")
+  found = sources(as_list(varied_places), standard.rulebook(), readings_of_search(typed))
+  found.map(it => it.id).join(", ")
 }
 
 expect traced("Nghaernarfon") == "Caernarfon"
@@ -46,7 +47,8 @@ test "every phrase that a writer is given is traced to its name, and is found to
   entry = made_up(each(Start.all), each(Oddity.all))
   for word in standard.rulebook().words_for(entry) {
     phrase = advise(entry, standard.rulebook(), word).phrase
-    expect sources([Listed { id: "1", entry }], standard.rulebook(), phrase.text()).size == 1
+    readings = readings_of_search(phrase.text())
+    expect sources([Listed { id: "1", entry }], standard.rulebook(), readings).size == 1
     expect phrases_after(phrase.lead, entry, standard.rulebook()).has(phrase)
   }
 }

@@ -49,7 +49,11 @@ pub proof fn no_ending_hides_a_name(
 
 proof fn source_is_shown(user: User, db: State, typed: Typed, listed: Listed) {
   claim find(user, db, typed).shows(listed)
-    == tracing.sources(places.everything(db, user), access.rulebook(db, user), typed).has(listed)
+    == tracing.sources(
+      places.everything(db, user),
+      access.rulebook(db, user),
+      readings_of_search(typed),
+    ).has(listed)
 }
 
 proof fn form_is_traced(
@@ -62,10 +66,10 @@ proof fn form_is_traced(
 ) {
   require list.has(listed) and search_texts(typed).has(form)
   require search_key(form) == search_key(advise(listed.entry, rulebook, word).form.text)
-  claim tracing.sources(list, rulebook, typed).has(listed)
+  claim tracing.sources(list, rulebook, readings_of_search(typed)).has(listed)
 
   reading = Reading { text: form, lead: "", key: search_key(form) }
-  readings = search_texts(typed).flat_map(text => leads.readings_of(text))
+  readings = readings_of_search(typed)
   advised = advise(listed.entry, rulebook, word).form.text
   prove readings.has(reading)
   prove forms_of(listed.entry, rulebook).any(it => it.text == advised)
@@ -143,12 +147,12 @@ proof fn phrase_is_traced(
   require word_key(front) == advise(listed.entry, rulebook, word).phrase.lead
   require search_key(name) == search_key(advise(listed.entry, rulebook, word).phrase.name)
   require typed == "{front} {name}"
-  claim tracing.sources(list, rulebook, typed).has(listed)
+  claim tracing.sources(list, rulebook, readings_of_search(typed)).has(listed)
 
   reading = Reading { text: typed, lead: word_key(front), key: search_key(name) }
   phrase_is_read(front, name, typed)
   phrase_fits(listed.entry, rulebook, word, reading)
-  prove search_texts(typed).flat_map(text => leads.readings_of(text)).has(reading)
+  prove readings_of_search(typed).has(reading)
 }
 
 // No other name is said to have the form. Each that's shown is saved, and has a form that's the
@@ -165,13 +169,13 @@ pub proof fn no_other_name_is_shown(user: User, db: State, listed: Listed, typed
 }
 
 proof fn source_is_read(list: [Listed], rulebook: Rulebook, listed: Listed, typed: Str) {
-  require tracing.sources(list, rulebook, typed).has(listed)
+  require tracing.sources(list, rulebook, readings_of_search(typed)).has(listed)
   claim list.has(listed)
   claim search_texts(typed).any(text => {
     leads.readings_of(text).any(it => it.is_of(listed.entry, rulebook))
   })
 
-  readings = search_texts(typed).flat_map(text => leads.readings_of(text))
+  readings = readings_of_search(typed)
   prove readings.any(it => it.is_of(listed.entry, rulebook))
 }
 
@@ -206,15 +210,15 @@ proof fn other_name_is_read(
   require list.has(listed) and other_forms(listed.entry, rulebook).has(form)
   require search_key(typed) == search_key(form.text)
   claim search(typed, list, rulebook).shows_as_renamed(listed)
-    != tracing.sources(list, rulebook, typed).has(listed)
+    != tracing.sources(list, rulebook, readings_of_search(typed)).has(listed)
 
   reading = Reading { text: typed, lead: "", key: search_key(typed) }
-  readings = search_texts(typed).flat_map(text => leads.readings_of(text))
+  readings = readings_of_search(typed)
   prove readings.has(reading)
   prove is_other_name_of(reading, listed.entry, rulebook)
   prove (as_other_name(listed, rulebook, readings) is not none)
     == tracing.forms_matching(listed.entry, rulebook, readings).is_empty()
-  prove tracing.sources(list, rulebook, typed).has(listed)
+  prove tracing.sources(list, rulebook, readings_of_search(typed)).has(listed)
     != tracing.forms_matching(listed.entry, rulebook, readings).is_empty()
 }
 
