@@ -1,0 +1,168 @@
+// What the checker looks for in an article: the names by their keys, and the paper's words.
+import unicode
+import ../share/entries { Entry }
+import ../share/forms { Rulebook }
+import ../share/spelling { before_ending, search_key, without_punctuation_around }
+import ./keys { forms_sought, keys_of_every_form, plain_and_punctuated_keys }
+import ./other_names { other_forms, OtherForm }
+import ./places { Listed }
+import ./tokens { tokens_of }
+
+// The two kinds of name are looked for apart, so that other names can't alter how a listed one is
+// read.
+pub type Kind = listed | other
+
+// A place that has a key, by its position in the list. `other` is there if the key is an other
+// name's.
+data Bearer { position: Int, other: OtherForm? = none }
+
+// The names of one kind. Each key's bearers are in the order of the list.
+data Names { by_key: Map<Text, List<Bearer>>, longest_key: Int }
+
+// Every known word, whichever place it's known for. `first_words` has the key of each lead's first
+// word, and `tokens` those of all its words. The sizes say when to stop looking.
+pub data Leads { first_words: Set<Text>, tokens: Set<Text>, most_bytes: Int, most_tokens: Int }
+
+// `shared` is the list again, so that a place isn't copied for each time that it's named.
+pub type Index {
+  pub readonly list: [Listed],
+  pub readonly rulebook: read Rulebook,
+  pub readonly leads: Leads,
+  shared: List<Frozen<Listed>>,
+  listed: Names,
+  others: Names,
+}
+  claim are_names_of(@listed.by_key, :listed, @list, @rulebook)
+  claim are_names_of(@others.by_key, :other, @list, @rulebook)
+  claim @shared.size == @list.size and every i, listed in @list { @shared[i].value == listed }
+
+// The key is one of the place's own forms, or of the other name that it's said to be.
+pub spec fn is_key_for(key: Str, entry: Entry, other: OtherForm?, rulebook: Rulebook) -> Bool {
+  match other {
+    none => keys_of_every_form(entry, rulebook).has(key)
+    some(form) =>
+      other_forms(entry, rulebook).has(form) and plain_and_punctuated_keys(form.text).has(key)
+  }
+}
+
+spec fn are_names_of(
+  by_key: Map<Text, List<Bearer>>,
+  kind: Kind,
+  list: [Listed],
+  rulebook: Rulebook,
+) -> Bool {
+  every key, bearers in by_key {
+    bearers.all(it => {
+      0 <= it.position < list.size
+        and (it.other is none) == (kind is :listed)
+        and is_key_for(key, list[it.position].entry, it.other, rulebook)
+    })
+  }
+}
+
+pub fn index_of(list: [Listed], rulebook: Rulebook) -> Index {
+  claim identical(result.list, list) and identical(result.rulebook, rulebook)
+
+  Index {
+    list,
+    rulebook,
+    leads: leads_known(list, rulebook),
+    shared: list.map(listed => Frozen.of(listed)),
+    listed: names_of(listed_by_key(list, rulebook)),
+    others: names_of(others_by_key(list, rulebook)),
+  }
+}
+
+fn names_of(take by_key: Map<Text, List<Bearer>>) -> Names {
+  Names { longest_key: by_key.map((key, _) => key.size).max() else 0, by_key }
+}
+
+fn listed_by_key(list: [Listed], rulebook: Rulebook) -> Map<Text, List<Bearer>> {
+  claim are_names_of(result, :listed, list, rulebook)
+
+  var by_key = Map<Text, List<Bearer>>()
+  for position, listed in list {
+    for key in Set.of(keys_of_every_form(listed.entry, rulebook)) {
+      by_key.get_or_insert(key, []).push(Bearer { position })
+    }
+  }
+
+  by_key
+}
+
+fn others_by_key(list: [Listed], rulebook: Rulebook) -> Map<Text, List<Bearer>> {
+  claim are_names_of(result, :other, list, rulebook)
+
+  var by_key = Map<Text, List<Bearer>>()
+  for position, listed in list {
+    for form in other_forms(listed.entry, rulebook) {
+      for key in plain_and_punctuated_keys(form.text) {
+        by_key.get_or_insert(key, []).push(Bearer { position, other: form })
+      }
+    }
+  }
+
+  by_key
+}
+
+fn leads_known(list: [Listed], rulebook: Rulebook) -> Leads {
+  var leads = rulebook.triggers.flat_map(it => it.leads())
+  for listed in list {
+    for it in listed.entry.word_exceptions { leads.append(it.leads()) }
+  }
+
+  token_keys =
+    Set.of(leads).keys().map(lead => tokens_of(lead).map(it => search_key(lead[it.start..it.end])))
+  Leads {
+    first_words: Set.of(leads.map(lead => search_key(lead.cut(' ').0))),
+    tokens: Set.of(token_keys.flat_map(keys => keys)),
+    most_bytes: leads.map(lead => lead.size).max() else 0,
+    most_tokens: token_keys.map(keys => keys.size).max() else 0,
+  }
+}
+
+fn Index.names(self, kind: Kind) -> read Names { if kind is :listed { @listed } else { @others } }
+
+pub fn Index.longest_key(self, kind: Kind) -> Int { @names(kind).longest_key }
+
+// Each place that has this key, and the first of its other names that does, if that's the kind.
+pub fn Index.places_with(self, kind: Kind, key: Str) -> List<(Frozen<Listed>, OtherForm?)> {
+  claim result.all(((listed, other)) => {
+    @list.has(listed.value) and is_key_for(key, listed.entry, other, @rulebook)
+  })
+
+  bearers = @names(kind).by_key.get(key) else return []
+  first_for_each_place(bearers).map(it => (@shared[it.position], it.other))
+}
+
+fn first_for_each_place(bearers: [Bearer]) -> List<Bearer> {
+  claim result.all(it => bearers.has(it))
+
+  var firsts = List<Bearer>()
+  for it in bearers {
+    if firsts.last()?.position != it.position { firsts.push(it) }
+  }
+
+  firsts
+}
+
+// Whether the text with this key and this last word is a name. Spaces and apostrophes are ignored,
+// but "Môn a" isn't Mona, nor is "Cae'r" Caer: an ending or one of the paper's words is only part
+// of a name that's listed with it apart.
+pub fn Index.is_name(self, kind: Kind, key: Str, last_word: Str) -> Bool {
+  bearers = @names(kind).by_key.get(key) else return false
+  if before_ending(last_word) is none and not @leads.first_words.has(search_key(last_word)) {
+    return true
+  }
+
+  last = last_part(last_word)
+  bearers.any(it => match it.other {
+    some(form) => last_part(form.text) == last
+    none => forms_sought(@list[it.position].entry, @rulebook).any(form => last_part(form) == last)
+  })
+}
+
+// The key of what follows the last space, hyphen or apostrophe that's inside the text.
+fn last_part(text: Str) -> Text {
+  search_key(unicode.split_suffix_where(without_punctuation_around(text), unicode.is_word_char).1)
+}
