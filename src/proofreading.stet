@@ -16,7 +16,8 @@ import ./leads { phrases_after }
 import ./opening_marks { ends_with_article }
 import ./other_names { OtherForm, phrase_instead }
 import ./places { Listed }
-import ./scanning { Candidate, Sighting, sightings }
+import ./scanning { sightings_in }
+import ./sightings { Candidate, Sighting }
 import ./state { State }
 
 pub type Article = Text where it.size <= 50_000, "That's too long. Check it a part at a time."
@@ -26,7 +27,7 @@ export query report(user: User, db: State, article: Article) -> Report {
 }
 
 fn proofread(article: Str, list: [Listed], rulebook: Rulebook) -> Report {
-  spec found = sightings(article, list, rulebook)
+  spec found = sightings_in(article, list, rulebook)
 
   // The report has all of the article, and its mentions are the sightings.
   claim text_of(result.mentions) + result.rest.bytes == article
@@ -42,7 +43,7 @@ fn proofread(article: Str, list: [Listed], rulebook: Rulebook) -> Report {
   }
 
   var mentions = List<Mention>(), done = 0
-  for at, sighting in sightings(article, list, rulebook) {
+  for at, sighting in sightings_in(article, list, rulebook) {
     invariant mentions.size == at
       and 0 <= done <= article.size
       and text_of(mentions) == article.bytes[..done]
@@ -84,7 +85,7 @@ pub proof fn a_correction_changes_nothing_else(
   sighting: Sighting,
   wanted: Str,
 ) {
-  require sightings(article, list, rulebook).get(position) == sighting
+  require sightings_in(article, list, rulebook).get(position) == sighting
   claim if proofread(article, list, rulebook) returns report {
     report.corrected(position, wanted)
       == article.bytes[..sighting.start] + wanted.bytes + article.bytes[sighting.end..]

@@ -2,6 +2,10 @@
 import unicode
 import ../share/spelling { tidy }
 
+// Which of a text's tokens is meant. It has a type of its own so that it can't be mixed up with a
+// position in bytes, which is an Int.
+pub type TokenNumber = distinct Int
+
 // `punctuation` is what comes between it and the word before, apart from spaces.
 pub data Token { start: Int, end: Int, punctuation: Text, starts_paragraph: Bool }
 
