@@ -1,7 +1,7 @@
 // Works out the form of a name, and why it takes that form. The page and the server both use this.
 import ./entries { Entry }
 import ./letters { Change, LetterTable, matching_change }
-import ./spelling { digraphs, split_article }
+import ./spelling { digraphs, split_y_or_yr }
 import ./triggers { Phrase, Trigger }
 
 // All of the editor's tables and words.
@@ -87,14 +87,14 @@ pub fn regular_form(name: Str, letters: LetterTable) -> Form {
   }
 
   // A row for y is for Ynys Môn, and not for the article of Y Bala.
-  claim if split_article(name) is not none { result == Form { text: name, reason: :no_row } }
+  claim if split_y_or_yr(name) is not none { result == Form { text: name, reason: :no_row } }
 
   // A name is only ever changed by a row for its own beginning.
   claim result.text == name or letters.changes.any(row => {
     row.from.lower_ascii() == two or row.from.lower_ascii() == name.first_chars(1).lower_ascii()
   })
 
-  if split_article(name) is not none { return Form { text: name, reason: :no_row } }
+  if split_y_or_yr(name) is not none { return Form { text: name, reason: :no_row } }
   match matching_change(letters.changes, name) {
     some(change) => Form { text: change.apply(name), reason: :row(change) }
     none => Form { text: name, reason: :no_row }
@@ -105,7 +105,7 @@ pub fn regular_form(name: Str, letters: LetterTable) -> Form {
 pub proof fn a_row_changes_a_name(name: Str, letters: LetterTable, row: Change) {
   require letters.changes.has(row) and row.fits(name) and not row.stays()
   require letters.changes.all(it => it == row or it.from.lower_ascii() != row.from.lower_ascii())
-  require split_article(name) is none
+  require split_y_or_yr(name) is none
   require row.from.size == 2
     or not (digraphs.has(name.first_chars(2).lower_ascii())
       or letters.changes.any(it => it.from.lower_ascii() == name.first_chars(2).lower_ascii()))
@@ -161,7 +161,7 @@ pub fn advise(entry: Entry, rulebook: Rulebook, word: Str) -> Advice {
 
   // The phrase has that form, less any article, which goes with the word.
   claim result.phrase.name == result.form.text
-    or result.phrase.name == split_article(result.form.text)?.1
+    or result.phrase.name == split_y_or_yr(result.form.text)?.1
 
   // The word is spelled to suit the form, and not the name as it's listed.
   claim if not has_exception {

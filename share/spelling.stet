@@ -75,8 +75,8 @@ pub fn search_texts(typed: Str) -> List<Text> {
   if before_ending(words) is some(form) { [form, typed] } else { [typed] }
 }
 
-// Cuts "Y Bala" into its definite article and the rest. Most names have none.
-pub fn split_article(name: Str) -> (Text, Text)? {
+// Cuts "Y Bala" into its Y or Yr, in lower case, and the rest. Most names have none.
+pub fn split_y_or_yr(name: Str) -> (Text, Text)? {
   (first, some(rest)) = name.cut(' ') else return none
   article = first.lower_ascii()
   if article == "y" or article == "yr" { (article, Text(rest)) } else { none }
@@ -102,7 +102,7 @@ pub fn is_same_name(one: Str, other: Str) -> Bool {
 // Sorts as a Welsh gazetteer does: Chwilog follows Cricieth, and Y Bala is under B.
 pub fn sort_key(name: Str) -> Text {
   // Each word is taken by itself, since Pant Hir has no th.
-  words = unicode.split_where(split_article(name)?.1 else name, c => not unicode.is_word_char(c))
+  words = unicode.split_where(split_y_or_yr(name)?.1 else name, c => not unicode.is_word_char(c))
   words.map(word_sort_key).join("")
 }
 

@@ -6,8 +6,8 @@ expect search_key("TŶ’N LÔN") == "tynlon"
 expect search_key("Ty\u{302}") == "ty"
 expect search_key("Pont Ⅱ") == "pontⅱ"
 
-expect split_article("Yr Wyddgrug") == ("yr", "Wyddgrug")
-expect split_article(each("Ynys Môn", "Y")) is none
+expect split_y_or_yr("Yr Wyddgrug") == ("yr", "Wyddgrug")
+expect split_y_or_yr(each("Ynys Môn", "Y")) is none
 
 test "names sort in the order of the Welsh alphabet" {
   names: List<Text> = [

@@ -3,7 +3,7 @@ import text_search
 import unicode
 import ./entries { Label }
 import ./letters { Beginning }
-import ./spelling { digraphs, search_key, split_article, tidy }
+import ./spelling { digraphs, search_key, split_y_or_yr, tidy }
 
 pub type Word = Text
   where it.char_count() <= 30 and not search_key(it).is_empty(), "Enter a word, such as yn."
@@ -65,7 +65,7 @@ pub spec fn Trigger.is_spelled_for(self, form: Str, lead: Str) -> Bool {
 
 // Puts the word in front of a form of a name.
 pub fn Trigger.before(self, form: Str) -> Phrase {
-  claim match split_article(form) {
+  claim match split_y_or_yr(form) {
     some((article, rest)) => result.name == rest and match @with_article {
       some(merged) => result.lead == merged
       none => any written: Text {
@@ -77,7 +77,7 @@ pub fn Trigger.before(self, form: Str) -> Phrase {
 
   claim @is_written(result.lead)
 
-  (article, name) = split_article(form)
+  (article, name) = split_y_or_yr(form)
     else return Phrase { lead: @written_before(form), name: form }
   Phrase { lead: @with_article else "{@written_before(form)} {article}", name }
 }

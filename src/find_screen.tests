@@ -57,10 +57,10 @@ test "a place is found by an other name, once, with the paper's phrase after a k
     tab = joined("wyn").open_tab("/find")
     expect find(tab, "Nghaernarvon") == ["Caernarfon"] and tab.count(css(".near")) == 0
     expect tab.is_visible("No listed name has this form. It's another name for 1 place.")
-    expect tab.texts(css(".renamed .route")) == ["Caernarvon is a spelling to avoid."]
+    expect tab.texts(css(".other-names .route")) == ["Caernarvon is a spelling to avoid."]
     expect tab.count(css(".verdict")) == 0
     expect find(tab, "yn Holyhead") == ["Caergybi"]
-    expect tab.texts(css(".renamed .route")) == ["Holyhead is the English name."]
+    expect tab.texts(css(".other-names .route")) == ["Holyhead is the English name."]
     expect tab.texts(css(".verdict")) == ["For this name, the paper writes yng Nghaergybi."]
   })
 }
@@ -80,7 +80,7 @@ test "those places come after the names that have the form" {
     _ = editor.send(Server.places.add(Entry { spelling: "Conway", area: "Llŷn" }))
     tab = editor.open_tab("/find")
     expect find(tab, "Gonway") == ["Conway", "Conwy"]
-    expect tab.texts(css(".renamed h2")) == ["Conwy"]
+    expect tab.texts(css(".other-names h2")) == ["Conwy"]
   })
 }
 

@@ -27,10 +27,13 @@ pub data Source { listed: Listed, routes: List<Route>, verdict: Verdict }
 
 // A place that the text is an other name of. It has no verdict, since that's never right. `phrase`
 // is what the paper writes, if a known word was typed.
-pub data Renamed { listed: Listed, other_name: OtherName, phrase: Phrase? }
+pub data OtherNameMatch { listed: Listed, other_name: OtherName, phrase: Phrase? }
 
 pub data NearMiss { listed: Listed, is_overruled: Bool }
-pub data Found { sources: List<Source>, renamed: List<Renamed>, near_misses: List<NearMiss> }
+
+// `renamed` has the matches for other names. It keeps that name since it's in the reply, and a page
+// that's already open is refused if a reply's fields change.
+pub data Found { sources: List<Source>, renamed: List<OtherNameMatch>, near_misses: List<NearMiss> }
 
 const max_near_misses = 8
 
@@ -65,11 +68,12 @@ fn search(typed: Str, list: [Listed], rulebook: Rulebook) -> Found {
 
   sources.sort_by(it => (it.verdict is :wrong(_), sort_key(it.listed.entry.spelling)))
 
-  renamed = list
+  by_other_name = list
     .filter_map(listed => as_other_name(listed, rulebook, readings))
     .sorted_by(it => sort_key(it.listed.entry.spelling))
 
-  Found { sources, renamed, near_misses: near_misses_of(typed, list, found, renamed, rulebook) }
+  near_misses = near_misses_of(typed, list, found, by_other_name, rulebook)
+  Found { sources, renamed: by_other_name, near_misses }
 }
 
 // The reading is one of the place's other names, by itself or after a word that's known for it.
@@ -79,8 +83,8 @@ spec fn is_other_name_of(reading: Reading, entry: Entry, rulebook: Rulebook) -> 
 }
 
 // It's none for a place that has the form too, so that no place is shown twice.
-fn as_other_name(listed: Listed, rulebook: Rulebook, readings: [Reading]) -> Renamed? {
-  claim if result is some(renamed) { renamed.listed == listed }
+fn as_other_name(listed: Listed, rulebook: Rulebook, readings: [Reading]) -> OtherNameMatch? {
+  claim if result is some(found) { found.listed == listed }
   claim (result is not none)
     == (readings.all(it => not it.is_of(listed.entry, rulebook))
       and readings.any(it => is_other_name_of(it, listed.entry, rulebook)))
@@ -91,7 +95,7 @@ fn as_other_name(listed: Listed, rulebook: Rulebook, readings: [Reading]) -> Ren
     reading = readings.first_where(it => it.fits(keys, entry, rulebook)) else continue
     if not tracing.forms_matching(entry, rulebook, readings).is_empty() { return none }
     phrase = phrase_instead(reading.lead, entry, rulebook)
-    return Renamed { listed, other_name: form.name, phrase }
+    return OtherNameMatch { listed, other_name: form.name, phrase }
   }
 
   none
@@ -102,11 +106,11 @@ fn near_misses_of(
   typed: Str,
   list: [Listed],
   found: [Listed],
-  renamed: [Renamed],
+  by_other_name: [OtherNameMatch],
   rulebook: Rulebook,
 ) -> List<NearMiss> {
   var near_misses = List<NearMiss>(), shown_ids = Set.of(found.map(it => it.id)), has_match = false
-  for it in renamed { shown_ids.add(it.listed.id) }
+  for it in by_other_name { shown_ids.add(it.listed.id) }
   for text in search_texts(typed) {
     readings = leads.readings_of(text)
     keys = Set.of(readings.map(reading => reading.key))

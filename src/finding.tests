@@ -168,22 +168,22 @@ test "other names add just the places that a plain model does, and none twice" (
     == before.near_misses.map(it => it.listed.id).filter(id => not expected.has(id))
 }
 
-fn renamed(typed: Str, more: List<Entry> = []) -> List<Text> {
+fn by_other_name(typed: Str, more: List<Entry> = []) -> List<Text> {
   search(typed, as_list(other_named_places + more), standard.rulebook()).renamed.map(it => {
     "{it.listed.entry.spelling}: {it.other_name.text}, {it.phrase?.text() else "-"}"
   })
 }
 
 test "an other name is found with an ending or a word, but an English name only as entered" {
-  expect renamed("“I GARNARVON’R”") == ["Caernarfon: Carnarvon, i Gaernarfon"]
-  expect renamed("trwy Fethesta") == ["Bethesda: Bethesta, trwy Besda"]
-  expect renamed("newport") == ["Casnewydd: Newport, -", "Trefdraeth: Newport, -"]
-  expect renamed(each("", "i Fold", "Bala", "Clwb Holyhead")).is_empty()
+  expect by_other_name("“I GARNARVON’R”") == ["Caernarfon: Carnarvon, i Gaernarfon"]
+  expect by_other_name("trwy Fethesta") == ["Bethesda: Bethesta, trwy Besda"]
+  expect by_other_name("newport") == ["Casnewydd: Newport, -", "Trefdraeth: Newport, -"]
+  expect by_other_name(each("", "i Fold", "Bala", "Clwb Holyhead")).is_empty()
 }
 
 test "every place that has the other name is shown, however many there are" {
   more = List.filled_by(30, i => Entry { spelling: "Tref {i}", english: "Newtown" })
-  expect renamed("Newtown", more).size == 30
+  expect by_other_name("Newtown", more).size == 30
 }
 
 fn verdicts(typed: Str) -> List<Text> {
@@ -201,7 +201,7 @@ test "a word is read past opening marks, as it is in an article" {
   expect verdicts(each(`yn "y Bala"`, "yn y (Bala)", "yn (y “Bala”)")) == ["yn y Bala ✓"]
   expect verdicts("yn “'Rallt”") == ["yn 'Rallt ✓"]
   expect verdicts(each("i “Caernarfon”", "i (y Gaernarfon)")) == ["→ i Gaernarfon"]
-  expect renamed("yn “y Mold”") == ["Yr Wyddgrug: Mold, yn yr Wyddgrug"]
+  expect by_other_name("yn “y Mold”") == ["Yr Wyddgrug: Mold, yn yr Wyddgrug"]
 }
 
 test "no other punctuation is read past, and nor is an apostrophe inside a word" {

@@ -2,22 +2,22 @@
 import unicode
 import ../share/entries { Entry }
 import ../share/forms { forms_of, overruled_forms, Rulebook }
-import ../share/spelling { is_letter_or_numeral, search_key, split_article, tidy }
+import ../share/spelling { is_letter_or_numeral, search_key, split_y_or_yr, tidy }
 import ./tokens { tokens_of }
 
 pub spec fn is_plain_key_of(form: Str, key: Str) -> Bool {
   if form.size > Size.max_items() { return false }  // Only a proof's text can be that long.
-  key == search_key(form) or (split_article(form) is some((_, rest)) and key == search_key(rest))
+  key == search_key(form) or (split_y_or_yr(form) is some((_, rest)) and key == search_key(rest))
 }
 
 // These ignore all punctuation, and are what Find goes by. Y Bala is also found without its Y.
 pub fn plain_keys(form: Str) -> List<Text> {
   claim result.has(search_key(form))
-  claim if split_article(form) is some((_, rest)) { result.has(search_key(rest)) }
+  claim if split_y_or_yr(form) is some((_, rest)) { result.has(search_key(rest)) }
   claim every key in result { is_plain_key_of(form, key) }
 
   var keys: List<Text> = [search_key(form)]
-  if split_article(form) is some((_, rest)) { keys.push(search_key(rest)) }
+  if split_y_or_yr(form) is some((_, rest)) { keys.push(search_key(rest)) }
   keys
 }
 
@@ -33,7 +33,7 @@ fn punctuated_keys(form: Str) -> List<Text> {
     return []
   }
 
-  texts: List<Text> = if split_article(form) is some((_, rest)) { [form, rest] } else { [form] }
+  texts: List<Text> = if split_y_or_yr(form) is some((_, rest)) { [form, rest] } else { [form] }
   texts.map(text => {
     tokens_of(text).map(it => it.punctuation + token_key(text[it.start..it.end])).join("")
   })

@@ -4,7 +4,7 @@ import unicode
 import ../share/entries { Entry }
 import ../share/forms { advise, forms_of, is_form_of, Rulebook }
 import ../share/spelling {
-  leading_punctuation, search_key, search_texts, split_article, tidy, trailing_punctuation,
+  leading_punctuation, search_key, search_texts, split_y_or_yr, tidy, trailing_punctuation,
 }
 import ../share/triggers { Phrase, word_key }
 import ./keys { is_plain_key_of, plain_keys }
@@ -235,7 +235,7 @@ fn leads_after(before: Str, words: Str) -> List<Text> {
 fn own_punctuation(marks: Str, key: Str, forms: [Text]) -> Text {
   forms
       .filter(form => plain_keys(form).has(key))
-      .map(form => Text(leading_punctuation(split_article(form)?.1 else form)))
+      .map(form => Text(leading_punctuation(split_y_or_yr(form)?.1 else form)))
       .filter(it => marks.ends_with(it))
       .max_by(it => it.size)
     else ""

@@ -121,7 +121,9 @@ fn leads_known(list: [Listed], rulebook: Rulebook) -> Leads {
   }
 }
 
-fn Index.names(self, kind: Kind) -> read Names { if kind is :listed { @listed } else { @others } }
+fn Index.names(self, kind: Kind) -> read Names {
+  if kind is :listed { @listed } else { @others }
+}
 
 pub fn Index.longest_key(self, kind: Kind) -> Int { @names(kind).longest_key }
 

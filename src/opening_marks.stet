@@ -22,7 +22,7 @@ fn before_opening_marks(text: Str) -> Str {
 fn is_opening_mark(c: Char) -> Bool { c is '"' | '“' | '\'' | '‘' | '’' | '(' | '[' }
 
 // Whether the last word is y, yr or 'r, with only spaces and opening marks after it.
-pub fn ends_with_article(text: Str) -> Bool {
+pub fn ends_with_y_or_yr(text: Str) -> Bool {
   (words, gap) = unicode.split_suffix_where(text, c => {
     c.is_space() or is_opening_mark(c) or unicode.is_default_ignorable(c)
   })

@@ -3,7 +3,7 @@
 import ../share/entries { Entry, OtherName }
 import ../share/forms { advise, form_under, regular_form, Rulebook }
 import ../share/letters { LetterTable }
-import ../share/spelling { split_article }
+import ../share/spelling { split_y_or_yr }
 import ../share/triggers { Phrase }
 
 // `table_id` is the table that has changed it, and is none if it's as entered.
@@ -65,17 +65,22 @@ pub fn phrase_instead(lead: Str, entry: Entry, rulebook: Rulebook) -> Phrase? {
   advise(entry, rulebook, rulebook.base_word(lead, entry)).phrase
 }
 
-// What to write where there's no known word in front. `has_article` says that the text has a y, yr
-// or 'r there already.
-pub fn OtherForm.name_instead(self, entry: Entry, rulebook: Rulebook, has_article: Bool) -> Text {
+// What to write where there's no known word in front. `follows_y_or_yr` says that the text has a y,
+// yr or 'r there already.
+pub fn OtherForm.name_instead(
+  self,
+  entry: Entry,
+  rulebook: Rulebook,
+  follows_y_or_yr: Bool,
+) -> Text {
   var name = Text(entry.spelling)
   if @table_id is some(id) {
     form = form_under(entry, rulebook.table_with(id) else panic("it came from that table"))
 
-    // What a row has made is never an article, though Gyr Ddu becomes Yr Ddu.
+    // What a row has made is never a Y or Yr, though Gyr Ddu becomes Yr Ddu.
     if form.reason is :row(_) { return form.text }
     name = form.text
   }
 
-  if has_article and split_article(name) is some((_, rest)) { rest } else { name }
+  if follows_y_or_yr and split_y_or_yr(name) is some((_, rest)) { rest } else { name }
 }

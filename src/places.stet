@@ -167,6 +167,8 @@ export mutation put_back(edit db: State, edit tx: Tx, id: Text, removal_id: Text
 
   entry = access.entry_to_put_back(db, tx.role, id, removal_id)
   refused = "{entry.spelling} can't be put back."
+
+  // `check_can_list` refuses this too, but it asks for another area, which she can't give here.
   if db.places.count_by(it => it.place, entry.place_key()) > 0 {
     fail calls.invalid(
       "{refused} Another entry has its name and area. Change or remove that first."

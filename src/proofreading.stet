@@ -7,13 +7,13 @@ import ../share/forms { forms_of, Rulebook }
 import ../share/letters { capitalized, starts_with_capital }
 import ../share/reports { Mark, Meaning, Mention, Report, text_of }
 import ../share/spelling {
-  is_written_as, leading_punctuation, search_key, split_article, tidy, trailing_punctuation,
+  is_written_as, leading_punctuation, search_key, split_y_or_yr, tidy, trailing_punctuation,
 }
 import ../share/triggers { Phrase }
 import ./access
 import ./keys { keys_of_every_form, plain_keys }
 import ./leads { phrases_after }
-import ./opening_marks { ends_with_article }
+import ./opening_marks { ends_with_y_or_yr }
 import ./other_names { OtherForm, phrase_instead }
 import ./places { Listed }
 import ./scanning { sightings_in }
@@ -171,7 +171,7 @@ fn judge_other(
   (entry, before) = (candidate.listed.entry, article[..sighting.name_start])
   mark = if form.name.kind is :avoided { Mark.wrong } else { Mark.doubtful }
   match phrase_instead(candidate.reading.lead, entry, rulebook) {
-    none => (mark, form.name_instead(entry, rulebook, has_article: ends_with_article(before)))
+    none => (mark, form.name_instead(entry, rulebook, follows_y_or_yr: ends_with_y_or_yr(before)))
     some(phrase) if candidate.reading.is_quoted() => (Mark.doubtful, phrase.text())
     some(phrase) => (mark, spaced_like(before[candidate.start..], phrase))
   }
@@ -185,7 +185,7 @@ fn judge_alone(text: Str, key: Str, entry: Entry, rulebook: Rulebook) -> (Mark, 
   agreed = if search_key(form.text) == key {
     form.text
   } else {
-    split_article(form.text)?.1 else form.text
+    split_y_or_yr(form.text)?.1 else form.text
   }
 
   if not is_written_as(text, agreed) { return (:wrong, agreed) }

@@ -432,7 +432,7 @@ test "opening a quotation or a bracket leaves a right phrase right, and makes an
   (form, agreed) =
     (DrawnUse { ..use, word: none }.text(paper), advise(entry, rulebook, word).phrase)
   var cuts: List<(Text, Text)> = [(word, form), (agreed.lead, agreed.name)]
-  if split_article(form) is some((y, rest)) {
+  if split_y_or_yr(form) is some((y, rest)) {
     cuts.append([(word, "{y} {rest}"), ("{word} {y}", rest)])
   }
 

@@ -71,7 +71,8 @@ fn other_name_beyond(scan: Scan, at: TokenNumber, byte: Int) -> Sighting? {
 
 // Whatever other names the list has, "Dros Fangor" is a word and a name.
 fn gives_way(scan: Scan, other: Sighting) -> Bool {
-  end = min(other.end, scan.token(other.next_token - 1).end)  // This leaves out any closing bracket.
+  // This leaves out any closing bracket.
+  end = min(other.end, scan.token(other.next_token - 1).end)
   for later in other.first_token + 1..past_reach(scan, other) {
     is_inside = later < other.next_token
     if scan.name_at(:listed, later) is some(listed) {

@@ -14,7 +14,7 @@ import ./tokens { Token, TokenNumber }
 pub data Sighting {
   start: Int,  // This is where the longest of its candidates' leads begins.
   name_start: Int,
-  end: Int,  // This leaves out an ending, so a correction can't touch it.
+  end: Int,                  // This leaves out an ending, so a correction can't touch it.
   first_token: TokenNumber,  // It's the name's first, and not the lead's.
   next_token: TokenNumber,
   key: Text,

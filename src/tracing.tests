@@ -42,7 +42,8 @@ fn made_up(start: Start, oddity: Oddity) -> Entry {
   }
 }
 
-// The proof covers a form by itself, and this covers the whole phrase.
+// `every_phrase_is_traced` proves that a phrase finds its name. That the phrase is then among
+// those that are right after its word is only tested.
 test "every phrase that a writer is given is traced to its name, and is found to be right" {
   entry = made_up(each(Start.all), each(Oddity.all))
   for word in standard.rulebook().words_for(entry) {

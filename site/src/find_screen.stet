@@ -1,7 +1,7 @@
 // Where a writer types a form from an article, and sees each name that it could be.
 import icons { Icon }
 import ../../share/triggers { Phrase }
-import ../../src/finding { Found, NearMiss, Renamed, Source, Typed }
+import ../../src/finding { Found, NearMiss, OtherNameMatch, Source, Typed }
 import ../../src/places { Listed }
 import ./layout { Shell, waiting, Welsh }
 import ./name_forms { WelshPhrase }
@@ -56,8 +56,8 @@ view Results(found: Found) {
   if not found.renamed.is_empty() {
     <section>
       <h2>"It's another name for"</h2>
-      <ul class="sources renamed">
-        for place in found.renamed key place.listed.id { <RenamedCard place={place}/> }
+      <ul class="sources other-names">
+        for place in found.renamed key place.listed.id { <OtherNameCard place={place}/> }
       </ul>
     </section>
   }
@@ -98,7 +98,7 @@ view SourceCard(source: Source) {
   </li>
 }
 
-view RenamedCard(place: Renamed) {
+view OtherNameCard(place: OtherNameMatch) {
   <li class="card">
     <CardHeading listed={place.listed}/>
     <p class="route">

@@ -1,7 +1,7 @@
 // Generated endings, and phrases from the standard tables to join them to.
 import unicode
 import ../../share/forms { forms_of, regular_form }
-import ../../share/spelling { split_article }
+import ../../share/spelling { split_y_or_yr }
 import ../places { Listed }
 import ../standard
 import ./samples { as_list, list_of, varied_places }
@@ -32,6 +32,6 @@ pub fn DrawnPhrase.text(self) -> Text {
   regular = standard.rulebook().tables.map(letters => regular_form(entry.spelling, letters).text)
   forms = forms_of(entry, standard.rulebook()).map(form => form.text) + regular
   form = forms[Int(@form) % forms.size]
-  phrase = leads[Int(@lead) % leads.size] + (split_article(form)?.1 else form)
+  phrase = leads[Int(@lead) % leads.size] + (split_y_or_yr(form)?.1 else form)
   if @is_headline { unicode.upper(phrase) } else { phrase }
 }

@@ -179,7 +179,7 @@ proof fn source_is_read(list: [Listed], rulebook: Rulebook, listed: Listed, type
   prove readings.any(it => it.is_of(listed.entry, rulebook))
 }
 
-spec fn Found.shows_as_renamed(self, listed: Listed) -> Bool {
+spec fn Found.shows_by_other_name(self, listed: Listed) -> Bool {
   @renamed.any(it => it.listed == listed)
 }
 
@@ -194,7 +194,7 @@ pub proof fn every_other_name_is_traced(
   require is_saved(db, listed)
   require other_forms(listed.entry, access.rulebook(db, user)).has(form)
   require search_key(typed) == search_key(form.text)
-  claim find(user, db, typed).shows(listed) != find(user, db, typed).shows_as_renamed(listed)
+  claim find(user, db, typed).shows(listed) != find(user, db, typed).shows_by_other_name(listed)
 
   other_name_is_read(places.everything(db, user), access.rulebook(db, user), listed, form, typed)
   source_is_shown(user, db, typed, listed)
@@ -209,7 +209,7 @@ proof fn other_name_is_read(
 ) {
   require list.has(listed) and other_forms(listed.entry, rulebook).has(form)
   require search_key(typed) == search_key(form.text)
-  claim search(typed, list, rulebook).shows_as_renamed(listed)
+  claim search(typed, list, rulebook).shows_by_other_name(listed)
     != tracing.sources(list, rulebook, readings_of_search(typed)).has(listed)
 
   reading = Reading { text: typed, lead: "", key: search_key(typed) }
@@ -224,7 +224,8 @@ proof fn other_name_is_read(
 
 // Whatever is typed, a place that has the form isn't in the later group too.
 pub proof fn no_place_is_in_both_groups(user: User, db: State, listed: Listed, typed: Typed) {
-  claim not (find(user, db, typed).shows(listed) and find(user, db, typed).shows_as_renamed(listed))
+  claim not (find(user, db, typed).shows(listed)
+    and find(user, db, typed).shows_by_other_name(listed))
 
   source_is_shown(user, db, typed, listed)
 }
