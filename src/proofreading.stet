@@ -57,7 +57,9 @@ fn proofread(article: Str, list: [Listed], rulebook: Rulebook) -> Report {
     text = article[sighting.start..sighting.end]
     meanings = meanings_of(article, sighting, rulebook)
     before = article[done..sighting.start]
-    mentions.push(Mention { before, text, mark: overall(meanings), meanings })
+    mention = Mention { before, text, mark: overall(meanings), meanings }
+    prove passes_only_forms(mention, sighting.key, list, rulebook)
+    mentions.push(mention)
     done = sighting.end
   }
 
