@@ -147,18 +147,112 @@ pub State is saved_state.Stored {
   keeps_jobs = true
   staff_role = Role.editor.rank()
 
-  // This runs after every change, whatever made it. If a rule is broken, nothing is saved. The
-  // rules are in rules.stet.
+  // This runs after every change, whatever made it. If a rule is broken, nothing is saved. Each
+  // `proved require` has `stet prove` show that no mutation can break its rule. rules.stet has the
+  // conditions.
   fn rules(before: State, after: State, edit tx: saved_state.Tx) {
     // A new table won't compile until it's listed here, so that its rules aren't forgotten.
     State { names: _, tables: _, triggers: _, places: _, history: _, proposals: _ } = after
 
-    rules_on_people(before, after, edit tx)
-    rules_on_tables(before, after, edit tx)
-    rules_on_the_list(before, after, edit tx)
-    rules_on_putting_back(before, after, edit tx)
-    rules_on_history(before, after, edit tx)
-    rules_on_proposals(before, after, edit tx)
+    is_editor = tx.role >= Role.editor.rank()
+    is_volunteer = tx.role >= Role.volunteer.rank()
+
+    // ## People
+    tx.guard_rule(
+      "only the editor can set someone else's name",
+      is_editor or sets_only_own_name(before, after, tx.user_id),
+    )
+
+    // ## The tables
+    kept_tables =
+      tx.keeps_rule("only the editor changes the tables", is_editor or same_tables(before, after))
+    proved require kept_tables
+
+    kept_excepted_words = tx.keeps_rule(
+      "a word isn't respelled while a name has an exception for it",
+      excepted_words_stay(before, after),
+    )
+    proved require kept_excepted_words
+
+    // ## The list
+    kept_writers_out =
+      tx.keeps_rule("a writer can't change the list", is_volunteer or same_places(before, after))
+    proved require kept_writers_out
+
+    kept_listed_names = tx.keeps_rule(
+      "only the editor changes or removes a listed name",
+      is_editor or only_adds_places(before, after),
+    )
+    proved require kept_listed_names
+
+    kept_second_entries = tx.keeps_rule(
+      "only the editor lists a second entry for a name",
+      is_editor or lists_only_new_names(before, after),
+    )
+    proved require kept_second_entries
+
+    kept_other_names = tx.keeps_rule(
+      "only the editor lists a place's other name as a name",
+      is_editor or lists_no_other_name(before, after),
+    )
+    proved require kept_other_names
+
+    // ## Putting a name back
+    kept_removed_names =
+      tx.keeps_rule("only the editor puts a name back", is_editor or puts_none_back(before, after))
+    proved require kept_removed_names
+
+    kept_as_removed = tx.keeps_rule(
+      "a name is put back as it was when removed",
+      puts_back_as_removed(before, after),
+    )
+    proved require kept_as_removed
+
+    kept_put_back_alone = tx.keeps_rule(
+      "putting a name back changes no other name, and no proposal",
+      puts_back_alone(before, after),
+    )
+    proved require kept_put_back_alone
+
+    // ## The history
+    kept_recorded =
+      tx.keeps_rule("every change to a name is in its history", is_recorded(before, after))
+    proved require kept_recorded
+
+    kept_history = tx.keeps_rule(
+      "the history is never rewritten or forged",
+      only_adds_own_lines(before, after, tx.user_id),
+    )
+    proved require kept_history
+
+    kept_truthful = tx.keeps_rule(
+      "a line of the history says what changed, and when",
+      lines_are_truthful(before, after, tx.now),
+    )
+    proved require kept_truthful
+
+    kept_credited = tx.keeps_rule(
+      "the history names whoever proposed a change",
+      proposer_is_credited(before, after),
+    )
+    proved require kept_credited
+
+    // ## Proposals
+    kept_proposals = tx.keeps_rule(
+      "a volunteer's proposal is settled once, by the editor or by its author's withdrawing it",
+      proposals_go_in_order(before, after, tx.user_id, tx.role),
+    )
+    proved require kept_proposals
+
+    kept_carried_out = tx.keeps_rule(
+      "a proposal changes the list only when it's accepted, and then as it asks",
+      is_carried_out(before, after),
+    )
+    proved require kept_carried_out
+
+    kept_later_changes =
+      tx.keeps_rule("a proposal never undoes a later change", undoes_nothing(before, after))
+    proved require kept_later_changes
   }
 
   // These hold for all the rows, so a new release tests them as it starts.
