@@ -4,7 +4,7 @@ import icons { Icon }
 import widgets/combobox
 import ../../share/forms { advise, Rulebook }
 import ../../share/spelling { search_key, search_texts }
-import ../../share/triggers { Trigger, word_key }
+import ../../share/triggers { word_key }
 import ../../src/lookup
 import ../../src/places { Listed }
 import ../../src/tables
@@ -13,16 +13,42 @@ import ./layout { copy_text, Shell, waiting }
 import ./name_forms { WelshPhrase }
 import ./name_screen { whereabouts }
 
+// What's known of the place that has been picked. While it's `waiting` for the server, there's only
+// the offer that was taken, and not even that if the place came from the address.
+type Pick = nothing | waiting(offer: Listed?) | listed(Listed) | removed
+
+// Follows the place with this id, which is "" for none.
+helper picking(id: Text) {
+  var offer: Listed? = none
+
+  // An awaited query would keep its answer for the earlier place.
+  live reply = Server.lookup.picked(id)
+
+  // The reply is none until it has come, and then holds none if the name isn't listed.
+  pub live pick = match @reply {
+    _ if id.is_empty() => Pick.nothing
+    none => Pick.waiting(if @offer?.id == id { @offer } else { none })
+    some(none) => Pick.removed
+    some(some(listed)) => Pick.listed(listed)
+  }
+
+  pub fn take_offer(listed: Listed?) { @offer = listed }
+}
+
+// An offer keeps the name in the box, but it may be out of date, so no phrase is made from it.
+fn Pick.in_box(self) -> Listed? {
+  if self is :waiting(offer) { offer } else { @confirmed() }
+}
+
+fn Pick.confirmed(self) -> Listed? {
+  if self is :listed(listed) { listed } else { none }
+}
+
 // The name's id and the word are in the address, so an answer can be sent to a colleague.
 view WriteScreen(edit name: Text = "", edit word: Text = "") at "/" in Shell {
   live rulebook = await Server.tables.rulebook()
-
-  // An awaited query would keep its answer for the earlier name.
-  live reply = Server.lookup.picked(@name)
-  live picked = @reply else none
-  var offered: Listed? = none  // The name as it was picked, which the box shows meanwhile.
-  live in_box = if @reply is none and @offered?.id == @name { @offered } else { @picked }
-  live base_word = @rulebook.base_word(word_key(@word), @picked?.entry)
+  live place = picking(@name)
+  live base_word = @rulebook.base_word(word_key(@word), @place.pick.confirmed()?.entry)
 
   <title>"Which form do I write?"</title>
   <hgroup>
@@ -36,9 +62,9 @@ view WriteScreen(edit name: Text = "", edit word: Text = "") at "/" in Shell {
   }
   <div class="asking">
     <NamePicker
-      picked={@in_box}
+      picked={@place.pick.in_box()}
       on.pick={
-        @offered = value
+        @place.take_offer(value)
         @name = value?.id else ""
       }
     />
@@ -55,17 +81,17 @@ view WriteScreen(edit name: Text = "", edit word: Text = "") at "/" in Shell {
     </label>
   </div>
   <div class="answer" role="status">
-    if @picked is some(listed) and not @base_word.is_empty() {
+    if @place.pick is :listed(listed) and not @base_word.is_empty() {
       <Answer listed={listed} word={@base_word} rulebook={@rulebook}/>
-    } else if @picked is some(listed) {
+    } else if @place.pick is :listed(listed) {
       <p class="headline welsh" lang="cy">{listed.entry.spelling}</p>
       <p class="muted">"Now choose the word before it."</p>
     } else {
       <p class="headline welsh muted" lang="cy">"{@base_word} …"</p>
       <p class="muted">
-        if @name.is_empty() {
+        if @place.pick is :nothing {
           "Pick a place to see its form."
-        } else if @reply is none {
+        } else if @place.pick is :waiting(_) {
           {waiting}
         } else {
           "That name is no longer on the list."
