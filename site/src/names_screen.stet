@@ -14,22 +14,10 @@ view NamesScreen(
 ) at "/names" in Shell {
   live me = await Server.account.me()
   live rulebook = await Server.tables.rulebook()
-  live found = await Server.places.list(Query {
-    search: @search,
-    filter: @filter,
-    sort: @sort,
-    page: @page,
-    page_size: @page_size,
-  })
+  live query = query_of(@search, @filter, @sort, @page, @page_size)
 
-  live query = Query {
-    search: @search,
-    filter: @filter,
-    sort: @sort,
-    page: @page,
-    page_size: @page_size,
-  }
-
+  // An awaited query runs before the view is drawn, so it can't read `@query`.
+  live found = await Server.places.list(query_of(@search, @filter, @sort, @page, @page_size))
   live columns = [data_table.column("spelling", "Name"), data_table.column("area", "Where")]
     + @rulebook.tables.map(it => data_table.column(it.id, it.name, has_data: false))
     + [data_table.column("exceptions", "Exceptions", sortable: false, options: exception_choices)]
@@ -59,6 +47,10 @@ view NamesScreen(
     view cell(row, field) { <Cell row={row} field={field}/> }
   </data_table.DataTable>
   if @is_waiting { <p role="status">{waiting}</p> }
+}
+
+fn query_of(search: Str, filter: Str, sort: Str, page: Int, page_size: Int) -> Query {
+  Query { search, filter, sort, page, page_size }
 }
 
 const exception_choices = [
