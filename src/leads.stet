@@ -49,6 +49,7 @@ pub fn words_behind(lead: Str, entry: Entry, rulebook: Rulebook) -> List<Text> {
 
 // What the paper writes for this name where a text has `lead` in front of it.
 pub fn phrases_after(lead: Str, entry: Entry, rulebook: Rulebook) -> List<Phrase> {
+  if lead.is_empty() { return [] }
   words_behind(lead, entry, rulebook).map(word => advise(entry, rulebook, word).phrase)
 }
 
@@ -140,7 +141,9 @@ fn cut_past_marks(typed: Str, at: Int) -> List<Reading> {
   }
 
   (some(front), some(rest)) = (typed.slice(0, at), typed.slice(at, typed.size)) else return []
-  if could_begin_name(front, rest) { read_past_marks(front, rest, search_key(rest)) } else { [] }
+  if not could_begin_name(front, rest) { return [] }
+  marks = if leading_punctuation(rest).is_empty() { trailing_punctuation(front) } else { "" }
+  read_past_marks(front, rest, search_key(rest), left_out: tidy(marks))
 }
 
 // An apostrophe between letters is part of a word, so i'r Allt is never i 'Rallt.
@@ -155,7 +158,7 @@ fn could_begin_name(front: Str, rest: Str) -> Bool {
 // A search is cut before the place is known, so a cut may have taken the apostrophe of 'Rallt for a
 // quotation mark.
 pub fn Reading.drops_own_punctuation(self, forms: [Text]) -> Bool {
-  @left_out is some(marks) and not own_punctuation(tidy(marks), @key, forms).is_empty()
+  @left_out is some(marks) and not own_punctuation(marks, @key, forms).is_empty()
 }
 
 // ## Reading an article
@@ -174,22 +177,23 @@ pub fn readings_in_article(
 ) -> List<Reading> {
   (some(before), some(front)) =
     (article.slice(0, start), article.slice(start, name_start)) else return []
-  (words, own) = split_own_punctuation(front, alone.key, entry, other, rulebook)
+  marks = trailing_punctuation(front)
+  (left_out, own) = split_own_punctuation(marks, alone.key, entry, other, rulebook)
+  words = "{front.trim_suffix(marks)}{left_out}"
   as_written = leads_after(before, words)
     .map(lead => Reading { text: "{front}{alone.text}", lead, key: alone.key })
-  read_past_marks(words, "{own}{alone.text}", alone.key, before: before) + as_written
+  read_past_marks(words, "{own}{alone.text}", alone.key, left_out, before: before) + as_written
 }
 
-// Cuts off the punctuation at the end of `front` that belongs to the form with this key.
+// Tidies the marks in front of a name, and cuts off those that belong to the form with this key.
 fn split_own_punctuation(
-  front: Str,
+  marks: Str,
   key: Str,
   entry: Entry,
   other: OtherForm?,
   rulebook: Rulebook,
 ) -> (Text, Text) {
-  marks = trailing_punctuation(front)
-  if marks.is_empty() { return (front, "") }
+  if marks.is_empty() { return ("", "") }
   forms: List<Text> = match other {
     some(form) => [form.text]
     none => forms_of(entry, rulebook).map(form => form.text)
@@ -197,16 +201,21 @@ fn split_own_punctuation(
 
   tidied = tidy(marks)
   own = own_punctuation(tidied, key, forms)
-  ("{front.trim_suffix(marks)}{tidied.trim_suffix(own)}", own)
+  (tidied.trim_suffix(own), own)
 }
 
 // ## What both share
 
 // The readings of a front and a name with the opening marks between them left out. There are none
 // if it has no such marks. `before` is any text that comes before the front.
-fn read_past_marks(front: Str, name: Str, key: Str, before: Str = "") -> List<Reading> {
+fn read_past_marks(
+  front: Str,
+  name: Str,
+  key: Str,
+  left_out: Str,
+  before: Str = "",
+) -> List<Reading> {
   bare = without_opening_marks(front) else return []
-  left_out = if leading_punctuation(name).is_empty() { trailing_punctuation(front) } else { "" }
   leads_in(bare, before: before)
     .map(lead => Reading { text: "{bare} {name}", lead, key, left_out: Text(left_out) })
 }

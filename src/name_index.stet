@@ -13,15 +13,21 @@ import ./tokens { tokens_of }
 pub type Kind = listed | other
 
 // A place that has a key, by its position in the list. `other` is there if the key is an other
-// name's.
-data Bearer { position: Int, other: OtherForm? = none }
+// name's, and is shared by all of that form's keys.
+data Bearer { position: Int, other: Frozen<OtherForm>? = none }
 
 // The names of one kind. Each key's bearers are in the order of the list.
 data Names { by_key: Map<Text, List<Bearer>>, longest_key: Int }
 
 // Every known word, whichever place it's known for. `first_words` has the key of each lead's first
 // word, and `tokens` those of all its words. The sizes say when to stop looking.
-pub data Leads { first_words: Set<Text>, tokens: Set<Text>, most_bytes: Int, most_tokens: Int }
+pub data Leads {
+  texts: Set<Text>,
+  first_words: Set<Text>,
+  tokens: Set<Text>,
+  most_bytes: Int,
+  most_tokens: Int,
+}
 
 // `shared` is the list again, so that a place isn't copied for each time that it's named.
 pub type Index {
@@ -55,7 +61,7 @@ spec fn are_names_of(
     bearers.all(it => {
       0 <= it.position < list.size
         and (it.other is none) == (kind is :listed)
-        and is_key_for(key, list[it.position].entry, it.other, rulebook)
+        and is_key_for(key, list[it.position].entry, it.other?.value, rulebook)
     })
   }
 }
@@ -82,8 +88,9 @@ fn listed_by_key(list: [Listed], rulebook: Rulebook) -> Map<Text, List<Bearer>> 
 
   var by_key = Map<Text, List<Bearer>>()
   for position, listed in list {
-    for key in Set.of(keys_of_every_form(listed.entry, rulebook)) {
-      by_key.get_or_insert(key, []).push(Bearer { position })
+    for key in keys_of_every_form(listed.entry, rulebook) {
+      edit bearers = by_key.get_or_insert(key, [])
+      if bearers.last()?.position != position { bearers.push(Bearer { position }) }
     }
   }
 
@@ -96,8 +103,9 @@ fn others_by_key(list: [Listed], rulebook: Rulebook) -> Map<Text, List<Bearer>> 
   var by_key = Map<Text, List<Bearer>>()
   for position, listed in list {
     for form in other_forms(listed.entry, rulebook) {
+      other = Frozen.of(form)
       for key in plain_and_punctuated_keys(form.text) {
-        by_key.get_or_insert(key, []).push(Bearer { position, other: form })
+        by_key.get_or_insert(key, []).push(Bearer { position, other })
       }
     }
   }
@@ -111,9 +119,11 @@ fn leads_known(list: [Listed], rulebook: Rulebook) -> Leads {
     for it in listed.entry.word_exceptions { leads.append(it.leads()) }
   }
 
+  texts = Set.of(leads)
   token_keys =
-    Set.of(leads).keys().map(lead => tokens_of(lead).map(it => search_key(lead[it.start..it.end])))
+    texts.keys().map(lead => tokens_of(lead).map(it => search_key(lead[it.start..it.end])))
   Leads {
+    texts,
     first_words: Set.of(leads.map(lead => search_key(lead.cut(' ').0))),
     tokens: Set.of(token_keys.flat_map(keys => keys)),
     most_bytes: leads.map(lead => lead.size).max() else 0,
@@ -134,7 +144,7 @@ pub fn Index.places_with(self, kind: Kind, key: Str) -> List<(Frozen<Listed>, Ot
   })
 
   bearers = @names(kind).by_key.get(key) else return []
-  first_for_each_place(bearers).map(it => (@shared[it.position], it.other))
+  first_for_each_place(bearers).map(it => (@shared[it.position], it.other?.value))
 }
 
 fn first_for_each_place(bearers: [Bearer]) -> List<Bearer> {

@@ -159,6 +159,7 @@ fn Scan.candidate(
     readings = readings_in_article(@article, from, name_start, alone, entry, other, rulebook)
     if readings.all(it => it.lead.size > @index.leads.most_bytes) { break }
     for reading in readings {
+      if not @index.leads.texts.has(reading.lead) { continue }  // This is the quicker test.
       if words_behind(reading.lead, entry, rulebook).is_empty() { continue }
       start = from
       longest = reading
