@@ -1,10 +1,59 @@
 # Treiglo
 
-A Welsh community paper's list of local place names, and of the forms that they take. *Treiglo* is Welsh for "to mutate".
+In Welsh, a name's first letters can change after certain words, so "in Caernarfon" is *yng Nghaernarfon*. Treiglo is a web app that keeps a community paper's list of local place names. It tells a writer which form to use, and which place a form comes from. Its name is Welsh for "to mutate".
 
-- **Writers** pick a name and the word before it, and get the phrase to write with its reason, such as *yng Nghaernarfon*. They can type a form to find every name behind it, or paste an article to have its names checked. A name is found even with an ending joined to it, as in *Caergybi'r*. Find and the checker also know a place's *other names*, which are its spellings to avoid and its English name, so *yn Caernarvon* is wrong and *i Holyhead* is doubtful.
-- **Volunteers** also add names with their exceptions and spellings to avoid, and propose corrections. An entry waits for the editor, as a proposal, if its name is already listed or is a listed place's other name.
-- **The editor** keeps the tables of letter changes and the words that trigger them, accepts or declines proposals, and gives out roles. Under Recent changes she can put a removed name back as it was, with its old page and its history. She's told if it has an exception for a word that isn't in the tables.
+People sign in with one of three roles:
+- **A writer** gets the right phrase on Write, traces a form to its names under Find, and has a whole article's names checked under Check. Find and the checker also know a place's *other names*, which are its English name and its spellings to avoid.
+- **A volunteer** can also add names and propose corrections. Her new entry waits for the editor if a listed place has that name, or has it as an other name.
+- **The editor** keeps the tables of letter changes and the words that trigger them. She also decides proposals, changes, removes and puts back names, and gives out roles.
+
+## Try it
+You need Stet, and Node 22.15 or later. Run this in the project's folder:
+
+    ADMIN_EMAIL=you@example.com ADMIN_PASSWORD=a-long-password stet run --watch
+
+1. Open http://127.0.0.1:8081, and sign in with that address and password. You're now the editor of an empty paper.
+2. Go to **Tables**, and press **Load the standard tables**.
+3. Go to **Names**, and press **Add a name**. Type `Caernarfon` as the **Agreed spelling**, and press **Add to the list**.
+4. Go to **Write**. Type `Caer` under **Place**, and click Caernarfon. Then type `yn` under **Word before it**. The answer is:
+
+   > yng Nghaernarfon
+   >
+   > “yn” triggers the Nasal table, where C becomes Ngh.
+
+5. Go to **Find**, and type `yng Nghaernarfon`. It shows a card for Caernarfon, which says:
+
+   > yng Nghaernarfon is right for this name.
+
+Anyone else can join as a writer, with a code that's mailed to them. While you're trying it, `stet run` prints that mail. You can then make them a volunteer under **People**. Editors can demote or disable each other.
+
+## What's proved, and what's only tested
+A proof covers every input, and a test covers only those that it tries. The proofs are about calls that return, and they trust Stet's libraries. These commands run them all:
+
+    stet prove --thorough
+    stet test --thorough --scripts
+
+**Saved data.** These rules are proved for every change, and the server also checks them at each save:
+- Only the editor changes the tables, or changes, removes or puts back a name. Only she lists a name a second time, or lists a place's other name as a name. A writer can't change the list.
+- A proposal is never reworded, and is settled at most once, by the editor or by its author's withdrawing it. It changes the list only when it's accepted, and then only as it asks, without undoing any later change.
+- A name is put back as it was when it was last removed, and no other name or proposal changes.
+- Every change to a name is recorded truthfully in its history, which is never rewritten.
+- A word is entered once. A table can't be removed, nor a word respelled, while a listed name has an exception for it. Every table that a word or a listed name uses exists.
+- A name has at most 20 spellings to avoid, which differ from each other and from the agreed one.
+
+These rely on three things that are only tested: which spellings count as the same name, that the store's indexes are complete, and that its ids tell which change came first. It's also only tested that a valid request is accepted and saves what was typed, and that a proposal or a put-back that has been overtaken is refused. That no name is listed twice for one place, and that only the editor sets someone else's name, are checked at each save but aren't proved.
+
+**Forms.** It's proved that a name's own exception beats the table, and that a two-letter beginning is matched before a single letter, even when it stays. A row replaces just the beginning of a longer name, and the word in front has the spelling that the editor gave for the result. Recognizing a name's Y or Yr is only tested.
+
+**Find.** It's proved that any form that a name takes finds that name, whether it's typed alone, with an ending such as *'r*, or after its known word if that begins with a letter. Every name that's said to have the form does have it, and an other name shows its place. Whether Find calls a phrase right is only tested, and so are the near misses, the order, and how capitals, accents and punctuation are ignored.
+
+**The picker.** It's proved that the server offers every place whose name has been typed in full, with any Y as it's listed. Its other offers are only tested.
+
+**The checker.** It's proved that a report has the whole article, and that a correction replaces only one marked stretch. That stretch has the letters and digits of a listed name or an other name, after nothing but a known word and any opening marks. Text that's taken for an other name is never called right. It's only tested that every name is found, that the right one is taken where two overlap, and that the marks and corrections are right. So no proof stops `i Bangor` from passing.
+
+**Privacy.** It's proved that no proposal makes a difference to what a writer's queries return, apart from the change that an accepted one makes. The proof covers those in src/privacy.stet, which today is all that read the saved data, and not their timing. That a visitor sees nothing, and that only the editor sees email addresses, are only tested.
+
+Everything else is only tested, including the screens, the standard tables and the accounts. The tests compare the program with plain models on generated papers and requests, and they include lost replies, races and crashes. test/large_list.py times the built server with thousands of names.
 
 ## Limits
 The checker misses some mistakes:
@@ -43,81 +92,10 @@ The page has some faults:
 - A very long name runs off a phone's screen.
 - In a short window, a double click can remove two of a word's spellings.
 
-## Starting it
-
-    ADMIN_EMAIL=you@example.com ADMIN_PASSWORD=a-long-password stet run --watch
-
-Open http://127.0.0.1:8081 and sign in with those details, as the editor. Under Tables, load the standard Welsh ones or enter your own. Anyone else can join as a writer, with a code that's mailed to them, which `stet run` prints. The editor makes them a volunteer under People. Editors can demote or disable each other.
-
-The server also starts with no settings, but then has no editor. `stet run --watch` and the tests need Node 22.15 or later.
-
-## What's proved
-The proofs are about calls that return, and they take the word of Stet's libraries, such as the store's.
-
-**Saved data.** `stet prove` shows these for every change, and the server also checks them at each save (src/state.stet):
-- Only the editor changes the tables or their words, or changes or removes a listed name. A writer can't add one.
-- Only the editor lists a name a second time, or lists a place's other name as a name.
-- A name has at most 20 spellings to avoid, and none is the same as another or as its agreed spelling.
-- A proposal is made by a volunteer or an editor in their own name, and is never reworded. It's settled at most once: accepted or declined by the editor, or withdrawn by its author.
-- Making, declining or withdrawing a proposal changes no name. Accepting one changes only its own name: it corrects it, lists it as it was proposed, or removes it if it hasn't been changed since.
-- An accepted correction has all that the volunteer asked for, and undoes no later change, even a change back (src/merging.stet).
-- A correction clashes with later changes in just two cases. A part that it changes has been changed since, and isn't as it asks. Or it changes the exceptions, and the name would be spelled otherwise than in the proposal.
-- Only the editor puts a removed name back. It returns as it was at its latest removal, and no other name or proposal changes.
-- Every change to a name adds to its history. A line has the entry as it really was before and after, the time, who made the change and who proposed it. No line is ever altered.
-- A word is entered once. No word or listed exception is given a table that doesn't exist, and no table is removed while one of them uses it. No word is respelled while a listed name has an exception for it.
-
-These rely on three things that are only tested: which spellings count as the same name, that the list's indexes have every name, other name and use of a table or a word, and that the store's ids tell which change came first.
-
-A server that refused everything would keep these rules too. That a valid request is accepted, and saves what was typed, is only tested, and so is how the history is shown. So are three refusals: of a new entry whose place has been listed meanwhile, of a proposal whose name has been removed and put back, and of a removal that has already been undone.
-
-**Forms,** for every name and table (share/forms.stet, share/letters.stet and share/triggers.stet):
-- A name's own exception beats the table.
-- A two-letter beginning is matched before a single letter, and if it stays, the name is left whole. An accented letter matches no row.
-- The row that is matched replaces just that beginning, if the name has more letters. The capital goes to whichever letter is then first. A table doesn't change a name that it has no row for, or one with an article.
-- The word in front has the spelling that the editor gave for the changed form, or merges with the article. With *yn* entered as in the standard tables, that's *ym* before m, *yng* before ng, and otherwise *yn*.
-- A writer who types another spelling of a word, such as *yng*, gets the answer for a word that has that spelling, in the tables or in the name's exceptions.
-
-Recognizing *Y* or *Yr* as an article, and that the page shows this answer, are only tested.
-
-**Find,** from the saved names to the server's reply (src/proofs/finding.stet):
-- Whatever form a name takes after any word, searching for that form finds the name, with or without an ending such as *'r*.
-- So does searching for the whole phrase, if its word is a known one that begins with a letter.
-- Every name that's said to have the form is listed, and does have it. The form is the whole text, or what follows a known word in it, past any opening marks.
-- Searching for an other name shows its place, and so does a spelling to avoid as any table would change it. No place is shown both for its form and for an other name.
-
-Whether Find calls a phrase right is only tested. So are the helpers that ignore capitals, accents and punctuation, and that cut an ending or a quotation mark off the text. Also only tested are a phrase with an ending, an other name with a word or an ending, which other name and phrase are shown, the near misses, the order and the list's search.
-
-**The picker's query** offers every place whose name has been typed in full, however many there are (src/lookup.stet). Its other offers, and their order, are only tested.
-
-**Putting a name back** replies with just those words of its exceptions that aren't in the tables (src/places.stet). That the editor is shown them is only tested.
-
-**The article checker** (src/proofreading.stet, src/scanning.stet and share/reports.stet):
-- Its report has all of the article, in order.
-- Taking a correction replaces one marked stretch, and leaves the rest of the article as it was.
-- A marked stretch has the letters and digits of a listed name or of a place's other name. In front of that, it has nothing but a word that's known for the place, and any opening quotation marks or brackets.
-- Text that's taken for an other name is never called right. Text that's called right has the letters of one of that place's forms, or of a form that a table would give it.
-
-That it's the right form for the word in front is only tested, so no proof stops *i Bangor* from passing. So are that the checker finds every name, which it takes where two overlap, how it reads the word in front, and what a correction says. Nor is it proved that a stretch begins and ends with the name and its word. That it takes in no stray letter, digit or numeral is only tested. It can take in a short word that completes a longer name, as *Nant lle* does Nantlle, which a correction then joins on.
-
-**Proposals are hidden from writers,** apart from the line that an accepted one adds to the history. Adding, changing or removing a proposal makes no difference to the reply or refusal that a writer gets from any query listed in src/privacy.stet. Today that's every query that is given the saved data. Apart from the rules and an index, only one function can look inside a proposal, and it refuses a writer. That a refused change gives nothing away is only tested, and timing isn't covered.
-
-## What's only checked or tested
-The server checks at each save that no name is listed twice for one place, and that only the editor sets someone else's name. Neither is proved.
-
-Everything else is only tested, including the page, the standard tables, the accounts, that a visitor sees nothing, and that only the editor sees email addresses.
-- **On drawn tables, words and names** (src/helpers/drawn_paper.tests), Find agrees with a plain model. Find and the checker both pass each phrase that the Write screen gives. A correction never loses the word in front, and once a place's corrections are taken, nothing is left to correct for it. A longer name never swallows a known word or an ending after another, and text that looks the same is marked the same. Opening a quotation or a bracket leaves a right phrase right, and makes any other doubtful, and Find passes the same ones. Listing a name that's spelled like the word in front of another changes no mark. No other name that's made of its words alters a phrase from the Write screen, and an other name that begins with a listed name never passes for it. Those names all have a capital, since the checker looks at no others.
-- **Each letter, number and accent** in Unicode's first two planes is put beside a name and inside one, and no correction removes it (src/numerals.tests).
-- **Made-up requests from each role** are compared with plain models of the tables (src/tables_model.tests), and of the list, its history and its proposals (src/list_model.tests). src/access.tests finds each export by itself, and tries it as each role.
-- **With the connection lost or a reply held back,** scenes check that Write, Find and the list don't deny a listed name (src/waiting.tests), and that Enter picks nothing from earlier offers.
-- The tests include lost replies, stale screens, races and crashes, and test/large_list.py runs the built server with 2,000 names, and then 40,000 spellings to avoid, and times it on hostile articles and searches. It also removes the largest entry and puts it back, 200 times.
-
-    stet prove --thorough
-    stet test --thorough --scripts
-
 ## The code
-share/ has the grammar, which the page and the server both use. src/ is the server: state.stet has the data and its rules, and access.stet says who may do what. site/ is the page. NOTES.md has the rules, and the questions that are open.
+share/ has the grammar, src/ is the server, and site/ is the page. NOTES.md has the detailed rules, and AGENTS.md says where to start reading.
 
-The page uses Stet's look, data table, combobox, tabs, dialogs and toasts. The picker has the combobox's list under a field of its own, so that Enter picks nothing before the server has replied. The page leaves extra/diff_view, which compares documents and code, since a proposal changes a few short, labeled fields. A table's letter changes are tiles to read and form fields to edit, and not a data table or its grid, since there's nothing to sort and they're saved together.
+The page uses Stet's look, data table, combobox, tabs, dialogs and toasts. The picker puts the combobox's list under a field of its own, so that Enter picks nothing before the server has replied. The page doesn't use extra/diff_view, since a proposal changes only a few short fields. Nor is a table of letter changes a data table, since its rows aren't sorted and are saved together.
 
 ## Putting it online
 Stet's pages are experimental, and `stet doc KNOWN.pages` lists their known bugs.
@@ -126,7 +104,7 @@ For a hosting service, run `stet release --verify --target x86_64-linux-gnu` and
 - HOST=0.0.0.0 serves other machines, and PORT is 8080 by default. HOSTS lists the names that people call it by, separated by commas, such as notes.example.com or a router's nas.lan or nas.fritz.box. The server refuses any other, apart from an address or a local name such as localhost.
 - STET_BEHIND_PROXY=https says that a proxy in front of it handles TLS. With no proxy, as on a local network, set it to `none`. Passwords and cookies then travel unencrypted.
 - DATA is the folder that it saves in, which has to be on a disk that lasts. After the first start, set DATA_THERE=1, so that it won't start empty if that disk is missing. Back it up with `out/backup --from FOLDER --to NEW_FOLDER`, and never with cp.
-- ADMIN_EMAIL and ADMIN_PASSWORD add an editor. Use an address that's yours, since its mail can reset the password. If no editor can sign in, a new address adds another.
+- ADMIN_EMAIL and ADMIN_PASSWORD add an editor, and without them a new server has none. Use an address that's yours, since its mail can reset the password. If no editor can sign in, a new address adds another.
 - SMTP is the mail relay's HOST:PORT, and SMTP_LOGIN is user:password@HOST if it needs a login. MAIL_FROM is the sender's address, and SITE_URL is where a mail's links lead.
 
 A release from before spellings to avoid can't open data that this one has saved. Nor can one that ignores numerals such as Ⅱ, once a name or a word depends on one. So take a backup before you upgrade.
