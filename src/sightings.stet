@@ -10,12 +10,14 @@ import ./other_names { OtherForm }
 import ./places { Listed }
 import ./tokens { Token, TokenNumber }
 
-// A name in the article, and the places that it may mean. Its three Ints are positions in bytes.
+// A name in the article, and the places that it may mean. Positions count bytes, and leave out an
+// ending, so a correction can't touch it. It starts where the longest of its candidates' leads
+// does, but `first_token` is the name's own.
 pub data Sighting {
-  start: Int,  // This is where the longest of its candidates' leads begins.
+  start: Int,
   name_start: Int,
-  end: Int,                  // This leaves out an ending, so a correction can't touch it.
-  first_token: TokenNumber,  // It's the name's first, and not the lead's.
+  end: Int,
+  first_token: TokenNumber,
   next_token: TokenNumber,
   key: Text,
   candidates: List<Candidate>,
