@@ -102,9 +102,10 @@ fn others_by_key(list: [Listed], rulebook: Rulebook) -> Map<Text, List<Bearer>> 
 
   var by_key = Map<Text, List<Bearer>>()
   for position, listed in list {
-    for form in other_forms(listed.entry, rulebook) {
+    forms = other_forms(listed.entry, rulebook)
+    for form in take forms {
       other = Frozen.of(form)
-      for key in plain_and_punctuated_keys(form.text) {
+      for key in plain_and_punctuated_keys(other.text) {
         by_key.get_or_insert(key, []).push(Bearer { position, other })
       }
     }

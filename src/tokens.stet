@@ -15,7 +15,7 @@ pub fn tokens_of(article: Str) -> List<Token> {
   var tokens = List<Token>()
   for (at, c) in unicode.char_indices(article) {
     if not unicode.is_word_char(c) or unicode.is_default_ignorable(c) { continue }
-    end = at + "{c}".size
+    end = at + c.utf8_size()
     gap = article[tokens.last()?.end else 0..at]
     if not tokens.is_empty() and joins_letters(gap) {
       tokens[tokens.size - 1].end = end
