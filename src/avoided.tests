@@ -4,9 +4,9 @@ import ../share/entries { Entry, Spelling }
 import ./account { joined }
 import ./helpers/paper { paper_with }
 import ./helpers/requests {
-  accepting, checked_marks, corrections, edit_entry, entry_of, place_id, proposed,
+  accepting, checked_marks, corrections, edit_entry, entry_of, place_id, proposed, remove_place,
 }
-import ./helpers/samples { other_named_places }
+import ./helpers/samples { numbered_places, other_named_places }
 import ./main { play }
 import ./people { volunteer }
 import ./places
@@ -57,6 +57,20 @@ test "a name has up to 20" {
     edit_entry(editor, id, _ => full)
     expect edit_entry(editor, id, _ => avoiding(full, ["Aberconwy"])) fails e
       and e.message == "A name can have up to 20 spellings to avoid."
+  })
+}
+
+test "the very next check knows of one that's added, and of its name's removal" {
+  play(() => {
+    (editor, wyn) = (paper_with(numbered_places(3, 20)), joined("wyn"))
+    id = place_id(editor, "Bangor")
+    expect checked_marks(wyn, "i Fangore").is_empty()
+    edit_entry(editor, id, it => avoiding(it, ["Bangore"]))
+    expect checked_marks(wyn, "i Fangore") == [:wrong]
+    expect corrections(wyn, "i Fangore") == ["i Fangor"]
+    remove_place(editor, id)
+    expect checked_marks(wyn, "i Fangore").is_empty()
+    expect corrections(wyn, "i Goed 2 19") == ["i Bentref 2"]
   })
 }
 

@@ -3,7 +3,7 @@ import unicode
 import ../share/entries { Spelling, TableException, WordException }
 import ../share/letters { capitalized }
 import ./helpers/drawn_paper { DrawnPaper, DrawnUse }
-import ./helpers/samples { as_list, other_named_places }
+import ./helpers/samples { as_list, numbered_places, other_named_places }
 import ./places { Listed }
 import ./proofreading { all_corrected, marked_with, report_on }
 
@@ -130,6 +130,22 @@ test "the longest name is taken even if a shorter one of the other kind begins f
   expect marked("YN Y BALA LAKE, Y Bala", [lake]) == "YN Y BALA LAKE ? YN LLYN TEGID; Y Bala ✓"
   expect marked("Y Waen Fach, Y Waen", [avoiding(["Y Waen"]), Entry { spelling: "Waen Fach" }])
     == "Waen Fach ✓; Y Waen → Tref"
+}
+
+test "among 2,000 names, no number of spellings to avoid alters a text that has none of them" {
+  set_time_limit(2m)
+  list = as_list(numbered_places(2_000, each(0, 5, 20)))
+  expect marked_with("Aeth pawb i Fangor.", list) == "i Fangor ✓"
+}
+
+test "the first and the last of 40,000 spellings to avoid are each traced to their own place" {
+  set_time_limit(2m)
+  list = as_list(numbered_places(2_000, 20))
+  article = "i Goed 1999 19, yng Nghoed 0 0'r llynedd, i (Coed 1999 19)"
+  expect marked_with(article, list)
+    == "i Goed 1999 19 → i Bentref 1999; yng Nghoed 0 0 → ym Mhentref 0; "
+      + "i (Coed 1999 19 ? i Bentref 1999"
+  expect all_corrected(article, list) == "i Bentref 1999, ym Mhentref 0'r llynedd, i (Coed 1999 19)"
 }
 
 // The list, and one more place that has this other name.

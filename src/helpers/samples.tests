@@ -1,6 +1,6 @@
 // Places for tests to start from. A scene loads them with `paper_with`, and a test that needs no
 // server takes them `as_list`.
-import ../../share/entries { Entry, TableException, WordException }
+import ../../share/entries { Entry, Spelling, TableException, WordException }
 import ../places { Listed }
 
 // Places that have nothing but these spellings.
@@ -12,6 +12,14 @@ pub fn as_list(entries: [Entry]) -> List<Listed> {
 }
 
 pub fn list_of(spellings: List<Text>) -> List<Listed> { as_list(named(spellings)) }
+
+// Bangor, and then Pentref 0 and so on, each of which avoids Coed N 0 and so on.
+pub fn numbered_places(count: Int, avoided_each: Int) -> List<Entry> {
+  named(["Bangor"]) + List.filled_by(count, n => Entry {
+    spelling: "Pentref {n}",
+    avoided: List.filled_by(avoided_each, i => Spelling("Coed {n} {i}")),
+  })
+}
 
 const trwy_besda = WordException { word: "trwy", lead: "trwy", form: "Besda" }
 
