@@ -1,26 +1,8 @@
 #!/usr/bin/env python3
 # Runs the built server with far more names than a community paper has, and the longest article
 # that it accepts. It checks the answers, and prints how long each took.
-import http.client, itertools, json, os, subprocess, tempfile, time, unicodedata, uuid
-
-port = int(os.environ["PORT"])
-cookie = ""
-
-def call(export, status=200, **arguments):
-    global cookie
-    connection = http.client.HTTPConnection("127.0.0.1", port, timeout=30)
-    headers = {
-        "content-type": "application/json",
-        "origin": f"http://127.0.0.1:{port}",
-        "idempotency-key": str(uuid.uuid4()),
-        "cookie": cookie,
-    }
-    connection.request("POST", f"/_calls/{export}", json.dumps(arguments), headers)
-    reply = connection.getresponse()
-    body = reply.read()
-    assert reply.status == status, (export, reply.status, body[:200])
-    cookie = reply.getheader("set-cookie", cookie).split(";")[0]
-    return json.loads(body)
+import itertools, tempfile, time, unicodedata
+from helpers.server import call, running, sign_in
 
 def timed(export, **arguments):
     start = time.monotonic()
@@ -36,14 +18,6 @@ def check_is_quick(export, limit=3, **arguments):
     finally:
         seconds = time.monotonic() - start
         assert seconds < limit, (export, ascii(arguments)[:80], seconds)
-
-def sign_in():
-    for _ in range(300):
-        try:
-            return call("account/sign_in", email="editor@example.com", password="a-long-password")
-        except ConnectionError:
-            time.sleep(0.1)
-    raise SystemExit("the server didn't start")
 
 # What the checker finds in the longest article of this sentence, and how many times that fits.
 def proofread_repeated(sentence):
@@ -203,23 +177,17 @@ def check_putting_back():
     check_is_quick("places/put_back", status=400, id=listed["id"], removal_id=events[-2]["id"])
     check_is_quick("places/put_back", status=404, id="a" * 100_000, removal_id="a" * 100_000)
 
-with tempfile.TemporaryDirectory() as data:
-    settings = {"DATA": data, "ADMIN_EMAIL": "editor@example.com", "ADMIN_PASSWORD": "a-long-password"}
-    server = subprocess.Popen([os.environ["PROGRAM"]], env=os.environ | settings, stderr=subprocess.DEVNULL)
-    try:
-        # The names that each step lists are still there for the later ones.
-        sign_in()
-        list_2000_names()
-        check_searches()
-        check_longest_articles()
-        check_articles_of_capitals()
-        list_namesakes()
-        check_odd_characters()
-        check_opening_marks()
-        check_respelling_a_word_with_1000_exceptions()
-        check_oversized_arguments()
-        check_other_names()
-        check_putting_back()
-    finally:
-        server.terminate()
-        server.wait()
+with tempfile.TemporaryDirectory() as data, running(data):
+    # The names that each step lists are still there for the later ones.
+    sign_in()
+    list_2000_names()
+    check_searches()
+    check_longest_articles()
+    check_articles_of_capitals()
+    list_namesakes()
+    check_odd_characters()
+    check_opening_marks()
+    check_respelling_a_word_with_1000_exceptions()
+    check_oversized_arguments()
+    check_other_names()
+    check_putting_back()
