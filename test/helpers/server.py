@@ -1,5 +1,5 @@
 # Runs the built server for a script, and calls it as the editor.
-import contextlib, http.client, json, os, subprocess, time, uuid
+import contextlib, http.client, json, os, socket, subprocess, time, uuid
 
 port = int(os.environ["PORT"])
 cookie = ""
@@ -20,20 +20,29 @@ def call(export, status=200, **arguments):
     cookie = reply.getheader("set-cookie", cookie).split(";")[0]
     return json.loads(body)
 
+# The session lasts across a restart on the same data.
 def sign_in():
-    for _ in range(300):
-        try:
-            return call("account/sign_in", email="editor@example.com", password="a-long-password")
-        except ConnectionError:
-            time.sleep(0.1)
-    raise SystemExit("the server didn't start")
+    call("account/sign_in", email="editor@example.com", password="a-long-password")
 
+# `under` is a command to run the server with.
 @contextlib.contextmanager
-def running(data):
+def running(data, under=()):
     settings = {"DATA": data, "ADMIN_EMAIL": "editor@example.com", "ADMIN_PASSWORD": "a-long-password"}
-    server = subprocess.Popen([os.environ["PROGRAM"]], env=os.environ | settings, stderr=subprocess.DEVNULL)
+    command = [*under, os.environ["PROGRAM"]]
+    quiet = {"stdout": subprocess.DEVNULL, "stderr": subprocess.DEVNULL}
+    server = subprocess.Popen(command, env=os.environ | settings, **quiet)
     try:
+        wait_until_listening(server)
         yield
     finally:
         server.terminate()
         server.wait()
+
+def wait_until_listening(server):
+    deadline = time.monotonic() + 120
+    while server.poll() is None and time.monotonic() < deadline:
+        try:
+            return socket.create_connection(("127.0.0.1", port)).close()
+        except ConnectionError:
+            time.sleep(0.1)
+    raise SystemExit("the server didn't start")
