@@ -12,9 +12,12 @@ import ./tokens { tokens_of }
 // read.
 pub type Kind = listed | other
 
+// A listed place, and the forms of its other names.
+pub data Sought { listed: Listed, other_forms: List<OtherForm> }
+
 // A place that has a key, by its position in the list. `other` is there if the key is an other
-// name's, and is shared by all of that form's keys.
-data Bearer { position: Int, other: Frozen<OtherForm>? = none }
+// name's, and is that form's position among the place's `other_forms`.
+data Bearer { position: Int, other: Size? = none }
 
 // The names of one kind. Each key's bearers are in the order of the list.
 data Names { by_key: Map<Text, List<Bearer>>, longest_key: Int }
@@ -29,18 +32,20 @@ pub data Leads {
   most_tokens: Int,
 }
 
-// `shared` is the list again, so that a place isn't copied for each time that it's named.
+// `places` is in the list's order. Each is Frozen, so that it isn't copied for each time that it's
+// named, and so that its forms don't count toward a request's memory limit. A Frozen is slow to
+// make in a request, and every check builds an Index, so a place's forms all share that one.
 pub type Index {
   pub readonly list: [Listed],
   pub readonly rulebook: read Rulebook,
   pub readonly leads: Leads,
-  shared: List<Frozen<Listed>>,
+  places: List<Frozen<Sought>>,
   listed: Names,
   others: Names,
 }
-  claim are_names_of(@listed.by_key, :listed, @list, @rulebook)
-  claim are_names_of(@others.by_key, :other, @list, @rulebook)
-  claim @shared.size == @list.size and every i, listed in @list { @shared[i].value == listed }
+  claim are_listed_names_of(@listed.by_key, @list, @rulebook)
+  claim are_other_names_of(@others.by_key, @places)
+  claim are_places_of(@places, @list, @rulebook)
 
 // The key is one of the place's own forms, or of the other name that it's said to be.
 pub spec fn is_key_for(key: Str, entry: Entry, other: OtherForm?, rulebook: Rulebook) -> Bool {
@@ -51,17 +56,33 @@ pub spec fn is_key_for(key: Str, entry: Entry, other: OtherForm?, rulebook: Rule
   }
 }
 
-spec fn are_names_of(
+spec fn are_places_of(places: [Frozen<Sought>], list: [Listed], rulebook: Rulebook) -> Bool {
+  places.size == list.size and every i, listed in list {
+    places[i].listed == listed and places[i].other_forms == other_forms(listed.entry, rulebook)
+  }
+}
+
+spec fn are_listed_names_of(
   by_key: Map<Text, List<Bearer>>,
-  kind: Kind,
   list: [Listed],
   rulebook: Rulebook,
 ) -> Bool {
   every key, bearers in by_key {
     bearers.all(it => {
       0 <= it.position < list.size
-        and (it.other is none) == (kind is :listed)
-        and is_key_for(key, list[it.position].entry, it.other?.value, rulebook)
+        and it.other is none
+        and is_key_for(key, list[it.position].entry, none, rulebook)
+    })
+  }
+}
+
+spec fn are_other_names_of(by_key: Map<Text, List<Bearer>>, places: [Frozen<Sought>]) -> Bool {
+  every key, bearers in by_key {
+    bearers.all(it => {
+      0 <= it.position < places.size
+        and it.other is some(at)
+        and places[it.position].other_forms.get(at) is some(form)
+        and plain_and_punctuated_keys(form.text).has(key)
     })
   }
 }
@@ -69,13 +90,17 @@ spec fn are_names_of(
 pub fn index_of(list: [Listed], rulebook: Rulebook) -> Index {
   claim identical(result.list, list) and identical(result.rulebook, rulebook)
 
+  places = list.map(listed => {
+    Frozen.of(Sought { listed, other_forms: other_forms(listed.entry, rulebook) })
+  })
+
   Index {
     list,
     rulebook,
     leads: leads_known(list, rulebook),
-    shared: list.map(listed => Frozen.of(listed)),
     listed: names_of(listed_by_key(list, rulebook)),
-    others: names_of(others_by_key(list, rulebook)),
+    others: names_of(others_by_key(places)),
+    places,
   }
 }
 
@@ -84,7 +109,7 @@ fn names_of(take by_key: Map<Text, List<Bearer>>) -> Names {
 }
 
 fn listed_by_key(list: [Listed], rulebook: Rulebook) -> Map<Text, List<Bearer>> {
-  claim are_names_of(result, :listed, list, rulebook)
+  claim are_listed_names_of(result, list, rulebook)
 
   var by_key = Map<Text, List<Bearer>>()
   for position, listed in list {
@@ -97,15 +122,13 @@ fn listed_by_key(list: [Listed], rulebook: Rulebook) -> Map<Text, List<Bearer>> 
   by_key
 }
 
-fn others_by_key(list: [Listed], rulebook: Rulebook) -> Map<Text, List<Bearer>> {
-  claim are_names_of(result, :other, list, rulebook)
+fn others_by_key(places: [Frozen<Sought>]) -> Map<Text, List<Bearer>> {
+  claim are_other_names_of(result, places)
 
   var by_key = Map<Text, List<Bearer>>()
-  for position, listed in list {
-    forms = other_forms(listed.entry, rulebook)
-    for form in take forms {
-      other = Frozen.of(form)
-      for key in plain_and_punctuated_keys(other.text) {
+  for position, place in places {
+    for other, form in place.other_forms {
+      for key in plain_and_punctuated_keys(form.text) {
         by_key.get_or_insert(key, []).push(Bearer { position, other })
       }
     }
@@ -139,13 +162,17 @@ fn Index.names(self, kind: Kind) -> read Names {
 pub fn Index.longest_key(self, kind: Kind) -> Int { @names(kind).longest_key }
 
 // Each place that has this key, and the first of its other names that does, if that's the kind.
-pub fn Index.places_with(self, kind: Kind, key: Str) -> List<(Frozen<Listed>, OtherForm?)> {
-  claim result.all(((listed, other)) => {
-    @list.has(listed.value) and is_key_for(key, listed.entry, other, @rulebook)
+pub fn Index.places_with(self, kind: Kind, key: Str) -> List<(Frozen<Sought>, OtherForm?)> {
+  claim result.all(((place, other)) => {
+    @list.has(place.listed) and is_key_for(key, place.listed.entry, other, @rulebook)
   })
 
   bearers = @names(kind).by_key.get(key) else return []
-  first_for_each_place(bearers).map(it => (@shared[it.position], it.other?.value))
+  first_for_each_place(bearers).map(it => (@places[it.position], @other_form(it)))
+}
+
+fn Index.other_form(self, bearer: Bearer) -> read OtherForm? {
+  @places[bearer.position].other_forms[try bearer.other]
 }
 
 fn first_for_each_place(bearers: [Bearer]) -> List<Bearer> {
@@ -169,7 +196,7 @@ pub fn Index.is_name(self, kind: Kind, key: Str, last_word: Str) -> Bool {
   }
 
   last = last_part(last_word)
-  bearers.any(it => match it.other {
+  bearers.any(it => match @other_form(it) {
     some(form) => last_part(form.text) == last
     none => forms_sought(@list[it.position].entry, @rulebook).any(form => last_part(form) == last)
   })

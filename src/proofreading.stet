@@ -107,7 +107,7 @@ fn meanings_of(article: Str, sighting: Sighting, rulebook: Rulebook) -> List<Mea
   claim result.is_empty() == sighting.candidates.is_empty()
   claim every shown in result {
     shown.mark is not :right
-      or sighting.candidates.any(it => it.listed.id == shown.place_id and it.other is none)
+      or sighting.candidates.any(it => it.place.listed.id == shown.place_id and it.other is none)
   }
 
   var meanings = sighting.candidates.map(it => meaning(article, sighting, it, rulebook))
@@ -127,12 +127,12 @@ fn overall(meanings: [Meaning]) -> Mark {
 }
 
 fn meaning(article: Str, sighting: Sighting, candidate: Candidate, rulebook: Rulebook) -> Meaning {
-  claim result.place_id == candidate.listed.id
+  claim result.place_id == candidate.place.listed.id
   claim if candidate.other is some(form) {
     result.mark is not :right and result.other_name == form.name
   }
 
-  (entry, from) = (candidate.listed.entry, candidate.start)
+  (entry, from) = (candidate.place.listed.entry, candidate.start)
   phrases = phrases_after(candidate.reading.lead, entry, rulebook)
   text = candidate.reading.text
   is_quoted = candidate.reading.is_quoted()
@@ -152,7 +152,7 @@ fn meaning(article: Str, sighting: Sighting, candidate: Candidate, rulebook: Rul
   }
 
   Meaning {
-    place_id: candidate.listed.id,
+    place_id: candidate.place.listed.id,
     spelling: entry.spelling,
     area: entry.area,
     mark,
@@ -170,7 +170,7 @@ fn judge_other(
   candidate: Candidate,
   rulebook: Rulebook,
 ) -> (Mark, Text) {
-  (entry, before) = (candidate.listed.entry, article[..sighting.name_start])
+  (entry, before) = (candidate.place.listed.entry, article[..sighting.name_start])
   mark = if form.name.kind is :avoided { Mark.wrong } else { Mark.doubtful }
   match phrase_instead(candidate.reading.lead, entry, rulebook) {
     none => (mark, form.name_instead(entry, rulebook, follows_y_or_yr: ends_with_y_or_yr(before)))

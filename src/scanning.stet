@@ -110,7 +110,7 @@ fn is_right_phrase_misread(scan: Scan, whole: Sighting) -> Bool {
       and part.candidates.any(it => it.start <= whole.name_start and is_right_phrase(scan, it))
 
     if is_right {
-      forms = whole.candidates.flat_map(it => forms_of(it.listed.entry, scan.index.rulebook))
+      forms = whole.candidates.flat_map(it => forms_of(it.place.listed.entry, scan.index.rulebook))
       return not forms.any(it => is_written_as(scan.article[whole.name_start..whole.end], it.text))
     }
   }
@@ -141,6 +141,6 @@ fn past_reach(scan: Scan, name: Sighting) -> TokenNumber {
 }
 
 fn is_right_phrase(scan: Scan, candidate: Candidate) -> Bool {
-  phrases_after(candidate.reading.lead, candidate.listed.entry, scan.index.rulebook)
+  phrases_after(candidate.reading.lead, candidate.place.listed.entry, scan.index.rulebook)
     .any(phrase => is_written_as(candidate.reading.text, phrase.text()))
 }

@@ -5,7 +5,7 @@ import ../share/letters { starts_with_capital }
 import ../share/spelling { before_ending, search_key }
 import ./keys { token_key }
 import ./leads { is_known_lead, Reading, readings_in_article, words_behind }
-import ./name_index { Index, is_key_for, Kind }
+import ./name_index { Index, is_key_for, Kind, Sought }
 import ./other_names { OtherForm }
 import ./places { Listed }
 import ./tokens { Token, TokenNumber }
@@ -26,7 +26,7 @@ pub data Sighting {
 // A place that the name may mean. Each has its own reading, since a word may be known only from one
 // place's exception. With no such word the lead is "", and `start` is the name's. `other` is
 // there if the text is one of the place's other names.
-pub data Candidate { listed: Frozen<Listed>, other: OtherForm?, start: Int, reading: Reading }
+pub data Candidate { place: Frozen<Sought>, other: OtherForm?, start: Int, reading: Reading }
 
 // Its text is a form or an other name of each of its places, which are all listed, after the word
 // of one of them.
@@ -40,8 +40,8 @@ pub spec fn Sighting.is_name_and_word(
     and search_key(name) == @key
     and @candidates.any(it => it.start == @start)
     and @candidates.all(it => {
-      list.has(it.listed.value)
-        and is_key_for(@key, it.listed.entry, it.other, rulebook)
+      list.has(it.place.listed)
+        and is_key_for(@key, it.place.listed.entry, it.other, rulebook)
         and it.is_before(
           @name_start,
           Reading { text: name, lead: "", key: @key },
@@ -60,9 +60,10 @@ spec fn Candidate.is_before(
   rulebook: Rulebook,
 ) -> Bool {
   @start == name_start
-    or (is_known_lead(@reading.lead, @listed.entry, rulebook)
-      and readings_in_article(article, @start, name_start, alone, @listed.entry, @other, rulebook)
-        .has(@reading))
+    or (is_known_lead(@reading.lead, @place.listed.entry, rulebook)
+      and readings_in_article(
+        article, @start, name_start, alone, @place.listed.entry, @other, rulebook,
+      ).has(@reading))
 }
 
 // An article that's being read from the left. The tokens before `first_unused` belong to names that
@@ -95,7 +96,7 @@ pub fn Scan.name_at(self, kind: Kind, first_token: TokenNumber, beyond: Int = 0)
   name = @article[name_start..end]
   alone = Reading { text: name, lead: "", key: search_key(name) }
   candidates = @index.places_with(kind, alone.key)
-    .map(((listed, other)) => @candidate(listed, other, alone, first_token))
+    .map(((place, other)) => @candidate(place, other, alone, first_token))
   start = try candidates.map(it => it.start).min()
   Sighting { start, name_start, end, first_token, next_token, key: alone.key, candidates }
 }
@@ -141,18 +142,18 @@ fn past_own_bracket(article: Str, start: Int, end: Int) -> Int {
 // token. A lead has any punctuation in it but opening marks, so it doesn't reach over a full stop.
 fn Scan.candidate(
   self,
-  listed: Frozen<Listed>,
+  place: Frozen<Sought>,
   other: OtherForm?,
   alone: Reading,
   first_token: TokenNumber,
 ) -> Candidate {
-  claim result.listed == listed and result.other == other
+  claim result.place == place and result.other == other
   claim result.is_before(@token(first_token).start, alone, @article, @index.rulebook)
 
-  (entry, rulebook, name_start) = (listed.entry, @index.rulebook, @token(first_token).start)
+  (entry, rulebook, name_start) = (place.listed.entry, @index.rulebook, @token(first_token).start)
   var start = name_start, longest = alone
   for number in reverse @first_unused..first_token {
-    invariant Candidate { listed, other, start, reading: longest }.is_before(
+    invariant Candidate { place, other, start, reading: longest }.is_before(
       name_start, alone, @article, rulebook,
     )
 
@@ -168,5 +169,5 @@ fn Scan.candidate(
     }
   }
 
-  Candidate { listed, other, start, reading: longest }
+  Candidate { place, other, start, reading: longest }
 }
