@@ -21,10 +21,11 @@ pub fn Change.stays(self) -> Bool { @from.lower_ascii() == @to.lower_ascii() }
 pub data LetterTable { key id: Text, name: TableName, changes: List<Change> }
 
 fn row_for(changes: [Change], letters: Str) -> Change? {
-  claim (result is none) == changes.all(row => row.from.lower_ascii() != letters)
-  claim if result is some(row) { changes.has(row) and row.from.lower_ascii() == letters }
+  spec lower = letters.lower_ascii()
+  claim (result is none) == changes.all(row => row.from.lower_ascii() != lower)
+  claim if result is some(row) { changes.has(row) and row.from.lower_ascii() == lower }
 
-  changes.first_where(row => row.from.lower_ascii() == letters)
+  changes.first_where(row => row.from.equals_no_case_ascii(letters))
 }
 
 // The row that decides how a name begins. With none, the name stays as it is.
@@ -52,7 +53,7 @@ pub fn matching_change(changes: [Change], name: Str) -> Change? {
   pair = name.first_chars(2).lower_ascii()
   if row_for(changes, pair) is some(row) { return row }
   if digraphs.has(pair) { return none }
-  row_for(changes, name.first_chars(1).lower_ascii())
+  row_for(changes, name.first_chars(1))
 }
 
 pub spec fn Change.fits(self, name: Str) -> Bool {

@@ -21,15 +21,15 @@ short = ("Aeth pawb i Fangor.", ["right"])
 # need. They vary the things that a check's work grows with. Lower a count when you gain on it. If
 # one rises, time both builds before you raise it, since 11% more has meant 40% longer.
 cases = {
-    "no other names": (avoiding(0), short, 9.2),
-    "5 spellings to avoid": (avoiding(5), short, 33.6),
-    "20 spellings to avoid": (avoiding(20), short, 104.9),
-    "spellings that no table changes": (avoiding(20, "Allt {n} {i}"), short, 68.0),
-    "spellings with a Y and punctuation": (avoiding(5, "Y Coed {n} ({i})"), short, 30.4),
-    "spellings that places share": (avoiding(5, "Coed {i}"), short, 30.8),
-    "English names": (paper(lambda n: {"english": f"Wood {n}"}), short, 11.0),
-    "an article of listed names": (avoiding(0), repeated("Aeth i Pentref 3. ", "wrong"), 50.6),
-    "an article of spellings to avoid": (avoiding(1), repeated("i Goed 3 0'r ", "wrong"), 87.4),
+    "no other names": (avoiding(0), short, 6.9),
+    "5 spellings to avoid": (avoiding(5), short, 26.2),
+    "20 spellings to avoid": (avoiding(20), short, 84.5),
+    "spellings that no table changes": (avoiding(20, "Allt {n} {i}"), short, 37.2),
+    "spellings with a Y and punctuation": (avoiding(5, "Y Coed {n} ({i})"), short, 26.9),
+    "spellings that places share": (avoiding(5, "Coed {i}"), short, 23.8),
+    "English names": (paper(lambda n: {"english": f"Wood {n}"}), short, 8.6),
+    "an article of listed names": (avoiding(0), repeated("Aeth i Pentref 3. ", "wrong"), 47.4),
+    "an article of spellings to avoid": (avoiding(1), repeated("i Goed 3 0'r ", "wrong"), 81.9),
 }
 
 # The server may abandon a slow request and start it over, on the same thread or another. So each
@@ -71,7 +71,7 @@ if not os.path.exists(os.environ["PROGRAM"] + ".needs"):  # A development build 
 
 over = []
 for name, (entries, (article, marks), known) in cases.items():
-    budget = known * 1.03 + 1  # The server's own upkeep can add up to half a million.
+    budget = known * 1.03 + 1  # The server's own upkeep can add about half a million.
     millions = millions_to_check(entries, article, marks)
     print(f"{name}: {millions:.1f} million instructions, of {budget:.1f}")
     if millions > budget:
