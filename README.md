@@ -53,7 +53,7 @@ These rely on three things that are only tested: which spellings count as the sa
 
 **Privacy.** It's proved that no proposal makes a difference to what a writer's queries return, apart from the change that an accepted one makes. The proof covers those in src/privacy.stet, which today is all that read the saved data, and not their timing. That a visitor sees nothing, and that only the editor sees email addresses, are only tested.
 
-Everything else is only tested, including the screens, the standard tables and the accounts. The tests compare the program with plain models on generated papers and requests, and they include lost replies, races and crashes. test/large_list.py times the built server with thousands of names.
+Everything else is only tested, including the screens, the standard tables and the accounts. The tests compare the program with plain models on generated papers and requests, and they include lost replies, races and crashes. test/large_list.py times the built server with thousands of names. test/check_cost.py fails if checking an article takes more instructions than its budget. It needs `--thorough`, valgrind and x86-64, and skips itself without them.
 
 ## Limits
 The checker misses some mistakes:
@@ -61,6 +61,8 @@ The checker misses some mistakes:
 - It doesn't see a changed English name (`i Fold` for Mold), or a changed name that should have a Y (`i Fala`).
 - With no known word in front, it passes the wrong Y or Yr, as in `Y Wyddgrug`, and it corrects `y Mold` to `y Wyddgrug`. Nor can Y Wyddgrug be entered as a spelling to avoid.
 - It reads a word past an opening quotation mark or bracket, but past no other punctuation. So it passes `i *Bangor*`, `i «Bangor»` and the mistyped `i‘r Bangor`.
+
+It reads the whole list for each article, so it runs out of memory at about 14,000 names that each have 20 long spellings to avoid.
 
 Some forms and corrections are wrong:
 - Correcting `(i Newport)` to Casnewydd (Gwent) leaves a bracket open.
