@@ -62,7 +62,7 @@ The checker misses some mistakes:
 - With no known word in front, it passes the wrong Y or Yr, as in `Y Wyddgrug`, and it corrects `y Mold` to `y Wyddgrug`. Nor can Y Wyddgrug be entered as a spelling to avoid.
 - It reads a word past an opening quotation mark or bracket, but past no other punctuation. So it passes `i *Bangor*`, `i «Bangor»` and the mistyped `i‘r Bangor`.
 
-It reads the whole list for each article, so it runs out of memory at about 14,000 names that each have 20 long spellings to avoid.
+The checker reads the whole list for each article, so it runs out of memory at about 14,000 names that each have 20 long spellings to avoid.
 
 Some forms and corrections are wrong:
 - Correcting `(i Newport)` to Casnewydd (Gwent) leaves a bracket open.
